@@ -1,0 +1,44 @@
+# Notes
+
+## Open questions about the spec
+- **Does giving an approval again end a pause?** The brief only names taking someone out. Here either ends it, since a room is paused exactly while some pair inside lacks its planned activity. Taking out a child who isn't in such a pair doesn't end it.
+- **Does every withdrawal pause a room?** Here only one for the room's planned activity does. Withdrawing another activity just takes that off the room's further activities.
+- **Whom may a guardian take out?** Here only their own child, so that one family can't push another out.
+- **Do brothers and sisters need an approval?** Here they do, since nothing is approved by default. Their guardian speaks for both sides, with one switch.
+- **Can a child have two guardians?** Here a family is one account, and a child belongs to the account that added them.
+
+## Rules that must always hold
+Approvals
+- A room allows an activity only if both families have approved it for every pair inside.
+- Nothing is approved until a guardian says so, and an approval is for one child, one friend and one activity.
+- Guardians can change approvals only for their own children. Hosts and admins are no exception.
+- A guardian can always withdraw an approval, whatever that does to a room.
+
+Rooms
+- Joining never takes away a room's planned activity, even when two children are signed up at once.
+- A room is paused while any pair inside lacks its planned activity. A paused room allows nothing, and nobody joins it.
+- Only a child's guardian signs them up. Only that guardian, the room's host or an admin takes them out.
+- Only a host sets up a room, and only that host or an admin changes or cancels it.
+- A room's planned activity doesn't change while anyone is signed up.
+- A room never has more children than places, and no child is in two rooms at the same time.
+- Nobody joins a room that's over.
+
+Who sees what
+- Visitors, and people who are waiting to be let in, see no child and no room.
+- Everyone in the club sees each child's nickname, animal, age group and guardian's name, and each room's plan, who is in it and what it allows.
+- Only the two families see what each of them has approved. Neither can tell the other's "no" from "not answered yet".
+- A room's host and the admins also see which pairs have paused it, but not which family withdrew.
+- A room's directions, such as its link, go only to its host, the admins and the families inside, and not to those families while it's paused.
+- Only hosts and admins see email addresses.
+
+## Other rules
+- Anyone can create an account, and then waits until a host lets them in. Someone who is invited is let in already.
+- Hosts and admins can have children in the club too.
+- Only a child's guardian edits or removes them. Removing a child takes them out of every room, and erases the approvals that were given on their behalf.
+- A family has at most 12 children, and each has a different nickname.
+- A room has 2 to 10 places, lasts 15 minutes to 4 hours, and starts in the future, within a year. A child can still join once it has begun.
+- A sign-up is refused if the room's activity or time has changed since the guardian saw it.
+- A host's taking a child out is refused if who's inside, or whether the room is paused, has changed since they saw it.
+- A family gets a notice when someone else takes their child out of a room, or the room is moved or canceled.
+- A room that's over can't be changed, and shows only its plan and who was signed up.
+- Only an admin disables an account. That family's children are taken out of the rooms that aren't over, and are hidden until it's enabled again.
