@@ -1,0 +1,49 @@
+// A guardian's own children.
+import calls
+import unicode
+import server/backend { Tx, User }
+import ../share/profile { AgeGroup, Animal }
+import ./access
+import ./account
+import ./state { Child, Nickname, State }
+
+const max_children = 12
+
+// What a guardian says about a child.
+pub data Profile { nickname: Nickname, animal: Animal, age_group: AgeGroup }
+
+// A child as the club sees them.
+pub data ShownChild { key id: Text, profile: Profile, guardian: Text }
+
+pub fn shown(db: State, id: Str, child: Child) -> ShownChild {
+  ShownChild { id, profile: profile_of(child), guardian: account.name_of(db, child.guardian_id) }
+}
+
+fn profile_of(child: Child) -> Profile {
+  Profile { nickname: child.nickname, animal: child.animal, age_group: child.age_group }
+}
+
+export query mine(user: User, db: State) -> List<ShownChild> {
+  access.own_children(db, user).map(((id, child)) => shown(db, id, child))
+}
+
+export mutation add(user: User, edit db: State, edit tx: Tx, profile: Profile) -> Text {
+  family = access.own_children(db, user)
+  if family.size >= max_children {
+    fail calls.invalid("A family can have up to {max_children} children in the club.")
+  }
+
+  check_nickname_is_free(family, profile.nickname)
+  Profile { nickname, animal, age_group } = profile
+  id = tx.new_id()
+  db.children.insert(id, Child { guardian_id: user.id, nickname, animal, age_group })
+  id
+}
+
+// Other families tell children apart by their nickname and their guardian's name.
+fn check_nickname_is_free(siblings: [(Text, Child)], nickname: Str) {
+  wanted = unicode.name_key(nickname)
+  if siblings.any(((_, sibling)) => unicode.name_key(sibling.nickname) == wanted) {
+    fail calls.invalid("You already have a child with that nickname.", field: "nickname")
+  }
+}

@@ -1,0 +1,49 @@
+import test_tabs { css, open_tab }
+import server/scenarios { TestClient }
+import ./account { join_by_form, joined }
+import ./main { play }
+
+pub fn add_child(guardian: TestClient, nickname: Nickname, animal: Animal = :fox) -> Text {
+  guardian.send(Server.children.add(Profile { nickname, animal, age_group: :seven_to_nine }))
+}
+
+test "a guardian adds a child, and sees only their own" with scenarios, test_tabs {
+  play(() => {
+    _ = add_child(joined("bo"), "Leo")
+    tab = open_tab("/")
+    join_by_form(tab, "ann")
+    expect tab.is_visible("Start by adding your child")
+    tab.click("Add a child")
+    tab.type("Nickname", "Mia")
+    tab.type("Age", "ten_to_twelve")
+    tab.click("owl")
+    tab.click("Add")
+    expect tab.texts(css(".child-card h2")) == ["Mia"]
+    expect tab.texts(css(".child-card .animal")) == ["🦉"]
+    expect tab.is_visible("Age 10 to 12")
+  })
+}
+
+test "a nickname can't be blank, or the same as a brother's or sister's" with scenarios, test_tabs {
+  play(() => {
+    ann = joined("ann")
+    _ = add_child(ann, "Mia")
+    _ = add_child(joined("bo"), "Mia")
+    tab = ann.open_tab("/")
+    tab.click("Add a child")
+    tab.type("Nickname", " ")
+    tab.click("Add")
+    expect tab.is_visible("Enter a nickname of up to 20 characters.")
+    tab.type("Nickname", "MIA ")
+    tab.click("Add")
+    expect tab.is_visible("You already have a child with that nickname.")
+  })
+}
+
+test "a family has at most twelve children" with scenarios {
+  play(() => {
+    ann = joined("ann")
+    for number in 1..=12 { _ = add_child(ann, "Child {number}") }
+    expect add_child(ann, "One more") fails e and e.message.contains("up to 12 children")
+  })
+}
