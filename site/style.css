@@ -57,3 +57,6 @@ fieldset[name=code] { display: contents }
 .animal-picker input { position: absolute; inset: 0; width: 100%; height: 100%; margin: 0; opacity: 0; cursor: inherit }
 .animal-picker :checked + .animal { box-shadow: 0 0 0 2px var(--card), 0 0 0 4px var(--primary) }
 .animal-picker :focus-visible + .animal { outline: 2px solid var(--ring); outline-offset: 5px }
+
+/* People */
+.person-actions { --gap: 0.25rem; flex-wrap: nowrap; justify-content: end }

@@ -24,11 +24,11 @@ fn profile_of(child: Child) -> Profile {
 }
 
 export query mine(user: User, db: State) -> List<ShownChild> {
-  access.own_children(db, user).map(((id, child)) => shown(db, id, child))
+  access.own_children(db, access.viewer(user)).map(((id, child)) => shown(db, id, child))
 }
 
 export mutation add(user: User, edit db: State, edit tx: Tx, profile: Profile) -> Text {
-  family = access.own_children(db, user)
+  family = access.own_children(db, access.viewer(user))
   if family.size >= max_children {
     fail calls.invalid("A family can have up to {max_children} children in the club.")
   }

@@ -1,6 +1,6 @@
-import test_tabs { css, open_tab }
+import test_tabs { css }
 import server/scenarios { TestClient }
-import ./account { join_by_form, joined }
+import ./account { joined }
 import ./main { play }
 
 pub fn add_child(guardian: TestClient, nickname: Nickname, animal: Animal = :fox) -> Text {
@@ -10,8 +10,7 @@ pub fn add_child(guardian: TestClient, nickname: Nickname, animal: Animal = :fox
 test "a guardian adds a child, and sees only their own" with scenarios, test_tabs {
   play(() => {
     _ = add_child(joined("bo"), "Leo")
-    tab = open_tab("/")
-    join_by_form(tab, "ann")
+    tab = joined("ann").open_tab("/")
     expect tab.is_visible("Start by adding your child")
     tab.click("Add a child")
     tab.type("Nickname", "Mia")

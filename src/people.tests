@@ -1,48 +1,86 @@
-import test_tabs { open_tab }
-import server/scenarios { TestClient, anonymous, checkpoint }
-import ./account { mailed_code, signed_in }
+import test_tabs { css, open_tab }
+import server/scenarios { TestClient, anonymous, becomes_true, checkpoint }
+import ./account { join_by_form, joined, mailed_code, newcomer, signed_in }
 import ./main { play }
 import ./people
 import ./reset
-import ./roles { Role }
+import ../share/roles { Role }
 
 // Returns someone whom the admin has invited, and their account's id.
-pub fn invited(name: Str, role: Role = :member) -> (TestClient, Text) {
+pub fn invited(name: Str, role: Role = :guardian) -> (TestClient, Text) {
   (admin, since) = (signed_in("admin"), checkpoint())
   admin.send(Server.people.invite(name, "{name}@example.com", role))
   anonymous().send(Server.reset.set_password(mailed_code(name, since), "a-password"))
   (signed_in(name), id_of(admin, name))
 }
 
-fn id_of(staff: TestClient, name: Str) -> Text {
-  everyone = staff.send(Server.people.list())
-  copy (everyone.first_where(it => it.email == "{name}@example.com") else panic("not listed")).id
+pub fn admit(name: Str) {
+  admin = signed_in("admin")
+  admin.send(Server.people.let_in(id_of(admin, name)))
 }
 
-test "an admin invites someone as staff, demotes them, and disables them"
+pub fn id_of(staff: TestClient, name: Str) -> Text {
+  everyone = staff.send(Server.people.list())
+  copy (everyone.first_where(it => it.email == "{name.lower_ascii()}@example.com")
+    else panic("not listed")).id
+}
+
+test "a newcomer waits until a host lets them in" with scenarios, test_tabs {
+  play(() => {
+    tab = open_tab("/")
+    join_by_form(tab, "ann")
+    expect tab.has_text(css("main"), "A host will let you in")
+
+    office = invited("hana", :host).0.open_tab("/people")
+    expect office.texts(css("tbody .badge")) == ["Waiting", "Host", "Admin"]
+    office.click("Let ann@example.com in")
+    expect office.texts(css("tbody .badge")) == ["Guardian", "Host", "Admin"]
+    expect becomes_true(15s, () => tab.is_visible("Your family"))
+  })
+}
+
+test "only a host lets someone in, and that never demotes them" with scenarios {
+  play(() => {
+    (mal, ann, admin) = (newcomer("mal"), joined("ann"), signed_in("admin"))
+    for caller in [mal, ann] {
+      expect caller.send(Server.people.let_in(id_of(admin, "mal"))) fails e and e.kind is :forbidden
+    }
+
+    (hana, hana_id) = invited("hana", :host)
+    admin.send(Server.people.let_in(hana_id))
+    expect hana.send(Server.account.me()).role is :host
+    expect admin.send(Server.people.set_role(hana_id, :waiting)) fails e and e.kind is :invalid
+  })
+}
+
+test "an admin invites someone as a host, demotes them, and disables them"
     with scenarios, test_tabs {
   play(() => {
     (office, since) = (signed_in("admin").open_tab("/"), checkpoint())
     office.click("People")
+    office.click("Invite someone")
     office.type("Their name", "ann")
     office.type("Their email", "ann@example.com")
-    office.type("Their role", "staff")
+    office.type("Their role", "host")
     office.click("Invite")
     anonymous().send(Server.reset.set_password(mailed_code("ann", since), "a-password"))
 
     ann = signed_in("ann")
     expect ann.send(Server.people.list()).size == 2
-    office.click("Make ann@example.com member")
+    office.click("Change ann@example.com")
+    office.click("Make guardian")
     expect ann.send(Server.people.list()) fails e and e.kind is :forbidden
-    office.click("Disable ann@example.com")
+    office.click("Change ann@example.com")
+    office.click("Disable")
+    office.click("Disable account")
     expect ann.send(Server.people.list()) fails e and e.kind is :signed_out
   })
 }
 
-test "staff can't give a role, or change their equals or an admin" with scenarios {
+test "a host can't give a role, or disable anyone" with scenarios {
   play(() => {
-    ((ann, _), _) = (invited("ann", :staff), invited("bo", :staff))
-    inviting = Server.people.invite("cy", "cy@example.com", :staff)
+    ((ann, _), _, _) = (invited("ann", :host), invited("bo", :host), invited("di"))
+    inviting = Server.people.invite("cy", "cy@example.com", :host)
     expect ann.send(inviting) fails e and e.kind is :forbidden
     for person in ann.send(Server.people.list()) {
       expect ann.send(Server.people.set_disabled(person.id, true)) fails e and e.kind is :forbidden

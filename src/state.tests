@@ -16,19 +16,19 @@ fn child_of(guardian_id: Str) -> Child {
 }
 
 // Returns the name of the rule that stops `user_id` from making this edit, if any does.
-fn broken_rule(user_id: Str, role: Role = :member, make_edit: fn(edit State)) -> Text? {
+fn broken_rule(user_id: Str, role: Role = :guardian, make_edit: fn(edit State)) -> Text? {
   before = sample_state()
-  var after = copy before, tx = saved_state.fake_tx(user_id, Moment.epoch(), role.rank())
+  var after = copy before, tx = saved_state.fake_tx(user_id, Moment.epoch(), role.rank)
   make_edit(edit after)
   saved_state.run_rules(before, after, edit tx)
   tx.broken_rule.map(error => "{error.text()}")
 }
 
-test "only staff can set someone else's name" {
+test "only a host can set someone else's name" {
   expect broken_rule("ann", db => db.names.put("ann", "Ann")) is none
-  expect broken_rule("bo", :staff, db => db.names.put("ann", "Ann")) is none
+  expect broken_rule("bo", :host, db => db.names.put("ann", "Ann")) is none
   expect broken_rule("bo", db => db.names.put("ann", "Ann"))
-    == "only staff can set someone else's name"
+    == "only a host can set someone else's name"
 }
 
 test "only a child's guardian adds, edits or removes them" {

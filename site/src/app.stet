@@ -6,7 +6,7 @@ import ./account_screen
 import ./home_screen
 import ./people_screen
 import ./reset_screens
-import ./welcome { Welcome }
+import ./welcome { Waiting, Welcome }
 
 const config = site.Config {}
 
@@ -16,6 +16,8 @@ view ErrorPage(error: CallError) at else in Layout {
   // If a session has just ended, the layout is already offering a sign-in.
   if error.kind is :signed_out and not Server.session_ended {
     <Welcome/>
+  } else if error.code == "not_let_in" {
+    <Waiting/>
   } else {
     <main class="flow narrow">
       <h1>{error.message}</h1>

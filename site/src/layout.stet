@@ -5,6 +5,7 @@ import router
 import widgets/dialog
 import widgets/menus
 import widgets/toasts
+import ../../share/roles { Role }
 import ../../src/account
 import ./sign_in { SignInAgain }
 
@@ -26,8 +27,7 @@ pub view Layout(children: view()) {
 
 // Goes around the screens that need an account.
 pub view Shell(children: view()) in Layout {
-  live name = await Server.account.my_name()
-  live is_staff = await Server.account.is_staff()
+  live me = await Server.account.me()
   live section = router.segments().first() else ""
 
   // A withdrawn approval has to show on everyone's screen without a reload.
@@ -40,13 +40,13 @@ pub view Shell(children: view()) in Layout {
         <a href="/" aria-current={if @section == "" { "page" }}>
           <Icon name={icons.house}/>"Home"
         </a>
-        if @is_staff {
+        if @me.role.rank >= Role.host.rank {
           <a href="/people" aria-current={if @section == "people" { "page" }}>
             <Icon name={icons.users}/>"People"
           </a>
         }
       </nav>
-      <div class="row"><AccountMenu name={@name}/></div>
+      <div class="row"><AccountMenu name={@me.name}/></div>
     </header>
     <main class="flow">children()</main>
   </div>

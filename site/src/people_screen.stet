@@ -1,76 +1,140 @@
-// The staff's list of accounts. For anyone else the query is refused, and they get the error page.
+// The hosts' list of accounts. For anyone else the query is refused, and they get the error page.
+import icons { Icon }
+import extra/data_table
+import widgets/dialog
+import widgets/menus
+import ../../share/roles { Role }
 import ../../src/account
 import ../../src/people { Person }
-import ../../src/roles { Role }
 import ./layout { Field, Shell }
+
+const roles_to_give = [Role.guardian, Role.host, Role.admin]
 
 view PeopleScreen() at "/people" in Shell {
   live everyone = await Server.people.list()
-  live is_admin = await Server.account.is_admin()
+  live me = await Server.account.me()
+  live columns = [
+    data_table.column("name", "Name"),
+    data_table.column("email", "Email"),
+    data_table.column("role", "Role"),
+    data_table.actions_column("Actions", width: 150),
+  ]
+  live table = data_table.table(@everyone, person => person.id, @columns, default_sort: "role,name")
+  var is_inviting = false
 
   <title>"People"</title>
-  <h1>"People"</h1>
-  <ul class="list">
-    for person in @everyone { <PersonRow person={person} is_admin={@is_admin}/> }
-  </ul>
-  <h2>"Invite someone"</h2>
-  <form
-    class="card"
-    on.submit={
-      await Server.people.invite(form)
-      form.reset()
+  <header>
+    <hgroup>
+      <h1>"People"</h1>
+      <p>"Let in only the families that you know. They'll see every child and room."</p>
+    </hgroup>
+    <button class="primary" on.click={@is_inviting = true}>"Invite someone"</button>
+  </header>
+  <div class="row"><data_table.Search table={@table}/></div>
+  <data_table.Table table={@table} label="People">
+    view cell(person, field) {
+      match field {
+        "role" => <Standing person={person}/>
+        "actions" => <PersonActions person={person} is_admin={@me.role is :admin}/>
+        else => "{@table.cell_text(person, field)}"
+      }
     }
-  >
-    <Field label="Their name" name="name" required autocomplete="off"/>
-    <Field label="Their email" name="email" type="email" required autocomplete="off"/>
-    <label>
-      "Their role"
-      <select name="role">
-        for role in Role.all.filter(it => @is_admin or it is :member) key role {
-          <option value={role}>{role.name}</option>
-        }
-      </select>
-    </label>
-    if @is_admin {
-      <p class="muted">"An admin can demote or disable any other admin, including you."</p>
-    }
-    <button class="primary">"Invite"</button>
-  </form>
+  </data_table.Table>
+  <data_table.Footer table={@table}/>
+  if @is_inviting {
+    <InviteDialog is_admin={@me.role is :admin} on.close={@is_inviting = false}/>
+  }
 }
 
-view PersonRow(person: Person, is_admin: Bool) {
-  <li tabindex="-1">
-    <div>
-      "{person.name} ({person.email})"
-      <small>
-        {person.role.name}
-        if person.is_invited { ", invited" }
-      </small>
-    </div>
-    if person.may_change {
-      for role in Role.all.filter(it => is_admin and it != person.role) key role {
-        <button
-          aria-label="Make {person.email} {role.name}"
-          on.click={await Server.people.set_role(person.id, role)}
-        >
-          "Make {role.name}"
-        </button>
-      }
-      verb = if person.is_disabled { "Enable" } else { "Disable" }
+view Standing(person: Person) {
+  if person.is_disabled {
+    <span class="badge danger">"Disabled"</span>
+  } else {
+    <span class="badge" class.warning={person.role is :waiting}>{person.role.label}</span>
+  }
+  if person.is_invited { <small class="muted">" Invited"</small> }
+}
+
+view PersonActions(person: Person, is_admin: Bool) {
+  <div class="row person-actions">
+    if person.role is :waiting and not person.is_disabled {
       <button
-        aria-label="{verb} {person.email}"
-        on.click={await Server.people.set_disabled(person.id, not person.is_disabled)}
+        class="small"
+        aria-label="Let {person.email} in"
+        on.click={await Server.people.let_in(person.id)}
       >
-        {verb}
+        "Let in"
       </button>
-      if person.is_invited {
-        <button
-          aria-label="Delete {person.email}"
-          on.click={await Server.people.withdraw(person.id)}
-        >
-          "Delete"
-        </button>
-      }
     }
-  </li>
+    if person.may_change and (is_admin or person.is_invited) {
+      <menus.Menu class="ghost icon small" aria-label="Change {person.email}">
+        view label() { <Icon name={icons.ellipsis}/> }
+        if is_admin { <AdminItems person={person}/> }
+        if person.is_invited {
+          <menus.MenuItem on.click={await Server.people.withdraw(person.id)}>
+            "Withdraw invitation"
+          </menus.MenuItem>
+        }
+      </menus.Menu>
+    }
+  </div>
+}
+
+view AdminItems(person: Person) {
+  for role in roles_to_give if role != person.role {
+    <menus.MenuItem on.click={await Server.people.set_role(person.id, role)}>
+      "Make {role.name}"
+    </menus.MenuItem>
+  }
+  if person.is_disabled {
+    <menus.MenuItem on.click={await Server.people.set_disabled(person.id, false)}>
+      "Enable"
+    </menus.MenuItem>
+  } else {
+    <menus.MenuItem on.click={disable(person)}>"Disable"</menus.MenuItem>
+  }
+}
+
+// This isn't in the menu's view, since the question has to outlast the menu.
+action disable(person: Person) {
+  skip if running
+
+  is_sure = await dialog.confirm(
+    "Disable {person.name}'s account?",
+    detail: "They'll be signed out, and won't be able to sign in.",
+    accept: "Disable account",
+    is_destructive: true,
+  )
+  if is_sure { await Server.people.set_disabled(person.id, true) }
+}
+
+view InviteDialog(is_admin: Bool, on.close) {
+  <dialog.Dialog aria-label="Invitation" on.close={on.close()}>
+    <h2>"Invite someone to the club"</h2>
+    <form
+      on.submit={
+        await Server.people.invite(form)
+        form.reset()
+        on.close()
+      }
+    >
+      <Field label="Their name" name="name" required autocomplete="off"/>
+      <Field label="Their email" name="email" type="email" required autocomplete="off"/>
+      <label>
+        "Their role"
+        <select name="role">
+          for role in roles_to_give if is_admin or role is :guardian {
+            <option value={role}>{role.label}</option>
+          }
+        </select>
+      </label>
+      if is_admin {
+        <p class="muted">"An admin can demote or disable any other admin, including you."</p>
+      }
+      <footer>
+        <button type="button" on.click={on.close()}>"Cancel"</button>
+        <button class="primary">"Invite"</button>
+      </footer>
+    </form>
+  </dialog.Dialog>
 }
