@@ -2,7 +2,11 @@
 // test the user themselves.
 import calls
 import server/backend { Staff, User }
+import server/private_rows
+import ../share/activity { Activity }
 import ../share/roles { Role }
+import ./agreement { has_approved }
+import ./answers { Answers }
 import ./state { Child, State }
 
 // A user who has been let into the club. Only this module can make one, so a query can't skip that
@@ -40,4 +44,50 @@ pub fn may_change_account(staff: Staff, id: Str, rank: Int) -> Bool {
 // The viewer's own children, with their ids, in the order that they were added.
 pub fn own_children(db: State, viewer: Viewer) -> List<(Text, Child)> {
   db.children.all_with_key(it => it.guardian, viewer.id).to_list()
+}
+
+pub fn club_children(db: State, _viewer: Viewer) -> List<(Text, Child)> {
+  db.children.all().to_list()
+}
+
+pub fn child(db: State, _viewer: Viewer, id: Str) -> Child {
+  db.children.get(id) else fail calls.not_found("That child is no longer in the club.")
+}
+
+// A child whose guardian is the viewer.
+pub check OwnChild { pub readonly id: Text, pub readonly child: Child }
+
+pub fn own_child(db: State, viewer: Viewer, id: Str) -> OwnChild {
+  claim succeeds == (db.children.row(id)?.guardian_id == viewer.id)
+  claim if succeeds { result.id == id and db.children.row(id) == result.child }
+
+  found = child(db, viewer, id)
+  if found.guardian_id != viewer.id {
+    fail calls.forbidden("Only a child's own guardian can do that.")
+  }
+
+  OwnChild { id, child: found }
+}
+
+// ## Approvals
+
+// What a family has said about their own child and a friend.
+pub fn answers_for(db: State, own: OwnChild, friend_id: Str) -> Answers {
+  claim every activity: Activity {
+    (result.about(activity) is :yes) == has_approved(db, own.id, friend_id, activity)
+  }
+
+  stored = db.approvals.get((own.id, friend_id)) else return Answers {}
+  stored.read(private_rows.read_as(stored.owner)) else never
+}
+
+// What the friend's family has approved in return. Their "no" looks just like no answer.
+pub fn approved_in_return(db: State, own: OwnChild, friend_id: Str) -> List<Activity> {
+  claim every activity: Activity {
+    result.has(activity) == has_approved(db, friend_id, own.id, activity)
+  }
+
+  stored = db.approvals.get((friend_id, own.id)) else return []
+  theirs = stored.read(private_rows.read_as(stored.owner)) else never
+  Activity.all.filter(activity => theirs.about(activity) is :yes)
 }

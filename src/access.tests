@@ -12,6 +12,8 @@ test "each route keeps users apart" with scenarios {
   access_test.run(play, set_up_users, [
     :shared("/_calls/account/join"),
     :shared("/_calls/reset/*"),
+    :shared_reply("/_calls/approvals/friends"),
+    :shared_input("/_calls/approvals/set", "friend_ids"),
   ])
 }
 

@@ -7,6 +7,18 @@ pub fn add_child(guardian: TestClient, nickname: Nickname, animal: Animal = :fox
   guardian.send(Server.children.add(Profile { nickname, animal, age_group: :seven_to_nine }))
 }
 
+// A child in a scene, with a client for their guardian.
+pub data Kid { id: Text, guardian: TestClient }
+
+pub fn kid(guardian_name: Str, nickname: Nickname, animal: Animal = :fox) -> Kid {
+  guardian = joined(guardian_name)
+  Kid { id: add_child(guardian, nickname, animal), guardian }
+}
+
+pub fn Kid.sibling(self, nickname: Nickname, animal: Animal = :fox) -> Kid {
+  Kid { id: add_child(@guardian, nickname, animal), guardian: @guardian }
+}
+
 test "a guardian adds a child, and sees only their own" with scenarios, test_tabs {
   play(() => {
     _ = add_child(joined("bo"), "Leo")

@@ -1,10 +1,12 @@
 // What the server saves, and the rules that it follows. Rows are held in memory, and each change is
 // synced to a log on disk before the reply is sent.
 import server/members
+import server/private_rows { Private }
 import server/saved_state
 import server/store
 import ../share/profile { AgeGroup, Animal }
 import ../share/roles { Role }
+import ./answers { Answers }
 
 // A form shows the message that follows each `where`.
 pub type UserName = Text
@@ -25,6 +27,9 @@ pub type State {
   // By user id. Show these to others, and not email addresses.
   pub names: store.Table<Text, UserName> = store.Table(),
   pub children: store.Table<Text, Child, store.InMemory, ChildIndexes> = store.Table(),  // by id
+
+  // By a child's id and then a friend's. Each pair has two rows, one from each family.
+  pub approvals: store.Table<(Text, Text), Private<Answers>> = store.Table(),
 }
 
 pub State is store.Tables
@@ -50,7 +55,7 @@ pub State is saved_state.Stored {
   // This runs after every change, whichever mutation, job or sign-up made it. If a rule is broken,
   // nothing is saved. state.tests breaks each one on purpose.
   fn rules(before: State, after: State, edit tx: saved_state.Tx) {
-    State { names, children } = after
+    State { names, children, approvals } = after
 
     only_own_name = names.all_changes(before.names, (member_id, _, _) => member_id == tx.user_id)
     tx.guard_rule(
@@ -70,5 +75,13 @@ pub State is saved_state.Stored {
     kept_own_children =
       tx.keeps_rule("only a child's guardian adds, edits or removes them", only_own_children)
     proved require kept_own_children
+
+    only_own_approvals = approvals.all_changes(before.approvals, ((child_id, _), _, _) => {
+      before.children.get(child_id)?.guardian_id == tx.user_id
+    })
+
+    kept_own_approvals =
+      tx.keeps_rule("guardians change approvals only for their own children", only_own_approvals)
+    proved require kept_own_approvals
   }
 }

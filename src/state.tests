@@ -1,13 +1,15 @@
 // These tests break each rule in `State.rules` on purpose. The mutations never do, so nothing else
 // would notice if a rule were weakened or removed.
 
-// Mia is Ann's child, Leo is Bo's and Zoe is Cy's.
+// Mia is Ann's child, Leo is Bo's and Zoe is Cy's. Only Mia and Leo are approved for each other.
 fn sample_state() -> State {
   var sample = State {}
   for (id, guardian_id) in [("mia", "ann"), ("leo", "bo"), ("zoe", "cy")] {
     sample.children.insert(id, child_of(guardian_id))
   }
 
+  approve_all(edit sample, "mia", "leo")
+  approve_all(edit sample, "leo", "mia")
   sample
 }
 
@@ -38,4 +40,19 @@ test "only a child's guardian adds, edits or removes them" {
   expect broken_rule("bo", db => db.children.put("max", child_of("ann"))) == rule
   expect broken_rule("bo", :admin, db => db.children.remove("mia")) == rule
   expect broken_rule(each("ann", "bo"), db => db.children.put("mia", child_of("bo"))) == rule
+}
+
+fn approve_all(edit db: State, child_id: Str, friend_id: Str) {
+  owner = db.children.get(child_id)?.guardian_id else never
+  answers = Answers { play: :yes, build: :yes, chat: :yes }
+  db.approvals.put((child_id, friend_id), Private(owner, answers))
+}
+
+test "guardians change approvals only for their own children" {
+  rule = "guardians change approvals only for their own children"
+  role: Role = each(:guardian, :host, :admin)
+  expect broken_rule("ann", role, db => approve_all(edit db, "mia", "zoe")) is none
+  expect broken_rule("ann", role, db => db.approvals.remove(("mia", "leo"))) is none
+  expect broken_rule("ann", role, db => approve_all(edit db, "zoe", "mia")) == rule
+  expect broken_rule("ann", role, db => db.approvals.remove(("leo", "mia"))) == rule
 }

@@ -1,0 +1,31 @@
+// What a pair or a group of children may do together. Nothing here tells which family said no.
+import server/private_rows
+import ../share/activity { Activity }
+import ./state { State }
+
+// Whether a child's own family has approved their doing this with a friend. The claims are stated
+// with this, and the code never calls it.
+pub spec fn has_approved(db: State, child: Str, friend: Str, activity: Activity) -> Bool {
+  db.approvals.row((child, friend)) is some(stored)
+    and stored.read(private_rows.read_as(stored.owner)) is some(answers)
+    and answers.about(activity) is :yes
+}
+
+pub fn is_agreed(db: State, one: Str, other: Str, activity: Activity) -> Bool {
+  claim result
+    == (has_approved(db, one, other, activity) and has_approved(db, other, one, activity))
+
+  ours = db.approvals.get((one, other)) else return false
+  theirs = db.approvals.get((other, one)) else return false
+  ours.read(private_rows.read_as(ours.owner))?.about(activity) == :yes
+    and theirs.read(private_rows.read_as(theirs.owner))?.about(activity) == :yes
+}
+
+pub fn allows(db: State, group: [Text], activity: Activity) -> Bool {
+  // Each pair comes up in both orders, so this asks both families.
+  claim result == every child in group {
+    every friend in group { child == friend or has_approved(db, child, friend, activity) }
+  }
+
+  group.all(one => group.all(other => one == other or is_agreed(db, one, other, activity)))
+}

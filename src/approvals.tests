@@ -1,0 +1,78 @@
+import server/scenarios { TestClient }
+import ./account { signed_in }
+import ./children { Kid, kid }
+import ./main { play }
+
+// These speak for the first child's family alone.
+pub fn approve(child: Kid, friend: Kid, activities: List<Activity>) {
+  child.guardian.send(Server.approvals.set(child.id, [friend.id], activities, true))
+}
+
+pub fn withdraw(child: Kid, friend: Kid, activities: List<Activity>) {
+  child.guardian.send(Server.approvals.set(child.id, [friend.id], activities, false))
+}
+
+// Has both families approve these activities, for every pair in the group.
+pub fn agree(group: [Kid], activities: List<Activity>) {
+  for child in group {
+    friend_ids = group.filter(friend => friend.id != child.id).map(friend => copy friend.id)
+    child.guardian.send(Server.approvals.set(child.id, friend_ids, activities, true))
+  }
+}
+
+pub fn known(child: Kid, friend: Kid) -> Approvals {
+  everyone = child.guardian.send(Server.approvals.friends(child.id))
+  (everyone.first_where(it => it.child.id == friend.id) else panic("not listed")).approvals
+}
+
+const nothing_known = Approvals { ours: [], theirs: [], asked: [] }
+
+test "an approval is for one child, one friend and one activity" with scenarios {
+  play(() => {
+    (mia, leo, zoe) = (kid("Ann", "Mia"), kid("Bo", "Leo"), kid("Cy", "Zoe"))
+    max = mia.sibling("Max")
+    approve(mia, leo, [:build, :chat])
+    withdraw(mia, leo, [:chat])
+    expect known(mia, leo) == Approvals { ours: [:build], theirs: [], asked: [] }
+    expect known(leo, mia) == Approvals { ours: [], theirs: [:build], asked: [:build] }
+    expect known(mia, zoe) == nothing_known and known(max, leo) == nothing_known
+  })
+}
+
+test "a guardian answers once for a brother and a sister" with scenarios {
+  play(() => {
+    mia = kid("Ann", "Mia")
+    max = mia.sibling("Max")
+    expect known(mia, max) == nothing_known
+    approve(mia, max, [:play])
+    expect known(max, mia) == Approvals { ours: [:play], theirs: [:play], asked: [] }
+    withdraw(max, mia, [:play])
+    expect known(mia, max) == nothing_known
+  })
+}
+
+test "nobody else sees or changes a child's approvals, not even an admin" with scenarios {
+  play(() => {
+    (mia, leo) = (kid("Ann", "Mia"), kid("Bo", "Leo"))
+    approve(mia, leo, [:play])
+    for meddler in [copy leo.guardian, signed_in("admin")] {
+      change = Server.approvals.set(mia.id, [leo.id], [:play, :chat], each(true, false))
+      expect meddler.send(change) fails e
+        and e.message == "Only a child's own guardian can do that."
+      expect meddler.send(Server.approvals.friends(mia.id)) fails e and e.kind is :forbidden
+    }
+
+    expect known(mia, leo).ours == [:play]
+  })
+}
+
+test "if one of several friends can't be approved, none is" with scenarios {
+  play(() => {
+    (mia, leo) = (kid("Ann", "Mia"), kid("Bo", "Leo"))
+    for other in [copy mia.id, "nobody"] {
+      expect mia.guardian.send(Server.approvals.set(mia.id, [leo.id, other], [:play], true)) fails _
+    }
+
+    expect known(mia, leo) == nothing_known
+  })
+}
