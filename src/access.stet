@@ -7,7 +7,7 @@ import ../share/activity { Activity }
 import ../share/roles { Role }
 import ./agreement { has_approved }
 import ./answers { Answers }
-import ./state { Child, State }
+import ./state { Child, Note, Room, State }
 
 // A user who has been let into the club. Only this module can make one, so a query can't skip that
 // check, or ask as someone else.
@@ -90,4 +90,46 @@ pub fn approved_in_return(db: State, own: OwnChild, friend_id: Str) -> List<Acti
   stored = db.approvals.get((friend_id, own.id)) else return []
   theirs = stored.read(private_rows.read_as(stored.owner)) else never
   Activity.all.filter(activity => theirs.about(activity) is :yes)
+}
+
+// ## Rooms
+
+pub fn check_is_host(viewer: Viewer) {
+  if viewer.rank < Role.host.rank { fail calls.forbidden("Only a host can set up a room.") }
+}
+
+// Admins stand in for any host, so that a room isn't stranded when its host leaves.
+pub fn Viewer.hosts(self, room: Room) -> Bool {
+  @rank >= Role.admin.rank or (@rank >= Role.host.rank and room.host_id == @id)
+}
+
+pub fn Viewer.is_guardian_of(self, db: State, child_id: Str) -> Bool {
+  db.children.get(child_id)?.guardian_id == @id
+}
+
+pub fn room(db: State, _viewer: Viewer, id: Str) -> Room {
+  db.rooms.get(id) else fail calls.not_found("That room has been canceled, or never existed.")
+}
+
+pub fn hosted_room(db: State, viewer: Viewer, id: Str) -> Room {
+  found = room(db, viewer, id)
+  if not viewer.hosts(found) { fail calls.forbidden("Only this room's host can do that.") }
+  found
+}
+
+// With the link to a room, a child could turn up whether or not they're approved.
+pub fn directions(db: State, viewer: Viewer, room_id: Str) -> Note? {
+  claim if result is not none {
+    db.rooms.row(room_id) is some(asked)
+      and (viewer.hosts(asked)
+        or (asked.children.any(id => viewer.is_guardian_of(db, id))
+          and agreement.allows(db, asked.children, asked.plan.activity)))
+  }
+
+  found = try db.rooms.get(room_id)
+  is_expected =
+    found.children.any(id => viewer.is_guardian_of(db, id)) and not agreement.is_paused(db, found)
+  if not viewer.hosts(found) and not is_expected { return none }
+  stored = try db.directions.get(room_id)
+  stored.read(private_rows.read_as(room_id))
 }

@@ -2,6 +2,7 @@ import server/access_test { Customer }
 import server/scenarios { anonymous }
 import server/two_worlds
 import ./account { joined, newcomer, signed_in }
+import ./hosting { Details, castle, open_room }
 import ./main { play }
 import ./people { invited }
 
@@ -50,10 +51,11 @@ fn set_up_users(name: Str) -> Customer {
   expect signed_out.post("/_calls/sign_out", "").status() == 204
   ((clerk, _), (leaver, leaver_id)) =
     (invited("clerk-{name}", :host), invited("left-{name}", :host))
+  _ = open_room(clerk, Details { ..castle(), title: "{name}'s room" })
   Customer {
     people: [user],
     staff: [copy admin, copy clerk],  // They may see every user's data.
-    staff_only: ["/_calls/people/*"],
+    staff_only: ["/_calls/people/*", "/_calls/hosting/*"],
     refused: [
       (signed_out, "/_calls/account/me"),
       (newcomer("new-{name}"), only_once_let_in),

@@ -1,7 +1,7 @@
 // What a pair or a group of children may do together. Nothing here tells which family said no.
 import server/private_rows
 import ../share/activity { Activity }
-import ./state { State }
+import ./state { Room, State }
 
 // Whether a child's own family has approved their doing this with a friend. The claims are stated
 // with this, and the code never calls it.
@@ -28,4 +28,9 @@ pub fn allows(db: State, group: [Text], activity: Activity) -> Bool {
   }
 
   group.all(one => group.all(other => one == other or is_agreed(db, one, other, activity)))
+}
+
+// This is worked out each time and never saved, so it can't lag behind a withdrawal.
+pub fn is_paused(db: State, room: Room) -> Bool {
+  not allows(db, room.children, room.plan.activity)
 }

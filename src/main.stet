@@ -24,6 +24,7 @@ claim never uses private_rows.read_as except [
   agreement.is_agreed,
   access.answers_for,
   access.approved_in_return,
+  access.directions,
 ]
 
 fn main() {

@@ -1,6 +1,6 @@
 import test_tabs { css, open_tab }
 import server/scenarios { TestClient, anonymous, becomes_true, checkpoint }
-import ./account { join_by_form, joined, mailed_code, newcomer, signed_in }
+import ./account { email_of, join_by_form, joined, mailed_code, newcomer, signed_in }
 import ./main { play }
 import ./people
 import ./reset
@@ -9,7 +9,7 @@ import ../share/roles { Role }
 // Returns someone whom the admin has invited, and their account's id.
 pub fn invited(name: Str, role: Role = :guardian) -> (TestClient, Text) {
   (admin, since) = (signed_in("admin"), checkpoint())
-  admin.send(Server.people.invite(name, "{name}@example.com", role))
+  admin.send(Server.people.invite(name, email_of(name), role))
   anonymous().send(Server.reset.set_password(mailed_code(name, since), "a-password"))
   (signed_in(name), id_of(admin, name))
 }
@@ -21,7 +21,7 @@ pub fn admit(name: Str) {
 
 pub fn id_of(staff: TestClient, name: Str) -> Text {
   everyone = staff.send(Server.people.list())
-  copy (everyone.first_where(it => it.email == "{name}@example.com") else panic("not listed")).id
+  copy (everyone.first_where(it => it.email == email_of(name)) else panic("not listed")).id
 }
 
 test "a newcomer waits until a host lets them in" with scenarios, test_tabs {

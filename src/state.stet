@@ -4,9 +4,11 @@ import server/members
 import server/private_rows { Private }
 import server/saved_state
 import server/store
+import ../share/activity { Activity }
 import ../share/profile { AgeGroup, Animal }
 import ../share/roles { Role }
 import ./answers { Answers }
+import ./room_rules
 
 // A form shows the message that follows each `where`.
 pub type UserName = Text
@@ -23,6 +25,39 @@ pub ChildIndexes is store.Indexes<Text, Child> {
   fn add_keys(edit self, _id: Text, child: Child) { @guardian.add(child.guardian_id) }
 }
 
+pub type Title = Text
+  where not it.is_blank() and it.char_count() <= 60, "Enter a name of up to 60 characters."
+
+pub type Note = Text where it.char_count() <= 500, "Keep this to 500 characters."
+pub type Minutes = Int where 15 <= it <= 240, "A room lasts from 15 to 240 minutes."
+pub type Places = Int where 2 <= it <= 10, "A room has from 2 to 10 places."
+
+pub data Plan {
+  title: Title,
+  about: Note,
+  activity: Activity,
+  starts: Moment,
+  minutes: Minutes,
+  places: Places,
+}
+
+pub fn Plan.ends(self) -> Moment { @starts + 1m * @minutes }
+
+// `children` has the ids of those who are signed up, in the order that they joined.
+pub data Room { host_id: Text, plan: Plan, children: List<Text> = [] }
+  where children.size <= plan.places
+
+pub fn Room.is_over(self, now: Moment) -> Bool { @plan.ends() <= now }
+
+pub data RoomIndexes { ends: store.Index<Moment>, child: store.Index<Text> }
+
+pub RoomIndexes is store.Indexes<Text, Room> {
+  fn add_keys(edit self, _id: Text, room: Room) {
+    @ends.add(room.plan.ends())
+    for child_id in room.children { @child.add(child_id) }
+  }
+}
+
 pub type State {
   // By user id. Show these to others, and not email addresses.
   pub names: store.Table<Text, UserName> = store.Table(),
@@ -30,6 +65,10 @@ pub type State {
 
   // By a child's id and then a friend's. Each pair has two rows, one from each family.
   pub approvals: store.Table<(Text, Text), Private<Answers>> = store.Table(),
+  pub rooms: store.Table<Text, Room, store.InMemory, RoomIndexes> = store.Table(),  // by id
+
+  // How to get into each room. The room's id is both the key and the owner.
+  pub directions: store.Table<Text, Private<Note>> = store.Table(),
 }
 
 pub State is store.Tables
@@ -55,7 +94,7 @@ pub State is saved_state.Stored {
   // This runs after every change, whichever mutation, job or sign-up made it. If a rule is broken,
   // nothing is saved. state.tests breaks each one on purpose.
   fn rules(before: State, after: State, edit tx: saved_state.Tx) {
-    State { names, children, approvals } = after
+    State { names, children, approvals, rooms, directions } = after
 
     only_own_name = names.all_changes(before.names, (member_id, _, _) => member_id == tx.user_id)
     tx.guard_rule(
@@ -83,5 +122,23 @@ pub State is saved_state.Stored {
     kept_own_approvals =
       tx.keeps_rule("guardians change approvals only for their own children", only_own_approvals)
     proved require kept_own_approvals
+
+    only_host_plans = rooms.all_changes(
+      before.rooms,
+      (_, was, room) => room_rules.only_host_plans(tx, was, room),
+    )
+      and directions.all_changes(before.directions, (id, _, _) => {
+        room = before.rooms.get(id) else rooms.get(id) else return false
+        room_rules.is_in_charge(tx, room)
+      })
+
+    kept_plans = tx.keeps_rule("only its host or an admin plans or cancels a room", only_host_plans)
+    proved require kept_plans
+
+    activity_stays =
+      rooms.all_changes(before.rooms, (_, was, room) => room_rules.activity_stays(was, room))
+    kept_activity =
+      tx.keeps_rule("the activity doesn't change while anyone is signed up", activity_stays)
+    proved require kept_activity
   }
 }

@@ -1,6 +1,7 @@
 // These tests break each rule in `State.rules` on purpose. The mutations never do, so nothing else
 // would notice if a rule were weakened or removed.
 
+// Hana hosts one room, which Mia is in.
 // Mia is Ann's child, Leo is Bo's and Zoe is Cy's. Only Mia and Leo are approved for each other.
 fn sample_state() -> State {
   var sample = State {}
@@ -10,11 +11,18 @@ fn sample_state() -> State {
 
   approve_all(edit sample, "mia", "leo")
   approve_all(edit sample, "leo", "mia")
+  sample.rooms.insert("castle", room_with(["mia"]))
   sample
 }
 
 fn child_of(guardian_id: Str) -> Child {
   Child { guardian_id, nickname: "Someone", animal: :fox, age_group: :seven_to_nine }
+}
+
+fn room_with(children: List<Text>, activity: Activity = :build, starts_in: Duration = 1h) -> Room {
+  starts = Moment.epoch() + starts_in
+  plan = Plan { title: "Castle", about: "", activity, starts, minutes: 60, places: 4 }
+  Room { host_id: "hana", plan, children }
 }
 
 // Returns the name of the rule that stops `user_id` from making this edit, if any does.
@@ -55,4 +63,28 @@ test "guardians change approvals only for their own children" {
   expect broken_rule("ann", role, db => db.approvals.remove(("mia", "leo"))) is none
   expect broken_rule("ann", role, db => approve_all(edit db, "zoe", "mia")) == rule
   expect broken_rule("ann", role, db => db.approvals.remove(("leo", "mia"))) == rule
+}
+
+test "only its host or an admin plans or cancels a room" {
+  rule = "only its host or an admin plans or cancels a room"
+  later = room_with(["mia"], starts_in: 5h)
+  expect broken_rule("hana", :host, db => db.rooms.put("new", room_with([]))) is none
+  expect broken_rule("hana", :host, db => db.rooms.put("castle", later)) is none
+  expect broken_rule("di", :admin, db => db.rooms.remove("castle")) is none
+  expect broken_rule("hana", :guardian, db => db.rooms.put("new", room_with([]))) == rule
+  expect broken_rule("hana", :guardian, db => db.rooms.remove("castle")) == rule
+  expect broken_rule("di", :host, db => db.rooms.put("new", room_with([]))) == rule
+  expect broken_rule("di", :host, db => db.rooms.put("castle", later)) == rule
+  expect broken_rule("di", :host, db => db.directions.put("castle", Private("castle", "Here")))
+    == rule
+  expect broken_rule("di", :host, db => db.rooms.put("castle", Room {
+    ..room_with(["mia"]),
+    host_id: "di",
+  })) == rule
+}
+
+test "the activity doesn't change while anyone is signed up" {
+  expect broken_rule("hana", :host, db => db.rooms.put("castle", room_with([], :chat))) is none
+  expect broken_rule("hana", :host, db => db.rooms.put("castle", room_with(["mia"], :chat)))
+    == "the activity doesn't change while anyone is signed up"
 }

@@ -1,0 +1,100 @@
+// Setting up, changing and canceling a room.
+import calls { Edit, Seen }
+import server/backend { Tx, User }
+import server/private_rows { Private }
+import ../share/activity { Activity }
+import ./access
+import ./state { Minutes, Note, Places, Plan, Room, State, Title }
+
+const max_notice = 24h * 366
+
+// What a host fills in.
+pub data Details {
+  title: Title,
+  about: Note,
+  activity: Activity,
+  starts: Moment,
+  minutes: Minutes,
+  places: Places,
+  directions: Note,
+}
+
+fn Details.plan(self) -> Plan {
+  Details { title, about, activity, starts, minutes, places, .. } = self
+  Plan { title, about, activity, starts, minutes, places }
+}
+
+fn details_of(db: State, viewer: access.Viewer, id: Str, room: Room) -> Details {
+  Plan { title, about, activity, starts, minutes, places } = room.plan
+  directions = access.directions(db, viewer, id) else ""
+  Details { title, about, activity, starts, minutes, places, directions }
+}
+
+export query details(user: User, db: State, id: Text) -> Details {
+  viewer = access.viewer(user)
+  details_of(db, viewer, id, access.hosted_room(db, viewer, id))
+}
+
+export mutation set_up(user: User, edit db: State, edit tx: Tx, details: Details) -> Text {
+  access.check_is_host(access.viewer(user))
+  check_start(details.starts, tx.now)
+  id = tx.new_id()
+  db.rooms.insert(id, Room { host_id: user.id, plan: details.plan() })
+  db.directions.put(id, Private(id, details.directions))
+  id
+}
+
+export mutation change(
+  user: User,
+  edit db: State,
+  edit tx: Tx,
+  id: Text,
+  edited: Edit<Details>,
+) -> Details {
+  viewer = access.viewer(user)
+  room = access.hosted_room(db, viewer, id)
+  check_not_over(room, tx.now)
+  details = edited.over(details_of(db, viewer, id, room))
+  plan = details.plan()
+  if plan.starts != room.plan.starts { check_start(plan.starts, tx.now) }
+  check_suits_children(room, plan)
+  db.rooms.put(id, Room { ..room, plan })
+  db.directions.put(id, Private(id, details.directions))
+  details
+}
+
+// `seen_count` is how many children the host was told that this would affect.
+export mutation cancel(user: User, edit db: State, edit tx: Tx, id: Text, seen_count: Seen<Int>) {
+  room = access.hosted_room(db, access.viewer(user), id)
+  check_not_over(room, tx.now)
+  seen_count.check_unchanged(room.children.size)
+  db.rooms.remove(id)
+  db.directions.remove(id)
+}
+
+pub fn check_not_over(room: Room, now: Moment) {
+  if room.is_over(now) { fail calls.invalid("This room is over.") }
+}
+
+fn check_start(starts: Moment, now: Moment) {
+  if starts <= now {
+    fail calls.invalid("That time has already passed.", field: "starts")
+  }
+
+  if starts > now + max_notice {
+    fail calls.invalid("Choose a time within the next year.", field: "starts")
+  }
+}
+
+fn check_suits_children(room: Room, plan: Plan) {
+  if plan.activity != room.plan.activity and not room.children.is_empty() {
+    fail calls.invalid(
+      "Families have signed up for {room.plan.activity.doing}, so that can't change.",
+      field: "activity",
+    )
+  }
+
+  if plan.places < room.children.size {
+    fail calls.invalid("{room.children.size} children are already signed up.", field: "places")
+  }
+}

@@ -1,0 +1,85 @@
+import time
+import server/scenarios { TestClient, wait }
+import ./account { joined, signed_in }
+import ./main { play }
+import ./people { invited }
+
+pub fn new_host(name: Str = "Hana") -> TestClient { invited(name, :host).0 }
+
+// A scene starts on Monday, March 1, just after 09:00 UTC.
+pub fn in_march(day: Int, clock: Str) -> Moment {
+  time.parse("2027-03-{day.zero_pad(2)}T{clock}:00Z") else never
+}
+
+// An hour of building for four, on the scene's first afternoon.
+pub fn castle() -> Details {
+  Details {
+    title: "Castle builders",
+    about: "",
+    activity: :build,
+    starts: in_march(1, "16:00"),
+    minutes: 60,
+    places: 4,
+    directions: "The password is drawbridge",
+  }
+}
+
+pub fn open_room(host: TestClient, planned: Details = castle()) -> Text {
+  host.send(Server.hosting.set_up(planned))
+}
+
+pub fn replan(host: TestClient, id: Str, planned: Details) {
+  _ = host.send(Server.hosting.change(id, Edit.of(host.send(Server.hosting.details(id)), planned)))
+}
+
+test "a room starts in the future, and within a year" with scenarios {
+  play(() => {
+    hana = new_host()
+    expect open_room(hana, Details { ..castle(), starts: in_march(1, "08:59") }) fails e
+      and e.message == "That time has already passed."
+    expect open_room(hana, Details { ..castle(), starts: in_march(3, "09:00") + 24h * 365 }) fails e
+      and e.message == "Choose a time within the next year."
+  })
+}
+
+test "a room can be changed once it has begun, but not once it's over" with scenarios {
+  play(() => {
+    hana = new_host()
+    id = open_room(hana)
+    wait(7h + 30m)
+    renamed = Details { ..castle(), title: "Towers", directions: "Knock twice" }
+    replan(hana, id, renamed)
+    expect hana.send(Server.hosting.details(id)) == renamed
+    wait(30m)
+    expect replan(hana, id, castle()) fails e and e.message == "This room is over."
+    expect hana.send(Server.hosting.cancel(id, Seen.of(0))) fails e
+      and e.message == "This room is over."
+  })
+}
+
+test "only its host or an admin changes or cancels a room" with scenarios {
+  play(() => {
+    (hana, ann) = (new_host(), joined("Ann"))
+    id = open_room(hana)
+    expect open_room(ann) fails e and e.message == "Only a host can set up a room."
+    renaming = Edit.of(castle(), Details { ..castle(), title: "Mine now" })
+    for meddler in [ann, new_host("Hugo")] {
+      expect meddler.send(Server.hosting.details(id)) fails e and e.kind is :forbidden
+      expect meddler.send(Server.hosting.change(id, renaming)) fails e and e.kind is :forbidden
+      expect meddler.send(Server.hosting.cancel(id, Seen.of(0))) fails e and e.kind is :forbidden
+    }
+
+    signed_in("admin").send(Server.hosting.cancel(id, Seen.of(0)))
+    expect hana.send(Server.hosting.details(id)) fails e and e.kind is :not_found
+  })
+}
+
+test "an edit from an old screen doesn't undo someone else's" with scenarios {
+  play(() => {
+    hana = new_host()
+    id = open_room(hana)
+    replan(signed_in("admin"), id, Details { ..castle(), places: 6 })
+    late = Edit.of(castle(), Details { ..castle(), title: "Towers" })
+    expect hana.send(Server.hosting.change(id, late)) fails e and e.code == "changed_elsewhere"
+  })
+}
