@@ -1,10 +1,13 @@
+import calls { Seen }
 import server/access_test { Customer }
 import server/scenarios { anonymous }
 import server/two_worlds
 import ./account { joined, newcomer, signed_in }
+import ./children { Kid, add_child }
 import ./hosting { Details, castle, open_room }
 import ./main { play }
 import ./people { invited }
+import ./sign_ups { sign_up, taking_out }
 
 // This fails if a user can see or change what's another's, or use what's only for staff. It finds
 // each export by itself, and is told what the club is meant to share.
@@ -15,6 +18,9 @@ test "each route keeps users apart" with scenarios {
     :shared("/_calls/reset/*"),
     :shared_reply("/_calls/approvals/friends"),
     :shared_input("/_calls/approvals/set", "friend_ids"),
+    // Any family may use any room, though only for their own child.
+    :shared_input("/_calls/sign_ups/join /_calls/sign_ups/leave", "room_id"),
+    :shared_table("rooms"),
   ])
 }
 
@@ -51,11 +57,17 @@ fn set_up_users(name: Str) -> Customer {
   expect signed_out.post("/_calls/sign_out", "").status() == 204
   ((clerk, _), (leaver, leaver_id)) =
     (invited("clerk-{name}", :host), invited("left-{name}", :host))
-  _ = open_room(clerk, Details { ..castle(), title: "{name}'s room" })
+  planned = Details { ..castle(), title: "{name}'s room" }
+  clerk.send(Server.hosting.cancel(open_room(clerk, planned), Seen.of(0)))
+  (room, child) =
+    (open_room(clerk, planned), Kid { id: add_child(user, "{name} junior"), guardian: user })
+  sign_up(child, room)
+  clerk.send(taking_out(child, room, [child]))
+  sign_up(child, room)
   Customer {
     people: [user],
     staff: [copy admin, copy clerk],  // They may see every user's data.
-    staff_only: ["/_calls/people/*", "/_calls/hosting/*"],
+    staff_only: ["/_calls/people/*", "/_calls/hosting/*", "/_calls/sign_ups/take_out"],
     refused: [
       (signed_out, "/_calls/account/me"),
       (newcomer("new-{name}"), only_once_let_in),

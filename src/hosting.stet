@@ -4,6 +4,7 @@ import server/backend { Tx, User }
 import server/private_rows { Private }
 import ../share/activity { Activity }
 import ./access
+import ./admission
 import ./state { Minutes, Note, Places, Plan, Room, State, Title }
 
 const max_notice = 24h * 366
@@ -58,6 +59,7 @@ export mutation change(
   plan = details.plan()
   if plan.starts != room.plan.starts { check_start(plan.starts, tx.now) }
   check_suits_children(room, plan)
+  check_nobody_is_busy(db, viewer, id, room, plan)
   db.rooms.put(id, Room { ..room, plan })
   db.directions.put(id, Private(id, details.directions))
   details
@@ -96,5 +98,13 @@ fn check_suits_children(room: Room, plan: Plan) {
 
   if plan.places < room.children.size {
     fail calls.invalid("{room.children.size} children are already signed up.", field: "places")
+  }
+}
+
+fn check_nobody_is_busy(db: State, viewer: access.Viewer, id: Str, room: Room, plan: Plan) {
+  for child_id in room.children {
+    other = admission.clash(db, id, plan, child_id) else continue
+    nickname = access.child(db, viewer, child_id).nickname
+    fail calls.invalid("{nickname} is in {other.title} at that time.", field: "starts")
   }
 }

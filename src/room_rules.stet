@@ -2,7 +2,9 @@
 // before it's set up, and after it's canceled.
 import server/saved_state { Tx }
 import ../share/roles { Role }
-import ./state { Room }
+import ./admission
+import ./agreement
+import ./state { Room, State }
 
 pub fn is_in_charge(tx: Tx, room: Room) -> Bool {
   tx.role >= Role.admin.rank or (tx.role >= Role.host.rank and room.host_id == tx.user_id)
@@ -22,4 +24,41 @@ pub fn activity_stays(old_room: Room?, new_room: Room?) -> Bool {
   was = old_room else return true
   room = new_room else return true
   room.plan.activity == was.plan.activity or room.children.is_empty()
+}
+
+pub fn joining_keeps_activity(after: State, old_room: Room?, new_room: Room?) -> Bool {
+  room = new_room else return true
+  room.children.all(id => is_inside(old_room, id))
+    or agreement.allows(after, room.children, room.plan.activity)
+}
+
+pub fn only_guardian_signs_up(before: State, tx: Tx, old_room: Room?, new_room: Room?) -> Bool {
+  room = new_room else return true
+  room.children.all(id => {
+    is_inside(old_room, id) or (is_guardian(before, tx, id) and tx.now < room.plan.ends())
+  })
+}
+
+pub fn only_guardian_or_host_takes_out(
+  before: State,
+  tx: Tx,
+  old_room: Room?,
+  new_room: Room?,
+) -> Bool {
+  was = old_room else return true
+  is_in_charge(tx, was)
+    or was.children.all(id => is_inside(new_room, id) or is_guardian(before, tx, id))
+}
+
+pub fn nobody_is_double_booked(after: State, room_id: Str, new_room: Room?) -> Bool {
+  room = new_room else return true
+  room.children.all(id => admission.clash(after, room_id, room.plan, id) is none)
+}
+
+fn is_inside(room: Room?, child_id: Str) -> Bool {
+  room is some(found) and found.children.has(child_id)
+}
+
+pub fn is_guardian(db: State, tx: Tx, child_id: Str) -> Bool {
+  db.children.get(child_id)?.guardian_id == tx.user_id
 }

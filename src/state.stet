@@ -49,6 +49,10 @@ pub data Room { host_id: Text, plan: Plan, children: List<Text> = [] }
 
 pub fn Room.is_over(self, now: Moment) -> Bool { @plan.ends() <= now }
 
+pub fn Room.without(self, child_id: Str) -> Room {
+  Room { ..self, children: @children.filter(id => id != child_id) }
+}
+
 pub data RoomIndexes { ends: store.Index<Moment>, child: store.Index<Text> }
 
 pub RoomIndexes is store.Indexes<Text, Room> {
@@ -72,6 +76,11 @@ pub type State {
 }
 
 pub State is store.Tables
+
+// The rooms that a child is or was signed up for, with their ids.
+pub fn State.rooms_of(self, child_id: Str) -> List<(Text, Room)> {
+  @rooms.all_with_key(it => it.child, child_id).to_list()
+}
 
 pub const database = saved_state.Database<State>.new()
 
@@ -140,5 +149,34 @@ pub State is saved_state.Stored {
     kept_activity =
       tx.keeps_rule("the activity doesn't change while anyone is signed up", activity_stays)
     proved require kept_activity
+
+    joins_keep_activity = rooms.all_changes(
+      before.rooms,
+      (_, was, room) => room_rules.joining_keeps_activity(after, was, room),
+    )
+    kept_joins = tx.keeps_rule("joining never takes away the planned activity", joins_keep_activity)
+    proved require kept_joins
+
+    own_sign_ups = rooms.all_changes(
+      before.rooms,
+      (_, was, room) => room_rules.only_guardian_signs_up(before, tx, was, room),
+    )
+    kept_sign_ups =
+      tx.keeps_rule("only their guardian signs a child up, before the end", own_sign_ups)
+    proved require kept_sign_ups
+
+    fair_removals = rooms.all_changes(
+      before.rooms,
+      (_, was, room) => room_rules.only_guardian_or_host_takes_out(before, tx, was, room),
+    )
+    kept_removals =
+      tx.keeps_rule("only their guardian or the host takes a child out", fair_removals)
+    proved require kept_removals
+
+    no_clashes = rooms.all_changes(
+      before.rooms,
+      (id, _, room) => room_rules.nobody_is_double_booked(after, id, room),
+    )
+    tx.guard_rule("no child is in two rooms at the same time", no_clashes)
   }
 }

@@ -88,3 +88,48 @@ test "the activity doesn't change while anyone is signed up" {
   expect broken_rule("hana", :host, db => db.rooms.put("castle", room_with(["mia"], :chat)))
     == "the activity doesn't change while anyone is signed up"
 }
+
+test "joining never takes away the planned activity" {
+  rule = "joining never takes away the planned activity"
+  with_zoe = room_with(["mia", "zoe"])
+  expect broken_rule("bo", db => db.rooms.put("castle", room_with(["mia", "leo"]))) is none
+  expect broken_rule("cy", db => db.rooms.put("castle", with_zoe)) == rule
+
+  // One family's approval isn't enough.
+  expect broken_rule("cy", db => {
+    approve_all(edit db, "zoe", "mia")
+    db.rooms.put("castle", with_zoe)
+  }) == rule
+
+  // Nor is an approval that the same change withdraws.
+  expect broken_rule("bo", db => {
+    db.approvals.remove(("leo", "mia"))
+    db.rooms.put("castle", room_with(["mia", "leo"]))
+  }) == rule
+}
+
+test "only their guardian signs a child up, before the end" {
+  rule = "only their guardian signs a child up, before the end"
+  with_leo = room_with(["mia", "leo"])
+  expect broken_rule(each("ann", "hana"), :admin, db => db.rooms.put("castle", with_leo)) == rule
+  expect broken_rule(
+    "bo",
+    :admin,
+    db => db.rooms.put("castle", room_with(["mia", "leo"], starts_in: -1h)),
+  ) == rule
+}
+
+test "only their guardian or the host takes a child out" {
+  expect broken_rule("ann", db => db.rooms.put("castle", room_with([]))) is none
+  expect broken_rule("hana", :host, db => db.rooms.put("castle", room_with([]))) is none
+  expect broken_rule("bo", :host, db => db.rooms.put("castle", room_with([])))
+    == "only their guardian or the host takes a child out"
+}
+
+test "no child is in two rooms at the same time" {
+  next = Room { ..room_with(["mia"], starts_in: each(0m, 2h)), host_id: "ann" }
+  expect broken_rule("ann", :host, db => db.rooms.put("new", next)) is none
+  overlapping = Room { ..room_with(["mia"], starts_in: each(1m, 1h, 119m)), host_id: "ann" }
+  expect broken_rule("ann", :host, db => db.rooms.put("new", overlapping))
+    == "no child is in two rooms at the same time"
+}

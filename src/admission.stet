@@ -1,0 +1,45 @@
+// Whether a child can join a room.
+import ./agreement { has_approved }
+import ./state { Plan, Room, State }
+
+// `busy` has the name of the other room that the child is in at that time.
+pub type Obstacle = over | busy(title: Text) | full | paused | not_approved
+
+// Returns none if the child can join. The lists of rooms and the sign-up both ask this.
+pub fn obstacle(db: State, now: Moment, room_id: Str, room: Room, child_id: Str) -> Obstacle? {
+  // Refusing everyone would keep every rule, so this says exactly when a child is let in.
+  claim (result is none)
+    == (now < room.plan.ends()
+      and clash(db, room_id, room.plan, child_id) is none
+      and room.children.size < room.plan.places
+      and agreement.allows(db, room.children, room.plan.activity)
+      and every other in room.children {
+        other == child_id
+          or (has_approved(db, child_id, other, room.plan.activity)
+            and has_approved(db, other, child_id, room.plan.activity))
+      })
+
+  if room.is_over(now) { return :over }
+  if clash(db, room_id, room.plan, child_id) is some(other) { return :busy(other.title) }
+  if room.children.size >= room.plan.places { return :full }
+  if agreement.is_paused(db, room) { return :paused }
+  if not agreement.allows(db, room.children + [child_id], room.plan.activity) {
+    return :not_approved
+  }
+
+  none
+}
+
+// The plan of another room that the child is in, and that overlaps this one.
+pub fn clash(db: State, room_id: Str, plan: Plan, child_id: Str) -> Plan? {
+  db.rooms_of(child_id)
+    .first_where(((id, other)) => id != room_id and overlap(plan, other.plan))
+    .map(((_, other)) => copy other.plan)
+}
+
+// A child can go straight from a room that ends to one that starts.
+fn overlap(one: Plan, other: Plan) -> Bool {
+  claim result == (max(one.starts, other.starts) < min(one.ends(), other.ends()))
+
+  one.starts < other.ends() and other.starts < one.ends()
+}

@@ -1,0 +1,206 @@
+import calls { ExportCall }
+import tasks
+import server/scenarios { kill, start, wait }
+import ./approvals { agree, approve, withdraw }
+import ./children { Kid, kid }
+import ./hosting { Details, castle, in_march, new_host, open_room, replan }
+import ./main { play }
+
+with scenarios
+
+fn joining(child: Kid, room_id: Str, planned: Details) -> ExportCall<()> {
+  Details { activity, starts, minutes, .. } = planned
+  offer = Offer { room_id, activity, starts, ends: starts + 1m * minutes }
+  Server.sign_ups.join(child.id, Seen.of(offer))
+}
+
+pub fn sign_up(child: Kid, room_id: Str, planned: Details = castle()) {
+  child.guardian.send(joining(child, room_id, planned))
+}
+
+pub fn taking_out(
+  child: Kid,
+  room_id: Str,
+  inside: [Kid],
+  is_paused: Bool = false,
+) -> ExportCall<()> {
+  roster = Roster { room_id, child_ids: inside.map(it => copy it.id), is_paused }
+  Server.sign_ups.take_out(child.id, Seen.of(roster))
+}
+
+fn is_unapproved(error: calls.CallError) -> Bool {
+  error.message.contains("isn't approved with everyone")
+}
+
+test "a child joins only once both families approve the planned activity with everyone inside" {
+  play(() => {
+    room = open_room(new_host())
+    (mia, leo, zoe) = (kid("Ann", "Mia"), kid("Bo", "Leo"), kid("Cy", "Zoe"))
+    agree([mia, leo], [:build])
+    agree([mia, zoe], [:build])
+    agree([leo, zoe], [:play, :chat])
+    sign_up(mia, room)
+    sign_up(leo, room)
+    expect sign_up(zoe, room) fails e and is_unapproved(e)
+    (first, second) = each((copy leo, copy zoe), (copy zoe, copy leo))
+    approve(first, second, [:build])
+    expect sign_up(zoe, room) fails e and is_unapproved(e)
+    approve(second, first, [:build])
+    sign_up(zoe, room)
+  })
+}
+
+test "of two children who are signed up at once, and aren't approved for each other, one gets in" {
+  play(() => {
+    simulate(only: [], () => {
+      room = open_room(new_host())
+      mia = kid("Ann", "Mia")
+      rivals = [kid("Bo", "Leo"), kid("Cy", "Zoe")]
+      for rival in rivals { agree([mia, rival], [:build]) }
+      sign_up(mia, room)
+      replies =
+        tasks.map_index(2, i => rivals[i].guardian.post_call(joining(rivals[i], room, castle())))
+      expect replies.count(reply => reply.status() == 200) == 1
+      expect replies.count(reply => reply.contains("isn't approved with everyone")) == 1
+    })
+  })
+}
+
+test "four children race for two places, and exactly two get them" {
+  play(() => {
+    simulate(only: [], () => {
+      room = open_room(new_host(), Details { ..castle(), places: 2 })
+      kids = [kid("Ann", "Mia"), kid("Bo", "Leo"), kid("Cy", "Zoe"), kid("Di", "Ava")]
+      agree(kids, [:build])
+      replies =
+        tasks.map_index(4, i => kids[i].guardian.post_call(joining(kids[i], room, castle())))
+      expect replies.count(reply => reply.status() == 200) == 2
+      expect replies.count(reply => reply.contains("This room is full.")) == 2
+    })
+  })
+}
+
+test "a pause outlasts a restart, and keeps others out until one of the pair is taken out" {
+  play(() => {
+    hana = new_host()
+    room = open_room(hana)
+    (mia, leo, zoe, ava) = (kid("Ann", "Mia"), kid("Bo", "Leo"), kid("Cy", "Zoe"), kid("Di", "Ava"))
+    agree([mia, leo, zoe, ava], [:build])
+    for child in [mia, leo, zoe] { sign_up(child, room) }
+    withdraw(mia, leo, [:build])
+    kill()
+    start([])
+    hana.send(taking_out(zoe, room, [mia, leo, zoe], is_paused: true))
+    expect sign_up(ava, room) fails e and e.message == "This room is paused, so nobody can join it."
+    leo.guardian.send(Server.sign_ups.leave(room, leo.id))
+    sign_up(ava, room)
+    expect sign_up(leo, room) fails e and is_unapproved(e)
+  })
+}
+
+test "a host doesn't take out a second child for a pause that has ended" {
+  play(() => {
+    hana = new_host()
+    (room, mia, leo) = (open_room(hana), kid("Ann", "Mia"), kid("Bo", "Leo"))
+    agree([mia, leo], [:build])
+    for child in [mia, leo] { sign_up(child, room) }
+    withdraw(mia, leo, [:build])
+    if each(true, false) {
+      mia.guardian.send(Server.sign_ups.leave(room, mia.id))
+    } else {
+      approve(mia, leo, [:build])
+    }
+
+    expect hana.send(taking_out(leo, room, [mia, leo], is_paused: true)) fails e
+      and e.message.contains("whether you still need to")
+  })
+}
+
+test "nobody signs up another family's child, and only this room's host takes one out" {
+  play(() => {
+    hana = new_host()
+    (room, mia, leo) = (open_room(hana), kid("Ann", "Mia"), kid("Bo", "Leo"))
+    for meddler in [copy hana, copy leo.guardian] {
+      expect meddler.send(joining(mia, room, castle())) fails e and e.kind is :forbidden
+    }
+
+    sign_up(mia, room)
+    for meddler in [new_host("Hugo"), copy leo.guardian] {
+      expect meddler.send(Server.sign_ups.leave(room, mia.id)) fails e and e.kind is :forbidden
+      expect meddler.send(taking_out(mia, room, [mia])) fails e and e.kind is :forbidden
+    }
+  })
+}
+
+test "a child isn't signed up for a plan that their guardian hasn't seen" {
+  play(() => {
+    hana = new_host()
+    (room, mia) = (open_room(hana), kid("Ann", "Mia"))
+    changed = each(
+      Details { ..castle(), activity: :chat },
+      Details { ..castle(), starts: in_march(2, "16:00") },
+      Details { ..castle(), minutes: 240 },
+    )
+    replan(hana, room, changed)
+    expect sign_up(mia, room) fails e and e.message.contains("has changed this room's plan")
+    sign_up(mia, room, changed)
+  })
+}
+
+test "a host can't change the activity, or take away places, from those who are signed up" {
+  play(() => {
+    hana = new_host()
+    (room, kids) = (open_room(hana), [kid("Ann", "Mia"), kid("Bo", "Leo"), kid("Cy", "Zoe")])
+    agree(kids, [:build, :chat])
+    for child in kids { sign_up(child, room) }
+    expect replan(hana, room, Details { ..castle(), activity: :chat }) fails e
+      and e.message == "Families have signed up for building, so that can't change."
+    expect replan(hana, room, Details { ..castle(), places: 2 }) fails e
+      and e.message == "3 children are already signed up."
+    expect hana.send(Server.hosting.cancel(room, Seen.of(2))) fails e
+      and e.code == "changed_elsewhere"
+    replan(hana, room, Details { ..castle(), places: 3 })
+  })
+}
+
+test "a child can be in rooms that follow each other, but not in two that overlap" {
+  play(() => {
+    (hana, mia) = (new_host(), kid("Ann", "Mia"))
+    sign_up(mia, open_room(hana))
+    (early, next) = (
+      Details { ..castle(), title: "Early", starts: in_march(1, "16:59") },
+      Details { ..castle(), title: "Next", starts: in_march(1, "17:00") },
+    )
+    busy = "Mia is in Castle builders at that time."
+    expect sign_up(mia, open_room(hana, early), early) fails e and e.message == busy
+    next_id = open_room(hana, next)
+    sign_up(mia, next_id, next)
+    expect replan(hana, next_id, early) fails e and e.message == busy
+  })
+}
+
+test "a child can join late, but nobody joins or leaves a room that's over" {
+  play(() => {
+    hana = new_host()
+    (room, mia, leo) = (open_room(hana), kid("Ann", "Mia"), kid("Bo", "Leo"))
+    agree([mia, leo], [:build])
+    wait(7h + 59m)
+    sign_up(mia, room)
+    wait(1m)
+    over = "This room is over."
+    expect sign_up(leo, room) fails e and e.message == over
+    expect mia.guardian.send(Server.sign_ups.leave(room, mia.id)) fails e and e.message == over
+    expect hana.send(taking_out(mia, room, [mia])) fails e and e.message == over
+  })
+}
+
+test "a child takes one place, even if the server crashes or its disk fails" {
+  play(() => {
+    room = open_room(new_host(), Details { ..castle(), places: 2 })
+    (mia, leo) = (kid("Ann", "Mia"), kid("Bo", "Leo"))
+    agree([mia, leo], [:build])
+    _ = simulate(() => mia.guardian.post_call(joining(mia, room, castle())))
+    sign_up(mia, room)
+    sign_up(leo, room)
+  })
+}
