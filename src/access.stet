@@ -111,10 +111,36 @@ pub fn room(db: State, _viewer: Viewer, id: Str) -> Room {
   db.rooms.get(id) else fail calls.not_found("That room has been canceled, or never existed.")
 }
 
+pub fn rooms_not_over(db: State, _viewer: Viewer, now: Moment) -> List<(Text, Room)> {
+  db.rooms.all_by(it => it.ends).after(now).to_list()
+}
+
+pub fn past_rooms(db: State, _viewer: Viewer, now: Moment, limit: Int) -> List<(Text, Room)> {
+  db.rooms.all_by(it => it.ends).through(now).reversed().limit(limit).to_list()
+}
+
 pub fn hosted_room(db: State, viewer: Viewer, id: Str) -> Room {
   found = room(db, viewer, id)
   if not viewer.hosts(found) { fail calls.forbidden("Only this room's host can do that.") }
   found
+}
+
+// Whether a pair inside a room is agreed for an activity, or none if the viewer may not know. Their
+// own families may, and so may a host who needs it to end a pause. If the whole room is agreed,
+// everyone can tell that each pair is.
+pub fn pair_in_room(
+  db: State,
+  viewer: Viewer,
+  shared: Room,
+  one: Str,
+  other: Str,
+  activity: Activity,
+) -> Bool? {
+  may_know = viewer.is_guardian_of(db, one)
+    or viewer.is_guardian_of(db, other)
+    or (viewer.hosts(shared) and activity == shared.plan.activity)
+    or (not agreement.is_paused(db, shared) and agreement.allows(db, shared.children, activity))
+  if may_know { agreement.is_agreed(db, one, other, activity) } else { none }
 }
 
 // With the link to a room, a child could turn up whether or not they're approved.

@@ -21,6 +21,7 @@ test "each route keeps users apart" with scenarios {
     // Any family may use any room, though only for their own child.
     :shared_input("/_calls/sign_ups/join /_calls/sign_ups/leave", "room_id"),
     :shared_table("rooms"),
+    :shared("/_calls/rooms/*"),
   ])
 }
 

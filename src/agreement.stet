@@ -34,3 +34,23 @@ pub fn allows(db: State, group: [Text], activity: Activity) -> Bool {
 pub fn is_paused(db: State, room: Room) -> Bool {
   not allows(db, room.children, room.plan.activity)
 }
+
+// What everyone in a room may share besides its planned activity.
+pub fn further_activities(db: State, room: Room) -> List<Activity> {
+  claim every activity: Activity {
+    result.has(activity)
+      == (activity != room.plan.activity
+        and allows(db, room.children, room.plan.activity)
+        and allows(db, room.children, activity))
+  }
+
+  // No child is offered something with someone whom their family hasn't approved for it.
+  claim every activity in result {
+    every child in room.children {
+      every friend in room.children { child == friend or has_approved(db, child, friend, activity) }
+    }
+  }
+
+  if is_paused(db, room) { return [] }
+  Activity.all.filter(other => other != room.plan.activity and allows(db, room.children, other))
+}

@@ -19,6 +19,10 @@ pub fn shown(db: State, id: Str, child: Child) -> ShownChild {
   ShownChild { id, profile: profile_of(child), guardian: account.name_of(db, child.guardian_id) }
 }
 
+pub fn all_shown(db: State, viewer: access.Viewer, ids: [Text]) -> List<ShownChild> {
+  ids.map(id => shown(db, id, access.child(db, viewer, id)))
+}
+
 fn profile_of(child: Child) -> Profile {
   Profile { nickname: child.nickname, animal: child.animal, age_group: child.age_group }
 }

@@ -8,6 +8,7 @@ import ./children
 import ./hosting
 import ./people
 import ./reset
+import ./rooms
 import ./sign_ups
 import ./state { database }
 
@@ -26,6 +27,7 @@ pub fn add(edit router: backend.Router) {
   hosting.add_routes(edit router)
   people.add_routes(edit router)
   reset.add_routes(edit router)
+  rooms.add_routes(edit router)
   sign_ups.add_routes(edit router)
   backend.add_sign_out(edit router, database)
   router.background(() => account_mail.send_codes(database))

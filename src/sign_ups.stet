@@ -58,8 +58,9 @@ export mutation leave(user: User, edit db: State, edit tx: Tx, room_id: Text, ch
 // What a host goes by when they take someone out.
 pub data Roster { room_id: Text, child_ids: List<Text>, is_paused: Bool }
 
-pub fn roster_of(db: State, room_id: Str, room: Room) -> Roster {
-  Roster { room_id, child_ids: room.children, is_paused: agreement.is_paused(db, room) }
+pub fn roster_of(db: State, now: Moment, room_id: Str, room: Room) -> Roster {
+  is_paused = not room.is_over(now) and agreement.is_paused(db, room)
+  Roster { room_id, child_ids: room.children, is_paused }
 }
 
 // If someone else has just ended the pause, a second child shouldn't lose their place for it.
@@ -75,7 +76,7 @@ export mutation take_out(
   hosting.check_not_over(room, tx.now)
   if not room.children.has(child_id) { return }
   seen.check_unchanged(
-    roster_of(db, room_id, room),
+    roster_of(db, tx.now, room_id, room),
     message: "This room has just changed. Check whether you still need to take someone out.",
   )
   db.rooms.put(room_id, room.without(child_id))

@@ -1,0 +1,120 @@
+// The rooms, as the club sees them.
+import server/backend { Now, User }
+import ../share/activity { Activity }
+import ./access { Viewer }
+import ./account
+import ./agreement
+import ./children { ShownChild }
+import ./prospects { Prospect }
+import ./sign_ups { Offer, Roster }
+import ./state { Room, State }
+
+const past_rooms_shown = 30
+
+pub type Stage = open | under_way | paused | over
+
+pub data ShownRoom {
+  key id: Text,
+  title: Text,
+  about: Text,
+  host: Text,
+  is_hosted_by_me: Bool,
+  offer: Offer,
+  places: Int,
+  stage: Stage,
+  further: List<Activity>,
+  inside: List<ShownChild>,
+  family: List<Prospect>,
+}
+
+// Whether two children, given by their positions in `inside`, are agreed for an activity.
+pub data Link { one: Int, other: Int, activity: Activity, is_agreed: Bool }
+
+// `links` has only those that the user may know about. `would_end_pause` is for the host, and has
+// the id of each child without whom the room could go on.
+pub data RoomInFull {
+  room: ShownRoom,
+  roster: Roster,
+  may_host: Bool,
+  directions: Text?,
+  links: List<Link>,
+  would_end_pause: List<Text>,
+}
+
+// The soonest is first.
+export query coming_up(user: User, db: State, now: Now) -> List<ShownRoom> {
+  viewer = access.viewer(user)
+  access.rooms_not_over(db, viewer, now)
+    .sorted_by(((_, room)) => room.plan.starts)
+    .map(((id, room)) => shown(db, viewer, now, id, room))
+}
+
+// The latest is first.
+export query past(user: User, db: State, now: Now) -> List<ShownRoom> {
+  viewer = access.viewer(user)
+  access.past_rooms(db, viewer, now, past_rooms_shown)
+    .map(((id, room)) => shown(db, viewer, now, id, room))
+}
+
+export query one(user: User, db: State, now: Now, id: Text) -> RoomInFull {
+  viewer = access.viewer(user)
+  room = access.room(db, viewer, id)
+  (summary, may_host) = (shown(db, viewer, now, id, room), viewer.hosts(room))
+  is_over = summary.stage is :over
+  RoomInFull {
+    roster: sign_ups.roster_of(db, now, id, room),
+    may_host: may_host and not is_over,
+    directions: if is_over { none } else { access.directions(db, viewer, id) },
+    links: if is_over { [] } else { links(db, viewer, room) },
+    would_end_pause: if may_host and summary.stage is :paused {
+      pause_enders(db, room)
+    } else {
+      []
+    },
+    room: summary,
+  }
+}
+
+fn shown(db: State, viewer: Viewer, now: Moment, id: Str, room: Room) -> ShownRoom {
+  ShownRoom {
+    id,
+    title: room.plan.title,
+    about: room.plan.about,
+    host: account.name_of(db, room.host_id),
+    is_hosted_by_me: room.host_id == viewer.id,
+    offer: sign_ups.offer_of(id, room),
+    places: room.plan.places,
+    stage: stage(db, now, room),
+    further: if room.is_over(now) { [] } else { agreement.further_activities(db, room) },
+    inside: children.all_shown(db, viewer, room.children),
+    family: prospects.for_family(db, viewer, now, id, room),
+  }
+}
+
+fn stage(db: State, now: Moment, room: Room) -> Stage {
+  claim (result is :paused)
+    == (now < room.plan.ends() and not agreement.allows(db, room.children, room.plan.activity))
+
+  if room.is_over(now) { return :over }
+  if agreement.is_paused(db, room) { return :paused }
+  if room.plan.starts <= now { :under_way } else { :open }
+}
+
+fn links(db: State, viewer: Viewer, room: Room) -> List<Link> {
+  var found = List<Link>()
+  for activity in Activity.all {
+    for i, first in room.children {
+      for j in i + 1..room.children.size {
+        is_agreed =
+          access.pair_in_room(db, viewer, room, first, room.children[j], activity) else continue
+        found.push(Link { one: i, other: j, activity, is_agreed })
+      }
+    }
+  }
+
+  found
+}
+
+fn pause_enders(db: State, room: Room) -> List<Text> {
+  room.children.filter(id => not agreement.is_paused(db, room.without(id)))
+}
