@@ -3,11 +3,12 @@
 @palette { color: #6b4fd8; gray: warm }
 
 :root {
-  --radius: 0.8rem;
+  --radius: 0.7rem;
+  --font-size: 0.9375rem;
   --font-heading: ui-rounded, "Nunito", "Varela Round", var(--font-sans);
 }
 
-.brand svg { color: var(--primary-text) }
+.welcome .brand svg { color: var(--primary-text) }
 .cards { display: grid; gap: 1rem; grid-template-columns: repeat(auto-fill, minmax(min(20rem, 100%), 1fr)) }
 h1, h2, h3 { overflow-wrap: anywhere }
 
@@ -60,3 +61,33 @@ fieldset[name=code] { display: contents }
 
 /* People */
 .person-actions { --gap: 0.25rem; flex-wrap: nowrap; justify-content: end }
+
+/* Approvals */
+.child-label { padding-block: 0.2rem; display: flex; align-items: center; gap: 0.65rem; min-width: 0; line-height: 1.3 }
+.child-label > div { display: grid; min-width: 0; overflow-wrap: anywhere }
+.child-label small { color: var(--muted-foreground); font-weight: 400 }
+.child-tabs { --size: 1.75rem }
+.approval { display: flex; align-items: center; gap: 0.6rem }
+.approval .success { font-weight: 600 }
+@media (max-width: 40rem) { .approval { flex-direction: column; align-items: start; gap: 0.2rem } }
+
+.switch {
+  flex: none;
+  width: 2.6rem;
+  height: 1.5rem;
+  min-height: 0;
+  padding: 0.2rem;
+  border-radius: 1rem;
+  background: color-mix(in oklab, var(--muted-foreground) 60%, var(--background));
+}
+.switch::before {
+  content: "";
+  display: block;
+  width: 1.1rem;
+  height: 1.1rem;
+  border-radius: 50%;
+  background: white;
+  transition: margin 0.15s;
+}
+.switch[aria-checked=true] { background: var(--primary) }
+.switch[aria-checked=true]::before { margin-inline-start: 1.1rem }

@@ -24,14 +24,13 @@ pub fn between(db: State, own: OwnChild, friend_id: Str) -> Approvals {
 }
 
 // Another child in the club, as one of the user's children stands with them.
-pub data Friend { child: ShownChild, is_sibling: Bool, approvals: Approvals }
+pub data Friend { child: ShownChild, approvals: Approvals }
 
 export query friends(user: User, db: State, child_id: Text) -> List<Friend> {
   viewer = access.viewer(user)
   own = access.own_child(db, viewer, child_id)
   access.club_children(db, viewer).filter(((id, _)) => id != own.id).map(((id, friend)) => Friend {
     child: children.shown(db, id, friend),
-    is_sibling: friend.guardian_id == own.child.guardian_id,
     approvals: between(db, own, id),
   })
 }

@@ -28,7 +28,6 @@ pub view Layout(children: view()) {
 // Goes around the screens that need an account.
 pub view Shell(children: view()) in Layout {
   live me = await Server.account.me()
-  live section = router.segments().first() else ""
 
   // A withdrawn approval has to show on everyone's screen without a reload.
   task live { await Server.follow_changes() }
@@ -37,19 +36,22 @@ pub view Shell(children: view()) in Layout {
     <header>
       <a class="brand" href="/"><Icon name={icons.shapes}/>"Playcircle"</a>
       <nav>
-        <a href="/" aria-current={if @section == "" { "page" }}>
-          <Icon name={icons.house}/>"Home"
+        <a href="/" aria-current={current("")}><Icon name={icons.house}/>"Home"</a>
+        <a href="/approvals" aria-current={current("approvals")}>
+          <Icon name={icons.heart_handshake}/>"Approvals"
         </a>
         if @me.role.rank >= Role.host.rank {
-          <a href="/people" aria-current={if @section == "people" { "page" }}>
-            <Icon name={icons.users}/>"People"
-          </a>
+          <a href="/people" aria-current={current("people")}><Icon name={icons.users}/>"People"</a>
         }
       </nav>
       <div class="row"><AccountMenu name={@me.name}/></div>
     </header>
     <main class="flow">children()</main>
   </div>
+}
+
+fn current(section: Str) -> Literal? {
+  if (router.segments().first() else "") == section { "page" } else { none }
 }
 
 view AccountMenu(name: Str) {

@@ -1,0 +1,59 @@
+// The switch with which a guardian gives or withdraws one approval.
+import locale
+import widgets/dialog
+import ../../share/activity { Activity }
+import ../../src/approvals { Friend }
+import ../../src/children { ShownChild }
+import ../../src/rooms { ShownRoom }
+
+// It moves only once the server has saved the change, so that a guardian never takes an approval
+// for withdrawn while it still stands.
+pub view ApprovalSwitch(child: ShownChild, friend: Friend, activity: Activity, rooms: [ShownRoom]) {
+  live is_ours = friend.approvals.ours.has(activity)
+  live is_theirs = friend.approvals.theirs.has(activity)
+
+  <div class="approval">
+    <button
+      class="plain switch"
+      role="switch"
+      aria-checked={@is_ours}
+      aria-label="{activity.label} with {friend.child.profile.nickname}"
+      on.click={
+        is_approved = not @is_ours
+        if is_approved or await accepts_pauses(rooms, child, friend.child, activity) {
+          await Server.approvals.set(child.id, [friend.child.id], [activity], is_approved)
+        }
+      }
+    ></button>
+    match (@is_ours, @is_theirs) {
+      (true, true) => <small class="success">"Agreed"</small>
+      (true, false) => <small class="muted">"Waiting for them"</small>
+      (false, true) => <small class="primary">"They said yes"</small>
+      (false, false) => <small class="muted">"Not approved"</small>
+    }
+  </div>
+}
+
+// Asks first if the withdrawal would pause any room.
+fn accepts_pauses(
+  rooms: [ShownRoom],
+  child: ShownChild,
+  friend: ShownChild,
+  activity: Activity,
+) -> Bool {
+  at_stake = rooms.filter(room => {
+    room.offer.activity == activity
+      and room.stage != :paused
+      and room.inside.count(it => it.id == child.id or it.id == friend.id) == 2
+  })
+
+  if at_stake.is_empty() { return true }
+
+  titles = locale.list(at_stake.map(room => copy room.title))
+  await dialog.confirm(
+    "Withdraw {activity.doing} with {friend.profile.nickname}?",
+    detail: "That will pause {titles} until one of them is taken out. The room won't say who withdrew.",
+    accept: "Withdraw",
+    is_destructive: true,
+  )
+}

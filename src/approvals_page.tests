@@ -1,0 +1,74 @@
+import test_tabs { BrowserTab, css }
+import server/scenarios { becomes_true, wait }
+import ./approvals { approve, known }
+import ./club { sample_club }
+import ./main { play }
+
+with scenarios, test_tabs
+
+// Each friend has three, for playing, building and chatting.
+fn statuses(tab: BrowserTab) -> List<Text> {
+  tab.texts(css(".approval small")).chunks(3).map(row => row.join(", "))
+}
+
+test "each child's table shows what both families have said" {
+  play(() => {
+    tab = sample_club().mia.guardian.open_tab("/approvals")
+    expect tab.texts(css("tbody b")) == ["Ava", "Leo", "Max", "Zoe"]
+    expect statuses(tab) == [
+      "Not approved, They said yes, They said yes",
+      "Agreed, Agreed, Agreed",
+      "Not approved, Not approved, Not approved",
+      "Agreed, Agreed, Not approved",
+    ]
+    expect tab.count(css(".switch[aria-checked=true]")) == 5
+
+    tab.click(css("[role=tab]:nth-child(2)"))
+    expect tab.texts(css("tbody b")) == ["Ava", "Leo", "Mia", "Zoe"]
+    expect statuses(tab)[1] == "Not approved, Not approved, Waiting for them"
+    tab.type("Search", "cy")
+    wait(1s)
+    expect tab.texts(css("tbody b")) == ["Zoe"]
+  })
+}
+
+test "an approval is agreed as soon as the other family gives theirs" {
+  play(() => {
+    club = sample_club()
+    tab = club.mia.guardian.open_tab("/approvals")
+    tab.click("Chat with Zoe")
+    expect statuses(tab)[3] == "Agreed, Agreed, Waiting for them"
+    approve(club.zoe, club.mia, [:chat])
+    expect becomes_true(5s, () => statuses(tab)[3] == "Agreed, Agreed, Agreed")
+  })
+}
+
+test "a withdrawal asks first only if it would pause a room" {
+  play(() => {
+    club = sample_club()
+    tab = club.mia.guardian.open_tab("/approvals")
+    tab.click("Chat with Leo")
+    tab.click("Play with Leo")
+    expect known(club.mia, club.leo).ours == [:build]
+
+    tab.click("Build with Leo")
+    expect tab.has_text(css("dialog"), "That will pause Castle builders until")
+    tab.click("Cancel")
+    expect known(club.mia, club.leo).ours == [:build]
+    tab.click("Build with Leo")
+    tab.click("Withdraw")
+    expect statuses(tab)[1] == "They said yes, They said yes, They said yes"
+  })
+}
+
+test "a withdrawal that can't be saved never looks as if it was" {
+  play(() => {
+    tab = sample_club().mia.guardian.open_tab("/approvals")
+    tab.set_network(:offline)
+    tab.click("Chat with Leo")
+    expect tab.attribute("Chat with Leo", "aria-checked") == "true"
+    wait(1m)
+    expect tab.attribute("Chat with Leo", "aria-checked") == "true"
+    expect tab.has_text(css("body"), "The server can't be reached")
+  })
+}
