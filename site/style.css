@@ -91,3 +91,40 @@ fieldset[name=code] { display: contents }
 }
 .switch[aria-checked=true] { background: var(--primary) }
 .switch[aria-checked=true]::before { margin-inline-start: 1.1rem }
+
+/* Rooms */
+.for-play { --activity: 155 }
+.for-build { --activity: 50 }
+.for-chat { --activity: 245 }
+.activity-tile, .chip-of {
+  background: oklch(0.72 0.16 var(--activity) / 0.2);
+  color: color-mix(in oklab, oklch(0.6 0.17 var(--activity)) 62%, var(--foreground));
+}
+.activity-tile { display: grid; place-items: center; flex: none; width: var(--size, 2.75rem); aspect-ratio: 1; border-radius: 28% }
+.activity-tile svg { width: 55%; height: 55% }
+.chip-of { display: inline-flex; align-items: center; gap: 0.3rem; padding: 0.1rem 0.6rem; border-radius: 1rem; font-size: 0.875rem; font-weight: 600 }
+.chip-of:not(.planned) { background: none; box-shadow: inset 0 0 0 1px oklch(0.72 0.16 var(--activity) / 0.55) }
+.chip-of.on-hold { background: var(--muted); color: var(--muted-foreground); text-decoration: line-through }
+.activities { --gap: 0.4rem }
+.filters [aria-pressed=true] { background: var(--foreground); color: var(--background) }
+
+.room-heading { display: flex; align-items: center; gap: 0.8rem; min-width: 0 }
+.room-heading :is(h1, h2, p) { margin: 0 }
+.room-card { position: relative; display: flex; flex-direction: column; gap: 0.9rem }
+.room-card:hover { border-color: var(--primary) }
+.room-card.is-paused { border-color: var(--warning) }
+.room-card h2 a { color: inherit; text-decoration: none }
+.room-card .when { font-size: 0.875rem }
+/* The whole card is the link, apart from its buttons. */
+.room-card h2 a::after { content: ""; position: absolute; inset: 0 }
+.room-card button { position: relative }
+.room-card .prospects { padding-top: 0.9rem; border-top: 1px solid var(--border) }
+
+.seats { --size: 1.75rem; display: flex; flex-wrap: wrap; gap: 0.15rem }
+.free-seat { width: var(--size); height: var(--size); border: 1.5px dashed var(--border); border-radius: 50% }
+
+.prospects { --size: 1.75rem; display: grid; gap: 0.6rem; margin: 0; padding: 0; list-style: none }
+.prospect { display: flex; align-items: center; gap: 0.6rem; margin: 0 }
+.prospect p { flex: 1; margin: 0; font-size: 0.875rem; line-height: 1.35; color: var(--muted-foreground) }
+.prospect.is-inside p { color: var(--foreground); font-weight: 600 }
+.prospect button { flex: none }

@@ -37,6 +37,7 @@ pub view Shell(children: view()) in Layout {
       <a class="brand" href="/"><Icon name={icons.shapes}/>"Playcircle"</a>
       <nav>
         <a href="/" aria-current={current("")}><Icon name={icons.house}/>"Home"</a>
+        <a href="/rooms" aria-current={current("rooms")}><Icon name={icons.door_open}/>"Rooms"</a>
         <a href="/approvals" aria-current={current("approvals")}>
           <Icon name={icons.heart_handshake}/>"Approvals"
         </a>
