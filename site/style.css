@@ -128,3 +128,16 @@ fieldset[name=code] { display: contents }
 .prospect p { flex: 1; margin: 0; font-size: 0.875rem; line-height: 1.35; color: var(--muted-foreground) }
 .prospect.is-inside p { color: var(--foreground); font-weight: 600 }
 .prospect button { flex: none }
+
+/* One room */
+.room-heading.large { --size: 3.75rem; gap: 1rem }
+.room-columns { display: grid; gap: 1rem; align-items: start; grid-template-columns: repeat(auto-fit, minmax(min(24rem, 100%), 1fr)) }
+.typed { max-width: 44rem; white-space: pre-line; overflow-wrap: anywhere }
+.pause { display: flex; gap: 0.75rem }
+.pause > svg { flex: none; margin-top: 0.2rem }
+.pause p { margin: 0 }
+.room-family .prospects { --size: 2.25rem }
+.room-family .prospect p { font-size: inherit }
+.roster { display: grid; gap: 0.4rem; margin: 0; padding: 0; list-style: none }
+.roster li { display: flex; align-items: center; justify-content: space-between; gap: 0.5rem; margin: 0 }
+.roster button { flex: none }

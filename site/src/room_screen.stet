@@ -1,0 +1,69 @@
+// One room: what it allows, who is inside, and how the user's children stand with it.
+import icons { Icon }
+import ../../src/rooms { RoomInFull, ShownRoom }
+import ./layout { Shell }
+import ./room_family { RoomFamily }
+import ./room_parts { ActivityChips, ActivityTile, StageBadge, day_of, hours_of }
+import ./room_roster { RoomRoster }
+
+view RoomScreen(id: Text) at "/rooms/{id}" in Shell {
+  live full = await Server.rooms.one(id)
+  live room = @full.room
+
+  <title>{@room.title}</title>
+  <header>
+    <div class="room-heading large">
+      <ActivityTile activity={@room.offer.activity}/>
+      <div>
+        <h1>{@room.title}</h1>
+        <p class="muted when">
+          "{day_of(@room.offer)} · {hours_of(@room.offer)} · Hosted by {@room.host}"
+        </p>
+      </div>
+    </div>
+  </header>
+  <div class="stack">
+    <div class="row"><ActivityChips room={@room}/><StageBadge stage={@room.stage}/></div>
+    if not @room.about.is_blank() { <p class="typed">{@room.about}</p> }
+  </div>
+  if @room.stage is :paused { <PauseAlert full={@full}/> }
+  <div class="room-columns">
+    <div class="stack">
+      if not @room.family.is_empty() { <RoomFamily room={@room}/> }
+      if @full.directions is some(directions) and not directions.is_blank() {
+        <div class="card stack">
+          <h2>"How to get in"</h2>
+          <p class="typed directions">{directions}</p>
+          <small class="muted">"Only the host and the families inside see this."</small>
+        </div>
+      }
+      <RoomRoster full={@full}/>
+    </div>
+  </div>
+}
+
+view PauseAlert(full: RoomInFull) {
+  live pairs = unapproved_pairs(full)
+  live doing = full.room.offer.activity.doing
+
+  <div class="alert warning pause" role="status">
+    <Icon name={icons.pause}/>
+    <div>
+      <b>"This room is paused."</b>
+      if @pairs.is_empty() {
+        <p>"Two of the children inside are no longer approved for {@doing} together."</p>
+      } else {
+        <p>"There's no longer a yes from both families for {@doing}: {@pairs.join("; ")}."</p>
+      }
+      <p>"It goes on once the host or a guardian takes out one child of each such pair."</p>
+    </div>
+  </div>
+}
+
+// The server sends only the pairs that this user may know about.
+fn unapproved_pairs(full: RoomInFull) -> List<Text> {
+  inside = full.room.inside
+  full.links
+    .filter(link => link.activity == full.room.offer.activity and not link.is_agreed)
+    .map(link => "{inside[link.one].profile.nickname} and {inside[link.other].profile.nickname}")
+}

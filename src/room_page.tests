@@ -1,0 +1,96 @@
+import test_tabs { BrowserTab, css }
+import server/scenarios { becomes_true, wait }
+import ./approvals { agree, approve, known, withdraw }
+import ./club { sample_club }
+import ./main { play }
+import ./sign_ups { sign_up }
+
+with scenarios, test_tabs
+
+fn inside(tab: BrowserTab) -> List<Text> { tab.texts(css(".roster b")) }
+fn is_paused(tab: BrowserTab) -> Bool { tab.is_visible("This room is paused.") }
+
+test "a guardian approves just those who are missing, and then signs up" {
+  play(() => {
+    club = sample_club()
+    tab = club.ava.guardian.open_tab("/rooms/{club.castle}")
+    expect tab.texts(css(".prospect p")) == ["Ava needs a yes from Mia's family."]
+    expect tab.count(css(".prospect button")) == 0 and tab.count(css(".directions")) == 0
+
+    ann = club.mia.guardian.open_tab("/rooms/{club.stories}")
+    ann.click("Approve friends for Mia")
+    expect ann.is_visible("Let Mia chat with Ava (Di's child)?")
+    ann.click("Approve")
+    expect known(club.mia, club.ava).ours == [:chat]
+    ann.click("Sign Mia up for Story circle")
+    expect inside(ann) == ["Leo", "Ava", "Mia"] and ann.is_visible("3 of 6 places")
+    expect ann.is_visible("The password is drawbridge")
+  })
+}
+
+test "a withdrawal pauses the room on everyone's screen, until a guardian takes their child out" {
+  play(() => {
+    club = sample_club()
+    address: Text = "/rooms/{club.castle}"
+    (bo, cy) = (club.leo.guardian.open_tab(address), club.zoe.guardian.open_tab(address))
+    withdraw(club.mia, club.leo, [:build])
+    expect becomes_true(5s, () => is_paused(bo) and is_paused(cy))
+    expect bo.texts(css(".prospect p")) == ["Leo is signed up, but needs a yes from Mia's family."]
+    expect bo.has_text(css(".pause"), "for building: Mia and Leo.")
+    expect cy.has_text(css(".pause"), "Two of the children inside are no longer approved")
+    expect cy.count(css(".directions")) == 0 and cy.count(css(".roster button")) == 0
+
+    wait(1s)
+    bo.click("Take Leo out")
+    bo.click("Take out")
+    expect becomes_true(5s, () => not is_paused(cy))
+    expect inside(cy) == ["Mia", "Zoe"] and cy.is_visible("The password is drawbridge")
+  })
+}
+
+test "the host is shown whose leaving would end the pause" {
+  play(() => {
+    club = sample_club()
+    withdraw(club.mia, club.leo, [:build])
+    withdraw(club.zoe, club.leo, [:build])
+    tab = club.host.open_tab("/rooms/{club.castle}")
+    expect tab.has_text(css(".pause"), "for building: Mia and Leo; Leo and Zoe.")
+    expect tab.texts(css(".roster button")) == ["Take out", "Take out to resume", "Take out"]
+
+    tab.click("Take Mia out as the host")
+    expect tab.is_visible("The room will still be paused.")
+    tab.click(css("dialog button", text: "Take out"))
+    expect is_paused(tab) and inside(tab) == ["Leo", "Zoe"]
+    tab.click("Take Leo out as the host")
+    expect tab.is_visible("That will end the pause.")
+    tab.click(css("dialog button", text: "Take out"))
+    expect not is_paused(tab) and inside(tab) == ["Zoe"]
+  })
+}
+
+test "a host who is still deciding when a guardian ends the pause takes nobody out" {
+  play(() => {
+    club = sample_club()
+    withdraw(club.mia, club.leo, [:build])
+    tab = club.host.open_tab("/rooms/{club.castle}")
+    tab.click("Take Leo out as the host")
+    club.mia.guardian.send(Server.sign_ups.leave(club.castle, club.mia.id))
+    wait(5s)
+    tab.click(css("dialog button", text: "Take out"))
+    expect inside(tab) == ["Leo", "Zoe"]
+    expect tab.has_text(css("body"), "has changed since")
+  })
+}
+
+test "a room that's over shows who came, and offers nothing" {
+  play(() => {
+    club = sample_club()
+    wait(8h)
+    withdraw(club.mia, club.leo, [:build])
+    for person in [copy club.host, copy club.mia.guardian] {
+      tab = person.open_tab("/rooms/{club.castle}")
+      expect tab.texts(css(".stage")) == ["Over"] and inside(tab) == ["Mia", "Leo", "Zoe"]
+      expect tab.count(css("main button")) == 0 and tab.count(css(".directions")) == 0
+    }
+  })
+}
