@@ -111,6 +111,7 @@ fieldset[name=code] { display: contents }
 .room-heading { display: flex; align-items: center; gap: 0.8rem; min-width: 0 }
 .room-heading :is(h1, h2, p) { margin: 0 }
 .room-card { position: relative; display: flex; flex-direction: column; gap: 0.9rem }
+.room-card > * { margin: 0 }
 .room-card:hover { border-color: var(--primary) }
 .room-card.is-paused { border-color: var(--warning) }
 .room-card h2 a { color: inherit; text-decoration: none }
@@ -121,7 +122,7 @@ fieldset[name=code] { display: contents }
 .room-card .prospects { padding-top: 0.9rem; border-top: 1px solid var(--border) }
 
 .seats { --size: 1.75rem; display: flex; flex-wrap: wrap; gap: 0.15rem }
-.free-seat { width: var(--size); height: var(--size); border: 1.5px dashed var(--border); border-radius: 50% }
+.free-seat { width: var(--size); height: var(--size); border: 1.5px dashed color-mix(in oklab, var(--muted-foreground) 45%, transparent); border-radius: 50% }
 
 .prospects { --size: 1.75rem; display: grid; gap: 0.6rem; margin: 0; padding: 0; list-style: none }
 .prospect { display: flex; align-items: center; gap: 0.6rem; margin: 0 }
@@ -141,3 +142,35 @@ fieldset[name=code] { display: contents }
 .roster { display: grid; gap: 0.4rem; margin: 0; padding: 0; list-style: none }
 .roster li { display: flex; align-items: center; justify-content: space-between; gap: 0.5rem; margin: 0 }
 .roster button { flex: none }
+
+/* The ring of pairs */
+.circle [role=tab] svg { margin-inline-start: 0 }
+.circle .agreed { --line: var(--success) }
+.circle .missing { --line: var(--destructive) }
+.circle .private { --line: var(--muted-foreground) }
+.ring { --size: 3rem; position: relative; width: 100%; max-width: 24rem; aspect-ratio: 1; margin-inline: auto }
+.ring > svg { width: 100%; height: 100% }
+.ring circle { fill: var(--muted); opacity: 0.45 }
+.ring line { stroke: var(--line); stroke-width: 0.7; stroke-linecap: round }
+.ring line.missing { stroke-width: 1; stroke-dasharray: 2.5 2.5 }
+.ring line.private { stroke-width: 0.5; stroke-dasharray: 0.1 1.5 }
+.spot { position: absolute; display: grid; translate: -50% -50%; border-radius: 50%; background: var(--card); box-shadow: 0 0 0 3px var(--card) }
+.spot b {
+  position: absolute;
+  top: 92%;
+  left: 50%;
+  translate: -50%;
+  max-width: 5rem;
+  padding-inline: 0.4rem;
+  overflow: hidden;
+  border-radius: 1rem;
+  background: var(--card);
+  font-size: 0.8rem;
+  text-overflow: ellipsis;
+  white-space: nowrap;
+}
+.legend { display: flex; flex-wrap: wrap; justify-content: center; gap: 0.25rem 1rem; margin: 0; padding: 0; list-style: none }
+.legend li { display: flex; align-items: center; gap: 0.4rem; margin: 0; font-size: 0.8rem; color: var(--muted-foreground) }
+.legend li::before { content: ""; width: 1.25rem; border-top: 2.5px solid var(--line) }
+.legend .missing::before { border-top-style: dashed }
+.legend .private::before { border-top-style: dotted }

@@ -94,3 +94,34 @@ test "a room that's over shows who came, and offers nothing" {
     }
   })
 }
+
+// Reads the line between each pair of the three children in the castle.
+fn lines(tab: BrowserTab) -> List<Text> {
+  expect tab.count(css(".ring line")) == 3
+  [1, 2, 3].map(n => tab.attribute(css(".ring line:nth-of-type({n})"), "aria-label") else "")
+}
+
+test "the ring shows each person just the pairs that they may know about" {
+  play(() => {
+    club = sample_club()
+    address: Text = "/rooms/{club.castle}"
+    (ann, hana) = (club.mia.guardian.open_tab(address), club.host.open_tab(address))
+    expect ann.texts(css(".spot b")) == ["Mia", "Leo", "Zoe"]
+    expect lines(ann) == ["Mia and Leo: agreed", "Mia and Zoe: agreed", "Leo and Zoe: agreed"]
+    ann.click("Play")
+    expect ann.has_text(css(".verdict"), "Everyone may also play")
+
+    for tab in [ann, hana] { tab.click("Chat") }
+    expect ann.has_text(css(".verdict"), "There's no chatting here")
+    expect lines(ann) == ["Mia and Leo: agreed", "Mia and Zoe: missing", "Leo and Zoe: private"]
+    expect lines(hana) == ["Mia and Leo: private", "Mia and Zoe: private", "Leo and Zoe: private"]
+
+    withdraw(club.zoe, club.leo, [:build])
+    wait(5s)
+    for tab in [ann, hana] { tab.click("Build") }
+    expect ann.has_text(css(".verdict"), "Nothing goes ahead")
+    expect lines(ann) == ["Mia and Leo: agreed", "Mia and Zoe: agreed", "Leo and Zoe: private"]
+    expect lines(hana) == ["Mia and Leo: agreed", "Mia and Zoe: agreed", "Leo and Zoe: missing"]
+    expect hana.count(css(".ring line.missing")) == 1
+  })
+}

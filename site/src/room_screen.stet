@@ -1,6 +1,7 @@
 // One room: what it allows, who is inside, and how the user's children stand with it.
 import icons { Icon }
 import ../../src/rooms { RoomInFull, ShownRoom }
+import ./circle { Circle }
 import ./layout { Shell }
 import ./room_family { RoomFamily }
 import ./room_parts { ActivityChips, ActivityTile, StageBadge, day_of, hours_of }
@@ -39,6 +40,7 @@ view RoomScreen(id: Text) at "/rooms/{id}" in Shell {
       }
       <RoomRoster full={@full}/>
     </div>
+    if @room.stage != :over { <Circle full={@full}/> }
   </div>
 }
 
