@@ -174,3 +174,27 @@ fieldset[name=code] { display: contents }
 .legend li::before { content: ""; width: 1.25rem; border-top: 2.5px solid var(--line) }
 .legend .missing::before { border-top-style: dashed }
 .legend .private::before { border-top-style: dotted }
+
+/* The host's form */
+.room-form { max-width: 42rem }
+.field-row { display: flex; flex-wrap: wrap; gap: 1rem }
+.field-row > * { flex: 1 1 6rem }
+.field-row > :first-child { flex: 3 1 15rem }
+.activity-picker { --size: 2.25rem; display: grid; grid-template-columns: repeat(3, 1fr); gap: 0.5rem }
+.activity-picker > small { grid-column: 1 / -1 }
+.activity-picker label {
+  position: relative;
+  display: flex;
+  flex-wrap: wrap;
+  align-items: center;
+  justify-content: center;
+  gap: 0.25rem 0.6rem;
+  padding: 0.6rem;
+  border: 2px solid var(--border);
+  border-radius: var(--radius);
+  font-weight: 600;
+}
+.activity-picker input { position: absolute; inset: 0; width: 100%; height: 100%; margin: 0; opacity: 0 }
+.activity-picker label:has(:checked) { border-color: var(--primary) }
+.activity-picker label:has(:disabled) { opacity: 0.45 }
+.activity-picker label:has(:focus-visible) { outline: 2px solid var(--ring); outline-offset: 2px }

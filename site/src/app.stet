@@ -7,6 +7,7 @@ import ./approvals_screen
 import ./home_screen
 import ./people_screen
 import ./reset_screens
+import ./room_forms
 import ./room_screen
 import ./rooms_screen
 import ./welcome { Waiting, Welcome }

@@ -4,6 +4,7 @@ import ../../src/rooms { RoomInFull, ShownRoom }
 import ./circle { Circle }
 import ./layout { Shell }
 import ./room_family { RoomFamily }
+import ./room_forms { HostButtons }
 import ./room_parts { ActivityChips, ActivityTile, StageBadge, day_of, hours_of }
 import ./room_roster { RoomRoster }
 
@@ -22,6 +23,7 @@ view RoomScreen(id: Text) at "/rooms/{id}" in Shell {
         </p>
       </div>
     </div>
+    if @full.may_host { <HostButtons room={@room}/> }
   </header>
   <div class="stack">
     <div class="row"><ActivityChips room={@room}/><StageBadge stage={@room.stage}/></div>

@@ -1,4 +1,5 @@
 // The club's rooms, with which of them each of the user's children can join.
+import icons { Icon }
 import widgets/tabs
 import ../../share/roles { Role }
 import ../../src/rooms { ShownRoom }
@@ -26,6 +27,9 @@ view RoomsScreen(edit show: Period = :coming, edit child: Text = "") at "/rooms"
   <title>"Playrooms"</title>
   <header>
     <h1>"Playrooms"</h1>
+    if @is_host {
+      <a class="button primary" href="/new-room"><Icon name={icons.plus}/>"Set up a room"</a>
+    }
   </header>
   <tabs.Tabs
     id="period"
