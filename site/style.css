@@ -198,3 +198,12 @@ fieldset[name=code] { display: contents }
 .activity-picker label:has(:checked) { border-color: var(--primary) }
 .activity-picker label:has(:disabled) { opacity: 0.45 }
 .activity-picker label:has(:focus-visible) { outline: 2px solid var(--ring); outline-offset: 2px }
+
+/* Home */
+.to-do { display: grid; gap: 0; padding-block: 0.35rem; list-style: none }
+.to-do > li { display: flex; flex-wrap: wrap; align-items: center; gap: 0.5rem 0.8rem; margin: 0; padding-block: 0.7rem }
+.to-do > li + li { border-top: 1px solid var(--border) }
+.to-do > li > :nth-child(2) { flex: 1 1 13rem; min-width: 0; overflow-wrap: anywhere }
+.to-do > li > :last-child { margin-inline-start: auto }
+.to-do p { margin: 0 }
+.mark { display: grid; place-items: center; flex: none; width: 2.25rem; aspect-ratio: 1; border-radius: 50%; background: var(--muted) }

@@ -7,7 +7,7 @@ import ../share/activity { Activity }
 import ../share/roles { Role }
 import ./agreement { has_approved }
 import ./answers { Answers }
-import ./state { Child, Note, Room, State }
+import ./state { Child, Note, Notice, Room, State }
 
 // A user who has been let into the club. Only this module can make one, so a query can't skip that
 // check, or ask as someone else.
@@ -158,4 +158,16 @@ pub fn directions(db: State, viewer: Viewer, room_id: Str) -> Note? {
   if not viewer.hosts(found) and not is_expected { return none }
   stored = try db.directions.get(room_id)
   stored.read(private_rows.read_as(room_id))
+}
+
+// ## Notices
+
+// The newest is first.
+pub fn own_notices(db: State, viewer: Viewer) -> List<(Text, Notice)> {
+  reader = private_rows.read_as(viewer.id)
+  db.notices.all()
+    .under(viewer.id)
+    .reversed()
+    .to_list()
+    .filter_map((((_, id), stored)) => some((copy id, copy try stored.read(reader))))
 }

@@ -5,6 +5,7 @@ import server/private_rows { Private }
 import ../share/activity { Activity }
 import ./access
 import ./admission
+import ./notices
 import ./state { Minutes, Note, Places, Plan, Room, State, Title }
 
 const max_notice = 24h * 366
@@ -62,6 +63,10 @@ export mutation change(
   check_nobody_is_busy(db, viewer, id, room, plan)
   db.rooms.put(id, Room { ..room, plan })
   db.directions.put(id, Private(id, details.directions))
+  if plan.starts != room.plan.starts or plan.minutes != room.plan.minutes {
+    notices.send(edit db, edit tx, room.children, :moved, plan.title)
+  }
+
   details
 }
 
@@ -72,6 +77,7 @@ export mutation cancel(user: User, edit db: State, edit tx: Tx, id: Text, seen_c
   seen_count.check_unchanged(room.children.size)
   db.rooms.remove(id)
   db.directions.remove(id)
+  notices.send(edit db, edit tx, room.children, :canceled, room.plan.title)
 }
 
 pub fn check_not_over(room: Room, now: Moment) {

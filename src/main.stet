@@ -25,6 +25,7 @@ claim never uses private_rows.read_as except [
   access.answers_for,
   access.approved_in_return,
   access.directions,
+  access.own_notices,
 ]
 
 fn main() {

@@ -6,6 +6,7 @@ import ./account_mail
 import ./approvals
 import ./children
 import ./hosting
+import ./notices
 import ./people
 import ./reset
 import ./rooms
@@ -25,6 +26,7 @@ pub fn add(edit router: backend.Router) {
   approvals.add_routes(edit router)
   children.add_routes(edit router)
   hosting.add_routes(edit router)
+  notices.add_routes(edit router)
   people.add_routes(edit router)
   reset.add_routes(edit router)
   rooms.add_routes(edit router)

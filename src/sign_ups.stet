@@ -6,6 +6,7 @@ import ./access
 import ./admission { Obstacle }
 import ./agreement
 import ./hosting
+import ./notices
 import ./state { Room, State }
 
 // What a guardian agrees to by signing up. Who else is inside isn't part of it, since their
@@ -80,4 +81,5 @@ export mutation take_out(
     message: "This room has just changed. Check whether you still need to take someone out.",
   )
   db.rooms.put(room_id, room.without(child_id))
+  notices.send(edit db, edit tx, [child_id], :taken_out, room.plan.title)
 }

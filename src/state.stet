@@ -62,6 +62,11 @@ pub RoomIndexes is store.Indexes<Text, Room> {
   }
 }
 
+pub type RoomEvent = taken_out | moved | canceled
+
+// A notice keeps the names that it needs, since it can outlast the room and the child.
+pub data Notice { sent: Moment, event: RoomEvent, by_id: Text, nickname: Text, room_title: Text }
+
 pub type State {
   // By user id. Show these to others, and not email addresses.
   pub names: store.Table<Text, UserName> = store.Table(),
@@ -73,6 +78,9 @@ pub type State {
 
   // How to get into each room. The room's id is both the key and the owner.
   pub directions: store.Table<Text, Private<Note>> = store.Table(),
+
+  // By a guardian's id, and then the notice's.
+  pub notices: store.Table<(Text, Text), Private<Notice>> = store.Table(),
 }
 
 pub State is store.Tables
@@ -103,7 +111,7 @@ pub State is saved_state.Stored {
   // This runs after every change, whichever mutation, job or sign-up made it. If a rule is broken,
   // nothing is saved. state.tests breaks each one on purpose.
   fn rules(before: State, after: State, edit tx: saved_state.Tx) {
-    State { names, children, approvals, rooms, directions } = after
+    State { names, children, approvals, rooms, directions, notices } = after
 
     only_own_name = names.all_changes(before.names, (member_id, _, _) => member_id == tx.user_id)
     tx.guard_rule(
@@ -178,5 +186,8 @@ pub State is saved_state.Stored {
       (id, _, room) => room_rules.nobody_is_double_booked(after, id, room),
     )
     tx.guard_rule("no child is in two rooms at the same time", no_clashes)
+
+    only_own_notices = notices.all_old_rows(before.notices, notice => notice.owner == tx.user_id)
+    tx.guard_rule("only the family that got a notice dismisses it", only_own_notices)
   }
 }

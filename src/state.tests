@@ -12,6 +12,15 @@ fn sample_state() -> State {
   approve_all(edit sample, "mia", "leo")
   approve_all(edit sample, "leo", "mia")
   sample.rooms.insert("castle", room_with(["mia"]))
+  notice = Notice {
+    sent: Moment.epoch(),
+    event: :moved,
+    by_id: "hana",
+    nickname: "",
+    room_title: "",
+  }
+
+  sample.notices.insert(("ann", "1"), Private("ann", notice))
   sample
 }
 
@@ -132,4 +141,10 @@ test "no child is in two rooms at the same time" {
   overlapping = Room { ..room_with(["mia"], starts_in: each(1m, 1h, 119m)), host_id: "ann" }
   expect broken_rule("ann", :host, db => db.rooms.put("new", overlapping))
     == "no child is in two rooms at the same time"
+}
+
+test "only the family that got a notice dismisses it" {
+  expect broken_rule("ann", db => db.notices.remove(("ann", "1"))) is none
+  expect broken_rule("hana", :admin, db => db.notices.remove(("ann", "1")))
+    == "only the family that got a notice dismisses it"
 }

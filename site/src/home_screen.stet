@@ -4,9 +4,12 @@ import ../../src/children { ShownChild }
 import ./child_forms { NewChildDialog }
 import ./child_parts { AnimalFace }
 import ./layout { Shell }
+import ./to_do { NoticeRow }
+import ../../src/notices
 
 view HomeScreen() at "/" in Shell {
   live family = await Server.children.mine()
+  live notices = await Server.notices.mine()
   var is_adding = false
 
   <header>
@@ -15,6 +18,11 @@ view HomeScreen() at "/" in Shell {
       <Icon name={icons.plus}/>"Add a child"
     </button>
   </header>
+  if not @notices.is_empty() {
+    <ul class="card to-do">
+      for notice in @notices { <NoticeRow notice={notice}/> }
+    </ul>
+  }
   if @family.is_empty() {
     <div class="empty">
       <h2>"Start by adding your child"</h2>

@@ -1,0 +1,37 @@
+// What a family is told when someone else changes their child's plans.
+import server/backend { Tx, User }
+import server/private_rows { Private }
+import ./access
+import ./account
+import ./state { Notice, RoomEvent, State }
+
+pub data ShownNotice {
+  key id: Text,
+  sent: Moment,
+  event: RoomEvent,
+  by: Text,
+  nickname: Text,
+  room_title: Text,
+}
+
+// The newest is first.
+export query mine(user: User, db: State) -> List<ShownNotice> {
+  access.own_notices(db, access.viewer(user)).map(((id, notice)) => {
+    Notice { sent, event, by_id, nickname, room_title } = notice
+    ShownNotice { id, sent, event, by: account.name_of(db, by_id), nickname, room_title }
+  })
+}
+
+export mutation dismiss(user: User, edit db: State, id: Text) {
+  db.notices.remove((access.viewer(user).id, id))
+}
+
+// Tells each of these children's guardians, unless it was their own doing.
+pub fn send(edit db: State, edit tx: Tx, child_ids: [Text], event: RoomEvent, room_title: Str) {
+  for child_id in child_ids {
+    child = db.children.get(child_id) else panic("a room has only children who are in the club")
+    if child.guardian_id == tx.user_id { continue }
+    notice = Notice { sent: tx.now, event, by_id: tx.user_id, nickname: child.nickname, room_title }
+    db.notices.insert((child.guardian_id, tx.new_id()), Private(child.guardian_id, notice))
+  }
+}

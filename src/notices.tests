@@ -1,0 +1,41 @@
+import calls { Seen }
+import test_tabs { css }
+import server/scenarios
+import ./club { sample_club }
+import ./hosting { Details, replan }
+import ./main { play }
+import ./sign_ups { taking_out }
+
+with scenarios, test_tabs
+
+test "a family is told when their child's room is moved or canceled, or their child is taken out" {
+  play(() => {
+    club = sample_club()
+    planned = club.host.send(Server.hosting.details(club.castle))
+    replan(club.host, club.castle, Details { ..planned, places: 9 })
+    replan(club.host, club.castle, Details { ..planned, starts: planned.starts + 1h })
+    club.host.send(taking_out(club.leo, club.castle, [club.mia, club.leo, club.zoe]))
+    club.host.send(Server.hosting.cancel(club.stories, Seen.of(2)))
+    club.zoe.guardian.send(Server.sign_ups.leave(club.karts, club.zoe.id))
+
+    tab = club.leo.guardian.open_tab("/")
+    expect tab.texts(css(".notice p")) == [
+      "Hana canceled Story circle, which Leo was signed up for.",
+      "Hana took Leo out of Castle builders.",
+      "Hana changed the time of Castle builders. Leo is still signed up.",
+    ]
+    expect club.zoe.guardian.send(Server.notices.mine()).map(it => it.event) == [:moved]
+    tab.click("Dismiss: Hana took Leo out of Castle builders.")
+    expect tab.count(css(".notice")) == 2
+  })
+}
+
+test "nobody dismisses another family's notice" {
+  play(() => {
+    club = sample_club()
+    club.host.send(Server.hosting.cancel(club.karts, Seen.of(2)))
+    id = copy club.zoe.guardian.send(Server.notices.mine())[0].id
+    club.host.send(Server.notices.dismiss(id))
+    expect club.zoe.guardian.send(Server.notices.mine()).size == 1
+  })
+}
