@@ -51,7 +51,6 @@ fieldset[name=code] { display: contents }
   font-size: calc(var(--size, 2.25rem) * 0.56);
   line-height: 1;
 }
-.child-card > header { --size: 3.5rem; flex-wrap: nowrap }
 
 .animal-picker { --size: 2.75rem; display: grid; grid-template-columns: repeat(6, max-content); gap: 0.5rem }
 .animal-picker label { position: relative; display: block; cursor: pointer }
@@ -207,3 +206,21 @@ fieldset[name=code] { display: contents }
 .to-do > li > :last-child { margin-inline-start: auto }
 .to-do p { margin: 0 }
 .mark { display: grid; place-items: center; flex: none; width: 2.25rem; aspect-ratio: 1; border-radius: 50%; background: var(--muted) }
+.to-do:not(:has(li)) { display: none }
+.paused .mark { background: color-mix(in oklab, var(--warning) 18%, transparent); color: var(--warning) }
+.home-heading { margin-top: 2rem }
+.cards.family { grid-template-columns: repeat(auto-fill, minmax(min(24rem, 100%), 1fr)) }
+
+.child-card { display: flex; flex-direction: column; gap: 1rem }
+.child-card > * { margin: 0 }
+.child-card > .room-heading { --size: 3.5rem }
+.child-card > .child-links { margin-top: auto; padding-top: 0.9rem; border-top: 1px solid var(--border) }
+.child-links .seats:not(:has(*)) { display: none }
+
+.agenda { --size: 2.25rem; display: grid; gap: 0.7rem; padding: 0; list-style: none }
+.agenda > li { display: flex; align-items: center; gap: 0.7rem; margin: 0 }
+.agenda > li > * { margin: 0 }
+.agenda > li > div { display: grid; flex: 1; min-width: 0; line-height: 1.35; overflow-wrap: anywhere }
+.agenda > .card { padding: 0.9rem }
+.agenda a { color: inherit; font-weight: 600; text-decoration: none }
+.agenda a:hover { text-decoration: underline }

@@ -16,7 +16,8 @@ test "each route keeps users apart" with scenarios {
   access_test.run(play, set_up_users, [
     :shared("/_calls/account/join"),
     :shared("/_calls/reset/*"),
-    :shared_reply("/_calls/approvals/friends"),
+    // The club sees every child.
+    :shared_reply("/_calls/approvals/friends /_calls/home/family"),
     :shared_input("/_calls/approvals/set", "friend_ids"),
     // Any family may use any room, though only for their own child.
     :shared_input("/_calls/sign_ups/join /_calls/sign_ups/leave", "room_id"),

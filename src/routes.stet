@@ -5,6 +5,7 @@ import ./account
 import ./account_mail
 import ./approvals
 import ./children
+import ./home
 import ./hosting
 import ./notices
 import ./people
@@ -25,6 +26,7 @@ pub fn add(edit router: backend.Router) {
   account.add_routes(edit router)
   approvals.add_routes(edit router)
   children.add_routes(edit router)
+  home.add_routes(edit router)
   hosting.add_routes(edit router)
   notices.add_routes(edit router)
   people.add_routes(edit router)

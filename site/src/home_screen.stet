@@ -1,48 +1,121 @@
-// The first screen, with a card for each of the user's children.
+// The first screen: what's waiting for the user, and a card for each of their children.
 import icons { Icon }
-import ../../src/children { ShownChild }
+import ../../share/roles { Role }
+import ../../src/account
+import ../../src/home { Overview }
+import ../../src/rooms { ShownRoom }
 import ./child_forms { NewChildDialog }
 import ./child_parts { AnimalFace }
 import ./layout { Shell }
-import ./to_do { NoticeRow }
+import ./room_parts { ActivityTile, StageBadge, day_of, hours_of }
+import ./rooms_screen { joinable }
+import ./to_do { ToDo }
 import ../../src/notices
 
 view HomeScreen() at "/" in Shell {
-  live family = await Server.children.mine()
+  live me = await Server.account.me()
+  live family = await Server.home.family()
+  live rooms = await Server.rooms.coming_up()
   live notices = await Server.notices.mine()
+  live is_host = @me.role.rank >= Role.host.rank
   var is_adding = false
 
-  <header>
-    <h1>"Your family"</h1>
-    <button class.primary={@family.is_empty()} on.click={@is_adding = true}>
+  <h1>"Hello, {@me.name}"</h1>
+  <ToDo family={@family} rooms={@rooms} notices={@notices} is_host={@is_host}/>
+  if @is_host {
+    <Hosting rooms={@rooms.filter(room => room.is_hosted_by_me)}/>
+  }
+  <div class="row home-heading">
+    <h2>"Your family"</h2>
+    <button
+      class="end"
+      class.primary={@family.is_empty() and not @is_host}
+      on.click={@is_adding = true}
+    >
       <Icon name={icons.plus}/>"Add a child"
     </button>
-  </header>
-  if not @notices.is_empty() {
-    <ul class="card to-do">
-      for notice in @notices { <NoticeRow notice={notice}/> }
-    </ul>
-  }
+  </div>
   if @family.is_empty() {
     <div class="empty">
-      <h2>"Start by adding your child"</h2>
-      <p>"Then choose their friends, and sign them up for a playroom."</p>
+      if @is_host {
+        <p>"Hosts can have children in the club too."</p>
+      } else {
+        <h3>"Start by adding your child"</h3>
+        <p>"Then choose their friends, and sign them up for a playroom."</p>
+      }
     </div>
   }
-  <div class="cards">
-    for child in @family { <ChildCard child={child}/> }
+  <div class="cards family">
+    for own in @family key own.child.id { <ChildCard own={own} rooms={@rooms}/> }
   </div>
   if @is_adding { <NewChildDialog on.close={@is_adding = false}/> }
 }
 
-view ChildCard(child: ShownChild) {
-  <article class="card stack child-card">
-    <header class="row">
-      <AnimalFace animal={child.profile.animal}/>
-      <hgroup>
-        <h2>{child.profile.nickname}</h2>
-        <p>"Age {child.profile.age_group.label}"</p>
-      </hgroup>
-    </header>
+view Hosting(rooms: [ShownRoom]) {
+  <div class="row home-heading">
+    <h2>"You're hosting"</h2>
+    <a class="button primary end" href="/new-room"><Icon name={icons.plus}/>"Set up a room"</a>
+  </div>
+  if rooms.is_empty() {
+    <p class="empty">"Set up a room, and guardians can sign their children up for it."</p>
+  } else {
+    <ul class="cards agenda hosting">
+      for room in rooms { <AgendaRow room={room} class="card"/> }
+    </ul>
+  }
+}
+
+view ChildCard(own: Overview, rooms: [ShownRoom]) {
+  live child = own.child
+  live booked = rooms.filter(room => room.inside.any(it => it.id == own.child.id))
+  live open_count = joinable(rooms, own.child.id).size
+
+  <article class="card child-card">
+    <div class="room-heading">
+      <AnimalFace animal={@child.profile.animal}/>
+      <div>
+        <h2>{@child.profile.nickname}</h2>
+        <p class="muted">"Age {@child.profile.age_group.label}"</p>
+      </div>
+    </div>
+    if @booked.is_empty() {
+      <p class="muted">"Not signed up for any room yet."</p>
+    } else {
+      <ul class="agenda">
+        for room in @booked { <AgendaRow room={room}/> }
+      </ul>
+    }
+    <div class="row child-links">
+      <div class="seats">
+        for friend in own.friends[..min(own.friends.size, 4)] {
+          <AnimalFace animal={friend.profile.animal}/>
+        }
+      </div>
+      <a href="/approvals?child={@child.id}">
+        if own.friends.is_empty() {
+          "Choose friends"
+        } else {
+          {own.friends.size.with_noun("friend", "friends")}
+        }
+      </a>
+      if @open_count > 0 {
+        <a class="end" href="/rooms?child={@child.id}">
+          "Can join {@open_count.with_noun("room", "rooms")}"
+        </a>
+      } else {
+        <a class="end" href="/rooms">"See the rooms"</a>
+      }
+    </div>
   </article>
+}
+
+view AgendaRow(room: ShownRoom, ...li) {
+  <li ...>
+    <ActivityTile activity={room.offer.activity}/>
+    <div>
+      <a href="/rooms/{room.id}">{room.title}</a>
+      <small class="muted">"{day_of(room.offer)} · {hours_of(room.offer)}"</small>
+    </div>
+    <StageBadge stage={room.stage}/>
+  </li>
 }

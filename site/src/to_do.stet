@@ -1,9 +1,86 @@
 // The things that are waiting for the user, at the top of the home screen.
 import icons { Icon }
+import locale
 import widgets/relative_time { RelativeTime }
+import ../../src/approvals
+import ../../src/children { ShownChild }
+import ../../src/home { Ask, Overview }
 import ../../src/notices { ShownNotice }
+import ../../src/people
+import ../../src/rooms { ShownRoom }
+import ./child_parts { AnimalFace }
+import ./room_parts { day_of }
 
-pub view NoticeRow(notice: ShownNotice) {
+// The style sheet hides the list while it has no rows.
+pub view ToDo(family: [Overview], rooms: [ShownRoom], notices: [ShownNotice], is_host: Bool) {
+  <ul class="card to-do" aria-label="Waiting for you">
+    for room in rooms if room.stage is :paused and concerns_user(room) { <PausedRow room={room}/> }
+    if is_host { <NewcomersRow/> }
+    for notice in notices { <NoticeRow notice={notice}/> }
+    for own in family key own.child.id {
+      for ask in own.asks key ask.friend.id { <AskRow child={own.child} ask={ask}/> }
+    }
+  </ul>
+}
+
+fn concerns_user(room: ShownRoom) -> Bool {
+  room.is_hosted_by_me or room.family.any(prospect => prospect.fit is :inside)
+}
+
+view PausedRow(room: ShownRoom) {
+  <li class="paused">
+    <span class="mark"><Icon name={icons.pause}/></span>
+    <div>
+      <p><b>"{room.title} is paused."</b></p>
+      <small class="muted">"{day_of(room.offer)} · An approval was withdrawn."</small>
+    </div>
+    <a class="button small" href="/rooms/{room.id}" aria-label="See why {room.title} is paused">
+      "See why"
+    </a>
+  </li>
+}
+
+view NewcomersRow() {
+  live everyone = Server.people.list()
+  live count = @everyone?.count(it => it.role is :waiting and not it.is_disabled) else 0
+
+  if @count > 0 {
+    <li class="newcomers">
+      <span class="mark"><Icon name={icons.user_plus}/></span>
+      <p>"{@count.with_noun("person is", "people are")} waiting to be let in."</p>
+      <a class="button small" href="/people">"See who"</a>
+    </li>
+  }
+}
+
+view AskRow(child: ShownChild, ask: Ask) {
+  live pair = "{child.profile.nickname} and {ask.friend.profile.nickname}"
+  live activities = locale.list(ask.activities.map(it => Text(it.name)))
+
+  fn answer(is_approved: Bool) {
+    await Server.approvals.set(child.id, [ask.friend.id], ask.activities, is_approved)
+  }
+
+  <li class="ask">
+    <AnimalFace animal={ask.friend.profile.animal}/>
+    <div>
+      <p>"May {@pair} {@activities} together?"</p>
+      <small class="muted">
+        "{ask.friend.profile.nickname}'s guardian, {ask.friend.guardian}, has said yes."
+      </small>
+    </div>
+    <div class="row">
+      <button class="small" aria-label="Approve {@pair}" on.click={await answer(true)}>
+        "Approve"
+      </button>
+      <button class="small ghost" aria-label="Not for {@pair}" on.click={await answer(false)}>
+        "No thanks"
+      </button>
+    </div>
+  </li>
+}
+
+view NoticeRow(notice: ShownNotice) {
   live text = news(notice)
 
   <li class="notice">
