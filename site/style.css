@@ -214,6 +214,8 @@ fieldset[name=code] { display: contents }
 .child-card { display: flex; flex-direction: column; gap: 1rem }
 .child-card > * { margin: 0 }
 .child-card > .room-heading { --size: 3.5rem }
+.child-card > .room-heading > button { margin-inline-start: auto; align-self: start }
+.remove-child { margin-inline-end: auto; color: var(--destructive) }
 .child-card > .child-links { margin-top: auto; padding-top: 0.9rem; border-top: 1px solid var(--border) }
 .child-links .seats:not(:has(*)) { display: none }
 

@@ -1,11 +1,11 @@
 // A guardian's own children.
-import calls
+import calls { Edit, Seen }
 import unicode
 import server/backend { Tx, User }
 import ../share/profile { AgeGroup, Animal }
 import ./access
 import ./account
-import ./state { Child, Nickname, State }
+import ./state { Child, Nickname, Room, State }
 
 const max_children = 12
 
@@ -42,6 +42,48 @@ export mutation add(user: User, edit db: State, edit tx: Tx, profile: Profile) -
   id = tx.new_id()
   db.children.insert(id, Child { guardian_id: user.id, nickname, animal, age_group })
   id
+}
+
+export mutation change(user: User, edit db: State, id: Text, edited: Edit<Profile>) -> Profile {
+  viewer = access.viewer(user)
+  own = access.own_child(db, viewer, id)
+  profile = edited.over(profile_of(own.child))
+  siblings = access.own_children(db, viewer).filter(((other_id, _)) => other_id != id)
+  check_nickname_is_free(siblings, profile.nickname)
+  Profile { nickname, animal, age_group } = profile
+  db.children.put(id, Child { ..own.child, nickname, animal, age_group })
+  profile
+}
+
+// What other families said about this child stays, since only they may change it. It can never
+// apply again, because an id isn't reused.
+export mutation remove(user: User, edit db: State, seen: Seen<ShownChild>) {
+  own = access.own_child(db, access.viewer(user), seen.value.id)
+  seen.check_unchanged(shown(db, own.id, own.child))
+  leave_every_room(edit db, own.id)
+  for key in db.approvals.all().under(own.id).keys() { db.approvals.remove(key) }
+  db.children.remove(own.id)
+}
+
+fn leave_every_room(edit db: State, child_id: Str) {
+  spec before = db.rooms
+  for (room_id, _) in db.rooms_of(child_id) {
+    invariant every id: Text { has_only_lost(before.row(id), db.rooms.row(id), child_id) }
+
+    room = db.rooms.get(room_id) else continue
+    db.rooms.put(room_id, room.without(child_id))
+  }
+}
+
+// Nobody has joined the room, and nobody but this child has left it.
+spec fn has_only_lost(old_room: Room?, new_room: Room?, child_id: Str) -> Bool {
+  match (old_room, new_room) {
+    (some(was), some(room)) => room.host_id == was.host_id
+      and room.plan == was.plan
+      and every id in room.children { was.children.has(id) }
+      and every id in was.children { id == child_id or room.children.has(id) }
+    (was, room) => was is none and room is none
+  }
 }
 
 // Other families tell children apart by their nickname and their guardian's name.

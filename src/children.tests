@@ -1,7 +1,10 @@
 import test_tabs { css }
-import server/scenarios { TestClient }
-import ./account { joined }
+import server/scenarios { TestClient, wait }
+import ./account { joined, signed_in }
+import ./approvals { withdraw }
+import ./club { sample_club }
 import ./main { play }
+import ./rooms
 
 pub fn add_child(guardian: TestClient, nickname: Nickname, animal: Animal = :fox) -> Text {
   guardian.send(Server.children.add(Profile { nickname, animal, age_group: :seven_to_nine }))
@@ -56,5 +59,52 @@ test "a family has at most twelve children" with scenarios {
     ann = joined("ann")
     for number in 1..=12 { _ = add_child(ann, "Child {number}") }
     expect add_child(ann, "One more") fails e and e.message.contains("up to 12 children")
+  })
+}
+
+test "a child who is renamed keeps their rooms and friends" with scenarios, test_tabs {
+  play(() => {
+    tab = sample_club().mia.guardian.open_tab("/")
+    tab.click("Edit Mia")
+    tab.type("Nickname", "max")
+    tab.click("Save")
+    expect tab.is_visible("You already have a child with that nickname.")
+    tab.type("Nickname", "Mimi")
+    tab.click("bee")
+    tab.click("Save")
+    expect tab.texts(css(".child-card h2")) == ["Mimi", "Max"] and tab.is_visible("🐝")
+    expect tab.is_visible("Castle builders") and tab.is_visible("2 friends")
+  })
+}
+
+test "a child who is removed leaves every room, and every family's list" with scenarios, test_tabs {
+  play(() => {
+    club = sample_club()
+    wait(9h)
+    withdraw(club.ava, club.leo, [:chat])
+    tab = club.leo.guardian.open_tab("/")
+    tab.click("Edit Leo")
+    tab.click("Remove")
+    tab.click("Remove from the club")
+    expect tab.is_visible("Start by adding your child")
+
+    ann = club.mia.guardian
+    expect ann.send(Server.rooms.past())[0].inside.size == 2
+    stories = copy ann.send(Server.rooms.one(club.stories)).room
+    expect stories.inside.size == 1 and stories.stage is :open
+    expect ann.send(Server.approvals.friends(club.mia.id)).map(it => copy it.child.id)
+      == [club.max.id, club.zoe.id, club.ava.id]
+  })
+}
+
+test "nobody else edits or removes a child, not even an admin" with scenarios {
+  play(() => {
+    mia = kid("Ann", "Mia")
+    seen = copy mia.guardian.send(Server.children.mine())[0]
+    renaming = Edit.of(seen.profile, Profile { ..seen.profile, nickname: "Mo" })
+    for meddler in [joined("Bo"), signed_in("admin")] {
+      expect meddler.send(Server.children.change(mia.id, renaming)) fails e and e.kind is :forbidden
+      expect meddler.send(Server.children.remove(Seen.of(seen))) fails e and e.kind is :forbidden
+    }
   })
 }

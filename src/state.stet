@@ -190,4 +190,19 @@ pub State is saved_state.Stored {
     only_own_notices = notices.all_old_rows(before.notices, notice => notice.owner == tx.user_id)
     tx.guard_rule("only the family that got a notice dismisses it", only_own_notices)
   }
+
+  // A release also tests these on the rows that it starts with.
+  fn invariants(before: State, after: State, edit checks: saved_state.Checks) {
+    State { children, rooms, .. } = after
+    all_are_in_club = rooms.all_new_values(
+      before.rooms,
+      room => room.children,
+      ids => ids.all(id => children.has(id)),
+    )
+      and children.all_changes(before.children, (id, _, child) => {
+        child is not none or rooms.count_by(it => it.child, id) == 0
+      })
+
+    checks.guard_rule("a room has only children who are in the club", all_are_in_club)
+  }
 }

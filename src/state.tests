@@ -53,7 +53,7 @@ test "only a host can set someone else's name" {
 test "only a child's guardian adds, edits or removes them" {
   rule = "only a child's guardian adds, edits or removes them"
   expect broken_rule("ann", db => db.children.put("max", child_of("ann"))) is none
-  expect broken_rule("ann", db => db.children.remove("mia")) is none
+  expect broken_rule("bo", db => db.children.remove("leo")) is none
   expect broken_rule("bo", db => db.children.put("max", child_of("ann"))) == rule
   expect broken_rule("bo", :admin, db => db.children.remove("mia")) == rule
   expect broken_rule(each("ann", "bo"), db => db.children.put("mia", child_of("bo"))) == rule
@@ -147,4 +147,9 @@ test "only the family that got a notice dismisses it" {
   expect broken_rule("ann", db => db.notices.remove(("ann", "1"))) is none
   expect broken_rule("hana", :admin, db => db.notices.remove(("ann", "1")))
     == "only the family that got a notice dismisses it"
+}
+
+test "a room has only children who are in the club" {
+  expect broken_rule("ann", db => db.children.remove("mia"))
+    == "a room has only children who are in the club"
 }

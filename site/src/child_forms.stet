@@ -1,8 +1,9 @@
 // The dialog in which a guardian describes a child.
+import calls
 import editing { Draft }
 import widgets/dialog
 import ../../share/profile { AgeGroup, Animal }
-import ../../src/children { Profile }
+import ../../src/children { Profile, ShownChild }
 import ./child_parts { AnimalFace }
 import ./layout { Field }
 
@@ -30,6 +31,50 @@ pub view NewChildDialog(on.close) {
       </footer>
     </form>
   </dialog.Dialog>
+}
+
+pub view EditChildDialog(child: ShownChild, on.close) {
+  var draft = Draft.of(child.profile)
+
+  <dialog.Dialog aria-label="Child's details" on.close={on.close()}>
+    <h2>"Edit {child.profile.nickname}"</h2>
+    <form
+      edits={edit @draft}
+      key={child.id}
+      on.submit={
+        await Server.children.change(child.id, form)
+        on.close()
+      }
+    >
+      <ProfileFields profile={edit @draft}/>
+      <footer>
+        <RemoveButton child={child}/>
+        <button type="button" on.click={on.close()}>"Cancel"</button>
+        <button class="primary">"Save"</button>
+      </footer>
+    </form>
+  </dialog.Dialog>
+}
+
+view RemoveButton(child: ShownChild) {
+  live decision = calls.deciding_on(child)
+
+  <button
+    type="button"
+    class="ghost remove-child"
+    on.click={
+      is_sure = await dialog.confirm(
+        "Remove {child.profile.nickname} from the club?",
+        detail: "They'll be taken out of every room, and lose their approvals. This can't be undone.",
+        accept: "Remove from the club",
+        decline: "Keep",
+        is_destructive: true,
+      )
+      if is_sure { await Server.children.remove(@decision.seen) }
+    }
+  >
+    "Remove"
+  </button>
 }
 
 view ProfileFields(edit profile: Draft<Profile>) {

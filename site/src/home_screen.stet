@@ -4,7 +4,7 @@ import ../../share/roles { Role }
 import ../../src/account
 import ../../src/home { Overview }
 import ../../src/rooms { ShownRoom }
-import ./child_forms { NewChildDialog }
+import ./child_forms { EditChildDialog, NewChildDialog }
 import ./child_parts { AnimalFace }
 import ./layout { Shell }
 import ./room_parts { ActivityTile, StageBadge, day_of, hours_of }
@@ -69,6 +69,7 @@ view ChildCard(own: Overview, rooms: [ShownRoom]) {
   live child = own.child
   live booked = rooms.filter(room => room.inside.any(it => it.id == own.child.id))
   live open_count = joinable(rooms, own.child.id).size
+  var is_editing = false
 
   <article class="card child-card">
     <div class="room-heading">
@@ -77,6 +78,13 @@ view ChildCard(own: Overview, rooms: [ShownRoom]) {
         <h2>{@child.profile.nickname}</h2>
         <p class="muted">"Age {@child.profile.age_group.label}"</p>
       </div>
+      <button
+        class="ghost icon"
+        aria-label="Edit {@child.profile.nickname}"
+        on.click={@is_editing = true}
+      >
+        <Icon name={icons.pencil}/>
+      </button>
     </div>
     if @booked.is_empty() {
       <p class="muted">"Not signed up for any room yet."</p>
@@ -107,6 +115,9 @@ view ChildCard(own: Overview, rooms: [ShownRoom]) {
       }
     </div>
   </article>
+  if @is_editing {
+    <EditChildDialog child={@child} on.close={@is_editing = false}/>
+  }
 }
 
 view AgendaRow(room: ShownRoom, ...li) {
