@@ -41,4 +41,4 @@ Who sees what
 - A host's taking a child out is refused if who's inside, or whether the room is paused, has changed since they saw it.
 - A family gets a notice when someone else takes their child out of a room, or the room is moved or canceled.
 - A room that's over can't be changed, and shows only its plan and who was signed up.
-- Only an admin disables an account. That family's children are taken out of the rooms that aren't over, and are hidden until it's enabled again.
+- Only an admin disables an account. That family's children are taken out of the rooms that aren't over, and are hidden until it's enabled again, except from a guardian who still has an approval to withdraw.

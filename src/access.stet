@@ -46,10 +46,6 @@ pub fn own_children(db: State, viewer: Viewer) -> List<(Text, Child)> {
   db.children.all_with_key(it => it.guardian, viewer.id).to_list()
 }
 
-pub fn club_children(db: State, _viewer: Viewer) -> List<(Text, Child)> {
-  db.children.all().to_list()
-}
-
 pub fn child(db: State, _viewer: Viewer, id: Str) -> Child {
   db.children.get(id) else fail calls.not_found("That child is no longer in the club.")
 }
@@ -67,6 +63,14 @@ pub fn own_child(db: State, viewer: Viewer, id: Str) -> OwnChild {
   }
 
   OwnChild { id, child: found }
+}
+
+// The other children in the club. One whose family has left stays listed while there's an approval
+// to withdraw, since it would apply again if they came back.
+pub fn other_children(db: State, own: OwnChild) -> List<(Text, Child)> {
+  db.children.all().to_list().filter(((id, other)) => {
+    id != own.id and (not db.has_left(other) or answers_for(db, own, id).has_any_yes())
+  })
 }
 
 // ## Approvals

@@ -30,3 +30,5 @@ pub fn Answers.set(edit self, activity: Activity, answer: Answer) {
     :chat => @chat = answer
   }
 }
+
+pub fn Answers.has_any_yes(self) -> Bool { Activity.all.any(activity => @about(activity) is :yes) }

@@ -27,9 +27,8 @@ pub fn between(db: State, own: OwnChild, friend_id: Str) -> Approvals {
 pub data Friend { child: ShownChild, approvals: Approvals }
 
 export query friends(user: User, db: State, child_id: Text) -> List<Friend> {
-  viewer = access.viewer(user)
-  own = access.own_child(db, viewer, child_id)
-  access.club_children(db, viewer).filter(((id, _)) => id != own.id).map(((id, friend)) => Friend {
+  own = access.own_child(db, access.viewer(user), child_id)
+  access.other_children(db, own).map(((id, friend)) => Friend {
     child: children.shown(db, id, friend),
     approvals: between(db, own, id),
   })

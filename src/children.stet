@@ -5,7 +5,8 @@ import server/backend { Tx, User }
 import ../share/profile { AgeGroup, Animal }
 import ./access
 import ./account
-import ./state { Child, Nickname, Room, State }
+import ./departures
+import ./state { Child, Nickname, State }
 
 const max_children = 12
 
@@ -60,30 +61,9 @@ export mutation change(user: User, edit db: State, id: Text, edited: Edit<Profil
 export mutation remove(user: User, edit db: State, seen: Seen<ShownChild>) {
   own = access.own_child(db, access.viewer(user), seen.value.id)
   seen.check_unchanged(shown(db, own.id, own.child))
-  leave_every_room(edit db, own.id)
+  departures.child_leaves(edit db, own.id)
   for key in db.approvals.all().under(own.id).keys() { db.approvals.remove(key) }
   db.children.remove(own.id)
-}
-
-fn leave_every_room(edit db: State, child_id: Str) {
-  spec before = db.rooms
-  for (room_id, _) in db.rooms_of(child_id) {
-    invariant every id: Text { has_only_lost(before.row(id), db.rooms.row(id), child_id) }
-
-    room = db.rooms.get(room_id) else continue
-    db.rooms.put(room_id, room.without(child_id))
-  }
-}
-
-// Nobody has joined the room, and nobody but this child has left it.
-spec fn has_only_lost(old_room: Room?, new_room: Room?, child_id: Str) -> Bool {
-  match (old_room, new_room) {
-    (some(was), some(room)) => room.host_id == was.host_id
-      and room.plan == was.plan
-      and every id in room.children { was.children.has(id) }
-      and every id in was.children { id == child_id or room.children.has(id) }
-    (was, room) => was is none and room is none
-  }
 }
 
 // Other families tell children apart by their nickname and their guardian's name.

@@ -1,7 +1,7 @@
 // Each of the user's children, with their friends and the approvals that are waiting for an answer.
 import server/backend { User }
 import ../share/activity { Activity }
-import ./access { OwnChild, Viewer }
+import ./access { OwnChild }
 import ./approvals
 import ./children { ShownChild }
 import ./state { State }
@@ -14,13 +14,13 @@ pub data Overview { child: ShownChild, friends: List<ShownChild> = [], asks: Lis
 
 export query family(user: User, db: State) -> List<Overview> {
   viewer = access.viewer(user)
-  access.own_children(db, viewer)
-    .map(((id, _)) => overview(db, viewer, access.own_child(db, viewer, id)))
+  access.own_children(db, viewer).map(((id, _)) => overview(db, access.own_child(db, viewer, id)))
 }
 
-fn overview(db: State, viewer: Viewer, own: OwnChild) -> Overview {
+fn overview(db: State, own: OwnChild) -> Overview {
   var found = Overview { child: children.shown(db, own.id, own.child) }
-  for (id, other) in access.club_children(db, viewer) {
+  for (id, other) in access.other_children(db, own) {
+    if db.has_left(other) { continue }
     known = approvals.between(db, own, id)
     friend = children.shown(db, id, other)
     if known.ours.any(activity => known.theirs.has(activity)) { found.friends.push(friend) }

@@ -79,11 +79,16 @@ pub type State {
   // How to get into each room. The room's id is both the key and the owner.
   pub directions: store.Table<Text, Private<Note>> = store.Table(),
 
+  // When each disabled account was disabled, by its id.
+  pub former_families: store.Table<Text, Moment> = store.Table(),
+
   // By a guardian's id, and then the notice's.
   pub notices: store.Table<(Text, Text), Private<Notice>> = store.Table(),
 }
 
 pub State is store.Tables
+
+pub fn State.has_left(self, child: Child) -> Bool { @former_families.has(child.guardian_id) }
 
 // The rooms that a child is or was signed up for, with their ids.
 pub fn State.rooms_of(self, child_id: Str) -> List<(Text, Room)> {
@@ -111,13 +116,16 @@ pub State is saved_state.Stored {
   // This runs after every change, whichever mutation, job or sign-up made it. If a rule is broken,
   // nothing is saved. state.tests breaks each one on purpose.
   fn rules(before: State, after: State, edit tx: saved_state.Tx) {
-    State { names, children, approvals, rooms, directions, notices } = after
+    State { names, children, approvals, rooms, directions, former_families, notices } = after
 
     only_own_name = names.all_changes(before.names, (member_id, _, _) => member_id == tx.user_id)
     tx.guard_rule(
       "only a host can set someone else's name",
       only_own_name or tx.role >= Role.host.rank,
     )
+
+    no_departures = former_families.all_changes(before.former_families, (_, _, _) => false)
+    tx.guard_rule("only an admin shuts a family out", no_departures or tx.role >= Role.admin.rank)
 
     only_own_children = children.all_old_rows(
       before.children,

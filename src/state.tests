@@ -153,3 +153,9 @@ test "a room has only children who are in the club" {
   expect broken_rule("ann", db => db.children.remove("mia"))
     == "a room has only children who are in the club"
 }
+
+test "only an admin shuts a family out" {
+  expect broken_rule("di", :admin, db => db.former_families.put("bo", Moment.epoch())) is none
+  expect broken_rule("hana", :host, db => db.former_families.put("bo", Moment.epoch()))
+    == "only an admin shuts a family out"
+}

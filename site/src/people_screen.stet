@@ -101,7 +101,7 @@ action disable(person: Person) {
 
   is_sure = await dialog.confirm(
     "Disable {person.name}'s account?",
-    detail: "They'll be signed out, and won't be able to sign in.",
+    detail: "They won't be able to sign in, and their children will be taken out of the coming rooms.",
     accept: "Disable account",
     is_destructive: true,
   )
