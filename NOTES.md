@@ -5,6 +5,7 @@
 - **Does every withdrawal pause a room?** Here only one for the room's planned activity does. Withdrawing another activity just takes that off the room's further activities.
 - **Whom may a guardian take out?** Here only their own child, so that one family can't push another out.
 - **Do brothers and sisters need an approval?** Here they do, since nothing is approved by default. Their guardian speaks for both sides, with one switch.
+- **May the club see what a room of just two children allows?** Here it may, as for any room, though that tells what those two families have agreed.
 - **Can a child have two guardians?** Here a family is one account, and a child belongs to the account that added them.
 
 ## Rules that must always hold
@@ -26,7 +27,7 @@ Rooms
 Who sees what
 - Visitors, and people who are waiting to be let in, see no child and no room.
 - Everyone in the club sees each child's nickname, animal, age group and guardian's name, and each room's plan, who is in it and what it allows.
-- Only the two families see what each of them has approved. Neither can tell the other's "no" from "not answered yet".
+- Only the two families see what each of them has approved, apart from what follows from what a room allows. Neither can tell the other's "no" from "not answered yet".
 - A room's host and the admins also see which pairs have paused it, but not which family withdrew.
 - A room's directions, such as its link, go only to its host, the admins and the families inside, and not to those families while it's paused.
 - Only hosts and admins see email addresses.
@@ -39,6 +40,8 @@ Who sees what
 - A room has 2 to 10 places, lasts 15 minutes to 4 hours, and starts in the future, within a year. A child can still join once it has begun.
 - A sign-up is refused if the room's activity or time has changed since the guardian saw it.
 - A host's taking a child out is refused if who's inside, or whether the room is paused, has changed since they saw it.
+- Being taken out isn't a ban. The guardian can sign the child up again if the approvals allow it.
+- The list of past rooms has the latest 30.
 - A family gets a notice when someone else takes their child out of a room, or the room is moved or canceled.
 - A room that's over can't be changed, and shows only its plan and who was signed up.
 - Only an admin disables an account. That family's children are taken out of the rooms that aren't over, and are hidden until it's enabled again, except from a guardian who still has an approval to withdraw.

@@ -1,5 +1,6 @@
 import calls { Seen }
 import server/access_test { Customer }
+import server/request_search
 import server/scenarios { anonymous }
 import server/two_worlds
 import ./account { joined, newcomer, signed_in }
@@ -77,4 +78,10 @@ fn set_up_users(name: Str) -> Customer {
     ],
     leavers: [(leaver, admin.new_call(Server.people.set_disabled(leaver_id, true)))],
   }
+}
+
+// This sends thousands of made-up requests, and moves the clock and restarts the server meanwhile.
+test "no request breaks a rule or gets a 500" (seed: request_search.Seed) with scenarios {
+  set_time_limit(10m)
+  request_search.run(play, seed, set_up_users)
 }

@@ -1,0 +1,110 @@
+// Each test plays a scene twice, changing only a secret, and fails if any route then sends an
+// outsider something different.
+import calls { Edit }
+import server/scenarios { anonymous }
+import server/two_worlds
+import ./account { newcomer, signed_in }
+import ./approvals { agree, approve, withdraw }
+import ./children { Kid, kid }
+import ./hosting { Details, castle, new_host, open_room, replan }
+import ./main { play }
+import ./sign_ups { sign_up }
+
+with scenarios
+
+// Returns the id of a room that's for building, and has all of these children in it.
+fn room_for(host: scenarios.TestClient, group: [Kid]) -> Text {
+  id = open_room(host)
+  agree(group, [:build])
+  for child in group { sign_up(child, id) }
+  id
+}
+
+test "nobody else can tell which family paused a room" {
+  set_time_limit(5m)
+  two_worlds.run(play, worlds => {
+    (hana, mia, leo, zoe) = (new_host(), kid("Ann", "Mia"), kid("Bo", "Leo"), kid("Cy", "Zoe"))
+    _ = room_for(hana, [mia, leo, zoe])
+    _ = worlds.secretly_either(
+      owner: mia.guardian,
+      outsiders: [hana, zoe.guardian, signed_in("admin")],
+      () => mia.guardian.post_call(Server.approvals.set(mia.id, [leo.id], [:build], false)),
+      () => leo.guardian.post_call(Server.approvals.set(leo.id, [mia.id], [:build], false)),
+    )
+  })
+}
+
+test "a guardian can't tell which of the other pairs paused a room" {
+  set_time_limit(5m)
+  two_worlds.run(play, worlds => {
+    (mia, leo, zoe, ava) = (kid("Ann", "Mia"), kid("Bo", "Leo"), kid("Cy", "Zoe"), kid("Di", "Ava"))
+    _ = room_for(new_host(), [mia, leo, zoe, ava])
+    _ = worlds.secretly_either(
+      owner: mia.guardian,
+      outsiders: [ava.guardian],
+      () => mia.guardian.post_call(Server.approvals.set(mia.id, [leo.id], [:build], false)),
+      () => mia.guardian.post_call(Server.approvals.set(mia.id, [zoe.id], [:build], false)),
+    )
+  })
+}
+
+test "a family can't tell a no from no answer" {
+  set_time_limit(5m)
+  two_worlds.run(play, worlds => {
+    (mia, leo) = (kid("Ann", "Mia"), kid("Bo", "Leo"))
+    _ = room_for(new_host(), [mia, leo])
+    approve(leo, mia, [:chat])
+    _ = worlds.secretly(owner: mia.guardian, outsiders: [leo.guardian], () => {
+      mia.guardian.post_call(Server.approvals.set(mia.id, [leo.id], [:chat], false))
+    })
+  })
+}
+
+test "only the two families know of an approval that changes nothing for a room" {
+  set_time_limit(5m)
+  two_worlds.run(play, worlds => {
+    (hana, mia, leo, zoe) = (new_host(), kid("Ann", "Mia"), kid("Bo", "Leo"), kid("Cy", "Zoe"))
+
+    // There are four, since a room that one of three left would rightly show that the pair may
+    // chat.
+    _ = room_for(hana, [mia, leo, zoe, kid("Di", "Ava")])
+    approve(leo, mia, [:chat])
+    _ = worlds.secretly(
+      owner: mia.guardian,
+      outsiders: [hana, zoe.guardian, signed_in("admin")],
+      () => {
+        mia.guardian.post_call(Server.approvals.set(mia.id, [leo.id], [:chat], true))
+      },
+    )
+  })
+}
+
+test "a room's directions don't reach those outside it, or those inside while it's paused" {
+  set_time_limit(5m)
+  is_paused = each(false, true)
+  two_worlds.run(play, worlds => {
+    (hana, mia, leo, zoe) = (new_host(), kid("Ann", "Mia"), kid("Bo", "Leo"), kid("Cy", "Zoe"))
+    room = room_for(hana, [mia, leo])
+    var outsiders: List<scenarios.TestClient> = [zoe.guardian, new_host("Hugo")]
+    if is_paused {
+      withdraw(mia, leo, [:build])
+      outsiders.push(leo.guardian)
+    }
+
+    _ = worlds.secretly(owner: hana, outsiders: outsiders, () => {
+      change = Edit.of(castle(), Details { ..castle(), directions: "Knock twice" })
+      hana.post_call(Server.hosting.change(room, change))
+    })
+  })
+}
+
+test "a visitor or a newcomer can't tell that there's a child or a room" {
+  set_time_limit(5m)
+  two_worlds.run(play, worlds => {
+    (hana, mia) = (new_host(), kid("Ann", "Mia"))
+    _ = worlds.secretly(owner: hana, outsiders: [newcomer("Mal"), anonymous()], () => {
+      _ = mia.sibling("Max")
+      hana.post_call(Server.hosting.set_up(castle()))
+    })
+  })
+}
