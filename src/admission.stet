@@ -10,7 +10,7 @@ pub fn obstacle(db: State, now: Moment, room_id: Str, room: Room, child_id: Str)
   // Refusing everyone would keep every rule, so this says exactly when a child is let in.
   claim (result is none)
     == (now < room.plan.ends()
-      and clash(db, room_id, room.plan, child_id) is none
+      and clash(db, now, room_id, room.plan, child_id) is none
       and room.children.size < room.plan.places
       and agreement.allows(db, room.children, room.plan.activity)
       and every other in room.children {
@@ -20,7 +20,7 @@ pub fn obstacle(db: State, now: Moment, room_id: Str, room: Room, child_id: Str)
       })
 
   if room.is_over(now) { return :over }
-  if clash(db, room_id, room.plan, child_id) is some(other) { return :busy(other.title) }
+  if clash(db, now, room_id, room.plan, child_id) is some(other) { return :busy(other.title) }
   if room.children.size >= room.plan.places { return :full }
   if agreement.is_paused(db, room) { return :paused }
   if not agreement.allows(db, room.children + [child_id], room.plan.activity) {
@@ -30,9 +30,10 @@ pub fn obstacle(db: State, now: Moment, room_id: Str, room: Room, child_id: Str)
   none
 }
 
-// The plan of another room that the child is in, and that overlaps this one.
-pub fn clash(db: State, room_id: Str, plan: Plan, child_id: Str) -> Plan? {
-  db.rooms_of(child_id)
+// The plan of another room that the child is in, and that overlaps this one. A room that's
+// over doesn't count, so a child can go on from it to one that has already begun.
+pub fn clash(db: State, now: Moment, room_id: Str, plan: Plan, child_id: Str) -> Plan? {
+  db.coming_rooms_of(child_id, now)
     .first_where(((id, other)) => id != room_id and overlap(plan, other.plan))
     .map(((_, other)) => copy other.plan)
 }

@@ -13,8 +13,7 @@ pub fn family_leaves(edit db: State, edit tx: Tx, guardian_id: Str) {
   child_ids = db.children.all_with_key(it => it.guardian, guardian_id).keys()
   var room_ids = List<Text>()
   for child_id in child_ids {
-    for (room_id, room) in db.rooms_of(child_id) {
-      if room.is_over(tx.now) { continue }
+    for (room_id, room) in db.coming_rooms_of(child_id, tx.now) {
       room_ids.push(room_id)
       notices.send(edit db, edit tx, [child_id], :taken_out, room.plan.title)
     }

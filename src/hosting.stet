@@ -60,7 +60,7 @@ export mutation change(
   plan = details.plan()
   if plan.starts != room.plan.starts { check_start(plan.starts, tx.now) }
   check_suits_children(room, plan)
-  check_nobody_is_busy(db, viewer, id, room, plan)
+  check_nobody_is_busy(db, viewer, tx.now, id, room, plan)
   db.rooms.put(id, Room { ..room, plan })
   db.directions.put(id, Private(id, details.directions))
   if plan.starts != room.plan.starts or plan.minutes != room.plan.minutes {
@@ -107,9 +107,9 @@ fn check_suits_children(room: Room, plan: Plan) {
   }
 }
 
-fn check_nobody_is_busy(db: State, viewer: access.Viewer, id: Str, room: Room, plan: Plan) {
+fn check_nobody_is_busy(db: State, viewer: access.Viewer, now: Moment, id: Str, room: Room, plan: Plan) {
   for child_id in room.children {
-    other = admission.clash(db, id, plan, child_id) else continue
+    other = admission.clash(db, now, id, plan, child_id) else continue
     nickname = access.child(db, viewer, child_id).nickname
     fail calls.invalid("{nickname} is in {other.title} at that time.", field: "starts")
   }

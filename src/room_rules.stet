@@ -50,15 +50,15 @@ pub fn only_guardian_or_host_takes_out(
     or was.children.all(id => is_inside(new_room, id) or is_guardian(before, tx, id))
 }
 
-pub fn nobody_is_double_booked(after: State, room_id: Str, new_room: Room?) -> Bool {
+pub fn nobody_is_double_booked(after: State, now: Moment, room_id: Str, new_room: Room?) -> Bool {
   room = new_room else return true
-  room.children.all(id => admission.clash(after, room_id, room.plan, id) is none)
+  room.children.all(id => admission.clash(after, now, room_id, room.plan, id) is none)
 }
 
 fn is_inside(room: Room?, child_id: Str) -> Bool {
   room is some(found) and found.children.has(child_id)
 }
 
-pub fn is_guardian(db: State, tx: Tx, child_id: Str) -> Bool {
+fn is_guardian(db: State, tx: Tx, child_id: Str) -> Bool {
   db.children.get(child_id)?.guardian_id == tx.user_id
 }

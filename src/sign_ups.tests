@@ -204,3 +204,16 @@ test "a child takes one place, even if the server crashes or its disk fails" {
     sign_up(leo, room)
   })
 }
+
+test "a child can go on to an overlapping room once their first is over" {
+  play(() => {
+    (hana, mia) = (new_host(), kid("Ann", "Mia"))
+    sign_up(mia, open_room(hana))
+    long = Details { ..castle(), title: "Marathon", minutes: 180 }
+    long_id = open_room(hana, long)
+    wait(7h + 59m)
+    expect sign_up(mia, long_id, long) fails e and e.message.contains("at that time")
+    wait(1m)
+    sign_up(mia, long_id, long)
+  })
+}

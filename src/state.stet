@@ -53,12 +53,12 @@ pub fn Room.without(self, child_id: Str) -> Room {
   Room { ..self, children: @children.filter(id => id != child_id) }
 }
 
-pub data RoomIndexes { ends: store.Index<Moment>, child: store.Index<Text> }
+pub data RoomIndexes { ends: store.Index<Moment>, child: store.Index<(Text, Moment)> }
 
 pub RoomIndexes is store.Indexes<Text, Room> {
   fn add_keys(edit self, _id: Text, room: Room) {
     @ends.add(room.plan.ends())
-    for child_id in room.children { @child.add(child_id) }
+    for child_id in room.children { @child.add((child_id, room.plan.ends())) }
   }
 }
 
@@ -92,7 +92,12 @@ pub fn State.has_left(self, child: Child) -> Bool { @former_families.has(child.g
 
 // The rooms that a child is or was signed up for, with their ids.
 pub fn State.rooms_of(self, child_id: Str) -> List<(Text, Room)> {
-  @rooms.all_with_key(it => it.child, child_id).to_list()
+  @rooms.all_by(it => it.child).under(child_id).to_list()
+}
+
+// The same, without those that are over.
+pub fn State.coming_rooms_of(self, child_id: Str, now: Moment) -> List<(Text, Room)> {
+  @rooms.all_by(it => it.child).under(child_id).after((child_id, now)).to_list()
 }
 
 pub const database = saved_state.Database<State>.new()
@@ -191,7 +196,7 @@ pub State is saved_state.Stored {
 
     no_clashes = rooms.all_changes(
       before.rooms,
-      (id, _, room) => room_rules.nobody_is_double_booked(after, id, room),
+      (id, _, room) => room_rules.nobody_is_double_booked(after, tx.now, id, room),
     )
     tx.guard_rule("no child is in two rooms at the same time", no_clashes)
 
@@ -208,7 +213,7 @@ pub State is saved_state.Stored {
       ids => ids.all(id => children.has(id)),
     )
       and children.all_changes(before.children, (id, _, child) => {
-        child is not none or rooms.count_by(it => it.child, id) == 0
+        child is not none or after.rooms_of(id).is_empty()
       })
 
     checks.guard_rule("a room has only children who are in the club", all_are_in_club)
