@@ -47,10 +47,13 @@ export mutation set(
   viewer = access.viewer(user)
   own = access.own_child(db, viewer, child_id)
   answer: Answer = if is_approved { :yes } else { :no }
+
+  // A caller could repeat each activity thousands of times, and keep every other save waiting.
+  chosen = Activity.all.filter(activity => activities.has(activity))
   for friend_id in friend_ids {
     if friend_id == own.id { fail calls.invalid("Choose a child other than your own.") }
     friend = access.child(db, viewer, friend_id)
-    for activity in activities {
+    for activity in chosen {
       record(edit db, own, friend_id, activity, answer)
 
       // Brothers and sisters have one family, which speaks for both sides.
@@ -63,6 +66,14 @@ export mutation set(
 
 fn record(edit db: State, own: OwnChild, friend_id: Str, activity: Activity, answer: Answer) {
   claim has_approved(db, own.id, friend_id, activity) == (answer is :yes)
+
+  // No other activity, and no other pair, is approved or withdrawn along with it.
+  claim every other: Activity {
+    other == activity
+      or has_approved(db, own.id, friend_id, other)
+        == has_approved(old db, own.id, friend_id, other)
+  }
+
   claim db.approvals.differs_only_at(old db.approvals, (own.id, friend_id))
 
   var answers = access.answers_for(db, own, friend_id)
