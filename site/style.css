@@ -10,6 +10,7 @@
 
 .welcome .brand svg { color: var(--primary-text) }
 .cards { display: grid; gap: 1rem; grid-template-columns: repeat(auto-fill, minmax(min(20rem, 100%), 1fr)) }
+.empty { border: 1.5px dashed var(--border); border-radius: calc(var(--radius) * 1.5) }
 h1, h2, h3 { overflow-wrap: anywhere }
 
 /* Signing in */
@@ -20,6 +21,7 @@ h1, h2, h3 { overflow-wrap: anywhere }
 .sign-in-again > .row { order: -1 }
 .sign-in-again::backdrop { background: var(--background) }
 fieldset[name=code] { display: contents }
+.dead-end { max-width: 36rem; margin-inline: auto; padding: 3rem 1rem }
 .password-form { max-width: 26rem }
 
 .welcome {
@@ -62,7 +64,7 @@ fieldset[name=code] { display: contents }
 .person-actions { --gap: 0.25rem; flex-wrap: nowrap; justify-content: end }
 
 /* Approvals */
-.child-label { padding-block: 0.2rem; display: flex; align-items: center; gap: 0.65rem; min-width: 0; line-height: 1.3 }
+.child-label { display: flex; align-items: center; gap: 0.65rem; min-width: 0; padding-block: 0.2rem; line-height: 1.3 }
 .child-label > div { display: grid; min-width: 0; overflow-wrap: anywhere }
 .child-label small { color: var(--muted-foreground); font-weight: 400 }
 .child-tabs { --size: 1.75rem }
@@ -130,7 +132,7 @@ fieldset[name=code] { display: contents }
 .prospect button { flex: none }
 
 /* One room */
-.room-heading.large { --size: 3.75rem; gap: 1rem }
+.room-heading.large { flex: 1 1 20rem; --size: 3.75rem; gap: 1rem }
 .room-columns { display: grid; gap: 1rem; align-items: start; grid-template-columns: repeat(auto-fit, minmax(min(24rem, 100%), 1fr)) }
 .typed { max-width: 44rem; white-space: pre-line; overflow-wrap: anywhere }
 .pause { display: flex; gap: 0.75rem }
@@ -150,7 +152,9 @@ fieldset[name=code] { display: contents }
 .ring { --size: 3rem; position: relative; width: 100%; max-width: 24rem; aspect-ratio: 1; margin-inline: auto }
 .ring > svg { width: 100%; height: 100% }
 .ring circle { fill: var(--muted); opacity: 0.45 }
-.ring line { stroke: var(--line); stroke-width: 0.7; stroke-linecap: round }
+.ring line { stroke: var(--line); stroke-width: 0.55; stroke-linecap: round }
+/* In a full ring, the one line that matters would be lost among the rest. */
+.ring:has(.missing) line.agreed { opacity: 0.35 }
 .ring line.missing { stroke-width: 1; stroke-dasharray: 2.5 2.5 }
 .ring line.private { stroke-width: 0.5; stroke-dasharray: 0.1 1.5 }
 .spot { position: absolute; display: grid; translate: -50% -50%; border-radius: 50%; background: var(--card); box-shadow: 0 0 0 3px var(--card) }
@@ -209,14 +213,14 @@ fieldset[name=code] { display: contents }
 .to-do:not(:has(li)) { display: none }
 .paused .mark { background: color-mix(in oklab, var(--warning) 18%, transparent); color: var(--warning) }
 .home-heading { margin-top: 2rem }
-.cards.family { grid-template-columns: repeat(auto-fill, minmax(min(24rem, 100%), 1fr)) }
+.cards.family, .cards.hosting { grid-template-columns: repeat(auto-fill, minmax(min(24rem, 100%), 1fr)) }
 
 .child-card { display: flex; flex-direction: column; gap: 1rem }
 .child-card > * { margin: 0 }
 .child-card > .room-heading { --size: 3.5rem }
 .child-card > .room-heading > button { margin-inline-start: auto; align-self: start }
 .remove-child { margin-inline-end: auto; color: var(--destructive) }
-.child-card > .child-links { margin-top: auto; padding-top: 0.9rem; border-top: 1px solid var(--border) }
+.child-card > .child-links { min-height: 2.75rem; margin-top: auto; padding-top: 0.9rem; border-top: 1px solid var(--border) }
 .child-links .seats:not(:has(*)) { display: none }
 
 .agenda { --size: 2.25rem; display: grid; gap: 0.7rem; padding: 0; list-style: none }

@@ -65,6 +65,7 @@ test "a host sees their own rooms, and how many people are waiting" {
     tab = club.host.open_tab("/")
     expect tab.texts(css(".hosting a"))
       == ["Castle builders", "Story circle", "Kart racing", "Treasure hunt"]
+    expect tab.texts(css(".hosting .places"))[..2] == ["3 of 5 places", "2 of 6 places"]
     expect tab.is_visible("2 people are waiting to be let in.")
   })
 }

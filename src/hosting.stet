@@ -107,7 +107,14 @@ fn check_suits_children(room: Room, plan: Plan) {
   }
 }
 
-fn check_nobody_is_busy(db: State, viewer: access.Viewer, now: Moment, id: Str, room: Room, plan: Plan) {
+fn check_nobody_is_busy(
+  db: State,
+  viewer: access.Viewer,
+  now: Moment,
+  id: Str,
+  room: Room,
+  plan: Plan,
+) {
   for child_id in room.children {
     other = admission.clash(db, now, id, plan, child_id) else continue
     nickname = access.child(db, viewer, child_id).nickname

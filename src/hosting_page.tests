@@ -57,6 +57,7 @@ test "a host cancels a room, and a guardian who has it open is told" {
     address: Text = "/rooms/{club.castle}"
     (hana, ann) = (club.host.open_tab(address), club.mia.guardian.open_tab(address))
     expect not ann.is_visible("Cancel room") and not ann.is_visible("Edit")
+    expect club.mia.guardian.open_tab("/new-room").is_visible("Only a host can set up a room.")
     hana.click("Cancel room")
     expect hana.has_text(css("dialog"), "It has 3 children signed up.")
     hana.click("Cancel it")

@@ -26,7 +26,7 @@ pub fn add_first_admin() {
     "ADMIN_PASSWORD",
     database,
     Role.admin.rank,
-    (draft, admin) => { draft.state.names.insert(admin.id, "The club's admin") },
+    (draft, admin) => { draft.state.names.insert(admin.id, "Club admin") },
   )
 }
 

@@ -2,6 +2,7 @@ import test_tabs { BrowserTab, css }
 import server/scenarios { becomes_true, wait }
 import ./approvals { agree, approve, known, withdraw }
 import ./club { sample_club }
+import ./hosting { Details, castle, new_host, open_room }
 import ./main { play }
 import ./sign_ups { sign_up }
 
@@ -123,5 +124,17 @@ test "the ring shows each person just the pairs that they may know about" {
     expect lines(ann) == ["Mia and Leo: agreed", "Mia and Zoe: agreed", "Leo and Zoe: private"]
     expect lines(hana) == ["Mia and Leo: agreed", "Mia and Zoe: agreed", "Leo and Zoe: missing"]
     expect hana.count(css(".ring line.missing")) == 1
+  })
+}
+
+test "a link in the directions gets a button, and nothing else does" {
+  play(() => {
+    hana = new_host()
+    linked =
+      open_room(hana, Details { ..castle(), directions: "Go to https://play.example/r/7. Knock" })
+    expect hana.open_tab("/rooms/{linked}").attribute("Open the link", "href")
+      == "https://play.example/r/7"
+    unsafe_id = open_room(hana, Details { ..castle(), directions: "javascript:alert(1)" })
+    expect not hana.open_tab("/rooms/{unsafe_id}").is_visible("Open the link")
   })
 }

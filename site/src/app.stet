@@ -23,9 +23,9 @@ view ErrorPage(error: CallError) at else in Layout {
   } else if error.code == "not_let_in" {
     <Waiting/>
   } else {
-    <main class="flow narrow">
+    <div class="stack dead-end">
       <h1>{error.message}</h1>
       <p><a href="/">"Go to the home screen"</a></p>
-    </main>
+    </div>
   }
 }

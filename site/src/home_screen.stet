@@ -7,7 +7,7 @@ import ../../src/rooms { ShownRoom }
 import ./child_forms { EditChildDialog, NewChildDialog }
 import ./child_parts { AnimalFace }
 import ./layout { Shell }
-import ./room_parts { ActivityTile, StageBadge, day_of, hours_of }
+import ./room_parts { ActivityTile, StageBadge, day_of, hours_of, places_taken }
 import ./rooms_screen { joinable }
 import ./to_do { ToDo }
 import ../../src/notices
@@ -127,6 +127,10 @@ view AgendaRow(room: ShownRoom, ...li) {
       <a href="/rooms/{room.id}">{room.title}</a>
       <small class="muted">"{day_of(room.offer)} · {hours_of(room.offer)}"</small>
     </div>
-    <StageBadge stage={room.stage}/>
+    if room.stage is :open {
+      <small class="muted places">{places_taken(room)}</small>
+    } else {
+      <StageBadge stage={room.stage}/>
+    }
   </li>
 }

@@ -5,20 +5,32 @@ import icons { Icon }
 import router
 import widgets/dialog
 import ../../share/activity { Activity }
+import ../../share/roles { Role }
+import ../../src/account
 import ../../src/hosting { Details }
 import ../../src/rooms { ShownRoom }
 import ./layout { Field, Shell }
 import ./room_parts { ActivityTile }
 
 view NewRoomScreen() at "/new-room" in Shell {
+  live me = await Server.account.me()
+
+  <title>"Set up a room"</title>
+  if @me.role.rank >= Role.host.rank {
+    <h1>"Set up a room"</h1>
+    <NewRoomForm/>
+  } else {
+    <h1>"Only a host can set up a room."</h1>
+  }
+}
+
+view NewRoomForm() {
   var draft = Draft<Details>.blank().preset((edit new) => {
     new.activity.set(:play)
     new.minutes.set(60)
     new.places.set(6)
   })
 
-  <title>"Set up a room"</title>
-  <h1>"Set up a room"</h1>
   <form
     class="card room-form"
     edits={edit @draft}
@@ -102,7 +114,11 @@ view RoomFields(edit details: Draft<Details>, fixed: Activity?) {
   </label>
   <label>
     "How to get in"
-    <textarea aria-label="How to get in" value={edit @details.directions}></textarea>
+    <textarea
+      aria-label="How to get in"
+      value={edit @details.directions}
+      data-never-store=""
+    ></textarea>
     <small>
       "Such as a link or a password. Only the families inside see it, and not during a pause."
     </small>

@@ -34,16 +34,33 @@ view RoomScreen(id: Text) at "/rooms/{id}" in Shell {
     <div class="stack">
       if not @room.family.is_empty() { <RoomFamily room={@room}/> }
       if @full.directions is some(directions) and not directions.is_blank() {
-        <div class="card stack">
-          <h2>"How to get in"</h2>
-          <p class="typed directions">{directions}</p>
-          <small class="muted">"Only the host and the families inside see this."</small>
-        </div>
+        <Directions text={directions}/>
       }
       <RoomRoster full={@full}/>
     </div>
     if @room.stage != :over { <Circle full={@full}/> }
   </div>
+}
+
+view Directions(text: Str) {
+  <div class="card stack">
+    <h2>"How to get in"</h2>
+    <p class="typed directions">{text}</p>
+    if first_link(text) is some(link) {
+      <p>
+        <a class="button" href={link} target="_blank" rel="noreferrer">
+          <Icon name={icons.external_link}/>"Open the link"
+        </a>
+      </p>
+    }
+    <small class="muted">"Only the host and the families inside see this."</small>
+  </div>
+}
+
+// A link is often at the end of a sentence, whose period isn't part of it.
+fn first_link(text: Str) -> Href? {
+  word = try text.words().first_where(it => it.starts_with("https://"))
+  safe_href(word.strip_suffix(".") else word.strip_suffix(",") else word)
 }
 
 view PauseAlert(full: RoomInFull) {

@@ -12,8 +12,8 @@ pub view Welcome() {
       <Parade/>
       <ol>
         <li>"Choose who your child may play, build or chat with."</li>
-        <li>"See which playrooms they can join, and sign them up."</li>
-        <li>"Change your mind at any time. A room never goes on without your yes."</li>
+        <li>"Sign them up for the rooms that they can join."</li>
+        <li>"Change your mind at any time."</li>
       </ol>
     </div>
     <SignInForm/>
@@ -22,16 +22,13 @@ pub view Welcome() {
 
 // The screen that was refused takes this one's place as soon as the person is let in.
 pub view Waiting() {
-  task live { await Server.follow_changes() }
-
-  <main class="flow narrow">
+  <div class="stack dead-end">
     <Parade/>
     <h1>"You're on the doorstep"</h1>
     <p>
       "A host will let you in once they know who you are. That keeps the children's names and rooms among the club's families."
     </p>
-    <p><button on.click={Server.sign_out("/")}>"Sign out"</button></p>
-  </main>
+  </div>
 }
 
 view Parade() {
