@@ -5,7 +5,7 @@ import server/scenarios { anonymous }
 import server/two_worlds
 import ./account { joined, newcomer, signed_in }
 import ./children { Kid, add_child }
-import ./hosting { Details, castle, open_room }
+import ./hosting { Details, castle, open_room, replan }
 import ./main { play }
 import ./people { invited }
 import ./sign_ups { sign_up, taking_out }
@@ -65,6 +65,7 @@ fn set_up_users(name: Str) -> Customer {
   (room, child) =
     (open_room(clerk, planned), Kid { id: add_child(user, "{name} junior"), guardian: user })
   sign_up(child, room)
+  replan(clerk, room, Details { ..planned, places: 2 })
   clerk.send(taking_out(child, room, [child]))
   sign_up(child, room)
   Customer {
