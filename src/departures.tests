@@ -40,9 +40,9 @@ test "a disabled family's children leave the coming rooms, and are hidden until 
 
 test "a sign-up that races with disabling the family leaves no child in the room" {
   play(() => {
+    (admin, leo) = (signed_in("admin"), kid("Bo", "Leo"))
+    (room, bo_id) = (open_room(new_host()), id_of(admin, "Bo"))
     simulate(only: [], () => {
-      (admin, leo) = (signed_in("admin"), kid("Bo", "Leo"))
-      (room, bo_id) = (open_room(new_host()), id_of(admin, "Bo"))
       _ = tasks.map_index(2, i => {
         if i == 0 {
           admin.send(Server.people.set_disabled(bo_id, true))

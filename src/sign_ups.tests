@@ -52,12 +52,12 @@ test "a child joins only once both families approve the planned activity with ev
 
 test "of two children who are signed up at once, and aren't approved for each other, one gets in" {
   play(() => {
+    room = open_room(new_host())
+    mia = kid("Ann", "Mia")
+    rivals = [kid("Bo", "Leo"), kid("Cy", "Zoe")]
+    for rival in rivals { agree([mia, rival], [:build]) }
+    sign_up(mia, room)
     simulate(only: [], () => {
-      room = open_room(new_host())
-      mia = kid("Ann", "Mia")
-      rivals = [kid("Bo", "Leo"), kid("Cy", "Zoe")]
-      for rival in rivals { agree([mia, rival], [:build]) }
-      sign_up(mia, room)
       replies =
         tasks.map_index(2, i => rivals[i].guardian.post_call(joining(rivals[i], room, castle())))
       expect replies.count(reply => reply.status() == 200) == 1
@@ -68,10 +68,10 @@ test "of two children who are signed up at once, and aren't approved for each ot
 
 test "four children race for two places, and exactly two get them" {
   play(() => {
+    room = open_room(new_host(), Details { ..castle(), places: 2 })
+    kids = [kid("Ann", "Mia"), kid("Bo", "Leo"), kid("Cy", "Zoe"), kid("Di", "Ava")]
+    agree(kids, [:build])
     simulate(only: [], () => {
-      room = open_room(new_host(), Details { ..castle(), places: 2 })
-      kids = [kid("Ann", "Mia"), kid("Bo", "Leo"), kid("Cy", "Zoe"), kid("Di", "Ava")]
-      agree(kids, [:build])
       replies =
         tasks.map_index(4, i => kids[i].guardian.post_call(joining(kids[i], room, castle())))
       expect replies.count(reply => reply.status() == 200) == 2
