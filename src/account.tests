@@ -89,3 +89,13 @@ test "nobody joins without the code that was mailed to their address" with scena
     expect anonymous().send(Server.account.sign_in("bo@example.com", "a-password")) fails _
   })
 }
+
+test "signing out clears every tab" with scenarios, test_tabs {
+  play(() => {
+    ann = joined("ann")
+    (first, second) = (ann.open_tab("/"), ann.open_tab("/rooms"))
+    second.click("Account")
+    second.click("Sign out")
+    expect first.is_visible("Sign in") and not first.is_visible("Your family")
+  })
+}

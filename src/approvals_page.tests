@@ -72,3 +72,20 @@ test "a withdrawal that can't be saved never looks as if it was" {
     expect tab.has_text(css("body"), "The server can't be reached")
   })
 }
+
+test "the table can be narrowed to whoever is waiting for an answer" {
+  play(() => {
+    club = sample_club()
+    approve(club.mia, club.zoe, [:chat])
+    (status, expected) = each(
+      ("Waiting for you", "Ava"),
+      ("Waiting for them", "Zoe"),
+      ("Agreed", "Leo"),
+      ("Not approved", "Max"),
+    )
+    tab = club.mia.guardian.open_tab("/approvals")
+    tab.click("Filter by Status")
+    tab.click(status)
+    expect tab.texts(css("tbody b")) == [expected]
+  })
+}

@@ -1,10 +1,12 @@
 import calls { Seen }
 import test_tabs { css }
 import server/scenarios
+import ./approvals { agree }
+import ./children { Kid, add_child, kid }
 import ./club { sample_club }
-import ./hosting { Details, replan }
+import ./hosting { Details, castle, new_host, open_room, replan }
 import ./main { play }
-import ./sign_ups { taking_out }
+import ./sign_ups { sign_up, taking_out }
 
 with scenarios, test_tabs
 
@@ -37,5 +39,18 @@ test "nobody dismisses another family's notice" {
     id = copy club.zoe.guardian.send(Server.notices.mine())[0].id
     club.host.send(Server.notices.dismiss(id))
     expect club.zoe.guardian.send(Server.notices.mine()).size == 1
+  })
+}
+
+test "a longer room is news to the families inside, but not to a host whose own child is" {
+  play(() => {
+    hana = new_host()
+    (pip, mia) = (Kid { id: add_child(hana, "Pip"), guardian: hana }, kid("Ann", "Mia"))
+    room = open_room(hana)
+    agree([pip, mia], [:build])
+    for child in [pip, mia] { sign_up(child, room) }
+    replan(hana, room, Details { ..castle(), minutes: 120 })
+    expect mia.guardian.send(Server.notices.mine()).map(it => it.event) == [:moved]
+    expect hana.send(Server.notices.mine()).is_empty()
   })
 }

@@ -138,3 +138,25 @@ test "a link in the directions gets a button, and nothing else does" {
     expect not hana.open_tab("/rooms/{unsafe_id}").is_visible("Open the link")
   })
 }
+
+test "each line in the ring joins its own two children" {
+  play(() => {
+    club = sample_club()
+    tab = club.host.open_tab("/rooms/{club.castle}")
+
+    // Mia is at the top, Leo at the lower right, and Zoe at the lower left.
+    (mia, leo, zoe) = ("50,9", "84,67", "16,67")
+    expect [1, 2, 3].map(n => "{end_of(tab, n, 1)} {end_of(tab, n, 2)}")
+      == ["{mia} {leo}", "{mia} {zoe}", "{leo} {zoe}"]
+  })
+}
+
+// The offset keeps a coordinate that ends in exactly .5 from rounding either way.
+fn end_of(tab: BrowserTab, line: Int, end: Int) -> Text {
+  ["x", "y"]
+    .map(axis => {
+      written = tab.attribute(css(".ring line:nth-of-type({line})"), "{axis}{end}") else never
+      ((written.to_float() else never) - 0.01).to_fixed(0)
+    })
+    .join(",")
+}

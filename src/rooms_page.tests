@@ -116,3 +116,13 @@ test "a room is on, and then moves to the past, and hosts can list just their ow
     expect titles(tab) == ["Castle builders"] and tab.texts(css(".chip-of")) == ["Build"]
   })
 }
+
+test "past rooms are listed latest first" {
+  play(() => {
+    club = sample_club()
+    wait(48h)
+    tab = club.zoe.guardian.open_tab("/rooms?show=past")
+    expect titles(tab) == ["Kart racing", "Story circle", "Castle builders"]
+    expect tab.texts(css(".prospect p")) == ["Zoe was signed up.", "Zoe was signed up."]
+  })
+}
