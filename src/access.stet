@@ -14,6 +14,9 @@ import ./state { Child, Note, Notice, Room, State }
 pub check Viewer { pub readonly id: Text, rank: Int }
 
 pub fn viewer(user: User) -> Viewer {
+  claim succeeds == (user.role > Role.waiting.rank)
+  claim if succeeds { result.id == user.id and result.rank == user.role }
+
   if user.role < Role.guardian.rank {
     fail calls.forbidden("A host has to let you into the club first.").with_code("not_let_in")
   }
@@ -24,11 +27,15 @@ pub fn viewer(user: User) -> Viewer {
 // ## Accounts
 
 pub fn check_is_admin(staff: Staff) {
+  claim succeeds == (staff.role >= Role.admin.rank)
+
   if staff.role < Role.admin.rank { fail calls.forbidden("Only an admin can do that.") }
 }
 
 // A guardian who was sent back to wait couldn't withdraw the approvals that they had given.
 pub fn check_may_give(staff: Staff, role: Role) {
+  claim succeeds == (staff.role >= Role.admin.rank and role.rank >= Role.guardian.rank)
+
   check_is_admin(staff)
   if role is :waiting {
     fail calls.invalid("To shut someone out, disable their account.")
@@ -43,6 +50,8 @@ pub fn may_change_account(staff: Staff, id: Str, rank: Int) -> Bool {
 
 // The viewer's own children, with their ids, in the order that they were added.
 pub fn own_children(db: State, viewer: Viewer) -> List<(Text, Child)> {
+  claim every (id, own) in result { db.children.row(id) == own and own.guardian_id == viewer.id }
+
   db.children.all_with_key(it => it.guardian, viewer.id).to_list()
 }
 
@@ -99,15 +108,30 @@ pub fn approved_in_return(db: State, own: OwnChild, friend_id: Str) -> List<Acti
 // ## Rooms
 
 pub fn check_is_host(viewer: Viewer) {
+  claim succeeds == (viewer.rank >= Role.host.rank)
+
   if viewer.rank < Role.host.rank { fail calls.forbidden("Only a host can set up a room.") }
+}
+
+// The claims below are stated with these two, and the code never calls them.
+pub spec fn is_in_charge(user_id: Str, rank: Int, hosted: Room) -> Bool {
+  if hosted.host_id == user_id { rank >= Role.host.rank } else { rank >= Role.admin.rank }
+}
+
+pub spec fn is_guardian(db: State, user_id: Str, child_id: Str) -> Bool {
+  db.children.row(child_id) is some(found) and found.guardian_id == user_id
 }
 
 // Admins stand in for any host, so that a room isn't stranded when its host leaves.
 pub fn Viewer.hosts(self, room: Room) -> Bool {
+  claim result == is_in_charge(@id, @rank, room)
+
   @rank >= Role.admin.rank or (@rank >= Role.host.rank and room.host_id == @id)
 }
 
 pub fn Viewer.is_guardian_of(self, db: State, child_id: Str) -> Bool {
+  claim result == is_guardian(db, @id, child_id)
+
   db.children.get(child_id)?.guardian_id == @id
 }
 
@@ -124,6 +148,10 @@ pub fn past_rooms(db: State, _viewer: Viewer, now: Moment, limit: Int) -> List<(
 }
 
 pub fn hosted_room(db: State, viewer: Viewer, id: Str) -> Room {
+  claim succeeds
+    == (db.rooms.row(id) is some(asked) and is_in_charge(viewer.id, viewer.rank, asked))
+  claim if succeeds { db.rooms.row(id) == result }
+
   found = room(db, viewer, id)
   if not viewer.hosts(found) { fail calls.forbidden("Only this room's host can do that.") }
   found
@@ -140,6 +168,25 @@ pub fn pair_in_room(
   other: Str,
   activity: Activity,
 ) -> Bool? {
+  spec is_own_pair = is_guardian(db, viewer.id, one) or is_guardian(db, viewer.id, other)
+  spec is_for_host =
+    is_in_charge(viewer.id, viewer.rank, shared) and activity == shared.plan.activity
+  spec is_known_to_all = agreement.allows(db, shared.children, shared.plan.activity)
+    and agreement.allows(db, shared.children, activity)
+
+  claim (result is not none) == (is_own_pair or is_for_host or is_known_to_all)
+  claim if result is some(is_agreed) {
+    is_agreed == (has_approved(db, one, other, activity) and has_approved(db, other, one, activity))
+  }
+
+  // Nobody else is ever told that two children in the room aren't approved for each other.
+  claim if result == false
+      and one != other
+      and shared.children.has(one)
+      and shared.children.has(other) {
+    is_own_pair or is_for_host
+  }
+
   may_know = viewer.is_guardian_of(db, one)
     or viewer.is_guardian_of(db, other)
     or (viewer.hosts(shared) and activity == shared.plan.activity)
@@ -147,13 +194,20 @@ pub fn pair_in_room(
   if may_know { agreement.is_agreed(db, one, other, activity) } else { none }
 }
 
+pub spec fn is_given_directions(db: State, user_id: Str, rank: Int, room_id: Str) -> Bool {
+  asked = db.rooms.row(room_id) else return false
+  is_in_charge(user_id, rank, asked)
+    or (asked.children.any(id => is_guardian(db, user_id, id))
+      and agreement.allows(db, asked.children, asked.plan.activity))
+}
+
 // With the link to a room, a child could turn up whether or not they're approved.
 pub fn directions(db: State, viewer: Viewer, room_id: Str) -> Note? {
-  claim if result is not none {
-    db.rooms.row(room_id) is some(asked)
-      and (viewer.hosts(asked)
-        or (asked.children.any(id => viewer.is_guardian_of(db, id))
-          and agreement.allows(db, asked.children, asked.plan.activity)))
+  claim (result is not none)
+    == (is_given_directions(db, viewer.id, viewer.rank, room_id)
+      and db.directions.row(room_id)?.owner == room_id)
+  claim if result is some(note) {
+    db.directions.row(room_id) == private_rows.Private(room_id, note)
   }
 
   found = try db.rooms.get(room_id)
@@ -168,6 +222,8 @@ pub fn directions(db: State, viewer: Viewer, room_id: Str) -> Note? {
 
 // The newest is first.
 pub fn own_notices(db: State, viewer: Viewer) -> List<(Text, Notice)> {
+  claim before private_rows.read_as(owner) { owner == viewer.id }
+
   reader = private_rows.read_as(viewer.id)
   db.notices.all()
     .under(viewer.id)
