@@ -50,9 +50,11 @@ pub fn only_guardian_or_host_takes_out(
     or was.children.all(id => is_inside(new_room, id) or is_guardian(before, tx, id))
 }
 
+// A child may have gone on from a room that's over to one that overlaps it.
 pub fn nobody_is_double_booked(after: State, now: Moment, room_id: Str, new_room: Room?) -> Bool {
   room = new_room else return true
-  room.children.all(id => admission.clash(after, now, room_id, room.plan, id) is none)
+  room.is_over(now)
+    or room.children.all(id => admission.clash(after, now, room_id, room.plan, id) is none)
 }
 
 fn is_inside(room: Room?, child_id: Str) -> Bool {

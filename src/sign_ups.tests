@@ -5,6 +5,7 @@ import ./approvals { agree, approve, withdraw }
 import ./children { Kid, kid }
 import ./hosting { Details, castle, in_march, new_host, open_room, replan }
 import ./main { play }
+import ./rooms
 
 with scenarios
 
@@ -215,5 +216,19 @@ test "a child can go on to an overlapping room once their first is over" {
     expect sign_up(mia, long_id, long) fails e and e.message.contains("at that time")
     wait(1m)
     sign_up(mia, long_id, long)
+  })
+}
+
+test "a child can be removed from a past room, though a friend went on to one that overlaps it" {
+  play(() => {
+    (hana, mia, leo) = (new_host(), kid("Ann", "Mia"), kid("Bo", "Leo"))
+    long = Details { ..castle(), title: "Marathon", minutes: 180 }
+    (first_id, long_id) = (open_room(hana), open_room(hana, long))
+    agree([mia, leo], [:build])
+    for child in [mia, leo] { sign_up(child, first_id) }
+    wait(8h)
+    sign_up(mia, long_id, long)
+    leo.guardian.send(Server.children.remove(Seen.of(leo.guardian.send(Server.children.mine())[0])))
+    expect hana.send(Server.rooms.one(first_id)).roster.child_ids == [mia.id]
   })
 }
