@@ -10,7 +10,7 @@ pub fn obstacle(db: State, now: Moment, room_id: Str, room: Room, child_id: Str)
   // Refusing everyone would keep every rule, so this says exactly when a child is let in.
   claim (result is none)
     == (now < room.plan.ends()
-      and clash(db, now, room_id, room.plan, child_id) is none
+      and is_free(db, now, room_id, room.plan, child_id)
       and room.children.size < room.plan.places
       and agreement.allows(db, room.children, room.plan.activity)
       and every other in room.children {
@@ -33,9 +33,27 @@ pub fn obstacle(db: State, now: Moment, room_id: Str, room: Room, child_id: Str)
 // The plan of another room that the child is in, and that overlaps this one. A room that's
 // over doesn't count, so a child can go on from it to one that has already begun.
 pub fn clash(db: State, now: Moment, room_id: Str, plan: Plan, child_id: Str) -> Plan? {
-  db.coming_rooms_of(child_id, now)
-    .first_where(((id, other)) => id != room_id and overlap(plan, other.plan))
+  claim (result is none) == is_free(db, now, room_id, plan, child_id)
+
+  // No room lasts over four hours, so one that overlaps this ends on its first day or the next.
+  day = state.day_of(plan.starts)
+  nearby = db.rooms_ending_on(child_id, day) + db.rooms_ending_on(child_id, day + 1)
+  nearby
+    .first_where(
+      ((id, other)) => id != room_id and not other.is_over(now) and overlap(plan, other.plan)
+    )
     .map(((_, other)) => copy other.plan)
+}
+
+// Whether a child has no other room, of all that are saved and aren't over, during this plan.
+pub spec fn is_free(db: State, now: Moment, room_id: Str, plan: Plan, child_id: Str) -> Bool {
+  every id: Text {
+    if db.rooms.row(id) is some(other) and id != room_id and other.children.has(child_id) {
+      other.plan.ends() <= now
+        or other.plan.ends() <= plan.starts
+        or plan.ends() <= other.plan.starts
+    }
+  }
 }
 
 // A child can go straight from a room that ends to one that starts.

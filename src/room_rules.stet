@@ -2,7 +2,6 @@
 // before it's set up, and after it's canceled.
 import server/saved_state { Tx }
 import ../share/roles { Role }
-import ./admission
 import ./agreement
 import ./state { Room, State }
 
@@ -50,11 +49,38 @@ pub fn only_guardian_or_host_takes_out(
     or was.children.all(id => is_inside(new_room, id) or is_guardian(before, tx, id))
 }
 
-// A child may have gone on from a room that's over to one that overlaps it.
-pub fn nobody_is_double_booked(after: State, now: Moment, room_id: Str, new_room: Room?) -> Bool {
+// This doesn't ask `admission.clash`, or one slip there would get past the sign-up and the rule. A
+// child may have gone on from a room that's over to one that overlaps it.
+pub fn nobody_is_double_booked(
+  after: State,
+  now: Moment,
+  room_id: Str,
+  old_room: Room?,
+  new_room: Room?,
+) -> Bool {
   room = new_room else return true
-  room.is_over(now)
-    or room.children.all(id => admission.clash(after, now, room_id, room.plan, id) is none)
+  room.plan.ends() <= now or room.children.all(child_id => {
+    (is_inside(old_room, child_id) and old_room?.plan == room.plan)
+      or after.rooms_of(child_id).all(((id, other)) => {
+        id == room_id
+          or other.plan.ends() <= max(now, room.plan.starts)
+          or room.plan.ends() <= other.plan.starts
+      })
+  })
+}
+
+// There's no moment from `now` on at which any child is expected in two rooms.
+pub spec fn all_are_apart(db: State, now: Moment) -> Bool {
+  every one_id: Text {
+    every other_id: Text {
+      if one_id != other_id
+          and db.rooms.row(one_id) is some(one)
+          and db.rooms.row(other_id) is some(other) {
+        max(now, max(one.plan.starts, other.plan.starts)) >= min(one.plan.ends(), other.plan.ends())
+          or every child_id in one.children { not other.children.has(child_id) }
+      }
+    }
+  }
 }
 
 fn is_inside(room: Room?, child_id: Str) -> Bool {

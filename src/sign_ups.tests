@@ -180,6 +180,18 @@ test "a child can be in rooms that follow each other, but not in two that overla
   })
 }
 
+test "rooms clash across midnight, whichever the child joined first" {
+  play(() => {
+    (hana, mia) = (new_host(), kid("Ann", "Mia"))
+    evening = Details { ..castle(), title: "Evening", starts: in_march(1, "22:30") }
+    night = Details { ..castle(), title: "Night", starts: in_march(1, "23:29"), minutes: 240 }
+    (first, second) = each((copy evening, copy night), (copy night, copy evening))
+    sign_up(mia, open_room(hana, first), first)
+    expect sign_up(mia, open_room(hana, second), second) fails e
+      and e.message == "Mia is in {first.title} at that time."
+  })
+}
+
 test "a child can join late, but nobody joins or leaves a room that's over" {
   play(() => {
     hana = new_host()

@@ -41,7 +41,12 @@ pub data Plan {
   places: Places,
 }
 
-pub fn Plan.ends(self) -> Moment { @starts + 1m * @minutes }
+pub fn Plan.ends(self) -> Moment {
+  // A Moment stops at 2^59 microseconds, which is some 18,000 years from now.
+  claim result.micros() == min(@starts.micros() + @minutes * 60_000_000, 1 << 59)
+
+  @starts + 1m * @minutes
+}
 
 // `children` has the ids of those who are signed up, in the order that they joined.
 pub data Room { host_id: Text, plan: Plan, children: List<Text> = [] }
@@ -53,12 +58,34 @@ pub fn Room.without(self, child_id: Str) -> Room {
   Room { ..self, children: @children.filter(id => id != child_id) }
 }
 
-pub data RoomIndexes { ends: store.Index<Moment>, child: store.Index<(Text, Moment)> }
+// Days are counted from the start of 1970, in UTC.
+pub fn day_of(moment: Moment) -> Int { moment.micros().floor_div(86_400_000_000) }
+
+// `child_day` has each child with the day on which the room ends, so that looking for a clash
+// doesn't get slower as their past rooms pile up. A proof can't follow a range of such an index.
+pub data RoomIndexes {
+  ends: store.Index<Moment>,
+  child: store.Index<Text>,
+  child_day: store.Index<(Text, Int)>,
+}
 
 pub RoomIndexes is store.Indexes<Text, Room> {
   fn add_keys(edit self, _id: Text, room: Room) {
+    claim every id: Text {
+      @child.has(id) == (old @child.has(id) or room.children.has(id))
+    }
+
+    claim every key: (Text, Int) {
+      @child_day.has(key)
+        == (old @child_day.has(key)
+          or (room.children.has(key.0) and key.1 == day_of(room.plan.ends())))
+    }
+
     @ends.add(room.plan.ends())
-    for child_id in room.children { @child.add((child_id, room.plan.ends())) }
+    for child_id in room.children {
+      @child.add(child_id)
+      @child_day.add((child_id, day_of(room.plan.ends())))
+    }
   }
 }
 
@@ -92,12 +119,31 @@ pub fn State.has_left(self, child: Child) -> Bool { @former_families.has(child.g
 
 // The rooms that a child is or was signed up for, with their ids.
 pub fn State.rooms_of(self, child_id: Str) -> List<(Text, Room)> {
-  @rooms.all_by(it => it.child).under(child_id).to_list()
+  claim every (id, room) in result { @rooms.row(id) == room and room.children.has(child_id) }
+  claim every id: Text {
+    if @rooms.row(id) is some(room) and room.children.has(child_id) { result.has((id, room)) }
+  }
+
+  @rooms.all_with_key(it => it.child, child_id).to_list()
 }
 
 // The same, without those that are over.
 pub fn State.coming_rooms_of(self, child_id: Str, now: Moment) -> List<(Text, Room)> {
-  @rooms.all_by(it => it.child).under(child_id).after((child_id, now)).to_list()
+  @rooms_of(child_id).filter(((_, room)) => not room.is_over(now))
+}
+
+// A child's rooms again, with just those that end on this day.
+pub fn State.rooms_ending_on(self, child_id: Str, day: Int) -> List<(Text, Room)> {
+  claim every (id, room) in result { @rooms.row(id) == room and room.children.has(child_id) }
+  claim every id: Text {
+    if @rooms.row(id) is some(room)
+        and room.children.has(child_id)
+        and day_of(room.plan.ends()) == day {
+      result.has((id, room))
+    }
+  }
+
+  @rooms.all_with_key(it => it.child_day, (child_id, day)).to_list()
 }
 
 pub const database = saved_state.Database<State>.new()
@@ -196,9 +242,17 @@ pub State is saved_state.Stored {
 
     no_clashes = rooms.all_changes(
       before.rooms,
-      (id, _, room) => room_rules.nobody_is_double_booked(after, tx.now, id, room),
+      (id, was, room) => room_rules.nobody_is_double_booked(after, tx.now, id, was, room),
     )
-    tx.guard_rule("no child is in two rooms at the same time", no_clashes)
+    kept_apart = tx.keeps_rule("no child is in two rooms at the same time", no_clashes)
+    proved require kept_apart
+
+    // The rule looks at just the rooms that changed. This shows that that's enough.
+    if not tx.skips_proof {
+      proved require if room_rules.all_are_apart(before, tx.now) {
+        room_rules.all_are_apart(after, tx.now)
+      }
+    }
 
     only_own_notices = notices.all_old_rows(before.notices, notice => notice.owner == tx.user_id)
     tx.guard_rule("only the family that got a notice dismisses it", only_own_notices)

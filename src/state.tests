@@ -35,8 +35,12 @@ fn room_with(children: List<Text>, activity: Activity = :build, starts_in: Durat
 }
 
 // Returns the name of the rule that stops `user_id` from making this edit, if any does.
-fn broken_rule(user_id: Str, role: Role = :guardian, make_edit: fn(edit State)) -> Text? {
-  before = sample_state()
+fn broken_rule(
+  user_id: Str,
+  role: Role = :guardian,
+  before: State = sample_state(),
+  make_edit: fn(edit State),
+) -> Text? {
   var after = copy before, tx = saved_state.fake_tx(user_id, Moment.epoch(), role.rank)
   make_edit(edit after)
   saved_state.run_rules(before, after, edit tx)
@@ -140,6 +144,19 @@ test "no child is in two rooms at the same time" {
   expect broken_rule("ann", :host, db => db.rooms.put("new", next)) is none
   overlapping = Room { ..room_with(["mia"], starts_in: each(1m, 1h, 119m)), host_id: "ann" }
   expect broken_rule("ann", :host, db => db.rooms.put("new", overlapping))
+    == "no child is in two rooms at the same time"
+}
+
+test "nor can a room be moved or stretched over another that one of its children is in" {
+  var before = sample_state()
+  before.rooms.insert("next", room_with(["mia"], starts_in: 2h))
+  first = room_with(["mia"])
+  changed = each(room_with(["mia"], starts_in: 61m), Room {
+    ..first,
+    plan: Plan { ..first.plan, minutes: 61 },
+  })
+
+  expect broken_rule("hana", :host, before, db => db.rooms.put("castle", changed))
     == "no child is in two rooms at the same time"
 }
 
