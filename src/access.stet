@@ -74,6 +74,11 @@ pub fn own_child(db: State, viewer: Viewer, id: Str) -> OwnChild {
   OwnChild { id, child: found }
 }
 
+// A disabled family is signed out, but a proof can't see that.
+pub fn check_has_not_left(db: State, own: OwnChild) {
+  if db.has_left(own.child) { fail calls.forbidden("Your account has been disabled.") }
+}
+
 // The other children in the club. One whose family has left stays listed while there's an approval
 // to withdraw, since it would apply again if they came back.
 pub fn other_children(db: State, own: OwnChild) -> List<(Text, Child)> {

@@ -1,6 +1,7 @@
 // What happens to the rooms when a child or a whole family leaves the club.
 import server/backend { Tx }
 import ./notices
+import ./room_rules { has_repeat }
 import ./state { Room, State }
 
 pub fn child_leaves(edit db: State, child_id: Str) {
@@ -11,21 +12,36 @@ pub fn child_leaves(edit db: State, child_id: Str) {
 pub fn family_leaves(edit db: State, edit tx: Tx, guardian_id: Str) {
   db.former_families.put(guardian_id, tx.now)
   child_ids = db.children.all_with_key(it => it.guardian, guardian_id).keys()
-  var room_ids = List<Text>()
   for child_id in child_ids {
-    for (room_id, room) in db.coming_rooms_of(child_id, tx.now) {
-      room_ids.push(room_id)
+    for (_, room) in db.coming_rooms_of(child_id, tx.now) {
       notices.send(edit db, edit tx, [child_id], :taken_out, room.plan.title)
     }
   }
 
-  take_out(edit db, child_ids, room_ids)
+  take_out(edit db, child_ids, coming_room_ids(db, child_ids, tx.now))
+}
+
+fn coming_room_ids(db: State, child_ids: [Text], now: Moment) -> List<Text> {
+  claim every id: Text {
+    result.has(id)
+      == (db.rooms.row(id) is some(room)
+        and now < room.plan.ends()
+        and child_ids.any(child_id => room.children.has(child_id)))
+  }
+
+  child_ids.flat_map(child_id => db.coming_rooms_of(child_id, now).map(((id, _)) => copy id))
 }
 
 fn take_out(edit db: State, child_ids: [Text], room_ids: [Text]) {
   spec before = db.rooms
-  for room_id in room_ids {
-    invariant every id: Text { has_only_lost(before.row(id), db.rooms.row(id), child_ids) }
+  for done, room_id in room_ids {
+    invariant every id: Text {
+      if room_ids[..done].has(id) {
+        has_lost(before.row(id), db.rooms.row(id), child_ids)
+      } else {
+        identical(db.rooms.row(id), before.row(id))
+      }
+    }
 
     room = db.rooms.get(room_id) else continue
     db.rooms.put(room_id, Room {
@@ -35,13 +51,14 @@ fn take_out(edit db: State, child_ids: [Text], room_ids: [Text]) {
   }
 }
 
-// Nobody has joined the room, and nobody but these children has left it.
-spec fn has_only_lost(old_room: Room?, new_room: Room?, child_ids: [Text]) -> Bool {
+// These children have left the room, and nothing else about it has changed.
+spec fn has_lost(old_room: Room?, new_room: Room?, child_ids: [Text]) -> Bool {
   match (old_room, new_room) {
     (some(was), some(room)) => room.host_id == was.host_id
       and room.plan == was.plan
-      and every id in room.children { was.children.has(id) }
+      and every id in room.children { was.children.has(id) and not child_ids.has(id) }
       and every id in was.children { child_ids.has(id) or room.children.has(id) }
+      and (has_repeat(was) or not has_repeat(room))
     (was, room) => was is none and room is none
   }
 }

@@ -83,6 +83,50 @@ pub spec fn all_are_apart(db: State, now: Moment) -> Bool {
   }
 }
 
+// A child who is removed from the club leaves their past rooms too.
+pub fn past_stays(after: State, now: Moment, old_room: Room?, new_room: Room?) -> Bool {
+  was = old_room else return true
+  if now < was.plan.ends() { return true }
+  room = new_room else return false
+  room.plan == was.plan
+    and room.children.all(id => was.children.has(id))
+    and was.children.all(id => room.children.has(id) or not after.children.has(id))
+}
+
+pub fn no_former_child_joins(after: State, old_room: Room?, new_room: Room?) -> Bool {
+  room = new_room else return true
+  room.children.all(id => is_inside(old_room, id) or not is_former_child(after, id))
+}
+
+pub fn has_no_coming_room(db: State, now: Moment, guardian_id: Str) -> Bool {
+  db.children.all_with_key(it => it.guardian, guardian_id).keys().all(child_id => {
+    db.rooms_of(child_id).all(((_, room)) => room.plan.ends() <= now)
+  })
+}
+
+// Each child who is expected in a room has a guardian who can still withdraw their approvals.
+pub spec fn all_are_watched_over(db: State, now: Moment) -> Bool {
+  every id: Text {
+    if db.rooms.row(id) is some(room) and now < room.plan.ends() {
+      every child_id in room.children {
+        db.children.row(child_id) is some(child)
+          and db.former_families.row(child.guardian_id) is none
+      }
+    }
+  }
+}
+
+pub fn has_repeat(room: Room?) -> Bool {
+  found = room else return false
+  any i in 0..found.children.size {
+    any j in 0..i { found.children[i] == found.children[j] }
+  }
+}
+
+fn is_former_child(db: State, child_id: Str) -> Bool {
+  db.children.get(child_id) is some(child) and db.former_families.has(child.guardian_id)
+}
+
 fn is_inside(room: Room?, child_id: Str) -> Bool {
   room is some(found) and found.children.has(child_id)
 }

@@ -22,6 +22,7 @@ pub fn offer_of(room_id: Str, room: Room) -> Offer {
 export mutation join(user: User, edit db: State, edit tx: Tx, child_id: Text, seen: Seen<Offer>) {
   viewer = access.viewer(user)
   own = access.own_child(db, viewer, child_id)
+  access.check_has_not_left(db, own)
   room_id = seen.value.room_id
   room = access.room(db, viewer, room_id)
   if room.children.has(own.id) { return }

@@ -176,7 +176,9 @@ pub State is saved_state.Stored {
     )
 
     no_departures = former_families.all_changes(before.former_families, (_, _, _) => false)
-    tx.guard_rule("only an admin shuts a family out", no_departures or tx.role >= Role.admin.rank)
+    kept_departures =
+      tx.keeps_rule("only an admin shuts a family out", no_departures or tx.role >= Role.admin.rank)
+    proved require kept_departures
 
     only_own_children = children.all_old_rows(
       before.children,
@@ -247,15 +249,41 @@ pub State is saved_state.Stored {
     kept_apart = tx.keeps_rule("no child is in two rooms at the same time", no_clashes)
     proved require kept_apart
 
-    // The rule looks at just the rooms that changed. This shows that that's enough.
+    past_stays = rooms.all_changes(
+      before.rooms,
+      (_, was, room) => room_rules.past_stays(after, tx.now, was, room),
+    )
+      and directions.all_changes(before.directions, (id, _, _) => {
+        before.rooms.get(id) is not some(was) or tx.now < was.plan.ends()
+      })
+
+    kept_past = tx.keeps_rule("a room that's over stays as it was", past_stays)
+    proved require kept_past
+
+    former_stay_out = rooms.all_changes(
+      before.rooms,
+      (_, was, room) => room_rules.no_former_child_joins(after, was, room),
+    )
+      and former_families.all_changes(before.former_families, (id, _, since) => {
+        since is none or room_rules.has_no_coming_room(after, tx.now, id)
+      })
+
+    kept_out = tx.keeps_rule("a disabled family has no child in a coming room", former_stay_out)
+    proved require kept_out
+
+    only_own_notices = notices.all_old_rows(before.notices, notice => notice.owner == tx.user_id)
+    tx.guard_rule("only the family that got a notice dismisses it", only_own_notices)
+
+    // The rules above look at just the rows that changed. This shows that that's enough.
     if not tx.skips_proof {
       proved require if room_rules.all_are_apart(before, tx.now) {
         room_rules.all_are_apart(after, tx.now)
       }
-    }
 
-    only_own_notices = notices.all_old_rows(before.notices, notice => notice.owner == tx.user_id)
-    tx.guard_rule("only the family that got a notice dismisses it", only_own_notices)
+      proved require if room_rules.all_are_watched_over(before, tx.now) {
+        room_rules.all_are_watched_over(after, tx.now)
+      }
+    }
   }
 
   // A release also tests these on the rows that it starts with.
@@ -271,5 +299,13 @@ pub State is saved_state.Stored {
       })
 
     checks.guard_rule("a room has only children who are in the club", all_are_in_club)
+
+    // A proof starts from any rows at all, so it has to allow for a repeat that was already there.
+    one_place_each = rooms.all_changes(before.rooms, (_, was, room) => {
+      room_rules.has_repeat(was) or not room_rules.has_repeat(room)
+    })
+
+    kept_places = checks.keeps_rule("a child is in a room only once", one_place_each)
+    proved require kept_places
   }
 }

@@ -176,3 +176,51 @@ test "only an admin shuts a family out" {
   expect broken_rule("hana", :host, db => db.former_families.put("bo", Moment.epoch()))
     == "only an admin shuts a family out"
 }
+
+test "a child is in a room only once" {
+  twice = room_with(each(["mia", "mia"], ["mia", "leo", "mia"], ["mia", "leo", "leo"]))
+  expect broken_rule("bo", db => db.rooms.put("castle", twice)) == "a child is in a room only once"
+}
+
+// The same club, at the very moment that Mia's room ends.
+fn state_with_past_room() -> State {
+  var sample = sample_state()
+  sample.rooms.put("castle", room_with(["mia"], starts_in: -1h))
+  sample
+}
+
+test "a disabled family has no child in a coming room" {
+  rule = "a disabled family has no child in a coming room"
+  expect broken_rule("di", :admin, db => disable(edit db, "ann")) == rule
+  expect broken_rule("di", :admin, state_with_past_room(), db => disable(edit db, "ann")) is none
+  expect broken_rule("di", :admin, db => {
+    disable(edit db, "ann")
+    db.rooms.put("castle", room_with([]))
+  }) is none
+
+  var before = sample_state()
+  disable(edit before, "bo")
+  expect broken_rule("bo", :guardian, before, db => db.rooms.put("castle", room_with([
+    "mia", "leo",
+  ]))) == rule
+}
+
+fn disable(edit db: State, guardian_id: Str) { db.former_families.put(guardian_id, Moment.epoch()) }
+
+test "a room that's over stays as it was" {
+  (rule, past) = ("a room that's over stays as it was", state_with_past_room())
+  emptied = room_with([], starts_in: -1h)
+  expect broken_rule("di", :admin, past, db => db.rooms.put("castle", room_with(["mia"]))) == rule
+  expect broken_rule("di", :admin, past, db => db.rooms.put("castle", emptied)) == rule
+  expect broken_rule("di", :admin, past, db => db.rooms.remove("castle")) == rule
+  expect broken_rule(
+    "di",
+    :admin,
+    past,
+    db => db.directions.put("castle", Private("castle", "Here")),
+  ) == rule
+  expect broken_rule("ann", :guardian, past, db => {
+    db.children.remove("mia")
+    db.rooms.put("castle", emptied)
+  }) is none
+}
