@@ -62,7 +62,7 @@ export mutation remove(user: User, edit db: State, seen: Seen<ShownChild>) {
   own = access.own_child(db, access.viewer(user), seen.value.id)
   seen.check_unchanged(shown(db, own.id, own.child))
   departures.child_leaves(edit db, own.id)
-  for key in db.approvals.all().under(own.id).keys() { db.approvals.remove(key) }
+  _ = db.approvals.remove_range(:under(own.id))
   db.children.remove(own.id)
 }
 

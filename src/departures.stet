@@ -12,13 +12,16 @@ pub fn child_leaves(edit db: State, child_id: Str) {
 pub fn family_leaves(edit db: State, edit tx: Tx, guardian_id: Str) {
   db.former_families.put(guardian_id, tx.now)
   child_ids = db.children.all_with_key(it => it.guardian, guardian_id).keys()
+  tell_family(edit db, edit tx, child_ids)
+  take_out(edit db, child_ids, coming_room_ids(db, child_ids, tx.now))
+}
+
+fn tell_family(edit db: State, edit tx: Tx, child_ids: [Text]) {
   for child_id in child_ids {
     for (_, room) in db.coming_rooms_of(child_id, tx.now) {
       notices.send(edit db, edit tx, [child_id], :taken_out, room.plan.title)
     }
   }
-
-  take_out(edit db, child_ids, coming_room_ids(db, child_ids, tx.now))
 }
 
 fn coming_room_ids(db: State, child_ids: [Text], now: Moment) -> List<Text> {
@@ -33,6 +36,14 @@ fn coming_room_ids(db: State, child_ids: [Text], now: Moment) -> List<Text> {
 }
 
 fn take_out(edit db: State, child_ids: [Text], room_ids: [Text]) {
+  claim every id: Text {
+    if room_ids.has(id) {
+      has_lost((old db).rooms.row(id), db.rooms.row(id), child_ids)
+    } else {
+      identical(db.rooms.row(id), (old db).rooms.row(id))
+    }
+  }
+
   spec before = db.rooms
   for done, room_id in room_ids {
     invariant every id: Text {

@@ -10,8 +10,10 @@ import server/compression
 import server/config
 import server/earlier_pages
 import server/http
+import server/members
 import server/private_rows
 import server/saved_state
+import ../share/roles { Role }
 import ./access
 import ./agreement
 import ./people
@@ -27,6 +29,9 @@ claim never uses private_rows.read_as except [
   access.directions,
   access.own_notices,
 ]
+
+// A guardian who was sent back to wait couldn't withdraw the approvals that they had given.
+claim before members.set_role(_, _, rank, _, _) { rank >= Role.guardian.rank }
 
 fn main() {
   system.private_file_modes()  // so that this machine's other users can't read what it saves

@@ -93,6 +93,11 @@ pub fn past_stays(after: State, now: Moment, old_room: Room?, new_room: Room?) -
     and was.children.all(id => room.children.has(id) or not after.children.has(id))
 }
 
+pub fn only_club_children_join(after: State, old_room: Room?, new_room: Room?) -> Bool {
+  room = new_room else return true
+  room.children.all(id => is_inside(old_room, id) or after.children.has(id))
+}
+
 pub fn no_former_child_joins(after: State, old_room: Room?, new_room: Room?) -> Bool {
   room = new_room else return true
   room.children.all(id => is_inside(old_room, id) or not is_former_child(after, id))

@@ -170,10 +170,11 @@ pub State is saved_state.Stored {
     State { names, children, approvals, rooms, directions, former_families, notices } = after
 
     only_own_name = names.all_changes(before.names, (member_id, _, _) => member_id == tx.user_id)
-    tx.guard_rule(
+    kept_names = tx.keeps_rule(
       "only a host can set someone else's name",
       only_own_name or tx.role >= Role.host.rank,
     )
+    proved require kept_names
 
     no_departures = former_families.all_changes(before.former_families, (_, _, _) => false)
     kept_departures =
@@ -271,8 +272,12 @@ pub State is saved_state.Stored {
     kept_out = tx.keeps_rule("a disabled family has no child in a coming room", former_stay_out)
     proved require kept_out
 
-    only_own_notices = notices.all_old_rows(before.notices, notice => notice.owner == tx.user_id)
-    tx.guard_rule("only the family that got a notice dismisses it", only_own_notices)
+    only_own_notices = notices.all_changes(
+      before.notices,
+      ((family_id, _), was, _) => was is none or family_id == tx.user_id,
+    )
+    kept_notices = tx.keeps_rule("only the family that got a notice dismisses it", only_own_notices)
+    proved require kept_notices
 
     // The rules above look at just the rows that changed. This shows that that's enough.
     if not tx.skips_proof {
@@ -288,17 +293,25 @@ pub State is saved_state.Stored {
 
   // A release also tests these on the rows that it starts with.
   fn invariants(before: State, after: State, edit checks: saved_state.Checks) {
-    State { children, rooms, .. } = after
-    all_are_in_club = rooms.all_new_values(
+    State { children, approvals, rooms, .. } = after
+    all_are_in_club = rooms.all_changes(
       before.rooms,
-      room => room.children,
-      ids => ids.all(id => children.has(id)),
+      (_, was, room) => room_rules.only_club_children_join(after, was, room),
     )
       and children.all_changes(before.children, (id, _, child) => {
         child is not none or after.rooms_of(id).is_empty()
       })
 
-    checks.guard_rule("a room has only children who are in the club", all_are_in_club)
+    kept_in_club =
+      checks.keeps_rule("a room has only children who are in the club", all_are_in_club)
+    proved require kept_in_club
+
+    approvals_go = children.all_changes(before.children, (id, _, child) => {
+      child is not none or approvals.count_under(id) == 0
+    })
+
+    kept_erased = checks.keeps_rule("a removed child's approvals are erased", approvals_go)
+    proved require kept_erased
 
     // A proof starts from any rows at all, so it has to allow for a repeat that was already there.
     one_place_each = rooms.all_changes(before.rooms, (_, was, room) => {

@@ -54,10 +54,15 @@ test "only a host can set someone else's name" {
     == "only a host can set someone else's name"
 }
 
+fn remove_child(edit db: State, child_id: Str) {
+  db.children.remove(child_id)
+  _ = db.approvals.remove_range(:under(child_id))
+}
+
 test "only a child's guardian adds, edits or removes them" {
   rule = "only a child's guardian adds, edits or removes them"
   expect broken_rule("ann", db => db.children.put("max", child_of("ann"))) is none
-  expect broken_rule("bo", db => db.children.remove("leo")) is none
+  expect broken_rule("bo", db => remove_child(edit db, "leo")) is none
   expect broken_rule("bo", db => db.children.put("max", child_of("ann"))) == rule
   expect broken_rule("bo", :admin, db => db.children.remove("mia")) == rule
   expect broken_rule(each("ann", "bo"), db => db.children.put("mia", child_of("bo"))) == rule
@@ -171,6 +176,11 @@ test "a room has only children who are in the club" {
     == "a room has only children who are in the club"
 }
 
+test "a removed child's approvals are erased" {
+  expect broken_rule("bo", db => db.children.remove("leo"))
+    == "a removed child's approvals are erased"
+}
+
 test "only an admin shuts a family out" {
   expect broken_rule("di", :admin, db => db.former_families.put("bo", Moment.epoch())) is none
   expect broken_rule("hana", :host, db => db.former_families.put("bo", Moment.epoch()))
@@ -220,7 +230,7 @@ test "a room that's over stays as it was" {
     db => db.directions.put("castle", Private("castle", "Here")),
   ) == rule
   expect broken_rule("ann", :guardian, past, db => {
-    db.children.remove("mia")
+    remove_child(edit db, "mia")
     db.rooms.put("castle", emptied)
   }) is none
 }
