@@ -13,7 +13,7 @@ Approvals
 - A room allows an activity only if both families have approved it for every pair inside.
 - Nothing is approved until a guardian says so, and an approval is for one child, one friend and one activity.
 - Guardians can change approvals only for their own children. Hosts and admins are no exception.
-- A guardian can always withdraw an approval, whatever that does to a room.
+- A guardian can always withdraw an approval, whatever that does to a room, and even if the friend has been removed.
 
 Rooms
 - Joining never takes away a room's planned activity, even when two children are signed up at once.
@@ -21,8 +21,9 @@ Rooms
 - Only a child's guardian signs them up. Only that guardian, the room's host or an admin takes them out.
 - Only a host sets up a room, and only that host or an admin changes or cancels it.
 - A room's planned activity doesn't change while anyone is signed up.
-- A room never has more children than places, and no child is in two rooms at the same time.
-- Nobody joins a room that's over.
+- A room never has more children than places. No child is in a room twice, or in two rooms at the same time.
+- Nobody joins a room that's over. It stays as it was, except that a child who is removed from the club leaves it.
+- A disabled family has no child in a room that isn't over.
 
 Who sees what
 - Visitors, and people who are waiting to be let in, see no child and no room.

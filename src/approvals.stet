@@ -1,9 +1,10 @@
 // A guardian's approvals for their own children.
 import calls
-import server/backend { User }
+import server/backend { Tx, User }
 import server/private_rows { Private }
 import ../share/activity { Activity }
-import ./access { OwnChild }
+import ../share/roles { Role }
+import ./access { OwnChild, is_guardian }
 import ./agreement { has_approved }
 import ./answers { Answer }
 import ./children { ShownChild }
@@ -39,44 +40,117 @@ export query friends(user: User, db: State, child_id: Text) -> List<Friend> {
 export mutation set(
   user: User,
   edit db: State,
+  edit tx: Tx,
   child_id: Text,
   friend_ids: List<Text>,
   activities: List<Activity>,
   is_approved: Bool,
 ) {
+  // So a guardian's withdrawal is always accepted, unless it pairs their child with themselves.
+  claim succeeds
+    == (user.role >= Role.guardian.rank
+      and is_guardian(old db, user.id, child_id)
+      and every id in friend_ids {
+        id != child_id and (not is_approved or (old db).children.row(id) is not none)
+      })
+
+  claim if succeeds {
+    changes_just(old db, db, user.id, child_id, friend_ids, activities, is_approved)
+  }
+
+  // No approval outlasts its withdrawal.
+  claim if succeeds and not is_approved {
+    every friend_id in friend_ids {
+      every activity in activities { not has_approved(db, child_id, friend_id, activity) }
+    }
+  }
+
+  claim if succeeds and not is_approved { Tx.allow_when_full called }
+
   viewer = access.viewer(user)
   own = access.own_child(db, viewer, child_id)
   answer: Answer = if is_approved { :yes } else { :no }
 
+  // When its disk or its memory is full, the server keeps a reserve for such saves.
+  if not is_approved { tx.allow_when_full() }
+
   // A caller could repeat each activity thousands of times, and keep every other save waiting.
   chosen = Activity.all.filter(activity => activities.has(activity))
-  for friend_id in friend_ids {
-    if friend_id == own.id { fail calls.invalid("Choose a child other than your own.") }
-    friend = access.child(db, viewer, friend_id)
-    for activity in chosen {
-      record(edit db, own, friend_id, activity, answer)
+  for done, friend_id in friend_ids {
+    invariant changes_just(
+      old db,
+      db,
+      user.id,
+      child_id,
+      friend_ids[..done],
+      activities,
+      is_approved,
+    )
 
-      // Brothers and sisters have one family, which speaks for both sides.
-      if friend.guardian_id == own.child.guardian_id {
-        record(edit db, access.own_child(db, viewer, friend_id), own.id, activity, answer)
+    if friend_id == own.id { fail calls.invalid("Choose a child other than your own.") }
+
+    // A friend who has been removed mustn't hold up a withdrawal, and a made-up id gets no row.
+    if is_approved { _ = access.child(db, viewer, friend_id) }
+    if not db.children.has(friend_id) and not db.approvals.has((own.id, friend_id)) { continue }
+    record(edit db, own, friend_id, chosen, answer)
+
+    // Brothers and sisters have one family, which speaks for both sides.
+    if viewer.is_guardian_of(db, friend_id) {
+      record(edit db, access.own_child(db, viewer, friend_id), own.id, chosen, answer)
+    }
+  }
+}
+
+// The named activities are approved or withdrawn for the named friends, and both ways for a brother
+// or a sister. Every other approval in the club is as it was.
+spec fn changes_just(
+  before: State,
+  after: State,
+  user_id: Str,
+  child_id: Str,
+  friend_ids: [Text],
+  activities: [Activity],
+  is_approved: Bool,
+) -> Bool {
+  every one: Text {
+    every other: Text {
+      is_named = (one == child_id and friend_ids.has(other))
+        or (other == child_id and friend_ids.has(one) and is_guardian(before, user_id, one))
+      every activity: Activity {
+        has_approved(after, one, other, activity)
+          == if is_named and activities.has(activity) {
+            is_approved
+          } else {
+            has_approved(before, one, other, activity)
+          }
       }
     }
   }
 }
 
-fn record(edit db: State, own: OwnChild, friend_id: Str, activity: Activity, answer: Answer) {
-  claim has_approved(db, own.id, friend_id, activity) == (answer is :yes)
-
-  // No other activity, and no other pair, is approved or withdrawn along with it.
-  claim every other: Activity {
-    other == activity
-      or has_approved(db, own.id, friend_id, other)
-        == has_approved(old db, own.id, friend_id, other)
+fn record(edit db: State, own: OwnChild, friend_id: Str, activities: [Activity], answer: Answer) {
+  // No other activity, and no other pair, is approved or withdrawn along with these.
+  claim every activity: Activity {
+    has_approved(db, own.id, friend_id, activity)
+      == if activities.has(activity) {
+        answer is :yes
+      } else {
+        has_approved(old db, own.id, friend_id, activity)
+      }
   }
 
   claim db.approvals.differs_only_at(old db.approvals, (own.id, friend_id))
 
   var answers = access.answers_for(db, own, friend_id)
-  answers.set(activity, answer)
+  spec before = answers
+  for done, activity in activities {
+    invariant every other: Activity {
+      answers.about(other)
+        == if activities[..done].has(other) { answer } else { before.about(other) }
+    }
+
+    answers.set(activity, answer)
+  }
+
   db.approvals.put((own.id, friend_id), Private(own.child.guardian_id, answers))
 }

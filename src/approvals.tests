@@ -1,6 +1,6 @@
-import server/scenarios { TestClient }
+import server/scenarios { TestClient, power_loss, start, stored_rows }
 import ./account { signed_in }
-import ./children { Kid, kid }
+import ./children { Kid, kid, remove_child }
 import ./main { play }
 
 // These speak for the first child's family alone.
@@ -74,5 +74,37 @@ test "if one of several friends can't be approved, none is" with scenarios {
     }
 
     expect known(mia, leo) == nothing_known
+  })
+}
+
+test "a friend who has been removed doesn't hold up a withdrawal" with scenarios {
+  play(() => {
+    (mia, leo, zoe) = (kid("Ann", "Mia"), kid("Bo", "Leo"), kid("Cy", "Zoe"))
+    agree([mia, leo, zoe], [:play])
+    remove_child(leo)
+    mia.guardian.send(Server.approvals.set(mia.id, [leo.id, "nobody", zoe.id], [:play], false))
+    expect known(mia, zoe) == Approvals { ours: [], theirs: [:play], asked: [] }
+    expect not stored_rows("approvals").any(row => row.key.contains("nobody"))
+    expect approve(mia, leo, [:play]) fails e and e.kind is :not_found
+  })
+}
+
+test "whatever fails, a withdrawal is saved whole or not at all, and lasts once it's accepted"
+    with scenarios {
+  play(() => {
+    mia = kid("Ann", "Mia")
+    max = mia.sibling("Max")
+    approve(mia, max, [:play, :chat])
+    is_accepted = simulate(() => {
+      withdraw(mia, max, [:play, :chat]) catch _ { return false }
+      true
+    })
+
+    power_loss()
+    start([])
+    left = known(mia, max)
+    expect left == nothing_known
+      or (not is_accepted
+        and left == Approvals { ours: [:play, :chat], theirs: [:play, :chat], asked: [] })
   })
 }

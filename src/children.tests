@@ -22,6 +22,12 @@ pub fn Kid.sibling(self, nickname: Nickname, animal: Animal = :fox) -> Kid {
   Kid { id: add_child(@guardian, nickname, animal), guardian: @guardian }
 }
 
+pub fn remove_child(child: Kid) {
+  family = child.guardian.send(Server.children.mine())
+  seen = family.first_where(it => it.id == child.id) else panic("not listed")
+  child.guardian.send(Server.children.remove(Seen.of(seen)))
+}
+
 test "a guardian adds a child, and sees only their own" with scenarios, test_tabs {
   play(() => {
     _ = add_child(joined("bo"), "Leo")

@@ -2,7 +2,7 @@ import calls { ExportCall }
 import tasks
 import server/scenarios { kill, start, wait }
 import ./approvals { agree, approve, withdraw }
-import ./children { Kid, kid }
+import ./children { Kid, kid, remove_child }
 import ./hosting { Details, castle, in_march, new_host, open_room, replan }
 import ./main { play }
 import ./rooms
@@ -240,7 +240,7 @@ test "a child can be removed from a past room, though a friend went on to one th
     for child in [mia, leo] { sign_up(child, first_id) }
     wait(8h)
     sign_up(mia, long_id, long)
-    leo.guardian.send(Server.children.remove(Seen.of(leo.guardian.send(Server.children.mine())[0])))
+    remove_child(leo)
     expect hana.send(Server.rooms.one(first_id)).roster.child_ids == [mia.id]
   })
 }
