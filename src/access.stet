@@ -118,13 +118,17 @@ pub fn check_is_host(viewer: Viewer) {
   if viewer.rank < Role.host.rank { fail calls.forbidden("Only a host can set up a room.") }
 }
 
-// The claims below are stated with these two, and the code never calls them.
+// Claims are stated with these three, and the code never calls them.
 pub spec fn is_in_charge(user_id: Str, rank: Int, hosted: Room) -> Bool {
   if hosted.host_id == user_id { rank >= Role.host.rank } else { rank >= Role.admin.rank }
 }
 
 pub spec fn is_guardian(db: State, user_id: Str, child_id: Str) -> Bool {
   db.children.row(child_id) is some(found) and found.guardian_id == user_id
+}
+
+pub spec fn speaks_for(db: State, user: User, child_id: Str) -> Bool {
+  user.role >= Role.guardian.rank and is_guardian(db, user.id, child_id)
 }
 
 // Admins stand in for any host, so that a room isn't stranded when its host leaves.

@@ -8,16 +8,7 @@ pub type Obstacle = over | busy(title: Text) | full | paused | not_approved
 // Returns none if the child can join. The lists of rooms and the sign-up both ask this.
 pub fn obstacle(db: State, now: Moment, room_id: Str, room: Room, child_id: Str) -> Obstacle? {
   // Refusing everyone would keep every rule, so this says exactly when a child is let in.
-  claim (result is none)
-    == (now < room.plan.ends()
-      and is_free(db, now, room_id, room.plan, child_id)
-      and room.children.size < room.plan.places
-      and agreement.allows(db, room.children, room.plan.activity)
-      and every other in room.children {
-        other == child_id
-          or (has_approved(db, child_id, other, room.plan.activity)
-            and has_approved(db, other, child_id, room.plan.activity))
-      })
+  claim (result is none) == can_join(db, now, room_id, room, child_id)
 
   if room.is_over(now) { return :over }
   if clash(db, now, room_id, room.plan, child_id) is some(other) { return :busy(other.title) }
@@ -28,6 +19,18 @@ pub fn obstacle(db: State, now: Moment, room_id: Str, room: Room, child_id: Str)
   }
 
   none
+}
+
+pub spec fn can_join(db: State, now: Moment, room_id: Str, room: Room, child_id: Str) -> Bool {
+  now < room.plan.ends()
+    and is_free(db, now, room_id, room.plan, child_id)
+    and room.children.size < room.plan.places
+    and agreement.allows(db, room.children, room.plan.activity)
+    and every other in room.children {
+      other == child_id
+        or (has_approved(db, child_id, other, room.plan.activity)
+          and has_approved(db, other, child_id, room.plan.activity))
+    }
 }
 
 // The plan of another room that the child is in, and that overlaps this one. A room that's

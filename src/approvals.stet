@@ -3,7 +3,6 @@ import calls
 import server/backend { Tx, User }
 import server/private_rows { Private }
 import ../share/activity { Activity }
-import ../share/roles { Role }
 import ./access { OwnChild, is_guardian }
 import ./agreement { has_approved }
 import ./answers { Answer }
@@ -48,11 +47,9 @@ export mutation set(
 ) {
   // So a guardian's withdrawal is always accepted, unless it pairs their child with themselves.
   claim succeeds
-    == (user.role >= Role.guardian.rank
-      and is_guardian(old db, user.id, child_id)
-      and every id in friend_ids {
-        id != child_id and (not is_approved or (old db).children.row(id) is not none)
-      })
+    == (access.speaks_for(old db, user, child_id) and every id in friend_ids {
+      id != child_id and (not is_approved or (old db).children.row(id) is not none)
+    })
 
   claim if succeeds {
     changes_just(old db, db, user.id, child_id, friend_ids, activities, is_approved)

@@ -3,6 +3,7 @@ import calls { Edit, Seen }
 import server/backend { Tx, User }
 import server/private_rows { Private }
 import ../share/activity { Activity }
+import ../share/roles { Role }
 import ./access
 import ./admission
 import ./notices
@@ -38,6 +39,9 @@ export query details(user: User, db: State, id: Text) -> Details {
 }
 
 export mutation set_up(user: User, edit db: State, edit tx: Tx, details: Details) -> Text {
+  claim succeeds
+    == (user.role >= Role.host.rank and old tx.now < details.starts <= old tx.now + 24h * 366)
+
   access.check_is_host(access.viewer(user))
   check_start(details.starts, tx.now)
   id = tx.new_id()
@@ -72,6 +76,13 @@ export mutation change(
 
 // `seen_count` is how many children the host was told that this would affect.
 export mutation cancel(user: User, edit db: State, edit tx: Tx, id: Text, seen_count: Seen<Int>) {
+  claim succeeds
+    == ((old db).rooms.row(id) is some(was)
+      and access.is_in_charge(user.id, user.role, was)
+      and old tx.now < was.plan.ends()
+      and seen_count.value == was.children.size)
+  claim if succeeds { db.rooms.row(id) is none and db.directions.row(id) is none }
+
   room = access.hosted_room(db, access.viewer(user), id)
   check_not_over(room, tx.now)
   seen_count.check_unchanged(room.children.size)

@@ -28,10 +28,20 @@ export mutation dismiss(user: User, edit db: State, id: Text) {
 
 // Tells each of these children's guardians, unless it was their own doing.
 pub fn send(edit db: State, edit tx: Tx, child_ids: [Text], event: RoomEvent, room_title: Str) {
+  claim only_adds(old db, db)
+
   for child_id in child_ids {
+    invariant only_adds(old db, db)
+
     child = db.children.get(child_id) else panic("a room has only children who are in the club")
     if child.guardian_id == tx.user_id { continue }
     notice = Notice { sent: tx.now, event, by_id: tx.user_id, nickname: child.nickname, room_title }
     db.notices.insert((child.guardian_id, tx.new_id()), Private(child.guardian_id, notice))
+  }
+}
+
+pub spec fn only_adds(before: State, after: State) -> Bool {
+  every key: (Text, Text) {
+    before.notices.row(key) is none or identical(after.notices.row(key), before.notices.row(key))
   }
 }

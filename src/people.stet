@@ -100,6 +100,8 @@ export mutation set_disabled(
   id: Text,
   is_disabled: Bool,
 ) {
+  claim if succeeds { (db.former_families.row(id) is not none) == is_disabled }
+
   access.check_is_admin(staff)
   if is_disabled {
     members.disable(edit tx, id, members.as_staff(staff), database)

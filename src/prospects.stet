@@ -43,6 +43,10 @@ pub fn for_family(
 }
 
 fn fit(db: State, now: Moment, room_id: Str, room: Room, own: OwnChild) -> Fit {
+  claim (result is :inside) == room.children.has(own.id)
+  claim (result is :can_join(_))
+    == (not room.children.has(own.id) and admission.can_join(db, now, room_id, room, own.id))
+
   if room.children.has(own.id) { return :inside }
   if admission.obstacle(db, now, room_id, room, own.id) is some(found) { return :blocked(found) }
   joined = room.children + [own.id]

@@ -20,6 +20,22 @@ pub fn offer_of(room_id: Str, room: Room) -> Offer {
 // Changes are saved one at a time. So of two children who are signed up at once, the second is
 // checked against a room that already has the first.
 export mutation join(user: User, edit db: State, edit tx: Tx, child_id: Text, seen: Seen<Offer>) {
+  spec asked = (old db).rooms.row(seen.value.room_id)
+
+  // Refusing everyone would keep every rule, so this says exactly when a sign-up is accepted.
+  claim succeeds
+    == (access.speaks_for(old db, user, child_id)
+      and (old db).former_families.row(user.id) is none
+      and asked is some(was)
+      and (was.children.has(child_id)
+        or (seen.value == offer_of(seen.value.room_id, was)
+          and admission.can_join(old db, old tx.now, seen.value.room_id, was, child_id))))
+  claim if succeeds {
+    db.rooms.row(seen.value.room_id) is some(joined) and joined.children.has(child_id)
+  }
+
+  claim if succeeds { db.rooms.differs_only_at(old db.rooms, seen.value.room_id) }
+
   viewer = access.viewer(user)
   own = access.own_child(db, viewer, child_id)
   access.check_has_not_left(db, own)
@@ -50,6 +66,12 @@ fn explain(obstacle: Obstacle, nickname: Str, activity: Activity) -> Text {
 
 // A guardian can take their child out whatever has changed since their screen was drawn.
 export mutation leave(user: User, edit db: State, edit tx: Tx, room_id: Text, child_id: Text) {
+  claim succeeds
+    == (access.speaks_for(old db, user, child_id)
+      and (old db).rooms.row(room_id) is some(was)
+      and old tx.now < was.plan.ends())
+  claim if succeeds { loses_just(old db, db, room_id, child_id) }
+
   viewer = access.viewer(user)
   own = access.own_child(db, viewer, child_id)
   room = access.room(db, viewer, room_id)
@@ -73,6 +95,15 @@ export mutation take_out(
   child_id: Text,
   seen: Seen<Roster>,
 ) {
+  claim succeeds
+    == ((old db).rooms.row(seen.value.room_id) is some(was)
+      and access.is_in_charge(user.id, user.role, was)
+      and old tx.now < was.plan.ends()
+      and (not was.children.has(child_id)
+        or (seen.value.child_ids == was.children
+          and seen.value.is_paused != agreement.allows(old db, was.children, was.plan.activity))))
+  claim if succeeds { loses_just(old db, db, seen.value.room_id, child_id) }
+
   room_id = seen.value.room_id
   room = access.hosted_room(db, access.viewer(user), room_id)
   hosting.check_not_over(room, tx.now)
@@ -83,4 +114,15 @@ export mutation take_out(
   )
   db.rooms.put(room_id, room.without(child_id))
   notices.send(edit db, edit tx, [child_id], :taken_out, room.plan.title)
+}
+
+// This child is out of this room, and everyone else in it keeps their place.
+spec fn loses_just(before: State, after: State, room_id: Str, child_id: Str) -> Bool {
+  before.rooms.row(room_id) is some(was)
+    and after.rooms.row(room_id) is some(room)
+    and after.rooms.differs_only_at(before.rooms, room_id)
+    and room.plan == was.plan
+    and every id: Text {
+      room.children.has(id) == (was.children.has(id) and id != child_id)
+    }
 }

@@ -55,6 +55,8 @@ pub data Room { host_id: Text, plan: Plan, children: List<Text> = [] }
 pub fn Room.is_over(self, now: Moment) -> Bool { @plan.ends() <= now }
 
 pub fn Room.without(self, child_id: Str) -> Room {
+  claim room_rules.has_repeat(self) or not room_rules.has_repeat(result)
+
   Room { ..self, children: @children.filter(id => id != child_id) }
 }
 
