@@ -177,6 +177,9 @@ pub fn pair_in_room(
   other: Str,
   activity: Activity,
 ) -> Bool? {
+  proved require db.has_room(shared)
+  proved require shared.children.has(one) and shared.children.has(other)
+
   spec is_own_pair = is_guardian(db, viewer.id, one) or is_guardian(db, viewer.id, other)
   spec is_for_host =
     is_in_charge(viewer.id, viewer.rank, shared) and activity == shared.plan.activity
@@ -189,18 +192,26 @@ pub fn pair_in_room(
   }
 
   // Nobody else is ever told that two children in the room aren't approved for each other.
-  claim if result == false
-      and one != other
-      and shared.children.has(one)
-      and shared.children.has(other) {
-    is_own_pair or is_for_host
-  }
+  claim if result == false and one != other { is_own_pair or is_for_host }
 
   may_know = viewer.is_guardian_of(db, one)
     or viewer.is_guardian_of(db, other)
     or (viewer.hosts(shared) and activity == shared.plan.activity)
     or (not agreement.is_paused(db, shared) and agreement.allows(db, shared.children, activity))
   if may_know { agreement.is_agreed(db, one, other, activity) } else { none }
+}
+
+// Each child without whom a room's planned activity is agreed. Only its host and the admins are
+// told.
+pub fn pause_enders(db: State, viewer: Viewer, shared: Room) -> List<Text> {
+  proved require db.has_room(shared)
+
+  claim result.is_empty() or is_in_charge(viewer.id, viewer.rank, shared)
+
+  if not viewer.hosts(shared) { return [] }
+  shared.children.filter(
+    id => agreement.allows(db, shared.without(id).children, shared.plan.activity)
+  )
 }
 
 pub spec fn is_given_directions(db: State, user_id: Str, rank: Int, room_id: Str) -> Bool {

@@ -1,4 +1,5 @@
 // Whether a child can join a room.
+import ./access { OwnChild }
 import ./agreement { has_approved }
 import ./state { Plan, Room, State }
 
@@ -6,17 +7,17 @@ import ./state { Plan, Room, State }
 pub type Obstacle = over | busy(title: Text) | full | paused | not_approved
 
 // Returns none if the child can join. The lists of rooms and the sign-up both ask this.
-pub fn obstacle(db: State, now: Moment, room_id: Str, room: Room, child_id: Str) -> Obstacle? {
+pub fn obstacle(db: State, now: Moment, room_id: Str, room: Room, own: OwnChild) -> Obstacle? {
+  proved require db.has_room(room)
+
   // Refusing everyone would keep every rule, so this says exactly when a child is let in.
-  claim (result is none) == can_join(db, now, room_id, room, child_id)
+  claim (result is none) == can_join(db, now, room_id, room, own.id)
 
   if room.is_over(now) { return :over }
-  if clash(db, now, room_id, room.plan, child_id) is some(other) { return :busy(other.title) }
+  if clash(db, now, room_id, room.plan, own.id) is some(other) { return :busy(other.title) }
   if room.children.size >= room.plan.places { return :full }
   if agreement.is_paused(db, room) { return :paused }
-  if not agreement.allows(db, room.children + [child_id], room.plan.activity) {
-    return :not_approved
-  }
+  if not agreement.allows(db, room.children + [own.id], room.plan.activity) { return :not_approved }
 
   none
 }

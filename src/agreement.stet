@@ -32,11 +32,15 @@ pub fn allows(db: State, group: [Text], activity: Activity) -> Bool {
 
 // This is worked out each time and never saved, so it can't lag behind a withdrawal.
 pub fn is_paused(db: State, room: Room) -> Bool {
+  proved require db.has_room(room)
+
   not allows(db, room.children, room.plan.activity)
 }
 
 // What everyone in a room may share besides its planned activity.
 pub fn further_activities(db: State, room: Room) -> List<Activity> {
+  proved require db.has_room(room)
+
   claim every activity: Activity {
     result.has(activity)
       == (activity != room.plan.activity

@@ -15,8 +15,10 @@ import server/private_rows
 import server/saved_state
 import ../share/roles { Role }
 import ./access
+import ./admission
 import ./agreement
 import ./people
+import ./prospects
 import ./routes
 import ./state { database }
 
@@ -28,6 +30,18 @@ claim never uses private_rows.read_as except [
   access.approved_in_return,
   access.directions,
   access.own_notices,
+]
+
+// Nor may a query ask whether just any pair is agreed. Each of these has to be given a room as it's
+// saved, and answers about all of it, or for someone who may know more.
+claim never uses agreement.is_agreed except [
+  agreement.is_paused,
+  agreement.further_activities,
+  access.pair_in_room,
+  access.pause_enders,
+  admission.obstacle,
+  prospects.fit,
+  state.State.rules,
 ]
 
 // A guardian who was sent back to wait couldn't withdraw the approvals that they had given.

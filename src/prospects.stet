@@ -26,6 +26,8 @@ pub fn for_family(
   room_id: Str,
   room: Room,
 ) -> List<Prospect> {
+  proved require db.has_room(room)
+
   inside = children.all_shown(db, viewer, room.children)
   access.own_children(db, viewer).map(((id, child)) => {
     own = access.own_child(db, viewer, id)
@@ -43,12 +45,14 @@ pub fn for_family(
 }
 
 fn fit(db: State, now: Moment, room_id: Str, room: Room, own: OwnChild) -> Fit {
+  proved require db.has_room(room)
+
   claim (result is :inside) == room.children.has(own.id)
   claim (result is :can_join(_))
     == (not room.children.has(own.id) and admission.can_join(db, now, room_id, room, own.id))
 
   if room.children.has(own.id) { return :inside }
-  if admission.obstacle(db, now, room_id, room, own.id) is some(found) { return :blocked(found) }
+  if admission.obstacle(db, now, room_id, room, own) is some(found) { return :blocked(found) }
   joined = room.children + [own.id]
   further = agreement.further_activities(db, room)
   :can_join(further.filter(activity => not agreement.allows(db, joined, activity)))

@@ -66,8 +66,8 @@ export query one(user: User, db: State, now: Now, id: Text) -> RoomInFull {
     may_host: may_host and not is_over,
     directions: if is_over { none } else { access.directions(db, viewer, id) },
     links: if is_over { [] } else { links(db, viewer, room) },
-    would_end_pause: if may_host and summary.stage is :paused {
-      pause_enders(db, room)
+    would_end_pause: if summary.stage is :paused {
+      access.pause_enders(db, viewer, room)
     } else {
       []
     },
@@ -76,6 +76,8 @@ export query one(user: User, db: State, now: Now, id: Text) -> RoomInFull {
 }
 
 fn shown(db: State, viewer: Viewer, now: Moment, id: Str, room: Room) -> ShownRoom {
+  proved require db.has_room(room)
+
   ShownRoom {
     id,
     title: room.plan.title,
@@ -92,6 +94,8 @@ fn shown(db: State, viewer: Viewer, now: Moment, id: Str, room: Room) -> ShownRo
 }
 
 fn stage(db: State, now: Moment, room: Room) -> Stage {
+  proved require db.has_room(room)
+
   claim (result is :paused)
     == (now < room.plan.ends() and not agreement.allows(db, room.children, room.plan.activity))
 
@@ -101,6 +105,8 @@ fn stage(db: State, now: Moment, room: Room) -> Stage {
 }
 
 fn links(db: State, viewer: Viewer, room: Room) -> List<Link> {
+  proved require db.has_room(room)
+
   var found = List<Link>()
   for activity in Activity.all {
     for i, first in room.children {
@@ -113,8 +119,4 @@ fn links(db: State, viewer: Viewer, room: Room) -> List<Link> {
   }
 
   found
-}
-
-fn pause_enders(db: State, room: Room) -> List<Text> {
-  room.children.filter(id => not agreement.is_paused(db, room.without(id)))
 }

@@ -46,7 +46,7 @@ export mutation join(user: User, edit db: State, edit tx: Tx, child_id: Text, se
     offer_of(room_id, room),
     message: "The host has changed this room's plan. Check it, and try again.",
   )
-  if admission.obstacle(db, tx.now, room_id, room, own.id) is some(found) {
+  if admission.obstacle(db, tx.now, room_id, room, own) is some(found) {
     fail calls.invalid(explain(found, own.child.nickname, room.plan.activity))
   }
 
@@ -83,6 +83,8 @@ export mutation leave(user: User, edit db: State, edit tx: Tx, room_id: Text, ch
 pub data Roster { room_id: Text, child_ids: List<Text>, is_paused: Bool }
 
 pub fn roster_of(db: State, now: Moment, room_id: Str, room: Room) -> Roster {
+  proved require db.has_room(room)
+
   is_paused = not room.is_over(now) and agreement.is_paused(db, room)
   Roster { room_id, child_ids: room.children, is_paused }
 }

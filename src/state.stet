@@ -119,6 +119,11 @@ pub State is store.Tables
 
 pub fn State.has_left(self, child: Child) -> Bool { @former_families.has(child.guardian_id) }
 
+// Whether a room is as it's saved, and wasn't made up.
+pub spec fn State.has_room(self, room: Room) -> Bool {
+  any id: Text { @rooms.row(id) == room }
+}
+
 // The rooms that a child is or was signed up for, with their ids.
 pub fn State.rooms_of(self, child_id: Str) -> List<(Text, Room)> {
   claim every (id, room) in result { @rooms.row(id) == room and room.children.has(child_id) }
