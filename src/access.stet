@@ -13,6 +13,8 @@ import ./state { Child, Note, Notice, Room, State }
 // check, or ask as someone else.
 pub check Viewer { pub readonly id: Text, rank: Int }
 
+pub spec fn Viewer.role(self) -> Int { @rank }
+
 pub fn viewer(user: User) -> Viewer {
   claim succeeds == (user.role > Role.waiting.rank)
   claim if succeeds { result.id == user.id and result.rank == user.role }
@@ -74,6 +76,13 @@ pub fn own_child(db: State, viewer: Viewer, id: Str) -> OwnChild {
   OwnChild { id, child: found }
 }
 
+// The same for each of the viewer's children, in the order that they were added.
+pub fn family(db: State, viewer: Viewer) -> List<OwnChild> {
+  claim every own in result { is_guardian(db, viewer.id, own.id) }
+
+  own_children(db, viewer).map(((id, found)) => OwnChild { id, child: found })
+}
+
 // A disabled family is signed out, but a proof can't see that.
 pub fn check_has_not_left(db: State, own: OwnChild) {
   if db.has_left(own.child) { fail calls.forbidden("Your account has been disabled.") }
@@ -82,9 +91,16 @@ pub fn check_has_not_left(db: State, own: OwnChild) {
 // The other children in the club. One whose family has left stays listed while there's an approval
 // to withdraw, since it would apply again if they came back.
 pub fn other_children(db: State, own: OwnChild) -> List<(Text, Child)> {
-  db.children.all().to_list().filter(((id, other)) => {
-    id != own.id and (not db.has_left(other) or answers_for(db, own, id).has_any_yes())
-  })
+  claim identical(
+    result,
+    db.children.entries().filter(((id, other)) => is_listed(db, own, id, other)),
+  )
+
+  db.children.all().to_list().filter(((id, other)) => is_listed(db, own, id, other))
+}
+
+pub fn is_listed(db: State, own: OwnChild, id: Str, other: Child) -> Bool {
+  id != own.id and (not db.has_left(other) or answers_for(db, own, id).has_any_yes())
 }
 
 // ## Approvals
@@ -148,8 +164,9 @@ pub fn room(db: State, _viewer: Viewer, id: Str) -> Room {
   db.rooms.get(id) else fail calls.not_found("That room has been canceled, or never existed.")
 }
 
+// The soonest is first.
 pub fn rooms_not_over(db: State, _viewer: Viewer, now: Moment) -> List<(Text, Room)> {
-  db.rooms.all_by(it => it.ends).after(now).to_list()
+  db.rooms.all_by(it => it.ends).after(now).to_list().sorted_by(((_, coming)) => coming.plan.starts)
 }
 
 pub fn past_rooms(db: State, _viewer: Viewer, now: Moment, limit: Int) -> List<(Text, Room)> {
@@ -178,7 +195,7 @@ pub fn pair_in_room(
   activity: Activity,
 ) -> Bool? {
   proved require db.has_room(shared)
-  proved require shared.children.has(one) and shared.children.has(other)
+  proved require one != other and shared.children.has(one) and shared.children.has(other)
 
   spec is_own_pair = is_guardian(db, viewer.id, one) or is_guardian(db, viewer.id, other)
   spec is_for_host =
@@ -192,7 +209,7 @@ pub fn pair_in_room(
   }
 
   // Nobody else is ever told that two children in the room aren't approved for each other.
-  claim if result == false and one != other { is_own_pair or is_for_host }
+  claim if result == false { is_own_pair or is_for_host }
 
   may_know = viewer.is_guardian_of(db, one)
     or viewer.is_guardian_of(db, other)

@@ -13,6 +13,22 @@ pub fn obstacle(db: State, now: Moment, room_id: Str, room: Room, own: OwnChild)
   // Refusing everyone would keep every rule, so this says exactly when a child is let in.
   claim (result is none) == can_join(db, now, room_id, room, own.id)
 
+  // The reason is the first of these that's true.
+  claim if result is some(found) {
+    found
+      == if room.plan.ends() <= now {
+        :over
+      } else if clash(db, now, room_id, room.plan, own.id) is some(other) {
+        :busy(other.title)
+      } else if room.children.size >= room.plan.places {
+        :full
+      } else if not agreement.allows(db, room.children, room.plan.activity) {
+        :paused
+      } else {
+        :not_approved
+      }
+  }
+
   if room.is_over(now) { return :over }
   if clash(db, now, room_id, room.plan, own.id) is some(other) { return :busy(other.title) }
   if room.children.size >= room.plan.places { return :full }

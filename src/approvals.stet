@@ -7,7 +7,7 @@ import ./access { OwnChild, is_guardian }
 import ./agreement { has_approved }
 import ./answers { Answer }
 import ./children { ShownChild }
-import ./state { State }
+import ./state { Child, State }
 
 // What each family has approved for a pair. `asked` is what the other family has approved and the
 // user hasn't answered.
@@ -28,8 +28,12 @@ pub data Friend { child: ShownChild, approvals: Approvals }
 
 export query friends(user: User, db: State, child_id: Text) -> List<Friend> {
   own = access.own_child(db, access.viewer(user), child_id)
-  access.other_children(db, own).map(((id, friend)) => Friend {
-    child: children.shown(db, id, friend),
+  as_friends(db, own, access.other_children(db, own))
+}
+
+pub fn as_friends(db: State, own: OwnChild, others: [(Text, Child)]) -> List<Friend> {
+  others.map(((id, other)) => Friend {
+    child: children.shown(db, id, other),
     approvals: between(db, own, id),
   })
 }

@@ -13,19 +13,19 @@ pub data Ask { friend: ShownChild, activities: List<Activity> }
 pub data Overview { child: ShownChild, friends: List<ShownChild> = [], asks: List<Ask> = [] }
 
 export query family(user: User, db: State) -> List<Overview> {
-  viewer = access.viewer(user)
-  access.own_children(db, viewer).map(((id, _)) => overview(db, access.own_child(db, viewer, id)))
+  access.family(db, access.viewer(user)).map(own => overview(db, own))
 }
 
-fn overview(db: State, own: OwnChild) -> Overview {
-  var found = Overview { child: children.shown(db, own.id, own.child) }
-  for (id, other) in access.other_children(db, own) {
-    if db.has_left(other) { continue }
-    known = approvals.between(db, own, id)
-    friend = children.shown(db, id, other)
-    if known.ours.any(activity => known.theirs.has(activity)) { found.friends.push(friend) }
-    if not known.asked.is_empty() { found.asks.push(Ask { friend, activities: known.asked }) }
+pub fn overview(db: State, own: OwnChild) -> Overview {
+  in_club = access.other_children(db, own).filter(((_, other)) => not db.has_left(other))
+  others = approvals.as_friends(db, own, in_club)
+  Overview {
+    child: children.shown(db, own.id, own.child),
+    friends: others
+      .filter(it => it.approvals.ours.any(activity => it.approvals.theirs.has(activity)))
+      .map(it => copy it.child),
+    asks: others
+      .filter(it => not it.approvals.asked.is_empty())
+      .map(it => Ask { friend: it.child, activities: it.approvals.asked }),
   }
-
-  found
 }

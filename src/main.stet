@@ -18,6 +18,7 @@ import ./access
 import ./admission
 import ./agreement
 import ./people
+import ./privacy
 import ./prospects
 import ./routes
 import ./state { database }

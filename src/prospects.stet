@@ -3,7 +3,7 @@ import ../share/activity { Activity }
 import ./access { OwnChild, Viewer }
 import ./admission { Obstacle }
 import ./agreement
-import ./approvals
+import ./approvals { Friend }
 import ./children { ShownChild }
 import ./state { Room, State }
 
@@ -19,59 +19,53 @@ pub data Prospect {
   waiting_for: List<ShownChild> = [],
 }
 
-pub fn for_family(
+pub fn for_child(
   db: State,
-  viewer: Viewer,
   now: Moment,
   room_id: Str,
   room: Room,
-) -> List<Prospect> {
+  inside: [ShownChild],
+  own: OwnChild,
+) -> Prospect {
   proved require db.has_room(room)
 
-  inside = children.all_shown(db, viewer, room.children)
-  access.own_children(db, viewer).map(((id, child)) => {
-    own = access.own_child(db, viewer, id)
-    var prospect = Prospect {
-      child: children.shown(db, id, child),
-      fit: fit(db, now, room_id, room, own),
-    }
+  others = inside
+    .filter(other => other.id != own.id and not room.is_over(now))
+    .map(other => Friend { child: other, approvals: approvals.between(db, own, other.id) })
+  activity = room.plan.activity
+  Prospect {
+    child: children.shown(db, own.id, own.child),
+    fit: fit(db, now, room_id, room, own),
+    to_approve: others.filter(it => not it.approvals.ours.has(activity)).map(it => copy it.child),
 
-    if not room.is_over(now) {
-      add_missing_approvals(edit prospect, db, own, inside, room.plan.activity)
-    }
-
-    prospect
-  })
+    // For a brother or a sister, there's no other family to wait for.
+    waiting_for: others
+      .filter(
+        it => not it.approvals.theirs.has(activity)
+          and db.children.get(it.child.id)?.guardian_id != own.child.guardian_id
+      )
+      .map(it => copy it.child),
+  }
 }
 
-fn fit(db: State, now: Moment, room_id: Str, room: Room, own: OwnChild) -> Fit {
+pub fn fit(db: State, now: Moment, room_id: Str, room: Room, own: OwnChild) -> Fit {
   proved require db.has_room(room)
 
   claim (result is :inside) == room.children.has(own.id)
   claim (result is :can_join(_))
     == (not room.children.has(own.id) and admission.can_join(db, now, room_id, room, own.id))
+  claim if result is :blocked(reason) { admission.obstacle(db, now, room_id, room, own) == reason }
+  claim if result is :can_join(would_end) {
+    identical(
+      would_end,
+      agreement.further_activities(db, room)
+        .filter(activity => not agreement.allows(db, room.children + [own.id], activity)),
+    )
+  }
 
   if room.children.has(own.id) { return :inside }
   if admission.obstacle(db, now, room_id, room, own) is some(found) { return :blocked(found) }
   joined = room.children + [own.id]
   further = agreement.further_activities(db, room)
   :can_join(further.filter(activity => not agreement.allows(db, joined, activity)))
-}
-
-fn add_missing_approvals(
-  edit prospect: Prospect,
-  db: State,
-  own: OwnChild,
-  inside: [ShownChild],
-  activity: Activity,
-) {
-  for other in inside {
-    if other.id == own.id { continue }
-    known = approvals.between(db, own, other.id)
-    if not known.ours.has(activity) { prospect.to_approve.push(other) }
-
-    // For a brother or a sister, there's no other family to wait for.
-    is_sibling = db.children.get(other.id)?.guardian_id == own.child.guardian_id
-    if not known.theirs.has(activity) and not is_sibling { prospect.waiting_for.push(other) }
-  }
 }

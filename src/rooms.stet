@@ -9,7 +9,7 @@ import ./prospects { Prospect }
 import ./sign_ups { Offer, Roster }
 import ./state { Room, State }
 
-const past_rooms_shown = 30
+pub const past_rooms_shown = 30
 
 pub type Stage = open | under_way | paused | over
 
@@ -44,16 +44,13 @@ pub data RoomInFull {
 // The soonest is first.
 export query coming_up(user: User, db: State, now: Now) -> List<ShownRoom> {
   viewer = access.viewer(user)
-  access.rooms_not_over(db, viewer, now)
-    .sorted_by(((_, room)) => room.plan.starts)
-    .map(((id, room)) => shown(db, viewer, now, id, room))
+  all_shown(db, viewer, now, access.rooms_not_over(db, viewer, now))
 }
 
 // The latest is first.
 export query past(user: User, db: State, now: Now) -> List<ShownRoom> {
   viewer = access.viewer(user)
-  access.past_rooms(db, viewer, now, past_rooms_shown)
-    .map(((id, room)) => shown(db, viewer, now, id, room))
+  all_shown(db, viewer, now, access.past_rooms(db, viewer, now, past_rooms_shown))
 }
 
 export query one(user: User, db: State, now: Now, id: Text) -> RoomInFull {
@@ -75,9 +72,21 @@ export query one(user: User, db: State, now: Now, id: Text) -> RoomInFull {
   }
 }
 
-fn shown(db: State, viewer: Viewer, now: Moment, id: Str, room: Room) -> ShownRoom {
+pub fn all_shown(
+  db: State,
+  viewer: Viewer,
+  now: Moment,
+  listed: [(Text, Room)],
+) -> List<ShownRoom> {
+  proved require every (_, room) in listed { db.has_room(room) }
+
+  listed.map(((id, room)) => shown(db, viewer, now, id, room))
+}
+
+pub fn shown(db: State, viewer: Viewer, now: Moment, id: Str, room: Room) -> ShownRoom {
   proved require db.has_room(room)
 
+  inside = children.all_shown(db, viewer, room.children)
   ShownRoom {
     id,
     title: room.plan.title,
@@ -88,8 +97,9 @@ fn shown(db: State, viewer: Viewer, now: Moment, id: Str, room: Room) -> ShownRo
     places: room.plan.places,
     stage: stage(db, now, room),
     further: if room.is_over(now) { [] } else { agreement.further_activities(db, room) },
-    inside: children.all_shown(db, viewer, room.children),
-    family: prospects.for_family(db, viewer, now, id, room),
+    family: access.family(db, viewer)
+      .map(own => prospects.for_child(db, now, id, room, inside, own)),
+    inside,
   }
 }
 
@@ -104,19 +114,32 @@ fn stage(db: State, now: Moment, room: Room) -> Stage {
   if room.plan.starts <= now { :under_way } else { :open }
 }
 
-fn links(db: State, viewer: Viewer, room: Room) -> List<Link> {
+pub fn links(db: State, viewer: Viewer, room: Room) -> List<Link> {
   proved require db.has_room(room)
 
-  var found = List<Link>()
+  questions(room.children.size).map(asked => link(db, viewer, room, asked)).filter_map(it => it)
+}
+
+// Two positions in a room, and an activity.
+pub data Question { one: Int, other: Int, activity: Activity }
+
+fn questions(child_count: Int) -> List<Question> {
+  var found = List<Question>()
   for activity in Activity.all {
-    for i, first in room.children {
-      for j in i + 1..room.children.size {
-        is_agreed =
-          access.pair_in_room(db, viewer, room, first, room.children[j], activity) else continue
-        found.push(Link { one: i, other: j, activity, is_agreed })
-      }
+    for i in 0..child_count {
+      for j in i + 1..child_count { found.push(Question { one: i, other: j, activity }) }
     }
   }
 
   found
+}
+
+// Returns none unless that's a pair whom the viewer may know about.
+pub fn link(db: State, viewer: Viewer, room: Room, asked: Question) -> Link? {
+  proved require db.has_room(room)
+
+  (first, second) = (try room.children.get(asked.one), try room.children.get(asked.other))
+  if first == second { return none }
+  is_agreed = try access.pair_in_room(db, viewer, room, first, second, asked.activity)
+  Link { one: asked.one, other: asked.other, activity: asked.activity, is_agreed }
 }
