@@ -1,0 +1,441 @@
+// Three families, a host and an admin take random steps while the clock runs. Whether each is
+// accepted, and what everyone is then shown, is compared with a plain model of NOTES.md, which
+// shares no code with the server.
+import calls { Seen }
+import server/scenarios { TestClient, kill, start, wait }
+import ../share/activity { Activity }
+import ./account { signed_in }
+import ./approvals { agree }
+import ./children { Kid, add_child, kid, remove_child }
+import ./hosting { Details, castle, in_march, new_host, open_room, replan }
+import ./main { play }
+import ./notices
+import ./people { id_of }
+import ./prospects { Fit }
+import ./rooms { Link, RoomInFull, Stage }
+import ./sign_ups { sign_up, taking_out }
+import ./state { RoomEvent }
+
+type Who = Int where 0 <= it <= 3
+type Family = Int where 0 <= it <= 2
+type Which = Int where 0 <= it <= 2
+type Few = Int where 1 <= it <= 4
+
+// Times are counted in half hours from 09:00.
+type Change = activity(Activity) | starts(Few) | length(Few) | one_place_less
+
+// `replace` removes a child, and adds a new one to the same family.
+type Step =
+  | join(Who, Which)
+  | answer(Who, Who, Activity, Bool)
+  | half_hour
+  | replan(Which, Change)
+  | leave(Who, Which)
+  | take_out(Who, Which)
+  | disable_or_enable(Family)
+  | replace(Who)
+  | cancel(Which)
+  | restart
+
+const guardians: [Str] = ["Ann", "Bo", "Cy"]
+
+// The first two children are brother and sister.
+fn family_of(child: Int) -> Int { max(child - 1, 0) }
+
+// ## The model
+
+data ModelRoom {
+  title: Text,
+  activity: Activity,
+  starts: Int,
+  length: Int = 2,
+  places: Int = 3,
+  inside: List<Int> = [],
+  is_canceled: Bool = false,
+}
+
+fn ModelRoom.ends(self) -> Int { @starts + @length }
+
+// Everything is approved unless it's in `refused`. `notices` has the newest first.
+data Model {
+  rooms: List<ModelRoom>,
+  now: Int = 0,
+  refused: List<(Int, Int, Activity)> = [],
+  disabled: List<Int> = [],
+  notices: List<(Int, RoomEvent)> = [],
+}
+
+fn Model.said_yes(self, child: Int, friend: Int, activity: Activity) -> Bool {
+  not @refused.has((child, friend, activity))
+}
+
+fn Model.allows(self, group: [Int], activity: Activity) -> Bool {
+  not @refused.any(
+    ((child, friend, what)) => what == activity and group.has(child) and group.has(friend)
+  )
+}
+
+fn Model.is_coming(self, room: ModelRoom) -> Bool { not room.is_canceled and @now < room.ends() }
+
+fn Model.is_paused(self, room: ModelRoom) -> Bool {
+  @is_coming(room) and not @allows(room.inside, room.activity)
+}
+
+fn Model.further(self, room: ModelRoom) -> List<Activity> {
+  if not @is_coming(room) or @is_paused(room) { return [] }
+  Activity.all.filter(it => it != room.activity and @allows(room.inside, it))
+}
+
+// The titles of the child's other rooms that share a half hour with this one.
+fn Model.clashes(self, child: Int, room: ModelRoom) -> List<Text> {
+  var titles = List<Text>()
+  for other in @rooms {
+    if other.title == room.title or not other.inside.has(child) or not @is_coming(other) {
+      continue
+    }
+
+    for time in room.starts..room.ends() {
+      if other.starts <= time < other.ends() { titles.push(other.title) }
+    }
+  }
+
+  titles
+}
+
+fn Model.can_join(self, child: Int, room: ModelRoom) -> Bool {
+  @is_coming(room)
+    and @clashes(child, room).is_empty()
+    and room.inside.size < room.places
+    and @allows(room.inside + [child], room.activity)
+}
+
+fn Model.is_signed_in(self, child: Int) -> Bool { not @disabled.has(family_of(child)) }
+
+fn Model.tell(edit self, told: [Int], event: RoomEvent) {
+  for child in told { @notices.insert(0, (family_of(child), event)) }
+}
+
+fn changed(room: ModelRoom, change: Change) -> ModelRoom {
+  match change {
+    :activity(activity) => ModelRoom { ..room, activity }
+    :starts(starts) => ModelRoom { ..room, starts }
+    :length(length) => ModelRoom { ..room, length }
+    :one_place_less => ModelRoom { ..room, places: max(room.places - 1, 2) }
+  }
+}
+
+// Returns whether the step is accepted.
+fn Model.apply(edit self, step: Step) -> Bool {
+  match step {
+    :join(child, which) => {
+      room = copy @rooms[which]
+      if not @is_signed_in(child) or room.is_canceled { return false }
+      if room.inside.has(child) { return true }
+      if not @can_join(child, room) { return false }
+      @rooms[which].inside.push(child)
+    }
+    :answer(child, friend, activity, is_yes) => {
+      if not @is_signed_in(child) or child == friend { return false }
+      var answered: List<(Int, Int, Activity)> = [(child, friend, activity)]
+      if family_of(child) == family_of(friend) { answered.push((friend, child, activity)) }
+      @refused.retain(it => not answered.has(it))
+      if not is_yes { @refused.extend(answered) }
+    }
+    :half_hour => @now += 1
+    :replan(which, change) => {
+      was = copy @rooms[which]
+      room = changed(was, change)
+      is_fair = @is_coming(was)
+        and (room.starts == was.starts or room.starts > @now)
+        and (room.activity == was.activity or room.inside.is_empty())
+        and room.inside.size <= room.places
+        and room.inside.all(child => @clashes(child, room).is_empty())
+      if not is_fair { return false }
+      if (room.starts, room.length) != (was.starts, was.length) { @tell(room.inside, :moved) }
+      @rooms[which] = room
+    }
+    :leave(child, which) => {
+      if not @is_signed_in(child) or not @is_coming(@rooms[which]) { return false }
+      @rooms[which].inside.retain(it => it != child)
+    }
+    :take_out(child, which) => {
+      if not @is_coming(@rooms[which]) { return false }
+      if @rooms[which].inside.has(child) { @tell([child], :taken_out) }
+      @rooms[which].inside.retain(it => it != child)
+    }
+    :disable_or_enable(family) if @disabled.has(family) => @disabled.retain(it => it != family)
+    :disable_or_enable(family) => {
+      @disabled.push(family)
+      for child in 0..=3 {
+        if family_of(child) != family { continue }
+        for which in 0..=2 { _ = @apply(:take_out(child, which)) }
+      }
+    }
+    :replace(child) => {
+      if not @is_signed_in(child) { return false }
+      for edit room in @rooms { room.inside.retain(it => it != child) }
+      for other in 0..=3 {
+        if other == child { continue }
+        for activity in Activity.all {
+          @refused.extend([(child, other, activity), (other, child, activity)])
+        }
+      }
+    }
+    :cancel(which) => {
+      room = copy @rooms[which]
+      if not @is_coming(room) { return false }
+      @tell(room.inside, :canceled)
+      @rooms[which].is_canceled = true
+    }
+    :restart => {}
+  }
+
+  true
+}
+
+// ## The same steps on the server
+
+data Club { host: TestClient, admin: TestClient, kids: List<Kid>, room_ids: List<Text> }
+
+fn details_of(room: ModelRoom) -> Details {
+  ModelRoom { title, activity, starts, length, places, .. } = room
+  Details {
+    ..castle(),
+    title,
+    activity,
+    starts: in_march(1, "09:00") + 30m * starts,
+    minutes: 30 * length,
+    places,
+  }
+}
+
+fn Club.ids(self, group: [Int]) -> List<Text> { group.map(it => copy @kids[it].id) }
+
+// `model` is as it was before the step, which is what the person's screen would have shown.
+fn Club.send(edit self, step: Step, model: Model) {
+  match step {
+    :join(child, which) => sign_up(@kids[child], @room_ids[which], details_of(model.rooms[which]))
+    :answer(child, friend, activity, is_yes) => @kids[child].guardian.send(
+      Server.approvals.set(@kids[child].id, @ids([friend]), [activity], is_yes)
+    )
+    :half_hour => wait(30m)
+    :replan(which, change) =>
+      replan(@host, @room_ids[which], details_of(changed(model.rooms[which], change)))
+    :leave(child, which) =>
+      @kids[child].guardian.send(Server.sign_ups.leave(@room_ids[which], @kids[child].id))
+    :take_out(child, which) => {
+      room = model.rooms[which]
+      inside = room.inside.map(it => copy @kids[it])
+      @host.send(taking_out(@kids[child], @room_ids[which], inside, model.is_paused(room)))
+    }
+    :disable_or_enable(family) => {
+      is_back = model.disabled.has(family)
+      @admin.send(Server.people.set_disabled(id_of(@admin, guardians[family]), not is_back))
+      if not is_back { return }
+      guardian = signed_in(guardians[family])
+      for child in 0..=3 {
+        if family_of(child) == family { @kids[child].guardian = guardian }
+      }
+    }
+    :replace(child) => {
+      remove_child(@kids[child])
+      @kids[child].id = add_child(@kids[child].guardian, "New {child}")
+    }
+    :cancel(which) =>
+      @host.send(Server.hosting.cancel(@room_ids[which], Seen.of(model.rooms[which].inside.size)))
+    :restart => {
+      kill()
+      start([])
+    }
+  }
+}
+
+// ## What each person is shown
+
+// `own` has the viewer's children. The host has none.
+fn compare_room(model: Model, club: Club, room: ModelRoom, own: [Int], seen: RoomInFull) {
+  (is_host, is_coming, is_paused) = (own.is_empty(), model.is_coming(room), model.is_paused(room))
+  stage: Stage = if not is_coming {
+    :over
+  } else if is_paused {
+    :paused
+  } else if model.now < room.starts {
+    :open
+  } else {
+    :under_way
+  }
+
+  expect seen.room.stage == stage and seen.room.further == model.further(room)
+  expect seen.room.inside.map(it => copy it.id) == club.ids(room.inside)
+  is_expected = own.any(child => room.inside.has(child)) and not is_paused
+  expect (seen.directions is not none) == (is_coming and (is_host or is_expected))
+  expect seen.would_end_pause == club.ids(room.inside.filter(child => {
+    is_host and is_paused and model.allows(room.inside.filter(it => it != child), room.activity)
+  }))
+
+  var links = List<Link>()
+  for activity in Activity.all {
+    is_public = not is_paused and model.allows(room.inside, activity)
+    for i, one in room.inside {
+      for j, other in room.inside {
+        may_know =
+          is_public or own.has(one) or own.has(other) or (is_host and activity == room.activity)
+        if i < j and is_coming and may_know {
+          links.push(Link {
+            one: i,
+            other: j,
+            activity,
+            is_agreed: model.allows([one, other], activity),
+          })
+        }
+      }
+    }
+  }
+
+  expect seen.links == links and seen.room.family.size == own.size
+  for child in own {
+    prospect = seen.room.family.first_where(it => it.child.id == club.kids[child].id)
+      else panic("not listed")
+    expect is_right_fit(model, room, child, prospect.fit)
+    others = room.inside.filter(other => is_coming and other != child)
+    expect prospect.to_approve.map(it => copy it.id)
+      == club.ids(others.filter(other => not model.said_yes(child, other, room.activity)))
+    expect prospect.waiting_for.map(it => copy it.id) == club.ids(
+      others.filter(other => not own.has(other) and not model.said_yes(other, child, room.activity))
+    )
+  }
+}
+
+fn is_right_fit(model: Model, room: ModelRoom, child: Int, fit: Fit) -> Bool {
+  if room.inside.has(child) { return fit is :inside }
+  joined = room.inside + [child]
+  match fit {
+    :inside => false
+    :can_join(would_end) => model.can_join(child, room)
+      and would_end == model.further(room).filter(it => not model.allows(joined, it))
+    :blocked(:over) => not model.is_coming(room)
+    :blocked(:busy(title)) => model.clashes(child, room).has(title)
+    :blocked(:full) => room.inside.size == room.places
+    :blocked(:paused) => model.is_paused(room)
+    :blocked(:not_approved) => not model.allows(joined, room.activity)
+  }
+}
+
+fn compare_rooms(model: Model, club: Club, viewer: TestClient, own: [Int]) {
+  coming = model.rooms.filter(it => model.is_coming(it)).sorted_by(it => (it.starts, it.ends()))
+  expect viewer.send(Server.rooms.coming_up()).map(it => copy it.title)
+    == coming.map(it => copy it.title)
+  for which, room in model.rooms {
+    if room.is_canceled { continue }
+    compare_room(model, club, room, own, viewer.send(Server.rooms.one(club.room_ids[which])))
+  }
+}
+
+fn compare_friends(model: Model, club: Club, child: Int) {
+  listed = club.kids[child].guardian.send(Server.approvals.friends(club.kids[child].id))
+  for friend in 0..=3 {
+    ours = Activity.all.filter(it => model.said_yes(child, friend, it))
+    theirs = Activity.all.filter(it => model.said_yes(friend, child, it))
+    is_listed = friend != child and (model.is_signed_in(friend) or not ours.is_empty())
+    match listed.first_where(it => it.child.id == club.kids[friend].id) {
+      some(seen) =>
+        expect is_listed and seen.approvals.ours == ours and seen.approvals.theirs == theirs
+      none => expect not is_listed
+    }
+  }
+}
+
+fn compare(model: Model, club: Club) {
+  compare_rooms(model, club, club.host, [])
+  past = model.rooms.filter(it => not it.is_canceled and not model.is_coming(it))
+  expect club.host.send(Server.rooms.past()).map(it => copy it.title)
+    == past.sorted_by(it => it.ends()).reversed().map(it => copy it.title)
+  for family in 0..=2 {
+    if model.disabled.has(family) { continue }
+    own = [0, 1, 2, 3].filter(child => family_of(child) == family)
+    guardian = club.kids[own[0]].guardian
+    compare_rooms(model, club, guardian, own)
+    for child in own { compare_friends(model, club, child) }
+    expect guardian.send(Server.notices.mine()).map(it => it.event)
+      == model.notices.filter(it => it.0 == family).map(it => it.1)
+  }
+}
+
+// Each room overlaps the next, and the last begins as the first ends. Returns the refused steps.
+fn follow(steps: [Step]) -> List<Step> {
+  var model = Model {
+    rooms: [
+      ModelRoom { title: "Castle", activity: :build, starts: 1 },
+      ModelRoom { title: "Stories", activity: :chat, starts: 2, places: 2 },
+      ModelRoom { title: "Karts", activity: :play, starts: 3 },
+    ],
+  }
+
+  (host, mia) = (new_host(), kid("Ann", "Mia"))
+  var club = Club {
+    room_ids: model.rooms.map(room => open_room(host, details_of(room))),
+    kids: [copy mia, mia.sibling("Max"), kid("Bo", "Leo"), kid("Cy", "Zoe")],
+    admin: signed_in("admin"),
+    host,
+  }
+
+  agree(club.kids, Activity.all)
+  var refused = List<Step>()
+  opening: [Step] = [:join(0, 0), :join(2, 0), :join(3, 1), :join(2, 2)]
+  for done, step in opening + steps {
+    var is_accepted = true
+    club.send(step, model) catch refusal {
+      expect refusal.kind is :invalid | :not_found | :signed_out
+      is_accepted = false
+      refused.push(step)
+    }
+
+    expect model.apply(step) == is_accepted
+    if done + 1 >= opening.size { compare(model, club) }
+  }
+
+  refused
+}
+
+test "the club agrees with a plain model, after any steps" (steps: [Step; 16]) with scenarios {
+  set_time_limit(10m)
+  play(() => { _ = follow(steps) })
+}
+
+// Random steps can't be relied on to reach these.
+test "the model meets clashes, a sister, changed plans, a removal and a disabled family"
+    with scenarios {
+  play(() => {
+    refused = follow([
+      :join(0, 1),  // Mia is in Castle then.
+      :join(1, 0),
+      :answer(1, 0, :build, false),  // Max's withdrawal pauses it for Mia too.
+      :replan(0, :one_place_less),
+      :replan(0, :activity(:chat)),
+      :replan(0, :length(3)),  // That would run into Leo's Karts.
+      :replan(2, :starts(4)),
+      :replan(0, :length(3)),
+      :half_hour,
+      :answer(0, 1, :build, true),
+      :disable_or_enable(2),
+      :join(3, 1),
+      :replan(1, :length(4)),
+      :half_hour,
+      :half_hour,
+      :half_hour,
+      :join(0, 1),  // Castle is over, so Mia can go on.
+      :replan(0, :length(4)),
+      :replace(1),
+      :restart,
+      :disable_or_enable(1),
+      :disable_or_enable(2),
+      :join(3, 1),
+      :cancel(1),
+    ])
+
+    expect refused == [
+      :join(0, 1), :replan(0, :one_place_less), :replan(0, :activity(:chat)),
+      :replan(0, :length(3)), :join(3, 1), :replan(0, :length(4)),
+    ]
+  })
+}
