@@ -1,20 +1,24 @@
-import calls { Seen }
+import calls { Edit, Seen }
 import server/access_test { Customer }
 import server/request_search
-import server/scenarios { anonymous }
+import server/scenarios { TestClient, anonymous, checkpoint }
 import server/two_worlds
-import ./account { joined, newcomer, signed_in }
-import ./children { Kid, add_child }
+import ../share/activity { Activity }
+import ../share/profile { AgeGroup, Animal }
+import ./account { joined, mailed_code, newcomer, signed_in }
+import ./children { Kid, Profile, add_child, remove_child }
 import ./hosting { Details, castle, open_room, replan }
 import ./main { play }
-import ./people { invited }
+import ./people { id_of, invited, send_invitation }
 import ./sign_ups { sign_up, taking_out }
+import ./approvals { approve }
+import ./reset
 
 // This fails if a user can see or change what's another's, or use what's only for staff. It finds
 // each export by itself, and is told what the club is meant to share.
 test "each route keeps users apart" with scenarios {
   set_time_limit(5m)
-  access_test.run(play, set_up_users, [
+  access_test.run(play, set_up_with_every_choice, [
     :shared("/_calls/account/join"),
     :shared("/_calls/reset/*"),
     // The club sees every child.
@@ -34,6 +38,7 @@ test "only a host can tell what a member's email address is" with scenarios {
   set_time_limit(5m)
   two_worlds.run(play, worlds => {
     (admin, (bo, _)) = (signed_in("admin"), invited("bo"))
+    replan(admin, open_room(admin), Details { ..castle(), places: 2 })
     _ = worlds.secretly_either(
       owner: admin,
       outsiders: [bo, anonymous()],
@@ -68,17 +73,66 @@ fn set_up_users(name: Str) -> Customer {
   replan(clerk, room, Details { ..planned, places: 2 })
   clerk.send(taking_out(child, room, [child]))
   sign_up(child, room)
+  waiting = newcomer("new-{name}")
+  use_other_routes(name, clerk, child)
   Customer {
     people: [user],
     staff: [copy admin, copy clerk],  // They may see every user's data.
     staff_only: ["/_calls/people/*", "/_calls/hosting/*", "/_calls/sign_ups/take_out"],
     refused: [
       (signed_out, "/_calls/account/me"),
-      (newcomer("new-{name}"), only_once_let_in),
+      (waiting, only_once_let_in),
       (clerk, only_for_admins),
     ],
     leavers: [(leaver, admin.new_call(Server.people.set_disabled(leaver_id, true)))],
   }
+}
+
+// The tests copy these requests, since they can't make up ones that work.
+fn use_other_routes(name: Str, clerk: TestClient, child: Kid) {
+  friend = child.sibling("{name} minor")
+  approve(child, friend, Activity.all)
+  restyle(child, :bee, :teen)
+
+  // Two invitations stay open, and refused tries show one's code and the other's id.
+  since = checkpoint()
+  send_invitation(clerk, "guest-{name}")
+  code = mailed_code("guest-{name}", since)
+  expect anonymous().send(Server.reset.set_password(code, "short")) fails _
+  for guest in ["spare-{name}", "gone-{name}"] { send_invitation(clerk, guest) }
+  expect child.guardian.send(Server.people.withdraw(id_of(clerk, "spare-{name}"))) fails e
+    and e.kind is :forbidden
+  clerk.send(Server.people.withdraw(id_of(clerk, "gone-{name}")))
+}
+
+fn restyle(child: Kid, animal: Animal, age_group: AgeGroup) {
+  family = child.guardian.send(Server.children.mine())
+  seen = copy (family.first_where(it => it.id == child.id) else panic("not listed")).profile
+  _ = child.guardian.send(Server.children.change(child.id, Edit.of(seen, Profile {
+    ..seen,
+    animal,
+    age_group,
+  })))
+}
+
+// The same, with a request for each choice on a form. That would slow the search too much.
+fn set_up_with_every_choice(name: Str) -> Customer {
+  customer = set_up_users(name)
+  (user, clerk) = (customer.people[0], customer.staff[1])
+  for i, animal in Animal.all {
+    age_group = AgeGroup.all[i % AgeGroup.all.size]
+    id = user.send(Server.children.add(Profile { nickname: "{name} {i}", animal, age_group }))
+    restyle(
+      Kid { id, guardian: user },
+      Animal.all[(i + 1) % Animal.all.size],
+      AgeGroup.all[(i + 1) % AgeGroup.all.size],
+    )
+    remove_child(Kid { id, guardian: user })
+  }
+
+  empty = Details { ..castle(), title: "{name}'s other room" }
+  replan(clerk, open_room(clerk, empty), Details { ..empty, activity: :chat })
+  customer
 }
 
 // This sends thousands of made-up requests, and moves the clock and restarts the server meanwhile.

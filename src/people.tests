@@ -14,6 +14,11 @@ pub fn invited(name: Str, role: Role = :guardian) -> (TestClient, Text) {
   (signed_in(name), id_of(admin, name))
 }
 
+// Invites a guardian, who doesn't accept yet.
+pub fn send_invitation(staff: TestClient, name: Str) {
+  staff.send(Server.people.invite(name, email_of(name), :guardian))
+}
+
 pub fn admit(name: Str) {
   admin = signed_in("admin")
   admin.send(Server.people.let_in(id_of(admin, name)))

@@ -8,7 +8,9 @@ import ./approvals { agree, approve, withdraw }
 import ./children { Kid, kid }
 import ./hosting { Details, castle, new_host, open_room, replan }
 import ./main { play }
-import ./sign_ups { sign_up }
+import ./people { id_of, send_invitation }
+import ./sign_ups { sign_up, taking_out }
+import ./notices
 
 with scenarios
 
@@ -20,11 +22,18 @@ fn room_for(host: scenarios.TestClient, group: [Kid]) -> Text {
   id
 }
 
+// An outsider who is a host can only try people/withdraw if there's an invitation to withdraw.
+fn leave_invitation_open(host: scenarios.TestClient) {
+  for guest in ["Gus", "Guy"] { send_invitation(host, guest) }
+  host.send(Server.people.withdraw(id_of(host, "Gus")))
+}
+
 test "nobody else can tell which family paused a room" {
   set_time_limit(5m)
   two_worlds.run(play, worlds => {
     (hana, mia, leo, zoe) = (new_host(), kid("Ann", "Mia"), kid("Bo", "Leo"), kid("Cy", "Zoe"))
     _ = room_for(hana, [mia, leo, zoe])
+    leave_invitation_open(hana)
     _ = worlds.secretly_either(
       owner: mia.guardian,
       outsiders: [hana, zoe.guardian, signed_in("admin")],
@@ -69,6 +78,7 @@ test "only the two families know of an approval that changes nothing for a room"
     // chat.
     _ = room_for(hana, [mia, leo, zoe, kid("Di", "Ava")])
     approve(leo, mia, [:chat])
+    leave_invitation_open(hana)
     _ = worlds.secretly(
       owner: mia.guardian,
       outsiders: [hana, zoe.guardian, signed_in("admin")],
@@ -102,9 +112,23 @@ test "a visitor or a newcomer can't tell that there's a child or a room" {
   set_time_limit(5m)
   two_worlds.run(play, worlds => {
     (hana, mia) = (new_host(), kid("Ann", "Mia"))
+    replan(hana, open_room(hana), Details { ..castle(), places: 2 })
     _ = worlds.secretly(owner: hana, outsiders: [newcomer("Mal"), anonymous()], () => {
       _ = mia.sibling("Max")
       hana.post_call(Server.hosting.set_up(castle()))
+    })
+  })
+}
+
+test "nobody else can tell whether a family has dismissed a notice" {
+  set_time_limit(5m)
+  two_worlds.run(play, worlds => {
+    (hana, mia, leo) = (new_host(), kid("Ann", "Mia"), kid("Bo", "Leo"))
+    hana.send(taking_out(mia, room_for(hana, [mia, leo]), [mia, leo]))
+    leave_invitation_open(hana)
+    id = copy mia.guardian.send(Server.notices.mine())[0].id
+    _ = worlds.secretly(owner: mia.guardian, outsiders: [leo.guardian, hana], () => {
+      mia.guardian.post_call(Server.notices.dismiss(id))
     })
   })
 }
