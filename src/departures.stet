@@ -20,11 +20,7 @@ fn tell_family(edit db: State, edit tx: Tx, child_ids: [Text]) {
   claim notices.only_adds(old db, db)
 
   for child_id in child_ids {
-    invariant notices.only_adds(old db, db)
-
     for (_, room) in db.coming_rooms_of(child_id, tx.now) {
-      invariant notices.only_adds(old db, db)
-
       notices.send(edit db, edit tx, [child_id], :taken_out, room.plan.title)
     }
   }

@@ -18,15 +18,7 @@ proof fn others_same(a: State, b: State, own: OwnChild) {
 
   prove every (id, other) in a.children.entries() {
     access.is_listed(a, own, id, other) == access.is_listed(b, own, id, other)
-  } by {
-    between_same(a, b, own, id)
   }
-
-  filter_same(
-    a.children.entries(),
-    ((id, other)) => access.is_listed(a, own, id, other),
-    ((id, other)) => access.is_listed(b, own, id, other),
-  )
 }
 
 proof fn as_friends_same(a: State, b: State, own: OwnChild, others: [(Text, Child)]) {
