@@ -431,6 +431,11 @@ test "the model meets clashes, a sister, changed plans, a removal and a disabled
       :disable_or_enable(2),
       :join(3, 1),
       :cancel(1),
+      :answer(0, 1, :play, true),
+      :join(0, 2),
+      :join(1, 2),
+      :disable_or_enable(0),  // Ann gets a notice for each of her children.
+      :disable_or_enable(0),
     ])
 
     expect refused == [

@@ -97,6 +97,7 @@ pub fn own_details_agree(a: State, b: State, user: User) -> ProofOnly<Bool> fail
   proof_only(identical(first, second))
 }
 
+// This leaves out other families' notices. `access.own_notices` claims that it can't open those.
 pub fn notices_agree(a: State, b: State, user: User) -> ProofOnly<Bool> fails nothing {
   proved require alike_for_everyone(a, b) and identical(a.notices, b.notices)
 

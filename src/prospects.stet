@@ -1,6 +1,6 @@
 // How one of the user's children stands with a room.
 import ../share/activity { Activity }
-import ./access { OwnChild, Viewer }
+import ./access { OwnChild }
 import ./admission { Obstacle }
 import ./agreement
 import ./approvals { Friend }
