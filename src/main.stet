@@ -48,6 +48,9 @@ claim never uses agreement.is_agreed except [
 // A guardian who was sent back to wait couldn't withdraw the approvals that they had given.
 claim before members.set_role(_, _, rank, _, _) { rank >= Role.guardian.rank }
 
+// An account that was disabled in any other way would leave its children in their rooms.
+claim never uses members.disable except [people.set_disabled]
+
 fn main() {
   system.private_file_modes()  // so that this machine's other users can't read what it saves
   host = settings.host("HOST") else "127.0.0.1"

@@ -101,6 +101,7 @@ export mutation set_disabled(
   is_disabled: Bool,
 ) {
   claim if succeeds { (db.former_families.row(id) is not none) == is_disabled }
+  claim if succeeds { staff.role >= Role.admin.rank }
 
   access.check_is_admin(staff)
   if is_disabled {

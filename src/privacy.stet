@@ -216,7 +216,7 @@ pub fn sign_ups_agree(
   proof_only(identical(first, second))
 }
 
-// To someone who is waiting to be let in, any two clubs look alike.
+// To someone who is waiting to be let in, any two clubs that have their name look alike.
 pub fn newcomer_learns_nothing(
   a: State,
   b: State,
@@ -224,11 +224,12 @@ pub fn newcomer_learns_nothing(
   now: Now,
   id: Text,
 ) -> ProofOnly<Bool> fails nothing {
-  proved require user.role == Role.waiting.rank
+  proved require user.role == Role.waiting.rank and a.names.row(user.id) == b.names.row(user.id)
 
   claim result
 
   first = (
+    outcome(() => account.me(user, a)),
     outcome(() => children.mine(user, a)),
     outcome(() => notices.mine(user, a)),
     outcome(() => approvals.friends(user, a, id)),
@@ -239,6 +240,7 @@ pub fn newcomer_learns_nothing(
     outcome(() => rooms.past(user, a, now)),
   )
   second = (
+    outcome(() => account.me(user, b)),
     outcome(() => children.mine(user, b)),
     outcome(() => notices.mine(user, b)),
     outcome(() => approvals.friends(user, b, id)),
