@@ -11,23 +11,42 @@ SPEC.md is the brief, and NOTES.md has the club's rules and the open questions.
 Open http://127.0.0.1:8081 and sign in as that admin, who can also host. Others create an account, with a code that `stet run` prints in place of a mail, and wait until a host lets them in under People. Admins give roles there, and can demote or disable each other. The server also starts with no settings, but then nobody can let anyone in. `--watch` and the tests need Node 22.15 or later.
 
 ## What's proved and what's tested
-`stet prove` shows these of every change that the server can save, and so for sign-ups that arrive at once too:
+`stet prove` shows these of **every change that the server can save,** and so for sign-ups that arrive at once too:
 - Whenever a child joins a room, both families have approved its planned activity for every pair then inside.
 - Only a child's guardian changes the approvals given for them, edits or removes them, or signs them up. Nobody is signed up for a room that's over.
 - Only their guardian, the room's host or an admin takes a child out.
 - Only a host or an admin sets up a room, and only that host or an admin changes or cancels it. Its activity doesn't change while anyone is signed up.
+- No child is in a room twice, or in two rooms that overlap and aren't over.
+- A room that's over keeps its plan, its directions and its children, apart from one who is removed from the club. A removed child is in no room, and the approvals given for them are gone.
+- Only an admin shuts a family out, and that family then has no child in a room that isn't over.
+- Only its family dismisses a notice, only a host or an admin sets someone else's name, and nobody's role is set back to waiting.
 
-It also shows these of the functions that decide them. That their answers reach the right screen is only tested.
+It shows these of **single calls:**
+- A guardian's withdrawal is always accepted, unless it pairs a child with themselves, and the approval is then gone. Approving or withdrawing changes just the pairs and activities that the call names, and both ways for brothers and sisters.
+- A new sign-up is accepted exactly when it's from the child's guardian, who isn't disabled and saw the current plan, the room isn't over, full or paused, both families have approved it with each child inside, and the child has no other room then.
+- A guardian can take their child out of any room that isn't over, and so can its host if they saw the room as it is. Everyone else keeps their place.
+- A host can always set up a room that starts within the next year, and can cancel one of theirs that isn't over if they saw how many children are in it.
+
+It shows these of **the functions that work out what's shown.** That their answers reach the reply and the screen is only tested.
+- A child is found able to join a room that they aren't in exactly when a sign-up would find it open to them, as above.
 - A room that isn't over is paused exactly when a pair inside lacks a yes for its planned activity. Its further activities are exactly the others that every pair has both yeses for, and it has none while it's paused.
-- A child is found able to join exactly when the room isn't over, full or paused, both families have approved it with each child inside, and no clashing room was found. Finding a clash is only tested.
-- A room's directions are read only for its host, an admin, or a family inside while it isn't paused. The helpers that say who those people are have only tests.
 
-These are checked on every save, and not proved: no child is in two rooms at once, a room has no more children than places, and only an admin shuts a family out.
+It shows these of **who sees what** (src/privacy.stet):
+- The replies and refusals of every query but the list of people, and the refusals of a sign-up, depend on no approval and no directions beyond what NOTES.md lets that person know. So they don't tell which family withdrew, or a "no" from no answer.
+- Someone who is waiting to be let in learns of no child or room from those queries.
+- Any query, even a new one, can open only its user's own notices, and can reach approvals and directions only through the functions that src/main.stet lists. Those tell about a pair only to its two families, to a room's host for its planned activity, or as part of what a whole room allows.
 
-The rest is only tested, by `stet test`. That includes who sees what (src/secrets.tests and src/access.tests), that a withdrawal is always accepted, races, lost replies, crashes, and all of the page. src/rooms.tests compares the server with a plain model on random steps.
+**Where the proofs stop.** They trust Stet's store and sign-in, and are about calls that return, so a save can still be refused if the disk fails or the server is overloaded. "Over" goes by the server's clock, so setting that back can reopen a room. The proofs about replies say nothing of timing, and a new query needs its own. A query could also learn of a child or a room without asking src/access.stet, which only tests would catch.
+
+That a room has no more children than places is **checked on every save.** So is each of the rules about saves above, except the one about roles.
+
+The rest is **only tested,** by `stet test`:
+- Who sees email addresses, what visitors are sent, what the other mutations' refusals tell, and hiding a disabled family's children (src/secrets.tests, src/access.tests and src/departures.tests).
+- When a change to a room's plan is accepted, who gets a notice, which rooms are listed, whose yes is shown as missing, and whom a host is advised to take out. src/model.tests compares all of that, and the rules above, with a plain model of a club on random steps, and src/rooms.tests does so for one room.
+- Who may give a role, the limits on a family, races, lost replies, crashes, and all of the page. The three races are each tried in only about ten orders.
 
 ## The code
-- src/ is the server. Start with state.stet for the data and its rules, agreement.stet for what a group may do, and access.stet for who may see what.
+- src/ is the server. Start with state.stet for the data and its rules, agreement.stet for what a group may do, and access.stet for who may see what. privacy.stet and src/proofs/ are only for proofs, and proofs/ holds those that took long to find.
 - site/ is the page, which starts in site/src/app.stet, and share/ has what both sides use.
 - After a saved type changes, run `stet accept`. `stet release` writes the server, with the page in it, to out/.
 
