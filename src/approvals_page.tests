@@ -1,6 +1,6 @@
 import test_tabs { BrowserTab, css }
 import server/scenarios { becomes_true, wait }
-import ./approvals { approve, known }
+import ./approvals { approve, known, withdraw }
 import ./club { sample_club }
 import ./main { play }
 
@@ -87,5 +87,17 @@ test "the table can be narrowed to whoever is waiting for an answer" {
     tab.click("Filter by Status")
     tab.click(status)
     expect tab.texts(css("tbody b")) == [expected]
+  })
+}
+
+test "when two parents withdraw an approval at once, the second doesn't give it again" {
+  play(() => {
+    club = sample_club()
+    tab = club.mia.guardian.open_tab("/approvals")
+    wait(5s)
+    withdraw(club.mia, club.leo, [:chat])
+    wait(100ms)
+    tab.click("Chat with Leo")
+    expect known(club.mia, club.leo).ours == [:play, :build]
   })
 }

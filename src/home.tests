@@ -69,3 +69,19 @@ test "a host sees their own rooms, and how many people are waiting" {
     expect tab.is_visible("2 people are waiting to be let in.")
   })
 }
+
+test "an activity that's added to a question as the guardian answers it isn't approved unseen" {
+  play(() => {
+    club = sample_club()
+    tab = club.mia.guardian.open_tab("/")
+    wait(5s)
+    approve(club.ava, club.mia, [:play])
+    wait(100ms)
+    tab.click("Approve Mia and Ava")
+    expect known(club.mia, club.ava).ours == []
+
+    wait(1s)
+    tab.click("Approve Mia and Ava")
+    expect known(club.mia, club.ava).ours == [:play, :build, :chat]
+  })
+}
