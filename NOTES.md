@@ -13,6 +13,7 @@ Approvals
 - A room allows an activity only if both families have approved it for every pair inside.
 - Nothing is approved until a guardian says so, and an approval is for one child, one friend and one activity.
 - Guardians can change approvals only for their own children. Hosts and admins are no exception.
+- A press approves only what the guardian was shown. If its question or its switch has changed since, the press is stopped once. A no is never stopped.
 - A guardian can always withdraw an approval, whatever that does to a room, and even if the friend has been removed.
 
 Rooms

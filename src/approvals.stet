@@ -1,5 +1,5 @@
 // A guardian's approvals for their own children.
-import calls
+import calls { Seen }
 import server/backend { Tx, User }
 import server/private_rows { Private }
 import ../share/activity { Activity }
@@ -38,36 +38,49 @@ pub fn as_friends(db: State, own: OwnChild, others: [(Text, Child)]) -> List<Fri
   })
 }
 
-// Approves or withdraws each of these activities with each of these friends. This never looks at
-// the rooms, so nothing about a room can stop a withdrawal.
-export mutation set(
-  user: User,
-  edit db: State,
-  edit tx: Tx,
+// Approves or withdraws each of these activities with each of these friends.
+pub data Choice {
   child_id: Text,
   friend_ids: List<Text>,
   activities: List<Activity>,
   is_approved: Bool,
-) {
+}
+
+// This takes a `Seen` so that the page can stop a yes whose button changed as it was pressed. The
+// server has nothing to compare it with, and never looks at the rooms, so it stops no withdrawal.
+export mutation set(user: User, edit db: State, edit tx: Tx, choice: Seen<Choice>) {
+  spec asked = choice.value
+
   // So a guardian's withdrawal is always accepted, unless it pairs their child with themselves.
   claim succeeds
-    == (access.speaks_for(old db, user, child_id) and every id in friend_ids {
-      id != child_id and (not is_approved or (old db).children.row(id) is not none)
+    == (access.speaks_for(old db, user, asked.child_id) and every id in asked.friend_ids {
+      id != asked.child_id and (not asked.is_approved or (old db).children.row(id) is not none)
     })
 
   claim if succeeds {
-    changes_just(old db, db, user.id, child_id, friend_ids, activities, is_approved)
+    changes_just(
+      old db,
+      db,
+      user.id,
+      asked.child_id,
+      asked.friend_ids,
+      asked.activities,
+      asked.is_approved,
+    )
   }
 
   // No approval outlasts its withdrawal.
-  claim if succeeds and not is_approved {
-    every friend_id in friend_ids {
-      every activity in activities { not has_approved(db, child_id, friend_id, activity) }
+  claim if succeeds and not asked.is_approved {
+    every friend_id in asked.friend_ids {
+      every activity in asked.activities {
+        not has_approved(db, asked.child_id, friend_id, activity)
+      }
     }
   }
 
-  claim if succeeds and not is_approved { Tx.allow_when_full called }
+  claim if succeeds and not asked.is_approved { Tx.allow_when_full called }
 
+  Choice { child_id, friend_ids, activities, is_approved } = choice.value
   viewer = access.viewer(user)
   own = access.own_child(db, viewer, child_id)
   answer: Answer = if is_approved { :yes } else { :no }

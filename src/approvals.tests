@@ -1,22 +1,32 @@
+import calls { ExportCall }
 import server/scenarios { TestClient, power_loss, start, stored_rows }
 import ./account { signed_in }
 import ./children { Kid, kid, remove_child }
 import ./main { play }
 
+pub fn answering(
+  child_id: Str,
+  friend_ids: List<Text>,
+  activities: List<Activity>,
+  is_approved: Bool,
+) -> ExportCall<()> {
+  Server.approvals.set(Seen.of(Choice { child_id, friend_ids, activities, is_approved }))
+}
+
 // These speak for the first child's family alone.
 pub fn approve(child: Kid, friend: Kid, activities: List<Activity>) {
-  child.guardian.send(Server.approvals.set(child.id, [friend.id], activities, true))
+  child.guardian.send(answering(child.id, [friend.id], activities, true))
 }
 
 pub fn withdraw(child: Kid, friend: Kid, activities: List<Activity>) {
-  child.guardian.send(Server.approvals.set(child.id, [friend.id], activities, false))
+  child.guardian.send(answering(child.id, [friend.id], activities, false))
 }
 
 // Has both families approve these activities, for every pair in the group.
 pub fn agree(group: [Kid], activities: List<Activity>) {
   for child in group {
     friend_ids = group.filter(friend => friend.id != child.id).map(friend => copy friend.id)
-    child.guardian.send(Server.approvals.set(child.id, friend_ids, activities, true))
+    child.guardian.send(answering(child.id, friend_ids, activities, true))
   }
 }
 
@@ -56,7 +66,7 @@ test "nobody else sees or changes a child's approvals, not even an admin" with s
     (mia, leo) = (kid("Ann", "Mia"), kid("Bo", "Leo"))
     approve(mia, leo, [:play])
     for meddler in [copy leo.guardian, signed_in("admin")] {
-      change = Server.approvals.set(mia.id, [leo.id], [:play, :chat], each(true, false))
+      change = answering(mia.id, [leo.id], [:play, :chat], each(true, false))
       expect meddler.send(change) fails e
         and e.message == "Only a child's own guardian can do that."
       expect meddler.send(Server.approvals.friends(mia.id)) fails e and e.kind is :forbidden
@@ -70,7 +80,7 @@ test "if one of several friends can't be approved, none is" with scenarios {
   play(() => {
     (mia, leo) = (kid("Ann", "Mia"), kid("Bo", "Leo"))
     for other in [copy mia.id, "nobody"] {
-      expect mia.guardian.send(Server.approvals.set(mia.id, [leo.id, other], [:play], true)) fails _
+      expect mia.guardian.send(answering(mia.id, [leo.id, other], [:play], true)) fails _
     }
 
     expect known(mia, leo) == nothing_known
@@ -82,7 +92,7 @@ test "a friend who has been removed doesn't hold up a withdrawal" with scenarios
     (mia, leo, zoe) = (kid("Ann", "Mia"), kid("Bo", "Leo"), kid("Cy", "Zoe"))
     agree([mia, leo, zoe], [:play])
     remove_child(leo)
-    mia.guardian.send(Server.approvals.set(mia.id, [leo.id, "nobody", zoe.id], [:play], false))
+    mia.guardian.send(answering(mia.id, [leo.id, "nobody", zoe.id], [:play], false))
     expect known(mia, zoe) == Approvals { ours: [], theirs: [:play], asked: [] }
     expect not stored_rows("approvals").any(row => row.key.contains("nobody"))
     expect approve(mia, leo, [:play]) fails e and e.kind is :not_found

@@ -101,3 +101,21 @@ test "when two parents withdraw an approval at once, the second doesn't give it 
     expect known(club.mia, club.leo).ours == [:play, :build]
   })
 }
+
+test "a guardian's own presses don't stop their next, and nothing stops a withdrawal" {
+  play(() => {
+    club = sample_club()
+    tab = club.mia.guardian.open_tab("/approvals")
+    for is_approved in [true, false, true, false] {
+      wait(1s)
+      tab.click("Chat with Zoe")
+      expect known(club.mia, club.zoe).ours.has(:chat) == is_approved
+    }
+
+    wait(5s)
+    approve(club.mia, club.zoe, [:chat])
+    wait(1s)
+    tab.click("Chat with Zoe")
+    expect not known(club.mia, club.zoe).ours.has(:chat)
+  })
+}

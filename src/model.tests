@@ -5,7 +5,7 @@ import calls { Seen }
 import server/scenarios { TestClient, kill, start, wait }
 import ../share/activity { Activity }
 import ./account { signed_in }
-import ./approvals { agree }
+import ./approvals { agree, answering }
 import ./children { Kid, add_child, kid, remove_child }
 import ./hosting { Details, castle, in_march, new_host, open_room, replan }
 import ./main { play }
@@ -215,9 +215,8 @@ fn Club.ids(self, group: [Int]) -> List<Text> { group.map(it => copy @kids[it].i
 fn Club.send(edit self, step: Step, model: Model) {
   match step {
     :join(child, which) => sign_up(@kids[child], @room_ids[which], details_of(model.rooms[which]))
-    :answer(child, friend, activity, is_yes) => @kids[child].guardian.send(
-      Server.approvals.set(@kids[child].id, @ids([friend]), [activity], is_yes)
-    )
+    :answer(child, friend, activity, is_yes) =>
+      @kids[child].guardian.send(answering(@kids[child].id, @ids([friend]), [activity], is_yes))
     :half_hour => wait(30m)
     :replan(which, change) =>
       replan(@host, @room_ids[which], details_of(changed(model.rooms[which], change)))

@@ -4,7 +4,7 @@ import calls { Edit }
 import server/scenarios { anonymous }
 import server/two_worlds
 import ./account { newcomer, signed_in }
-import ./approvals { agree, approve, withdraw }
+import ./approvals { agree, answering, approve, withdraw }
 import ./children { Kid, kid }
 import ./hosting { Details, castle, new_host, open_room, replan }
 import ./main { play }
@@ -37,8 +37,8 @@ test "nobody else can tell which family paused a room" {
     _ = worlds.secretly_either(
       owner: mia.guardian,
       outsiders: [hana, zoe.guardian, signed_in("admin")],
-      () => mia.guardian.post_call(Server.approvals.set(mia.id, [leo.id], [:build], false)),
-      () => leo.guardian.post_call(Server.approvals.set(leo.id, [mia.id], [:build], false)),
+      () => mia.guardian.post_call(answering(mia.id, [leo.id], [:build], false)),
+      () => leo.guardian.post_call(answering(leo.id, [mia.id], [:build], false)),
     )
   })
 }
@@ -51,8 +51,8 @@ test "a guardian can't tell which of the other pairs paused a room" {
     _ = worlds.secretly_either(
       owner: mia.guardian,
       outsiders: [ava.guardian],
-      () => mia.guardian.post_call(Server.approvals.set(mia.id, [leo.id], [:build], false)),
-      () => mia.guardian.post_call(Server.approvals.set(mia.id, [zoe.id], [:build], false)),
+      () => mia.guardian.post_call(answering(mia.id, [leo.id], [:build], false)),
+      () => mia.guardian.post_call(answering(mia.id, [zoe.id], [:build], false)),
     )
   })
 }
@@ -64,7 +64,7 @@ test "a family can't tell a no from no answer" {
     _ = room_for(new_host(), [mia, leo])
     approve(leo, mia, [:chat])
     _ = worlds.secretly(owner: mia.guardian, outsiders: [leo.guardian], () => {
-      mia.guardian.post_call(Server.approvals.set(mia.id, [leo.id], [:chat], false))
+      mia.guardian.post_call(answering(mia.id, [leo.id], [:chat], false))
     })
   })
 }
@@ -83,7 +83,7 @@ test "only the two families know of an approval that changes nothing for a room"
       owner: mia.guardian,
       outsiders: [hana, zoe.guardian, signed_in("admin")],
       () => {
-        mia.guardian.post_call(Server.approvals.set(mia.id, [leo.id], [:chat], true))
+        mia.guardian.post_call(answering(mia.id, [leo.id], [:chat], true))
       },
     )
   })

@@ -1,8 +1,9 @@
 // The switch with which a guardian gives or withdraws one approval.
+import calls { Seen }
 import locale
 import widgets/dialog
 import ../../share/activity { Activity }
-import ../../src/approvals { Friend }
+import ../../src/approvals { Choice, Friend }
 import ../../src/children { ShownChild }
 import ../../src/rooms { ShownRoom }
 
@@ -11,6 +12,14 @@ import ../../src/rooms { ShownRoom }
 pub view ApprovalSwitch(child: ShownChild, friend: Friend, activity: Activity, rooms: [ShownRoom]) {
   live is_ours = friend.approvals.ours.has(activity)
   live is_theirs = friend.approvals.theirs.has(activity)
+  live choice = Choice {
+    child_id: child.id,
+    friend_ids: [friend.child.id],
+    activities: [activity],
+    is_approved: not @is_ours,
+  }
+
+  live decision = calls.deciding_on(@choice)
 
   <div class="approval">
     <button
@@ -19,9 +28,12 @@ pub view ApprovalSwitch(child: ShownChild, friend: Friend, activity: Activity, r
       aria-checked={@is_ours}
       aria-label="{activity.label} with {friend.child.profile.nickname}"
       on.click={
-        is_approved = not @is_ours
-        if is_approved or await accepts_pauses(rooms, child, friend.child, activity) {
-          await Server.approvals.set(child.id, [friend.child.id], [activity], is_approved)
+        pressed = @choice
+        if pressed.is_approved {
+          await Server.approvals.set(@decision.seen)
+        } else if await accepts_pauses(rooms, child, friend.child, activity) {
+          // allow(unchecked-edit): no change may stop a withdrawal.
+          await Server.approvals.set(Seen.of(pressed))
         }
       }
     ></button>

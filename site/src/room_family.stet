@@ -1,7 +1,8 @@
 // What a guardian can do for their own children on a room's screen.
+import calls { Seen }
 import locale
 import widgets/dialog
-import ../../src/approvals
+import ../../src/approvals { Choice }
 import ../../src/prospects { Prospect }
 import ../../src/rooms { ShownRoom }
 import ../../src/sign_ups
@@ -49,7 +50,16 @@ fn approve_all(take room: ShownRoom, take prospect: Prospect) {
     accept: "Approve",
   )
   if is_sure {
-    await Server.approvals.set(prospect.child.id, friends.map(it => copy it.id), [activity], true)
+    friend_ids = friends.map(it => copy it.id)
+    choice = Choice {
+      child_id: prospect.child.id,
+      friend_ids,
+      activities: [activity],
+      is_approved: true,
+    }
+
+    // allow(unchecked-edit): this is a copy of what the question said, which no refresh changes.
+    await Server.approvals.set(Seen.of(choice))
   }
 }
 

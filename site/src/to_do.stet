@@ -1,8 +1,9 @@
 // The things that are waiting for the user, at the top of the home screen.
+import calls { Seen }
 import icons { Icon }
 import locale
 import widgets/relative_time { RelativeTime }
-import ../../src/approvals
+import ../../src/approvals { Choice }
 import ../../src/children { ShownChild }
 import ../../src/home { Ask, Overview }
 import ../../src/notices { ShownNotice }
@@ -56,9 +57,19 @@ view NewcomersRow() {
 view AskRow(child: ShownChild, ask: Ask) {
   live pair = "{child.profile.nickname} and {ask.friend.profile.nickname}"
   live activities = locale.list(ask.activities.map(it => Text(it.name)))
+  live yes = Choice {
+    child_id: child.id,
+    friend_ids: [ask.friend.id],
+    activities: ask.activities,
+    is_approved: true,
+  }
 
-  fn answer(is_approved: Bool) {
-    await Server.approvals.set(child.id, [ask.friend.id], ask.activities, is_approved)
+  // The other family can add to the question while it's being read.
+  live decision = calls.deciding_on(@yes)
+
+  fn decline() {
+    // allow(unchecked-edit): a no approves nothing, whatever has changed.
+    await Server.approvals.set(Seen.of(Choice { ..@yes, is_approved: false }))
   }
 
   <li class="ask">
@@ -70,10 +81,14 @@ view AskRow(child: ShownChild, ask: Ask) {
       </small>
     </div>
     <div class="row">
-      <button class="small" aria-label="Approve {@pair}" on.click={await answer(true)}>
+      <button
+        class="small"
+        aria-label="Approve {@pair}"
+        on.click={await Server.approvals.set(@decision.seen)}
+      >
         "Approve"
       </button>
-      <button class="small ghost" aria-label="Not for {@pair}" on.click={await answer(false)}>
+      <button class="small ghost" aria-label="Not for {@pair}" on.click={await decline()}>
         "No thanks"
       </button>
     </div>
