@@ -83,3 +83,14 @@ test "an edit from an old screen doesn't undo someone else's" with scenarios {
     expect hana.send(Server.hosting.change(id, late)) fails e and e.code == "changed_elsewhere"
   })
 }
+
+test "a room that has begun can be shortened, but not to a time that has passed" with scenarios {
+  play(() => {
+    hana = new_host()
+    id = open_room(hana)
+    wait(7h + 40m)
+    expect replan(hana, id, Details { ..castle(), minutes: each(15, 40) }) fails e
+      and e.message == "It would already be over. To stop it now, cancel it."
+    replan(hana, id, Details { ..castle(), minutes: 41 })
+  })
+}
