@@ -146,6 +146,7 @@ fn Model.apply(edit self, step: Step) -> Bool {
       was = copy @rooms[which]
       room = changed(was, change)
       is_fair = @is_coming(was)
+        and @is_coming(room)
         and (room.starts == was.starts or room.starts > @now)
         and (room.activity == was.activity or room.inside.is_empty())
         and room.inside.size <= room.places
@@ -424,6 +425,7 @@ test "the model meets clashes, a sister, changed plans, a removal and a disabled
       :half_hour,
       :join(0, 1),  // Castle is over, so Mia can go on.
       :replan(0, :length(4)),
+      :replan(1, :length(1)),  // Stories would have ended by now.
       :replace(1),
       :restart,
       :disable_or_enable(1),
@@ -439,7 +441,7 @@ test "the model meets clashes, a sister, changed plans, a removal and a disabled
 
     expect refused == [
       :join(0, 1), :replan(0, :one_place_less), :replan(0, :activity(:chat)),
-      :replan(0, :length(3)), :join(3, 1), :replan(0, :length(4)),
+      :replan(0, :length(3)), :join(3, 1), :replan(0, :length(4)), :replan(1, :length(1)),
     ]
   })
 }

@@ -93,6 +93,12 @@ pub fn past_stays(after: State, now: Moment, old_room: Room?, new_room: Room?) -
     and was.children.all(id => room.children.has(id) or not after.children.has(id))
 }
 
+// A room that's over can't be put right, so only the clock may bring that about.
+pub fn only_time_ends_it(now: Moment, old_room: Room?, new_room: Room?) -> Bool {
+  room = new_room else return true
+  now < room.plan.ends() or (old_room is some(was) and was.plan.ends() <= now)
+}
+
 pub fn only_club_children_join(after: State, old_room: Room?, new_room: Room?) -> Bool {
   room = new_room else return true
   room.children.all(id => is_inside(old_room, id) or after.children.has(id))

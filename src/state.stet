@@ -268,6 +268,13 @@ pub State is saved_state.Stored {
     kept_past = tx.keeps_rule("a room that's over stays as it was", past_stays)
     proved require kept_past
 
+    ends_in_time = rooms.all_changes(
+      before.rooms,
+      (_, was, room) => room_rules.only_time_ends_it(tx.now, was, room),
+    )
+    kept_running = tx.keeps_rule("no change makes a room be over", ends_in_time)
+    proved require kept_running
+
     former_stay_out = rooms.all_changes(
       before.rooms,
       (_, was, room) => room_rules.no_former_child_joins(after, was, room),

@@ -234,3 +234,10 @@ test "a room that's over stays as it was" {
     db.rooms.put("castle", emptied)
   }) is none
 }
+
+test "no change makes a room be over" {
+  id = each("castle", "new")
+  expect broken_rule("hana", :host, db => db.rooms.put(id, room_with([], starts_in: -59m))) is none
+  expect broken_rule("hana", :host, db => db.rooms.put(id, room_with([], starts_in: -60m)))
+    == "no change makes a room be over"
+}
