@@ -23,7 +23,7 @@ Rooms
 - Only a host sets up a room, and only that host or an admin changes or cancels it.
 - A room's planned activity doesn't change while anyone is signed up.
 - A room never has more children than places. No child is in a room twice, or in two rooms at the same time.
-- Nobody joins a room that's over. It stays as it was, except that a child who is removed from the club leaves it.
+- Only the passing of time ends a room, and nobody joins one that's over. It stays as it was, except that a child who is removed from the club leaves it.
 - A disabled family has no child in a room that isn't over.
 
 Who sees what
@@ -40,7 +40,7 @@ Who sees what
 - Only a child's guardian edits or removes them. Removing a child takes them out of every room, and erases the approvals that were given on their behalf.
 - A family has at most 12 children, and each has a different nickname.
 - A room has 2 to 10 places, lasts 15 minutes to 4 hours, and starts in the future, within a year. A child can still join once it has begun, even straight from an overlapping room that's over.
-- A host can shorten a room that has begun, even so far that it's over at once.
+- A host can shorten a room that has begun, as long as its end is still to come. To stop it at once, they cancel it.
 - A sign-up is refused if the room's activity or time has changed since the guardian saw it.
 - A host's taking a child out is refused if who's inside, or whether the room is paused, has changed since they saw it.
 - Being taken out isn't a ban. The guardian can sign the child up again if the approvals allow it.

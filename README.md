@@ -17,7 +17,7 @@ Open http://127.0.0.1:8081 and sign in as that admin, who can also host. Others 
 - Only their guardian, the room's host or an admin takes a child out.
 - Only a host or an admin sets up a room, and only that host or an admin changes or cancels it. Its activity doesn't change while anyone is signed up.
 - No child is in a room twice, or in two rooms that overlap and aren't over.
-- A room that's over keeps its plan, its directions and its children, apart from one who is removed from the club. A removed child is in no room, and the approvals given for them are gone.
+- No change makes a room be over. One that is keeps its plan, its directions and its children, apart from one who is removed from the club. A removed child is in no room, and the approvals given for them are gone.
 - Only an admin shuts a family out, and that family then has no child in a room that isn't over.
 - Only its family dismisses a notice, only a host or an admin sets someone else's name, and nobody's role is set back to waiting.
 

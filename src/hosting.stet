@@ -63,6 +63,10 @@ export mutation change(
   details = edited.over(details_of(db, viewer, id, room))
   plan = details.plan()
   if plan.starts != room.plan.starts { check_start(plan.starts, tx.now) }
+  if plan.ends() <= tx.now {
+    fail calls.invalid("It would already be over. To stop it now, cancel it.", field: "minutes")
+  }
+
   check_suits_children(room, plan)
   check_nobody_is_busy(db, viewer, tx.now, id, room, plan)
   db.rooms.put(id, Room { ..room, plan })
