@@ -119,3 +119,15 @@ test "a guardian's own presses don't stop their next, and nothing stops a withdr
     expect not known(club.mia, club.zoe).ours.has(:chat)
   })
 }
+
+test "a guardian who pauses a room is told that the friend's family will know who did" {
+  play(() => {
+    club = sample_club()
+    tab = club.mia.guardian.open_tab("/approvals")
+    tab.click("Build with Leo")
+    expect tab.has_text(css("dialog"), "Leo's family will see that your yes is missing.")
+    tab.click("Withdraw")
+    expect club.leo.guardian.open_tab("/rooms/{club.castle}")
+      .is_visible("Leo is signed up, but needs a yes from Mia's family.")
+  })
+}
