@@ -30,7 +30,7 @@ Who sees what
 - Visitors, and people who are waiting to be let in, see no child and no room.
 - Everyone in the club sees each child's nickname, animal, age group and guardian's name, and each room's plan, who is in it and what it allows.
 - Only the two families see what each of them has approved, apart from what follows from what a room allows. Neither can tell the other's "no" from "not answered yet".
-- A room's host and the admins also see which pairs have paused it, but not which family withdrew.
+- A room's host and the admins also see which pairs have paused it, but not which of a pair's two families withdrew.
 - A room's directions, such as its link, go only to its host, the admins and the families inside, and not to those families while it's paused.
 - Only hosts and admins see email addresses.
 

@@ -59,12 +59,18 @@ fn accepts_pauses(
       and room.inside.count(it => it.id == child.id or it.id == friend.id) == 2
   })
 
-  if at_stake.is_empty() { return true }
-
+  first = at_stake.first() else return true
+  is_sibling = first.family.any(own => own.child.id == friend.id)
   titles = locale.list(at_stake.map(room => copy room.title))
+  var detail: Text = "That will pause {titles} until one of them is taken out."
+  if not is_sibling {
+    detail.add(" {friend.profile.nickname}'s family will see that your yes is missing.")
+  }
+
+  detail.add(" The host and the admins will see which pair it is.")
   await dialog.confirm(
     "Withdraw {activity.doing} with {friend.profile.nickname}?",
-    detail: "That will pause {titles} until one of them is taken out. The room won't say who withdrew.",
+    detail: detail,
     accept: "Withdraw",
     is_destructive: true,
   )

@@ -120,7 +120,7 @@ view RoomFields(edit details: Draft<Details>, fixed: Activity?) {
       data-never-store=""
     ></textarea>
     <small>
-      "Such as a link or a password. Only the families inside see it, and not during a pause."
+      "Such as a link or a password. Only the host, the admins and the families inside see it, and those families not during a pause."
     </small>
   </label>
 }

@@ -53,7 +53,7 @@ view Directions(text: Str) {
         </a>
       </p>
     }
-    <small class="muted">"Only the host and the families inside see this."</small>
+    <small class="muted">"Only the host, the admins and the families inside see this."</small>
   </div>
 }
 
