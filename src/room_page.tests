@@ -1,6 +1,7 @@
 import test_tabs { BrowserTab, css }
 import server/scenarios { becomes_true, wait }
 import ./approvals { agree, approve, known, withdraw }
+import ./children { kid }
 import ./club { sample_club }
 import ./hosting { Details, castle, new_host, open_room }
 import ./main { play }
@@ -159,4 +160,15 @@ fn end_of(tab: BrowserTab, line: Int, end: Int) -> Text {
       ((written.to_float() else never) - 0.01).to_fixed(0)
     })
     .join(",")
+}
+
+test "a pause says which of two children with the same nickname it's about" {
+  play(() => {
+    (club, other_leo) = (sample_club(), kid("Ed", "Leo"))
+    agree([club.mia, club.leo, club.zoe, other_leo], [:build])
+    sign_up(other_leo, club.castle)
+    withdraw(club.mia, other_leo, [:build])
+    tab = club.host.open_tab("/rooms/{club.castle}")
+    expect tab.has_text(css(".pause"), "for building: Mia and Leo (Ed's child).")
+  })
 }
