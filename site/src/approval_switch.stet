@@ -9,7 +9,13 @@ import ../../src/rooms { ShownRoom }
 
 // It moves only once the server has saved the change, so that a guardian never takes an approval
 // for withdrawn while it still stands.
-pub view ApprovalSwitch(child: ShownChild, friend: Friend, activity: Activity, rooms: [ShownRoom]) {
+pub view ApprovalSwitch(
+  child: ShownChild,
+  friend: Friend,
+  friend_name: Str,
+  activity: Activity,
+  rooms: [ShownRoom],
+) {
   live is_ours = friend.approvals.ours.has(activity)
   live is_theirs = friend.approvals.theirs.has(activity)
   live choice = Choice {
@@ -26,12 +32,12 @@ pub view ApprovalSwitch(child: ShownChild, friend: Friend, activity: Activity, r
       class="plain switch"
       role="switch"
       aria-checked={@is_ours}
-      aria-label="{activity.label} with {friend.child.profile.nickname}"
+      aria-label="{activity.label} with {friend_name}"
       on.click={
         pressed = @choice
         if pressed.is_approved {
           await Server.approvals.set(@decision.seen)
-        } else if await accepts_pauses(rooms, child, friend.child, activity) {
+        } else if await accepts_pauses(rooms, child, friend.child, friend_name, activity) {
           // allow(unchecked-edit): no change may stop a withdrawal.
           await Server.approvals.set(Seen.of(pressed))
         }
@@ -51,6 +57,7 @@ fn accepts_pauses(
   rooms: [ShownRoom],
   child: ShownChild,
   friend: ShownChild,
+  friend_name: Str,
   activity: Activity,
 ) -> Bool {
   at_stake = rooms.filter(room => {
@@ -64,12 +71,12 @@ fn accepts_pauses(
   titles = locale.list(at_stake.map(room => copy room.title))
   var detail: Text = "That will pause {titles} until one of them is taken out."
   if not is_sibling {
-    detail.add(" {friend.profile.nickname}'s family will see that your yes is missing.")
+    detail.add(" {friend_name}'s family will see that your yes is missing.")
   }
 
   detail.add(" The host and the admins will see which pair it is.")
   await dialog.confirm(
-    "Withdraw {activity.doing} with {friend.profile.nickname}?",
+    "Withdraw {activity.doing} with {friend_name}?",
     detail: detail,
     accept: "Withdraw",
     is_destructive: true,

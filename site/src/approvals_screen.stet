@@ -7,7 +7,7 @@ import ../../src/approvals { Approvals, Friend }
 import ../../src/children { ShownChild }
 import ../../src/rooms { ShownRoom }
 import ./approval_switch { ApprovalSwitch }
-import ./child_parts { AnimalFace, ChildLabel }
+import ./child_parts { AnimalFace, ChildLabel, name_among }
 import ./layout { Shell }
 
 view ApprovalsScreen(edit child: Text = "") at "/approvals" in Shell {
@@ -85,6 +85,7 @@ fn columns() -> List<data_table.Column> {
 view FriendsTable(child: ShownChild, rooms: [ShownRoom]) {
   live friends = Server.approvals.friends(child.id)
   live rows = @friends.map(all => all.map(row_of))
+  live listed = @friends?.map(it => copy it.child) else []
   live shown_columns = columns()
   live table = data_table.table(@rows, row => row.id, @shown_columns, default_sort: "nickname")
 
@@ -102,7 +103,13 @@ view FriendsTable(child: ShownChild, rooms: [ShownRoom]) {
     view cell(row, field) {
       friend = @friends?.first_where(it => it.child.id == row.id) else return
       if Activity.from_name(field) is some(activity) {
-        <ApprovalSwitch child={child} friend={friend} activity={activity} rooms={rooms}/>
+        <ApprovalSwitch
+          child={child}
+          friend={friend}
+          friend_name={name_among(friend.child, @listed)}
+          activity={activity}
+          rooms={rooms}
+        />
       } else {
         <ChildLabel child={friend.child}/>
       }

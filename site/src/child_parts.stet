@@ -1,5 +1,6 @@
 // How a child is drawn, wherever they appear.
 import locale
+import unicode
 import ../../share/profile { Animal }
 import ../../src/children { ShownChild }
 
@@ -20,6 +21,17 @@ pub view ChildLabel(child: ShownChild) {
   </div>
 }
 
-pub fn nicknames(group: [ShownChild]) -> Text {
-  locale.list(group.map(child => Text(child.profile.nickname)))
+pub fn full_name(child: ShownChild) -> Text {
+  "{child.profile.nickname} ({child.guardian}'s child)"
+}
+
+// Just the nickname, unless someone else in `group` has it too.
+pub fn name_among(child: ShownChild, group: [ShownChild]) -> Text {
+  wanted = unicode.name_key(child.profile.nickname)
+  is_shared = group.any(it => it.id != child.id and unicode.name_key(it.profile.nickname) == wanted)
+  if is_shared { full_name(child) } else { child.profile.nickname }
+}
+
+pub fn names_among(named: [ShownChild], group: [ShownChild]) -> Text {
+  locale.list(named.map(child => name_among(child, group)))
 }

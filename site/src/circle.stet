@@ -3,7 +3,7 @@ import math { pi }
 import widgets/tabs
 import ../../share/activity { Activity }
 import ../../src/rooms { RoomInFull, ShownRoom }
-import ./child_parts { AnimalFace }
+import ./child_parts { AnimalFace, name_among }
 import ./room_parts { ActivityIcon }
 
 pub view Circle(full: RoomInFull) {
@@ -85,7 +85,7 @@ view Ring(full: RoomInFull, activity: Activity) {
           <line
             class={kind.name}
             role="listitem"
-            aria-label="{one.profile.nickname} and {other.profile.nickname}: {kind.name}"
+            aria-label="{name_among(one, @inside)} and {name_among(other, @inside)}: {kind.name}"
             x1={from.0}
             y1={from.1}
             x2={to.0}

@@ -4,7 +4,7 @@ import locale
 import widgets/toasts
 import ../../src/prospects { Prospect }
 import ../../src/rooms { ShownRoom }
-import ./child_parts { AnimalFace, nicknames }
+import ./child_parts { AnimalFace, names_among }
 import ../../src/sign_ups
 
 // `children` is for any other buttons.
@@ -36,10 +36,10 @@ fn describe(room: ShownRoom, prospect: Prospect) -> Text {
   match prospect.fit {
     :inside if room.stage is :over => "{name} was signed up."
     :inside if not lacks_approvals(prospect) => "{name} is signed up."
-    :inside => "{name} is signed up, but {missing_approvals(prospect)}."
+    :inside => "{name} is signed up, but {missing_approvals(room, prospect)}."
     :can_join(would_end) if would_end.is_empty() or room.inside.size < 2 => "{name} can join."
     :can_join(would_end) => "{name} can join, but there'd be no {locale.list(would_end.map(it => Text(it.doing)), :disjunction)}."
-    :blocked(:not_approved) => "{name} {missing_approvals(prospect)}."
+    :blocked(:not_approved) => "{name} {missing_approvals(room, prospect)}."
     :blocked(:busy(title)) => "{name} is in {title} at that time."
     :blocked(:full) => "There's no place left for {name}."
     :blocked(:paused) => "{name} can't join while it's paused."
@@ -51,16 +51,17 @@ fn lacks_approvals(prospect: Prospect) -> Bool {
   not prospect.to_approve.is_empty() or not prospect.waiting_for.is_empty()
 }
 
-fn missing_approvals(prospect: Prospect) -> Text {
+fn missing_approvals(room: ShownRoom, prospect: Prospect) -> Text {
   var parts = List<Text>()
   if not prospect.to_approve.is_empty() {
-    parts.push("your yes for {nicknames(prospect.to_approve)}")
+    parts.push("your yes for {names_among(prospect.to_approve, room.inside)}")
   }
 
+  awaited = names_among(prospect.waiting_for, room.inside)
   match prospect.waiting_for {
     [] => {}
-    [only] => parts.push("a yes from {only.profile.nickname}'s family")
-    else => parts.push("a yes from {nicknames(prospect.waiting_for)}'s families")
+    [_] => parts.push("a yes from {awaited}'s family")
+    else => parts.push("a yes from {awaited}'s families")
   }
 
   "needs {parts.join(", and ")}"

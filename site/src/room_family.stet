@@ -6,6 +6,7 @@ import ../../src/approvals { Choice }
 import ../../src/prospects { Prospect }
 import ../../src/rooms { ShownRoom }
 import ../../src/sign_ups
+import ./child_parts { full_name }
 import ./prospect_row { ProspectRow }
 
 pub view RoomFamily(room: ShownRoom) {
@@ -43,7 +44,7 @@ view FamilyButtons(room: ShownRoom, prospect: Prospect) {
 // This approves just the children that the question names, whoever joins while it's open.
 fn approve_all(take room: ShownRoom, take prospect: Prospect) {
   (activity, friends) = (room.offer.activity, prospect.to_approve)
-  names = locale.list(friends.map(it => "{it.profile.nickname} ({it.guardian}'s child)"))
+  names = locale.list(friends.map(full_name))
   is_sure = await dialog.confirm(
     "Let {prospect.child.profile.nickname} {activity.name} with {names}?",
     detail: "This holds for every room, until you withdraw it under Approvals.",

@@ -4,7 +4,7 @@ import widgets/dialog
 import ../../src/children { ShownChild }
 import ../../src/rooms { RoomInFull }
 import ../../src/sign_ups
-import ./child_parts { ChildLabel }
+import ./child_parts { ChildLabel, name_among }
 import ./room_parts { places_taken }
 
 pub view RoomRoster(full: RoomInFull) {
@@ -27,7 +27,7 @@ pub view RoomRoster(full: RoomInFull) {
 
 view RosterRow(full: RoomInFull, child: ShownChild) {
   live decision = calls.deciding_on(full.roster)
-  live nickname = child.profile.nickname
+  live name = name_among(child, full.room.inside)
   live ends_pause = full.would_end_pause.has(child.id)
 
   <li>
@@ -36,10 +36,10 @@ view RosterRow(full: RoomInFull, child: ShownChild) {
       <button
         class="small"
         class.ghost={not @ends_pause}
-        aria-label="Take {@nickname} out as the host"
+        aria-label="Take {@name} out as the host"
         on.click={
           is_sure = await dialog.confirm(
-            "Take {@nickname} out of {full.room.title}?",
+            "Take {@name} out of {full.room.title}?",
             detail: effect(full, child),
             accept: "Take out",
             is_destructive: true,

@@ -1,6 +1,7 @@
 // One room: what it allows, who is inside, and how the user's children stand with it.
 import icons { Icon }
 import ../../src/rooms { RoomInFull, ShownRoom }
+import ./child_parts { name_among }
 import ./circle { Circle }
 import ./layout { Shell }
 import ./room_family { RoomFamily }
@@ -83,8 +84,8 @@ view PauseAlert(full: RoomInFull) {
 
 // The server sends only the pairs that this user may know about.
 fn unapproved_pairs(full: RoomInFull) -> List<Text> {
-  inside = full.room.inside
+  names = full.room.inside.map(child => name_among(child, full.room.inside))
   full.links
     .filter(link => link.activity == full.room.offer.activity and not link.is_agreed)
-    .map(link => "{inside[link.one].profile.nickname} and {inside[link.other].profile.nickname}")
+    .map(link => "{names[link.one]} and {names[link.other]}")
 }

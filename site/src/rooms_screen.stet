@@ -106,7 +106,11 @@ view RoomCard(room: ShownRoom) {
       <div class="end"><StageBadge stage={room.stage}/></div>
     </div>
     <div class="row">
-      <div class="seats" role="img" aria-label="Inside: {child_parts.nicknames(room.inside)}">
+      <div
+        class="seats"
+        role="img"
+        aria-label="Inside: {child_parts.names_among(room.inside, room.inside)}"
+      >
         for inside in room.inside { <AnimalFace animal={inside.profile.animal}/> }
         for _ in room.inside.size..room.places { <span class="free-seat"></span> }
       </div>

@@ -9,7 +9,7 @@ import ../../src/home { Ask, Overview }
 import ../../src/notices { ShownNotice }
 import ../../src/people
 import ../../src/rooms { ShownRoom }
-import ./child_parts { AnimalFace }
+import ./child_parts { AnimalFace, name_among }
 import ./room_parts { day_of }
 
 // The style sheet hides the list while it has no rows.
@@ -19,7 +19,10 @@ pub view ToDo(family: [Overview], rooms: [ShownRoom], notices: [ShownNotice], is
     if is_host { <NewcomersRow/> }
     for notice in notices { <NoticeRow notice={notice}/> }
     for own in family key own.child.id {
-      for ask in own.asks key ask.friend.id { <AskRow child={own.child} ask={ask}/> }
+      askers = own.asks.map(ask => copy ask.friend)
+      for ask in own.asks key ask.friend.id {
+        <AskRow child={own.child} ask={ask} friend_name={name_among(ask.friend, askers)}/>
+      }
     }
   </ul>
 }
@@ -54,8 +57,8 @@ view NewcomersRow() {
   }
 }
 
-view AskRow(child: ShownChild, ask: Ask) {
-  live pair = "{child.profile.nickname} and {ask.friend.profile.nickname}"
+view AskRow(child: ShownChild, ask: Ask, friend_name: Str) {
+  live pair = "{child.profile.nickname} and {friend_name}"
   live activities = locale.list(ask.activities.map(it => Text(it.name)))
   live yes = Choice {
     child_id: child.id,
