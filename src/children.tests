@@ -1,7 +1,7 @@
 import test_tabs { css }
-import server/scenarios { TestClient, wait }
+import server/scenarios { TestClient, stored_rows, wait }
 import ./account { joined, signed_in }
-import ./approvals { withdraw }
+import ./approvals { agree, withdraw }
 import ./club { sample_club }
 import ./main { play }
 import ./rooms
@@ -112,5 +112,20 @@ test "nobody else edits or removes a child, not even an admin" with scenarios {
       expect meddler.send(Server.children.change(mia.id, renaming)) fails e and e.kind is :forbidden
       expect meddler.send(Server.children.remove(Seen.of(seen))) fails e and e.kind is :forbidden
     }
+  })
+}
+
+test "adding and removing children leaves a family with no more saved than before" with scenarios {
+  play(() => {
+    mia = kid("Ann", "Mia")
+    max = mia.sibling("Max")
+    agree([mia, max], [:play])
+    for _ in 0..3 {
+      visitor = mia.sibling("Pip")
+      agree([mia, max, visitor], [:play])
+      remove_child(visitor)
+    }
+
+    expect stored_rows("approvals").size == 2
   })
 }
