@@ -327,6 +327,20 @@ pub State is saved_state.Stored {
     kept_erased = checks.keeps_rule("a removed child's approvals are erased", approvals_go)
     proved require kept_erased
 
+    // Otherwise one family could fill the store, by adding and removing children.
+    family_forgets = children.all_changes(before.children, (id, was, child) => {
+      if child is not none { return true }
+      removed = was else return true
+      children
+        .all_with_key(it => it.guardian, removed.guardian_id)
+        .keys()
+        .all(sibling_id => not approvals.has((sibling_id, id)))
+    })
+
+    kept_forgotten =
+      checks.keeps_rule("a family keeps no approval of a child whom it removed", family_forgets)
+    proved require kept_forgotten
+
     // A proof starts from any rows at all, so it has to allow for a repeat that was already there.
     one_place_each = rooms.all_changes(before.rooms, (_, was, room) => {
       room_rules.has_repeat(was) or not room_rules.has_repeat(room)

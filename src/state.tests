@@ -181,6 +181,18 @@ test "a removed child's approvals are erased" {
     == "a removed child's approvals are erased"
 }
 
+test "a family keeps no approval of a child whom it removed" {
+  var before = sample_state()
+  before.children.insert("max", child_of("ann"))
+  approve_all(edit before, "mia", "max")
+  expect broken_rule("ann", :guardian, before, db => remove_child(edit db, "max"))
+    == "a family keeps no approval of a child whom it removed"
+  expect broken_rule("ann", :guardian, before, db => {
+    remove_child(edit db, "max")
+    db.approvals.remove(("mia", "max"))
+  }) is none
+}
+
 test "only an admin shuts a family out" {
   expect broken_rule("di", :admin, db => db.former_families.put("bo", Moment.epoch())) is none
   expect broken_rule("hana", :host, db => db.former_families.put("bo", Moment.epoch()))
