@@ -37,7 +37,7 @@ Who sees what
 ## Other rules
 - Anyone can create an account, and then waits until a host lets them in. Someone who is invited is let in already.
 - Hosts and admins can have children in the club too.
-- Only a child's guardian edits or removes them. Removing a child takes them out of every room, and erases the approvals that were given on their behalf.
+- Only a child's guardian edits or removes them. Removing a child takes them out of every room, and erases the approvals that their own family gave for them or about them.
 - A family has at most 12 children, and each has a different nickname.
 - A room has 2 to 10 places, lasts 15 minutes to 4 hours, and starts in the future, within a year. A child can still join once it has begun, even straight from an overlapping room that's over.
 - A host can shorten a room that has begun, as long as its end is still to come. To stop it at once, they cancel it.

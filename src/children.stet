@@ -68,8 +68,33 @@ export mutation remove(user: User, edit db: State, seen: Seen<ShownChild>) {
   own = access.own_child(db, access.viewer(user), seen.value.id)
   seen.check_unchanged(shown(db, own.id, own.child))
   departures.child_leaves(edit db, own.id)
+  family_forgets(edit db, own)
   _ = db.approvals.remove_range(:under(own.id))
   db.children.remove(own.id)
+}
+
+fn family_forgets(edit db: State, own: access.OwnChild) {
+  claim every key: (Text, Text) {
+    if key.1 == own.id and access.is_guardian(db, own.child.guardian_id, key.0) {
+      db.approvals.row(key) is none
+    } else {
+      identical(db.approvals.row(key), (old db).approvals.row(key))
+    }
+  }
+
+  spec before = db.approvals
+  family_ids = db.children.all_with_key(it => it.guardian, own.child.guardian_id).keys()
+  for done, id in family_ids {
+    invariant every key: (Text, Text) {
+      if key.1 == own.id and family_ids[..done].has(key.0) {
+        db.approvals.row(key) is none
+      } else {
+        identical(db.approvals.row(key), before.row(key))
+      }
+    }
+
+    db.approvals.remove((id, own.id))
+  }
 }
 
 // Other families tell children apart by their nickname and their guardian's name.
