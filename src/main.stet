@@ -17,6 +17,9 @@ import ../share/roles { Role }
 import ./access
 import ./admission
 import ./agreement
+import ./approvals
+import ./hosting
+import ./notices
 import ./people
 import ./privacy
 import ./prospects
@@ -43,6 +46,15 @@ claim never uses agreement.is_agreed except [
   admission.obstacle,
   prospects.fit,
   state.State.rules,
+]
+
+// Only these can make a private row. Other code could approve what no guardian had chosen, or find
+// out what's in a row by comparing it with a guess.
+claim never uses private_rows.Private.new except [
+  approvals.set,
+  hosting.set_up,
+  hosting.change,
+  notices.send,
 ]
 
 // A guardian who was sent back to wait couldn't withdraw the approvals that they had given.
