@@ -1,6 +1,12 @@
 # Notes
 
 ## Open questions about the spec
+- **What happens to a room whose host is disabled or demoted?** Here it stays open under their name, with the link that they wrote and still know. Families can go on signing up, nobody is told, and a pause isn't brought to any admin's home screen. The alternative is to cancel such rooms, or to hold them until an admin takes them over.
+- **Should an approval outlast a change to the friend's details?** Here it does, so a guardian can turn an approved "Leo, 7 to 9" into "Sam, 13 and up", and no other family is told. The alternative is to ask them again, or to send a notice.
+- **Must guardians' names differ?** Here they needn't, and nobody can correct their own. So two families can look just alike, and one can get a yes that was meant for the other. The alternative is for the host to settle the name as they let someone in.
+- **May a host move a room that children are signed up for?** Here they may, to any time within a year, and the families keep their places and get a notice. The alternative is to have them sign up again.
+- **May a family that has left a room keep its link?** Any family can get the link of an empty room by signing up, and still has it after leaving or being taken out. Here it's up to the host to change it, and nothing reminds them.
+- **Should there be a limit on rooms, notices and waiting accounts?** Here there's none, and past rooms are kept for good. A host or an admin who filled the server with rooms would use up its reserve too, and then even a withdrawal is refused. Two families together could slowly fill it with approvals of children who have been removed.
 - **Does giving an approval again end a pause?** The brief only names taking someone out. Here either ends it, since a room is paused exactly while some pair inside lacks its planned activity. Taking out a child who isn't in such a pair doesn't end it.
 - **Does every withdrawal pause a room?** Here only one for the room's planned activity does. Withdrawing another activity just takes that off the room's further activities.
 - **Whom may a guardian take out?** Here only their own child, so that one family can't push another out.
@@ -46,5 +52,6 @@ Who sees what
 - Being taken out isn't a ban. The guardian can sign the child up again if the approvals allow it.
 - The list of past rooms has the latest 30.
 - A family gets a notice when someone else takes their child out of a room, or the room is moved or canceled.
-- A room that's over can't be changed, and shows only its plan and who was signed up.
-- Only an admin disables an account. That family's children are taken out of the rooms that aren't over, and are hidden until it's enabled again, except from a guardian who still has an approval to withdraw.
+- A room that's over can't be changed, and shows only its plan and who was signed up. Its host and the admins can still read its directions, on its form.
+- Only an admin disables an account. That family's children are taken out of the rooms that aren't over, and are hidden until it's enabled again, except in past rooms and from a guardian who still has an approval to withdraw.
+- Where two children in a room or a list have the same nickname, each is named with their guardian.

@@ -17,7 +17,7 @@ Open http://127.0.0.1:8081 and sign in as that admin, who can also host. Others 
 - Only their guardian, the room's host or an admin takes a child out.
 - Only a host or an admin sets up a room, and only that host or an admin changes or cancels it. Its activity doesn't change while anyone is signed up.
 - No child is in a room twice, or in two rooms that overlap and aren't over.
-- No change makes a room be over. One that is keeps its plan, its directions and its children, apart from one who is removed from the club. A removed child is in no room, and the approvals given for them are gone.
+- No change makes a room be over. One that is keeps its plan, its directions and its children, apart from one who is removed from the club. A removed child is in no room, and their own family's approvals for them and about them are gone.
 - Only an admin shuts a family out, and that family then has no child in a room that isn't over.
 - Only its family dismisses a notice, only a host or an admin sets someone else's name, and nobody's role is set back to waiting.
 
@@ -32,17 +32,19 @@ It shows these of **the functions that work out what's shown.** That their answe
 - A room that isn't over is paused exactly when a pair inside lacks a yes for its planned activity. Its further activities are exactly the others that every pair has both yeses for, and it has none while it's paused.
 
 It shows these of **who sees what** (src/privacy.stet):
-- The replies and refusals of every query but the list of people, and the refusals of a sign-up, depend on no approval and no directions beyond what NOTES.md lets that person know. So they don't tell which family withdrew, or a "no" from no answer.
+- The replies and refusals of every query but the list of people, and the refusals of a sign-up, depend on no approval and no directions beyond what NOTES.md lets that person know. So they don't tell a "no" from no answer, or tell anyone but a pair's two families which of them withdrew.
 - Someone who is waiting to be let in learns of no child or room from those queries.
-- Any query, even a new one, can open only its user's own notices, and can reach approvals and directions only through the functions that src/main.stet lists. Those tell about a pair only to its two families, to a room's host for its planned activity, or as part of what a whole room allows.
+- Any query, even a new one, can open only its user's own notices, and can open approvals and directions only through the functions that src/main.stet lists. Those tell about a pair only to its two families, to a room's host and the admins for its planned activity, or as part of what a whole room allows.
 
-**Where the proofs stop.** They trust Stet's store and sign-in, and are about calls that return, so a save can still be refused if the disk fails or the server is overloaded. "Over" goes by the server's clock, so setting that back can reopen a room. The proofs about replies say nothing of timing, and a new query needs its own. A query could also learn of a child or a room without asking src/access.stet, which only tests would catch.
+**Where the proofs stop.** They trust Stet's store and sign-in, and are about calls that return, so a save, even a withdrawal, can still be refused if the disk fails or the server is full or overloaded. "Over" goes by the server's clock, so setting that back can reopen a room, even with a disabled family's child in it. The proofs about replies say nothing of timing, and a new query needs its own, which src/privacy.tests insists on. Without one, it could tell whether a family has answered or whether two answers are the same, or show a child or a room without asking src/access.stet.
 
 That a room has no more children than places is **checked on every save.** So is each of the rules about saves above, except the one about roles.
 
 The rest is **only tested,** by `stet test`:
 - Who sees email addresses, what visitors are sent, what the other mutations' refusals tell, and hiding a disabled family's children (src/secrets.tests, src/access.tests and src/departures.tests).
 - When a change to a room's plan is accepted, who gets a notice, which rooms are listed, whose yes is shown as missing, and whom a host is advised to take out. src/model.tests compares all of that, and the rules above, with a plain model of a club on random steps, and src/rooms.tests does so for one room.
+- That nothing is approved until a guardian says so. Only `approvals.set` can make an approval, but a later mutation could copy a saved one to another friend.
+- That a press approves only what it offered (src/consent.tests), that the page is right about who will see something (src/promises.tests), and that children who share a nickname can be told apart (src/namesakes.tests).
 - Who may give a role, the limits on a family, races, lost replies, crashes, and all of the page. The three races are each tried in only about ten orders.
 
 ## The code
@@ -54,6 +56,8 @@ The page uses Stet's look, data_table, dialog, menus, tabs, toasts, relative_tim
 
 ## Putting it online
 Stet's pages are experimental, and `stet doc KNOWN.pages` lists their known bugs.
+
+Each open screen of rooms, approvals or home works out every coming room afresh every two seconds. With 300 rooms of eight children, that takes about a quarter of a second for a family of two, and over a second for one of twelve.
 
 For a hosting service, run `stet release --verify --target x86_64-linux-gnu` and then `stet deploy docker`, which adds a Dockerfile and out/backup. Ship everything in out/, and give it these settings. `stet doc DEPLOY BACKUPS` has the rest.
 - HOST=0.0.0.0 serves other machines, and PORT is 8080 by default. HOSTS lists the names that people call it by, separated by commas, such as notes.example.com or a router's nas.lan or nas.fritz.box. The server refuses any other, apart from an address or a local name such as localhost.
