@@ -43,7 +43,7 @@ That a room has no more children than places is **checked on every save.** So is
 The rest is **only tested,** by `stet test`:
 - Who sees email addresses, what visitors are sent, what the other mutations' refusals tell, and hiding a disabled family's children (src/secrets.tests, src/access.tests and src/departures.tests).
 - When a change to a room's plan is accepted, who gets a notice, which rooms are listed, whose yes is shown as missing, and whom a host is advised to take out. src/model.tests compares all of that, and the rules above, with a plain model of a club on random steps, and src/rooms.tests does so for one room.
-- That nothing is approved until a guardian says so. Only `approvals.set` can make an approval, but a later mutation could copy a saved one to another friend.
+- That nothing is approved until a guardian says so. src/main.stet lists the few functions that can make a private row, but a later mutation could still copy a saved approval to another friend.
 - That a press approves only what it offered (src/consent.tests), that the page is right about who will see something (src/promises.tests), and that children who share a nickname can be told apart (src/namesakes.tests).
 - Who may give a role, the limits on a family, races, lost replies, crashes, and all of the page. The three races are each tried in only about ten orders.
 
