@@ -4,15 +4,6 @@
 - **What happens to a room whose host is disabled or demoted?** Here it stays open under their name, with the link that they wrote and still know. Families can go on signing up, nobody is told, and a pause isn't brought to any admin's home screen. The alternative is to cancel such rooms, or to hold them until an admin takes them over.
 - **Should an approval outlast a change to the friend's details?** Here it does, so a guardian can turn an approved "Leo, 7 to 9" into "Sam, 13 and up", and no other family is told. The alternative is to ask them again, or to send a notice.
 - **Must guardians' names differ?** Here they needn't, and nobody can correct their own. So two families can look just alike, and one can get a yes that was meant for the other. The alternative is for the host to settle the name as they let someone in.
-- **May a host move a room that children are signed up for?** Here they may, to any time within a year, and the families keep their places and get a notice. The alternative is to have them sign up again.
-- **May a family that has left a room keep its link?** Any family can get the link of an empty room by signing up, and still has it after leaving or being taken out. Here it's up to the host to change it, and nothing reminds them.
-- **Should there be a limit on rooms, notices and waiting accounts?** Here there's none, and past rooms are kept for good. A host or an admin who filled the server with rooms would use up its reserve too, and then even a withdrawal is refused. Two families together could slowly fill it with approvals of children who have been removed.
-- **Does giving an approval again end a pause?** The brief only names taking someone out. Here either ends it, since a room is paused exactly while some pair inside lacks its planned activity. Taking out a child who isn't in such a pair doesn't end it.
-- **Does every withdrawal pause a room?** Here only one for the room's planned activity does. Withdrawing another activity just takes that off the room's further activities.
-- **Whom may a guardian take out?** Here only their own child, so that one family can't push another out.
-- **Do brothers and sisters need an approval?** Here they do, since nothing is approved by default. Their guardian speaks for both sides, with one switch.
-- **May the club see what a room of just two children allows?** Here it may, as for any room, though that tells what those two families have agreed.
-- **Can a child have two guardians?** Here a family is one account, and a child belongs to the account that added them.
 
 ## Rules that must always hold
 Approvals
@@ -34,7 +25,7 @@ Rooms
 
 Who sees what
 - Visitors, and people who are waiting to be let in, see no child and no room.
-- Everyone in the club sees each child's nickname, animal, age group and guardian's name, and each room's plan, who is in it and what it allows.
+- Everyone in the club sees each child's nickname, animal, age group and guardian's name, and each room's plan, who is in it and what it allows. That goes for a room of just two children too.
 - Only the two families see what each of them has approved, apart from what follows from what a room allows. Neither can tell the other's "no" from "not answered yet".
 - A room's host and the admins also see which pairs have paused it, but not which of a pair's two families withdrew.
 - A room's directions, such as its link, go only to its host, the admins and the families inside, and not to those families while it's paused.
@@ -43,10 +34,16 @@ Who sees what
 ## Other rules
 - Anyone can create an account, and then waits until a host lets them in. Someone who is invited is let in already.
 - Hosts and admins can have children in the club too.
+- A family is one account, and a child belongs to the account that added them.
+- Brothers and sisters need an approval too. Their guardian speaks for both sides, with one switch.
 - Only a child's guardian edits or removes them. Removing a child takes them out of every room, and erases the approvals that their own family gave for them or about them.
 - A family has at most 12 children, and each has a different nickname.
 - A room has 2 to 10 places, lasts 15 minutes to 4 hours, and starts in the future, within a year. A child can still join once it has begun, even straight from an overlapping room that's over.
+- A host may move a room to any time within a year, and the families keep their places.
 - A host can shorten a room that has begun, as long as its end is still to come. To stop it at once, they cancel it.
+- Only a withdrawal of a room's planned activity pauses it. Withdrawing another just takes that off its further activities.
+- A pause ends once every pair inside is agreed, whether someone was taken out or an approval was given again.
+- A family that has left a room may still know its link. Changing that is up to the host.
 - A sign-up is refused if the room's activity or time has changed since the guardian saw it.
 - A host's taking a child out is refused if who's inside, or whether the room is paused, has changed since they saw it.
 - Being taken out isn't a ban. The guardian can sign the child up again if the approvals allow it.

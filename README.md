@@ -59,6 +59,8 @@ Stet's pages are experimental, and `stet doc KNOWN.pages` lists their known bugs
 
 Each open screen of rooms, approvals or home works out every coming room afresh every two seconds. With 300 rooms of eight children, that takes about a quarter of a second for a family of two, and over a second for one of twelve.
 
+There's no limit on rooms, notices or accounts that are waiting to be let in, and past rooms are kept for good. They're all held in memory, so keep an eye on that. A host who filled the server with rooms would use up its reserve too, and then even a withdrawal is refused.
+
 For a hosting service, run `stet release --verify --target x86_64-linux-gnu` and then `stet deploy docker`, which adds a Dockerfile and out/backup. Ship everything in out/, and give it these settings. `stet doc DEPLOY BACKUPS` has the rest.
 - HOST=0.0.0.0 serves other machines, and PORT is 8080 by default. HOSTS lists the names that people call it by, separated by commas, such as notes.example.com or a router's nas.lan or nas.fritz.box. The server refuses any other, apart from an address or a local name such as localhost.
 - STET_BEHIND_PROXY=https says that a proxy in front of it handles TLS. With no proxy, as on a local network, set it to `none`. Passwords and cookies then travel unencrypted.
