@@ -1,15 +1,16 @@
 import tasks
-import server/scenarios { wait }
+import server/scenarios { TestClient, wait }
 import ./account { signed_in }
 import ./approvals { withdraw }
-import ./children { Kid, kid }
+import ./children { Kid, add_child, kid }
 import ./club { sample_club }
-import ./hosting { new_host, open_room }
+import ./hosting { Details, castle, in_march, new_host, open_room }
 import ./main { play }
-import ./people { id_of }
+import ./people { id_of, invited }
 import ./sign_ups { sign_up }
 import ./rooms
 import ./home
+import ./state { RoomEvent }
 
 with scenarios
 
@@ -53,5 +54,59 @@ test "a sign-up that races with disabling the family leaves no child in the room
 
       expect admin.send(Server.rooms.one(room)).room.inside.is_empty()
     })
+  })
+}
+
+fn planned(title: Str, day: Int, clock: Str) -> Details {
+  Details { ..castle(), title, starts: in_march(day, clock) }
+}
+
+fn coming_titles(viewer: TestClient) -> List<Text> {
+  viewer.send(Server.rooms.coming_up()).map(it => copy it.title)
+}
+
+fn news_for(guardian: TestClient) -> List<(RoomEvent, Text)> {
+  guardian.send(Server.notices.mine()).map(it => (it.event, copy it.room_title))
+}
+
+test "a host who is disabled or made a guardian loses their rooms for good, but not the past ones" {
+  is_disabled = each(true, false)
+  play(() => {
+    (admin, (hana, hana_id), mia) = (signed_in("admin"), invited("Hana", :host), kid("Ann", "Mia"))
+    (running, omars) = (planned("Running", 1, "16:00"), planned("Omar's", 1, "16:00"))
+    _ = open_room(hana, planned("Past", 1, "10:00"))
+    _ = open_room(hana, planned("Tomorrow", 2, "16:00"))
+    sign_up(mia, open_room(hana, running), running)
+    omars_room = open_room(new_host("Omar"), omars)
+    wait(7h + 30m)
+    if is_disabled {
+      admin.send(Server.people.set_disabled(hana_id, true))
+    } else {
+      admin.send(Server.people.set_role(hana_id, :guardian))
+    }
+
+    expect coming_titles(mia.guardian) == ["Omar's"]
+    expect mia.guardian.send(Server.rooms.past()).map(it => copy it.title) == ["Past"]
+    expect news_for(mia.guardian) == [(:canceled, "Running")]
+    sign_up(mia, omars_room, omars)
+    admin.send(Server.people.set_disabled(hana_id, false))
+    admin.send(Server.people.set_role(hana_id, :host))
+    expect coming_titles(mia.guardian) == ["Omar's"]
+  })
+}
+
+test "a disabled host is told that their own room was canceled, and of a take-out from another's" {
+  play(() => {
+    (admin, (hana, hana_id)) = (signed_in("admin"), invited("Hana", :host))
+    kit = Kid { id: add_child(hana, "Kit"), guardian: hana }
+    (hers, his) = (planned("Hana's", 2, "16:00"), planned("Omar's", 3, "16:00"))
+    sign_up(kit, open_room(hana, hers), hers)
+    sign_up(kit, open_room(new_host("Omar"), his), his)
+    for is_disabled in [true, false] {
+      admin.send(Server.people.set_disabled(hana_id, is_disabled))
+    }
+
+    expect news_for(signed_in("Hana")) == [(:taken_out, "Omar's"), (:canceled, "Hana's")]
+    expect coming_titles(admin) == ["Omar's"]
   })
 }
