@@ -69,6 +69,20 @@ fn news_for(guardian: TestClient) -> List<(RoomEvent, Text)> {
   guardian.send(Server.notices.mine()).map(it => (it.event, copy it.room_title))
 }
 
+// Disables a host, or else makes them a guardian.
+pub fn send_away(admin: TestClient, host_id: Str, is_disabled: Bool) {
+  if is_disabled {
+    admin.send(Server.people.set_disabled(host_id, true))
+  } else {
+    admin.send(Server.people.set_role(host_id, :guardian))
+  }
+}
+
+pub fn bring_back(admin: TestClient, host_id: Str) {
+  admin.send(Server.people.set_disabled(host_id, false))
+  admin.send(Server.people.set_role(host_id, :host))
+}
+
 test "a host who is disabled or made a guardian loses their rooms for good, but not the past ones" {
   is_disabled = each(true, false)
   play(() => {
@@ -79,18 +93,12 @@ test "a host who is disabled or made a guardian loses their rooms for good, but 
     sign_up(mia, open_room(hana, running), running)
     omars_room = open_room(new_host("Omar"), omars)
     wait(7h + 30m)
-    if is_disabled {
-      admin.send(Server.people.set_disabled(hana_id, true))
-    } else {
-      admin.send(Server.people.set_role(hana_id, :guardian))
-    }
-
+    send_away(admin, hana_id, is_disabled)
     expect coming_titles(mia.guardian) == ["Omar's"]
     expect mia.guardian.send(Server.rooms.past()).map(it => copy it.title) == ["Past"]
     expect news_for(mia.guardian) == [(:canceled, "Running")]
     sign_up(mia, omars_room, omars)
-    admin.send(Server.people.set_disabled(hana_id, false))
-    admin.send(Server.people.set_role(hana_id, :host))
+    bring_back(admin, hana_id)
     expect coming_titles(mia.guardian) == ["Omar's"]
   })
 }
@@ -108,5 +116,23 @@ test "a disabled host is told that their own room was canceled, and of a take-ou
 
     expect news_for(signed_in("Hana")) == [(:taken_out, "Omar's"), (:canceled, "Hana's")]
     expect coming_titles(admin) == ["Omar's"]
+  })
+}
+
+test "a room that's set up just as its host is disabled or demoted isn't left open" {
+  is_disabled = each(true, false)
+  play(() => {
+    (admin, (hana, hana_id)) = (signed_in("admin"), invited("Hana", :host))
+    simulate(only: [], () => {
+      _ = tasks.map_index(2, i => {
+        if i == 0 {
+          send_away(admin, hana_id, is_disabled)
+        } else {
+          _ = open_room(hana) catch refusal { expect refusal.kind is :forbidden | :signed_out }
+        }
+      })
+
+      expect coming_titles(admin).is_empty()
+    })
   })
 }

@@ -7,6 +7,7 @@ import ../share/activity { Activity }
 import ./account { signed_in }
 import ./approvals { agree, answering }
 import ./children { Kid, add_child, kid, remove_child }
+import ./departures { bring_back, send_away }
 import ./hosting { Details, castle, in_march, new_host, open_room, replan }
 import ./main { play }
 import ./notices
@@ -362,7 +363,8 @@ fn compare(model: Model, club: Club) {
 }
 
 // Each room overlaps the next, and the last begins as the first ends. Returns the refused steps.
-fn follow(steps: [Step]) -> List<Step> {
+// The host is disabled or demoted only at the end, since no room is left to take steps in.
+fn follow(steps: [Step], is_host_disabled: Bool) -> List<Step> {
   var model = Model {
     rooms: [
       ModelRoom { title: "Castle", activity: :build, starts: 1 },
@@ -394,50 +396,62 @@ fn follow(steps: [Step]) -> List<Step> {
     if done + 1 >= opening.size { compare(model, club) }
   }
 
+  host_id = id_of(club.admin, "Hana")
+  send_away(club.admin, host_id, is_host_disabled)
+  bring_back(club.admin, host_id)
+  club.host = signed_in("Hana")
+  for which in 0..=2 { _ = model.apply(:cancel(which)) }
+  compare(model, club)
   refused
 }
 
-test "the club agrees with a plain model, after any steps" (steps: [Step; 16]) with scenarios {
+test "the club agrees with a plain model, after any steps" (
+  steps: [Step; 16],
+  is_host_disabled: Bool,
+) with scenarios {
   set_time_limit(10m)
-  play(() => { _ = follow(steps) })
+  play(() => { _ = follow(steps, is_host_disabled) })
 }
 
 // Random steps can't be relied on to reach these.
 test "the model meets clashes, a sister, changed plans, a removal and a disabled family"
     with scenarios {
   play(() => {
-    refused = follow([
-      :join(0, 1),  // Mia is in Castle then.
-      :join(1, 0),
-      :answer(1, 0, :build, false),  // Max's withdrawal pauses it for Mia too.
-      :replan(0, :one_place_less),
-      :replan(0, :activity(:chat)),
-      :replan(0, :length(3)),  // That would run into Leo's Karts.
-      :replan(2, :starts(4)),
-      :replan(0, :length(3)),
-      :half_hour,
-      :answer(0, 1, :build, true),
-      :disable_or_enable(2),
-      :join(3, 1),
-      :replan(1, :length(4)),
-      :half_hour,
-      :half_hour,
-      :half_hour,
-      :join(0, 1),  // Castle is over, so Mia can go on.
-      :replan(0, :length(4)),
-      :replan(1, :length(1)),  // Stories would have ended by now.
-      :replace(1),
-      :restart,
-      :disable_or_enable(1),
-      :disable_or_enable(2),
-      :join(3, 1),
-      :cancel(1),
-      :answer(0, 1, :play, true),
-      :join(0, 2),
-      :join(1, 2),
-      :disable_or_enable(0),  // Ann gets a notice for each of her children.
-      :disable_or_enable(0),
-    ])
+    refused = follow(
+      [
+        :join(0, 1),  // Mia is in Castle then.
+        :join(1, 0),
+        :answer(1, 0, :build, false),  // Max's withdrawal pauses it for Mia too.
+        :replan(0, :one_place_less),
+        :replan(0, :activity(:chat)),
+        :replan(0, :length(3)),  // That would run into Leo's Karts.
+        :replan(2, :starts(4)),
+        :replan(0, :length(3)),
+        :half_hour,
+        :answer(0, 1, :build, true),
+        :disable_or_enable(2),
+        :join(3, 1),
+        :replan(1, :length(4)),
+        :half_hour,
+        :half_hour,
+        :half_hour,
+        :join(0, 1),  // Castle is over, so Mia can go on.
+        :replan(0, :length(4)),
+        :replan(1, :length(1)),  // Stories would have ended by now.
+        :replace(1),
+        :restart,
+        :disable_or_enable(1),
+        :disable_or_enable(2),
+        :join(3, 1),
+        :cancel(1),
+        :answer(0, 1, :play, true),
+        :join(0, 2),
+        :join(1, 2),
+        :disable_or_enable(0),  // Ann gets a notice for each of her children.
+        :disable_or_enable(0),
+      ],
+      true,
+    )
 
     expect refused == [
       :join(0, 1), :replan(0, :one_place_less), :replan(0, :activity(:chat)),

@@ -109,6 +109,12 @@ pub fn no_former_child_joins(after: State, old_room: Room?, new_room: Room?) -> 
   room.children.all(id => is_inside(old_room, id) or not is_former_child(after, id))
 }
 
+// A room that an older release left stranded can still be changed, left or canceled.
+pub fn no_former_host_sets_up(after: State, old_room: Room?, new_room: Room?) -> Bool {
+  room = new_room else return true
+  old_room is not none or not after.former_families.has(room.host_id)
+}
+
 pub fn has_no_coming_room(db: State, now: Moment, guardian_id: Str) -> Bool {
   db.children.all_with_key(it => it.guardian, guardian_id).keys().all(child_id => {
     db.rooms_of(child_id).all(((_, room)) => room.plan.ends() <= now)

@@ -69,6 +69,7 @@ pub data RoomIndexes {
   ends: store.Index<Moment>,
   child: store.Index<Text>,
   child_day: store.Index<(Text, Int)>,
+  host: store.Index<Text>,
 }
 
 pub RoomIndexes is store.Indexes<Text, Room> {
@@ -83,7 +84,10 @@ pub RoomIndexes is store.Indexes<Text, Room> {
           or (room.children.has(key.0) and key.1 == day_of(room.plan.ends())))
     }
 
+    claim every id: Text { @host.has(id) == (old @host.has(id) or id == room.host_id) }
+
     @ends.add(room.plan.ends())
+    @host.add(room.host_id)
     for child_id in room.children {
       @child.add(child_id)
       @child_day.add((child_id, day_of(room.plan.ends())))
@@ -151,6 +155,20 @@ pub fn State.rooms_ending_on(self, child_id: Str, day: Int) -> List<(Text, Room)
   }
 
   @rooms.all_with_key(it => it.child_day, (child_id, day)).to_list()
+}
+
+// The ids of the rooms that someone hosts, and that aren't over.
+pub fn State.coming_rooms_hosted_by(self, host_id: Str, now: Moment) -> List<Text> {
+  claim every id: Text {
+    result.has(id)
+      == (@rooms.row(id) is some(room) and room.host_id == host_id and now < room.plan.ends())
+  }
+
+  @rooms
+    .all_with_key(it => it.host, host_id)
+    .to_list()
+    .filter(((_, room)) => not room.is_over(now))
+    .map(((id, _)) => copy id)
 }
 
 pub const database = saved_state.Database<State>.new()
@@ -285,6 +303,21 @@ pub State is saved_state.Stored {
 
     kept_out = tx.keeps_rule("a disabled family has no child in a coming room", former_stay_out)
     proved require kept_out
+
+    hosts_are_present = rooms.all_changes(
+      before.rooms,
+      (_, was, room) => room_rules.no_former_host_sets_up(after, was, room),
+    )
+      and former_families.all_changes(before.former_families, (id, _, since) => {
+        since is none or after.coming_rooms_hosted_by(id, tx.now).is_empty()
+      })
+      and tx.members.new_roles().all(given => {
+        given.role >= Role.host.rank or after.coming_rooms_hosted_by(given.id, tx.now).is_empty()
+      })
+
+    kept_hosted =
+      tx.keeps_rule("nobody who is disabled or demoted is left with a room", hosts_are_present)
+    proved require kept_hosted
 
     only_own_notices = notices.all_changes(
       before.notices,

@@ -229,6 +229,23 @@ test "a disabled family has no child in a coming room" {
 
 fn disable(edit db: State, guardian_id: Str) { db.former_families.put(guardian_id, Moment.epoch()) }
 
+test "nobody who is disabled or demoted is left with a room" {
+  rule = "nobody who is disabled or demoted is left with a room"
+  expect broken_rule("di", :admin, db => disable(edit db, "hana")) == rule
+  expect broken_rule("di", :admin, state_with_past_room(), db => disable(edit db, "hana")) is none
+  expect broken_rule("di", :admin, db => {
+    disable(edit db, "hana")
+    db.rooms.remove("castle")
+  }) is none
+
+  var stranded = sample_state()
+  disable(edit stranded, "hana")
+  expect broken_rule("hana", :host, stranded, db => db.rooms.put("new", room_with([]))) == rule
+  expect broken_rule("ann", :guardian, stranded, db => db.rooms.put("castle", room_with([])))
+    is none
+  expect broken_rule("di", :admin, stranded, db => db.rooms.remove("castle")) is none
+}
+
 test "a room that's over stays as it was" {
   (rule, past) = ("a room that's over stays as it was", state_with_past_room())
   emptied = room_with([], starts_in: -1h)
