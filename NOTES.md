@@ -1,7 +1,6 @@
 # Notes
 
 ## Open questions about the spec
-- **What happens to a room whose host is disabled or demoted?** Here it stays open under their name, with the link that they wrote and still know. Families can go on signing up, nobody is told, and a pause isn't brought to any admin's home screen. The alternative is to cancel such rooms, or to hold them until an admin takes them over.
 - **Should an approval outlast a change to the friend's details?** Here it does, so a guardian can turn an approved "Leo, 7 to 9" into "Sam, 13 and up", and no other family is told. The alternative is to ask them again, or to send a notice.
 - **Must guardians' names differ?** Here they needn't, and nobody can correct their own. So two families can look just alike, and one can get a yes that was meant for the other. The alternative is for the host to settle the name as they let someone in.
 
@@ -22,6 +21,7 @@ Rooms
 - A room never has more children than places. No child is in a room twice, or in two rooms at the same time.
 - Only the passing of time ends a room, and nobody joins one that's over. It stays as it was, except that a child who is removed from the club leaves it.
 - A disabled family has no child in a room that isn't over.
+- Nobody who is disabled or made a guardian is left hosting a room that isn't over, even if they set one up at that moment.
 
 Who sees what
 - Visitors, and people who are waiting to be let in, see no child and no room.
@@ -51,4 +51,7 @@ Who sees what
 - A family gets a notice when someone else takes their child out of a room, or the room is moved or canceled.
 - A room that's over can't be changed, and shows only its plan and who was signed up. Its host and the admins can still read its directions, on its form.
 - Only an admin disables an account. That family's children are taken out of the rooms that aren't over, and are hidden until it's enabled again, except in past rooms and from a guardian who still has an approval to withdraw.
+- Disabling someone, or making them a guardian, cancels all their rooms that aren't over, for good. Families are told of the cancellation, and not of a take-out as well. An admin who becomes a host keeps their rooms.
+- The admin is first told how many rooms that will cancel, and is never refused because the number has changed.
+- A room that an earlier release left without a host stays until an admin cancels it.
 - Where two children in a room or a list have the same nickname, each is named with their guardian.

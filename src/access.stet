@@ -28,6 +28,11 @@ pub fn viewer(user: User) -> Viewer {
 
 // ## Accounts
 
+// Someone who is disabled is signed out, but a proof can't see that.
+pub fn check_has_not_left(db: State, viewer: Viewer) {
+  if db.former_families.has(viewer.id) { fail calls.forbidden("Your account has been disabled.") }
+}
+
 pub fn check_is_admin(staff: Staff) {
   claim succeeds == (staff.role >= Role.admin.rank)
 
@@ -81,11 +86,6 @@ pub fn family(db: State, viewer: Viewer) -> List<OwnChild> {
   claim every own in result { is_guardian(db, viewer.id, own.id) }
 
   own_children(db, viewer).map(((id, found)) => OwnChild { id, child: found })
-}
-
-// A disabled family is signed out, but a proof can't see that.
-pub fn check_has_not_left(db: State, own: OwnChild) {
-  if db.has_left(own.child) { fail calls.forbidden("Your account has been disabled.") }
 }
 
 // The other children in the club. One whose family has left stays listed while there's an approval
@@ -147,7 +147,7 @@ pub spec fn speaks_for(db: State, user: User, child_id: Str) -> Bool {
   user.role >= Role.guardian.rank and is_guardian(db, user.id, child_id)
 }
 
-// Admins stand in for any host, so that a room isn't stranded when its host leaves.
+// Admins stand in for any host.
 pub fn Viewer.hosts(self, room: Room) -> Bool {
   claim result == is_in_charge(@id, @rank, room)
 
@@ -171,6 +171,11 @@ pub fn rooms_not_over(db: State, _viewer: Viewer, now: Moment) -> List<(Text, Ro
 
 pub fn past_rooms(db: State, _viewer: Viewer, now: Moment, limit: Int) -> List<(Text, Room)> {
   db.rooms.all_by(it => it.ends).through(now).reversed().limit(limit).to_list()
+}
+
+pub fn rooms_hosted_by(db: State, viewer: Viewer, now: Moment, host_id: Str) -> List<Text> {
+  if viewer.rank < Role.admin.rank { fail calls.forbidden("Only an admin can do that.") }
+  db.coming_rooms_hosted_by(host_id, now)
 }
 
 pub fn hosted_room(db: State, viewer: Viewer, id: Str) -> Room {

@@ -1,11 +1,42 @@
-// What happens to the rooms when a child or a whole family leaves the club.
+// What happens to the rooms when a child, a whole family or a host leaves.
 import server/backend { Tx }
+import ./hosting
 import ./notices
 import ./room_rules { has_repeat }
 import ./state { Room, State }
 
 pub fn child_leaves(edit db: State, child_id: Str) {
   take_out(edit db, [child_id], db.rooms_of(child_id).map(((id, _)) => copy id))
+}
+
+// Nobody would be running these rooms, and their host still knows how to get into them.
+pub fn host_leaves(edit db: State, edit tx: Tx, host_id: Str) {
+  claim every id: Text {
+    if (old db).coming_rooms_hosted_by(host_id, old tx.now).has(id) {
+      db.rooms.row(id) is none and db.directions.row(id) is none
+    } else {
+      identical(db.rooms.row(id), (old db).rooms.row(id))
+        and identical(db.directions.row(id), (old db).directions.row(id))
+    }
+  }
+
+  claim notices.only_adds(old db, db)
+
+  room_ids = db.coming_rooms_hosted_by(host_id, tx.now)
+  for done, room_id in room_ids {
+    invariant notices.only_adds(old db, db)
+    invariant every id: Text {
+      if room_ids[..done].has(id) {
+        db.rooms.row(id) is none and db.directions.row(id) is none
+      } else {
+        identical(db.rooms.row(id), (old db).rooms.row(id))
+          and identical(db.directions.row(id), (old db).directions.row(id))
+      }
+    }
+
+    room = db.rooms.get(room_id) else continue
+    hosting.call_off(edit db, edit tx, room_id, room)
+  }
 }
 
 // Nobody would be watching over these children, or able to withdraw their approvals.

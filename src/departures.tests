@@ -1,4 +1,5 @@
 import tasks
+import test_tabs { css }
 import server/scenarios { TestClient, wait }
 import ./account { signed_in }
 import ./approvals { withdraw }
@@ -134,5 +135,46 @@ test "a room that's set up just as its host is disabled or demoted isn't left op
 
       expect coming_titles(admin).is_empty()
     })
+  })
+}
+
+test "an admin is told how many rooms will go, and can back out" with test_tabs {
+  (item, accept) = each(("Disable", "Disable account"), ("Make guardian", "Make them a guardian"))
+  play(() => {
+    (admin, hana) = (signed_in("admin"), new_host())
+    for day in [1, 2] { _ = open_room(hana, planned("Hana's", day, "16:00")) }
+    _ = open_room(hana, planned("Past", 1, "10:00"))
+    _ = open_room(admin, planned("Admin's", 3, "16:00"))
+    wait(7h + 30m)
+    office = admin.open_tab("/people")
+    for answer in ["Cancel", accept] {
+      expect coming_titles(admin) == ["Hana's", "Hana's", "Admin's"]
+      office.click("Change hana@example.com")
+      office.click(item)
+      expect office.has_text(css("dialog"), "2 rooms that they host will be canceled")
+      office.click(answer)
+    }
+
+    expect coming_titles(admin) == ["Admin's"]
+  })
+}
+
+test "an admin who is made a host keeps their rooms, and a new one doesn't stop a demotion"
+    with test_tabs {
+  play(() => {
+    (admin, (omar, _)) = (signed_in("admin"), invited("Omar", :admin))
+    _ = open_room(omar, planned("First", 2, "16:00"))
+    office = admin.open_tab("/people")
+    office.click("Change omar@example.com")
+    office.click("Make host")
+    expect omar.send(Server.account.me()).role is :host and coming_titles(admin) == ["First"]
+
+    office.click("Change omar@example.com")
+    office.click("Make guardian")
+    expect office.has_text(css("dialog"), "1 room that they host will be canceled")
+    _ = open_room(omar, planned("Second", 3, "16:00"))
+    wait(each(0s, 10s))
+    office.click("Make them a guardian")
+    expect omar.send(Server.account.me()).role is :guardian and coming_titles(admin).is_empty()
   })
 }

@@ -40,9 +40,13 @@ export query details(user: User, db: State, id: Text) -> Details {
 
 export mutation set_up(user: User, edit db: State, edit tx: Tx, details: Details) -> Text {
   claim succeeds
-    == (user.role >= Role.host.rank and old tx.now < details.starts <= old tx.now + 24h * 366)
+    == (user.role >= Role.host.rank
+      and (old db).former_families.row(user.id) is none
+      and old tx.now < details.starts <= old tx.now + 24h * 366)
 
-  access.check_is_host(access.viewer(user))
+  viewer = access.viewer(user)
+  access.check_is_host(viewer)
+  access.check_has_not_left(db, viewer)
   check_start(details.starts, tx.now)
   id = tx.new_id()
   db.rooms.insert(id, Room { host_id: user.id, plan: details.plan() })
@@ -90,6 +94,10 @@ export mutation cancel(user: User, edit db: State, edit tx: Tx, id: Text, seen_c
   room = access.hosted_room(db, access.viewer(user), id)
   check_not_over(room, tx.now)
   seen_count.check_unchanged(room.children.size)
+  call_off(edit db, edit tx, id, room)
+}
+
+pub fn call_off(edit db: State, edit tx: Tx, id: Str, room: Room) {
   db.rooms.remove(id)
   db.directions.remove(id)
   notices.send(edit db, edit tx, room.children, :canceled, room.plan.title)

@@ -6,7 +6,7 @@
 // read what's private to them. People choose their own passwords, by a link that's mailed to them.
 import calls
 import fields
-import server/backend { After, Staff, Tx }
+import server/backend { After, Now, Staff, Tx, User }
 import server/members
 import server/password_reset
 import ./access
@@ -16,6 +16,7 @@ import ./account_mail
 import ../share/roles
 import ../share/roles { Role }
 import ./departures
+import ./room_rules
 import ./state { database, State }
 
 // If the role went to whoever joined first, a stranger could take over a new server. If no admin
@@ -87,12 +88,28 @@ export mutation withdraw(staff: Staff, edit db: State, edit tx: Tx, id: Text) {
   db.names.remove(id)
 }
 
-export mutation set_role(staff: Staff, edit _db: State, edit tx: Tx, id: Text, role: Role) {
-  access.check_may_give(staff, role)
-  members.set_role(edit tx, id, role.rank, members.as_staff(staff), database)
+// How many rooms would be canceled if someone were disabled or made a guardian now. Neither of
+// those takes this number, so that a host can't hold them up by changing it.
+export query rooms_at_stake(user: User, db: State, now: Now, id: Text) -> Int {
+  access.rooms_hosted_by(db, access.viewer(user), now, id).size
 }
 
-// For someone who has left. They're signed out and can't sign in, and their rows stay.
+export mutation set_role(staff: Staff, edit db: State, edit tx: Tx, id: Text, role: Role) {
+  claim if succeeds and role is :guardian { room_rules.hosts_no_coming_room(db, old tx.now, id) }
+
+  // Nobody else loses a room, and nor does anyone who is made a host or an admin.
+  claim every room_id: Text {
+    identical(db.rooms.row(room_id), (old db).rooms.row(room_id))
+      or (role is :guardian and (old db).rooms.row(room_id)?.host_id == id)
+  }
+
+  access.check_may_give(staff, role)
+  members.set_role(edit tx, id, role.rank, members.as_staff(staff), database)
+  if role is :guardian { departures.host_leaves(edit db, edit tx, id) }
+}
+
+// For someone who has left. They're signed out and can't sign in, and their children and approvals
+// stay.
 export mutation set_disabled(
   staff: Staff,
   edit db: State,
@@ -102,10 +119,14 @@ export mutation set_disabled(
 ) {
   claim if succeeds { (db.former_families.row(id) is not none) == is_disabled }
   claim if succeeds { staff.role >= Role.admin.rank }
+  claim if succeeds and is_disabled { room_rules.hosts_no_coming_room(db, old tx.now, id) }
 
   access.check_is_admin(staff)
   if is_disabled {
     members.disable(edit tx, id, members.as_staff(staff), database)
+
+    // This is first, so that nobody is told of being taken out of a room that's then canceled.
+    departures.host_leaves(edit db, edit tx, id)
     departures.family_leaves(edit db, edit tx, id)
   } else {
     members.enable(edit tx, id, members.as_staff(staff), database)

@@ -73,6 +73,8 @@ test "an admin invites someone as a host, demotes them, and disables them"
     expect ann.send(Server.people.list()).size == 2
     office.click("Change ann@example.com")
     office.click("Make guardian")
+    expect office.has_text(css("dialog"), "They have no rooms to cancel.")
+    office.click("Make them a guardian")
     expect ann.send(Server.people.list()) fails e and e.kind is :forbidden
     office.click("Change ann@example.com")
     office.click("Disable")

@@ -16,6 +16,7 @@ import ./children { ShownChild }
 import ./home
 import ./hosting
 import ./notices
+import ./people
 import ./prospects
 import ./rooms { Question }
 import ./sign_ups { Offer }
@@ -94,6 +95,17 @@ pub fn own_details_agree(a: State, b: State, user: User) -> ProofOnly<Bool> fail
 
   first = (outcome(() => account.me(user, a)), outcome(() => children.mine(user, a)))
   second = (outcome(() => account.me(user, b)), outcome(() => children.mine(user, b)))
+  proof_only(identical(first, second))
+}
+
+pub fn rooms_at_stake_agree(a: State, b: State, user: User, now: Now, id: Text) -> ProofOnly<Bool>
+    fails nothing {
+  proved require alike_for_everyone(a, b)
+
+  claim result
+
+  first = outcome(() => people.rooms_at_stake(user, a, now, id))
+  second = outcome(() => people.rooms_at_stake(user, b, now, id))
   proof_only(identical(first, second))
 }
 
@@ -238,6 +250,7 @@ pub fn newcomer_learns_nothing(
     outcome(() => rooms.one(user, a, now, id)),
     outcome(() => rooms.coming_up(user, a, now)),
     outcome(() => rooms.past(user, a, now)),
+    outcome(() => people.rooms_at_stake(user, a, now, id)),
   )
   second = (
     outcome(() => account.me(user, b)),
@@ -249,6 +262,7 @@ pub fn newcomer_learns_nothing(
     outcome(() => rooms.one(user, b, now, id)),
     outcome(() => rooms.coming_up(user, b, now)),
     outcome(() => rooms.past(user, b, now)),
+    outcome(() => people.rooms_at_stake(user, b, now, id)),
   )
   proof_only(identical(first, second))
 }

@@ -115,6 +115,14 @@ pub fn no_former_host_sets_up(after: State, old_room: Room?, new_room: Room?) ->
   old_room is not none or not after.former_families.has(room.host_id)
 }
 
+pub fn hosts_no_coming_room(db: State, now: Moment, host_id: Str) -> Bool {
+  claim result == every id: Text {
+    if db.rooms.row(id) is some(room) and room.host_id == host_id { room.plan.ends() <= now }
+  }
+
+  db.rooms.all_with_key(it => it.host, host_id).to_list().all(((_, room)) => room.is_over(now))
+}
+
 pub fn has_no_coming_room(db: State, now: Moment, guardian_id: Str) -> Bool {
   db.children.all_with_key(it => it.guardian, guardian_id).keys().all(child_id => {
     db.rooms_of(child_id).all(((_, room)) => room.plan.ends() <= now)

@@ -309,15 +309,18 @@ pub State is saved_state.Stored {
       (_, was, room) => room_rules.no_former_host_sets_up(after, was, room),
     )
       and former_families.all_changes(before.former_families, (id, _, since) => {
-        since is none or after.coming_rooms_hosted_by(id, tx.now).is_empty()
-      })
-      and tx.members.new_roles().all(given => {
-        given.role >= Role.host.rank or after.coming_rooms_hosted_by(given.id, tx.now).is_empty()
+        since is none or room_rules.hosts_no_coming_room(after, tx.now, id)
       })
 
-    kept_hosted =
-      tx.keeps_rule("nobody who is disabled or demoted is left with a room", hosts_are_present)
+    kept_hosted = tx.keeps_rule("nobody who is disabled is left with a room", hosts_are_present)
     proved require kept_hosted
+
+    // A proof doesn't know that a change starts with no new roles, so this one is only guarded.
+    hosts_keep_rank = tx.members.new_roles().all(given => {
+      given.role >= Role.host.rank or room_rules.hosts_no_coming_room(after, tx.now, given.id)
+    })
+
+    tx.guard_rule("nobody who is made a guardian is left with a room", hosts_keep_rank)
 
     only_own_notices = notices.all_changes(
       before.notices,

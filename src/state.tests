@@ -229,8 +229,8 @@ test "a disabled family has no child in a coming room" {
 
 fn disable(edit db: State, guardian_id: Str) { db.former_families.put(guardian_id, Moment.epoch()) }
 
-test "nobody who is disabled or demoted is left with a room" {
-  rule = "nobody who is disabled or demoted is left with a room"
+test "nobody who is disabled is left with a room" {
+  rule = "nobody who is disabled is left with a room"
   expect broken_rule("di", :admin, db => disable(edit db, "hana")) == rule
   expect broken_rule("di", :admin, state_with_past_room(), db => disable(edit db, "hana")) is none
   expect broken_rule("di", :admin, db => {
@@ -244,6 +244,21 @@ test "nobody who is disabled or demoted is left with a room" {
   expect broken_rule("ann", :guardian, stranded, db => db.rooms.put("castle", room_with([])))
     is none
   expect broken_rule("di", :admin, stranded, db => db.rooms.remove("castle")) is none
+}
+
+test "nobody who is made a guardian is left with a room" {
+  (role, starts_in) = (each(Role.guardian, Role.host), each(1h, -59m, -60m))
+  var db = State {}, tx = saved_state.fake_tx("di", Moment.epoch(), Role.admin.rank)
+  host = members.add_account(edit tx, "hana@example.com", members.no_password(), database)
+  db.rooms.insert("castle", Room { ..room_with([], starts_in: starts_in), host_id: host.id })
+  members.set_role(edit tx, host.id, role.rank, members.allowed_by_app(), database)
+  saved_state.run_rules(db, db, edit tx)
+  broken = tx.broken_rule.map(error => "{error.text()}")
+  if role is :guardian and starts_in > -60m {
+    expect broken == "nobody who is made a guardian is left with a room"
+  } else {
+    expect broken is none
+  }
 }
 
 test "a room that's over stays as it was" {

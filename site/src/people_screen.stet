@@ -82,9 +82,7 @@ view PersonActions(person: Person, is_admin: Bool) {
 
 view AdminItems(person: Person) {
   for role in roles_to_give if role != person.role {
-    <menus.MenuItem on.click={await Server.people.set_role(person.id, role)}>
-      "Make {role.name}"
-    </menus.MenuItem>
+    <menus.MenuItem on.click={give_role(person, role)}>"Make {role.name}"</menus.MenuItem>
   }
   if person.is_disabled {
     <menus.MenuItem on.click={await Server.people.set_disabled(person.id, false)}>
@@ -95,17 +93,46 @@ view AdminItems(person: Person) {
   }
 }
 
-// This isn't in the menu's view, since the question has to outlast the menu.
+// These aren't in the menu's view, since their questions have to outlast the menu.
+action give_role(person: Person, role: Role) {
+  queue if running
+
+  if role is :guardian and person.role.rank >= Role.host.rank {
+    room_count = await Server.people.rooms_at_stake(person.id)
+    is_sure = await dialog.confirm(
+      "Make {person.name} a guardian?",
+      detail: "They won't be able to host rooms or let people in. {rooms_that_go(room_count)}",
+      accept: "Make them a guardian",
+      is_destructive: true,
+    )
+    if not is_sure { return }
+  }
+
+  await Server.people.set_role(person.id, role)
+}
+
 action disable(person: Person) {
   skip if running
 
+  room_count = await Server.people.rooms_at_stake(person.id)
+  var detail: Text =
+    "They won't be able to sign in, and their children will be taken out of the coming rooms."
+  if room_count > 0 or person.role.rank >= Role.host.rank {
+    detail.add(" {rooms_that_go(room_count)}")
+  }
+
   is_sure = await dialog.confirm(
     "Disable {person.name}'s account?",
-    detail: "They won't be able to sign in, and their children will be taken out of the coming rooms.",
+    detail: detail,
     accept: "Disable account",
     is_destructive: true,
   )
   if is_sure { await Server.people.set_disabled(person.id, true) }
+}
+
+fn rooms_that_go(count: Int) -> Text {
+  if count == 0 { return "They have no rooms to cancel." }
+  "{count.with_noun("room", "rooms")} that they host will be canceled, which can't be undone."
 }
 
 view InviteDialog(is_admin: Bool, on.close) {
