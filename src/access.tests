@@ -1,4 +1,4 @@
-import calls { Edit, Seen }
+import calls { Seen }
 import server/access_test { Customer }
 import server/request_search
 import server/scenarios { TestClient, anonymous, checkpoint }
@@ -6,7 +6,7 @@ import server/two_worlds
 import ../share/activity { Activity }
 import ../share/profile { AgeGroup, Animal }
 import ./account { joined, mailed_code, newcomer, signed_in }
-import ./children { Kid, Profile, add_child, remove_child }
+import ./children { Kid, Profile, add_child, describe, profile_now, remove_child }
 import ./hosting { Details, castle, open_room, replan }
 import ./main { play }
 import ./people { id_of, invited, send_invitation }
@@ -106,13 +106,7 @@ fn use_other_routes(name: Str, clerk: TestClient, child: Kid) {
 }
 
 fn restyle(child: Kid, animal: Animal, age_group: AgeGroup) {
-  family = child.guardian.send(Server.children.mine())
-  seen = copy (family.first_where(it => it.id == child.id) else panic("not listed")).profile
-  _ = child.guardian.send(Server.children.change(child.id, Edit.of(seen, Profile {
-    ..seen,
-    animal,
-    age_group,
-  })))
+  describe(child, Profile { ..profile_now(child), animal, age_group })
 }
 
 // The same, with a request for each choice on a form. That would slow the search too much.

@@ -22,6 +22,15 @@ pub fn Kid.sibling(self, nickname: Nickname, animal: Animal = :fox) -> Kid {
   Kid { id: add_child(@guardian, nickname, animal), guardian: @guardian }
 }
 
+pub fn profile_now(child: Kid) -> Profile {
+  family = child.guardian.send(Server.children.mine())
+  copy (family.first_where(it => it.id == child.id) else panic("not listed")).profile
+}
+
+pub fn describe(child: Kid, profile: Profile) {
+  _ = child.guardian.send(Server.children.change(child.id, Edit.of(profile_now(child), profile)))
+}
+
 pub fn remove_child(child: Kid) {
   family = child.guardian.send(Server.children.mine())
   seen = family.first_where(it => it.id == child.id) else panic("not listed")
