@@ -27,13 +27,15 @@ import ./routes
 import ./state { database }
 
 // Only these can look inside a private row. `is_agreed` tells no more than whether both families
-// said yes, and the others read for just the people who may know.
+// said yes, the rules only pass or refuse a save, and the others read for just the people who may
+// know.
 claim never uses private_rows.read_as except [
   agreement.is_agreed,
   access.answers_for,
   access.approved_in_return,
   access.directions,
   access.own_notices,
+  state.State.rules,
 ]
 
 // Nor may a query ask whether just any pair is agreed. Each of these has to be given a room as it's

@@ -8,6 +8,7 @@ import ../share/activity { Activity }
 import ../share/profile { AgeGroup, Animal }
 import ../share/roles { Role }
 import ./answers { Answers }
+import ./notice_rules
 import ./room_rules
 
 // A form shows the message that follows each `where`.
@@ -100,6 +101,18 @@ pub type RoomEvent = taken_out | moved | canceled
 // A notice keeps the names that it needs, since it can outlast the room and the child.
 pub data Notice { sent: Moment, event: RoomEvent, by_id: Text, nickname: Text, room_title: Text }
 
+// What other families go by when they approve a child.
+pub data Description { nickname: Text, age_group: AgeGroup }
+
+// A child's description has changed. `sent` and `latest` are from the last such change.
+pub data FriendNotice { sent: Moment, guardian_id: Text, was: Description, latest: Description }
+
+pub data FriendNoticeIndexes { child: store.Index<Text> }
+
+pub FriendNoticeIndexes is store.Indexes<(Text, Text), Private<FriendNotice>> {
+  fn add_keys(edit self, key: (Text, Text), _notice: Private<FriendNotice>) { @child.add(key.1) }
+}
+
 pub type State {
   // By user id. Show these to others, and not email addresses.
   pub names: store.Table<Text, UserName> = store.Table(),
@@ -117,6 +130,12 @@ pub type State {
 
   // By a guardian's id, and then the notice's.
   pub notices: store.Table<(Text, Text), Private<Notice>> = store.Table(),
+
+  // By a guardian's id, and then that of the child whom it's about.
+  pub friend_notices: store.Table<(
+    Text,
+    Text,
+  ), Private<FriendNotice>, store.InMemory, FriendNoticeIndexes> = store.Table(),
 }
 
 pub State is store.Tables
@@ -192,7 +211,16 @@ pub State is saved_state.Stored {
   // This runs after every change, whichever mutation, job or sign-up made it. If a rule is broken,
   // nothing is saved. state.tests breaks each one on purpose.
   fn rules(before: State, after: State, edit tx: saved_state.Tx) {
-    State { names, children, approvals, rooms, directions, former_families, notices } = after
+    State {
+      names,
+      children,
+      approvals,
+      rooms,
+      directions,
+      former_families,
+      notices,
+      friend_notices,
+    } = after
 
     only_own_name = names.all_changes(before.names, (member_id, _, _) => member_id == tx.user_id)
     kept_names = tx.keeps_rule(
@@ -328,6 +356,26 @@ pub State is saved_state.Stored {
     )
     kept_notices = tx.keeps_rule("only the family that got a notice dismisses it", only_own_notices)
     proved require kept_notices
+
+    all_are_told = children.all_changes(
+      before.children,
+      (id, was, child) => notice_rules.families_are_told(after, id, was, child),
+    )
+    kept_told = tx.keeps_rule("a family is told of an approved child's new details", all_are_told)
+    proved require kept_told
+
+    old_details_stay = friend_notices.all_changes(
+      before.friend_notices,
+      ((family_id, id), _, _) => {
+        notice_rules.old_details_stay(before, after, tx.user_id, family_id, id)
+      },
+    )
+
+    kept_details = tx.keeps_rule(
+      "a notice keeps the old details until its family dismisses it",
+      old_details_stay,
+    )
+    proved require kept_details
 
     // The rules above look at just the rows that changed. This shows that that's enough.
     if not tx.skips_proof {

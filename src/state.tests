@@ -171,6 +171,46 @@ test "only the family that got a notice dismisses it" {
     == "only the family that got a notice dismisses it"
 }
 
+// Gives Ann a notice about Leo.
+fn tell_ann(edit db: State, was: Str, latest: Str, age_group: AgeGroup = :seven_to_nine) {
+  db.friend_notices.put(("ann", "leo"), Private("ann", FriendNotice {
+    sent: Moment.epoch(),
+    guardian_id: "bo",
+    was: Description { nickname: was, age_group: :seven_to_nine },
+    latest: Description { nickname: latest, age_group },
+  }))
+}
+
+test "a family is told of an approved child's new details" {
+  rule = "a family is told of an approved child's new details"
+  changed =
+    each(Child { ..child_of("bo"), nickname: "Rex" }, Child { ..child_of("bo"), age_group: :teen })
+  expect broken_rule("bo", db => db.children.put("leo", changed)) == rule
+  expect broken_rule("bo", db => db.children.put("leo", Child { ..child_of("bo"), animal: :owl }))
+    is none
+  expect broken_rule("bo", db => {
+    db.children.put("leo", changed)
+    tell_ann(edit db, "Someone", changed.nickname, changed.age_group)
+  }) is none
+
+  // A notice has to keep up, even once the yes has been withdrawn.
+  var before = sample_state()
+  before.approvals.remove(("mia", "leo"))
+  expect broken_rule("bo", :guardian, before, db => db.children.put("leo", changed)) is none
+  tell_ann(edit before, "Leo", "Someone")
+  expect broken_rule("bo", :guardian, before, db => db.children.put("leo", changed)) == rule
+}
+
+test "a notice keeps the old details until its family dismisses it" {
+  rule = "a notice keeps the old details until its family dismisses it"
+  var before = sample_state()
+  tell_ann(edit before, "Leo", "Someone")
+  expect broken_rule("ann", :guardian, before, db => db.friend_notices.remove(("ann", "leo")))
+    is none
+  expect broken_rule("bo", :admin, before, db => db.friend_notices.remove(("ann", "leo"))) == rule
+  expect broken_rule("bo", :admin, before, db => tell_ann(edit db, "Rex", "Someone")) == rule
+}
+
 test "a room has only children who are in the club" {
   expect broken_rule("ann", db => db.children.remove("mia"))
     == "a room has only children who are in the club"
