@@ -1,7 +1,6 @@
 # Notes
 
 ## Open questions about the spec
-- **Should an approval outlast a change to the friend's details?** Here it does, so a guardian can turn an approved "Leo, 7 to 9" into "Sam, 13 and up", and no other family is told. The alternative is to ask them again, or to send a notice.
 - **Must guardians' names differ?** Here they needn't, and nobody can correct their own. So two families can look just alike, and one can get a yes that was meant for the other. The alternative is for the host to settle the name as they let someone in.
 
 ## Rules that must always hold
@@ -11,6 +10,7 @@ Approvals
 - Guardians can change approvals only for their own children. Hosts and admins are no exception.
 - A press approves only what the guardian was shown. If its question or its switch has changed since, the press is stopped once. A no is never stopped.
 - A guardian can always withdraw an approval, whatever that does to a room, and even if the friend has been removed.
+- If a child whom a family has approved gets a new nickname or age group, that family has a notice until it dismisses one that showed it.
 
 Rooms
 - Joining never takes away a room's planned activity, even when two children are signed up at once.
@@ -29,6 +29,7 @@ Who sees what
 - Only the two families see what each of them has approved, apart from what follows from what a room allows. Neither can tell the other's "no" from "not answered yet".
 - A room's host and the admins also see which pairs have paused it, but not which of a pair's two families withdrew.
 - A room's directions, such as its link, go only to its host, the admins and the families inside, and not to those families while it's paused.
+- A guardian can't tell who was notified of their child's new details.
 - Only hosts and admins see email addresses.
 
 ## Other rules
@@ -49,6 +50,8 @@ Who sees what
 - Being taken out isn't a ban. The guardian can sign the child up again if the approvals allow it.
 - The list of past rooms has the latest 30.
 - A family gets a notice when someone else takes their child out of a room, or the room is moved or canceled.
+- When a child's nickname or age group changes, each other family with any yes standing for them gets one notice, with the guardian's name and the old and new details. A new animal sends none. Approvals and places stay.
+- Until that notice is dismissed, it keeps the old details and shows the latest, even if the yes is withdrawn, or the child is changed back or removed. Dismissing it is refused if it has changed since it was seen.
 - A room that's over can't be changed, and shows only its plan and who was signed up. Its host and the admins can still read its directions, on its form.
 - Only an admin disables an account. That family's children are taken out of the rooms that aren't over, and are hidden until it's enabled again, except in past rooms and from a guardian who still has an approval to withdraw.
 - Disabling someone, or making them a guardian, cancels all their rooms that aren't over, for good. Families are told of the cancellation, and not of a take-out as well. An admin who becomes a host keeps their rooms.

@@ -7,7 +7,7 @@ import ../share/activity { Activity }
 import ../share/roles { Role }
 import ./agreement { has_approved }
 import ./answers { Answers }
-import ./state { Child, Note, Notice, Room, State }
+import ./state { Child, FriendNotice, Note, Notice, Room, State }
 
 // A user who has been let into the club. Only this module can make one, so a query can't skip that
 // check, or ask as someone else.
@@ -272,4 +272,21 @@ pub fn own_notices(db: State, viewer: Viewer) -> List<(Text, Notice)> {
     .reversed()
     .to_list()
     .filter_map((((_, id), stored)) => some((copy id, copy try stored.read(reader))))
+}
+
+// Each is with the id of the child whom it's about.
+pub fn own_friend_notices(db: State, viewer: Viewer) -> List<(Text, FriendNotice)> {
+  db.friend_notices.all()
+    .under(viewer.id)
+    .keys()
+    .filter_map(
+      ((_, child_id)) => some((copy child_id, try own_friend_notice(db, viewer, child_id)))
+    )
+}
+
+pub fn own_friend_notice(db: State, viewer: Viewer, child_id: Str) -> FriendNotice? {
+  claim before private_rows.read_as(owner) { owner == viewer.id }
+
+  stored = try db.friend_notices.get((viewer.id, child_id))
+  stored.read(private_rows.read_as(viewer.id))
 }

@@ -6,7 +6,8 @@ import server/two_worlds
 import ../share/activity { Activity }
 import ../share/profile { AgeGroup, Animal }
 import ./account { joined, mailed_code, newcomer, signed_in }
-import ./children { Kid, Profile, add_child, describe, profile_now, remove_child }
+import ./children { Kid, Profile, add_child, describe, kid, profile_now, remove_child }
+import ./friend_notices
 import ./hosting { Details, castle, open_room, replan }
 import ./main { play }
 import ./people { id_of, invited, send_invitation }
@@ -92,6 +93,14 @@ fn set_up_users(name: Str) -> Customer {
 fn use_other_routes(name: Str, clerk: TestClient, child: Kid) {
   friend = child.sibling("{name} minor")
   approve(child, friend, Activity.all)
+
+  // The family is sent a notice about a friend, dismisses it, and is sent another.
+  pal = kid("pal-{name}", "{name}'s pal")
+  approve(child, pal, [:play])
+  restyle(pal, :bee, :teen)
+  notice = copy child.guardian.send(Server.friend_notices.mine())[0]
+  child.guardian.send(Server.friend_notices.dismiss(notice.child_id, Seen.of(notice.revision)))
+  restyle(pal, :bee, :four_to_six)
   restyle(child, :bee, :teen)
 
   // Two invitations stay open, and refused tries show one's code and the other's id.

@@ -6,6 +6,7 @@ import ../share/profile { AgeGroup, Animal }
 import ./access
 import ./account
 import ./departures
+import ./friend_notices
 import ./state { Child, Nickname, State }
 
 const max_children = 12
@@ -51,14 +52,25 @@ export mutation add(user: User, edit db: State, edit tx: Tx, profile: Profile) -
   id
 }
 
-export mutation change(user: User, edit db: State, id: Text, edited: Edit<Profile>) -> Profile {
+export mutation change(
+  user: User,
+  edit db: State,
+  edit tx: Tx,
+  id: Text,
+  edited: Edit<Profile>,
+) -> Profile {
   viewer = access.viewer(user)
   own = access.own_child(db, viewer, id)
   profile = edited.over(profile_of(own.child))
   siblings = access.own_children(db, viewer).filter(((other_id, _)) => other_id != id)
   check_nickname_is_free(siblings, profile.nickname)
   Profile { nickname, animal, age_group } = profile
-  db.children.put(id, Child { ..own.child, nickname, animal, age_group })
+  child = Child { ..own.child, nickname, animal, age_group }
+  db.children.put(id, child)
+  if child.description() != own.child.description() {
+    friend_notices.send(edit db, edit tx, own, child.description())
+  }
+
   profile
 }
 

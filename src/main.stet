@@ -18,6 +18,8 @@ import ./access
 import ./admission
 import ./agreement
 import ./approvals
+import ./children
+import ./friend_notices
 import ./hosting
 import ./notices
 import ./people
@@ -27,7 +29,7 @@ import ./routes
 import ./state { database }
 
 // Only these can look inside a private row. `is_agreed` tells no more than whether both families
-// said yes, the rules only pass or refuse a save, and the others read for just the people who may
+// said yes, `send` and the rules return nothing, and the others read for just the people who may
 // know.
 claim never uses private_rows.read_as except [
   agreement.is_agreed,
@@ -35,6 +37,8 @@ claim never uses private_rows.read_as except [
   access.approved_in_return,
   access.directions,
   access.own_notices,
+  access.own_friend_notice,
+  friend_notices.send,
   state.State.rules,
 ]
 
@@ -57,7 +61,11 @@ claim never uses private_rows.Private.new except [
   hosting.set_up,
   hosting.change,
   notices.send,
+  friend_notices.send,
 ]
+
+// Other code could find out who has approved a child, by looking at which rows this wrote.
+claim never uses friend_notices.send except [children.change]
 
 // A guardian who was sent back to wait couldn't withdraw the approvals that they had given.
 claim before members.set_role(_, _, rank, _, _) { rank >= Role.guardian.rank }

@@ -4,10 +4,12 @@
 import calls { Seen }
 import server/scenarios { TestClient, kill, start, wait }
 import ../share/activity { Activity }
+import ../share/profile { AgeGroup }
 import ./account { signed_in }
 import ./approvals { agree, answering }
-import ./children { Kid, add_child, kid, remove_child }
+import ./children { Kid, Profile, add_child, describe, kid, remove_child }
 import ./departures { bring_back, send_away }
+import ./friend_notices
 import ./hosting { Details, castle, in_march, new_host, open_room, replan }
 import ./main { play }
 import ./notices
@@ -25,6 +27,8 @@ type Few = Int where 1 <= it <= 4
 // Times are counted in half hours from 09:00.
 type Change = activity(Activity) | starts(Few) | length(Few) | one_place_less
 
+type Detail = nickname | age_group | animal
+
 // `replace` removes a child, and adds a new one to the same family.
 type Step =
   | join(Who, Which)
@@ -35,6 +39,8 @@ type Step =
   | take_out(Who, Which)
   | disable_or_enable(Family)
   | replace(Who)
+  | describe(Who, Detail)
+  | dismiss_about(Who, Family)
   | cancel(Which)
   | restart
 
@@ -57,6 +63,9 @@ data ModelRoom {
 
 fn ModelRoom.ends(self) -> Int { @starts + @length }
 
+// `child` is none once they've been removed.
+data ModelFriendNotice { family: Int, child: Int?, was: (Text, AgeGroup), latest: (Text, AgeGroup) }
+
 // Everything is approved unless it's in `refused`. `notices` has the newest first.
 data Model {
   rooms: List<ModelRoom>,
@@ -64,6 +73,8 @@ data Model {
   refused: List<(Int, Int, Activity)> = [],
   disabled: List<Int> = [],
   notices: List<(Int, RoomEvent)> = [],
+  profiles: List<Profile> = ["Mia", "Max", "Leo", "Zoe"].map(first_profile),
+  friend_notices: List<ModelFriendNotice> = [],
 }
 
 fn Model.said_yes(self, child: Int, friend: Int, activity: Activity) -> Bool {
@@ -114,6 +125,37 @@ fn Model.is_signed_in(self, child: Int) -> Bool { not @disabled.has(family_of(ch
 
 fn Model.tell(edit self, told: [Int], event: RoomEvent) {
   for child in told { @notices.insert(0, (family_of(child), event)) }
+}
+
+fn first_profile(nickname: Str) -> Profile {
+  Profile { nickname, animal: :fox, age_group: :seven_to_nine }
+}
+
+// Doing this twice changes it back.
+fn redescribed(profile: Profile, detail: Detail) -> Profile {
+  Profile { nickname, animal, age_group } = profile
+  match detail {
+    :nickname => Profile { ..profile, nickname: nickname.strip_suffix("!") else nickname + "!" }
+    :age_group => Profile {
+      ..profile,
+      age_group: if age_group is :teen { :seven_to_nine } else { :teen },
+    }
+    :animal => Profile { ..profile, animal: if animal is :fox { :owl } else { :fox } }
+  }
+}
+
+fn Model.tell_of_change(edit self, child: Int, was: (Text, AgeGroup), latest: (Text, AgeGroup)) {
+  for family in 0..=2 {
+    has_yes = [0, 1, 2, 3].any(own => {
+      family_of(own) == family and Activity.all.any(activity => @said_yes(own, child, activity))
+    })
+
+    if @friend_notices.find_where(it => it.family == family and it.child == child) is some(at) {
+      @friend_notices[at].latest = latest
+    } else if has_yes and family != family_of(child) {
+      @friend_notices.push(ModelFriendNotice { family, child, was, latest })
+    }
+  }
 }
 
 fn changed(room: ModelRoom, change: Change) -> ModelRoom {
@@ -176,12 +218,30 @@ fn Model.apply(edit self, step: Step) -> Bool {
     :replace(child) => {
       if not @is_signed_in(child) { return false }
       for edit room in @rooms { room.inside.retain(it => it != child) }
+      @profiles[child] = first_profile("New {child}")
+      for edit notice in @friend_notices {
+        if notice.child == child { notice.child = none }
+      }
+
       for other in 0..=3 {
         if other == child { continue }
         for activity in Activity.all {
           @refused.extend([(child, other, activity), (other, child, activity)])
         }
       }
+    }
+    :describe(child, detail) => {
+      if not @is_signed_in(child) { return false }
+      (was, profile) = (copy @profiles[child], redescribed(@profiles[child], detail))
+      if detail is not :animal {
+        @tell_of_change(child, (was.nickname, was.age_group), (profile.nickname, profile.age_group))
+      }
+
+      @profiles[child] = profile
+    }
+    :dismiss_about(child, family) => {
+      if @disabled.has(family) { return false }
+      @friend_notices.retain(it => it.family != family or it.child != child)
     }
     :cancel(which) => {
       room = copy @rooms[which]
@@ -241,6 +301,15 @@ fn Club.send(edit self, step: Step, model: Model) {
     :replace(child) => {
       remove_child(@kids[child])
       @kids[child].id = add_child(@kids[child].guardian, "New {child}")
+    }
+    :describe(child, detail) => describe(@kids[child], redescribed(model.profiles[child], detail))
+    :dismiss_about(child, family) => {
+      guardian = @kids[family + 1].guardian
+      for notice in guardian.send(Server.friend_notices.mine()) {
+        if notice.child_id == @kids[child].id {
+          guardian.send(Server.friend_notices.dismiss(notice.child_id, Seen.of(notice.revision)))
+        }
+      }
     }
     :cancel(which) =>
       @host.send(Server.hosting.cancel(@room_ids[which], Seen.of(model.rooms[which].inside.size)))
@@ -346,6 +415,19 @@ fn compare_friends(model: Model, club: Club, child: Int) {
   }
 }
 
+fn compare_friend_notices(model: Model, guardian: TestClient, family: Int) {
+  shown = guardian.send(Server.friend_notices.mine()).map(it => {
+    ((copy it.was.nickname, it.was.age_group), (copy it.latest.nickname, it.latest.age_group))
+  })
+
+  expected =
+    model.friend_notices.filter(it => it.family == family).map(it => (copy it.was, copy it.latest))
+  expect shown.size == expected.size
+  for one in expected {
+    expect shown.count(it => it == one) == expected.count(it => it == one)
+  }
+}
+
 fn compare(model: Model, club: Club) {
   compare_rooms(model, club, club.host, [])
   past = model.rooms.filter(it => not it.is_canceled and not model.is_coming(it))
@@ -359,6 +441,7 @@ fn compare(model: Model, club: Club) {
     for child in own { compare_friends(model, club, child) }
     expect guardian.send(Server.notices.mine()).map(it => it.event)
       == model.notices.filter(it => it.0 == family).map(it => it.1)
+    compare_friend_notices(model, guardian, family)
   }
 }
 
@@ -406,7 +489,7 @@ fn follow(steps: [Step], is_host_disabled: Bool) -> List<Step> {
 }
 
 test "the club agrees with a plain model, after any steps" (
-  steps: [Step; 16],
+  steps: [Step; 20],
   is_host_disabled: Bool,
 ) with scenarios {
   set_time_limit(10m)
@@ -457,5 +540,29 @@ test "the model meets clashes, a sister, changed plans, a removal and a disabled
       :join(0, 1), :replan(0, :one_place_less), :replan(0, :activity(:chat)),
       :replan(0, :length(3)), :join(3, 1), :replan(0, :length(4)), :replan(1, :length(1)),
     ]
+  })
+}
+
+test "the model meets new details for a child whom only some families approve" with scenarios {
+  play(() => {
+    refused = follow(
+      [
+        :answer(3, 2, :play, false),
+        :answer(3, 2, :build, false),
+        :describe(2, :age_group),  // Cy's one yes is enough.
+        :dismiss_about(2, 2),
+        :answer(3, 2, :chat, false),
+        :disable_or_enable(0),
+        :describe(2, :nickname),  // Ann is told, though she can't see it yet.
+        :describe(0, :nickname),
+        :disable_or_enable(0),
+        :describe(0, :nickname),
+        :replace(2),
+        :describe(2, :nickname),
+        :restart,
+      ],
+      false,
+    )
+    expect refused == [:describe(0, :nickname)]
   })
 }

@@ -3,7 +3,7 @@
 // calls these. Add one for each new query.
 part proofs/privacy
 
-import calls { Seen }
+import calls { Edit, Seen }
 import server/backend { Now, Tx, User }
 import ../share/activity { Activity }
 import ../share/roles { Role }
@@ -12,7 +12,8 @@ import ./account
 import ./admission
 import ./agreement { allows, has_approved }
 import ./approvals
-import ./children { ShownChild }
+import ./children { Profile, ShownChild }
+import ./friend_notices
 import ./home
 import ./hosting
 import ./notices
@@ -117,6 +118,17 @@ pub fn notices_agree(a: State, b: State, user: User) -> ProofOnly<Bool> fails no
 
   first = outcome(() => notices.mine(user, a))
   second = outcome(() => notices.mine(user, b))
+  proof_only(identical(first, second))
+}
+
+// The same goes for `access.own_friend_notice`.
+pub fn friend_notices_agree(a: State, b: State, user: User) -> ProofOnly<Bool> fails nothing {
+  proved require alike_for_everyone(a, b) and identical(a.friend_notices, b.friend_notices)
+
+  claim result
+
+  first = outcome(() => friend_notices.mine(user, a))
+  second = outcome(() => friend_notices.mine(user, b))
   proof_only(identical(first, second))
 }
 
@@ -228,6 +240,24 @@ pub fn sign_ups_agree(
   proof_only(identical(first, second))
 }
 
+// A guardian who edits their child can't tell from the reply who was notified.
+pub fn edits_agree(
+  edit a: State,
+  edit b: State,
+  edit tx: Tx,
+  user: User,
+  id: Text,
+  edited: Edit<Profile>,
+) -> ProofOnly<Bool> fails nothing {
+  proved require alike_for_everyone(a, b)
+
+  claim result
+
+  first = outcome(() => children.change(user, edit a, edit tx, id, edited))
+  second = outcome(() => children.change(user, edit b, edit tx, id, edited))
+  proof_only(identical(first, second))
+}
+
 // To someone who is waiting to be let in, any two clubs that have their name look alike.
 pub fn newcomer_learns_nothing(
   a: State,
@@ -244,6 +274,7 @@ pub fn newcomer_learns_nothing(
     outcome(() => account.me(user, a)),
     outcome(() => children.mine(user, a)),
     outcome(() => notices.mine(user, a)),
+    outcome(() => friend_notices.mine(user, a)),
     outcome(() => approvals.friends(user, a, id)),
     outcome(() => home.family(user, a)),
     outcome(() => hosting.details(user, a, id)),
@@ -256,6 +287,7 @@ pub fn newcomer_learns_nothing(
     outcome(() => account.me(user, b)),
     outcome(() => children.mine(user, b)),
     outcome(() => notices.mine(user, b)),
+    outcome(() => friend_notices.mine(user, b)),
     outcome(() => approvals.friends(user, b, id)),
     outcome(() => home.family(user, b)),
     outcome(() => hosting.details(user, b, id)),

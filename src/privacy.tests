@@ -9,9 +9,10 @@ const source: [u8] = embed "privacy.stet"
 // tested. Don't add a query here.
 const without_proof = """
   account/change_password account/join account/sign_in approvals/set children/add children/change
-  children/remove hosting/cancel hosting/change hosting/set_up notices/dismiss people/invite
-  people/let_in people/list people/set_disabled people/set_role people/withdraw reset/send_link
-  reset/set_password sign_ups/join sign_ups/leave sign_ups/take_out live session sign_out
+  children/remove friend_notices/dismiss hosting/cancel hosting/change hosting/set_up
+  notices/dismiss people/invite people/let_in people/list people/set_disabled people/set_role
+  people/withdraw reset/send_link reset/set_password sign_ups/join sign_ups/leave sign_ups/take_out
+  live session sign_out
   """
 
 test "each query is compared in two clubs that look alike, and for a newcomer" with scenarios {

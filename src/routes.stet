@@ -5,6 +5,7 @@ import ./account
 import ./account_mail
 import ./approvals
 import ./children
+import ./friend_notices
 import ./home
 import ./hosting
 import ./notices
@@ -26,6 +27,7 @@ pub fn add(edit router: backend.Router) {
   account.add_routes(edit router)
   approvals.add_routes(edit router)
   children.add_routes(edit router)
+  friend_notices.add_routes(edit router)
   home.add_routes(edit router)
   hosting.add_routes(edit router)
   notices.add_routes(edit router)

@@ -1,15 +1,16 @@
 // Each test plays a scene twice, changing only a secret, and fails if any route then sends an
 // outsider something different.
-import calls { Edit }
+import calls { Edit, Seen }
 import server/scenarios { anonymous }
 import server/two_worlds
 import ./account { newcomer, signed_in }
 import ./approvals { agree, answering, approve, withdraw }
-import ./children { Kid, kid }
+import ./children { Kid, Profile, describe, kid, profile_now }
 import ./hosting { Details, castle, new_host, open_room, replan }
 import ./main { play }
 import ./people { id_of, send_invitation }
 import ./sign_ups { sign_up, taking_out }
+import ./friend_notices
 import ./notices
 
 with scenarios
@@ -129,6 +130,20 @@ test "nobody else can tell whether a family has dismissed a notice" {
     id = copy mia.guardian.send(Server.notices.mine())[0].id
     _ = worlds.secretly(owner: mia.guardian, outsiders: [leo.guardian, hana], () => {
       mia.guardian.post_call(Server.notices.dismiss(id))
+    })
+  })
+}
+
+test "a guardian can't tell who has a notice of their child's new details" {
+  set_time_limit(5m)
+  two_worlds.run(play, worlds => {
+    (mia, leo) = (kid("Ann", "Mia"), kid("Bo", "Leo"))
+    _ = room_for(new_host(), [mia, leo])
+    describe(leo, Profile { ..profile_now(leo), nickname: "Rex" })
+    withdraw(mia, leo, [:build])
+    seen = copy mia.guardian.send(Server.friend_notices.mine())[0]
+    _ = worlds.secretly(owner: mia.guardian, outsiders: [leo.guardian], () => {
+      mia.guardian.post_call(Server.friend_notices.dismiss(leo.id, Seen.of(seen.revision)))
     })
   })
 }

@@ -104,8 +104,18 @@ pub data Notice { sent: Moment, event: RoomEvent, by_id: Text, nickname: Text, r
 // What other families go by when they approve a child.
 pub data Description { nickname: Text, age_group: AgeGroup }
 
-// A child's description has changed. `sent` and `latest` are from the last such change.
-pub data FriendNotice { sent: Moment, guardian_id: Text, was: Description, latest: Description }
+pub fn Child.description(self) -> Description {
+  Description { nickname: @nickname, age_group: @age_group }
+}
+
+// A child's description has changed. `revision`, `sent` and `latest` are from the last such change.
+pub data FriendNotice {
+  revision: Text,
+  sent: Moment,
+  guardian_id: Text,
+  was: Description,
+  latest: Description,
+}
 
 pub data FriendNoticeIndexes { child: store.Index<Text> }
 

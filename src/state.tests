@@ -174,6 +174,7 @@ test "only the family that got a notice dismisses it" {
 // Gives Ann a notice about Leo.
 fn tell_ann(edit db: State, was: Str, latest: Str, age_group: AgeGroup = :seven_to_nine) {
   db.friend_notices.put(("ann", "leo"), Private("ann", FriendNotice {
+    revision: "1",
     sent: Moment.epoch(),
     guardian_id: "bo",
     was: Description { nickname: was, age_group: :seven_to_nine },

@@ -2,6 +2,7 @@
 import icons { Icon }
 import ../../share/roles { Role }
 import ../../src/account
+import ../../src/friend_notices
 import ../../src/home { Overview }
 import ../../src/rooms { ShownRoom }
 import ./child_forms { EditChildDialog, NewChildDialog }
@@ -17,11 +18,18 @@ view HomeScreen() at "/" in Shell {
   live family = await Server.home.family()
   live rooms = await Server.rooms.coming_up()
   live notices = await Server.notices.mine()
+  live friend_notices = await Server.friend_notices.mine()
   live is_host = @me.role.rank >= Role.host.rank
   var is_adding = false
 
   <h1>"Hello, {@me.name}"</h1>
-  <ToDo family={@family} rooms={@rooms} notices={@notices} is_host={@is_host}/>
+  <ToDo
+    family={@family}
+    rooms={@rooms}
+    notices={@notices}
+    friend_notices={@friend_notices}
+    is_host={@is_host}
+  />
   if @is_host {
     <Hosting rooms={@rooms.filter(room => room.is_hosted_by_me)}/>
   }

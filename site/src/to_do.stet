@@ -5,6 +5,7 @@ import locale
 import widgets/relative_time { RelativeTime }
 import ../../src/approvals { Choice }
 import ../../src/children { ShownChild }
+import ../../src/friend_notices { ShownFriendNotice }
 import ../../src/home { Ask, Overview }
 import ../../src/notices { ShownNotice }
 import ../../src/people
@@ -13,10 +14,17 @@ import ./child_parts { AnimalFace, name_among }
 import ./room_parts { day_of }
 
 // The style sheet hides the list while it has no rows.
-pub view ToDo(family: [Overview], rooms: [ShownRoom], notices: [ShownNotice], is_host: Bool) {
+pub view ToDo(
+  family: [Overview],
+  rooms: [ShownRoom],
+  notices: [ShownNotice],
+  friend_notices: [ShownFriendNotice],
+  is_host: Bool,
+) {
   <ul class="card to-do" aria-label="Waiting for you">
     for room in rooms if room.stage is :paused and concerns_user(room) { <PausedRow room={room}/> }
     if is_host { <NewcomersRow/> }
+    for notice in friend_notices { <FriendNoticeRow notice={notice}/> }
     for notice in notices { <NoticeRow notice={notice}/> }
     for own in family key own.child.id {
       askers = own.asks.map(ask => copy ask.friend)
@@ -124,4 +132,39 @@ fn news(notice: ShownNotice) -> Text {
     :moved => "{by} changed the time of {room_title}. {nickname} is still signed up."
     :canceled => "{by} canceled {room_title}, which {nickname} was signed up for."
   }
+}
+
+view FriendNoticeRow(notice: ShownFriendNotice) {
+  live text = friend_news(notice)
+
+  // The child can change again while this is being read.
+  live decision = calls.deciding_on(notice.revision)
+
+  <li class="notice">
+    <span class="mark"><Icon name={icons.bell}/></span>
+    <div>
+      <p>{@text}</p>
+      <small class="muted"><RelativeTime at={notice.sent} is_past={true}/></small>
+    </div>
+    <div class="row">
+      <a class="button small" href="/approvals">"Review approvals"</a>
+      <button
+        class="small ghost"
+        aria-label="Dismiss: {@text}"
+        on.click={await Server.friend_notices.dismiss(notice.child_id, @decision.seen)}
+      >
+        "Dismiss"
+      </button>
+    </div>
+  </li>
+}
+
+fn friend_news(notice: ShownFriendNotice) -> Text {
+  ShownFriendNotice { guardian, was, latest, .. } = notice
+  subject: Text = "{guardian}'s {was.nickname}, {was.age_group.label},"
+  if latest == was {
+    return "{subject} was given other details, and then changed back."
+  }
+
+  "{subject} is now {latest.nickname}, {latest.age_group.label}."
 }
