@@ -1,6 +1,8 @@
-import server/scenarios
-import ./children { kid }
+import server/scenarios { anonymous }
+import ./account { signed_in }
+import ./children { Kid, Profile, describe, kid, profile_now }
 import ./main { play }
+import ./people
 
 with scenarios
 
@@ -20,5 +22,76 @@ test "a nickname can't have a line break, a control character or a direction ove
     }
 
     for nickname in ["Zoë", "ليلى", "Kit 👩\u{200D}🚀"] { _ = leo.sibling(nickname) }
+  })
+}
+
+// Add each new way to give someone a name.
+type Route = add_child | rename_child | create_account | invite
+
+fn give_name(route: Route, child: Kid, name: Str) {
+  match route {
+    :add_child => _ = child.sibling(name)
+    :rename_child => describe(child, Profile { ..profile_now(child), nickname: name })
+    :create_account =>
+      anonymous().send(Server.account.join(name, "new@example.com", "a-password", none))
+    :invite => signed_in("admin").send(Server.people.invite(name, "new@example.com", :guardian))
+  }
+}
+
+// These have each control character and line break, and each character that reorders a run of text.
+const disruptive = [(0x0, 0x1F), (0x7F, 0x9F), (0x2028, 0x202E), (0x2066, 0x2069)]
+
+test "no route takes a name that would disrupt the text around it" {
+  (route, (first, last)) = (Route.all[each(0..Route.all.size)], disruptive[each(0..4)])
+  play(() => {
+    leo = kid("Bo", "Leo")
+    for code in first..=last {
+      expect give_name(route, leo, "Ki{Char(code)}t") fails e
+        and e.message.contains("aren't allowed")
+    }
+  })
+}
+
+test "every route takes ordinary names in any script, and emoji" {
+  route = Route.all[each(0..Route.all.size)]
+  play(() => {
+    // The last three have a direction mark, a non-joiner and a variation selector.
+    for i, name in [
+      "O'Neil-李",
+      "क्षितिज",
+      "Kit 👩\u{200D}🚀",
+      "\u{200F}נועה",
+      "علی\u{200C}رضا",
+      "❤\u{FE0F}",
+    ] {
+      give_name(route, kid("Bo{i}", "Leo"), name)
+    }
+  })
+}
+
+// Each of these draws nothing.
+const invisible = "\u{AD}\u{34F}\u{61C}\u{115F}\u{180E}\u{200B}\u{200C}\u{200D}\u{200E}\u{2060}\u{3164}\u{FE0F}\u{FEFF}\u{FFF9}\u{E0041}"
+
+test "wherever an invisible character is put, a brother's nickname is still taken" {
+  (route, (start, rest)) = (
+    each(Route.add_child, Route.rename_child),
+    each(("", "Zoë B"), ("Zoe", "\u{308} B"), ("Zoë ", " B"), ("Zoë B ", "")),
+  )
+  play(() => {
+    max = kid("Bo", "Zoë B").sibling("Max")
+    for c in invisible.chars {
+      expect give_name(route, max, "{start}{c}{rest}") fails e
+        and e.message == "You already have a child with that nickname."
+    }
+  })
+}
+
+test "no route takes a name that's all invisible" {
+  route = Route.all[each(0..Route.all.size)]
+  play(() => {
+    leo = kid("Bo", "Leo")
+    for name in [invisible, "\u{2800}"] {
+      expect give_name(route, leo, name) fails e and e.message == "Enter a name that can be seen."
+    }
   })
 }

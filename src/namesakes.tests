@@ -89,3 +89,10 @@ test "so does each question that's asked before a withdrawal or a take-out" {
     expect asked.size == 3 and all_differ(asked)
   })
 }
+
+test "an invisible character doesn't keep two Leos from being named with their guardians" {
+  play(() => {
+    (mia, _, _) = (kid("Ann", "Mia"), kid("Bo", "Leo"), kid("Cy", "L\u{200B}eo"))
+    expect mia.guardian.open_tab("/approvals").is_visible("Play with Leo (Bo's child)")
+  })
+}

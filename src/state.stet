@@ -5,6 +5,7 @@ import server/private_rows { Private }
 import server/saved_state
 import server/store
 import ../share/activity { Activity }
+import ../share/names { is_plain }
 import ../share/profile { AgeGroup, Animal }
 import ../share/roles { Role }
 import ./answers { Answers }
@@ -238,6 +239,13 @@ pub State is saved_state.Stored {
       only_own_name or tx.role >= Role.host.rank,
     )
     proved require kept_names
+
+    names_are_plain = names.all_changes(before.names, (_, was, name) => {
+      name == was or name is not some(given) or is_plain(given)
+    }) and children.all_new_values(before.children, child => child.nickname, it => is_plain(it))
+
+    kept_plain = tx.keeps_rule("a new name can't disrupt the text around it", names_are_plain)
+    proved require kept_plain
 
     no_departures = former_families.all_changes(before.former_families, (_, _, _) => false)
     kept_departures =

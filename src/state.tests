@@ -54,6 +54,20 @@ test "only a host can set someone else's name" {
     == "only a host can set someone else's name"
 }
 
+test "a new name can't disrupt the text around it" {
+  (rule, odd) =
+    ("a new name can't disrupt the text around it", Child { ..child_of("cy"), nickname: "Z\noe" })
+  expect broken_rule("ann", db => db.names.put("ann", "A\nnn")) == rule
+  expect broken_rule("cy", db => db.children.put(each("zoe", "new"), odd)) == rule
+
+  var saved = sample_state()
+  saved.children.put("zoe", odd)
+  expect broken_rule("cy", :guardian, saved, db => db.children.put("zoe", Child {
+    ..odd,
+    age_group: :teen,
+  })) is none
+}
+
 fn remove_child(edit db: State, child_id: Str) {
   db.children.remove(child_id)
   _ = db.approvals.remove_range(:under(child_id))
