@@ -1,7 +1,7 @@
 // A guardian's own children.
 import calls { Edit, Seen }
-import unicode
 import server/backend { Tx, User }
+import ../share/names { check_new_name, nickname_key }
 import ../share/profile { AgeGroup, Animal }
 import ./access
 import ./account
@@ -45,7 +45,7 @@ export mutation add(user: User, edit db: State, edit tx: Tx, profile: Profile) -
     fail calls.invalid("A family can have up to {max_children} children in the club.")
   }
 
-  check_nickname_is_free(family, profile.nickname)
+  check_new_nickname(family, profile.nickname)
   Profile { nickname, animal, age_group } = profile
   id = tx.new_id()
   db.children.insert(id, Child { guardian_id: user.id, nickname, animal, age_group })
@@ -62,8 +62,11 @@ export mutation change(
   viewer = access.viewer(user)
   own = access.own_child(db, viewer, id)
   profile = edited.over(profile_of(own.child))
-  siblings = access.own_children(db, viewer).filter(((other_id, _)) => other_id != id)
-  check_nickname_is_free(siblings, profile.nickname)
+  if profile.nickname != own.child.nickname {
+    siblings = access.own_children(db, viewer).filter(((other_id, _)) => other_id != id)
+    check_new_nickname(siblings, profile.nickname)
+  }
+
   Profile { nickname, animal, age_group } = profile
   child = Child { ..own.child, nickname, animal, age_group }
   db.children.put(id, child)
@@ -110,9 +113,10 @@ fn family_forgets(edit db: State, own: access.OwnChild) {
 }
 
 // Other families tell children apart by their nickname and their guardian's name.
-fn check_nickname_is_free(siblings: [(Text, Child)], nickname: Str) {
-  wanted = unicode.name_key(nickname)
-  if siblings.any(((_, sibling)) => unicode.name_key(sibling.nickname) == wanted) {
+fn check_new_nickname(siblings: [(Text, Child)], nickname: Str) {
+  check_new_name(nickname, "nickname")
+  wanted = nickname_key(nickname)
+  if siblings.any(((_, sibling)) => nickname_key(sibling.nickname) == wanted) {
     fail calls.invalid("You already have a child with that nickname.", field: "nickname")
   }
 }

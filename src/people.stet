@@ -13,6 +13,7 @@ import ./access
 import ./account
 import ./account { UserName }
 import ./account_mail
+import ../share/names { check_new_name }
 import ../share/roles
 import ../share/roles { Role }
 import ./departures
@@ -78,6 +79,7 @@ Invitation is backend.Change {
     if @role is not :guardian { access.check_may_give(staff, @role) }
     member = password_reset.invite(edit tx, @email, members.as_staff(staff), database)
     members.set_role(edit tx, member.id, @role.rank, members.as_staff(staff), database)
+    if db.names.get(member.id) != @name { check_new_name(@name, "name") }
     db.names.put(member.id, @name)
   }
 }

@@ -1,6 +1,6 @@
 // How a child is drawn, wherever they appear.
 import locale
-import unicode
+import ../../share/names { nickname_key }
 import ../../share/profile { Animal }
 import ../../src/children { ShownChild }
 
@@ -27,8 +27,8 @@ pub fn full_name(child: ShownChild) -> Text {
 
 // Just the nickname, unless someone else in `group` has it too.
 pub fn name_among(child: ShownChild, group: [ShownChild]) -> Text {
-  wanted = unicode.name_key(child.profile.nickname)
-  is_shared = group.any(it => it.id != child.id and unicode.name_key(it.profile.nickname) == wanted)
+  wanted = nickname_key(child.profile.nickname)
+  is_shared = group.any(it => it.id != child.id and nickname_key(it.profile.nickname) == wanted)
   if is_shared { full_name(child) } else { child.profile.nickname }
 }
 
