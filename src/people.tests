@@ -5,6 +5,7 @@ import ./main { play }
 import ./people
 import ./reset
 import ../share/roles { Role }
+import ./rooms
 
 // Returns someone whom the admin has invited, and their account's id.
 pub fn invited(name: Str, role: Role = :guardian) -> (TestClient, Text) {
@@ -100,5 +101,39 @@ test "an admin can disable another, even the first, but not themselves" with sce
     ann.send(Server.people.set_disabled(id_of(ann, "admin"), true))
     expect first.send(Server.people.list()) fails e and e.kind is :signed_out
     expect ann.send(Server.people.set_disabled(ann_id, true)) fails e and e.kind is :forbidden
+  })
+}
+
+test "a host who backs out of letting someone in leaves them waiting" with scenarios, test_tabs {
+  play(() => {
+    (mal, office) = (newcomer("Mal"), invited("hana", :host).0.open_tab("/people"))
+    office.click("Let mal@example.com in")
+    expect mal.send(Server.account.me()).role is :waiting
+    for said in ["Let Mal in?", "mal@example.com", "see every child"] {
+      expect office.has_text(css("dialog"), said)
+    }
+
+    office.click("Cancel")
+    expect mal.send(Server.account.me()).role is :waiting
+    expect mal.send(Server.rooms.coming_up()) fails e and e.code == "not_let_in"
+  })
+}
+
+test "an admin who backs out of making an admin leaves the role as it was"
+    with scenarios, test_tabs {
+  play(() => {
+    (ann, office) = (joined("Ann"), signed_in("admin").open_tab("/people"))
+    for answer in ["Cancel", "Make them an admin"] {
+      office.click("Change ann@example.com")
+      office.click("Make admin")
+      expect ann.send(Server.account.me()).role is :guardian
+      for said in ["Make Ann an admin?", "ann@example.com", "disable anyone, including you"] {
+        expect office.has_text(css("dialog"), said)
+      }
+
+      office.click(answer)
+    }
+
+    expect ann.send(Server.account.me()).role is :admin
   })
 }
