@@ -137,3 +137,36 @@ test "an admin who backs out of making an admin leaves the role as it was"
     expect ann.send(Server.account.me()).role is :admin
   })
 }
+
+// This finds the controls on the screen, so it covers any that's added later.
+test "no one press, nor Enter after it, lets someone in or makes them an admin"
+    with scenarios, test_tabs {
+  set_time_limit(2m)
+  (role, which) = (each(Role.waiting, Role.guardian, Role.host), each(0..5))
+  play(() => {
+    admin = signed_in("admin")
+    _ = newcomer("Mal")
+    if role is not :waiting {
+      admin.send(Server.people.set_role(id_of(admin, "Mal"), role))
+    }
+
+    office = admin.open_tab("/people")
+    buttons = office.texts(css("tbody button")).filter(it => not it.is_blank())
+    if which < buttons.size {
+      office.click(css("tbody button", text: buttons[which]))
+    } else {
+      office.click("Change mal@example.com")
+      items = office.texts(css("[role=menuitem]"))
+      expect buttons.size + items.size <= 5
+      office.click(items.get(which - buttons.size) else return)
+    }
+
+    if office.count(css("dialog")) > 0 {
+      expect office.has_text(css("dialog"), "Mal")
+      office.press("enter")
+    }
+
+    mal = admin.send(Server.people.list()).first_where(it => it.name == "Mal") else never
+    expect mal.role is not :admin and (mal.role is :waiting) == (role is :waiting)
+  })
+}
