@@ -34,6 +34,7 @@ Who sees what
 
 ## Other rules
 - Anyone can create an account, and then waits until a host lets them in. Someone who is invited is let in already.
+- Before someone is let in, with any role, or made an admin, the page asks, and gives their name, their email address and what they'll be able to do.
 - Hosts and admins can have children in the club too.
 - A family is one account, and a child belongs to the account that added them.
 - Brothers and sisters need an approval too. Their guardian speaks for both sides, with one switch.

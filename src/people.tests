@@ -39,6 +39,7 @@ test "a newcomer waits until a host lets them in" with scenarios, test_tabs {
     office = invited("hana", :host).0.open_tab("/people")
     expect office.texts(css("tbody .badge")) == ["Waiting", "Host", "Admin"]
     office.click("Let ann@example.com in")
+    office.click("Let them in")
     expect office.texts(css("tbody .badge")) == ["Guardian", "Host", "Admin"]
     expect becomes_true(15s, () => tab.is_visible("Your family"))
   })
@@ -168,5 +169,18 @@ test "no one press, nor Enter after it, lets someone in or makes them an admin"
 
     mal = admin.send(Server.people.list()).first_where(it => it.name == "Mal") else never
     expect mal.role is not :admin and (mal.role is :waiting) == (role is :waiting)
+  })
+}
+
+test "an admin is asked before they give a role to someone who is waiting"
+    with scenarios, test_tabs {
+  (role, accept) = each((Role.guardian, "Let them in"), (Role.host, "Make them a host"))
+  play(() => {
+    (ann, office) = (newcomer("Ann"), signed_in("admin").open_tab("/people"))
+    office.click("Change ann@example.com")
+    office.click("Make {role.name}")
+    expect office.has_text(css("dialog"), "ann@example.com. They'll be able to see every child")
+    office.click(accept)
+    expect ann.send(Server.account.me()).role == role
   })
 }

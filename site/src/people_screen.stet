@@ -21,6 +21,7 @@ view PeopleScreen() at "/people" in Shell {
   ]
   live table = data_table.table(@everyone, person => person.id, @columns, default_sort: "role,name")
   var is_inviting = false
+  var letting_in: Person? = none
 
   <title>"People"</title>
   <header>
@@ -35,7 +36,7 @@ view PeopleScreen() at "/people" in Shell {
     view cell(person, field) {
       match field {
         "role" => <Standing person={person}/>
-        "actions" => <PersonActions person={person} is_admin={@me.role is :admin}/>
+        "actions" => <PersonActions person={person} is_admin={@me.role is :admin} on.let_in={@letting_in = person}/>
         else => "{@table.cell_text(person, field)}"
       }
     }
@@ -43,6 +44,9 @@ view PeopleScreen() at "/people" in Shell {
   <data_table.Footer table={@table}/>
   if @is_inviting {
     <InviteDialog is_admin={@me.role is :admin} on.close={@is_inviting = false}/>
+  }
+  if @letting_in is some(person) {
+    <LetInDialog key={person.id} person={person} on.close={@letting_in = none}/>
   }
 }
 
@@ -55,13 +59,13 @@ view Standing(person: Person) {
   if person.is_invited { <small class="muted">" Invited"</small> }
 }
 
-view PersonActions(person: Person, is_admin: Bool) {
+view PersonActions(person: Person, is_admin: Bool, on.let_in) {
   <div class="row person-actions">
     if person.role is :waiting and not person.is_disabled {
       <button
         class="small"
         aria-label="Let {person.email} in"
-        on.click={await Server.people.let_in(person.id)}
+        on.click={on.let_in()}
       >
         "Let in"
       </button>
@@ -69,7 +73,7 @@ view PersonActions(person: Person, is_admin: Bool) {
     if person.may_change and (is_admin or person.is_invited) {
       <menus.Menu class="ghost icon small" aria-label="Change {person.email}">
         view label() { <Icon name={icons.ellipsis}/> }
-        if is_admin { <AdminItems person={person}/> }
+        if is_admin { <AdminItems person={person} on.let_in={on.let_in()}/> }
         if person.is_invited {
           <menus.MenuItem on.click={await Server.people.withdraw(person.id)}>
             "Withdraw invitation"
@@ -80,9 +84,9 @@ view PersonActions(person: Person, is_admin: Bool) {
   </div>
 }
 
-view AdminItems(person: Person) {
+view AdminItems(person: Person, on.let_in) {
   for role in roles_to_give if role != person.role {
-    <menus.MenuItem on.click={give_role(person, role)}>"Make {role.name}"</menus.MenuItem>
+    <menus.MenuItem on.click={if person.role is :waiting and role is :guardian { on.let_in() } else { give_role(person, role) }}>"Make {role.name}"</menus.MenuItem>
   }
   if person.is_disabled {
     <menus.MenuItem on.click={await Server.people.set_disabled(person.id, false)}>
@@ -103,6 +107,14 @@ action give_role(person: Person, role: Role) {
       "Make {person.name} a guardian?",
       detail: "They won't be able to host rooms or let people in. {rooms_that_go(room_count)}",
       accept: "Make them a guardian",
+      is_destructive: true,
+    )
+    if not is_sure { return }
+  } else if role is :admin or person.role is :waiting {
+    is_sure = await dialog.confirm(
+      "Make {person.name} {with_article(role)}?",
+      detail: what_they_get(person, role),
+      accept: "Make them {with_article(role)}",
       is_destructive: true,
     )
     if not is_sure { return }
@@ -130,9 +142,41 @@ action disable(person: Person) {
   if is_sure { await Server.people.set_disabled(person.id, true) }
 }
 
+fn with_article(role: Role) -> Text { if role is :admin { "an admin" } else { "a {role.name}" } }
+
+fn what_they_get(person: Person, role: Role) -> Text {
+  powers = match role {
+    :waiting | :guardian => "see every child and room in the club, and to add children of their own"
+    :host => "see every child, room and email address, to set up rooms, and to let people in"
+    :admin =>
+      "see every child, email address and room's link, to let people in, to change or cancel any room, and to demote or disable anyone, including you"
+  }
+
+  "Their email is {person.email}. They'll be able to {powers}."
+}
+
 fn rooms_that_go(count: Int) -> Text {
   if count == 0 { return "They have no rooms to cancel." }
   "{count.with_noun("room", "rooms")} that they host will be canceled, which can't be undone."
+}
+
+view LetInDialog(person: Person, on.close) {
+  <dialog.Dialog aria-label="Letting in" on.close={on.close()}>
+    <h2>"Let {person.name} in?"</h2>
+    <p class="typed">{what_they_get(person, :guardian)}</p>
+    <form
+      on.submit={
+        await Server.people.let_in(person.id)
+        on.close()
+      }
+    >
+      <footer>
+        // This has the focus, so that a second Enter doesn't let them in.
+        <button type="button" autofocus on.click={on.close()}>"Cancel"</button>
+        <button class="primary">"Let them in"</button>
+      </footer>
+    </form>
+  </dialog.Dialog>
 }
 
 view InviteDialog(is_admin: Bool, on.close) {
