@@ -15,17 +15,18 @@ pub fn joined(name: Str) -> TestClient {
   guardian
 }
 
-// Someone who has an account, and hasn't been let in.
-pub fn newcomer(name: Str) -> TestClient {
+// Someone who has an account, and hasn't been let in. `called` is for a name that differs from
+// their address.
+pub fn newcomer(name: Str, called: Str? = none) -> TestClient {
   since = checkpoint()
-  _ = post_join(name, none)
-  as_user(name).with_login(post_join(name, mailed_code(name, since)))
+  _ = post_join(name, none, called)
+  as_user(name).with_login(post_join(name, mailed_code(name, since), called))
 }
 
 pub fn email_of(name: Str) -> Text { "{name.lower_ascii()}@example.com" }
 
-fn post_join(name: Str, code: Text?) -> Reply {
-  anonymous().post_call(Server.account.join(name, email_of(name), "a-password", code))
+fn post_join(name: Str, code: Text?, called: Str? = none) -> Reply {
+  anonymous().post_call(Server.account.join(called else name, email_of(name), "a-password", code))
 }
 
 // Returns the code in the newest mail to them, which starts with that or with a link that ends in
