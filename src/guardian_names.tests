@@ -1,8 +1,10 @@
 // No two families in the club may look alike.
-import server/scenarios { anonymous }
-import ./account { newcomer, signed_in }
+import calls { ExportCall }
+import tasks
+import server/scenarios { TestClient }
+import ./account { email_of, newcomer, signed_in }
 import ./main { play }
-import ./people { id_of, invited }
+import ./people { Person, id_of, invited }
 
 with scenarios
 
@@ -19,5 +21,104 @@ test "nobody is let in, or invited, under another member's name" {
     expect hana.send(Server.people.invite("Bo Lind", "other@example.com", :guardian)) fails e
       and e.message == taken
     hana.send(Server.people.invite("Bo Lind", "bo@example.com", :guardian))
+  })
+}
+
+// Spellings in one group read as the same name.
+table Spelling   | text: Str              | group: Int {
+  plain          | "Bo Lind"              | 0
+  shouted        | " bo  LIND"            | 0
+  run_together   | "BoLind"               | 0
+  padded         | "B\u{200B}o\u{A0}Lind" | 0
+  composed       | "Zo\u{EB}"             | 1
+  decomposed     | "ZOE\u{308}"           | 1
+  like_the_admin | "Club admin"           | 2
+  from_oslo      | "Bo Lind (Oslo)"       | 3
+}
+
+fn group_of(name: Str) -> Int {
+  (Spelling.all.first_where(it => it.text == name) else panic("not a spelling")).group
+}
+
+// Add each new way into the club.
+type Step = create_account(Spelling) | let_in | make_host | invite(Spelling) | withdraw | disable
+type Address = ann | bo | cy
+
+// Returns the name under which the step would bring someone in or rename them, and the call that
+// makes it. `person` is whoever has the address now.
+fn attempt(address: Address, person: Person?, step: Step) -> (Text?, ExportCall<()>)? {
+  if step is :invite(spelling) {
+    if person is some(found) and (not found.is_invited or found.is_disabled) { return none }
+    return (
+      some(Text(spelling.text)),
+      Server.people.invite(spelling.text, email_of(address.name), :guardian),
+    )
+  }
+
+  found = try person
+  joins_as = if found.role is :waiting { some(copy found.name) } else { none }
+  match step {
+    :let_in => (joins_as, Server.people.let_in(found.id))
+    :make_host => (joins_as, Server.people.set_role(found.id, :host))
+    :withdraw if found.is_invited => (none, Server.people.withdraw(found.id))
+    :disable => (none, Server.people.set_disabled(found.id, true))
+    else => none
+  }
+}
+
+fn members_seen_by(staff: TestClient) -> List<Person> {
+  staff.send(Server.people.list()).filter(it => it.role is not :waiting)
+}
+
+test "after any steps no two members share a name, and nothing else is refused" (
+  steps: [(Address, Step); 16],
+) {
+  set_time_limit(5m)
+  play(() => {
+    admin = signed_in("admin")
+    _ = newcomer("ann", called: "Bo Lind")
+    for (address, step) in steps {
+      email = email_of(address.name)
+      person = admin.send(Server.people.list()).first_where(it => it.email == email)
+      if step is :create_account(spelling) and person is none {
+        _ = newcomer(address.name, called: spelling.text)
+      }
+
+      (joins_as, call) = attempt(address, person, step) else continue
+      others = members_seen_by(admin).filter(it => it.email != email)
+      if joins_as is some(name) and others.any(it => group_of(it.name) == group_of(name)) {
+        expect admin.send(call) fails e and e.message == taken
+      } else {
+        admin.send(call)
+      }
+
+      groups = members_seen_by(admin).map(it => group_of(it.name))
+      expect Set.of(groups).size == groups.size
+    }
+  })
+}
+
+test "when two hosts act at once, just one Bo gets in" {
+  is_invited = each(false, true)
+  play(() => {
+    hosts = [invited("Hana", :host).0, invited("Omar", :host).0]
+    for address in ["one", "two"] { _ = newcomer(address, called: "Bo") }
+    tries = [
+      Server.people.let_in(id_of(hosts[0], "one")),
+      if is_invited {
+        Server.people.invite("BO", "three@example.com", :guardian)
+      } else {
+        Server.people.let_in(id_of(hosts[0], "two"))
+      },
+    ]
+    simulate(only: [], () => {
+      refusals = tasks.map_index(2, i => {
+        hosts[i].send(tries[i]) catch refusal { return copy refusal.message }
+        ""
+      })
+
+      expect refusals.sorted() == ["", taken]
+      expect members_seen_by(hosts[0]).count(it => it.name.lower_ascii() == "bo") == 1
+    })
   })
 }
