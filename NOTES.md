@@ -1,7 +1,6 @@
 # Notes
 
 ## Open questions about the spec
-- **Must guardians' names differ?** Here they needn't, and nobody can correct their own. So two families can look just alike, and one can get a yes that was meant for the other. The alternative is for the host to settle the name as they let someone in.
 
 ## Rules that must always hold
 Approvals
@@ -23,6 +22,9 @@ Rooms
 - A disabled family has no child in a room that isn't over.
 - Nobody who is disabled or made a guardian is left hosting a room that isn't over, even if they set one up at that moment.
 
+Members
+- Nobody is let in under another member's name, even when two hosts act at once.
+
 Who sees what
 - Visitors, and people who are waiting to be let in, see no child and no room.
 - Everyone in the club sees each child's nickname, animal, age group and guardian's name, and each room's plan, who is in it and what it allows. That goes for a room of just two children too.
@@ -34,6 +36,9 @@ Who sees what
 
 ## Other rules
 - Anyone can create an account, and then waits until a host lets them in. Someone who is invited is let in already.
+- Letting someone in, by any route, or inviting them is refused if another member has that name, whatever its capitals, spacing or invisible characters. Invited and disabled members count. Someone who is waiting doesn't, even once they're disabled.
+- A host can correct a name as they let someone in. Creating an account never reveals that a name is taken.
+- Members who already share a name keep it, and so do the admins whom the server's settings add. A pending invitation can always be sent again under its own name.
 - Before someone is let in, with any role, or made an admin, the page asks, and gives their name, their email address and what they'll be able to do.
 - Hosts and admins can have children in the club too.
 - A family is one account, and a child belongs to the account that added them.

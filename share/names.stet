@@ -40,6 +40,9 @@ pub fn nickname_key(nickname: Str) -> Text {
   unicode.name_key(shown.words().list().join(" "))
 }
 
+// A guardian's name is the same whatever its spacing, too.
+pub fn guardian_key(name: Str) -> Text { nickname_key(name).replace(" ", "") }
+
 // Unicode doesn't count the empty Braille cell or the null notehead as spaces.
 fn is_blank(c: Char) -> Bool { c.is_space() or c is '\u{2800}' | '\u{1D159}' }
 

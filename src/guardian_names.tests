@@ -1,8 +1,9 @@
 // No two families in the club may look alike.
 import calls { ExportCall }
 import tasks
-import server/scenarios { TestClient }
-import ./account { email_of, newcomer, signed_in }
+import test_tabs { css }
+import server/scenarios { TestClient, start }
+import ./account { Me, email_of, newcomer, signed_in }
 import ./main { play }
 import ./people { Person, id_of, invited }
 
@@ -16,11 +17,63 @@ test "nobody is let in, or invited, under another member's name" {
     hana.send(Server.people.invite("Bo Lind", "bo@example.com", :guardian))
     _ = newcomer("twin", called: " bo  LIND")
     id = id_of(hana, "twin")
-    expect hana.send(Server.people.let_in(id)) fails e and e.message == taken
+    expect hana.send(Server.people.let_in(id, " bo  LIND")) fails e and e.message == taken
     expect admin.send(Server.people.set_role(id, :host)) fails e and e.message == taken
     expect hana.send(Server.people.invite("Bo Lind", "other@example.com", :guardian)) fails e
       and e.message == taken
     hana.send(Server.people.invite("Bo Lind", "bo@example.com", :guardian))
+  })
+}
+
+test "a host corrects a name that's taken as they let someone in" with test_tabs {
+  play(() => {
+    (_, hana) = (newcomer("bo", called: "Bo Lind"), invited("Hana", :host).0)
+    twin = newcomer("twin", called: " bo  LIND")
+    office = hana.open_tab("/people")
+    for email in ["bo@example.com", "twin@example.com"] {
+      office.click("Let {email} in")
+      office.click("Let them in")
+    }
+
+    expect office.has_text(css("dialog"), taken)
+    expect twin.send(Server.account.me()) == Me { name: " bo  LIND", role: :waiting }
+    office.type("Their name in the club", "Bo Lind (Oslo)")
+    office.click("Let them in")
+    expect twin.send(Server.account.me()) == Me { name: "Bo Lind (Oslo)", role: :guardian }
+  })
+}
+
+test "a correction that a host backs out of isn't given to the next person" with test_tabs {
+  play(() => {
+    (_, bo) = (newcomer("Mal"), newcomer("Bo"))
+    office = signed_in("admin").open_tab("/people")
+    office.click("Let mal@example.com in")
+    office.type("Their name in the club", "Mallory")
+    if each(true, false) { office.click("Cancel") } else { office.reload() }
+    office.click("Let bo@example.com in")
+    office.click("Let them in")
+    expect bo.send(Server.account.me()) == Me { name: "Bo", role: :guardian }
+  })
+}
+
+test "an admin is told why they can't make a namesake a host" with test_tabs {
+  play(() => {
+    _ = (invited("Bo"), newcomer("twin", called: "bo"))
+    office = signed_in("admin").open_tab("/people")
+    office.click("Change twin@example.com")
+    office.click("Make host")
+    office.click("Make them a host")
+    expect office.screen().contains(taken)
+  })
+}
+
+test "an admin whom the settings add can share a name, and still be given a role" {
+  play(() => {
+    start(["ADMIN_EMAIL=second@example.com"])
+    admin = signed_in("admin")
+    admin.send(Server.people.set_role(id_of(admin, "second"), :host))
+    expect members_seen_by(admin).map(it => (copy it.name, it.role))
+      == [("Club admin", :admin), ("Club admin", :host)]
   })
 }
 
@@ -41,7 +94,15 @@ fn group_of(name: Str) -> Int {
 }
 
 // Add each new way into the club.
-type Step = create_account(Spelling) | let_in | make_host | invite(Spelling) | withdraw | disable
+type Step =
+  | create_account(Spelling)
+  | let_in
+  | let_in_as(Spelling)
+  | make_host
+  | invite(Spelling)
+  | withdraw
+  | disable
+
 type Address = ann | bo | cy
 
 // Returns the name under which the step would bring someone in or rename them, and the call that
@@ -58,7 +119,9 @@ fn attempt(address: Address, person: Person?, step: Step) -> (Text?, ExportCall<
   found = try person
   joins_as = if found.role is :waiting { some(copy found.name) } else { none }
   match step {
-    :let_in => (joins_as, Server.people.let_in(found.id))
+    :let_in => (joins_as, Server.people.let_in(found.id, found.name))
+    :let_in_as(spelling) =>
+      (joins_as.map(_ => Text(spelling.text)), Server.people.let_in(found.id, spelling.text))
     :make_host => (joins_as, Server.people.set_role(found.id, :host))
     :withdraw if found.is_invited => (none, Server.people.withdraw(found.id))
     :disable => (none, Server.people.set_disabled(found.id, true))
@@ -104,11 +167,11 @@ test "when two hosts act at once, just one Bo gets in" {
     hosts = [invited("Hana", :host).0, invited("Omar", :host).0]
     for address in ["one", "two"] { _ = newcomer(address, called: "Bo") }
     tries = [
-      Server.people.let_in(id_of(hosts[0], "one")),
+      Server.people.let_in(id_of(hosts[0], "one"), "Bo"),
       if is_invited {
         Server.people.invite("BO", "three@example.com", :guardian)
       } else {
-        Server.people.let_in(id_of(hosts[0], "two"))
+        Server.people.let_in(id_of(hosts[0], "two"), "Bo")
       },
     ]
     simulate(only: [], () => {

@@ -70,6 +70,9 @@ claim never uses friend_notices.send except [children.change]
 // A guardian who was sent back to wait couldn't withdraw the approvals that they had given.
 claim before members.set_role(_, _, rank, _, _) { rank >= Role.guardian.rank }
 
+// Someone who was let in in any other way could have another member's name.
+claim never uses members.set_role except [people.give_role]
+
 // An account that was disabled in any other way would leave its children in their rooms.
 claim never uses members.disable except [people.set_disabled]
 

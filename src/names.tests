@@ -1,5 +1,5 @@
 import server/scenarios { anonymous }
-import ./account { signed_in }
+import ./account { newcomer, signed_in }
 import ./children { Kid, Profile, describe, kid, profile_now }
 import ./main { play }
 import ./people
@@ -26,7 +26,7 @@ test "a nickname can't have a line break, a control character or a direction ove
 }
 
 // Add each new way to give someone a name.
-type Route = add_child | rename_child | create_account | invite
+type Route = add_child | rename_child | create_account | invite | let_in
 
 fn give_name(route: Route, child: Kid, name: Str) {
   match route {
@@ -34,6 +34,13 @@ fn give_name(route: Route, child: Kid, name: Str) {
     :rename_child => describe(child, Profile { ..profile_now(child), nickname: name })
     :create_account =>
       anonymous().send(Server.account.join(name, "new@example.com", "a-password", none))
+    :let_in => {
+      admin = signed_in("admin")
+      everyone = admin.send(Server.people.list())
+      if not everyone.any(it => it.role is :waiting) { _ = newcomer("new{everyone.size}") }
+      waiting = admin.send(Server.people.list()).first_where(it => it.role is :waiting) else never
+      admin.send(Server.people.let_in(waiting.id, name))
+    }
     :invite => signed_in("admin").send(Server.people.invite(name, "new@example.com", :guardian))
   }
 }

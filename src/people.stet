@@ -13,7 +13,7 @@ import ./access
 import ./account
 import ./account { UserName }
 import ./account_mail
-import ../share/names { check_new_name }
+import ../share/names { check_new_name, guardian_key }
 import ../share/roles
 import ../share/roles { Role }
 import ./departures
@@ -56,12 +56,49 @@ export query list(staff: Staff) -> List<Person> {
   })
 }
 
-// If another host has let them in already, this leaves their role as it is.
-export mutation let_in(staff: Staff, edit _db: State, edit tx: Tx, id: Text) {
+// `name` is the one that they gave, or the host's correction of it. If another host has let them in
+// already, this leaves their role and their name as they are.
+export mutation let_in(staff: Staff, edit db: State, edit tx: Tx, id: Text, name: UserName) {
   member = tx.members.get(id) else fail calls.not_found("That account has been removed.")
-  if member.role == Role.waiting.rank {
-    members.set_role(edit tx, id, Role.guardian.rank, members.as_staff(staff), database)
+  if member.role == Role.waiting.rank { give_role(staff, edit db, edit tx, id, :guardian, name) }
+}
+
+// Every role is given here, so that no way into the club skips the test of the name. Members who
+// already share one are left as they are.
+pub fn give_role(
+  staff: Staff,
+  edit db: State,
+  edit tx: Tx,
+  id: Str,
+  role: Role,
+  new_name: UserName?,
+) {
+  claim if succeeds
+      and not has_name_in_club(old db, (old tx).members, id, account.name_of(db, id)) {
+    every (other_id, _) in db.names.entries() {
+      other_id == id
+        or not has_name_in_club(db, (old tx).members, other_id, account.name_of(db, id))
+    }
   }
+
+  name = new_name else account.name_of(db, id)
+  is_renamed = name != account.name_of(db, id)
+  if is_renamed { check_new_name(name, "name") }
+  if not has_name_in_club(db, tx.members, id, name)
+      and db.names.all().keys().any(other_id => has_name_in_club(db, tx.members, other_id, name)) {
+    fail calls.invalid("Another member of the club already has that name.", field: "name")
+  }
+
+  members.set_role(edit tx, id, role.rank, members.as_staff(staff), database)
+  if is_renamed { db.names.put(id, name) }
+}
+
+// Someone who is invited or disabled keeps their name, but someone who is waiting can't reserve
+// one.
+fn has_name_in_club(db: State, everyone: members.Members, id: Str, name: Str) -> Bool {
+  everyone.get(id) is some(member)
+    and member.role > Role.waiting.rank
+    and guardian_key(account.name_of(db, id)) == guardian_key(name)
 }
 
 // Adds a member, and mails them a link. Until they've used it, inviting them again sends a new one.
@@ -78,9 +115,7 @@ Invitation is backend.Change {
   fn save(self, staff: Staff, edit db: State, edit tx: Tx) {
     if @role is not :guardian { access.check_may_give(staff, @role) }
     member = password_reset.invite(edit tx, @email, members.as_staff(staff), database)
-    members.set_role(edit tx, member.id, @role.rank, members.as_staff(staff), database)
-    if db.names.get(member.id) != @name { check_new_name(@name, "name") }
-    db.names.put(member.id, @name)
+    give_role(staff, edit db, edit tx, member.id, @role, @name)
   }
 }
 
@@ -106,7 +141,7 @@ export mutation set_role(staff: Staff, edit db: State, edit tx: Tx, id: Text, ro
   }
 
   access.check_may_give(staff, role)
-  members.set_role(edit tx, id, role.rank, members.as_staff(staff), database)
+  give_role(staff, edit db, edit tx, id, role, none)
   if role is :guardian { departures.host_leaves(edit db, edit tx, id) }
 }
 

@@ -1,6 +1,6 @@
 import test_tabs { css, open_tab }
 import server/scenarios { TestClient, anonymous, becomes_true, checkpoint }
-import ./account { email_of, join_by_form, joined, mailed_code, newcomer, signed_in }
+import ./account { Me, email_of, join_by_form, joined, mailed_code, newcomer, signed_in }
 import ./main { play }
 import ./people
 import ./reset
@@ -22,7 +22,7 @@ pub fn send_invitation(staff: TestClient, name: Str) {
 
 pub fn admit(name: Str) {
   admin = signed_in("admin")
-  admin.send(Server.people.let_in(id_of(admin, name)))
+  admin.send(Server.people.let_in(id_of(admin, name), name))
 }
 
 pub fn id_of(staff: TestClient, name: Str) -> Text {
@@ -49,12 +49,13 @@ test "only a host lets someone in, and that never demotes them" with scenarios {
   play(() => {
     (mal, ann, admin) = (newcomer("mal"), joined("ann"), signed_in("admin"))
     for caller in [mal, ann] {
-      expect caller.send(Server.people.let_in(id_of(admin, "mal"))) fails e and e.kind is :forbidden
+      expect caller.send(Server.people.let_in(id_of(admin, "mal"), "mal")) fails e
+        and e.kind is :forbidden
     }
 
     (hana, hana_id) = invited("hana", :host)
-    admin.send(Server.people.let_in(hana_id))
-    expect hana.send(Server.account.me()).role is :host
+    admin.send(Server.people.let_in(hana_id, "Someone else"))
+    expect hana.send(Server.account.me()) == Me { name: "hana", role: :host }
     expect admin.send(Server.people.set_role(hana_id, :waiting)) fails e and e.kind is :invalid
   })
 }

@@ -36,7 +36,11 @@ view PeopleScreen() at "/people" in Shell {
     view cell(person, field) {
       match field {
         "role" => <Standing person={person}/>
-        "actions" => <PersonActions person={person} is_admin={@me.role is :admin} on.let_in={@letting_in = person}/>
+        "actions" => <PersonActions
+          person={person}
+          is_admin={@me.role is :admin}
+          on.let_in={@letting_in = person}
+        />
         else => "{@table.cell_text(person, field)}"
       }
     }
@@ -46,7 +50,7 @@ view PeopleScreen() at "/people" in Shell {
     <InviteDialog is_admin={@me.role is :admin} on.close={@is_inviting = false}/>
   }
   if @letting_in is some(person) {
-    <LetInDialog key={person.id} person={person} on.close={@letting_in = none}/>
+    <LetInDialog person={person} on.close={@letting_in = none}/>
   }
 }
 
@@ -62,11 +66,7 @@ view Standing(person: Person) {
 view PersonActions(person: Person, is_admin: Bool, on.let_in) {
   <div class="row person-actions">
     if person.role is :waiting and not person.is_disabled {
-      <button
-        class="small"
-        aria-label="Let {person.email} in"
-        on.click={on.let_in()}
-      >
+      <button class="small" aria-label="Let {person.email} in" on.click={on.let_in()}>
         "Let in"
       </button>
     }
@@ -86,7 +86,17 @@ view PersonActions(person: Person, is_admin: Bool, on.let_in) {
 
 view AdminItems(person: Person, on.let_in) {
   for role in roles_to_give if role != person.role {
-    <menus.MenuItem on.click={if person.role is :waiting and role is :guardian { on.let_in() } else { give_role(person, role) }}>"Make {role.name}"</menus.MenuItem>
+    <menus.MenuItem
+      on.click={
+        if person.role is :waiting and role is :guardian {
+          on.let_in()
+        } else {
+          give_role(person, role)
+        }
+      }
+    >
+      "Make {role.name}"
+    </menus.MenuItem>
   }
   if person.is_disabled {
     <menus.MenuItem on.click={await Server.people.set_disabled(person.id, false)}>
@@ -142,14 +152,15 @@ action disable(person: Person) {
   if is_sure { await Server.people.set_disabled(person.id, true) }
 }
 
-fn with_article(role: Role) -> Text { if role is :admin { "an admin" } else { "a {role.name}" } }
+fn with_article(role: Role) -> Text {
+  if role is :admin { "an admin" } else { "a {role.name}" }
+}
 
 fn what_they_get(person: Person, role: Role) -> Text {
   powers = match role {
     :waiting | :guardian => "see every child and room in the club, and to add children of their own"
     :host => "see every child, room and email address, to set up rooms, and to let people in"
-    :admin =>
-      "see every child, email address and room's link, to let people in, to change or cancel any room, and to demote or disable anyone, including you"
+    :admin => "see every child, email address and room's link, to let people in, to change or cancel any room, and to demote or disable anyone, including you"
   }
 
   "Their email is {person.email}. They'll be able to {powers}."
@@ -165,11 +176,20 @@ view LetInDialog(person: Person, on.close) {
     <h2>"Let {person.name} in?"</h2>
     <p class="typed">{what_they_get(person, :guardian)}</p>
     <form
+      key={person.id}
       on.submit={
-        await Server.people.let_in(person.id)
+        // allow(unchecked-edit): a name can't change while its owner waits, and this does nothing once they're in.
+        await Server.people.let_in(person.id, form)
         on.close()
       }
     >
+      <Field
+        label="Their name in the club"
+        name="name"
+        value={person.name}
+        required
+        autocomplete="off"
+      />
       <footer>
         // This has the focus, so that a second Enter doesn't let them in.
         <button type="button" autofocus on.click={on.close()}>"Cancel"</button>
