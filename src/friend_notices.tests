@@ -50,10 +50,11 @@ test "a notice leads to the approvals, and the next one starts from the details 
     (mia, leo) = mia_and_leo()
     rename(leo, "Rex")
     tab = mia.guardian.open_tab("/")
+    expect tab.texts(css(".notice bdi")) == ["Bo", "Leo", "Rex"]
     tab.click("Review approvals")
     expect tab.is_visible("Play with Rex")
     tab.back()
-    tab.click("Dismiss: Bo's Leo, 4 to 6, is now Rex, 4 to 6.")
+    tab.click("Dismiss the notice about Bo's Rex")
     expect news_on(tab).is_empty()
     regroup(leo, :teen)
     expect news_for(mia) == ["Bo's Rex, 4 to 6, is now Rex, 13 and up."]
@@ -81,7 +82,7 @@ test "a notice stays if the child changes again as it's dismissed" {
     wait(10s)
     expect news_on(tab) == [fresh] and news_for(mia) == [fresh]
     tab.set_network(:ok)
-    tab.click("Dismiss: {fresh}")
+    tab.click("Dismiss the notice about Bo's Max")
     expect news_for(mia).is_empty()
   })
 }
@@ -95,7 +96,8 @@ test "a guardian can't take a notice back, by changing their child back or remov
     rename(leo, "Max")
     remove_child(leo)
     tab = mia.guardian.open_tab("/")
-    tab.click("Dismiss: Bo's Leo, 4 to 6, is now Max, 4 to 6.")
+    expect news_on(tab) == ["Bo's Leo, 4 to 6, is now Max, 4 to 6."]
+    tab.click("Dismiss the notice about Bo's Max")
     expect news_on(tab).is_empty()
   })
 }

@@ -10,6 +10,7 @@ import ../../src/home { Ask, Overview }
 import ../../src/notices { ShownNotice }
 import ../../src/people
 import ../../src/rooms { ShownRoom }
+import ../../src/state { Description }
 import ./child_parts { AnimalFace, name_among }
 import ./room_parts { day_of }
 
@@ -135,22 +136,27 @@ fn news(notice: ShownNotice) -> Text {
 }
 
 view FriendNoticeRow(notice: ShownFriendNotice) {
-  live text = friend_news(notice)
-
   // The child can change again while this is being read.
   live decision = calls.deciding_on(notice.revision)
 
   <li class="notice">
     <span class="mark"><Icon name={icons.bell}/></span>
     <div>
-      <p>{@text}</p>
+      <p>
+        <bdi>{notice.guardian}</bdi> "'s " <Described description={notice.was}/>
+        if notice.latest == notice.was {
+          ", was given other details, and then changed back."
+        } else {
+          ", is now " <Described description={notice.latest}/> "."
+        }
+      </p>
       <small class="muted"><RelativeTime at={notice.sent} is_past={true}/></small>
     </div>
     <div class="row">
       <a class="button small" href="/approvals">"Review approvals"</a>
       <button
         class="small ghost"
-        aria-label="Dismiss: {@text}"
+        aria-label="Dismiss the notice about {notice.guardian}'s {notice.latest.nickname}"
         on.click={await Server.friend_notices.dismiss(notice.child_id, @decision.seen)}
       >
         "Dismiss"
@@ -159,12 +165,7 @@ view FriendNoticeRow(notice: ShownFriendNotice) {
   </li>
 }
 
-fn friend_news(notice: ShownFriendNotice) -> Text {
-  ShownFriendNotice { guardian, was, latest, .. } = notice
-  subject: Text = "{guardian}'s {was.nickname}, {was.age_group.label},"
-  if latest == was {
-    return "{subject} was given other details, and then changed back."
-  }
-
-  "{subject} is now {latest.nickname}, {latest.age_group.label}."
+// Without `bdi`, a nickname that's written right to left would carry the age off with it.
+view Described(description: Description) {
+  <bdi>{description.nickname}</bdi> ", {description.age_group.label}"
 }
