@@ -73,32 +73,31 @@ pub fn give_role(
   role: Role,
   new_name: UserName?,
 ) {
-  claim if succeeds
-      and not has_name_in_club(old db, (old tx).members, id, account.name_of(db, id)) {
+  spec wanted = guardian_key(new_name else account.name_of(old db, id))
+
+  claim if succeeds { guardian_key(account.name_of(db, id)) == wanted }
+  claim if succeeds and not holds_name(old db, (old tx).members, id, wanted) {
     every (other_id, _) in db.names.entries() {
-      other_id == id
-        or not has_name_in_club(db, (old tx).members, other_id, account.name_of(db, id))
+      other_id == id or not holds_name(db, (old tx).members, other_id, wanted)
     }
   }
 
-  name = new_name else account.name_of(db, id)
-  is_renamed = name != account.name_of(db, id)
-  if is_renamed { check_new_name(name, "name") }
-  if not has_name_in_club(db, tx.members, id, name)
-      and db.names.all().keys().any(other_id => has_name_in_club(db, tx.members, other_id, name)) {
+  if new_name is some(name) and db.names.get(id) != name { check_new_name(name, "name") }
+  name_key = guardian_key(new_name else account.name_of(db, id))
+  if not holds_name(db, tx.members, id, name_key)
+      and db.names.all().keys().any(other_id => holds_name(db, tx.members, other_id, name_key)) {
     fail calls.invalid("Another member of the club already has that name.", field: "name")
   }
 
   members.set_role(edit tx, id, role.rank, members.as_staff(staff), database)
-  if is_renamed { db.names.put(id, name) }
+  if new_name is some(name) { db.names.put(id, name) }
 }
 
-// Someone who is invited or disabled keeps their name, but someone who is waiting can't reserve
-// one.
-fn has_name_in_club(db: State, everyone: members.Members, id: Str, name: Str) -> Bool {
+// Someone who is invited or disabled holds their name, but someone who is waiting doesn't.
+fn holds_name(db: State, everyone: members.Members, id: Str, name_key: Str) -> Bool {
   everyone.get(id) is some(member)
     and member.role > Role.waiting.rank
-    and guardian_key(account.name_of(db, id)) == guardian_key(name)
+    and guardian_key(account.name_of(db, id)) == name_key
 }
 
 // Adds a member, and mails them a link. Until they've used it, inviting them again sends a new one.
