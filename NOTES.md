@@ -1,6 +1,8 @@
 # Notes
 
 ## Open questions about the spec
+- **Should a yes be stopped if the child changed just before it?** A notice goes only to a family whose yes is already standing. So if Bo renames Leo while Ann is about to approve him, or while her screen is offline, her yes goes to Rex with no notice. The alternative is to refuse that press once, and show her the new details.
+- **Should letters that only look alike count as the same?** Here they don't, so "Bo" with a Cyrillic "о" is a new name, and it's up to the host to notice. The alternative is to compare names by their shapes, which would refuse some real ones.
 
 ## Rules that must always hold
 Approvals

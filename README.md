@@ -8,7 +8,7 @@ SPEC.md is the brief, and NOTES.md has the club's rules and the open questions.
 
     ADMIN_EMAIL=you@example.com ADMIN_PASSWORD=a-long-password stet run --watch
 
-Open http://127.0.0.1:8081 and sign in as that admin, who can also host. Others create an account, with a code that `stet run` prints in place of a mail, and wait until a host lets them in under People. Admins give roles there, and can demote or disable each other. The server also starts with no settings, but then nobody can let anyone in. `--watch` and the tests need Node 22.15 or later.
+Open http://127.0.0.1:8081 and sign in as that admin, who can also host. Others create an account, with a code that `stet run` prints in place of a mail, and wait until a host lets them in under People. Admins give roles there, and can demote or disable each other. Disabling a host, or making them a guardian, cancels their rooms that aren't over. The server also starts with no settings, but then nobody can let anyone in. `--watch` and the tests need Node 22.15 or later.
 
 ## What's proved and what's tested
 `stet prove` shows these of **every change that the server can save,** and so for sign-ups that arrive at once too:
@@ -18,14 +18,19 @@ Open http://127.0.0.1:8081 and sign in as that admin, who can also host. Others 
 - Only a host or an admin sets up a room, and only that host or an admin changes or cancels it. Its activity doesn't change while anyone is signed up.
 - No child is in a room twice, or in two rooms that overlap and aren't over.
 - No change makes a room be over. One that is keeps its plan, its directions and its children, apart from one who is removed from the club. A removed child is in no room, and their own family's approvals for them and about them are gone.
-- Only an admin shuts a family out, and that family then has no child in a room that isn't over.
+- Only an admin shuts a family out, and that family then has no child in a room that isn't over. Nor do they host one, or set one up while they're disabled.
+- When a child's nickname or age group changes, each other family that has a yes for them, or a notice about them already, has a notice with the new details. It keeps the old details until that family dismisses it.
+- No new or changed nickname or guardian's name has a line break, a control character or a direction override. The list of those characters is only tested.
 - Only its family dismisses a notice, only a host or an admin sets someone else's name, and nobody's role is set back to waiting.
 
 It shows these of **single calls:**
 - A guardian's withdrawal is always accepted, unless it pairs a child with themselves, and the approval is then gone. Approving or withdrawing changes just the pairs and activities that the call names, and both ways for brothers and sisters.
 - A new sign-up is accepted exactly when it's from the child's guardian, who isn't disabled and saw the current plan, the room isn't over, full or paused, both families have approved it with each child inside, and the child has no other room then.
 - A guardian can take their child out of any room that isn't over, and so can its host if they saw the room as it is. Everyone else keeps their place.
-- A host can always set up a room that starts within the next year, and can cancel one of theirs that isn't over if they saw how many children are in it.
+- A host who isn't disabled can always set up a room that starts within the next year. A host can cancel one of theirs that isn't over if they saw how many children are in it.
+- Someone whom an admin makes a guardian then hosts no room that isn't over. Giving a role changes no other room.
+- The one function that may give a role refuses to let someone in, or to rename them, under a name that another member holds. Which names count as the same, and that it refuses no others, is only tested.
+- Dismissing a notice of a child's new details removes it exactly when the family saw its latest revision. That each change makes a new revision is only tested.
 
 It shows these of **the functions that work out what's shown.** That their answers reach the reply and the screen is only tested.
 - A child is found able to join a room that they aren't in exactly when a sign-up would find it open to them, as above.
@@ -33,19 +38,21 @@ It shows these of **the functions that work out what's shown.** That their answe
 
 It shows these of **who sees what** (src/privacy.stet):
 - The replies and refusals of every query but the list of people, and the refusals of a sign-up, depend on no approval and no directions beyond what NOTES.md lets that person know. So they don't tell a "no" from no answer, or tell anyone but a pair's two families which of them withdrew.
+- The reply to a guardian's edit of their child doesn't depend on who was notified, and nor does any of those queries but the list of such notices. That list is only tested for this.
 - Someone who is waiting to be let in learns of no child or room from those queries.
 - Any query, even a new one, can open only its user's own notices, and can open approvals and directions only through the functions that src/main.stet lists. Those tell about a pair only to its two families, to a room's host and the admins for its planned activity, or as part of what a whole room allows.
 
-**Where the proofs stop.** They trust Stet's store and sign-in, and are about calls that return, so a save, even a withdrawal, can still be refused if the disk fails or the server is full or overloaded. "Over" goes by the server's clock, so setting that back can reopen a room, even with a disabled family's child in it. The proofs about replies say nothing of timing, and a new query needs its own, which src/privacy.tests insists on. Without one, it could tell whether a family has answered or whether two answers are the same, or show a child or a room without asking src/access.stet.
+**Where the proofs stop.** They trust Stet's store and sign-in, and are about calls that return, so a save, even a withdrawal, can still be refused if the disk fails or the server is full or overloaded. "Over" goes by the server's clock, so setting that back can reopen a room, even one whose host or whose families have been disabled. The proofs about replies say nothing of timing, and a new query needs its own, which src/privacy.tests insists on. Without one, it could tell whether a family has answered or been notified, or whether two answers are the same, or show a child or a room without asking src/access.stet.
 
-That a room has no more children than places is **checked on every save.** So is each of the rules about saves above, except the one about roles.
+That a room has no more children than places, and that no other route makes a guardian of someone who keeps a room, are **checked on every save.** So is each of the rules about saves above, except that nobody's role is set back to waiting.
 
 The rest is **only tested,** by `stet test`:
 - Who sees email addresses, what visitors are sent, what the other mutations' refusals tell, and hiding a disabled family's children (src/secrets.tests, src/access.tests and src/departures.tests).
-- When a change to a room's plan is accepted, who gets a notice, which rooms are listed, whose yes is shown as missing, and whom a host is advised to take out. src/model.tests compares all of that, and the rules above, with a plain model of a club on random steps, and src/rooms.tests does so for one room.
+- When a change to a room's plan is accepted, who gets a notice about a room, that nobody else gets one about a child, which rooms are listed, whose yes is shown as missing, and whom a host is advised to take out. src/model.tests compares all of that, and the rules above, with a plain model of a club on random steps, and src/rooms.tests does so for one room.
 - That nothing is approved until a guardian says so. src/main.stet lists the few functions that can make a private row, but a later mutation could still copy a saved approval to another friend.
 - That a press approves only what it offered (src/consent.tests), that the page is right about who will see something (src/promises.tests), and that children who share a nickname can be told apart (src/namesakes.tests).
-- Who may give a role, the limits on a family, races, lost replies, crashes, and all of the page. The three races are each tried in only about ten orders.
+- Which names are refused or count as the same (src/names.tests and src/guardian_names.tests), and that the page asks before it lets someone in, makes an admin or cancels a host's rooms (src/people.tests and src/departures.tests).
+- Who may give a role, the limits on a family, races, lost replies, crashes, and all of the page. Each race is tried in only about ten orders.
 
 ## The code
 - src/ is the server. Start with state.stet for the data and its rules, agreement.stet for what a group may do, and access.stet for who may see what. privacy.stet and src/proofs/ are only for proofs, and proofs/ holds those that took long to find.
