@@ -1,28 +1,35 @@
 # Notes
 
 ## Open questions about the spec
-- **Should a yes be stopped if the child changed just before it?** A notice goes only to a family whose yes is already standing. So if Bo renames Leo while Ann is about to approve him, or while her screen is offline, her yes goes to Rex with no notice. The alternative is to refuse that press once, and show her the new details.
-- **Should letters that only look alike count as the same?** Here they don't, so "Bo" with a Cyrillic "о" is a new name, and it's up to the host to notice. The alternative is to compare names by their shapes, which would refuse some real ones.
+- **Should two children who each wait for the other's place be swapped?** If Mia would give up Castle for Karts, and Zoe would give up Karts for Castle, and both rooms are full, neither wait can be met by itself. So both go on waiting. The alternative is to move them together.
+- **Should a room stay on the list of those to give up once the child has left it?** Here it does, so if they're signed up for it again, they'd give it up again, and the family's screens say so. The alternative is to ask the guardian afresh.
 
 ## Rules that must always hold
 Approvals
 - A room allows an activity only if both families have approved it for every pair inside.
 - Nothing is approved until a guardian says so, and an approval is for one child, one friend and one activity.
 - Guardians can change approvals only for their own children. Hosts and admins are no exception.
-- A press approves only what the guardian was shown. If its question or its switch has changed since, the press is stopped once. A no is never stopped.
+- A press approves only what the guardian was shown. If its question or its switch has changed since, the press is stopped once. So is a yes for a friend whose nickname or age group has changed since, and the new details are shown. A no is never stopped.
 - A guardian can always withdraw an approval, whatever that does to a room, and even if the friend has been removed.
 - If a child whom a family has approved gets a new nickname or age group, that family has a notice until it dismisses one that showed it.
 
 Rooms
 - Joining never takes away a room's planned activity, even when two children are signed up at once.
 - A room is paused while any pair inside lacks its planned activity. A paused room allows nothing, and nobody joins it.
-- Only a child's guardian signs them up. Only that guardian, the room's host or an admin takes them out.
+- Only a child's guardian signs them up. Only that guardian, the room's host or an admin takes them out. A wait counts as the guardian's own sign-up and take-out.
 - Only a host sets up a room, and only that host or an admin changes or cancels it.
 - A room's planned activity doesn't change while anyone is signed up.
 - A room never has more children than places. No child is in a room twice, or in two rooms at the same time.
 - Only the passing of time ends a room, and nobody joins one that's over. It stays as it was, except that a child who is removed from the club leaves it.
 - A disabled family has no child in a room that isn't over.
 - Nobody who is disabled or made a guardian is left hosting a room that isn't over, even if they set one up at that moment.
+
+Waiting lists
+- No child is left waiting for a place that they could have, and nobody who asked later gets it ahead of them, even at the same moment.
+- A child gets or gives up a place from a list only as their own guardian asked, and never takes away a room's planned activity.
+- Nobody else starts, stops or reorders a wait, not even an admin. Its guardian can always stop it.
+- Waiting holds no place, approves nobody, shows no directions, and doesn't affect what a room allows.
+- A wait that has ended never comes back.
 
 Members
 - Nobody is let in under another member's name, even when two hosts act at once.
@@ -34,6 +41,8 @@ Who sees what
 - A room's host and the admins also see which pairs have paused it, but not which of a pair's two families withdrew.
 - A room's directions, such as its link, go only to its host, the admins and the families inside, and not to those families while it's paused.
 - A guardian can't tell who was notified of their child's new details.
+- Only a child's own family is shown that they're waiting. Everyone else, hosts and admins included, sees only how many are.
+- A notice of a place from a list never says whose action freed it.
 - Only hosts and admins see email addresses.
 
 ## Other rules
@@ -48,7 +57,7 @@ Who sees what
 - Only a child's guardian edits or removes them. Removing a child takes them out of every room, and erases the approvals that their own family gave for them or about them.
 - A family has at most 12 children, and each has a different nickname.
 - A new or changed nickname or guardian's name can't have a line break, a control character, or a direction override, embedding or isolate, and has to have something visible in it. A saved one stays usable until it's changed.
-- Nicknames are compared without their capitals, invisible characters or repeated spaces.
+- Nicknames are compared without their capitals, invisible characters or repeated spaces. In any name, letters that only look alike are different.
 - A room has 2 to 10 places, lasts 15 minutes to 4 hours, and starts in the future, within a year. A child can still join once it has begun, even straight from an overlapping room that's over.
 - A host may move a room to any time within a year, and the families keep their places.
 - A host can shorten a room that has begun, as long as its end is still to come. To stop it at once, they cancel it.
@@ -58,6 +67,15 @@ Who sees what
 - A sign-up is refused if the room's activity or time has changed since the guardian saw it.
 - A host's taking a child out is refused if who's inside, or whether the room is paused, has changed since they saw it.
 - Being taken out isn't a ban. The guardian can sign the child up again if the approvals allow it.
+- A child who can't join a room that hasn't begun can be put on its waiting list. That's refused if its activity or time has changed since the guardian saw it. A child who can join by then is simply signed up, with no notice, even if the room has begun.
+- A child waits for at most ten rooms. An eleventh is refused even if giving up another room would get them in at once.
+- A guardian chooses whether a wait gives up the child's other rooms at that time, and that covers just the rooms that they were shown. The child leaves them only on getting the place, and only those that still overlap it. A clash with any other room, or with one that has begun, keeps the child waiting.
+- Asking again replaces that choice, and keeps the turn. Stopping a wait loses the turn, and doesn't take out a child who has just got the place.
+- Once the rest of a change is done, and in the same save, the oldest wait in the club that can be met is met, and so on until none can. Every rule for joining applies. A child who can't join yet keeps their turn, and holds up nobody.
+- The family gets one notice of the place, and one for each room given up, even if it was their own action that freed it.
+- A wait ends when the child gets the place or is removed, their family is disabled, or the room begins. It also ends when the room is canceled or its activity changes, and then the family gets a notice, even if they made that change.
+- When someone else moves a room, its waits stay, and those families get a notice too.
+- A family sees each wait's turn, what's in its way, and the rooms that it would give up as things stand. The turn counts everyone ahead, whether or not they could join.
 - The list of past rooms has the latest 30.
 - A family gets a notice when someone else takes their child out of a room, or the room is moved or canceled.
 - When a child's nickname or age group changes, each other family with any yes standing for them gets one notice, with the guardian's name and the old and new details. A new animal sends none. Approvals and places stay.
