@@ -7,7 +7,7 @@ import ./access { OwnChild, is_guardian }
 import ./agreement { has_approved }
 import ./answers { Answer }
 import ./children { ShownChild }
-import ./state { Child, State }
+import ./state { Child, Description, State }
 
 // What each family has approved for a pair. `asked` is what the other family has approved and the
 // user hasn't answered.
@@ -38,23 +38,30 @@ pub fn as_friends(db: State, own: OwnChild, others: [(Text, Child)]) -> List<Fri
   })
 }
 
-// Approves or withdraws each of these activities with each of these friends.
+// Approves or withdraws each of these activities with each of these friends. `shown_as` has each
+// friend as the guardian saw them, which only matters to a yes.
 pub data Choice {
   child_id: Text,
   friend_ids: List<Text>,
   activities: List<Activity>,
   is_approved: Bool,
+  shown_as: List<Description> = [],
 }
 
 // This takes a `Seen` so that the page can stop a yes whose button changed as it was pressed. The
-// server has nothing to compare it with, and never looks at the rooms, so it stops no withdrawal.
+// server only compares a yes's friends, and never looks at the rooms, so it stops no withdrawal.
 export mutation set(user: User, edit db: State, edit tx: Tx, choice: Seen<Choice>) {
   spec asked = choice.value
 
   // So a guardian's withdrawal is always accepted, unless it pairs their child with themselves.
   claim succeeds
-    == (access.speaks_for(old db, user, asked.child_id) and every id in asked.friend_ids {
-      id != asked.child_id and (not asked.is_approved or (old db).children.row(id) is not none)
+    == (access.speaks_for(old db, user, asked.child_id) and every i, id in asked.friend_ids {
+      id != asked.child_id
+        and (not asked.is_approved
+          or ((old db).children.row(id) is some(friend)
+            and asked.shown_as.get(i) is some(shown)
+            and shown.nickname == friend.nickname
+            and shown.age_group == friend.age_group))
     })
 
   claim if succeeds {
@@ -80,7 +87,7 @@ export mutation set(user: User, edit db: State, edit tx: Tx, choice: Seen<Choice
 
   claim if succeeds and not asked.is_approved { Tx.allow_when_full called }
 
-  Choice { child_id, friend_ids, activities, is_approved } = choice.value
+  Choice { child_id, friend_ids, activities, is_approved, shown_as } = choice.value
   viewer = access.viewer(user)
   own = access.own_child(db, viewer, child_id)
   answer: Answer = if is_approved { :yes } else { :no }
@@ -104,7 +111,10 @@ export mutation set(user: User, edit db: State, edit tx: Tx, choice: Seen<Choice
     if friend_id == own.id { fail calls.invalid("Choose a child other than your own.") }
 
     // A friend who has been removed mustn't hold up a withdrawal, and a made-up id gets no row.
-    if is_approved { _ = access.child(db, viewer, friend_id) }
+    if is_approved {
+      check_is_as_shown(access.child(db, viewer, friend_id), shown_as.get(done))
+    }
+
     if not db.children.has(friend_id) and not db.approvals.has((own.id, friend_id)) { continue }
     record(edit db, own, friend_id, chosen, answer)
 
@@ -113,6 +123,13 @@ export mutation set(user: User, edit db: State, edit tx: Tx, choice: Seen<Choice
       record(edit db, access.own_child(db, viewer, friend_id), own.id, chosen, answer)
     }
   }
+}
+
+fn check_is_as_shown(friend: Child, shown: Description?) {
+  Seen.of(shown).check_unchanged(
+    friend.description(),
+    message: "That child is now {friend.nickname}, aged {friend.age_group.label}. Check that before you say yes.",
+  )
 }
 
 // The named activities are approved or withdrawn for the named friends, and both ways for a brother

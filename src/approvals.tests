@@ -1,7 +1,7 @@
 import calls { ExportCall }
 import server/scenarios { TestClient, power_loss, start, stored_rows }
 import ./account { signed_in }
-import ./children { Kid, kid, remove_child }
+import ./children { Kid, Profile, kid, remove_child }
 import ./main { play }
 
 pub fn answering(
@@ -9,13 +9,26 @@ pub fn answering(
   friend_ids: List<Text>,
   activities: List<Activity>,
   is_approved: Bool,
+  shown_as: List<Description> = [],
 ) -> ExportCall<()> {
-  Server.approvals.set(Seen.of(Choice { child_id, friend_ids, activities, is_approved }))
+  Server.approvals.set(Seen.of(Choice { child_id, friend_ids, activities, is_approved, shown_as }))
+}
+
+// A yes for these friends, as they're now listed.
+pub fn approving(child: Kid, friend_ids: List<Text>, activities: List<Activity>) -> ExportCall<()> {
+  listed = child.guardian.send(Server.approvals.friends(child.id))
+  shown_as = friend_ids.filter_map(id => {
+    Profile { nickname, age_group, .. } =
+      (try listed.first_where(it => it.child.id == id)).child.profile
+    some(Description { nickname, age_group })
+  })
+
+  answering(child.id, friend_ids, activities, true, shown_as)
 }
 
 // These speak for the first child's family alone.
 pub fn approve(child: Kid, friend: Kid, activities: List<Activity>) {
-  child.guardian.send(answering(child.id, [friend.id], activities, true))
+  child.guardian.send(approving(child, [friend.id], activities))
 }
 
 pub fn withdraw(child: Kid, friend: Kid, activities: List<Activity>) {
@@ -26,7 +39,7 @@ pub fn withdraw(child: Kid, friend: Kid, activities: List<Activity>) {
 pub fn agree(group: [Kid], activities: List<Activity>) {
   for child in group {
     friend_ids = group.filter(friend => friend.id != child.id).map(friend => copy friend.id)
-    child.guardian.send(answering(child.id, friend_ids, activities, true))
+    child.guardian.send(approving(child, friend_ids, activities))
   }
 }
 
@@ -80,7 +93,7 @@ test "if one of several friends can't be approved, none is" with scenarios {
   play(() => {
     (mia, leo) = (kid("Ann", "Mia"), kid("Bo", "Leo"))
     for other in [copy mia.id, "nobody"] {
-      expect mia.guardian.send(answering(mia.id, [leo.id, other], [:play], true)) fails _
+      expect mia.guardian.send(approving(mia, [leo.id, other], [:play])) fails _
     }
 
     expect known(mia, leo) == nothing_known

@@ -1,14 +1,15 @@
 // Screens follow other people's changes, so one can arrive after a guardian has read a button and
 // before they press it. The press mustn't then approve anything but what they read.
-import test_tabs
+import test_tabs { BrowserTab, css }
 import server/scenarios { wait }
 import ../share/activity { Activity }
-import ./approvals { agree, approve, known, withdraw }
-import ./children { Kid, kid }
+import ./approvals { agree, answering, approve, approving, known, withdraw }
+import ./children { Kid, Profile, describe, kid, profile_now }
 import ./club { Club, sample_club }
 import ./hosting { Details, castle, in_march }
 import ./main { play }
 import ./sign_ups { sign_up }
+import ./state { Description }
 
 with scenarios, test_tabs
 
@@ -93,5 +94,111 @@ test "whatever changes just before a press, it approves no more than its button 
     offered = press.offers.map(activity => (copy press.friend.id, activity))
     expect given.all(it => offered.has(it))
     if surprise is :nothing { expect given == offered }
+  })
+}
+
+// Each control with which Ann can let Mia chat with Ava.
+type Control = question | switch | room
+
+fn Control.open(self, club: Club) -> BrowserTab {
+  tab = club.mia.guardian.open_tab(match self {
+    :question => "/"
+    :switch => "/approvals"
+    :room => "/rooms/{club.stories}"
+  })
+
+  @prepare(tab)
+  tab
+}
+
+fn Control.prepare(self, tab: BrowserTab) {
+  if self is :room { tab.click("Approve friends for Mia") }
+}
+
+fn Control.press(self, tab: BrowserTab) {
+  tab.click(match self {
+    :question => css(".ask button", text: "Approve")
+    :switch => css("[aria-label='Chat with Ava'], [aria-label='Chat with Rex']")
+    :room => css("dialog button", text: "Approve")
+  })
+}
+
+fn Control.shows(self, tab: BrowserTab, friend: Profile) -> Bool {
+  tab.texts(css(match self {
+    :question => ".ask"
+    :switch => "tbody tr"
+    :room => "dialog"
+  })).any(text => text.contains(friend.nickname) and text.contains(friend.age_group.label))
+}
+
+test "a yes is refused once if the friend has new details, whether or not the screen has caught up" {
+  set_time_limit(5m)
+  (control, is_renamed, delay) = (Control.all[each(0..3)], each(true, false), each(0s, 5s))
+  play(() => {
+    club = sample_club()
+    was = Profile { ..profile_now(club.ava), age_group: :four_to_six }
+    describe(club.ava, was)
+    tab = control.open(club)
+    wait(5s)
+    expect control.shows(tab, was)
+    latest = if is_renamed {
+      Profile { ..was, nickname: "Rex" }
+    } else {
+      Profile { ..was, age_group: :teen }
+    }
+
+    describe(club.ava, latest)
+    wait(delay)
+    control.press(tab)
+    expect known(club.mia, club.ava).ours == []
+
+    wait(1s)
+    control.prepare(tab)
+    expect control.shows(tab, latest)
+    control.press(tab)
+    expect known(club.mia, club.ava).ours.has(:chat)
+  })
+}
+
+test "the server refuses a yes for an old nickname, but not a no, or a yes for an old animal" {
+  play(() => {
+    (mia, leo, zoe) = (kid("Ann", "Mia"), kid("Bo", "Leo"), kid("Cy", "Zoe"))
+    describe(leo, Profile { ..profile_now(leo), age_group: :four_to_six })
+    yes = approving(mia, [zoe.id, leo.id], [:play])
+    describe(leo, Profile { ..profile_now(leo), nickname: "Rex" })
+    expect mia.guardian.send(yes) fails e
+      and e.message == "That child is now Rex, aged 4 to 6. Check that before you say yes."
+    expect mia.guardian.send(answering(mia.id, [leo.id], [:play], true)) fails e
+      and e.code == "changed_elsewhere"
+    expect all_approvals(mia) == []
+
+    next = approving(mia, [leo.id], [:play])
+    describe(leo, Profile { ..profile_now(leo), animal: :owl })
+    mia.guardian.send(next)
+    expect all_approvals(mia) == [(leo.id, :play)]
+    old_leo = Description { nickname: "Leo", age_group: :four_to_six }
+    mia.guardian.send(answering(mia.id, [leo.id], [:play], false, [old_leo]))
+    expect all_approvals(mia) == []
+  })
+}
+
+test "a no on the page isn't stopped by a friend's new details" {
+  (is_withdrawal, delay) = (each(true, false), each(0s, 5s))
+  play(() => {
+    club = sample_club()
+    if is_withdrawal { approve(club.mia, club.ava, [:chat]) }
+    control: Control = if is_withdrawal { :switch } else { :question }
+    tab = control.open(club)
+    wait(5s)
+    describe(club.ava, Profile { ..profile_now(club.ava), nickname: "Rex" })
+    wait(delay)
+    if is_withdrawal {
+      control.press(tab)
+    } else {
+      tab.click(css(".ask button", text: "No thanks"))
+    }
+
+    answers = known(club.mia, club.ava)
+    expect answers.ours == [] and not answers.asked.has(:chat)
   })
 }

@@ -17,7 +17,7 @@ import ./people { id_of }
 import ./prospects { Fit }
 import ./rooms { Link, RoomInFull, Stage }
 import ./sign_ups { sign_up, taking_out }
-import ./state { RoomEvent }
+import ./state { Description, RoomEvent }
 
 type Who = Int where 0 <= it <= 3
 type Family = Int where 0 <= it <= 2
@@ -277,8 +277,13 @@ fn Club.ids(self, group: [Int]) -> List<Text> { group.map(it => copy @kids[it].i
 fn Club.send(edit self, step: Step, model: Model) {
   match step {
     :join(child, which) => sign_up(@kids[child], @room_ids[which], details_of(model.rooms[which]))
-    :answer(child, friend, activity, is_yes) =>
-      @kids[child].guardian.send(answering(@kids[child].id, @ids([friend]), [activity], is_yes))
+    :answer(child, friend, activity, is_yes) => {
+      Profile { nickname, age_group, .. } = model.profiles[friend]
+      shown = Description { nickname, age_group }
+      @kids[child].guardian.send(answering(@kids[child].id, @ids([friend]), [activity], is_yes, [
+        shown,
+      ]))
+    }
     :half_hour => wait(30m)
     :replan(which, change) =>
       replan(@host, @room_ids[which], details_of(changed(model.rooms[which], change)))

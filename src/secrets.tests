@@ -4,7 +4,7 @@ import calls { Edit, Seen }
 import server/scenarios { anonymous }
 import server/two_worlds
 import ./account { newcomer, signed_in }
-import ./approvals { agree, answering, approve, withdraw }
+import ./approvals { agree, answering, approve, approving, withdraw }
 import ./children { Kid, Profile, describe, kid, profile_now }
 import ./hosting { Details, castle, new_host, open_room, replan }
 import ./main { play }
@@ -80,12 +80,11 @@ test "only the two families know of an approval that changes nothing for a room"
     _ = room_for(hana, [mia, leo, zoe, kid("Di", "Ava")])
     approve(leo, mia, [:chat])
     leave_invitation_open(hana)
+    yes = approving(mia, [leo.id], [:chat])
     _ = worlds.secretly(
       owner: mia.guardian,
       outsiders: [hana, zoe.guardian, signed_in("admin")],
-      () => {
-        mia.guardian.post_call(answering(mia.id, [leo.id], [:chat], true))
-      },
+      () => { mia.guardian.post_call(yes) },
     )
   })
 }

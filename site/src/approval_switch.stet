@@ -6,6 +6,7 @@ import ../../share/activity { Activity }
 import ../../src/approvals { Choice, Friend }
 import ../../src/children { ShownChild }
 import ../../src/rooms { ShownRoom }
+import ./child_parts { description_of }
 
 // It moves only once the server has saved the change, so that a guardian never takes an approval
 // for withdrawn while it still stands.
@@ -23,6 +24,7 @@ pub view ApprovalSwitch(
     friend_ids: [friend.child.id],
     activities: [activity],
     is_approved: not @is_ours,
+    shown_as: [description_of(friend.child)],
   }
 
   live decision = calls.deciding_on(@choice)

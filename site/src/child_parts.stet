@@ -3,6 +3,7 @@ import locale
 import ../../share/names { nickname_key }
 import ../../share/profile { Animal }
 import ../../src/children { ShownChild }
+import ../../src/state { Description }
 
 pub view AnimalFace(animal: Animal) {
   <span class="animal" style.--hue="{Int(animal) * 137 + 55}" aria-hidden="true">
@@ -19,6 +20,15 @@ pub view ChildLabel(child: ShownChild) {
       <small>"{child.guardian}'s child · {child.profile.age_group.label}"</small>
     </div>
   </div>
+}
+
+// What a yes for this child goes by, so each button that approves has to show all of it.
+pub fn description_of(child: ShownChild) -> Description {
+  Description { nickname: child.profile.nickname, age_group: child.profile.age_group }
+}
+
+pub fn name_and_age(name: Str, child: ShownChild) -> Text {
+  "{name} is aged {child.profile.age_group.label}."
 }
 
 pub fn full_name(child: ShownChild) -> Text {

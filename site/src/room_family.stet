@@ -6,7 +6,7 @@ import ../../src/approvals { Choice }
 import ../../src/prospects { Prospect }
 import ../../src/rooms { ShownRoom }
 import ../../src/sign_ups
-import ./child_parts { full_name }
+import ./child_parts { description_of, full_name, name_among, name_and_age }
 import ./prospect_row { ProspectRow }
 
 pub view RoomFamily(room: ShownRoom) {
@@ -45,9 +45,10 @@ view FamilyButtons(room: ShownRoom, prospect: Prospect) {
 fn approve_all(take room: ShownRoom, take prospect: Prospect) {
   (activity, friends) = (room.offer.activity, prospect.to_approve)
   names = locale.list(friends.map(full_name))
+  ages = friends.map(it => name_and_age(name_among(it, friends), it)).join(" ")
   is_sure = await dialog.confirm(
     "Let {prospect.child.profile.nickname} {activity.name} with {names}?",
-    detail: "This holds for every room, until you withdraw it under Approvals.",
+    detail: "{ages} This holds for every room, until you withdraw it under Approvals.",
     accept: "Approve",
   )
   if is_sure {
@@ -57,6 +58,7 @@ fn approve_all(take room: ShownRoom, take prospect: Prospect) {
       friend_ids,
       activities: [activity],
       is_approved: true,
+      shown_as: friends.map(description_of),
     }
 
     // allow(unchecked-edit): this is a copy of what the question said, which no refresh changes.

@@ -11,7 +11,7 @@ import ../../src/notices { ShownNotice }
 import ../../src/people
 import ../../src/rooms { ShownRoom }
 import ../../src/state { Description }
-import ./child_parts { AnimalFace, name_among }
+import ./child_parts { AnimalFace, description_of, name_among, name_and_age }
 import ./room_parts { day_of }
 
 // The style sheet hides the list while it has no rows.
@@ -74,9 +74,10 @@ view AskRow(child: ShownChild, ask: Ask, friend_name: Str) {
     friend_ids: [ask.friend.id],
     activities: ask.activities,
     is_approved: true,
+    shown_as: [description_of(ask.friend)],
   }
 
-  // The other family can add to the question while it's being read.
+  // The other family can add to the question, or change their child, while it's being read.
   live decision = calls.deciding_on(@yes)
 
   fn decline() {
@@ -89,7 +90,8 @@ view AskRow(child: ShownChild, ask: Ask, friend_name: Str) {
     <div>
       <p>"May {@pair} {@activities} together?"</p>
       <small class="muted">
-        "{ask.friend.profile.nickname}'s guardian, {ask.friend.guardian}, has said yes."
+        "{ask.friend.profile.nickname}'s guardian, {ask.friend.guardian}, has said yes. "
+        {name_and_age(ask.friend.profile.nickname, ask.friend)}
       </small>
     </div>
     <div class="row">
