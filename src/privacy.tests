@@ -12,7 +12,7 @@ const without_proof = """
   children/remove friend_notices/dismiss hosting/cancel hosting/change hosting/set_up
   notices/dismiss people/invite people/let_in people/list people/set_disabled people/set_role
   people/withdraw reset/send_link reset/set_password sign_ups/join sign_ups/leave sign_ups/take_out
-  live session sign_out
+  waits/start waits/stop live session sign_out
   """
 
 test "each query is compared in two clubs that look alike, and for a newcomer" with scenarios {

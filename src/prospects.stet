@@ -10,6 +10,9 @@ import ./state { Room, State }
 // `would_end` has the further activities that the room would lose if this child joined.
 pub type Fit = inside | can_join(would_end: List<Activity>) | blocked(Obstacle)
 
+// `obstacle` is what's in the way.
+pub data ShownWait { turn: Int, obstacle: Obstacle? }
+
 // The lists have those inside with whom the planned activity isn't approved, by this family and by
 // theirs. A child can be in both.
 pub data Prospect {
@@ -17,6 +20,7 @@ pub data Prospect {
   fit: Fit,
   to_approve: List<ShownChild> = [],
   waiting_for: List<ShownChild> = [],
+  wait: ShownWait? = none,
 }
 
 pub fn for_child(
@@ -36,6 +40,7 @@ pub fn for_child(
   Prospect {
     child: children.shown(db, own.id, own.child),
     fit: fit(db, now, room_id, room, own),
+    wait: shown_wait(db, now, room_id, room, own),
     to_approve: others.filter(it => not it.approvals.ours.has(activity)).map(it => copy it.child),
 
     // For a brother or a sister, there's no other family to wait for.
@@ -45,6 +50,17 @@ pub fn for_child(
           and db.children.get(it.child.id)?.guardian_id != own.child.guardian_id
       )
       .map(it => copy it.child),
+  }
+}
+
+pub fn shown_wait(db: State, now: Moment, room_id: Str, room: Room, own: OwnChild) -> ShownWait? {
+  proved require db.has_room(room)
+
+  if room.has_begun(now) { return none }
+  wait = try db.waits.get((own.id, room_id))
+  ShownWait {
+    turn: db.turn_of(wait, room_id),
+    obstacle: admission.obstacle(db, now, room_id, room, own),
   }
 }
 

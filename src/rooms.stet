@@ -22,8 +22,10 @@ pub data ShownRoom {
   offer: Offer,
   places: Int,
   stage: Stage,
+  has_begun: Bool,
   further: List<Activity>,
   inside: List<ShownChild>,
+  waiting: Int,
   family: List<Prospect>,
 }
 
@@ -96,6 +98,8 @@ pub fn shown(db: State, viewer: Viewer, now: Moment, id: Str, room: Room) -> Sho
     offer: sign_ups.offer_of(id, room),
     places: room.plan.places,
     stage: stage(db, now, room),
+    has_begun: room.has_begun(now),
+    waiting: if room.has_begun(now) { 0 } else { db.count_waiting(id) },
     further: if room.is_over(now) { [] } else { agreement.further_activities(db, room) },
     family: access.family(db, viewer)
       .map(own => prospects.for_child(db, now, id, room, inside, own)),

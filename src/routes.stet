@@ -14,6 +14,7 @@ import ./reset
 import ./rooms
 import ./sign_ups
 import ./state { database }
+import ./waits
 
 // To keep one user from filling the server, add `calls_per_tenant` (`stet doc OVERLOAD`).
 pub fn config() -> http.Config {
@@ -35,6 +36,7 @@ pub fn add(edit router: backend.Router) {
   reset.add_routes(edit router)
   rooms.add_routes(edit router)
   sign_ups.add_routes(edit router)
+  waits.add_routes(edit router)
   backend.add_sign_out(edit router, database)
   router.background(() => account_mail.send_codes(database))
   router.background(() => account_mail.send_links(database))

@@ -42,15 +42,19 @@ export mutation join(user: User, edit db: State, edit tx: Tx, child_id: Text, se
   room_id = seen.value.room_id
   room = access.room(db, viewer, room_id)
   if room.children.has(own.id) { return }
-  seen.check_unchanged(
-    offer_of(room_id, room),
-    message: "The host has changed this room's plan. Check it, and try again.",
-  )
+  check_offer(seen, room)
   if admission.obstacle(db, tx.now, room_id, room, own) is some(found) {
     fail calls.invalid(explain(found, own.child.nickname, room.plan.activity))
   }
 
   db.rooms.put(room_id, Room { ..room, children: room.children + [own.id] })
+}
+
+pub fn check_offer(seen: Seen<Offer>, room: Room) {
+  seen.check_unchanged(
+    offer_of(seen.value.room_id, room),
+    message: "The host has changed this room's plan. Check it, and try again.",
+  )
 }
 
 fn explain(obstacle: Obstacle, nickname: Str, activity: Activity) -> Text {

@@ -11,6 +11,7 @@ import ../share/roles { Role }
 import ./answers { Answers }
 import ./notice_rules
 import ./room_rules
+import ./wait_rules
 
 // A form shows the message that follows each `where`.
 pub type UserName = Text
@@ -54,6 +55,8 @@ pub fn Plan.ends(self) -> Moment {
 pub data Room { host_id: Text, plan: Plan, children: List<Text> = [] }
   where children.size <= plan.places
 
+pub fn Room.has_begun(self, now: Moment) -> Bool { @plan.starts <= now }
+
 pub fn Room.is_over(self, now: Moment) -> Bool { @plan.ends() <= now }
 
 pub fn Room.without(self, child_id: Str) -> Room {
@@ -95,6 +98,18 @@ pub RoomIndexes is store.Indexes<Text, Room> {
       @child_day.add((child_id, day_of(room.plan.ends())))
     }
   }
+}
+
+pub const max_waits = 10
+
+// A child's place on a room's waiting list. Numbers go up across the whole club, so they would tell
+// of other families' waits, and are never shown.
+pub data Wait { number: Int }
+
+pub data WaitIndexes { room: store.Index<Text> }
+
+pub WaitIndexes is store.Indexes<(Text, Text), Wait> {
+  fn add_keys(edit self, key: (Text, Text), _wait: Wait) { @room.add(key.1) }
 }
 
 pub type RoomEvent = taken_out | moved | canceled
@@ -147,6 +162,10 @@ pub type State {
     Text,
     Text,
   ), Private<FriendNotice>, store.InMemory, FriendNoticeIndexes> = store.Table(),
+
+  // By a child's id and then a room's. A wait has ended if its room has begun, whatever is here.
+  pub waits: store.Table<(Text, Text), Wait, store.InMemory, WaitIndexes> = store.Table(),
+  pub last_wait_number: Int = 0,
 }
 
 pub State is store.Tables
@@ -201,6 +220,13 @@ pub fn State.coming_rooms_hosted_by(self, host_id: Str, now: Moment) -> List<Tex
     .map(((id, _)) => copy id)
 }
 
+pub fn State.count_waiting(self, room_id: Str) -> Int { @waits.count_by(it => it.room, room_id) }
+
+// The first on a room's list has turn 1.
+pub fn State.turn_of(self, wait: Wait, room_id: Str) -> Int {
+  @waits.all_with_key(it => it.room, room_id).values().count(other => other.number <= wait.number)
+}
+
 pub const database = saved_state.Database<State>.new()
 
 // Users sign in with an email address that they've shown is theirs. Their session is in a cookie.
@@ -231,6 +257,8 @@ pub State is saved_state.Stored {
       former_families,
       notices,
       friend_notices,
+      waits,
+      last_wait_number,
     } = after
 
     only_own_name = names.all_changes(before.names, (member_id, _, _) => member_id == tx.user_id)
@@ -394,6 +422,28 @@ pub State is saved_state.Stored {
       old_details_stay,
     )
     proved require kept_details
+
+    only_own_waits = waits.all_changes(before.waits, ((child_id, _), _, wait) => {
+      wait is none or before.children.get(child_id)?.guardian_id == tx.user_id
+    })
+
+    kept_own_waits =
+      tx.keeps_rule("only a child's guardian starts or changes their wait", only_own_waits)
+    proved require kept_own_waits
+
+    turns_stay = last_wait_number >= before.last_wait_number
+      and waits.all_changes(
+        before.waits,
+        (_, was, wait) => wait_rules.keeps_its_turn(before, after, was, wait),
+      )
+    kept_turns = tx.keeps_rule("a waiting list is in the order that they asked", turns_stay)
+    proved require kept_turns
+
+    waits_are_few = waits.all_changes(before.waits, ((child_id, _), was, _) => {
+      was is not none or waits.count_under(child_id) <= max_waits
+    })
+
+    tx.guard_rule("a child waits for ten rooms at most", waits_are_few)
 
     // The rules above look at just the rows that changed. This shows that that's enough.
     if not tx.skips_proof {

@@ -340,3 +340,46 @@ test "no change makes a room be over" {
   expect broken_rule("hana", :host, db => db.rooms.put(id, room_with([], starts_in: -60m)))
     == "no change makes a room be over"
 }
+
+// The same club, with Zoe waiting for Mia's room.
+fn state_with_wait() -> State {
+  var sample = sample_state()
+  start_wait(edit sample, "zoe")
+  sample
+}
+
+fn start_wait(edit db: State, child_id: Str, room_id: Str = "castle") {
+  db.last_wait_number += 1
+  db.waits.put((child_id, room_id), Wait { number: db.last_wait_number })
+}
+
+test "only a child's guardian starts or changes their wait" {
+  expect broken_rule("cy", db => start_wait(edit db, "zoe")) is none
+  expect broken_rule(each("ann", "hana"), :admin, db => start_wait(edit db, "zoe"))
+    == "only a child's guardian starts or changes their wait"
+}
+
+test "a waiting list is in the order that they asked" {
+  (rule, before) = ("a waiting list is in the order that they asked", state_with_wait())
+  expect broken_rule("bo", :guardian, before, db => start_wait(edit db, "leo")) is none
+  number = each(0, 2)
+  expect broken_rule("cy", :admin, before, db => db.waits.put(("zoe", "castle"), Wait { number }))
+    == rule
+  expect broken_rule("bo", :admin, before, db => db.waits.put(("leo", "castle"), Wait { number }))
+    == rule
+  expect broken_rule("bo", :admin, before, db => { db.last_wait_number = 0 }) == rule
+}
+
+test "a child waits for ten rooms at most" {
+  var before = sample_state()
+  for i in 1..=9 {
+    before.rooms.insert("{i}", room_with([]))
+    start_wait(edit before, "zoe", "{i}")
+  }
+
+  before.rooms.insert("10", room_with([]))
+  expect broken_rule("cy", :guardian, before, db => start_wait(edit db, "zoe")) is none
+  start_wait(edit before, "zoe", "10")
+  expect broken_rule("cy", :guardian, before, db => start_wait(edit db, "zoe"))
+    == "a child waits for ten rooms at most"
+}

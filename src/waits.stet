@@ -1,0 +1,58 @@
+// Putting a child on a room's waiting list, and taking them off it.
+import calls { Seen }
+import server/backend { Tx, User }
+import ./access { OwnChild }
+import ./admission
+import ./sign_ups { Offer }
+import ./state { State, Wait, max_waits }
+
+// Returns whether the child was simply signed up instead.
+export mutation start(
+  user: User,
+  edit db: State,
+  edit tx: Tx,
+  child_id: Text,
+  seen: Seen<Offer>,
+) -> Bool {
+  viewer = access.viewer(user)
+  own = access.own_child(db, viewer, child_id)
+  access.check_has_not_left(db, viewer)
+  room_id = seen.value.room_id
+  room = access.room(db, viewer, room_id)
+  if room.children.has(own.id) or admission.obstacle(db, tx.now, room_id, room, own) is none {
+    sign_ups.join(user, edit db, edit tx, child_id, seen)
+    return true
+  }
+
+  sign_ups.check_offer(seen, room)
+  if room.has_begun(tx.now) {
+    fail calls.invalid("This room has begun, so it has no waiting list.")
+  }
+
+  number = db.waits.get((own.id, room_id))?.number else new_number(edit db, tx.now, own)
+  db.waits.put((own.id, room_id), Wait { number })
+  false
+}
+
+fn new_number(edit db: State, now: Moment, own: OwnChild) -> Int {
+  // Nothing is saved as a room begins, so the waits that ended then may still have rows.
+  for key in db.waits.keys_in(:under(own.id)) {
+    if db.rooms.get(key.1) is some(room) and room.has_begun(now) { db.waits.remove(key) }
+  }
+
+  if db.waits.count_under(own.id) >= max_waits {
+    fail calls.invalid("{own.child.nickname} can't wait for more than {max_waits} rooms.")
+  }
+
+  db.last_wait_number += 1
+  db.last_wait_number
+}
+
+// A child who has just got the place keeps it.
+export mutation stop(user: User, edit db: State, edit tx: Tx, room_id: Text, child_id: Text) {
+  own = access.own_child(db, access.viewer(user), child_id)
+
+  // When its disk or its memory is full, the server keeps a reserve for such saves.
+  tx.allow_when_full()
+  db.waits.remove((own.id, room_id))
+}
