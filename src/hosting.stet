@@ -75,7 +75,7 @@ export mutation change(
   check_nobody_is_busy(db, viewer, tx.now, id, room, plan)
   db.rooms.put(id, Room { ..room, plan })
   db.directions.put(id, Private(id, details.directions))
-  if plan.starts != room.plan.starts or plan.minutes != room.plan.minutes {
+  if plan.is_moved_from(room.plan) {
     notices.send(edit db, edit tx, room.children, :moved, plan.title)
   }
 

@@ -60,7 +60,7 @@ claim never uses private_rows.Private.new except [
   approvals.set,
   hosting.set_up,
   hosting.change,
-  notices.send,
+  notices.tell,
   friend_notices.send,
 ]
 

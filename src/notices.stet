@@ -33,11 +33,20 @@ pub fn send(edit db: State, edit tx: Tx, child_ids: [Text], event: RoomEvent, ro
   for child_id in child_ids {
     invariant only_adds(old db, db)
 
-    child = db.children.get(child_id) else panic("a room has only children who are in the club")
-    if child.guardian_id == tx.user_id { continue }
-    notice = Notice { sent: tx.now, event, by_id: tx.user_id, nickname: child.nickname, room_title }
-    db.notices.insert((child.guardian_id, tx.new_id()), Private(child.guardian_id, notice))
+    if db.children.get(child_id)?.guardian_id != tx.user_id {
+      tell(edit db, edit tx, child_id, event, room_title)
+    }
   }
+}
+
+// Tells a child's guardian, whoever's doing it was.
+pub fn tell(edit db: State, edit tx: Tx, child_id: Str, event: RoomEvent, room_title: Str) {
+  claim only_adds(old db, db)
+
+  child =
+    db.children.get(child_id) else panic("only a child who is in the club has a place or a wait")
+  notice = Notice { sent: tx.now, event, by_id: tx.user_id, nickname: child.nickname, room_title }
+  db.notices.insert((child.guardian_id, tx.new_id()), Private(child.guardian_id, notice))
 }
 
 pub spec fn only_adds(before: State, after: State) -> Bool {

@@ -12,6 +12,7 @@ import ./answers { Answers }
 import ./notice_rules
 import ./room_rules
 import ./wait_rules
+import ./waiting_lists
 
 // A form shows the message that follows each `where`.
 pub type UserName = Text
@@ -49,6 +50,10 @@ pub fn Plan.ends(self) -> Moment {
   claim result.micros() == min(@starts.micros() + @minutes * 60_000_000, 1 << 59)
 
   @starts + 1m * @minutes
+}
+
+pub fn Plan.is_moved_from(self, earlier: Plan) -> Bool {
+  @starts != earlier.starts or @minutes != earlier.minutes
 }
 
 // `children` has the ids of those who are signed up, in the order that they joined.
@@ -106,13 +111,22 @@ pub const max_waits = 10
 // of other families' waits, and are never shown.
 pub data Wait { number: Int }
 
+// A child's id and then a room's.
+pub type WaitKey = (Text, Text)
+
 pub data WaitIndexes { room: store.Index<Text> }
 
-pub WaitIndexes is store.Indexes<(Text, Text), Wait> {
-  fn add_keys(edit self, key: (Text, Text), _wait: Wait) { @room.add(key.1) }
+pub WaitIndexes is store.Indexes<WaitKey, Wait> {
+  fn add_keys(edit self, key: WaitKey, _wait: Wait) { @room.add(key.1) }
 }
 
-pub type RoomEvent = taken_out | moved | canceled
+pub type RoomEvent =
+  | taken_out
+  | moved
+  | canceled
+  | moved_while_waiting
+  | canceled_while_waiting
+  | new_activity_while_waiting
 
 // A notice keeps the names that it needs, since it can outlast the room and the child.
 pub data Notice { sent: Moment, event: RoomEvent, by_id: Text, nickname: Text, room_title: Text }
@@ -163,8 +177,8 @@ pub type State {
     Text,
   ), Private<FriendNotice>, store.InMemory, FriendNoticeIndexes> = store.Table(),
 
-  // By a child's id and then a room's. A wait has ended if its room has begun, whatever is here.
-  pub waits: store.Table<(Text, Text), Wait, store.InMemory, WaitIndexes> = store.Table(),
+  // A wait ends as its room begins, but its row stays until a change comes across it.
+  pub waits: store.Table<WaitKey, Wait, store.InMemory, WaitIndexes> = store.Table(),
   pub last_wait_number: Int = 0,
 }
 
@@ -220,6 +234,12 @@ pub fn State.coming_rooms_hosted_by(self, host_id: Str, now: Moment) -> List<Tex
     .map(((id, _)) => copy id)
 }
 
+pub fn State.waits_of(self, child_id: Str) -> List<WaitKey> { @waits.keys_in(:under(child_id)) }
+
+pub fn State.waits_for(self, room_id: Str) -> List<WaitKey> {
+  @waits.all_with_key(it => it.room, room_id).keys()
+}
+
 pub fn State.count_waiting(self, room_id: Str) -> Int { @waits.count_by(it => it.room, room_id) }
 
 // The first on a room's list has turn 1.
@@ -244,6 +264,10 @@ pub State is saved_state.Stored {
   keeps_members = true
   keeps_jobs = true
   staff_role = Role.host.rank  // The lowest rank for an export that takes `Staff`.
+
+  fn add_to_change(before: State, edit after: State, edit tx: saved_state.Tx) {
+    waiting_lists.follow_change(before, edit after, edit tx)
+  }
 
   // This runs after every change, whichever mutation, job or sign-up made it. If a rule is broken,
   // nothing is saved. state.tests breaks each one on purpose.
@@ -444,6 +468,10 @@ pub State is saved_state.Stored {
     })
 
     tx.guard_rule("a child waits for ten rooms at most", waits_are_few)
+
+    waits_end = wait_rules.all_end_in_time(before, after, tx.now)
+    kept_ended = tx.keeps_rule("a wait ends with its room, its child or their family", waits_end)
+    proved require kept_ended
 
     // The rules above look at just the rows that changed. This shows that that's enough.
     if not tx.skips_proof {

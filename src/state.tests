@@ -383,3 +383,22 @@ test "a child waits for ten rooms at most" {
   expect broken_rule("cy", :guardian, before, db => start_wait(edit db, "zoe"))
     == "a child waits for ten rooms at most"
 }
+
+// `run_rules` runs `add_to_change` first, which would end these waits, so this asks the rule alone.
+fn leaves_wait(before: State, make_edit: fn(edit State)) -> Bool {
+  var after = copy before
+  make_edit(edit after)
+  not wait_rules.all_end_in_time(before, after, Moment.epoch())
+}
+
+test "a wait ends with its room, its child or their family" {
+  var before = state_with_wait()
+  later = room_with(["mia"], starts_in: 5h)
+  expect not leaves_wait(before, db => db.rooms.put("castle", later))
+  expect leaves_wait(before, db => db.rooms.remove("castle"))
+  expect leaves_wait(before, db => db.rooms.put("castle", room_with([], :chat)))
+  expect leaves_wait(before, db => remove_child(edit db, "zoe"))
+  expect leaves_wait(before, db => disable(edit db, "cy"))
+  before.rooms.put("castle", room_with(["mia"], starts_in: 0m))
+  expect leaves_wait(before, db => db.rooms.put("castle", later))
+}

@@ -1,9 +1,35 @@
 // The rules about waiting lists, which `State.rules` applies to every save.
-import ./state { State, Wait }
+import ./state { Room, State, Wait }
 
 // A wait keeps its number, and a new one goes behind every other.
 pub fn keeps_its_turn(before: State, after: State, old_wait: Wait?, new_wait: Wait?) -> Bool {
   wait = new_wait else return true
   was = old_wait else return before.last_wait_number < wait.number <= after.last_wait_number
   wait.number == was.number
+}
+
+pub fn all_end_in_time(before: State, after: State, now: Moment) -> Bool {
+  after.rooms.all_changes(before.rooms, (id, was, room) => {
+    is_still_on_offer(now, was, room) or after.waits_for(id).is_empty()
+  })
+    and after.children.all_changes(before.children, (id, _, child) => {
+      child is not none or after.waits_of(id).is_empty()
+    })
+    and after.former_families.all_changes(before.former_families, (id, _, since) => {
+      since is none or has_no_wait(after, id)
+    })
+}
+
+// Whether a room that has changed is still the one that families were waiting for.
+fn is_still_on_offer(now: Moment, old_room: Room?, new_room: Room?) -> Bool {
+  was = old_room else return false
+  room = new_room else return false
+  now < was.plan.starts and room.plan.activity == was.plan.activity
+}
+
+fn has_no_wait(db: State, guardian_id: Str) -> Bool {
+  db.children
+    .all_with_key(it => it.guardian, guardian_id)
+    .keys()
+    .all(id => db.waits_of(id).is_empty())
 }

@@ -35,12 +35,8 @@ export mutation start(
 }
 
 fn new_number(edit db: State, now: Moment, own: OwnChild) -> Int {
-  // Nothing is saved as a room begins, so the waits that ended then may still have rows.
-  for key in db.waits.keys_in(:under(own.id)) {
-    if db.rooms.get(key.1) is some(room) and room.has_begun(now) { db.waits.remove(key) }
-  }
-
-  if db.waits.count_under(own.id) >= max_waits {
+  standing = db.waits_of(own.id).count(key => db.rooms.get(key.1)?.has_begun(now) == false)
+  if standing >= max_waits {
     fail calls.invalid("{own.child.nickname} can't wait for more than {max_waits} rooms.")
   }
 
