@@ -1,7 +1,7 @@
 // Whether a child can join a room.
 import ./access { OwnChild }
 import ./agreement { has_approved }
-import ./state { Plan, Room, State }
+import ./state { Plan, Room, State, WaitKey }
 
 // `busy` has the name of the other room that the child is in at that time.
 pub type Obstacle = over | busy(title: Text) | full | paused | not_approved
@@ -48,6 +48,18 @@ pub spec fn can_join(db: State, now: Moment, room_id: Str, room: Room, child_id:
         or (has_approved(db, child_id, other, room.plan.activity)
           and has_approved(db, other, child_id, room.plan.activity))
     }
+}
+
+// Whether a waiting child could have the place now.
+pub fn can_be_met(db: State, now: Moment, key: WaitKey) -> Bool {
+  (child_id, room_id) = key
+  room = db.rooms.get(room_id) else return false
+  db.waits.has(key)
+    and not room.has_begun(now)
+    and not room.children.has(child_id)
+    and room.children.size < room.plan.places
+    and clash(db, now, room_id, room.plan, child_id) is none
+    and agreement.allows(db, room.children + [child_id], room.plan.activity)
 }
 
 // The plan of another room that the child is in, and that overlaps this one. A room that's

@@ -50,9 +50,13 @@ claim never uses agreement.is_agreed except [
   access.pair_in_room,
   access.pause_enders,
   admission.obstacle,
+  admission.can_be_met,
   prospects.fit,
   state.State.rules,
 ]
+
+// Other code could ask this about another family's child, and so find out whose yes is missing.
+claim never uses admission.can_be_met except [state.State.add_to_change]
 
 // Only these can make a private row. Other code could approve what no guardian had chosen, or find
 // out what's in a row by comparing it with a guess.

@@ -45,7 +45,10 @@ pub fn tell(edit db: State, edit tx: Tx, child_id: Str, event: RoomEvent, room_t
 
   child =
     db.children.get(child_id) else panic("only a child who is in the club has a place or a wait")
-  notice = Notice { sent: tx.now, event, by_id: tx.user_id, nickname: child.nickname, room_title }
+
+  // Who freed a place isn't even saved.
+  by_id: Text = if event is :got_place { "" } else { tx.user_id }
+  notice = Notice { sent: tx.now, event, by_id, nickname: child.nickname, room_title }
   db.notices.insert((child.guardian_id, tx.new_id()), Private(child.guardian_id, notice))
 }
 

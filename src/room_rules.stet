@@ -4,6 +4,7 @@ import server/saved_state { Tx }
 import ../share/roles { Role }
 import ./agreement
 import ./state { Room, State }
+import ./wait_rules
 
 pub fn is_in_charge(tx: Tx, room: Room) -> Bool {
   tx.role >= Role.admin.rank or (tx.role >= Role.host.rank and room.host_id == tx.user_id)
@@ -31,10 +32,20 @@ pub fn joining_keeps_activity(after: State, old_room: Room?, new_room: Room?) ->
     or agreement.allows(after, room.children, room.plan.activity)
 }
 
-pub fn only_guardian_signs_up(before: State, tx: Tx, old_room: Room?, new_room: Room?) -> Bool {
+// A wait is the guardian's own sign-up, for the activity that they saw, until the room begins.
+pub fn only_guardian_signs_up(
+  before: State,
+  tx: Tx,
+  room_id: Str,
+  old_room: Room?,
+  new_room: Room?,
+) -> Bool {
   room = new_room else return true
   room.children.all(id => {
-    is_inside(old_room, id) or (is_guardian(before, tx, id) and tx.now < room.plan.ends())
+    is_inside(old_room, id)
+      or (is_guardian(before, tx, id) and tx.now < room.plan.ends())
+      or (before.waits.has((id, room_id))
+        and wait_rules.is_still_on_offer(tx.now, old_room, new_room))
   })
 }
 

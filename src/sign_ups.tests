@@ -9,7 +9,7 @@ import ./rooms
 
 with scenarios
 
-fn joining(child: Kid, room_id: Str, planned: Details) -> ExportCall<()> {
+pub fn joining(child: Kid, room_id: Str, planned: Details) -> ExportCall<()> {
   Details { activity, starts, minutes, .. } = planned
   offer = Offer { room_id, activity, starts, ends: starts + 1m * minutes }
   Server.sign_ups.join(child.id, Seen.of(offer))

@@ -127,6 +127,7 @@ pub type RoomEvent =
   | moved_while_waiting
   | canceled_while_waiting
   | new_activity_while_waiting
+  | got_place
 
 // A notice keeps the names that it needs, since it can outlast the room and the child.
 pub data Notice { sent: Moment, event: RoomEvent, by_id: Text, nickname: Text, room_title: Text }
@@ -352,7 +353,7 @@ pub State is saved_state.Stored {
 
     own_sign_ups = rooms.all_changes(
       before.rooms,
-      (_, was, room) => room_rules.only_guardian_signs_up(before, tx, was, room),
+      (id, was, room) => room_rules.only_guardian_signs_up(before, tx, id, was, room),
     )
     kept_sign_ups =
       tx.keeps_rule("only their guardian signs a child up, before the end", own_sign_ups)

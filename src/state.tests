@@ -360,7 +360,9 @@ test "only a child's guardian starts or changes their wait" {
 }
 
 test "a waiting list is in the order that they asked" {
-  (rule, before) = ("a waiting list is in the order that they asked", state_with_wait())
+  rule = "a waiting list is in the order that they asked"
+  var before = state_with_wait()
+  before.approvals.remove(("leo", "mia"))  // Otherwise Leo would get the place at once.
   expect broken_rule("bo", :guardian, before, db => start_wait(edit db, "leo")) is none
   number = each(0, 2)
   expect broken_rule("cy", :admin, before, db => db.waits.put(("zoe", "castle"), Wait { number }))
@@ -373,11 +375,11 @@ test "a waiting list is in the order that they asked" {
 test "a child waits for ten rooms at most" {
   var before = sample_state()
   for i in 1..=9 {
-    before.rooms.insert("{i}", room_with([]))
+    before.rooms.insert("{i}", room_with(["mia"], starts_in: 2h * i))
     start_wait(edit before, "zoe", "{i}")
   }
 
-  before.rooms.insert("10", room_with([]))
+  before.rooms.insert("10", room_with(["mia"], starts_in: 20h))
   expect broken_rule("cy", :guardian, before, db => start_wait(edit db, "zoe")) is none
   start_wait(edit before, "zoe", "10")
   expect broken_rule("cy", :guardian, before, db => start_wait(edit db, "zoe"))
@@ -401,4 +403,15 @@ test "a wait ends with its room, its child or their family" {
   expect leaves_wait(before, db => disable(edit db, "cy"))
   before.rooms.put("castle", room_with(["mia"], starts_in: 0m))
   expect leaves_wait(before, db => db.rooms.put("castle", later))
+}
+
+test "a wait counts as the guardian's own sign-up, until its room begins" {
+  var before = sample_state()
+  start_wait(edit before, "leo")
+  expect broken_rule("ann", :guardian, before, db => db.rooms.put("castle", room_with([
+    "mia", "leo",
+  ]))) is none
+  before.rooms.put("castle", room_with(["mia"], starts_in: 0m))
+  expect broken_rule("hana", :host, before, db => db.rooms.put("castle", room_with(["mia", "leo"])))
+    == "only their guardian signs a child up, before the end"
 }

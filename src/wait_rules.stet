@@ -21,7 +21,7 @@ pub fn all_end_in_time(before: State, after: State, now: Moment) -> Bool {
 }
 
 // Whether a room that has changed is still the one that families were waiting for.
-fn is_still_on_offer(now: Moment, old_room: Room?, new_room: Room?) -> Bool {
+pub fn is_still_on_offer(now: Moment, old_room: Room?, new_room: Room?) -> Bool {
   was = old_room else return false
   room = new_room else return false
   now < was.plan.starts and room.plan.activity == was.plan.activity

@@ -2,31 +2,41 @@
 // so no mutation has to remember them.
 import server/saved_state { Tx }
 import server/store
+import ./admission
 import ./notices
-import ./state { State, WaitKey }
+import ./state { Room, State, WaitKey }
 
 pub fn follow_change(before: State, edit db: State, edit tx: Tx) {
   if db.waits.size() == 0 { return }
-  for key in affected_waits(before, db) {
+  affected = affected_waits(before, db)
+  for key in affected {
     send_news(before, edit db, edit tx, key)
     if has_ended(before, db, tx.now, key) { db.waits.remove(key) }
   }
+
+  fill_places(edit db, edit tx, affected)
 }
 
 // The waits that a change can have made a difference to. A club has too many to try them all.
-fn affected_waits(before: State, after: State) -> Set<WaitKey> {
-  room_ids = changed_keys(before.rooms, after.rooms)
-  child_ids = changed_keys(before.children, after.children)
+fn affected_waits(before: State, after: State) -> List<WaitKey> {
+  changed_rooms = changed_keys(before.rooms, after.rooms)
+  answered_for = distinct(changed_keys(before.approvals, after.approvals).map(key => copy key.0))
+  room_ids = changed_rooms + answered_for.flat_map(id => after.rooms_of(id).map(it => copy it.0))
+  child_ids = answered_for
+    + changed_rooms.flat_map(id => before.rooms.get(id)?.children else [])
+    + changed_keys(before.children, after.children)
     + changed_keys(before.waits, after.waits).map(key => copy key.0)
     + changed_keys(before.former_families, after.former_families)
       .flat_map(id => after.children.all_with_key(it => it.guardian, id).keys())
-  Set.of(waits_on(after, room_ids, child_ids))
+  distinct(waits_on(after, distinct(room_ids), distinct(child_ids)))
 }
 
 // The waits for these rooms, and the waits of these children.
 fn waits_on(db: State, room_ids: [Text], child_ids: [Text]) -> List<WaitKey> {
   room_ids.flat_map(id => db.waits_for(id)) + child_ids.flat_map(id => db.waits_of(id))
 }
+
+fn distinct<T: Key + Copy + Owned>(items: [T]) -> List<T> { Set.of(items).into_list() }
 
 fn changed_keys<K: store.SavedKey, V: Equal + Copy + Owned, By: store.Indexes<K, V>>(
   before: store.Table<K, V, store.InMemory, By>,
@@ -65,4 +75,18 @@ fn send_news(before: State, edit db: State, edit tx: Tx, key: WaitKey) {
       notices.send(edit db, edit tx, [child_id], :moved_while_waiting, room.plan.title)
     some(_) => {}
   }
+}
+
+fn fill_places(edit db: State, edit tx: Tx, candidates: [WaitKey]) {
+  for key in candidates.sorted_by(key => db.waits.get(key)?.number else 0) {
+    if admission.can_be_met(db, tx.now, key) { give_place(edit db, edit tx, key) }
+  }
+}
+
+fn give_place(edit db: State, edit tx: Tx, key: WaitKey) {
+  (child_id, room_id) = key
+  room = db.rooms.get(room_id) else panic("a wait that can be met has a room")
+  db.waits.remove(key)
+  db.rooms.put(room_id, Room { ..room, children: room.children + [child_id] })
+  notices.tell(edit db, edit tx, child_id, :got_place, room.plan.title)
 }

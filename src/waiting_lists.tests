@@ -1,13 +1,15 @@
 import calls { Seen }
-import server/scenarios { stored_rows, wait }
+import tasks
+import server/scenarios { power_loss, start, stored_rows, wait }
 import ./account { signed_in }
+import ./approvals { agree, approve, withdraw }
 import ./children { Kid, add_child, remove_child }
 import ./hosting { Details, in_march, replan }
 import ./main { play }
 import ./people { id_of }
-import ./sign_ups { sign_up }
+import ./sign_ups { joining, sign_up, taking_out }
 import ./state { RoomEvent }
-import ./waits { Planned, families, tomorrow, turns, wait_for }
+import ./waits { Planned, families, tomorrow, turns, wait_for, wait_of, waiting }
 import ./rooms
 
 with scenarios
@@ -112,5 +114,148 @@ test "a wait ends for good when its child is removed, or their family is disable
     set_disabled("Di", false)
     expect turns([Kid { ..club.ava, guardian: signed_in("Di") }, club.kit], karts) == [none, 1]
     expect stored_rows("waits").size == 1
+  })
+}
+
+test "a freed place goes to the first who is waiting, and not to a sign-up at the same moment" {
+  play(() => {
+    club = families()
+    karts = club.karts()
+    for child in [club.mia, club.ava] { wait_for(child, karts) }
+    simulate(only: [], () => {
+      _ = tasks.map_index(2, i => {
+        if i == 0 {
+          leave(club.leo, karts)
+        } else {
+          expect club.kit.guardian.post_call(joining(club.kit, karts.id, karts.details))
+            .contains("This room is full.")
+        }
+      })
+    })
+
+    expect club.inside(karts) == ["Zoe", "Mia"] and turns([club.mia, club.ava], karts) == [none, 1]
+    expect club.mia.guardian.send(Server.notices.mine()).map(it => (it.event, copy it.by))
+      == [(:got_place, "")]
+    expect club.mia.guardian.send(Server.rooms.one(karts.id)).directions is not none
+  })
+}
+
+test "when two ask as a place is freed, one gets it, and never ahead of an older wait" {
+  has_older = each(true, false)
+  play(() => {
+    club = families()
+    (karts, rivals) = (club.karts(), [club.ava, club.kit])
+    if has_older { wait_for(club.mia, karts) }
+    simulate(only: [], () => {
+      _ = tasks.map_index(3, i => {
+        if i == 2 {
+          leave(club.leo, karts)
+        } else {
+          _ = rivals[i].guardian.send(waiting(rivals[i], karts))
+        }
+      })
+    })
+
+    outcome = (club.inside(karts)[1], turns(rivals, karts))
+    if has_older {
+      expect outcome == ("Mia", [1, 2]) or outcome == ("Mia", [2, 1])
+    } else {
+      expect outcome == ("Ava", [none, 1]) or outcome == ("Kit", [1, none])
+    }
+  })
+}
+
+test "a child who lacks a yes keeps their turn, holds up nobody, and gets in once it's given" {
+  play(() => {
+    club = families()
+    karts = club.karts()
+    withdraw(club.zoe, club.mia, [:build])
+    for child in [club.mia, club.ava] { wait_for(child, karts) }
+    leave(club.leo, karts)
+    expect club.inside(karts) == ["Zoe", "Ava"]
+    expect wait_of(club.mia, karts) is some(held) and held.turn == 1 and held.obstacle == :full
+    replan(club.host, karts.id, Details { ..karts.details, places: 3 })
+    expect club.inside(karts).size == 2 and wait_of(club.mia, karts)?.obstacle == :not_approved
+    approve(club.zoe, club.mia, [:build])
+    expect club.inside(karts) == ["Zoe", "Ava", "Mia"]
+  })
+}
+
+test "new places go only to those who are approved with the children just placed" {
+  play(() => {
+    club = families()
+    karts = club.karts()
+    withdraw(club.mia, club.ava, [:build])
+    for child in [club.mia, club.ava, club.kit] { wait_for(child, karts) }
+    replan(club.host, karts.id, Details { ..karts.details, places: 5 })
+    expect club.inside(karts) == ["Leo", "Zoe", "Mia", "Kit"] and turns([club.ava], karts) == [1]
+    expect club.host.send(Server.rooms.one(karts.id)).room.stage is :open
+  })
+}
+
+test "the end of a pause lets a waiting child in" {
+  play(() => {
+    club = families()
+    castle = club.room(Details { ..tomorrow("Castle"), places: 4 }, [club.leo, club.zoe])
+    withdraw(club.leo, club.zoe, [:build])
+    wait_for(club.mia, castle)
+    expect wait_of(club.mia, castle)?.obstacle == :paused
+    if each(true, false) {
+      club.host.send(taking_out(club.zoe, castle.id, [club.leo, club.zoe], is_paused: true))
+      expect club.inside(castle) == ["Leo", "Mia"]
+      wait_for(club.zoe, castle)
+    }
+
+    approve(club.leo, club.zoe, [:build])
+    expect club.inside(castle).sorted() == ["Leo", "Mia", "Zoe"] and club.count_waiting(castle) == 0
+  })
+}
+
+test "a clash ends when the other room is left, moved, shortened or canceled" {
+  play(() => {
+    club = families()
+    (castle, karts) =
+      (club.room(tomorrow("Castle", "15:30"), [club.mia]), club.room(tomorrow("Karts"), []))
+    wait_for(club.mia, karts)
+    match each(0..4) {
+      0 => leave(club.mia, castle)
+      1 => replan(club.host, castle.id, tomorrow("Castle", "17:00"))
+      2 => replan(club.host, castle.id, Details { ..castle.details, minutes: 30 })
+      else => club.host.send(Server.hosting.cancel(castle.id, Seen.of(1)))
+    }
+
+    expect club.inside(karts) == ["Mia"]
+  })
+}
+
+test "places are given once all of a change is done, and the club's oldest wait goes first" {
+  play(() => {
+    club = families()
+    (lia, ben) = (club.leo.sibling("Lia"), club.leo.sibling("Ben"))
+    agree([lia, ben, club.mia, club.zoe, club.ava], [:build])
+    (stories, karts) = (club.room(tomorrow("Stories"), [lia, club.ava]), club.karts())
+    wait_for(ben, karts)
+    for room in [karts, stories] { wait_for(club.mia, room) }
+    set_disabled("Bo", true)
+    expect club.inside(karts) == ["Zoe", "Mia"] and club.inside(stories) == ["Ava"]
+    expect wait_of(club.mia, stories)?.obstacle == :busy("Karts")
+    set_disabled("Bo", false)
+    expect club.count_waiting(karts) == 0
+    leave(club.mia, karts)
+    expect club.inside(karts) == ["Zoe"] and club.inside(stories) == ["Ava", "Mia"]
+    expect news_for(club.mia) == [(:got_place, "Karts"), (:got_place, "Stories")]
+  })
+}
+
+test "whatever fails, a departure and the place that it passes on are saved together" {
+  play(() => {
+    club = families()
+    karts = club.karts()
+    wait_for(club.mia, karts)
+    _ = simulate(() => club.leo.guardian.post_call(Server.sign_ups.leave(karts.id, club.leo.id)))
+    power_loss()
+    start([])
+    outcome = (club.inside(karts), club.count_waiting(karts), news_for(club.mia).size)
+    expect outcome == (["Leo", "Zoe"], 1, 0) or outcome == (["Zoe", "Mia"], 0, 1)
   })
 }
