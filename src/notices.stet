@@ -47,7 +47,7 @@ pub fn tell(edit db: State, edit tx: Tx, child_id: Str, event: RoomEvent, room_t
     db.children.get(child_id) else panic("only a child who is in the club has a place or a wait")
 
   // Who freed a place isn't even saved.
-  by_id: Text = if event is :got_place { "" } else { tx.user_id }
+  by_id: Text = if event is :got_place | :gave_up { "" } else { tx.user_id }
   notice = Notice { sent: tx.now, event, by_id, nickname: child.nickname, room_title }
   db.notices.insert((child.guardian_id, tx.new_id()), Private(child.guardian_id, notice))
 }

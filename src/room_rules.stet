@@ -51,13 +51,18 @@ pub fn only_guardian_signs_up(
 
 pub fn only_guardian_or_host_takes_out(
   before: State,
+  after: State,
   tx: Tx,
+  room_id: Str,
   old_room: Room?,
   new_room: Room?,
 ) -> Bool {
   was = old_room else return true
-  is_in_charge(tx, was)
-    or was.children.all(id => is_inside(new_room, id) or is_guardian(before, tx, id))
+  is_in_charge(tx, was) or was.children.all(id => {
+    is_inside(new_room, id)
+      or is_guardian(before, tx, id)
+      or (tx.now < was.plan.starts and wait_rules.is_traded(before, after, id, room_id))
+  })
 }
 
 // This doesn't ask `admission.clash`, or one slip there would get past the sign-up and the rule. A

@@ -29,7 +29,7 @@ export mutation join(user: User, edit db: State, edit tx: Tx, child_id: Text, se
       and asked is some(was)
       and (was.children.has(child_id)
         or (seen.value == offer_of(seen.value.room_id, was)
-          and admission.can_join(old db, old tx.now, seen.value.room_id, was, child_id))))
+          and admission.can_join(old db, old tx.now, seen.value.room_id, was, child_id, []))))
   claim if succeeds {
     db.rooms.row(seen.value.room_id) is some(joined) and joined.children.has(child_id)
   }

@@ -108,8 +108,9 @@ pub RoomIndexes is store.Indexes<Text, Room> {
 pub const max_waits = 10
 
 // A child's place on a room's waiting list. Numbers go up across the whole club, so they would tell
-// of other families' waits, and are never shown.
-pub data Wait { number: Int }
+// of other families' waits, and are never shown. `gives_up` has the ids of the rooms that the
+// guardian would give up for it.
+pub data Wait { number: Int, gives_up: List<Text> = [] }
 
 // A child's id and then a room's.
 pub type WaitKey = (Text, Text)
@@ -128,6 +129,7 @@ pub type RoomEvent =
   | canceled_while_waiting
   | new_activity_while_waiting
   | got_place
+  | gave_up
 
 // A notice keeps the names that it needs, since it can outlast the room and the child.
 pub data Notice { sent: Moment, event: RoomEvent, by_id: Text, nickname: Text, room_title: Text }
@@ -361,7 +363,9 @@ pub State is saved_state.Stored {
 
     fair_removals = rooms.all_changes(
       before.rooms,
-      (_, was, room) => room_rules.only_guardian_or_host_takes_out(before, tx, was, room),
+      (id, was, room) => room_rules.only_guardian_or_host_takes_out(
+        before, after, tx, id, was, room,
+      ),
     )
     kept_removals =
       tx.keeps_rule("only their guardian or the host takes a child out", fair_removals)

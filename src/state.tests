@@ -415,3 +415,27 @@ test "a wait counts as the guardian's own sign-up, until its room begins" {
   expect broken_rule("hana", :host, before, db => db.rooms.put("castle", room_with(["mia", "leo"])))
     == "only their guardian signs a child up, before the end"
 }
+
+test "a wait counts as the guardian's own take-out only if they chose that, and got a place" {
+  rule = "only their guardian or the host takes a child out"
+  (is_chosen, gets_place, starts_in) = (each(true, false), each(true, false), each(0m, 1m))
+  var before = sample_state()
+  before.rooms.put("castle", room_with(["mia"], starts_in: starts_in))
+  before.rooms.put("karts", room_with([], starts_in: 30m))
+  before.waits.put(("mia", "karts"), Wait {
+    number: 0,
+    gives_up: if is_chosen { ["castle"] } else { [] },
+  })
+
+  broken = broken_rule("bo", :guardian, before, db => {
+    db.waits.remove(("mia", "karts"))
+    db.rooms.put("castle", room_with([], starts_in: starts_in))
+    if gets_place { db.rooms.put("karts", room_with(["mia"], starts_in: 30m)) }
+  })
+
+  if is_chosen and gets_place and starts_in > 0m {
+    expect broken is none
+  } else {
+    expect broken == rule
+  }
+}

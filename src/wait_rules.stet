@@ -8,6 +8,14 @@ pub fn keeps_its_turn(before: State, after: State, old_wait: Wait?, new_wait: Wa
   wait.number == was.number
 }
 
+// The child's guardian chose to give this room up for a wait that's now over, and the child has a
+// place that they were waiting for. Those can be two waits, if one save moves them twice.
+pub fn is_traded(before: State, after: State, child_id: Str, room_id: Str) -> Bool {
+  ended = before.waits_of(child_id).filter(key => not after.waits.has(key))
+  ended.any(key => before.waits.get(key) is some(wait) and wait.gives_up.has(room_id))
+    and ended.any(key => after.rooms.get(key.1) is some(room) and room.children.has(child_id))
+}
+
 pub fn all_end_in_time(before: State, after: State, now: Moment) -> Bool {
   after.rooms.all_changes(before.rooms, (id, was, room) => {
     is_still_on_offer(now, was, room) or after.waits_for(id).is_empty()

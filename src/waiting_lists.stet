@@ -1,5 +1,6 @@
 // What a change does to the waiting lists. This runs at the end of every change, in the same save,
 // so no mutation has to remember them.
+import sorted
 import server/saved_state { Tx }
 import server/store
 import ./admission
@@ -77,16 +78,45 @@ fn send_news(before: State, edit db: State, edit tx: Tx, key: WaitKey) {
   }
 }
 
+// The waits that are still to be tried, by their numbers.
+type Queue = sorted.SortedMap<(Int, WaitKey), ()>
+
+// A wait that can't be met is dropped from the queue, and comes back if a place that's given up
+// could help it.
 fn fill_places(edit db: State, edit tx: Tx, candidates: [WaitKey]) {
-  for key in candidates.sorted_by(key => db.waits.get(key)?.number else 0) {
-    if admission.can_be_met(db, tx.now, key) { give_place(edit db, edit tx, key) }
+  var queue: Queue = sorted.SortedMap.new()
+  enqueue(db, edit queue, candidates)
+  while next_to_meet(db, tx.now, edit queue) is some(key) {
+    given_up = give_place(edit db, edit tx, key)
+    enqueue(db, edit queue, waits_on(db, given_up, [key.0]))
   }
 }
 
-fn give_place(edit db: State, edit tx: Tx, key: WaitKey) {
+fn enqueue(db: State, edit queue: Queue, keys: [WaitKey]) {
+  for key in keys {
+    if db.waits.get(key) is some(wait) { _ = queue.put((wait.number, key), ()) }
+  }
+}
+
+fn next_to_meet(db: State, now: Moment, edit queue: Queue) -> WaitKey? {
+  loop {
+    (_, key) = (try queue.pop_first()).key
+    if admission.can_be_met(db, now, key) { return key }
+  }
+}
+
+// Returns the ids of the rooms that the child gave up for it.
+fn give_place(edit db: State, edit tx: Tx, key: WaitKey) -> List<Text> {
   (child_id, room_id) = key
   room = db.rooms.get(room_id) else panic("a wait that can be met has a room")
+  others = admission.other_rooms(db, tx.now, room_id, room.plan, child_id)
+  for (id, other) in others {
+    db.rooms.put(id, other.without(child_id))
+    notices.tell(edit db, edit tx, child_id, :gave_up, other.plan.title)
+  }
+
   db.waits.remove(key)
   db.rooms.put(room_id, Room { ..room, children: room.children + [child_id] })
   notices.tell(edit db, edit tx, child_id, :got_place, room.plan.title)
+  others.map(it => copy it.0)
 }

@@ -9,7 +9,7 @@ import ./main { play }
 import ./people { id_of }
 import ./sign_ups { joining, sign_up, taking_out }
 import ./state { RoomEvent }
-import ./waits { Planned, families, tomorrow, turns, wait_for, wait_of, waiting }
+import ./waits { Families, Planned, families, tomorrow, turns, wait_for, wait_of, waiting }
 import ./rooms
 
 with scenarios
@@ -257,5 +257,95 @@ test "whatever fails, a departure and the place that it passes on are saved toge
     start([])
     outcome = (club.inside(karts), club.count_waiting(karts), news_for(club.mia).size)
     expect outcome == (["Leo", "Zoe"], 1, 0) or outcome == (["Zoe", "Mia"], 0, 1)
+  })
+}
+
+// Castle overlaps Karts, and is full with Mia and Kit. Ava waits for it.
+fn castle_and_karts(club: Families) -> (Planned, Planned) {
+  castle = club.room(tomorrow("Castle", "15:30"), [club.mia, club.kit])
+  wait_for(club.ava, castle)
+  (castle, club.karts())
+}
+
+fn would_give_up(child: Kid, room: Planned) -> List<Text>? {
+  wait_of(child, room)?.gives_up.map(it => copy it.title)
+}
+
+test "a child leaves their second choice only on getting the place, and it's passed on" {
+  play(() => {
+    club = families()
+    (castle, karts) = castle_and_karts(club)
+    wait_for(club.mia, karts, gives_up: [castle])
+    expect club.inside(castle) == ["Mia", "Kit"] and would_give_up(club.mia, karts) == ["Castle"]
+    expect wait_of(club.mia, karts)?.obstacle == :full
+    leave(club.leo, karts)
+    expect club.inside(karts) == ["Zoe", "Mia"] and club.inside(castle) == ["Kit", "Ava"]
+    expect news_for(club.mia) == [(:gave_up, "Castle"), (:got_place, "Karts")]
+    expect news_for(club.ava) == [(:got_place, "Castle")]
+    for child in [club.mia, club.ava] {
+      expect child.guardian.send(Server.notices.mine()).all(it => it.by == "")
+    }
+  })
+}
+
+test "a room that's kept, or that has begun, keeps a child waiting" {
+  play(() => {
+    club = families()
+    (castle, karts) = castle_and_karts(club)
+    wait_for(club.mia, karts, gives_up: [castle])
+    if each(true, false) { wait_for(club.mia, karts) } else { wait(30h + 40m) }
+    leave(club.leo, karts)
+    expect club.inside(karts) == ["Zoe"] and club.inside(castle) == ["Mia", "Kit"]
+    expect wait_of(club.mia, karts)?.obstacle == :busy("Castle")
+    expect would_give_up(club.mia, karts) == [] and news_for(club.ava) == []
+  })
+}
+
+test "choosing again to give a room up takes a free place at once" {
+  play(() => {
+    club = families()
+    (castle, karts) = castle_and_karts(club)
+    wait_for(club.mia, karts)
+    leave(club.leo, karts)
+    expect club.mia.guardian.send(waiting(club.mia, karts, gives_up: [castle]))
+    expect club.inside(karts) == ["Zoe", "Mia"] and club.inside(castle) == ["Kit", "Ava"]
+  })
+}
+
+test "a child gives up only the rooms that were chosen, and that still overlap" {
+  play(() => {
+    club = families()
+    (castle, karts) = castle_and_karts(club)
+    songs = club.room(tomorrow("Songs", "16:30"), [])
+    wait_for(club.mia, karts, gives_up: [castle, songs])  // She isn't in Songs yet.
+    sign_up(club.mia, songs.id, songs.details)
+    leave(club.leo, karts)
+    expect wait_of(club.mia, karts)?.obstacle == :busy("Songs")
+    replan(club.host, castle.id, tomorrow("Castle", "15:00"))
+    expect would_give_up(club.mia, karts) == []
+    leave(club.mia, songs)
+    expect club.inside(karts) == ["Zoe", "Mia"] and club.inside(castle) == ["Mia", "Kit"]
+  })
+}
+
+test "a place that's given up goes to an older wait that was passed over in the same step" {
+  play(() => {
+    club = families()
+    (castle, karts) = castle_and_karts(club)
+    wait_for(club.mia, karts, gives_up: [castle])
+    wait_for(club.zoe, castle, gives_up: [karts])
+    wait_for(club.ava, karts)
+    replan(club.host, karts.id, Details { ..karts.details, places: 4 })
+    expect club.inside(castle) == ["Kit", "Ava"] and club.inside(karts) == ["Leo", "Zoe", "Mia"]
+  })
+}
+
+test "two children who each wait for the other's place aren't swapped" {
+  play(() => {
+    club = families()
+    (castle, karts) = castle_and_karts(club)
+    wait_for(club.mia, karts, gives_up: [castle])
+    wait_for(club.zoe, castle, gives_up: [karts])
+    expect club.inside(castle) == ["Mia", "Kit"] and club.inside(karts) == ["Leo", "Zoe"]
   })
 }

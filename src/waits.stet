@@ -6,13 +6,15 @@ import ./admission
 import ./sign_ups { Offer }
 import ./state { State, Wait, max_waits }
 
-// Returns whether the child was simply signed up instead.
+// `gives_up` has the other rooms that the guardian was shown and chose to give up, so it never
+// covers one that the child has joined since. Returns whether they have the place already.
 export mutation start(
   user: User,
   edit db: State,
   edit tx: Tx,
   child_id: Text,
   seen: Seen<Offer>,
+  gives_up: List<Text>,
 ) -> Bool {
   viewer = access.viewer(user)
   own = access.own_child(db, viewer, child_id)
@@ -30,8 +32,11 @@ export mutation start(
   }
 
   number = db.waits.get((own.id, room_id))?.number else new_number(edit db, tx.now, own)
-  db.waits.put((own.id, room_id), Wait { number })
-  false
+  others = admission.other_rooms(db, tx.now, room_id, room.plan, own.id).map(it => copy it.0)
+  db.waits.put((own.id, room_id), Wait { number, gives_up: others.filter(id => gives_up.has(id)) })
+
+  // If giving those up is all that it takes, waiting_lists.stet does so as this is saved.
+  admission.obstacle(db, tx.now, room_id, room, own, gives_up: gives_up) is none
 }
 
 fn new_number(edit db: State, now: Moment, own: OwnChild) -> Int {

@@ -20,14 +20,14 @@ pub fn tomorrow(title: Str, clock: Str = "16:00") -> Details {
   Details { ..castle(), title, starts: in_march(2, clock), places: 2 }
 }
 
-pub fn waiting(child: Kid, room: Planned) -> ExportCall<Bool> {
+pub fn waiting(child: Kid, room: Planned, gives_up: [Planned] = []) -> ExportCall<Bool> {
   Details { activity, starts, minutes, .. } = room.details
   offer = Offer { room_id: room.id, activity, starts, ends: starts + 1m * minutes }
-  Server.waits.start(child.id, Seen.of(offer))
+  Server.waits.start(child.id, Seen.of(offer), gives_up.map(it => copy it.id))
 }
 
-pub fn wait_for(child: Kid, room: Planned) {
-  is_signed_up = child.guardian.send(waiting(child, room))
+pub fn wait_for(child: Kid, room: Planned, gives_up: [Planned] = []) {
+  is_signed_up = child.guardian.send(waiting(child, room, gives_up: gives_up))
   expect not is_signed_up
 }
 

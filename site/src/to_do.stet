@@ -135,6 +135,7 @@ fn news(notice: ShownNotice) -> Text {
     :moved => "{by} changed the time of {room_title}. {nickname} is still signed up."
     :canceled => "{by} canceled {room_title}, which {nickname} was signed up for."
     :got_place => "{nickname} got a place in {room_title} from its waiting list."
+    :gave_up => "{nickname} gave up {room_title} for a place from a waiting list, as you chose."
     :moved_while_waiting =>
       "{by} changed the time of {room_title}. {nickname} kept their turn on its waiting list."
     :canceled_while_waiting => "{by} canceled {room_title}, which {nickname} was waiting for."
