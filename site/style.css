@@ -126,10 +126,13 @@ fieldset[name=code] { display: contents }
 .free-seat { width: var(--size); height: var(--size); border: 1.5px dashed color-mix(in oklab, var(--muted-foreground) 45%, transparent); border-radius: 50% }
 
 .prospects { --size: 1.75rem; display: grid; gap: 0.6rem; margin: 0; padding: 0; list-style: none }
-.prospect { display: flex; align-items: center; gap: 0.6rem; margin: 0 }
-.prospect p { flex: 1; margin: 0; font-size: 0.875rem; line-height: 1.35; color: var(--muted-foreground) }
-.prospect.is-inside p { color: var(--foreground); font-weight: 600 }
+.prospect { display: flex; flex-wrap: wrap; align-items: center; justify-content: end; gap: 0.4rem 0.6rem; margin: 0 }
+.prospect > p { flex: 1 1 8rem; margin: 0; overflow-wrap: anywhere; font-size: 0.875rem; line-height: 1.35; color: var(--muted-foreground) }
+.prospect.is-inside > p { color: var(--foreground); font-weight: 600 }
+.prospect.is-waiting > p { flex-basis: calc(100% - 3rem); color: var(--foreground) }
 .prospect button { flex: none }
+.give-up { overflow-wrap: anywhere }
+@media (max-width: 40rem) { .give-up footer { flex-direction: column-reverse; align-items: stretch } }
 
 /* One room */
 .room-heading.large { flex: 1 1 20rem; --size: 3.75rem; gap: 1rem }
@@ -139,7 +142,7 @@ fieldset[name=code] { display: contents }
 .pause > svg { flex: none; margin-top: 0.2rem }
 .pause p { margin: 0 }
 .room-family .prospects { --size: 2.25rem }
-.room-family .prospect p { font-size: inherit }
+.room-family .prospect > p { font-size: inherit }
 .roster { display: grid; gap: 0.4rem; margin: 0; padding: 0; list-style: none }
 .roster li { display: flex; align-items: center; justify-content: space-between; gap: 0.5rem; margin: 0 }
 .roster button { flex: none }
@@ -230,3 +233,8 @@ fieldset[name=code] { display: contents }
 .agenda > .card { padding: 0.9rem }
 .agenda a { color: inherit; font-weight: 600; text-decoration: none }
 .agenda a:hover { text-decoration: underline }
+.waits:not(:has(li)) { display: none }
+.waits > li { align-items: start }
+.waits > li > .activity-tile { background: none; outline: 1.5px dashed oklch(0.72 0.16 var(--activity) / 0.7); outline-offset: -1.5px }
+.waits > li > div > p { margin: 0.3rem 0 0.5rem; font-size: 0.875rem }
+.waits .row { --gap: 0.4rem }

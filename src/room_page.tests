@@ -17,7 +17,8 @@ test "a guardian approves just those who are missing, and then signs up" {
     club = sample_club()
     tab = club.ava.guardian.open_tab("/rooms/{club.castle}")
     expect tab.texts(css(".prospect p")) == ["Ava needs a yes from Mia's family."]
-    expect tab.count(css(".prospect button")) == 0 and tab.count(css(".directions")) == 0
+    expect tab.texts(css(".prospect button")) == ["Join waiting list"]
+    expect tab.count(css(".directions")) == 0
 
     ann = club.mia.guardian.open_tab("/rooms/{club.stories}")
     ann.click("Approve friends for Mia")

@@ -55,7 +55,9 @@ test "the list says whether each child can join, and whose yes is missing" {
       "Mia can join.",
       "Max can join.",
     ]
-    expect tab.count(css(".prospect button")) == 3
+    buttons = tab.texts(css(".prospect button"))
+    expect buttons.count(it => it == "Sign up") == 3
+    expect buttons.filter(it => it != "Sign up") == List.filled(6, Text("Join waiting list"))
     tab.click("Max can join (2)")
     expect titles(tab) == ["Bridges", "Treasure hunt"]
     tab.click("Mia can join (1)")

@@ -49,11 +49,18 @@ fn new_number(edit db: State, now: Moment, own: OwnChild) -> Int {
   db.last_wait_number
 }
 
-// A child who has just got the place keeps it.
-export mutation stop(user: User, edit db: State, edit tx: Tx, room_id: Text, child_id: Text) {
+// Returns whether the child has the place. One who has just got it keeps it.
+export mutation stop(
+  user: User,
+  edit db: State,
+  edit tx: Tx,
+  room_id: Text,
+  child_id: Text,
+) -> Bool {
   own = access.own_child(db, access.viewer(user), child_id)
 
   // When its disk or its memory is full, the server keeps a reserve for such saves.
   tx.allow_when_full()
   db.waits.remove((own.id, room_id))
+  db.rooms.get(room_id) is some(room) and room.children.has(own.id)
 }

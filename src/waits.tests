@@ -100,7 +100,7 @@ test "asking again keeps a turn, and stopping loses it" {
     for child in line[..] + [club.mia] { wait_for(child, karts) }
     expect turns(line, karts) == [1, 2, 3]
     for _ in 0..2 {
-      club.mia.guardian.send(Server.waits.stop(karts.id, club.mia.id))
+      expect not club.mia.guardian.send(Server.waits.stop(karts.id, club.mia.id))
     }
 
     expect turns(line, karts) == [none, 1, 2]

@@ -8,9 +8,11 @@ import ../../src/rooms { ShownRoom }
 import ./child_forms { EditChildDialog, NewChildDialog }
 import ./child_parts { AnimalFace }
 import ./layout { Shell }
+import ./prospect_row
 import ./room_parts { ActivityTile, StageBadge, day_of, hours_of, places_taken }
 import ./rooms_screen { joinable }
 import ./to_do { ToDo }
+import ./wait_buttons { WaitButtons }
 import ../../src/notices
 
 view HomeScreen() at "/" in Shell {
@@ -101,6 +103,7 @@ view ChildCard(own: Overview, rooms: [ShownRoom]) {
         for room in @booked { <AgendaRow room={room}/> }
       </ul>
     }
+    <Waits child_id={@child.id} rooms={rooms}/>
     <div class="row child-links">
       <div class="seats">
         for friend in own.friends[..min(own.friends.size, 4)] {
@@ -128,12 +131,32 @@ view ChildCard(own: Overview, rooms: [ShownRoom]) {
   }
 }
 
+// The style sheet hides the list while it has no rows.
+view Waits(child_id: Str, rooms: [ShownRoom]) {
+  <ul class="agenda waits" aria-label="Waiting lists">
+    for room in rooms {
+      prospect =
+        room.family.first_where(it => it.child.id == child_id and it.wait is not none) else continue
+      <li>
+        <ActivityTile activity={room.offer.activity}/>
+        <div>
+          <a href="/rooms/{room.id}">{room.title}</a>
+          <small class="muted">"{day_of(room.offer)} · {hours_of(room.offer)}"</small>
+          <p>{prospect_row.describe(room, prospect)}</p>
+          <div class="row"><WaitButtons room={room} prospect={prospect}/></div>
+        </div>
+      </li>
+    }
+  </ul>
+}
+
 view AgendaRow(room: ShownRoom, ...li) {
   <li ...>
     <ActivityTile activity={room.offer.activity}/>
     <div>
       <a href="/rooms/{room.id}">{room.title}</a>
       <small class="muted">"{day_of(room.offer)} · {hours_of(room.offer)}"</small>
+      if room.waiting > 0 { <small class="muted">"{room.waiting} waiting"</small> }
     </div>
     if room.stage is :open {
       <small class="muted places">{places_taken(room)}</small>

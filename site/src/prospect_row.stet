@@ -2,9 +2,11 @@
 import calls
 import locale
 import widgets/toasts
-import ../../src/prospects { Prospect }
+import ../../src/admission { Obstacle }
+import ../../src/prospects { Prospect, ShownWait }
 import ../../src/rooms { ShownRoom }
 import ./child_parts { AnimalFace, names_among }
+import ./wait_buttons { WaitButtons }
 import ../../src/sign_ups
 
 // `children` is for any other buttons.
@@ -12,7 +14,11 @@ pub view ProspectRow(room: ShownRoom, prospect: Prospect, children: view()) {
   live child = prospect.child
   live decision = calls.deciding_on(room.offer)
 
-  <li class="prospect" class.is-inside={prospect.fit is :inside}>
+  <li
+    class="prospect"
+    class.is-inside={prospect.fit is :inside}
+    class.is-waiting={prospect.wait is not none}
+  >
     <AnimalFace animal={@child.profile.animal}/>
     <p>{describe(room, prospect)}</p>
     if prospect.fit is :can_join(_) {
@@ -28,22 +34,49 @@ pub view ProspectRow(room: ShownRoom, prospect: Prospect, children: view()) {
       </button>
     }
     children()
+    if prospect.fit is :blocked(_) and not room.has_begun {
+      <WaitButtons room={room} prospect={prospect}/>
+    }
   </li>
 }
 
-fn describe(room: ShownRoom, prospect: Prospect) -> Text {
+pub fn describe(room: ShownRoom, prospect: Prospect) -> Text {
   name = prospect.child.profile.nickname
+  if prospect.wait is some(wait) { return describe_wait(room, prospect, wait) }
   match prospect.fit {
     :inside if room.stage is :over => "{name} was signed up."
     :inside if not lacks_approvals(prospect) => "{name} is signed up."
     :inside => "{name} is signed up, but {missing_approvals(room, prospect)}."
     :can_join(would_end) if would_end.is_empty() or room.inside.size < 2 => "{name} can join."
     :can_join(would_end) => "{name} can join, but there'd be no {locale.list(would_end.map(it => Text(it.doing)), :disjunction)}."
-    :blocked(:not_approved) => "{name} {missing_approvals(room, prospect)}."
-    :blocked(:busy(title)) => "{name} is in {title} at that time."
-    :blocked(:full) => "There's no place left for {name}."
-    :blocked(:paused) => "{name} can't join while it's paused."
-    :blocked(:over) => "{name} wasn't signed up."
+    :blocked(obstacle) => explain(room, prospect, obstacle)
+  }
+}
+
+fn describe_wait(room: ShownRoom, prospect: Prospect, wait: ShownWait) -> Text {
+  name = prospect.child.profile.nickname
+  var text: Text = "{name} is number {wait.turn} on the waiting list."
+  match wait.obstacle {
+    some(:full) => text.add(" The room is full.")
+    some(obstacle) => text.add(" {explain(room, prospect, obstacle)}")
+    none => {}
+  }
+
+  if not wait.gives_up.is_empty() {
+    text.add(" {name} would give up {locale.list(wait.gives_up.map(it => copy it.title))} for it.")
+  }
+
+  text
+}
+
+fn explain(room: ShownRoom, prospect: Prospect, obstacle: Obstacle) -> Text {
+  name = prospect.child.profile.nickname
+  match obstacle {
+    :not_approved => "{name} {missing_approvals(room, prospect)}."
+    :busy(title) => "{name} is in {title} at that time."
+    :full => "There's no place left for {name}."
+    :paused => "{name} can't join while it's paused."
+    :over => "{name} wasn't signed up."
   }
 }
 

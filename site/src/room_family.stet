@@ -24,8 +24,10 @@ pub view RoomFamily(room: ShownRoom) {
 
 view FamilyButtons(room: ShownRoom, prospect: Prospect) {
   live nickname = prospect.child.profile.nickname
+  live needs_yes =
+    prospect.fit is :blocked(:not_approved) or prospect.wait?.obstacle == :not_approved
 
-  if prospect.fit is :blocked(:not_approved) and not prospect.to_approve.is_empty() {
+  if @needs_yes and not prospect.to_approve.is_empty() {
     <button
       class="small"
       aria-label="Approve friends for {@nickname}"

@@ -98,7 +98,7 @@ view RoomFields(edit details: Draft<Details>, fixed: Activity?) {
       if fixed is not none {
         "Families have signed up for this, so it can't change."
       } else {
-        "This is fixed once a child has signed up."
+        "This is fixed once a child has signed up. Changing it empties the waiting list."
       }
     </small>
   </fieldset>

@@ -59,3 +59,11 @@ pub fn hours_of(offer: Offer) -> Text {
 }
 
 pub fn places_taken(room: ShownRoom) -> Text { "{room.inside.size} of {room.places} places" }
+
+pub fn places_and_waits(room: ShownRoom) -> Text {
+  if room.waiting == 0 {
+    places_taken(room)
+  } else {
+    "{places_taken(room)} · {room.waiting} waiting"
+  }
+}

@@ -5,13 +5,13 @@ import ../../src/children { ShownChild }
 import ../../src/rooms { RoomInFull }
 import ../../src/sign_ups
 import ./child_parts { ChildLabel, name_among }
-import ./room_parts { places_taken }
+import ./room_parts { places_and_waits }
 
 pub view RoomRoster(full: RoomInFull) {
   <div class="card stack">
     <div class="row">
       <h2>"Who's inside"</h2>
-      <small class="muted end places">{places_taken(full.room)}</small>
+      <small class="muted end places">{places_and_waits(full.room)}</small>
     </div>
     if full.room.inside.is_empty() {
       <p class="muted">

@@ -6,7 +6,7 @@ import ../../src/rooms { ShownRoom }
 import ./child_parts { AnimalFace }
 import ./layout { Shell }
 import ./prospect_row { ProspectRow }
-import ./room_parts { ActivityChips, ActivityTile, StageBadge, day_of, hours_of, places_taken }
+import ./room_parts { ActivityChips, ActivityTile, StageBadge, day_of, hours_of, places_and_waits }
 import ../../src/account
 import ../../src/children
 
@@ -114,7 +114,7 @@ view RoomCard(room: ShownRoom) {
         for inside in room.inside { <AnimalFace animal={inside.profile.animal}/> }
         for _ in room.inside.size..room.places { <span class="free-seat"></span> }
       </div>
-      <small class="muted places">{places_taken(room)}</small>
+      <small class="muted places">{places_and_waits(room)}</small>
     </div>
     if not @prospects.is_empty() {
       <ul class="prospects">
