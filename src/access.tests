@@ -7,13 +7,13 @@ import ../share/activity { Activity }
 import ../share/profile { AgeGroup, Animal }
 import ./account { joined, mailed_code, newcomer, signed_in }
 import ./children { Kid, Profile, add_child, describe, kid, profile_now, remove_child }
-import ./friend_notices
 import ./hosting { Details, castle, open_room, replan }
 import ./main { play }
 import ./people { id_of, invited, send_invitation }
 import ./sign_ups { sign_up, taking_out }
 import ./approvals { approve }
 import ./reset
+import ./waits { Planned, wait_for }
 
 // This fails if a user can see or change what's another's, or use what's only for staff. It finds
 // each export by itself, and is told what the club is meant to share.
@@ -26,7 +26,7 @@ test "each route keeps users apart" with scenarios {
     :shared_reply("/_calls/approvals/friends /_calls/home/family"),
     :shared_input("/_calls/approvals/set", "friend_ids"),
     // Any family may use any room, though only for their own child.
-    :shared_input("/_calls/sign_ups/join /_calls/sign_ups/leave", "room_id"),
+    :shared_input("/_calls/sign_ups/join /_calls/sign_ups/leave /_calls/waits/*", "room_id"),
     :shared_table("rooms"),
     :shared("/_calls/rooms/*"),
   ])
@@ -40,6 +40,8 @@ test "only a host can tell what a member's email address is" with scenarios {
   two_worlds.run(play, worlds => {
     (admin, (bo, _)) = (signed_in("admin"), invited("bo"))
     replan(admin, open_room(admin), Details { ..castle(), places: 2 })
+    leo = Kid { id: add_child(bo, "Leo"), guardian: bo }
+    approve(leo, leo.sibling("Lia"), [:play])
     _ = worlds.secretly_either(
       owner: admin,
       outsiders: [bo, anonymous()],
@@ -66,7 +68,9 @@ fn set_up_users(name: Str) -> Customer {
   expect signed_out.post("/_calls/sign_out", "").status() == 204
   ((clerk, _), (leaver, leaver_id)) =
     (invited("clerk-{name}", :host), invited("left-{name}", :host))
-  planned = Details { ..castle(), title: "{name}'s room" }
+
+  // A title isn't marked with the name, since any family may be told of a place in that room.
+  planned = Details { ..castle(), about: "{name}'s room" }
   clerk.send(Server.hosting.cancel(open_room(clerk, planned), Seen.of(0)))
   (room, child) =
     (open_room(clerk, planned), Kid { id: add_child(user, "{name} junior"), guardian: user })
@@ -74,6 +78,7 @@ fn set_up_users(name: Str) -> Customer {
   replan(clerk, room, Details { ..planned, places: 2 })
   clerk.send(taking_out(child, room, [child]))
   sign_up(child, room)
+  use_waits(name, clerk, child, Planned { id: room, details: planned })
   waiting = newcomer("new-{name}")
   use_other_routes(name, clerk, child)
   Customer {
@@ -94,13 +99,11 @@ fn use_other_routes(name: Str, clerk: TestClient, child: Kid) {
   friend = child.sibling("{name} minor")
   approve(child, friend, Activity.all)
 
-  // The family is sent a notice about a friend, dismisses it, and is sent another.
+  // The family is sent a notice about a friend, which the tests work out how to dismiss.
   pal = kid("pal-{name}", "{name}'s pal")
   approve(child, pal, [:play])
   restyle(pal, :bee, :teen)
-  notice = copy child.guardian.send(Server.friend_notices.mine())[0]
-  child.guardian.send(Server.friend_notices.dismiss(notice.child_id, Seen.of(notice.revision)))
-  restyle(pal, :bee, :four_to_six)
+  restyle(pal, :bee, :seven_to_nine)  // as at first, so that a copy of the yes still works
   restyle(child, :bee, :teen)
 
   // Two invitations stay open, and refused tries show one's code and the other's id.
@@ -112,6 +115,18 @@ fn use_other_routes(name: Str, clerk: TestClient, child: Kid) {
   expect child.guardian.send(Server.people.withdraw(id_of(clerk, "spare-{name}"))) fails e
     and e.kind is :forbidden
   clerk.send(Server.people.withdraw(id_of(clerk, "gone-{name}")))
+}
+
+// The child ends up waiting for a room that clashes with `current`, and their sister for that one.
+fn use_waits(name: Str, clerk: TestClient, child: Kid, current: Planned) {
+  details = Details { ..castle(), about: "{name}'s rival room", places: 2 }
+  (rival, sister) =
+    (Planned { id: open_room(clerk, details), details }, child.sibling("{name} major"))
+  sign_up(sister, rival.id)
+  wait_for(child, rival)
+  _ = child.guardian.send(Server.waits.stop(rival.id, child.id))
+  wait_for(child, rival, gives_up: [current, rival])
+  wait_for(sister, current)
 }
 
 fn restyle(child: Kid, animal: Animal, age_group: AgeGroup) {

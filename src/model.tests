@@ -14,10 +14,11 @@ import ./hosting { Details, castle, in_march, new_host, open_room, replan }
 import ./main { play }
 import ./notices
 import ./people { id_of }
-import ./prospects { Fit }
+import ./prospects { Fit, Prospect }
 import ./rooms { Link, RoomInFull, Stage }
 import ./sign_ups { sign_up, taking_out }
 import ./state { Description, RoomEvent }
+import ./waits { Planned, waiting }
 
 type Who = Int where 0 <= it <= 3
 type Family = Int where 0 <= it <= 2
@@ -25,11 +26,12 @@ type Which = Int where 0 <= it <= 2
 type Few = Int where 1 <= it <= 4
 
 // Times are counted in half hours from 09:00.
-type Change = activity(Activity) | starts(Few) | length(Few) | one_place_less
+type Change = activity(Activity) | starts(Few) | length(Few) | one_place_less | one_place_more
 
 type Detail = nickname | age_group | animal
 
-// `replace` removes a child, and adds a new one to the same family.
+// `replace` removes a child, and adds a new one to the same family. `wait` says whether the
+// child would give up their other rooms.
 type Step =
   | join(Who, Which)
   | answer(Who, Who, Activity, Bool)
@@ -41,6 +43,8 @@ type Step =
   | replace(Who)
   | describe(Who, Detail)
   | dismiss_about(Who, Family)
+  | wait(Who, Which, Bool)
+  | stop_waiting(Who, Which)
   | cancel(Which)
   | restart
 
@@ -66,7 +70,11 @@ fn ModelRoom.ends(self) -> Int { @starts + @length }
 // `child` is none once they've been removed.
 data ModelFriendNotice { family: Int, child: Int?, was: (Text, AgeGroup), latest: (Text, AgeGroup) }
 
-// Everything is approved unless it's in `refused`. `notices` has the newest first.
+// `gives_up` has rooms' titles.
+data ModelWait { child: Int, which: Int, gives_up: List<Text> }
+
+// Everything is approved unless it's in `refused`. `notices` has the newest first, and `waits` the
+// oldest.
 data Model {
   rooms: List<ModelRoom>,
   now: Int = 0,
@@ -75,6 +83,7 @@ data Model {
   notices: List<(Int, RoomEvent)> = [],
   profiles: List<Profile> = ["Mia", "Max", "Leo", "Zoe"].map(first_profile),
   friend_notices: List<ModelFriendNotice> = [],
+  waits: List<ModelWait> = [],
 }
 
 fn Model.said_yes(self, child: Int, friend: Int, activity: Activity) -> Bool {
@@ -127,6 +136,48 @@ fn Model.tell(edit self, told: [Int], event: RoomEvent) {
   for child in told { @notices.insert(0, (family_of(child), event)) }
 }
 
+fn Model.line(self, which: Int) -> List<Int> {
+  @waits.filter(it => it.which == which).map(it => it.child)
+}
+
+// The titles of the rooms that the child would leave on getting the place now.
+fn Model.given_up(self, held: ModelWait) -> List<Text> {
+  @rooms
+    .filter(it => @now < it.starts and held.gives_up.has(it.title))
+    .map(it => copy it.title)
+    .filter(title => @clashes(held.child, @rooms[held.which]).has(title))
+}
+
+// The club as it would be once the child had left them.
+fn Model.after_giving_up(self, held: ModelWait) -> Model {
+  var later = copy self
+  for edit room in later.rooms {
+    if @given_up(held).has(room.title) { room.inside.retain(it => it != held.child) }
+  }
+
+  later
+}
+
+// What follows every step. It tries every wait in the club, from the oldest, after each place.
+fn Model.serve_waits(edit self) {
+  for which in 0..=2 {
+    if @rooms[which].is_canceled { @tell(@line(which), :canceled_while_waiting) }
+  }
+
+  @waits = @waits.filter(it => {
+    @is_signed_in(it.child) and not @rooms[it.which].is_canceled and @now < @rooms[it.which].starts
+  })
+
+  while @waits.find_where(it => @after_giving_up(it).can_join(it.child, @rooms[it.which]))
+      is some(at) {
+    held = @waits.remove(at)
+    for _ in @given_up(held) { @tell([held.child], :gave_up) }
+    @rooms = @after_giving_up(held).rooms
+    @rooms[held.which].inside.push(held.child)
+    @tell([held.child], :got_place)
+  }
+}
+
 fn first_profile(nickname: Str) -> Profile {
   Profile { nickname, animal: :fox, age_group: :seven_to_nine }
 }
@@ -164,6 +215,7 @@ fn changed(room: ModelRoom, change: Change) -> ModelRoom {
     :starts(starts) => ModelRoom { ..room, starts }
     :length(length) => ModelRoom { ..room, length }
     :one_place_less => ModelRoom { ..room, places: max(room.places - 1, 2) }
+    :one_place_more => ModelRoom { ..room, places: min(room.places + 1, 10) }
   }
 }
 
@@ -195,7 +247,16 @@ fn Model.apply(edit self, step: Step) -> Bool {
         and room.inside.size <= room.places
         and room.inside.all(child => @clashes(child, room).is_empty())
       if not is_fair { return false }
-      if (room.starts, room.length) != (was.starts, was.length) { @tell(room.inside, :moved) }
+      if (room.starts, room.length) != (was.starts, was.length) {
+        @tell(room.inside, :moved)
+        @tell(@line(which), :moved_while_waiting)
+      }
+
+      if room.activity != was.activity {
+        @tell(@line(which), :new_activity_while_waiting)
+        @waits.retain(it => it.which != which)
+      }
+
       @rooms[which] = room
     }
     :leave(child, which) => {
@@ -218,6 +279,7 @@ fn Model.apply(edit self, step: Step) -> Bool {
     :replace(child) => {
       if not @is_signed_in(child) { return false }
       for edit room in @rooms { room.inside.retain(it => it != child) }
+      @waits.retain(it => it.child != child)
       @profiles[child] = first_profile("New {child}")
       for edit notice in @friend_notices {
         if notice.child == child { notice.child = none }
@@ -242,6 +304,20 @@ fn Model.apply(edit self, step: Step) -> Bool {
     :dismiss_about(child, family) => {
       if @disabled.has(family) { return false }
       @friend_notices.retain(it => it.family != family or it.child != child)
+    }
+    :wait(child, which, is_giving_up) => {
+      if @apply(:join(child, which)) { return true }
+      room = copy @rooms[which]
+      if not @is_signed_in(child) or room.is_canceled or room.starts <= @now { return false }
+      gives_up: List<Text> = if is_giving_up { @clashes(child, room) } else { [] }
+      match @waits.find_where(it => it.child == child and it.which == which) {
+        some(at) => @waits[at].gives_up = gives_up
+        none => @waits.push(ModelWait { child, which, gives_up })
+      }
+    }
+    :stop_waiting(child, which) => {
+      if not @is_signed_in(child) { return false }
+      @waits.retain(it => it.child != child or it.which != which)
     }
     :cancel(which) => {
       room = copy @rooms[which]
@@ -272,6 +348,10 @@ fn details_of(room: ModelRoom) -> Details {
 }
 
 fn Club.ids(self, group: [Int]) -> List<Text> { group.map(it => copy @kids[it].id) }
+
+fn Club.planned(self, model: Model, which: Int) -> Planned {
+  Planned { id: @room_ids[which], details: details_of(model.rooms[which]) }
+}
 
 // `model` is as it was before the step, which is what the person's screen would have shown.
 fn Club.send(edit self, step: Step, model: Model) {
@@ -316,6 +396,18 @@ fn Club.send(edit self, step: Step, model: Model) {
         }
       }
     }
+    :wait(child, which, is_giving_up) => {
+      titles = model.clashes(child, model.rooms[which])
+      gives_up = [0, 1, 2]
+        .map(it => @planned(model, it))
+        .filter(it => is_giving_up and titles.has(it.details.title))
+      _ = @kids[child].guardian.send(
+        waiting(@kids[child], @planned(model, which), gives_up: gives_up)
+      )
+    }
+    :stop_waiting(child, which) => {
+      _ = @kids[child].guardian.send(Server.waits.stop(@room_ids[which], @kids[child].id))
+    }
     :cancel(which) =>
       @host.send(Server.hosting.cancel(@room_ids[which], Seen.of(model.rooms[which].inside.size)))
     :restart => {
@@ -328,7 +420,8 @@ fn Club.send(edit self, step: Step, model: Model) {
 // ## What each person is shown
 
 // `own` has the viewer's children. The host has none.
-fn compare_room(model: Model, club: Club, room: ModelRoom, own: [Int], seen: RoomInFull) {
+fn compare_room(model: Model, club: Club, which: Int, own: [Int], seen: RoomInFull) {
+  room = model.rooms[which]
   (is_host, is_coming, is_paused) = (own.is_empty(), model.is_coming(room), model.is_paused(room))
   stage: Stage = if not is_coming {
     :over
@@ -342,6 +435,8 @@ fn compare_room(model: Model, club: Club, room: ModelRoom, own: [Int], seen: Roo
 
   expect seen.room.stage == stage and seen.room.further == model.further(room)
   expect seen.room.inside.map(it => copy it.id) == club.ids(room.inside)
+  expect seen.room.waiting == model.line(which).size
+  expect seen.room.has_begun == (room.starts <= model.now)
   is_expected = own.any(child => room.inside.has(child)) and not is_paused
   expect (seen.directions is not none) == (is_coming and (is_host or is_expected))
   expect seen.would_end_pause == club.ids(room.inside.filter(child => {
@@ -372,6 +467,7 @@ fn compare_room(model: Model, club: Club, room: ModelRoom, own: [Int], seen: Roo
     prospect = seen.room.family.first_where(it => it.child.id == club.kids[child].id)
       else panic("not listed")
     expect is_right_fit(model, room, child, prospect.fit)
+    compare_wait(model, which, child, prospect)
     others = room.inside.filter(other => is_coming and other != child)
     expect prospect.to_approve.map(it => copy it.id)
       == club.ids(others.filter(other => not model.said_yes(child, other, room.activity)))
@@ -379,6 +475,21 @@ fn compare_room(model: Model, club: Club, room: ModelRoom, own: [Int], seen: Roo
       others.filter(other => not own.has(other) and not model.said_yes(other, child, room.activity))
     )
   }
+}
+
+fn compare_wait(model: Model, which: Int, child: Int, prospect: Prospect) {
+  room = model.rooms[which]
+  if model.now < room.starts {
+    expect Set.of(prospect.other_rooms.map(it => copy it.title))
+      .same_as(Set.of(model.clashes(child, room)))
+  }
+
+  expect prospect.wait?.turn == model.line(which).find(child).map(ahead => ahead + 1)
+  seen = prospect.wait else return
+  held = model.waits.first_where(it => it.child == child and it.which == which) else never
+  expect seen.gives_up.map(it => copy it.title).sorted() == model.given_up(held).sorted()
+  expect seen.obstacle is some(obstacle)
+    and is_right_fit(model.after_giving_up(held), room, child, :blocked(obstacle))
 }
 
 fn is_right_fit(model: Model, room: ModelRoom, child: Int, fit: Fit) -> Bool {
@@ -402,7 +513,7 @@ fn compare_rooms(model: Model, club: Club, viewer: TestClient, own: [Int]) {
     == coming.map(it => copy it.title)
   for which, room in model.rooms {
     if room.is_canceled { continue }
-    compare_room(model, club, room, own, viewer.send(Server.rooms.one(club.room_ids[which])))
+    compare_room(model, club, which, own, viewer.send(Server.rooms.one(club.room_ids[which])))
   }
 }
 
@@ -481,6 +592,7 @@ fn follow(steps: [Step], is_host_disabled: Bool) -> List<Step> {
     }
 
     expect model.apply(step) == is_accepted
+    model.serve_waits()
     if done + 1 >= opening.size { compare(model, club) }
   }
 
@@ -489,6 +601,7 @@ fn follow(steps: [Step], is_host_disabled: Bool) -> List<Step> {
   bring_back(club.admin, host_id)
   club.host = signed_in("Hana")
   for which in 0..=2 { _ = model.apply(:cancel(which)) }
+  model.serve_waits()
   compare(model, club)
   refused
 }
@@ -499,6 +612,17 @@ test "the club agrees with a plain model, after any steps" (
 ) with scenarios {
   set_time_limit(10m)
   play(() => { _ = follow(steps, is_host_disabled) })
+}
+
+// This leaves one place, in Karts, and has everyone ask for rooms before the random steps.
+test "the club agrees with the model when its lists are long" (
+  asks: [(Who, Which, Bool); 10],
+  steps: [Step; 10],
+) with scenarios {
+  set_time_limit(10m)
+  crowding: [Step] = [:replan(0, :one_place_less), :replan(2, :one_place_less), :join(1, 1)]
+  waits: List<Step> = asks.map(((child, which, is_giving_up)) => :wait(child, which, is_giving_up))
+  play(() => { _ = follow(crowding + waits + steps, true) })
 }
 
 // Random steps can't be relied on to reach these.
@@ -569,5 +693,30 @@ test "the model meets new details for a child whom only some families approve" w
       false,
     )
     expect refused == [:describe(0, :nickname)]
+  })
+}
+
+test "the model meets a child who is moved twice in one step" with scenarios {
+  play(() => {
+    refused = follow(
+      [
+        :replan(2, :one_place_less),
+        :leave(2, 0),
+        :replan(2, :starts(2)),  // Now all three overlap.
+        :join(1, 1),
+        :wait(2, 1, true),  // Leo would give up Karts for Stories.
+        :leave(2, 2),
+        :join(2, 0),
+        :wait(0, 2, true),  // Mia gives up Castle for Karts at once.
+        :wait(1, 2, true),  // Max's place in Stories isn't for Leo, who hasn't given up Castle.
+        :wait(3, 2, false),
+        :wait(2, 2, true),
+        :restart,
+        :leave(0, 2),  // Leo goes to Karts, and on to Stories.
+        :join(2, 2),
+      ],
+      false,
+    )
+    expect refused == [:join(2, 2)]
   })
 }

@@ -12,6 +12,7 @@ import ./people { id_of, send_invitation }
 import ./sign_ups { sign_up, taking_out }
 import ./friend_notices
 import ./notices
+import ./waits { families, wait_for, waiting }
 
 with scenarios
 
@@ -144,5 +145,27 @@ test "a guardian can't tell who has a notice of their child's new details" {
     _ = worlds.secretly(owner: mia.guardian, outsiders: [leo.guardian], () => {
       mia.guardian.post_call(Server.friend_notices.dismiss(leo.id, Seen.of(seen.revision)))
     })
+  })
+}
+
+test "nobody else can tell which child is waiting, not even someone behind them" {
+  set_time_limit(5m)
+  two_worlds.run(play, worlds => {
+    club = families()
+    karts = club.karts()
+    leave_invitation_open(club.host)
+
+    // A child who got a place would rightly be seen inside, so no one departure may free it.
+    for child in [club.mia, club.ava] {
+      for friend in [club.leo, club.zoe] { withdraw(child, friend, [:build]) }
+    }
+
+    _ = worlds.secretly_either(
+      owner: club.mia.guardian,
+      outsiders: [club.host, club.leo.guardian, club.kit.guardian, signed_in("admin")],
+      () => club.mia.guardian.post_call(waiting(club.mia, karts)),
+      () => club.ava.guardian.post_call(waiting(club.ava, karts)),
+    )
+    wait_for(club.kit, karts)
   })
 }
