@@ -70,6 +70,8 @@ pub spec fn can_join(
 
 // Whether a waiting child could have the place now.
 pub fn can_be_met(db: State, now: Moment, key: WaitKey) -> Bool {
+  claim result == could_have_place(db, now, key)
+
   (child_id, room_id) = key
   room = db.rooms.get(room_id) else return false
   wait = db.waits.get(key) else return false
@@ -77,7 +79,22 @@ pub fn can_be_met(db: State, now: Moment, key: WaitKey) -> Bool {
     and not room.children.has(child_id)
     and room.children.size < room.plan.places
     and clash(db, now, room_id, room.plan, child_id, gives_up: wait.gives_up) is none
+    and db.children.get(child_id) is some(child)
+    and not db.has_left(child)
     and agreement.allows(db, room.children + [child_id], room.plan.activity)
+}
+
+pub spec fn could_have_place(db: State, now: Moment, key: WaitKey) -> Bool {
+  db.waits.row(key) is some(wait)
+    and db.rooms.row(key.1) is some(room)
+    and now < room.plan.starts
+    and is_in_club(db, key.0)
+    and not room.children.has(key.0)
+    and can_join(db, now, key.1, room, key.0, wait.gives_up)
+}
+
+pub spec fn is_in_club(db: State, child_id: Str) -> Bool {
+  db.children.row(child_id) is some(child) and db.former_families.row(child.guardian_id) is none
 }
 
 // The plan of another room that the child is in at that time, and wouldn't give up.
@@ -105,12 +122,37 @@ pub fn other_rooms(
   plan: Plan,
   child_id: Str,
 ) -> List<(Text, Room)> {
+  claim every (id, other) in result {
+    db.rooms.row(id) == other and is_other_room(db, now, room_id, plan, child_id, id)
+  }
+
+  claim every id: Text {
+    if db.rooms.row(id) is some(other) and is_other_room(db, now, room_id, plan, child_id, id) {
+      result.has((id, other))
+    }
+  }
+
   // No room lasts over four hours, so one that overlaps this ends on its first day or the next.
   day = state.day_of(plan.starts)
   nearby = db.rooms_ending_on(child_id, day) + db.rooms_ending_on(child_id, day + 1)
   nearby.filter(
     ((id, other)) => id != room_id and not other.is_over(now) and overlap(plan, other.plan)
   )
+}
+
+pub spec fn is_other_room(
+  db: State,
+  now: Moment,
+  room_id: Str,
+  plan: Plan,
+  child_id: Str,
+  id: Str,
+) -> Bool {
+  db.rooms.row(id) is some(other)
+    and id != room_id
+    and other.children.has(child_id)
+    and max(now, plan.starts) < other.plan.ends()
+    and other.plan.starts < plan.ends()
 }
 
 // Whether a child has no other room, of all that are saved and aren't over, during this plan. One

@@ -1,5 +1,6 @@
 // What a family is told when someone else changes their child's plans.
 import server/backend { Tx, User }
+import server/private_rows
 import server/private_rows { Private }
 import ./access
 import ./account
@@ -42,6 +43,13 @@ pub fn send(edit db: State, edit tx: Tx, child_ids: [Text], event: RoomEvent, ro
 // Tells a child's guardian, whoever's doing it was.
 pub fn tell(edit db: State, edit tx: Tx, child_id: Str, event: RoomEvent, room_title: Str) {
   claim only_adds(old db, db)
+  claim every key: (Text, Text) {
+    if event is :got_place | :gave_up
+        and (old db).notices.row(key) is none
+        and db.notices.row(key) is some(stored) {
+      stored.read(private_rows.read_as(key.0))?.by_id == ""
+    }
+  }
 
   child =
     db.children.get(child_id) else panic("only a child who is in the club has a place or a wait")

@@ -22,16 +22,18 @@ import ./prospects
 import ./rooms { Question }
 import ./sign_ups { Offer }
 import ./state { Child, Room, State }
+import ./waits
 
 // This is "Who sees what" in NOTES.md. The two clubs may differ in any other way.
 spec fn look_alike(a: State, b: State, user_id: Str, rank: Int, now: Moment) -> Bool {
   alike_for_everyone(a, b)
     and (every id: Text {
-      if access.is_guardian(a, user_id, id) { alike_for_family(a, b, id) }
+      if access.is_guardian(a, user_id, id) { alike_for_family(a, b, id) and wait_alike(a, b, id) }
     })
     and every id: Text {
       if a.rooms.row(id) is some(room) {
         (if now < room.plan.ends() { allow_alike(a, b, room) })
+          and (if now < room.plan.starts { a.count_waiting(id) == b.count_waiting(id) })
           and (if now < room.plan.ends() and access.is_in_charge(user_id, rank, room) {
             alike_for_host(a, b, room)
           })
@@ -58,6 +60,17 @@ spec fn alike_for_family(a: State, b: State, child_id: Str) -> Bool {
         has_approved(a, friend_id, child_id, activity)
           == has_approved(b, friend_id, child_id, activity)
       }
+  }
+}
+
+// A family knows its own waits and their turns, but not their numbers, or who else is waiting.
+spec fn wait_alike(a: State, b: State, child_id: Str) -> Bool {
+  every room_id: Text {
+    match (a.waits.row((child_id, room_id)), b.waits.row((child_id, room_id))) {
+      (some(one), some(other)) => identical(one.gives_up, other.gives_up)
+        and a.turn_of(one, room_id) == b.turn_of(other, room_id)
+      (one, other) => one is none and other is none
+    }
   }
 }
 
@@ -237,6 +250,24 @@ pub fn sign_ups_agree(
 
   first = outcome(() => sign_ups.join(user, edit a, edit tx, child_id, seen))
   second = outcome(() => sign_ups.join(user, edit b, edit tx, child_id, seen))
+  proof_only(identical(first, second))
+}
+
+// Nor may the reply to stopping a wait tell of anyone else's.
+pub fn stops_agree(
+  edit a: State,
+  edit b: State,
+  edit tx: Tx,
+  user: User,
+  room_id: Text,
+  child_id: Text,
+) -> ProofOnly<Bool> fails nothing {
+  proved require alike_for_everyone(a, b)
+
+  claim result
+
+  first = outcome(() => waits.stop(user, edit a, edit tx, room_id, child_id))
+  second = outcome(() => waits.stop(user, edit b, edit tx, room_id, child_id))
   proof_only(identical(first, second))
 }
 

@@ -61,7 +61,9 @@ pub fn only_guardian_or_host_takes_out(
   is_in_charge(tx, was) or was.children.all(id => {
     is_inside(new_room, id)
       or is_guardian(before, tx, id)
-      or (tx.now < was.plan.starts and wait_rules.is_traded(before, after, id, room_id))
+      or (tx.now < was.plan.starts
+        and wait_rules.has_given_up(before, after, id, room_id)
+        and wait_rules.has_gained(before, after, id))
   })
 }
 

@@ -237,9 +237,19 @@ pub fn State.coming_rooms_hosted_by(self, host_id: Str, now: Moment) -> List<Tex
     .map(((id, _)) => copy id)
 }
 
-pub fn State.waits_of(self, child_id: Str) -> List<WaitKey> { @waits.keys_in(:under(child_id)) }
+pub fn State.waits_of(self, child_id: Str) -> List<WaitKey> {
+  claim every key: WaitKey {
+    result.has(key) == (key.0 == child_id and @waits.row(key) is not none)
+  }
+
+  @waits.keys_in(:under(child_id))
+}
 
 pub fn State.waits_for(self, room_id: Str) -> List<WaitKey> {
+  claim every key: WaitKey {
+    result.has(key) == (key.1 == room_id and @waits.row(key) is not none)
+  }
+
   @waits.all_with_key(it => it.room, room_id).keys()
 }
 
@@ -475,8 +485,16 @@ pub State is saved_state.Stored {
     tx.guard_rule("a child waits for ten rooms at most", waits_are_few)
 
     waits_end = wait_rules.all_end_in_time(before, after, tx.now)
-    kept_ended = tx.keeps_rule("a wait ends with its room, its child or their family", waits_end)
-    proved require kept_ended
+    tx.guard_rule("a wait ends with its room, its child or their family", waits_end)
+
+    waits_stay = waits.all_changes(before.waits, (key, _, wait) => {
+      wait is not none
+        or before.children.get(key.0)?.guardian_id == tx.user_id
+        or wait_rules.has_run_its_course(before, after, tx.now, key)
+    })
+
+    kept_waiting = tx.keeps_rule("only a child's guardian stops their wait", waits_stay)
+    proved require kept_waiting
 
     // The rules above look at just the rows that changed. This shows that that's enough.
     if not tx.skips_proof {

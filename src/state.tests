@@ -439,3 +439,10 @@ test "a wait counts as the guardian's own take-out only if they chose that, and 
     expect broken == rule
   }
 }
+
+test "only a child's guardian stops their wait" {
+  before = state_with_wait()
+  expect broken_rule("cy", :guardian, before, db => db.waits.remove(("zoe", "castle"))) is none
+  expect broken_rule(each("ann", "hana"), :admin, before, db => db.waits.remove(("zoe", "castle")))
+    == "only a child's guardian stops their wait"
+}

@@ -1,5 +1,6 @@
 // The rules about waiting lists, which `State.rules` applies to every save.
-import ./state { Room, State, Wait }
+import ./admission
+import ./state { Room, State, Wait, WaitKey }
 
 // A wait keeps its number, and a new one goes behind every other.
 pub fn keeps_its_turn(before: State, after: State, old_wait: Wait?, new_wait: Wait?) -> Bool {
@@ -8,12 +9,69 @@ pub fn keeps_its_turn(before: State, after: State, old_wait: Wait?, new_wait: Wa
   wait.number == was.number
 }
 
-// The child's guardian chose to give this room up for a wait that's now over, and the child has a
-// place that they were waiting for. Those can be two waits, if one save moves them twice.
-pub fn is_traded(before: State, after: State, child_id: Str, room_id: Str) -> Bool {
-  ended = before.waits_of(child_id).filter(key => not after.waits.has(key))
-  ended.any(key => before.waits.get(key) is some(wait) and wait.gives_up.has(room_id))
-    and ended.any(key => after.rooms.get(key.1) is some(room) and room.children.has(child_id))
+// The child's guardian chose to give this room up for a wait that has now gone.
+pub fn has_given_up(before: State, after: State, child_id: Str, room_id: Str) -> Bool {
+  claim result == gave_up(before, after, child_id, room_id)
+
+  before.waits_of(child_id).any(key => {
+    not after.waits.has(key) and before.waits.get(key) is some(wait) and wait.gives_up.has(room_id)
+  })
+}
+
+// The child has a place that they were waiting for.
+pub fn has_gained(before: State, after: State, child_id: Str) -> Bool {
+  claim result == gained(before, after, child_id)
+
+  before.waits_of(child_id).any(key => {
+    not after.waits.has(key)
+      and after.rooms.get(key.1) is some(room)
+      and room.children.has(child_id)
+  })
+}
+
+pub spec fn gave_up(before: State, after: State, child_id: Str, room_id: Str) -> Bool {
+  any key: WaitKey {
+    key.0 == child_id
+      and has_gone(before, after, key)
+      and before.waits.row(key) is some(wait)
+      and wait.gives_up.has(room_id)
+  }
+}
+
+pub spec fn gained(before: State, after: State, child_id: Str) -> Bool {
+  any key: WaitKey {
+    key.0 == child_id
+      and has_gone(before, after, key)
+      and after.rooms.row(key.1) is some(room)
+      and room.children.has(child_id)
+  }
+}
+
+pub spec fn has_gone(before: State, after: State, key: WaitKey) -> Bool {
+  before.waits.row(key) is not none and after.waits.row(key) is none
+}
+
+// One save can give a child a place, and then give that up for another.
+pub fn has_run_its_course(before: State, after: State, now: Moment, key: WaitKey) -> Bool {
+  (child_id, room_id) = key
+  child = after.children.get(child_id) else return true
+  room = after.rooms.get(room_id) else return true
+  after.former_families.has(child.guardian_id)
+    or not is_still_on_offer(now, before.rooms.get(room_id), room)
+    or room.children.has(child_id)
+    or has_given_up(before, after, child_id, room_id)
+}
+
+pub spec fn nobody_is_left_waiting(db: State, now: Moment) -> Bool {
+  every key: WaitKey { not admission.could_have_place(db, now, key) }
+}
+
+// Every save keeps this, by waiting_lists.stet. So does the clock, which is why no job is needed:
+// by the time that a clashing room is over, the one that's waited for has begun.
+pub proof fn time_frees_no_place(db: State, now: Moment, later: Moment) {
+  require now <= later
+
+  claim if nobody_is_left_waiting(db, now) { nobody_is_left_waiting(db, later) }
 }
 
 pub fn all_end_in_time(before: State, after: State, now: Moment) -> Bool {

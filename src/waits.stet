@@ -16,6 +16,18 @@ export mutation start(
   seen: Seen<Offer>,
   gives_up: List<Text>,
 ) -> Bool {
+  spec key = (child_id, seen.value.room_id)
+
+  // What's saved is what the guardian saw and chose, and no other wait is touched.
+  claim db.waits.differs_only_at(old db.waits, key)
+  claim if succeeds {
+    (old db).rooms.row(key.1) is some(was)
+      and (was.children.has(child_id) or seen.value == sign_ups.offer_of(key.1, was))
+      and db.rooms.row(key.1) is some(room)
+      and (room.children.has(child_id)
+        or (db.waits.row(key) is some(wait) and every id in wait.gives_up { gives_up.has(id) }))
+  }
+
   viewer = access.viewer(user)
   own = access.own_child(db, viewer, child_id)
   access.check_has_not_left(db, viewer)
@@ -57,6 +69,13 @@ export mutation stop(
   room_id: Text,
   child_id: Text,
 ) -> Bool {
+  claim succeeds == access.speaks_for(old db, user, child_id)
+  claim if succeeds {
+    db.waits.row((child_id, room_id)) is none and Tx.allow_when_full called
+  }
+
+  claim db.waits.differs_only_at(old db.waits, (child_id, room_id))
+
   own = access.own_child(db, access.viewer(user), child_id)
 
   // When its disk or its memory is full, the server keeps a reserve for such saves.

@@ -57,16 +57,38 @@ spec fn alike_for_child(a: State, b: State, now: Moment, room: Room, own: OwnChi
   a.has_room(room)
     and alike_for_everyone(a, b)
     and alike_for_family(a, b, own.id)
+    and wait_alike(a, b, own.id)
     and (room.plan.ends() <= now or allow_alike(a, b, room))
 }
 
-proof fn obstacle_same(a: State, b: State, now: Moment, id: Text, room: Room, own: OwnChild) {
+proof fn obstacle_same(
+  a: State,
+  b: State,
+  now: Moment,
+  id: Text,
+  room: Room,
+  own: OwnChild,
+  gives_up: [Text],
+) {
   require alike_for_child(a, b, now, room, own)
 
   claim identical(
-    admission.obstacle(a, now, id, room, own),
-    admission.obstacle(b, now, id, room, own),
+    admission.obstacle(a, now, id, room, own, gives_up: gives_up),
+    admission.obstacle(b, now, id, room, own, gives_up: gives_up),
   )
+}
+
+proof fn wait_same(a: State, b: State, now: Moment, id: Text, room: Room, own: OwnChild) {
+  require alike_for_child(a, b, now, room, own)
+
+  claim identical(
+    prospects.shown_wait(a, now, id, room, own),
+    prospects.shown_wait(b, now, id, room, own),
+  )
+
+  if a.waits.row((own.id, id)) is some(wait) {
+    obstacle_same(a, b, now, id, room, own, wait.gives_up)
+  }
 }
 
 proof fn fit_same(a: State, b: State, now: Moment, id: Text, room: Room, own: OwnChild) {
@@ -74,7 +96,7 @@ proof fn fit_same(a: State, b: State, now: Moment, id: Text, room: Room, own: Ow
 
   claim identical(prospects.fit(a, now, id, room, own), prospects.fit(b, now, id, room, own))
 
-  obstacle_same(a, b, now, id, room, own)
+  obstacle_same(a, b, now, id, room, own, [])
   if now < room.plan.ends() {
     further_same(a, b, room)
     (further, joined) = (agreement.further_activities(a, room), room.children + [own.id])
@@ -104,6 +126,7 @@ proof fn prospect_same(
   )
 
   fit_same(a, b, now, id, room, own)
+  wait_same(a, b, now, id, room, own)
   prove every other: Text {
     identical(approvals.between(a, own, other), approvals.between(b, own, other))
   } by {

@@ -1,0 +1,183 @@
+// What the claims in waiting_lists.stet are stated with.
+part of waiting_lists
+
+// Every difference in the rooms is one that a wait asked for, and that the rules for joining allow.
+spec fn moves_as_asked(a: State, b: State, now: Moment) -> Bool {
+  every id: Text {
+    match (a.rooms.row(id), b.rooms.row(id)) {
+      (some(was), some(room)) => room.host_id == was.host_id
+        and room.plan == was.plan
+        and (now < was.plan.starts or identical(room, was))
+        and (has_repeat(was) or not has_repeat(room))
+        and every child_id in room.children {
+          was.children.has(child_id)
+            or (has_gone(a, b, (child_id, id))
+              and admission.is_in_club(a, child_id)
+              and agreement.allows(a, room.children, room.plan.activity)
+              and admission.is_free(b, now, id, room.plan, child_id, []))
+        }
+        and every child_id in was.children {
+          room.children.has(child_id) or (gave_up(a, b, child_id, id) and gained(a, b, child_id))
+        }
+      (was, room) => was is none and room is none
+    }
+  }
+}
+
+// Nobody is placed in a room that had begun before the change, or that had another activity.
+spec fn fills_only_standing_offers(before: State, a: State, b: State, now: Moment) -> Bool {
+  every id: Text {
+    if a.rooms.row(id) is some(was) and b.rooms.row(id) is some(room) {
+      (every child_id in room.children { was.children.has(child_id) })
+        or (before.rooms.row(id) is some(offered)
+          and now < offered.plan.starts
+          and offered.plan.activity == was.plan.activity)
+    }
+  }
+}
+
+spec fn only_ends_waits(a: State, b: State) -> Bool {
+  every key: WaitKey {
+    b.waits.row(key) is none or identical(b.waits.row(key), a.waits.row(key))
+  }
+}
+
+// The child has the place, or has already given it up for another.
+spec fn is_met(a: State, b: State, key: WaitKey) -> Bool {
+  (b.rooms.row(key.1) is some(room) and room.children.has(key.0)) or gave_up(a, b, key.0, key.1)
+}
+
+spec fn Changes.misses_nothing(self, before: State, after: State) -> Bool {
+  (every id: Text {
+    (@rooms.has(id) or identical(after.rooms.row(id), before.rooms.row(id)))
+      and (@children.has(id) or identical(after.children.row(id), before.children.row(id)))
+      and (@former_families.has(id)
+        or identical(after.former_families.row(id), before.former_families.row(id)))
+  })
+    and every key: (Text, Text) {
+      (@approvals.has(key) or identical(after.approvals.row(key), before.approvals.row(key)))
+        and (@waits.has(key) or identical(after.waits.row(key), before.waits.row(key)))
+    }
+}
+
+// Nothing has changed that this wait depends on.
+spec fn is_unaffected(before: State, after: State, key: WaitKey) -> Bool {
+  (child_id, room_id) = key
+  identical(after.waits.row(key), before.waits.row(key))
+    and identical(after.rooms.row(room_id), before.rooms.row(room_id))
+    and identical(after.children.row(child_id), before.children.row(child_id))
+    and (if after.children.row(child_id) is some(child) {
+      identical(
+        after.former_families.row(child.guardian_id),
+        before.former_families.row(child.guardian_id),
+      )
+    })
+    and (every id: Text {
+      if before.rooms.row(id) is some(other) and other.children.has(child_id) {
+        identical(after.rooms.row(id), before.rooms.row(id))
+      }
+    })
+    and every pair: (Text, Text) {
+      if pair.0 == child_id
+          or (after.rooms.row(room_id) is some(room) and room.children.has(pair.0)) {
+        identical(after.approvals.row(pair), before.approvals.row(pair))
+      }
+    }
+}
+
+spec fn is_queued(db: State, queue: Queue, key: WaitKey) -> Bool {
+  db.waits.row(key) is some(wait) and queue.has((wait.number, key))
+}
+
+spec fn has_all_that_could_be_met(db: State, now: Moment, queue: Queue) -> Bool {
+  every key: WaitKey {
+    if could_have_place(db, now, key) { is_queued(db, queue, key) }
+  }
+}
+
+spec fn is_well_numbered(db: State, queue: Queue) -> Bool {
+  queue.is_valid() and every entry: (Int, WaitKey) {
+    if queue.has(entry) and db.waits.row(entry.1) is some(wait) { wait.number == entry.0 }
+  }
+}
+
+// Nobody who asked earlier, anywhere in the club, could have a place.
+spec fn is_oldest(db: State, now: Moment, key: WaitKey) -> Bool {
+  db.waits.row(key) is some(wait) and every other: WaitKey {
+    if could_have_place(db, now, other) and db.waits.row(other) is some(rival) {
+      wait.number <= rival.number
+    }
+  }
+}
+
+// This one wait is over. The child is in its room, and out of just those that overlap it.
+spec fn is_placed(a: State, b: State, now: Moment, key: WaitKey) -> Bool {
+  b.waits.row(key) is none
+    and b.waits.differs_only_at(a.waits, key)
+    and a.rooms.row(key.1) is some(was)
+    and b.rooms.row(key.1) is some(room)
+    and room.host_id == was.host_id
+    and room.plan == was.plan
+    and room.children == was.children + [key.0]
+    and every id: Text {
+      if admission.is_other_room(a, now, key.1, was.plan, key.0, id) {
+        has_left(a.rooms.row(id), b.rooms.row(id), key.0)
+      } else {
+        id == key.1 or identical(b.rooms.row(id), a.rooms.row(id))
+      }
+    }
+}
+
+// The child has left the room, and nothing else about it has changed.
+spec fn has_left(old_room: Room?, new_room: Room?, child_id: Str) -> Bool {
+  old_room is some(was)
+    and new_room is some(room)
+    and room.host_id == was.host_id
+    and room.plan == was.plan
+    and (has_repeat(was) or not has_repeat(room))
+    and every id: Text {
+      room.children.has(id) == (was.children.has(id) and id != child_id)
+    }
+}
+
+proof fn one_more_move(a: State, b: State, c: State, now: Moment, key: WaitKey) {
+  require identical(a.approvals, b.approvals)
+    and identical(a.children, b.children)
+    and identical(a.former_families, b.former_families)
+  require moves_as_asked(a, b, now) and only_ends_waits(a, b)
+  require could_have_place(b, now, key) and is_placed(b, c, now, key)
+
+  claim moves_as_asked(a, c, now)
+
+  prove has_gone(a, c, key) and gained(a, c, key.0)
+  prove every id: Text {
+    if b.rooms.row(id) is some(was) and c.rooms.row(id) is some(room) {
+      room.plan == was.plan
+        and every child_id in room.children { was.children.has(child_id) or (child_id, id) == key }
+    }
+  }
+
+  prove if c.rooms.row(key.1) is some(room) {
+    agreement.allows(a, room.children, room.plan.activity)
+  }
+
+  prove if c.rooms.row(key.1) is some(room) {
+    admission.is_free(c, now, key.1, room.plan, key.0, [])
+  }
+
+  prove every id: Text {
+    if a.rooms.row(id) is some(was) and c.rooms.row(id) is some(room) {
+      every child_id in room.children {
+        was.children.has(child_id) or agreement.allows(a, room.children, room.plan.activity)
+      }
+    }
+  }
+
+  prove every id: Text {
+    if a.rooms.row(id) is some(was) and c.rooms.row(id) is some(room) {
+      every child_id in room.children {
+        was.children.has(child_id) or admission.is_free(c, now, id, room.plan, child_id, [])
+      }
+    }
+  }
+}
