@@ -80,6 +80,12 @@ export mutation change(
 // What other families said about this child stays, since only they may change it. It can never
 // apply again, because an id isn't reused.
 export mutation remove(user: User, edit db: State, seen: Seen<ShownChild>) {
+  claim if succeeds {
+    every id: Text {
+      if access.is_guardian(db, user.id, id) { db.approvals.row((id, seen.value.id)) is none }
+    }
+  }
+
   own = access.own_child(db, access.viewer(user), seen.value.id)
   seen.check_unchanged(shown(db, own.id, own.child))
   departures.child_leaves(edit db, own.id)

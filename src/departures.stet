@@ -2,6 +2,7 @@
 import server/backend { Tx }
 import ./hosting
 import ./notices
+import ./room_rules
 import ./room_rules { has_repeat }
 import ./state { Room, State }
 
@@ -41,6 +42,9 @@ pub fn host_leaves(edit db: State, edit tx: Tx, host_id: Str) {
 
 // Nobody would be watching over these children, or able to withdraw their approvals.
 pub fn family_leaves(edit db: State, edit tx: Tx, guardian_id: Str) {
+  claim room_rules.has_no_coming_room(db, old tx.now, guardian_id)
+  claim only_empties_coming_rooms(old db, db, old tx.now)
+
   db.former_families.put(guardian_id, tx.now)
   child_ids = db.children.all_with_key(it => it.guardian, guardian_id).keys()
   tell_family(edit db, edit tx, child_ids)
@@ -92,6 +96,21 @@ fn take_out(edit db: State, child_ids: [Text], room_ids: [Text]) {
       ..room,
       children: room.children.filter(id => not child_ids.has(id)),
     })
+  }
+}
+
+// Each room that has changed wasn't over, and has just been canceled or lost some children.
+pub spec fn only_empties_coming_rooms(before: State, after: State, now: Moment) -> Bool {
+  every id: Text {
+    identical(after.rooms.row(id), before.rooms.row(id))
+      or (before.rooms.row(id) is some(was)
+        and now < was.plan.ends()
+        and if after.rooms.row(id) is some(room) {
+          room.host_id == was.host_id
+            and room.plan == was.plan
+            and (has_repeat(was) or not has_repeat(room))
+            and every child_id in room.children { was.children.has(child_id) }
+        })
   }
 }
 

@@ -157,6 +157,11 @@ export mutation set_disabled(
   claim if succeeds { staff.role >= Role.admin.rank }
   claim if succeeds and is_disabled { room_rules.hosts_no_coming_room(db, old tx.now, id) }
 
+  claim if succeeds { room_rules.leavers_are_out(old db, db, old tx.now) }
+  claim departures.only_empties_coming_rooms(old db, db, old tx.now)
+  claim identical(db.waits, old db.waits) and identical(db.children, old db.children)
+  claim db.former_families.differs_only_at(old db.former_families, id)
+
   access.check_is_admin(staff)
   if is_disabled {
     members.disable(edit tx, id, members.as_staff(staff), database)

@@ -2,6 +2,7 @@
 // before it's set up, and after it's canceled.
 import server/saved_state { Tx }
 import ../share/roles { Role }
+import ./admission
 import ./agreement
 import ./state { Room, State }
 import ./wait_rules
@@ -76,6 +77,14 @@ pub fn nobody_is_double_booked(
   old_room: Room?,
   new_room: Room?,
 ) -> Bool {
+  claim result
+    == if new_room is some(changed) and now < changed.plan.ends() {
+      every child_id in changed.children {
+        (old_room is some(was) and was.plan == changed.plan and was.children.has(child_id))
+          or admission.is_free(after, now, room_id, changed.plan, child_id, [])
+      }
+    }
+
   room = new_room else return true
   room.plan.ends() <= now or room.children.all(child_id => {
     (is_inside(old_room, child_id) and old_room?.plan == room.plan)
@@ -142,6 +151,12 @@ pub fn hosts_no_coming_room(db: State, now: Moment, host_id: Str) -> Bool {
 }
 
 pub fn has_no_coming_room(db: State, now: Moment, guardian_id: Str) -> Bool {
+  claim result == every id: Text {
+    if db.rooms.row(id) is some(room) and now < room.plan.ends() {
+      every child_id in room.children { db.children.row(child_id)?.guardian_id != guardian_id }
+    }
+  }
+
   db.children.all_with_key(it => it.guardian, guardian_id).keys().all(child_id => {
     db.rooms_of(child_id).all(((_, room)) => room.plan.ends() <= now)
   })
@@ -157,6 +172,27 @@ pub spec fn all_are_watched_over(db: State, now: Moment) -> Bool {
       }
     }
   }
+}
+
+// Nobody who has just been removed or disabled is still expected in a room, or hosts one.
+pub spec fn leavers_are_out(before: State, after: State, now: Moment) -> Bool {
+  every id: Text {
+    if after.rooms.row(id) is some(room) {
+      (room.plan.ends() <= now or not is_newly_disabled(before, after, room.host_id))
+        and every child_id in room.children {
+          match after.children.row(child_id) {
+            none => before.children.row(child_id) is none
+            some(child) =>
+              room.plan.ends() <= now or not is_newly_disabled(before, after, child.guardian_id)
+          }
+        }
+    }
+  }
+}
+
+spec fn is_newly_disabled(before: State, after: State, id: Str) -> Bool {
+  after.former_families.row(id) is not none
+    and after.former_families.row(id) != before.former_families.row(id)
 }
 
 pub fn has_repeat(room: Room?) -> Bool {

@@ -201,6 +201,9 @@ pub fn State.rooms_of(self, child_id: Str) -> List<(Text, Room)> {
     if @rooms.row(id) is some(room) and room.children.has(child_id) { result.has((id, room)) }
   }
 
+  claim result.is_empty()
+    or any id: Text { @rooms.row(id) is some(room) and room.children.has(child_id) }
+
   @rooms.all_with_key(it => it.child, child_id).to_list()
 }
 
@@ -279,6 +282,9 @@ pub State is saved_state.Stored {
   staff_role = Role.host.rank  // The lowest rank for an export that takes `Staff`.
 
   fn add_to_change(before: State, edit after: State, edit tx: saved_state.Tx) {
+    // This splits the proof of the rules in two: each mutation keeps them, and then so does this.
+    proved require tx.skips_proof or waiting_lists.is_ready_to_follow(before, after, tx)
+
     waiting_lists.follow_change(before, edit after, edit tx)
   }
 

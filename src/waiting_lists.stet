@@ -8,6 +8,7 @@ import server/store
 import ./admission { could_have_place }
 import ./agreement
 import ./notices
+import ./room_rules
 import ./room_rules { has_repeat }
 import ./state { Room, State, WaitKey }
 import ./wait_rules { gained, gave_up, has_gone, nobody_is_left_waiting }
@@ -22,6 +23,13 @@ data Changes {
 }
 
 pub fn follow_change(before: State, edit db: State, edit tx: Tx) {
+  spec is_ready = is_ready_to_follow(before, old db, old tx)
+
+  claim if is_ready { keeps_rules(before, db, tx) }
+  claim if is_ready and room_rules.all_are_apart(before, tx.now) {
+    room_rules.all_are_apart(db, tx.now)
+  }
+
   if db.waits.size() == 0 { return }
   follow(before, edit db, edit tx, Changes {
     rooms: changed_keys(before.rooms, db.rooms),
@@ -30,6 +38,10 @@ pub fn follow_change(before: State, edit db: State, edit tx: Tx) {
     former_families: changed_keys(before.former_families, db.former_families),
     waits: changed_keys(before.waits, db.waits),
   })
+
+  prove if is_ready { keeps_rules(before, db, tx) } by {
+    rules_outlast_moves(before, old db, db, tx)
+  }
 }
 
 // The store makes a proof no promise that this misses no row, so the claims that need that say so.
@@ -55,11 +67,7 @@ fn follow(before: State, edit db: State, edit tx: Tx, changes: Changes) {
 
   claim moves_as_asked(old db, db, now) and fills_only_standing_offers(before, old db, db, now)
   claim only_ends_waits(old db, db) and notices.only_adds(old db, db)
-  claim every key: WaitKey {
-    if has_gone(old db, db, key) {
-      has_ended(before, old db, now, key) or is_met(old db, db, key)
-    }
-  }
+  claim ends_waits_fairly(before, old db, db, now)
 
   affected = affected_waits(before, db, changes)
   end_waits(before, edit db, edit tx, affected)

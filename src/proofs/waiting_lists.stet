@@ -42,6 +42,12 @@ spec fn only_ends_waits(a: State, b: State) -> Bool {
   }
 }
 
+spec fn ends_waits_fairly(before: State, a: State, b: State, now: Moment) -> Bool {
+  every key: WaitKey {
+    if has_gone(a, b, key) { has_ended(before, a, now, key) or is_met(a, b, key) }
+  }
+}
+
 // The child has the place, or has already given it up for another.
 spec fn is_met(a: State, b: State, key: WaitKey) -> Bool {
   (b.rooms.row(key.1) is some(room) and room.children.has(key.0)) or gave_up(a, b, key.0, key.1)
@@ -177,6 +183,117 @@ proof fn one_more_move(a: State, b: State, c: State, now: Moment, key: WaitKey) 
     if a.rooms.row(id) is some(was) and c.rooms.row(id) is some(room) {
       every child_id in room.children {
         was.children.has(child_id) or admission.is_free(c, now, id, room.plan, child_id, [])
+      }
+    }
+  }
+}
+
+// ## The parts of `State.rules` that a place from a list has a bearing on
+
+spec fn keeps_rules(before: State, after: State, tx: Tx) -> Bool {
+  rooms_change_fairly(before, after, tx)
+    and removals_are_fair(before, after, tx)
+    and makes_no_clash(before, after, tx.now)
+    and room_rules.leavers_are_out(before, after, tx.now)
+    and waits_are_respected(before, after, tx)
+    and if room_rules.all_are_watched_over(before, tx.now) {
+      room_rules.all_are_watched_over(after, tx.now)
+    }
+}
+
+pub spec fn is_ready_to_follow(before: State, after: State, tx: Tx) -> Bool {
+  keeps_rules(before, after, tx) and changes_only_own_waits(before, after, tx)
+}
+
+spec fn changes_only_own_waits(before: State, after: State, tx: Tx) -> Bool {
+  every key: WaitKey {
+    identical(after.waits.row(key), before.waits.row(key))
+      or before.children.row(key.0)?.guardian_id == tx.user_id
+  }
+}
+
+spec fn rooms_change_fairly(before: State, after: State, tx: Tx) -> Bool {
+  every id: Text {
+    (was, room) = (before.rooms.row(id), after.rooms.row(id))
+    room_rules.joining_keeps_activity(after, was, room)
+      and room_rules.activity_stays(was, room)
+      and room_rules.only_host_plans(tx, was, room)
+      and room_rules.only_time_ends_it(tx.now, was, room)
+      and room_rules.past_stays(after, tx.now, was, room)
+      and room_rules.no_former_host_sets_up(after, was, room)
+      and room_rules.only_guardian_signs_up(before, tx, id, was, room)
+      and room_rules.no_former_child_joins(after, was, room)
+      and room_rules.only_club_children_join(after, was, room)
+      and (has_repeat(was) or not has_repeat(room))
+  }
+}
+
+spec fn removals_are_fair(before: State, after: State, tx: Tx) -> Bool {
+  every id: Text {
+    if before.rooms.row(id) is some(was) and not room_rules.is_in_charge(tx, was) {
+      every child_id in was.children {
+        (after.rooms.row(id) is some(room) and room.children.has(child_id))
+          or before.children.row(child_id)?.guardian_id == tx.user_id
+          or (tx.now < was.plan.starts
+            and gave_up(before, after, child_id, id)
+            and gained(before, after, child_id))
+      }
+    }
+  }
+}
+
+spec fn makes_no_clash(before: State, after: State, now: Moment) -> Bool {
+  every id: Text {
+    if after.rooms.row(id) is some(room) and now < room.plan.ends() {
+      every child_id in room.children {
+        (before.rooms.row(id) is some(was) and was.plan == room.plan and was.children.has(child_id))
+          or admission.is_free(after, now, id, room.plan, child_id, [])
+      }
+    }
+  }
+}
+
+spec fn waits_are_respected(before: State, after: State, tx: Tx) -> Bool {
+  every key: WaitKey {
+    identical(after.waits.row(key), before.waits.row(key))
+      or before.children.row(key.0)?.guardian_id == tx.user_id
+      or (after.waits.row(key) is none
+        and (has_ended(before, after, tx.now, key) or gave_up(before, after, key.0, key.1)))
+  }
+}
+
+proof fn rules_outlast_moves(before: State, a: State, b: State, tx: Tx) {
+  require identical(a.approvals, b.approvals)
+    and identical(a.children, b.children)
+    and identical(a.former_families, b.former_families)
+  require is_ready_to_follow(before, a, tx)
+  require moves_as_asked(a, b, tx.now) and fills_only_standing_offers(before, a, b, tx.now)
+  require only_ends_waits(a, b) and ends_waits_fairly(before, a, b, tx.now)
+
+  claim rooms_change_fairly(before, b, tx)
+  claim removals_are_fair(before, b, tx)
+  claim makes_no_clash(before, b, tx.now)
+  claim room_rules.leavers_are_out(before, b, tx.now)
+  claim waits_are_respected(before, b, tx)
+  claim if room_rules.all_are_watched_over(a, tx.now) { room_rules.all_are_watched_over(b, tx.now) }
+
+  prove every child_id: Text {
+    before.children.row(child_id)?.guardian_id == tx.user_id
+      or (not gained(before, a, child_id)
+        and (if gained(a, b, child_id) { gained(before, b, child_id) })
+        and every id: Text {
+          if gave_up(a, b, child_id, id) { gave_up(before, b, child_id, id) }
+        })
+  }
+
+  prove every id: Text {
+    if a.rooms.row(id) is some(room) and tx.now < room.plan.ends() {
+      every child_id: Text {
+        if b.rooms.row(id) is some(later)
+            and later.children.has(child_id)
+            and admission.is_free(a, tx.now, id, room.plan, child_id, []) {
+          admission.is_free(b, tx.now, id, room.plan, child_id, [])
+        }
       }
     }
   }
