@@ -41,7 +41,7 @@ Who sees what
 - A room's host and the admins also see which pairs have paused it, but not which of a pair's two families withdrew.
 - A room's directions, such as its link, go only to its host, the admins and the families inside, and not to those families while it's paused.
 - A guardian can't tell who was notified of their child's new details.
-- Only a child's own family is shown that they're waiting. Everyone else, hosts and admins included, sees only how many are.
+- Only a child's own family is shown that they're waiting. Everyone else, hosts and admins included, sees only how many are, and who is inside once they get a place.
 - A notice of a place from a list never says whose action freed it.
 - Only hosts and admins see email addresses.
 

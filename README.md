@@ -1,6 +1,6 @@
 # Playcircle
 
-A playgroup planner for a children's online play club. Guardians choose who their children may play, build or chat with, and hosts set up playrooms. The app works out which rooms each child can join, whose yes is missing for the others, and what else everyone inside may share. A withdrawn approval pauses the rooms that relied on it, on every open screen. The playing itself happens elsewhere, so it's the host who stops a session that has begun.
+A playgroup planner for a children's online play club. Guardians choose who their children may play, build or chat with, and hosts set up playrooms. The app works out which rooms each child can join, whose yes is missing for the others, and what else everyone inside may share. A withdrawn approval pauses the rooms that relied on it, on every open screen. A child who can't join yet can go on a room's waiting list, and is signed up as soon as they can be. The playing itself happens elsewhere, so it's the host who stops a session that has begun.
 
 SPEC.md is the brief, and NOTES.md has the club's rules and the open questions.
 
@@ -13,8 +13,9 @@ Open http://127.0.0.1:8081 and sign in as that admin, who can also host. Others 
 ## What's proved and what's tested
 `stet prove` shows these of **every change that the server can save,** and so for sign-ups that arrive at once too:
 - Whenever a child joins a room, both families have approved its planned activity for every pair then inside.
-- Only a child's guardian changes the approvals given for them, edits or removes them, or signs them up. Nobody is signed up for a room that's over.
-- Only their guardian, the room's host or an admin takes a child out.
+- Only a child's guardian changes the approvals given for them, edits or removes them, or signs them up, by hand or with a wait. Nobody is signed up for a room that's over.
+- Only their guardian, the room's host or an admin takes a child out. The one exception is a room that hasn't begun, and that the guardian chose to give up for a wait. The child then has a place that they were waiting for.
+- Only a child's guardian starts, changes or stops their wait. It otherwise ends only for a reason that NOTES.md lists. A wait keeps its position in the club's order, and a new one goes last.
 - Only a host or an admin sets up a room, and only that host or an admin changes or cancels it. Its activity doesn't change while anyone is signed up.
 - No child is in a room twice, or in two rooms that overlap and aren't over.
 - No change makes a room be over. One that is keeps its plan, its directions and its children, apart from one who is removed from the club. A removed child is in no room, and their own family's approvals for them and about them are gone.
@@ -23,8 +24,15 @@ Open http://127.0.0.1:8081 and sign in as that admin, who can also host. Others 
 - No new or changed nickname or guardian's name has a line break, a control character or a direction override. The list of those characters is only tested.
 - Only its family dismisses a notice, only a host or an admin sets someone else's name, and nobody's role is set back to waiting.
 
-It shows these of **single calls:**
+It shows these of **the waiting lists,** which move at the end of every save (src/waiting_lists.stet):
+- A list signs up only a child who is waiting for that room, before it begins, and when every rule for joining allows it. It takes them out of just their rooms that overlap it, all of which their wait gives up, and none of which has begun. That the room still has the activity that they waited for is checked each time.
+- No child is left waiting for a place that they could have, and each place goes to the oldest wait in the club that can be met. The passing of time never makes a wait one that can be met. The first two rely on being told every row that the save changed, and that part is only tested.
+- A notice of a place, or of a room given up, doesn't record whose action it was. Who gets one is only tested.
+
+It shows these of **single calls,** as things stand before the waiting lists move:
 - A guardian's withdrawal is always accepted, unless it pairs a child with themselves, and the approval is then gone. Approving or withdrawing changes just the pairs and activities that the call names, and both ways for brothers and sisters.
+- A yes is accepted exactly when each friend is another child in the club, with the nickname and age group that it names. That the page names the ones that it showed is only tested.
+- A guardian can always stop their child's wait. Starting one is accepted only for the plan that they saw, and gives up no room that they didn't name. That it's refused only when it should be is only tested.
 - A new sign-up is accepted exactly when it's from the child's guardian, who isn't disabled and saw the current plan, the room isn't over, full or paused, both families have approved it with each child inside, and the child has no other room then.
 - A guardian can take their child out of any room that isn't over, and so can its host if they saw the room as it is. Everyone else keeps their place.
 - A host who isn't disabled can always set up a room that starts within the next year. A host can cancel one of theirs that isn't over if they saw how many children are in it.
@@ -38,24 +46,26 @@ It shows these of **the functions that work out what's shown.** That their answe
 
 It shows these of **who sees what** (src/privacy.stet):
 - The replies and refusals of every query but the list of people, and the refusals of a sign-up, depend on no approval and no directions beyond what NOTES.md lets that person know. So they don't tell a "no" from no answer, or tell anyone but a pair's two families which of them withdrew.
+- Nor do they depend on other families' waits, apart from how many are waiting for a room and the turns of the user's own children. Counting those is only tested. So is what the reply to starting a wait tells.
 - The reply to a guardian's edit of their child doesn't depend on who was notified, and nor does any of those queries but the list of such notices. That list is only tested for this.
 - Someone who is waiting to be let in learns of no child or room from those queries.
 - Any query, even a new one, can open only its user's own notices, and can open approvals and directions only through the functions that src/main.stet lists. Those tell about a pair only to its two families, to a room's host and the admins for its planned activity, or as part of what a whole room allows.
 
-**Where the proofs stop.** They trust Stet's store and sign-in, and are about calls that return, so a save, even a withdrawal, can still be refused if the disk fails or the server is full or overloaded. "Over" goes by the server's clock, so setting that back can reopen a room, even one whose host or whose families have been disabled. The proofs about replies say nothing of timing, and a new query needs its own, which src/privacy.tests insists on. Without one, it could tell whether a family has answered or been notified, or whether two answers are the same, or show a child or a room without asking src/access.stet.
+**Where the proofs stop.** They trust Stet's store and sign-in, and are about calls that return, so a save, even a withdrawal, can still be refused if the disk fails or the server is full or overloaded. "Over" goes by the server's clock, so setting that back can reopen a room, even one whose host or whose families have been disabled, or bring back a wait that ended as its room began. The proofs about replies say nothing of timing, and a new query needs its own, which src/privacy.tests insists on. Without one, it could tell whether a family has answered or been notified, who is waiting, or whether two answers are the same, or show a child or a room without asking src/access.stet.
 
-That a room has no more children than places, and that no other route makes a guardian of someone who keeps a room, are **checked on every save.** So is each of the rules about saves above, except that nobody's role is set back to waiting.
+That a room has no more children than places, that no other route makes a guardian of someone who keeps a room, that a child waits for at most ten rooms, and that a wait ends with its room, its child or their family, are **checked on every save.** So is each of the rules about saves above, except that nobody's role is set back to waiting.
 
 The rest is **only tested,** by `stet test`:
 - Who sees email addresses, what visitors are sent, what the other mutations' refusals tell, and hiding a disabled family's children (src/secrets.tests, src/access.tests and src/departures.tests).
-- When a change to a room's plan is accepted, who gets a notice about a room, that nobody else gets one about a child, which rooms are listed, whose yes is shown as missing, and whom a host is advised to take out. src/model.tests compares all of that, and the rules above, with a plain model of a club on random steps, and src/rooms.tests does so for one room.
+- When a change to a room's plan is accepted, who gets a notice about a room, that nobody else gets one about a child, which rooms are listed, whose yes is shown as missing, what a waiting family is shown, and whom a host is advised to take out. src/model.tests compares all of that, and the rules above, with a plain model of a club on random steps, and src/rooms.tests does so for one room.
 - That nothing is approved until a guardian says so. src/main.stet lists the few functions that can make a private row, but a later mutation could still copy a saved approval to another friend.
 - That a press approves only what it offered (src/consent.tests), that the page is right about who will see something (src/promises.tests), and that children who share a nickname can be told apart (src/namesakes.tests).
 - Which names are refused or count as the same (src/names.tests and src/guardian_names.tests), and that the page asks before it lets someone in, makes an admin or cancels a host's rooms (src/people.tests and src/departures.tests).
+- The notices about waits, and the page's buttons for them (src/waiting_lists.tests and src/waits_page.tests).
 - Who may give a role, the limits on a family, races, lost replies, crashes, and all of the page. Each race is tried in only about ten orders.
 
 ## The code
-- src/ is the server. Start with state.stet for the data and its rules, agreement.stet for what a group may do, and access.stet for who may see what. privacy.stet and src/proofs/ are only for proofs, and proofs/ holds those that took long to find.
+- src/ is the server. Start with state.stet for the data and its rules, agreement.stet for what a group may do, access.stet for who may see what, and waiting_lists.stet for who gets a place. privacy.stet and src/proofs/ are only for proofs, and proofs/ holds those that took long to find.
 - site/ is the page, which starts in site/src/app.stet, and share/ has what both sides use.
 - After a saved type changes, run `stet accept`. `stet release` writes the server, with the page in it, to out/.
 
@@ -65,6 +75,10 @@ The page uses Stet's look, data_table, dialog, menus, tabs, toasts, relative_tim
 Stet's pages are experimental, and `stet doc KNOWN.pages` lists their known bugs.
 
 Each open screen of rooms, approvals or home works out every coming room afresh every two seconds. With 300 rooms of eight children, that takes about a quarter of a second for a family of two, and over a second for one of twelve.
+
+A save tries only the waits that it could affect. With 3,000 children and 30,000 waits, passing a place down a chain of 3,000 rooms took a quarter of a second, and disabling a host, which gave 3,000 children a place, took 0.4 s.
+
+Data from before the waiting lists opens as it is. Once anyone has waited, going back to such a build takes a backup.
 
 There's no limit on rooms, notices or accounts that are waiting to be let in, and past rooms are kept for good. They're all held in memory, so keep an eye on that. A host who filled the server with rooms would use up its reserve too, and then even a withdrawal is refused.
 
