@@ -50,7 +50,7 @@ fn approve_all(take room: ShownRoom, take prospect: Prospect) {
   ages = friends.map(it => name_and_age(name_among(it, friends), it)).join(" ")
   is_sure = await dialog.confirm(
     "Let {prospect.child.profile.nickname} {activity.name} with {names}?",
-    detail: "{ages} This holds for every room, until you withdraw it under Approvals.",
+    detail: "{ages} Your yes holds for every room, until you withdraw it under Approvals.",
     accept: "Approve",
   )
   if is_sure {
