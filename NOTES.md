@@ -1,8 +1,8 @@
 # Notes
 
 ## Open questions about the spec
-- **Should two children who each wait for the other's place be swapped?** If Mia would give up Castle for Karts, and Zoe would give up Karts for Castle, and both rooms are full, neither wait can be met by itself. So both go on waiting. The alternative is to move them together.
-- **Should a room stay on the list of those to give up once the child has left it?** Here it does, so if they're signed up for it again, they'd give it up again, and the family's screens say so. The alternative is to ask the guardian afresh.
+- **Should a family be mailed about a place that has gone by the time that the mail can go out?** Here they aren't, since "Mia has a place in Karts" would be false. So if Karts is canceled during an outage, only the notices say that Mia gave up Castle for it. The alternative is a second kind of mail, which says what happened.
+- **Should a mail still go out once its room is over?** Here it does, so that no outage keeps a family from hearing. It says that the room is over, and has no directions. The alternative is to drop it.
 
 ## Rules that must always hold
 Approvals
@@ -31,6 +31,11 @@ Waiting lists
 - Waiting holds no place, approves nobody, shows no directions, and doesn't affect what a room allows.
 - A wait that has ended never comes back.
 
+Mail
+- Trouble with mail never delays, refuses or undoes a change in the club.
+- An outage or a restart doesn't keep a guardian from hearing of their child's place.
+- A mail about a child goes to their guardian alone, and names no other child. What a host typed as a title or directions is passed on, whatever it says.
+
 Members
 - Nobody is let in under another member's name, even when two hosts act at once.
 
@@ -39,7 +44,7 @@ Who sees what
 - Everyone in the club sees each child's nickname, animal, age group and guardian's name, and each room's plan, who is in it and what it allows. That goes for a room of just two children too.
 - Only the two families see what each of them has approved, apart from what follows from what a room allows. Neither can tell the other's "no" from "not answered yet".
 - A room's host and the admins also see which pairs have paused it, but not which of a pair's two families withdrew.
-- A room's directions, such as its link, go only to its host, the admins and the families inside, and not to those families while it's paused.
+- A room's directions, such as its link, go only to its host, the admins and the families inside, and not to those families while it's paused. That goes for a mail too, as things stand when it's sent.
 - A guardian can't tell who was notified of their child's new details.
 - Only a child's own family is shown that they're waiting. Everyone else, hosts and admins included, sees only how many are, and who is inside once they get a place.
 - A notice of a place from a list never says whose action freed it.
@@ -70,9 +75,15 @@ Who sees what
 - A child who can't join a room that hasn't begun can be put on its waiting list. That's refused if its activity or time has changed since the guardian saw it. A child who can join by then is simply signed up, with no notice, even if the room has begun.
 - A child waits for at most ten rooms. An eleventh is refused even if giving up another room would get them in at once.
 - A guardian chooses whether a wait gives up the child's other rooms at that time, and that covers just the rooms that they were shown. The child leaves them only on getting the place, and only those that still overlap it. A clash with any other room, or with one that has begun, keeps the child waiting.
+- That choice still stands if the child leaves such a room and rejoins it. Children who each wait for the other's place aren't swapped.
 - Asking again replaces that choice, and keeps the turn. Stopping a wait loses the turn, and doesn't take out a child who has just got the place.
 - Once the rest of a change is done, and in the same save, the oldest wait in the club that can be met is met, and so on until none can. Every rule for joining applies. A child who can't join yet keeps their turn, and holds up nobody.
 - The family gets one notice of the place, and one for each room given up, even if it was their own action that freed it.
+- The guardian also gets one mail for each place from a list, at their account's address, normally within a minute. Rarely, it comes twice. No other notice brings a mail, and nor does a place that was given before there were such mails.
+- Its subject is like "Mia has a place in Karts". In plain text, it gives the room's title, activity, host, day, start and end, any directions, any rooms given up for it, and a link to the room's page, where the place can be given back. Times are in the club's time zone, which it names.
+- A mail is tried until it goes out, and describes the room as it is then. If that's paused or over, it says so, and has no directions. None is sent if the child no longer has the place, or their family is disabled.
+- If a child gives up a place for another before its mail has gone, there's one mail, which names every room given up on the way.
+- A server with no way to send mail keeps these mails until it has one.
 - A wait ends when the child gets the place or is removed, their family is disabled, or the room begins. It also ends when the room is canceled or its activity changes, and then the family gets a notice, even if they made that change.
 - When someone else moves a room, its waits stay, and those families get a notice too.
 - A family sees each wait's turn, what's in its way, and the rooms that it would give up as things stand. The turn counts everyone ahead, whether or not they could join.
