@@ -260,6 +260,11 @@ pub fn directions(db: State, viewer: Viewer, room_id: Str) -> Note? {
   stored.read(private_rows.read_as(room_id))
 }
 
+// A mail has no caller, so it gets what the child's guardian would be shown.
+pub fn directions_to_mail(db: State, about: Child, room_id: Str) -> Note? {
+  directions(db, Viewer { id: about.guardian_id, rank: Role.guardian.rank }, room_id)
+}
+
 // ## Notices
 
 // The newest is first.

@@ -23,6 +23,7 @@ import ./friend_notices
 import ./hosting
 import ./notices
 import ./people
+import ./place_mail
 import ./privacy
 import ./prospects
 import ./routes
@@ -70,6 +71,9 @@ claim never uses private_rows.Private.new except [
 
 // Other code could find out who has approved a child, by looking at which rows this wrote.
 claim never uses friend_notices.send except [children.change]
+
+// A query could use this to read directions as another family.
+claim never uses access.directions_to_mail except [place_mail.send_all]
 
 // A guardian who was sent back to wait couldn't withdraw the approvals that they had given.
 claim before members.set_role(_, _, rank, _, _) { rank >= Role.guardian.rank }

@@ -10,6 +10,7 @@ import ./home
 import ./hosting
 import ./notices
 import ./people
+import ./place_mail
 import ./reset
 import ./rooms
 import ./sign_ups
@@ -40,6 +41,7 @@ pub fn add(edit router: backend.Router) {
   backend.add_sign_out(edit router, database)
   router.background(() => account_mail.send_codes(database))
   router.background(() => account_mail.send_links(database))
+  router.background(() => place_mail.send_all())
 }
 
 // Says who sent each request.

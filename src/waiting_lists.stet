@@ -8,6 +8,7 @@ import server/store
 import ./admission { could_have_place }
 import ./agreement
 import ./notices
+import ./place_mail
 import ./room_rules
 import ./room_rules { has_repeat }
 import ./state { Room, State, WaitKey }
@@ -320,5 +321,6 @@ fn give_place(edit db: State, edit tx: Tx, key: WaitKey) -> List<Text> {
   db.waits.remove(key)
   db.rooms.put(room_id, Room { ..room, children: room.children + [child_id] })
   notices.tell(edit db, edit tx, child_id, :got_place, room.plan.title)
+  place_mail.add(edit tx, key, others)
   others.map(it => copy it.0)
 }

@@ -15,15 +15,15 @@ import ./rooms
 with scenarios
 
 // The oldest is first.
-fn news_for(child: Kid) -> List<(RoomEvent, Text)> {
+pub fn news_for(child: Kid) -> List<(RoomEvent, Text)> {
   child.guardian.send(Server.notices.mine()).reversed().map(it => (it.event, copy it.room_title))
 }
 
-fn leave(child: Kid, room: Planned) {
+pub fn leave(child: Kid, room: Planned) {
   child.guardian.send(Server.sign_ups.leave(room.id, child.id))
 }
 
-fn set_disabled(name: Str, is_disabled: Bool) {
+pub fn set_disabled(name: Str, is_disabled: Bool) {
   admin = signed_in("admin")
   admin.send(Server.people.set_disabled(id_of(admin, name), is_disabled))
 }

@@ -1,0 +1,170 @@
+import calls { Seen }
+import tasks
+import test_tabs { css }
+import server/scenarios { Checkpoint, OutgoingCall, checkpoint, wait }
+import ./approvals { agree }
+import ./hosting { Details, replan }
+import ./main { play }
+import ./sign_ups { sign_up }
+import ./waiting_lists { leave, news_for }
+import ./waits { Families, Planned, families, tomorrow, wait_for, waiting }
+
+with scenarios
+
+const password = "Server 12, password drawbridge"
+
+// Karts is full with Leo and Zoe. Nobody has had a mail since the checkpoint.
+fn full_karts() -> (Families, Planned, Checkpoint) {
+  club = families()
+  karts = club.room(Details { ..tomorrow("Karts"), directions: password }, [club.leo, club.zoe])
+  (club, karts, checkpoint())
+}
+
+// Each mail that has arrived, as in "ann: Mia has a place in Karts".
+pub fn mailed(since: Checkpoint) -> List<Text> {
+  since.outgoing_calls("MAIL").map(summary).sorted()
+}
+
+fn summary(sent: OutgoingCall) -> Text {
+  "{sent.text.words().list()[1].cut('@').0}: {sent.header("subject")}"
+}
+
+fn mailed_in_a_minute(since: Checkpoint) -> List<Text> {
+  wait(1m)
+  mailed(since)
+}
+
+fn only_mail_to(name: Str, since: Checkpoint) -> Text {
+  [sent] = since.outgoing_calls("MAIL {name}@example.com") else panic("not just one mail")
+  sent.body.replace("\r\n", "\n")
+}
+
+fn about_mia_in(karts: Planned) -> Text {
+  """
+    Mia has a place in Karts, from its waiting list.
+
+    Activity: building
+    Host: Hana
+    Day: Tuesday 2 March 2027
+    Time: 16:00 to 17:00 UTC
+
+    Directions:
+    Server 12, password drawbridge
+
+    If you don't want the place, you can give it back on the room's page:
+    https://app.example/rooms/{karts.id}
+
+    """
+}
+
+test "only the guardian is mailed, with a link to where they can give the place back"
+    with test_tabs {
+  play(() => {
+    (club, karts, since) = full_karts()
+    for child in [club.mia, club.ava] { wait_for(child, karts) }
+    leave(club.leo, karts)
+    expect mailed_in_a_minute(since) == ["ann: Mia has a place in Karts"]
+    text = only_mail_to("ann", since)
+    expect text == about_mia_in(karts) and news_for(club.mia) == [(:got_place, "Karts")]
+    expect since.places_reached(password) == [:mail("ann@example.com")]
+
+    tab = club.mia.guardian.open_tab(text.trim().cut_text("https://app.example").1 else never)
+    expect tab.texts(css("h1")) == ["Karts"] and tab.is_visible("Take Mia out")
+  })
+}
+
+test "a mail names the room that was given up, whose place brings a mail too" {
+  play(() => {
+    (club, karts, since) = full_karts()
+    castle = club.room(Details { ..tomorrow("Castle", "15:30"), directions: "Gate 3" }, [
+      club.mia,
+      club.kit,
+    ])
+    wait_for(club.ava, castle)
+    wait_for(club.mia, karts, gives_up: [castle])
+    leave(club.leo, karts)
+    expect mailed_in_a_minute(since)
+      == ["ann: Mia has a place in Karts", "di: Ava has a place in Castle"]
+    expect only_mail_to("ann", since).contains("Mia gave up Castle for it")
+    expect not only_mail_to("di", since).contains("gave up")
+    expect since.places_reached("Gate 3") == [:mail("di@example.com")]
+    expect since.places_reached("Mia ") == [:mail("ann@example.com")]
+  })
+}
+
+test "a brother and a sister get a mail each" {
+  play(() => {
+    (club, karts, since) = full_karts()
+    max = club.mia.sibling("Max")
+    agree([max, club.mia, club.leo, club.zoe], [:build])
+    for child in [club.mia, max] { wait_for(child, karts) }
+    replan(club.host, karts.id, Details { ..karts.details, places: 4 })
+    expect mailed_in_a_minute(since)
+      == ["ann: Max has a place in Karts", "ann: Mia has a place in Karts"]
+    expect since.outgoing_calls("MAIL")
+      .all(it => it.body.contains("Mia ") != it.body.contains("Max "))
+  })
+}
+
+test "a sign-up by hand, a move and a cancellation bring no mail" {
+  play(() => {
+    (club, karts, since) = full_karts()
+    leave(club.leo, karts)
+    if each(true, false) {
+      sign_up(club.mia, karts.id, karts.details)
+    } else {
+      expect club.mia.guardian.send(waiting(club.mia, karts))
+    }
+
+    wait_for(club.ava, karts)
+    expect mailed_in_a_minute(since) == []
+    replan(club.host, karts.id, tomorrow("Karts", "18:00"))
+    expect mailed_in_a_minute(since) == []
+    club.host.send(Server.hosting.cancel(karts.id, Seen.of(2)))
+    expect mailed_in_a_minute(since) == []
+  })
+}
+
+test "a room with no directions has no heading for them" {
+  play(() => {
+    (club, karts, since) = full_karts()
+    replan(club.host, karts.id, Details { ..karts.details, directions: "" })
+    wait_for(club.mia, karts)
+    leave(club.leo, karts)
+    wait(1m)
+    expect only_mail_to("ann", since)
+      == about_mia_in(karts).replace("Directions:\n{password}\n\n", "")
+  })
+}
+
+test "a mail arrives whole, whatever the host typed" {
+  play(() => {
+    (club, karts, since) = full_karts()
+    directions: Text = "Gå inn\n.\nMAIL FROM:<x>\r\u{0}{"🦊".repeat(400)} end"
+    replan(club.host, karts.id, Details {
+      ..karts.details,
+      title: "Gøy\nBcc: bo@example.com",
+      directions,
+    })
+
+    wait_for(club.mia, karts)
+    leave(club.leo, karts)
+    expect mailed_in_a_minute(since) == ["ann: Mia has a place in Gøy Bcc: bo@example.com"]
+    text = only_mail_to("ann", since)
+    expect text.contains("Gå inn\n.\nMAIL") and text.contains("{"🦊".repeat(400)} end")
+  })
+}
+
+test "places that are freed at the same moment bring one mail each" {
+  play(() => {
+    (club, karts, since) = full_karts()
+    for child in [club.mia, club.ava, club.kit] { wait_for(child, karts) }
+    simulate(only: [], () => {
+      _ = tasks.map_index(2, i => leave([club.leo, club.zoe][i], karts))
+      wait(5s)
+    })
+
+    expect mailed_in_a_minute(since)
+      == ["ann: Mia has a place in Karts", "di: Ava has a place in Karts"]
+  })
+}
