@@ -4,14 +4,13 @@ import error
 import json { Json }
 import logging
 import smtp
-import tzdata
 import server/jobs
 import server/mail
 import server/saved_state { Tx }
 import ./access
 import ./account
 import ./agreement
-import ./mail_settings
+import ./mail_settings { Mailer }
 import ./place_letter { Letterhead, Place, WayIn }
 import ./state { Room, State, WaitKey, database }
 
@@ -34,12 +33,10 @@ pub fn add(edit tx: Tx, key: WaitKey, given_up: [(Text, Room)]) {
 
 // Sends the mails until the server stops. Without the settings, they stay in the outbox.
 pub fn send_all() {
-  (mailer, site_url) = (mail_settings.mailer(), mail_settings.site_url()) catch e {
+  (mailer, letterhead) = read_settings() catch e {
     logging.warn("nobody is mailed about a place until mail can be sent: {e}")
     return
   }
-
-  letterhead = Letterhead { sender: mailer.sender, site_url, clocks: tzdata.load("UTC") else never }
 
   // A room may be about to begin, or a year away. So the tries stay close together, and never stop.
   Outbox {}.run_calls(
@@ -48,6 +45,12 @@ pub fn send_all() {
     job => send(mailer.relay, letterhead, job.value),
     options: jobs.Options { waits: jobs.doubling(1s, 1m), give_up: :not_ever },
   )
+}
+
+fn read_settings() -> (Mailer, Letterhead) {
+  (mailer, site_url) = (mail_settings.mailer(), mail_settings.site_url())
+  letterhead = Letterhead { sender: mailer.sender, site_url, clocks: mail_settings.club_zone() }
+  (mailer, letterhead)
 }
 
 // If this fails, it's called again later.

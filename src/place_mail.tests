@@ -1,7 +1,8 @@
 import calls { Seen }
 import tasks
 import test_tabs { css }
-import server/scenarios { Checkpoint, OutgoingCall, checkpoint, wait }
+import time
+import server/scenarios { Checkpoint, OutgoingCall, checkpoint, run_command, start, wait }
 import ./approvals { agree }
 import ./hosting { Details, replan }
 import ./main { play }
@@ -166,5 +167,29 @@ test "places that are freed at the same moment bring one mail each" {
 
     expect mailed_in_a_minute(since)
       == ["ann: Mia has a place in Karts", "di: Ava has a place in Karts"]
+  })
+}
+
+test "times are in the club's zone, with its summer time" {
+  (starts, expected) = each(
+    ("2027-03-02T16:00:00Z", "Day: Tuesday 2 March 2027\nTime: 17:00 to 18:00 Europe/Oslo\n"),
+    ("2027-07-02T23:00:00Z", "Day: Saturday 3 July 2027\nTime: 01:00 to 02:00 Europe/Oslo\n"),
+  )
+  play(() => {
+    start(["CLUB_TIME_ZONE=Europe/Oslo"])
+    (club, karts, since) = full_karts()
+    wait_for(club.mia, karts)
+    replan(club.host, karts.id, Details { ..karts.details, starts: time.parse(starts) else never })
+    leave(club.leo, karts)
+    wait(1m)
+    expect only_mail_to("ann", since).contains(expected)
+  })
+}
+
+test "the server doesn't start with a zone that it doesn't know" {
+  scenarios.run(main.main, autostart: false, settings: ["CLUB_TIME_ZONE=Oslo"], () => {
+    ended = run_command("")
+    expect ended.exit_code == 2
+    expect ended.stderr.contains("CLUB_TIME_ZONE has to be a time zone such as Europe/Oslo")
   })
 }
