@@ -20,10 +20,14 @@ pub fn check_new_name(name: Str, field: Literal) {
 
 pub fn is_plain(name: Str) -> Bool { not name.chars.any(is_disruptive) }
 
-// For text that was never checked, such as a title. Each character that isn't plain becomes a space.
+// For text that was never checked, such as a title. Each character that isn't plain becomes a
+// space.
 pub fn plain(text: Str) -> Text {
   var shown = ""
-  for c in text.chars { shown.push_char(if is_disruptive(c) { ' ' } else { c }) }
+  for c in text.chars {
+    shown.push_char(if is_disruptive(c) { ' ' } else { c })
+  }
+
   shown
 }
 

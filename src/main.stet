@@ -90,7 +90,7 @@ fn main() {
   host = settings.host("HOST") else "127.0.0.1"
   port = settings.port("PORT") else 8080
   routes.config().validate(host)  // so that a bad setting stops it before it upgrades the data
-  _ = mail_settings.club_zone()  // and so does a misspelled zone
+  _ = mail_settings.club_zone()   // and so does a misspelled zone
   var page = built_page.load()
   with saved_state.Store = database.open(state.store_options) {
     // After a deploy, a returning visitor then downloads only what has changed in the scripts.

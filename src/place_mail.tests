@@ -12,10 +12,10 @@ import ./waits { Families, Planned, families, tomorrow, wait_for, waiting }
 
 with scenarios
 
-const password = "Server 12, password drawbridge"
+pub const password = "Server 12, password drawbridge"
 
 // Karts is full with Leo and Zoe. Nobody has had a mail since the checkpoint.
-fn full_karts() -> (Families, Planned, Checkpoint) {
+pub fn full_karts() -> (Families, Planned, Checkpoint) {
   club = families()
   karts = club.room(Details { ..tomorrow("Karts"), directions: password }, [club.leo, club.zoe])
   (club, karts, checkpoint())
@@ -30,17 +30,17 @@ fn summary(sent: OutgoingCall) -> Text {
   "{sent.text.words().list()[1].cut('@').0}: {sent.header("subject")}"
 }
 
-fn mailed_in_a_minute(since: Checkpoint) -> List<Text> {
+pub fn mailed_in_a_minute(since: Checkpoint) -> List<Text> {
   wait(1m)
   mailed(since)
 }
 
-fn only_mail_to(name: Str, since: Checkpoint) -> Text {
+pub fn only_mail_to(name: Str, since: Checkpoint) -> Text {
   [sent] = since.outgoing_calls("MAIL {name}@example.com") else panic("not just one mail")
   sent.body.replace("\r\n", "\n")
 }
 
-fn about_mia_in(karts: Planned) -> Text {
+pub fn about_mia_in(karts: Planned) -> Text {
   """
     Mia has a place in Karts, from its waiting list.
 

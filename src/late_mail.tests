@@ -1,0 +1,141 @@
+// Mail about a place, when it can't go out at once.
+import calls { Seen }
+import server/scenarios { Checkpoint, checkpoint, power_loss, set_peer, start, wait }
+import ./approvals { withdraw }
+import ./children { Profile, describe, profile_now, remove_child }
+import ./hosting { Details, in_march, replan }
+import ./main { play }
+import ./place_mail { about_mia_in, full_karts, mailed, mailed_in_a_minute, only_mail_to, password }
+import ./sign_ups { taking_out }
+import ./waiting_lists { leave, news_for, set_disabled }
+import ./waits { Families, Planned, tomorrow, wait_for }
+import ./notices
+
+with scenarios
+
+const for_ann: List<Text> = ["ann: Mia has a place in Karts"]
+
+// Mia has got Leo's place while the relay is down.
+fn held_up() -> (Families, Planned, Checkpoint) {
+  (club, karts, since) = full_karts()
+  wait_for(club.mia, karts)
+  set_peer("smtp", :down)
+  leave(club.leo, karts)
+  wait(5s)
+  (club, karts, since)
+}
+
+fn mailed_once_back(since: Checkpoint) -> List<Text> {
+  set_peer("smtp", :ok)
+  wait(90s)
+  mailed(since)
+}
+
+test "a place is given at once in an outage, and its mail outlasts a restart" {
+  play(() => {
+    (club, karts, since) = full_karts()
+    wait_for(club.mia, karts)
+    set_peer("smtp", each(:down, :stall, :drop, :status(421), :status(550)))
+    asked_at = Clock.now()
+    leave(club.leo, karts)
+    expect Clock.now() - asked_at < 1s
+    expect club.inside(karts) == ["Zoe", "Mia"] and news_for(club.mia) == [(:got_place, "Karts")]
+    wait(5s)
+    power_loss()
+    start([])
+    wait(10m)
+    back = checkpoint()
+    set_peer("smtp", :ok)
+    wait(10m)
+    expect mailed(back) == for_ann and only_mail_to("ann", back) == about_mia_in(karts)
+  })
+}
+
+test "a mail follows soon after an outage of weeks" {
+  play(() => {
+    (club, karts, since) = held_up()
+    replan(club.host, karts.id, Details { ..karts.details, starts: in_march(30, "16:00") })
+    wait(24h * 20)
+    expect mailed_once_back(since) == for_ann
+  })
+}
+
+test "whatever fails, a place that's saved is mailed, and one that isn't is not" {
+  play(() => {
+    (club, karts, since) = full_karts()
+    wait_for(club.mia, karts)
+    simulate(() => {
+      _ = club.leo.guardian.post_call(Server.sign_ups.leave(karts.id, club.leo.id))
+      wait(2s)
+    })
+
+    power_loss()
+    start([])
+    wait(3m)
+    expected: List<Text> = if club.inside(karts).has("Mia") { for_ann } else { [] }
+    expect Set.of(mailed(since)).into_list() == expected  // It may have come twice.
+  })
+}
+
+test "a server that can't send mail gives places as before, and mails them once it can" {
+  play(() => {
+    (club, karts, since) = full_karts()
+    wait_for(club.mia, karts)
+    start(["MAIL_FROM="])
+    leave(club.leo, karts)
+    expect club.inside(karts) == ["Zoe", "Mia"] and news_for(club.mia) == [(:got_place, "Karts")]
+    expect mailed_in_a_minute(since) == []
+    start(["MAIL_FROM=app@example.com"])
+    expect mailed_in_a_minute(since) == for_ann
+  })
+}
+
+test "a late mail describes the child and the room as they are by then" {
+  play(() => {
+    (club, karts, since) = held_up()
+    describe(club.mia, Profile { ..profile_now(club.mia), nickname: "Mimi" })
+    replan(club.host, karts.id, Details { ..tomorrow("Rally", "18:00"), directions: "Gate 9" })
+    expect mailed_once_back(since) == ["ann: Mimi has a place in Rally"]
+    expect only_mail_to("ann", since).contains("18:00 to 19:00 UTC\n\nDirections:\nGate 9\n")
+  })
+}
+
+test "a late mail has no directions if the room is paused or over" {
+  play(() => {
+    (club, karts, since) = held_up()
+    is_paused = each(true, false)
+    if is_paused { withdraw(club.zoe, club.mia, [:build]) } else { wait(32h) }
+    expect mailed_once_back(since) == for_ann and since.places_reached(password) == []
+    expect only_mail_to("ann", since).contains(if is_paused { "is paused" } else { "is now over" })
+  })
+}
+
+test "nobody is mailed about a place that has gone, or once they're disabled" {
+  play(() => {
+    (club, karts, since) = held_up()
+    match each(0..6) {
+      0 => leave(club.mia, karts)
+      1 => club.host.send(taking_out(club.mia, karts.id, [club.zoe, club.mia]))
+      2 => club.host.send(Server.hosting.cancel(karts.id, Seen.of(2)))
+      3 => remove_child(club.mia)
+      4 => set_disabled("Ann", true)
+      else => {
+        wait(32h)  // Mia stays on the list of a room that's over.
+        set_disabled("Ann", true)
+      }
+    }
+
+    expect mailed_once_back(since) == []
+  })
+}
+
+test "dismissing the notice doesn't stop the mail" {
+  play(() => {
+    (club, karts, since) = held_up()
+    for notice in club.mia.guardian.send(Server.notices.mine()) {
+      club.mia.guardian.send(Server.notices.dismiss(notice.id))
+    }
+
+    expect mailed_once_back(since) == for_ann
+  })
+}
