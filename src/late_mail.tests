@@ -6,7 +6,7 @@ import ./children { Profile, describe, profile_now, remove_child }
 import ./hosting { Details, in_march, replan }
 import ./main { play }
 import ./place_mail { about_mia_in, full_karts, mailed, mailed_in_a_minute, only_mail_to, password }
-import ./sign_ups { taking_out }
+import ./sign_ups { sign_up, taking_out }
 import ./waiting_lists { leave, news_for, set_disabled }
 import ./waits { Families, Planned, tomorrow, wait_for }
 import ./notices
@@ -137,5 +137,66 @@ test "dismissing the notice doesn't stop the mail" {
     }
 
     expect mailed_once_back(since) == for_ann
+  })
+}
+
+test "a place that's lost and then got again brings one mail" {
+  play(() => {
+    (club, karts, since) = held_up()
+    wait_for(club.ava, karts)
+    leave(club.mia, karts)
+    wait_for(club.mia, karts)
+    leave(club.ava, karts)
+    expect mailed_once_back(since) == for_ann
+  })
+}
+
+test "a child who is moved twice before a mail goes out gets one, which names both rooms" {
+  is_one_save = each(true, false)
+  play(() => {
+    (club, karts, since) = full_karts()
+    castle = club.room(tomorrow("Castle", "15:30"), [])
+    songs = club.room(tomorrow("Songs", "16:30"), [club.ava, club.kit])
+
+    // She has to be in Karts to choose to give it up, and the choice stands once she has left it.
+    leave(club.leo, karts)
+    sign_up(club.mia, karts.id, karts.details)
+    wait_for(club.mia, songs, gives_up: [karts])
+    leave(club.mia, karts)
+    sign_up(club.leo, karts.id, karts.details)
+    sign_up(club.mia, castle.id, castle.details)
+    wait_for(club.mia, karts, gives_up: [castle])
+    if is_one_save {
+      replan(club.host, castle.id, Details { ..castle.details, minutes: 90 })  // into Songs
+      leave(club.kit, songs)
+      leave(club.leo, karts)
+    } else {
+      set_peer("smtp", :down)
+      leave(club.leo, karts)
+      leave(club.kit, songs)
+    }
+
+    expect mailed_once_back(since) == ["ann: Mia has a place in Songs"]
+    expect only_mail_to("ann", since).contains("Mia gave up Castle and Karts for it")
+  })
+}
+
+test "a late mail names a room that was given up, unless the child is back in it" {
+  play(() => {
+    (club, karts, since) = full_karts()
+    castle = club.room(tomorrow("Castle", "15:30"), [club.mia])
+    wait_for(club.mia, karts, gives_up: [castle])
+    set_peer("smtp", :down)
+    leave(club.leo, karts)
+    is_back = each(true, false)
+    if is_back {
+      replan(club.host, castle.id, tomorrow("Castle", "14:00"))
+      sign_up(club.mia, castle.id, tomorrow("Castle", "14:00"))
+    } else {
+      club.host.send(Server.hosting.cancel(castle.id, Seen.of(0)))
+    }
+
+    expect mailed_once_back(since) == for_ann
+    expect only_mail_to("ann", since).contains("Mia gave up Castle for it") != is_back
   })
 }

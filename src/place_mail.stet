@@ -14,8 +14,8 @@ import ./mail_settings { Mailer }
 import ./place_letter { Letterhead, Place, WayIn }
 import ./state { Room, State, WaitKey, database }
 
-// `gave_up` has titles, since those rooms may be canceled before the mail goes out.
-data Unsent { child_id: Text, room_id: Text, gave_up: List<Text> }
+// `gave_up` has rooms' titles by their ids, since they may be canceled before the mail goes out.
+data Unsent { child_id: Text, room_id: Text, gave_up: Map<Text, Text> }
 Unsent is Json { is_saved = true }
 
 data Outbox {}
@@ -25,10 +25,26 @@ Outbox is jobs.Queue {
   Value = Unsent
 }
 
+// A place that's given up before its mail has gone brings none. So this one also names what was
+// given up for that, or the family would still count on it.
 pub fn add(edit tx: Tx, key: WaitKey, given_up: [(Text, Room)]) {
   (child_id, room_id) = key
-  gave_up = given_up.map(((_, room)) => Text(room.plan.title))
-  Outbox {}.add(edit tx, child_id, Unsent { child_id, room_id, gave_up })
+  var gave_up = Map<Text, Text>()
+  for (id, room) in given_up {
+    for earlier_id, title in still_to_name(tx, (child_id, id)) { gave_up[earlier_id] = title }
+    gave_up[id] = room.plan.title
+  }
+
+  Outbox {}.remove_for(edit tx, owner(key))  // The child may have had this place before.
+  Outbox {}.add(edit tx, owner(key), Unsent { child_id, room_id, gave_up })
+}
+
+fn owner(key: WaitKey) -> Text { "{key.0} {key.1}" }
+
+fn still_to_name(tx: Tx, key: WaitKey) -> Map<Text, Text> {
+  // After a rollback there can be a job that this build can't read, which mustn't refuse a change.
+  job = Outbox {}.first_for(tx, owner(key)) catch _ { return Map() }
+  job?.value.gave_up else Map()
 }
 
 // Sends the mails until the server stops. Without the settings, they stay in the outbox.
@@ -60,15 +76,18 @@ fn send(relay: mail.Relay, letterhead: Letterhead, unsent: Unsent) {
   address = smtp.Address.parse_international(email)
     else fail jobs.give_up(error.other("a guardian's address can't be mailed"))
 
-  // There's no key, since a later try may say something else.
-  jobs.require_sent(mail.try_send_smtp(relay, "", place_letter.write(letterhead, address, place)))
+  // There's no key, since a later try may say something else. The last check is for a slow relay.
+  message = place_letter.write(letterhead, address, place)
+  jobs.require_sent(mail.try_send_smtp_if(relay, "", message, () => {
+    to_tell(database.state(), Clock.now(), unsent) == (guardian_id, place)
+  }))
 }
 
 // The guardian's id, and what they're to be told. It's none if the place has gone.
 fn to_tell(db: State, now: Moment, unsent: Unsent) -> (Text, Place)? {
   Unsent { child_id, room_id, gave_up } = unsent
   (child, room) = (try db.children.get(child_id), try db.rooms.get(room_id))
-  if db.has_left(child) or not room.children.has(child_id) { return none }
+  if db.has_left(child) or not is_inside(db, child_id, room_id) { return none }
   way_in: WayIn = if room.is_over(now) {
     :over
   } else if agreement.is_paused(db, room) {
@@ -86,8 +105,12 @@ fn to_tell(db: State, now: Moment, unsent: Unsent) -> (Text, Place)? {
     starts: room.plan.starts,
     ends: room.plan.ends(),
     way_in,
-    gave_up,
+    gave_up: gave_up.filter((id, _) => not is_inside(db, child_id, id)).values(),
   }
 
   (child.guardian_id, place)
+}
+
+fn is_inside(db: State, child_id: Str, room_id: Str) -> Bool {
+  db.rooms.get(room_id) is some(room) and room.children.has(child_id)
 }
