@@ -2,10 +2,10 @@
 // accepted, and what everyone is then shown, is compared with a plain model of NOTES.md, which
 // shares no code with the server.
 import calls { Seen }
-import server/scenarios { TestClient, kill, start, wait }
+import server/scenarios { Checkpoint, TestClient, checkpoint, kill, set_peer, start, wait }
 import ../share/activity { Activity }
 import ../share/profile { AgeGroup }
-import ./account { signed_in }
+import ./account { email_of, signed_in }
 import ./approvals { agree, answering }
 import ./children { Kid, Profile, add_child, describe, kid, remove_child }
 import ./departures { bring_back, send_away }
@@ -73,6 +73,11 @@ data ModelFriendNotice { family: Int, child: Int?, was: (Text, AgeGroup), latest
 // `gives_up` has rooms' titles.
 data ModelWait { child: Int, which: Int, gives_up: List<Text> }
 
+// A place whose mail hasn't gone yet. `gave_up` has rooms' titles.
+data ModelPlace { child: Int, title: Text, gave_up: List<Text> }
+
+data ModelMail { family: Int, subject: Text, has_directions: Bool, gave_up: List<Text> }
+
 // Everything is approved unless it's in `refused`. `notices` has the newest first, and `waits` the
 // oldest.
 data Model {
@@ -84,6 +89,7 @@ data Model {
   profiles: List<Profile> = ["Mia", "Max", "Leo", "Zoe"].map(first_profile),
   friend_notices: List<ModelFriendNotice> = [],
   waits: List<ModelWait> = [],
+  unmailed: List<ModelPlace> = [],
 }
 
 fn Model.said_yes(self, child: Int, friend: Int, activity: Activity) -> Bool {
@@ -171,11 +177,40 @@ fn Model.serve_waits(edit self) {
   while @waits.find_where(it => @after_giving_up(it).can_join(it.child, @rooms[it.which]))
       is some(at) {
     held = @waits.remove(at)
+    @note_place(held.child, copy @rooms[held.which].title, @given_up(held))
     for _ in @given_up(held) { @tell([held.child], :gave_up) }
     @rooms = @after_giving_up(held).rooms
     @rooms[held.which].inside.push(held.child)
     @tell([held.child], :got_place)
   }
+}
+
+fn Model.note_place(edit self, child: Int, title: Text, given_up: [Text]) {
+  on_the_way = @unmailed
+    .filter(it => it.child == child and given_up.has(it.title))
+    .flat_map(it => copy it.gave_up)
+  @unmailed.retain(it => it.child != child or it.title != title)
+  @unmailed.push(ModelPlace { child, title, gave_up: on_the_way + given_up })
+}
+
+// The mails that go out if the relay is up.
+fn Model.send_mail(edit self) -> List<ModelMail> {
+  var sent = List<ModelMail>()
+  for place in replace(edit @unmailed, []) {
+    own_rooms = @rooms.filter(it => not it.is_canceled and it.inside.has(place.child))
+    room = own_rooms.first_where(it => it.title == place.title) else continue
+    if not @is_signed_in(place.child) { continue }
+    sent.push(ModelMail {
+      family: family_of(place.child),
+      subject: "{@profiles[place.child].nickname} has a place in {room.title}",
+      has_directions: @is_coming(room) and not @is_paused(room),
+      gave_up: @rooms
+        .filter(it => place.gave_up.has(it.title) and not own_rooms.has(it))
+        .map(it => copy it.title),
+    })
+  }
+
+  sent
 }
 
 fn first_profile(nickname: Str) -> Profile {
@@ -280,6 +315,7 @@ fn Model.apply(edit self, step: Step) -> Bool {
       if not @is_signed_in(child) { return false }
       for edit room in @rooms { room.inside.retain(it => it != child) }
       @waits.retain(it => it.child != child)
+      @unmailed.retain(it => it.child != child)
       @profiles[child] = first_profile("New {child}")
       for edit notice in @friend_notices {
         if notice.child == child { notice.child = none }
@@ -544,6 +580,28 @@ fn compare_friend_notices(model: Model, guardian: TestClient, family: Int) {
   }
 }
 
+fn compare_mail(edit model: Model, since: Checkpoint) {
+  expected = model.send_mail()
+  expect since.outgoing_calls("MAIL").size == expected.size
+  for family, name in guardians {
+    for sent in since.outgoing_calls("MAIL {email_of(name)}") {
+      given_up = sent.body.cut_text(" gave up ").1 else ""
+      seen = ModelMail {
+        family,
+        subject: sent.header("subject"),
+        has_directions: sent.body.contains("drawbridge"),
+        gave_up: model.rooms.map(it => copy it.title).filter(it => given_up.contains(it)),
+      }
+
+      expect expected.has(seen)
+    }
+  }
+
+  for one in expected {
+    expect since.outgoing_calls("MAIL").any(it => it.header("subject") == one.subject)
+  }
+}
+
 fn compare(model: Model, club: Club) {
   compare_rooms(model, club, club.host, [])
   past = model.rooms.filter(it => not it.is_canceled and not model.is_coming(it))
@@ -563,7 +621,8 @@ fn compare(model: Model, club: Club) {
 
 // Each room overlaps the next, and the last begins as the first ends. Returns the refused steps.
 // The host is disabled or demoted only at the end, since no room is left to take steps in.
-fn follow(steps: [Step], is_host_disabled: Bool) -> List<Step> {
+// If mail is down, it comes back just before that.
+fn follow(steps: [Step], is_host_disabled: Bool, is_mail_down: Bool = false) -> List<Step> {
   var model = Model {
     rooms: [
       ModelRoom { title: "Castle", activity: :build, starts: 1 },
@@ -581,9 +640,11 @@ fn follow(steps: [Step], is_host_disabled: Bool) -> List<Step> {
   }
 
   agree(club.kids, Activity.all)
+  if is_mail_down { set_peer("smtp", :down, optional: true) }
   var refused = List<Step>()
   opening: [Step] = [:join(0, 0), :join(2, 0), :join(3, 1), :join(2, 2)]
   for done, step in opening + steps {
+    since = checkpoint()
     var is_accepted = true
     club.send(step, model) catch refusal {
       expect refusal.kind is :invalid | :not_found | :signed_out
@@ -594,6 +655,17 @@ fn follow(steps: [Step], is_host_disabled: Bool) -> List<Step> {
     expect model.apply(step) == is_accepted
     model.serve_waits()
     if done + 1 >= opening.size { compare(model, club) }
+    if not is_mail_down {
+      wait(1s)
+      compare_mail(edit model, since)
+    }
+  }
+
+  if is_mail_down {
+    since = checkpoint()
+    set_peer("smtp", :ok, optional: true)
+    wait(2m)
+    compare_mail(edit model, since)
   }
 
   host_id = id_of(club.admin, "Hana")
@@ -618,11 +690,14 @@ test "the club agrees with a plain model, after any steps" (
 test "the club agrees with the model when its lists are long" (
   asks: [(Who, Which, Bool); 10],
   steps: [Step; 10],
+  is_mail_down: Bool,
 ) with scenarios {
   set_time_limit(10m)
   crowding: [Step] = [:replan(0, :one_place_less), :replan(2, :one_place_less), :join(1, 1)]
   waits: List<Step> = asks.map(((child, which, is_giving_up)) => :wait(child, which, is_giving_up))
-  play(() => { _ = follow(crowding + waits + steps, true) })
+  play(() => {
+    _ = follow(crowding + waits + steps, true, is_mail_down: is_mail_down)
+  })
 }
 
 // Random steps can't be relied on to reach these.
@@ -716,6 +791,7 @@ test "the model meets a child who is moved twice in one step" with scenarios {
         :join(2, 2),
       ],
       false,
+      is_mail_down: each(false, true),
     )
     expect refused == [:join(2, 2)]
   })
