@@ -29,6 +29,7 @@ import ./privacy
 import ./prospects
 import ./routes
 import ./state { database }
+import ./waiting_lists
 
 // Only these can look inside a private row. `is_agreed` tells no more than whether both families
 // said yes, `send` and the rules return nothing, and the others read for just the people who may
@@ -75,6 +76,9 @@ claim never uses friend_notices.send except [children.change]
 
 // A query could use this to read directions as another family.
 claim never uses access.directions_to_mail except [place_mail.send_all]
+
+// Nothing but a place from a list brings such a mail.
+claim never uses place_mail.add except [waiting_lists.give_place]
 
 // A guardian who was sent back to wait couldn't withdraw the approvals that they had given.
 claim before members.set_role(_, _, rank, _, _) { rank >= Role.guardian.rank }

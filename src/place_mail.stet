@@ -6,6 +6,7 @@ import logging
 import smtp
 import server/jobs
 import server/mail
+import server/private_rows
 import server/saved_state { Tx }
 import ./access
 import ./account
@@ -28,6 +29,8 @@ Outbox is jobs.Queue {
 // A place that's given up before its mail has gone brings none. So this one also names what was
 // given up for that, or the family would still count on it.
 pub fn add(edit tx: Tx, key: WaitKey, given_up: [(Text, Room)]) {
+  claim succeeds
+
   (child_id, room_id) = key
   var gave_up = Map<Text, Text>()
   for (id, room) in given_up {
@@ -71,20 +74,70 @@ fn read_settings() -> (Mailer, Letterhead) {
 
 // If this fails, it's called again later.
 fn send(relay: mail.Relay, letterhead: Letterhead, unsent: Unsent) {
+  claim before mail.try_send_smtp_if(_, _, sent, _, _, _) {
+    last to_tell(_, _, asked) returned some((to, _))
+      and asked == unsent
+      and last address_of(whose) returned address
+      and whose == to
+      and sent.to.size == 1
+      and sent.to[0].address == address
+      and sent.cc.is_empty()
+      and sent.bcc.is_empty()
+  }
+
+  // A job is done only once the relay has its mail, or there's nothing left to tell.
+  claim if succeeds {
+    to_tell returned none or mail.try_send_smtp_if returned :done(_)
+  }
+
   (guardian_id, place) = to_tell(database.state(), Clock.now(), unsent) else return
-  email = database.members().get(guardian_id)?.name else panic("a guardian has an account")
-  address = smtp.Address.parse_international(email)
-    else fail jobs.give_up(error.other("a guardian's address can't be mailed"))
 
   // There's no key, since a later try may say something else. The last check is for a slow relay.
-  message = place_letter.write(letterhead, address, place)
+  message = place_letter.write(letterhead, address_of(guardian_id), place)
   jobs.require_sent(mail.try_send_smtp_if(relay, "", message, () => {
     to_tell(database.state(), Clock.now(), unsent) == (guardian_id, place)
   }))
 }
 
+fn address_of(guardian_id: Str) -> smtp.Address {
+  email = database.members().get(guardian_id)?.name else panic("a guardian has an account")
+  smtp.Address.parse_international(email)
+    else fail jobs.give_up(error.other("a guardian's address can't be mailed"))
+}
+
 // The guardian's id, and what they're to be told. It's none if the place has gone.
 fn to_tell(db: State, now: Moment, unsent: Unsent) -> (Text, Place)? {
+  spec found = (db.children.row(unsent.child_id), db.rooms.row(unsent.room_id))
+
+  // Nothing else keeps a family from hearing, not even a pause or the room's end.
+  claim (result is not none)
+    == (found is (some(placed), some(held))
+      and held.children.has(unsent.child_id)
+      and db.former_families.row(placed.guardian_id) is none)
+
+  claim if result is some((to, told)) and found is (some(placed), some(held)) {
+    to == placed.guardian_id
+      and told.nickname == placed.nickname
+      and told.room_id == unsent.room_id
+      and told.title == held.plan.title
+      and told.activity == held.plan.activity
+      and told.host == (db.names.row(held.host_id) else "")
+      and told.starts == held.plan.starts
+      and told.ends == held.plan.ends()
+  }
+
+  // No mail tells how to get into a room with someone whom either family hasn't approved.
+  claim if result is some((_, told)) and found is (_, some(held)) {
+    (told.way_in is :directions(_))
+      == (now < held.plan.ends() and agreement.allows(db, held.children, held.plan.activity))
+  }
+
+  claim if result is some((_, told))
+      and told.way_in is :directions(note)
+      and db.directions.row(unsent.room_id) is some(stored) {
+    note == (stored.read(private_rows.read_as(unsent.room_id)) else "")
+  }
+
   Unsent { child_id, room_id, gave_up } = unsent
   (child, room) = (try db.children.get(child_id), try db.rooms.get(room_id))
   if db.has_left(child) or not is_inside(db, child_id, room_id) { return none }

@@ -31,6 +31,9 @@ pub fn follow_change(before: State, edit db: State, edit tx: Tx) {
     room_rules.all_are_apart(db, tx.now)
   }
 
+  claim only_ends_waits(old db, db) and notices.only_adds(old db, db)
+  claim every id: Text { (db.rooms.row(id) is none) == ((old db).rooms.row(id) is none) }
+
   if db.waits.size() == 0 { return }
   follow(before, edit db, edit tx, Changes {
     rooms: changed_keys(before.rooms, db.rooms),
@@ -300,6 +303,9 @@ fn give_place(edit db: State, edit tx: Tx, key: WaitKey) -> List<Text> {
   claim every id: Text {
     id == key.1 or result.has(id) or identical(db.rooms.row(id), (old db).rooms.row(id))
   }
+
+  claim place_mail.add.calls.size == 1
+  claim before place_mail.add(_, mailed, _) { mailed == key }
 
   (child_id, room_id) = key
   room = db.rooms.get(room_id) else panic("a wait that can be met has a room")

@@ -5,6 +5,7 @@ import ./access { OwnChild }
 import ./admission
 import ./sign_ups { Offer }
 import ./state { State, Wait, max_waits }
+import ./waiting_lists
 
 // `gives_up` has the other rooms that the guardian was shown and chose to give up, so it never
 // covers one that the child has joined since. Returns whether they have the place already.
@@ -26,6 +27,11 @@ export mutation start(
       and db.rooms.row(key.1) is some(room)
       and (room.children.has(child_id)
         or (db.waits.row(key) is some(wait) and every id in wait.gives_up { gives_up.has(id) }))
+  }
+
+  // It changes no room, except as a sign-up would.
+  claim if succeeds and user.id == old tx.user_id {
+    waiting_lists.is_ready_to_follow(old db, db, old tx)
   }
 
   viewer = access.viewer(user)
