@@ -2,13 +2,17 @@ import calls { Seen }
 import tasks
 import test_tabs { css }
 import time
-import server/scenarios { Checkpoint, OutgoingCall, checkpoint, run_command, start, wait }
+import server/scenarios {
+  Checkpoint, OutgoingCall, checkpoint, run_command, start, stored_rows, wait,
+}
+import ./account { signed_in }
 import ./approvals { agree }
 import ./hosting { Details, replan }
 import ./main { play }
 import ./sign_ups { sign_up }
 import ./waiting_lists { leave, news_for }
 import ./waits { Families, Planned, families, tomorrow, wait_for, waiting }
+import ./rooms
 
 with scenarios
 
@@ -191,5 +195,32 @@ test "the server doesn't start with a zone that it doesn't know" {
     ended = run_command("")
     expect ended.exit_code == 2
     expect ended.stderr.contains("CLUB_TIME_ZONE has to be a time zone such as Europe/Oslo")
+  })
+}
+
+// The release before this mail saved these. Mia is in Karts from its list, with her notice, and
+// Ava is waiting.
+const old_start: [u8] = embed "../test/club_before_mail/state.0"
+const old_log: [u8] = embed "../test/club_before_mail/state.1"
+const old_end: [u8] = embed "../test/club_before_mail/state.end"
+
+test "a place from before this release brings no mail, and the next one does" {
+  old_club: [(Str, [u8])] = [
+    ("data/state.0", old_start),
+    ("data/state.1", old_log),
+    ("data/state.end", old_end),
+  ]
+  play(files: old_club, () => {
+    since = Checkpoint {}
+    expect mailed_in_a_minute(since) == [] and stored_rows("notices").size == 1
+
+    // A test can't check a password that the real server saved, so a new admin takes Zoe out.
+    start(["ADMIN_EMAIL=root@example.com"])
+    admin = signed_in("root")
+    karts = copy admin.send(Server.rooms.coming_up())[0]
+    expect karts.inside.map(it => Text(it.profile.nickname)) == ["Zoe", "Mia"]
+    roster = admin.send(Server.rooms.one(karts.id)).roster
+    admin.send(Server.sign_ups.take_out(karts.inside[0].id, Seen.of(roster)))
+    expect mailed_in_a_minute(since) == ["di: Ava has a place in Karts"]
   })
 }

@@ -1,0 +1,2 @@
+
+2884339456 27070 46 2 6043
