@@ -1,6 +1,6 @@
 # Playcircle
 
-A playgroup planner for a children's online play club. Guardians choose who their children may play, build or chat with, and hosts set up playrooms. The app works out which rooms each child can join, whose yes is missing for the others, and what else everyone inside may share. A withdrawn approval pauses the rooms that relied on it, on every open screen. A child who can't join yet can go on a room's waiting list, and is signed up as soon as they can be. The playing itself happens elsewhere, so it's the host who stops a session that has begun.
+A playgroup planner for a children's online play club. Guardians choose who their children may play, build or chat with, and hosts set up playrooms. The app works out which rooms each child can join, whose yes is missing for the others, and what else everyone inside may share. A withdrawn approval pauses the rooms that relied on it, on every open screen. A child who can't join yet can go on a room's waiting list, and is signed up as soon as they can be. Their guardian is then mailed what they need to get in. The playing itself happens elsewhere, so it's the host who stops a session that has begun.
 
 SPEC.md is the brief, and NOTES.md has the club's rules and the open questions.
 
@@ -28,6 +28,12 @@ It shows these of **the waiting lists,** which move at the end of every save (sr
 - A list signs up only a child who is waiting for that room, before it begins, and when every rule for joining allows it. It takes them out of just their rooms that overlap it, all of which their wait gives up, and none of which has begun. That the room still has the activity that they waited for is checked each time.
 - No child is left waiting for a place that they could have, and each place goes to the oldest wait in the club that can be met. The passing of time never makes a wait one that can be met. The first two rely on being told every row that the save changed, and that part is only tested.
 - A notice of a place, or of a room given up, doesn't record whose action it was. Who gets one is only tested.
+
+It shows these of **the mail about a place** (src/place_mail.stet):
+- Each place from a list asks for one mail, in the save that gives it, and nothing else asks for one. Asking never refuses that save, and a save can't reach the relay. That the request is kept, and tried until it succeeds, is only tested.
+- A try succeeds only once the relay has taken the mail, or if the child no longer has the place or their family is disabled.
+- The mail has one recipient, whose address is looked up for the child's guardian. The lookup itself is only tested.
+- It's given that child's nickname, and the room's title, activity, host and times as they then are. It's given the room's directions exactly when the room is neither paused nor over. Its words, the rooms given up, and that it names no other child are only tested.
 
 It shows these of **single calls,** as things stand before the waiting lists move:
 - A guardian's withdrawal is always accepted, unless it pairs a child with themselves, and the approval is then gone. Approving or withdrawing changes just the pairs and activities that the call names, and both ways for brothers and sisters.
@@ -62,10 +68,11 @@ The rest is **only tested,** by `stet test`:
 - That a press approves only what it offered (src/consent.tests), that the page is right about who will see something (src/promises.tests), and that children who share a nickname can be told apart (src/namesakes.tests).
 - Which names are refused or count as the same (src/names.tests and src/guardian_names.tests), and that the page asks before it lets someone in, makes an admin or cancels a host's rooms (src/people.tests and src/departures.tests).
 - The notices about waits, and the page's buttons for them (src/waiting_lists.tests and src/waits_page.tests).
+- What a mail says and in which time zone, and that it outlasts outages and crashes (src/place_letter.tests, src/place_mail.tests and src/late_mail.tests). The model covers who is mailed about what.
 - Who may give a role, the limits on a family, races, lost replies, crashes, and all of the page. Each race is tried in only about ten orders.
 
 ## The code
-- src/ is the server. Start with state.stet for the data and its rules, agreement.stet for what a group may do, access.stet for who may see what, and waiting_lists.stet for who gets a place. privacy.stet and src/proofs/ are only for proofs, and proofs/ holds those that took long to find.
+- src/ is the server. Start with state.stet for the data and its rules, agreement.stet for what a group may do, access.stet for who may see what, waiting_lists.stet for who gets a place, and place_mail.stet for the mail about it. privacy.stet and src/proofs/ are only for proofs, and proofs/ holds those that took long to find.
 - site/ is the page, which starts in site/src/app.stet, and share/ has what both sides use.
 - After a saved type changes, run `stet accept`. `stet release` writes the server, with the page in it, to out/.
 
@@ -78,6 +85,10 @@ Each open screen of rooms, approvals or home works out every coming room afresh 
 
 A save tries only the waits that it could affect. With 3,000 children and 30,000 waits, passing a place down a chain of 3,000 rooms took a quarter of a second, and disabling a host, which gave 3,000 children a place, took 0.4 s.
 
+Mail about a place waits in the store until the relay takes it. In an outage it's tried about once a minute, and each failure is logged. One that the relay refuses is tried every few minutes, with no end. While the mail settings are missing or wrong, the server logs that as it starts, and keeps the mail for when they're right. A save that gave 3,000 places took 0.18 s, and a relay on the same machine had their mails 6 s later.
+
+Data from before that mail opens as it is, and its earlier places bring none. The build before it opens newer data too, and leaves any unsent mail waiting.
+
 Data from before the waiting lists opens as it is. Once anyone has waited, going back to such a build takes a backup.
 
 There's no limit on rooms, notices or accounts that are waiting to be let in, and past rooms are kept for good. They're all held in memory, so keep an eye on that. A host who filled the server with rooms would use up its reserve too, and then even a withdrawal is refused.
@@ -88,3 +99,4 @@ For a hosting service, run `stet release --verify --target x86_64-linux-gnu` and
 - DATA is the folder that it saves in, which has to be on a disk that lasts. After the first start, set DATA_THERE=1, so that it won't start empty if that disk is missing. Back it up with `out/backup --from FOLDER --to NEW_FOLDER`, and never with cp.
 - ADMIN_EMAIL and ADMIN_PASSWORD add an admin. Use an address that's yours, since its mail can reset the password. If no admin can sign in, a new address adds another.
 - SMTP is the mail relay's HOST:PORT, and SMTP_LOGIN is user:password@HOST if it needs a login. MAIL_FROM is the sender's address, and SITE_URL is where a mail's links lead.
+- CLUB_TIME_ZONE is the zone of the times in a mail, by its IANA name, as in `CLUB_TIME_ZONE=Europe/Oslo`. It's UTC unless it's set, and the server won't start with a name that it doesn't know. The page still shows each reader's own time. The zones' rules are built in, so rebuild with a newer Stet if your country changes its clocks.
