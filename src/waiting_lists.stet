@@ -32,7 +32,9 @@ pub fn follow_change(before: State, edit db: State, edit tx: Tx) {
   }
 
   claim only_ends_waits(old db, db) and notices.only_adds(old db, db)
-  claim every id: Text { (db.rooms.row(id) is none) == ((old db).rooms.row(id) is none) }
+  claim every id: Text {
+    (db.rooms.row(id) is none) == ((old db).rooms.row(id) is none)
+  }
 
   if db.waits.size() == 0 { return }
   follow(before, edit db, edit tx, Changes {
