@@ -1,0 +1,53 @@
+# Reviews
+
+## 2027-01-09, of commit 5116ccd
+
+The names are those of the ticket's cases. No bug was found in what the server saves or mails. The four below are in what people are shown, and the first can give an approval that nobody meant to.
+
+**What was tried**
+- The built server, with a local relay: strangers, two sign-ups at once, invitations that meet roles and disabling, and a kill during an outage followed by a start with no mail settings.
+- Mail: eight time zones, with midnight and the clocks changing, odd titles, directions and site addresses, and nine ways for a relay to refuse or hang on one family's mail. Another family's was held up by 46 s at worst.
+- The page, in Chromium and in scenes: rows that move under the pointer, slow and lost connections, questions left open, editing a room in the repeated autumn hour, a room's link while signed out, and random presses. With 300 children and 150 rooms, each screen opened within a second.
+- Not tried: a full disk or memory, a clock that's set back, and a relay with TLS or a login.
+
+### Bugs, worst first
+
+**1. Just after a guardian's own save, a press can approve what they hadn't seen, or undo a withdrawal.** This was seen in Chromium on the built server, with each request taking 300 ms to arrive, and the first case with 100 ms too. In a scene, `tab.set_network(:late_request(300ms))` before the first press shows the first two.
+
+| Ann is looking at | She presses | While that's being saved | She then presses | What's saved |
+|-|-|-|-|-|
+| Approvals, with all three on for Mia and Leo | Play, to withdraw it | Her partner withdraws Chat on another device | Chat, to withdraw it | Chat is **approved again** |
+| Home, with "May Mia and Ava build together?" and a question about Leo | "No thanks" for Leo | Di also says yes to chat | "Approve" for Ava | Build **and chat** are approved |
+| The same, with "Ava is aged 7 to 9" | "No thanks" for Leo | Di changes Ava's age to 13 and up | "Approve" for Ava | A yes for **a child of 13 and up** |
+
+- Right: each second press is stopped once. NOTES.md says so of a question or a switch that has changed, and of a friend whose age group has. Without the first press, the first two are stopped.
+- Seen: the screen changed as her own save ended, 150 ms before the second press. That was saved, with no warning.
+
+**2. "Open the link" leads to the wrong address if ordinary punctuation follows the link.** Hana gives a room one of these directions, and opens its page.
+
+| Directions | The button leads to |
+|-|-|
+| `Join at https://play.example/r/7! Bring snacks` | `https://play.example/r/7!` |
+| `https://play.example/r/7; password x` | `https://play.example/r/7;` |
+| `Use the server (see https://play.example/r/7).` | `https://play.example/r/7)` |
+
+- Right: `https://play.example/r/7`, as it is before a period. This button is how a family gets into the session.
+- Seen: the addresses above. Words after a non-breaking space become part of the address too.
+
+**3. Two children with one nickname can't be told apart in the ring, or when a move is refused.** Bo and Cy each have a Leo, with the default animal, and both are in a room with Mia. Mia may chat with just Bo's. Cy's is also in Songs the next day.
+- Right: "Where two children in a room or a list have the same nickname, each is named with their guardian" (NOTES.md).
+- Seen: on the room's Chat tab, Ann's ring has two foxes that are both labeled "Leo", and a red line to one of them. When Hana moves the room to the time of Songs, she's told "Leo is in Songs at that time."
+
+**4. A guardian is told that their child is signed up for a room that the child isn't in.** Karts starts at 16:00, Songs at 16:15 and Castle at 15:30, each for an hour. Mia is in Karts, and waits for Songs, which is full, giving up Karts. Ann takes her out of Karts and signs her up for Castle. A place in Songs comes free, but Castle keeps Mia waiting. On Karts, Ann presses "Join waiting list" and "Wait, and give it up".
+- Right: Mia ends up in Songs, as NOTES.md's rules say, so the page mustn't say that she has Karts.
+- Seen: "Mia is signed up for Karts.", while Karts is empty and Mia is in Songs.
+
+### For the owner to decide
+Each of these was seen, and NOTES.md or README.md allows it.
+1. **Any family can read an empty room's directions.** A family that nobody had approved signed up, read the password and left. The host got no notice, so has no reason to change it.
+2. **A yes that's slow to arrive beats a later no.** Ann presses "Approve" while offline. Three seconds later, her partner says no to the same child on another device. Ten seconds after that she's back online, and the yes is saved over the no.
+3. **One guardian can use up the club's mail.** Moving a child back and forth between two overlapping rooms, by waits that give up the other, made 1,000 mails and 2,000 notices in 14 s. A relay's daily limit would then hold up everyone's places, codes and resets.
+4. **A family can lose a room, and get no mail.** In an outage, Mia gave up Castle for Karts, which was then canceled. Only the app's notices say that she has neither. This is the first open question in NOTES.md.
+5. **A mail that goes out during a pause has no directions, and none follows when the pause ends.** That family can't get in without opening the app, which is what the ticket asked for.
+6. **A mail can name another child,** as in "Kit has a place in Leo's birthday", though the ticket says that it mustn't. The title is the host's.
+7. **A wait follows its room to any time.** Hana moved a room from 16:00 to 02:00 and added a place in one save. Mia was signed up at once, for a time that Ann had never seen.
