@@ -13,47 +13,47 @@ Open http://127.0.0.1:8081 and sign in as that admin, who can also host. Others 
 ## What's proved and what's tested
 `stet prove` shows these of **every change that the server can save,** and so for sign-ups that arrive at once too:
 - Whenever a child joins a room, both families have approved its planned activity for every pair then inside.
-- Only a child's guardian changes the approvals given for them, edits or removes them, or signs them up, by hand or with a wait. Nobody is signed up for a room that's over.
-- Only their guardian, the room's host or an admin takes a child out. The one exception is a room that hasn't begun, and that the guardian chose to give up for a wait. The child then has a place that they were waiting for.
+- Only a child's guardian gives or withdraws approvals on their behalf, edits or removes them, or signs them up, by hand or through a waiting list. Nobody is signed up for a room that's over.
+- Only their guardian, the room's host or an admin takes a child out. A waiting list can too, but only as it gives the child a place, and only from a room that hasn't begun and that the guardian chose to give up.
 - Only a child's guardian starts, changes or stops their wait. It otherwise ends only for a reason that NOTES.md lists. A wait keeps its position in the club's order, and a new one goes last.
 - Only a host or an admin sets up a room, and only that host or an admin changes or cancels it. Its activity doesn't change while anyone is signed up.
 - No child is in a room twice, or in two rooms that overlap and aren't over.
-- No change makes a room be over. One that is keeps its plan, its directions and its children, apart from one who is removed from the club. A removed child is in no room, and their own family's approvals for them and about them are gone.
-- Only an admin shuts a family out, and that family then has no child in a room that isn't over. Nor do they host one, or set one up while they're disabled.
+- No edit can put a room's end in the past. A room that's over keeps its plan, its directions and its children, apart from one who is removed from the club. A removed child is in no room, and their own family's approvals for them and about them are gone.
+- Only an admin disables a family. It then has no child in a room that isn't over, hosts no such room, and can't set one up.
 - When a child's nickname or age group changes, each other family that has a yes for them, or a notice about them already, has a notice with the new details. It keeps the old details until that family dismisses it.
 - No new or changed nickname or guardian's name has a line break, a control character or a direction override. The list of those characters is only tested.
 - Only its family dismisses a notice, only a host or an admin sets someone else's name, and nobody's role is set back to waiting.
 
 It shows these of **the waiting lists,** which move at the end of every save (src/waiting_lists.stet):
-- A list signs up only a child who is waiting for that room, before it begins, and when every rule for joining allows it. It takes them out of just their rooms that overlap it, all of which their wait gives up, and none of which has begun. That the room still has the activity that they waited for is checked each time.
-- No child is left waiting for a place that they could have, and each place goes to the oldest wait in the club that can be met. The passing of time never makes a wait one that can be met. The first two rely on being told every row that the save changed, and that part is only tested.
+- A list signs up only a child who is waiting for that room, before it begins, and when every rule for joining allows it. It takes the child out of the rooms that overlap the new one, and no others. That the room still has the activity that they waited for is checked each time.
+- No child is left waiting for a place that they could have, and each place goes to the oldest wait in the club that can be met. That holds as long as every save hands the lists all that it changed, which is only tested. The passing of time alone never lets a wait be met.
 - A notice of a place, or of a room given up, doesn't record whose action it was. Who gets one is only tested.
 
 It shows these of **the mail about a place** (src/place_mail.stet):
-- Each place from a list asks for one mail, in the save that gives it, and nothing else asks for one. Asking never refuses that save, and a save can't reach the relay. That the request is kept, and tried until it succeeds, is only tested.
-- A try succeeds only once the relay has taken the mail, or if the child no longer has the place or their family is disabled.
-- The mail has one recipient, whose address is looked up for the child's guardian. The lookup itself is only tested.
-- It's given that child's nickname, and the room's title, activity, host and times as they then are. It's given the room's directions exactly when the room is neither paused nor over. Its words, the rooms given up, and that it names no other child are only tested.
+- The save that gives a place from a list asks for one mail about it, and nothing else asks for such a mail. That save never waits for the relay, and isn't refused because of it. That the mail is then kept, and tried until it goes out, is only tested.
+- A mail counts as done only once the relay has taken it, the child no longer has the place, or their family is disabled.
+- It has one recipient, the child's guardian. Finding their address is only tested.
+- The facts that are gathered for it are current: the child's nickname, and the room's title, activity, host and times. They include the directions exactly when the room is neither paused nor over. Writing the mail from those facts is only tested. So it isn't proved that the mail itself has them, lists the rooms given up, or names no other child.
 
-It shows these of **single calls,** as things stand before the waiting lists move:
+It shows these of **single calls** to the server, before the waiting lists move. The server takes the page's word for what someone saw. Whether they really saw it is only tested.
 - A guardian's withdrawal is always accepted, unless it pairs a child with themselves, and the approval is then gone. Approving or withdrawing changes just the pairs and activities that the call names, and both ways for brothers and sisters.
-- A yes is accepted exactly when each friend is another child in the club, with the nickname and age group that it names. That the page names the ones that it showed is only tested.
-- A guardian can always stop their child's wait. Starting one is accepted only for the plan that they saw, and gives up no room that they didn't name. That it's refused only when it should be is only tested.
-- A new sign-up is accepted exactly when it's from the child's guardian, who isn't disabled and saw the current plan, the room isn't over, full or paused, both families have approved it with each child inside, and the child has no other room then.
+- A guardian's yes is accepted exactly when each friend is another child in the club, with the nickname and age group that the guardian saw.
+- A guardian can always stop their child's wait. A wait starts only for the activity and time that they saw, and gives up no room that they didn't name. That it isn't refused without reason is only tested.
+- A new sign-up is accepted exactly when it's from the child's guardian, who isn't disabled and saw the current activity and time, the room isn't over, full or paused, both families have approved it with each child inside, and the child has no other room then.
 - A guardian can take their child out of any room that isn't over, and so can its host if they saw the room as it is. Everyone else keeps their place.
 - A host who isn't disabled can always set up a room that starts within the next year. A host can cancel one of theirs that isn't over if they saw how many children are in it.
 - Someone whom an admin makes a guardian then hosts no room that isn't over. Giving a role changes no other room.
-- The one function that may give a role refuses to let someone in, or to rename them, under a name that another member holds. Which names count as the same, and that it refuses no others, is only tested.
-- Dismissing a notice of a child's new details removes it exactly when the family saw its latest revision. That each change makes a new revision is only tested.
+- A host or an admin can't let someone in under a name that another member holds, or give them such a name along with a role. Which names count as the same, and that no other name is refused, is only tested.
+- A notice of a child's new details is dismissed exactly when the family saw its latest version. That each change makes a new version is only tested.
 
 It shows these of **the functions that work out what's shown.** That their answers reach the reply and the screen is only tested.
 - A child is found able to join a room that they aren't in exactly when a sign-up would find it open to them, as above.
 - A room that isn't over is paused exactly when a pair inside lacks a yes for its planned activity. Its further activities are exactly the others that every pair has both yeses for, and it has none while it's paused.
 
-It shows these of **who sees what** (src/privacy.stet):
-- The replies and refusals of every query but the list of people, and the refusals of a sign-up, depend on no approval and no directions beyond what NOTES.md lets that person know. So they don't tell a "no" from no answer, or tell anyone but a pair's two families which of them withdrew.
-- Nor do they depend on other families' waits, apart from how many are waiting for a room and the turns of the user's own children. Counting those is only tested. So is what the reply to starting a wait tells.
-- The reply to a guardian's edit of their child doesn't depend on who was notified, and nor does any of those queries but the list of such notices. That list is only tested for this.
+It shows these of **who sees what** (src/privacy.stet). They cover the reason given for refusing a sign-up, and every query but the list of people. They don't cover what a notice's own words might give away.
+- A reply tells nothing about approvals or directions beyond what NOTES.md lets that person know. So it doesn't tell a "no" from no answer, or tell anyone but a pair's two families which of them withdrew.
+- It tells nothing about other families' waits, apart from how many are waiting for a room and the turns of the user's own children. Counting those is only tested. So is what the reply to starting a wait tells.
+- A guardian who edits their child can't tell who was notified, from the reply or from a query. For their own list of such notices, that's only tested.
 - Someone who is waiting to be let in learns of no child or room from those queries.
 - Any query, even a new one, can open only its user's own notices, and can open approvals and directions only through the functions that src/main.stet lists. Those tell about a pair only to its two families, to a room's host and the admins for its planned activity, or as part of what a whole room allows.
 
@@ -61,7 +61,7 @@ It shows these of **who sees what** (src/privacy.stet):
 
 That a room has no more children than places, that no other route makes a guardian of someone who keeps a room, that a child waits for at most ten rooms, and that a wait ends with its room, its child or their family, are **checked on every save.** So is each of the rules about saves above, except that nobody's role is set back to waiting.
 
-The rest is **only tested,** by `stet test`:
+The rest is **only tested,** by `stet test`. REVIEWS.md has cases that those tests miss, including one in which a press approves more than the guardian saw.
 - Who sees email addresses, what visitors are sent, what the other mutations' refusals tell, and hiding a disabled family's children (src/secrets.tests, src/access.tests and src/departures.tests).
 - When a change to a room's plan is accepted, who gets a notice about a room, that nobody else gets one about a child, which rooms are listed, whose yes is shown as missing, what a waiting family is shown, and whom a host is advised to take out. src/model.tests compares all of that, and the rules above, with a plain model of a club on random steps, and src/rooms.tests does so for one room.
 - That nothing is approved until a guardian says so. src/main.stet lists the few functions that can make a private row, but a later mutation could still copy a saved approval to another friend.
