@@ -5,7 +5,11 @@ import server/scenarios { wait }
 import ../share/activity { Activity }
 import ./approvals { agree, approve, known, withdraw }
 import ./children { Kid, Profile, describe, kid, profile_now }
+import ./club { Club, sample_club }
+import ./friend_notices
+import ./hosting { Details, replan }
 import ./main { play }
+import ./rooms
 
 with scenarios, test_tabs
 
@@ -65,5 +69,138 @@ test "nor does it approve a question that has just grown, or a friend's new age"
     tab.click("Approve Mia and Ava")
     approved: List<Activity> = if is_new_age { [:build] } else { [:build, :chat] }
     expect known(mia, ava).ours == approved
+  })
+}
+
+// Each button with which Ann agrees to what's on her screen. Add any new one.
+table Button | address: Str | label: Str {
+  question   | "/"          | "Approve Mia and Ava"
+  notice     | "/"          | "Dismiss the notice about Cy's Zed"
+  switch     | "/approvals" | "Chat with Ava"
+  sign_up    | "/rooms"     | "Sign Mia up for Treasure hunt"
+  wait       | "/rooms"     | "Put Mia on the waiting list for Kart racing"
+}
+
+// Other saves that she can make on the same screen, each with the presses that lead to it.
+fn Button.neighbors(self) -> List<List<Text>> {
+  match @address {
+    "/" => [["Not for Max and Leo"], ["Approve Max and Leo"], ["Dismiss the notice about Ed's Al"]]
+    "/approvals" => [["Play with Leo"], ["Chat with Leo"], ["Play with Ava"]]
+    else => [
+      ["Sign Max up for Treasure hunt"],
+      ["Put Max on the waiting list for Kart racing"],
+      [
+        "Put Max on the waiting list for Story circle",
+        "Stop Max waiting for Story circle",
+        "Take off the list",
+      ],
+    ]
+  }
+}
+
+fn Button.is_saved(self, club: Club) -> Bool {
+  ann = club.mia.guardian
+  match self {
+    :question | :switch => known(club.mia, club.ava).ours.has(:chat)
+    :notice => not ann.send(Server.friend_notices.mine()).any(it => it.child_id == club.zoe.id)
+    :sign_up => ann.send(Server.rooms.one(club.empty)).room.family[0].fit is :inside
+    :wait => ann.send(Server.rooms.one(club.karts)).room.family[0].wait is not none
+  }
+}
+
+// Someone else changes what the button would agree to.
+fn Button.change(self, club: Club) {
+  match self {
+    :question => approve(club.ava, club.mia, [:play])
+    :notice => describe(club.zoe, Profile { ..profile_now(club.zoe), age_group: :teen })
+    :switch => describe(club.ava, Profile { ..profile_now(club.ava), age_group: :teen })
+    :sign_up | :wait => {
+      id = if self is :wait { club.karts } else { club.empty }
+      replan(club.host, id, Details { ..club.host.send(Server.hosting.details(id)), minutes: 240 })
+    }
+  }
+}
+
+// The sample club, in which Ann also has a question about Max, and two notices.
+fn busy_club() -> Club {
+  (club, abe) = (sample_club(), kid("Ed", "Abe"))
+  approve(club.leo, club.max, [:play])
+  approve(club.mia, abe, [:play])
+  describe(abe, Profile { ..profile_now(abe), nickname: "Al" })
+  describe(club.zoe, Profile { ..profile_now(club.zoe), nickname: "Zed" })
+  club
+}
+
+test "after any save of their own, a press is stopped once if its button has changed, and only then" {
+  set_time_limit(5m)
+  (button, which, is_changed) = (Button.all[each(0..5)], each(0..3), each(true, false))
+  play(() => {
+    club = busy_club()
+    tab = club.mia.guardian.open_tab(button.address)
+    presses = copy button.neighbors()[which]
+    for earlier in presses[..presses.size - 1] { tab.click(earlier) }
+    press_slowly(tab, presses[presses.size - 1], () => {
+      if is_changed { button.change(club) }
+    })
+
+    if is_changed {
+      tab.click(button.label)
+      wait(1s)
+      expect not button.is_saved(club) and is_told(tab, "changed")
+    }
+
+    tab.click(button.label)
+    wait(1s)
+    expect button.is_saved(club) and warnings(tab) == []
+  })
+}
+
+test "a switch's own save hides neither a friend's new age nor a partner's no" {
+  is_new_age = each(true, false)
+  play(() => {
+    (mia, leo) = (kid("Ann", "Mia"), kid("Bo", "Leo"))
+    if is_new_age { approve(mia, leo, [:chat]) }
+    tab = mia.guardian.open_tab("/approvals")
+    tab.set_network(:late_reply(1s))
+    tab.click("Chat with Leo")
+    if is_new_age {
+      describe(leo, Profile { ..profile_now(leo), age_group: :teen })
+    } else {
+      withdraw(mia, leo, [:chat])
+    }
+
+    for is_approved in [false, true] {
+      wait(2s)
+      tab.click("Chat with Leo")
+      expect known(mia, leo).ours.has(:chat) == is_approved
+    }
+  })
+}
+
+test "a double click doesn't get past a stop, or undo a withdrawal" {
+  is_stopped = each(true, false)
+  play(() => {
+    (mia, leo) = (kid("Ann", "Mia"), kid("Bo", "Leo"))
+    approve(mia, leo, [:chat])
+    tab = mia.guardian.open_tab("/approvals")
+    if is_stopped { withdraw(mia, leo, [:chat]) }
+    wait(5s)
+    tab.double_click("Chat with Leo")
+    wait(1s)
+    expect known(mia, leo).ours == [] and is_told(tab, "changed") == is_stopped
+  })
+}
+
+test "a switch that's turned on and off again stops a press, until it's old news" {
+  (delay, is_approved) = each((5s, false), (11m, true))
+  play(() => {
+    (mia, leo) = (kid("Ann", "Mia"), kid("Bo", "Leo"))
+    tab = mia.guardian.open_tab("/approvals")
+    approve(mia, leo, [:chat])
+    wait(5s)
+    withdraw(mia, leo, [:chat])
+    wait(delay)
+    for button in ["Play with Leo", "Chat with Leo"] { tab.click(button) }
+    expect known(mia, leo).ours.has(:chat) == is_approved
   })
 }
