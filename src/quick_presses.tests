@@ -126,6 +126,7 @@ fn busy_club() -> Club {
   (club, abe) = (sample_club(), kid("Ed", "Abe"))
   approve(club.leo, club.max, [:play])
   approve(club.mia, abe, [:play])
+  approve(club.mia, club.max, [:play])  // so that both can join a room
   describe(abe, Profile { ..profile_now(abe), nickname: "Al" })
   describe(club.zoe, Profile { ..profile_now(club.zoe), nickname: "Zed" })
   club

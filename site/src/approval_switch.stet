@@ -7,6 +7,7 @@ import ../../src/approvals { Choice, Friend }
 import ../../src/children { ShownChild }
 import ../../src/rooms { ShownRoom }
 import ./child_parts { description_of }
+import ./decisions
 
 // It moves only once the server has saved the change, so that a guardian never takes an approval
 // for withdrawn while it still stands.
@@ -27,7 +28,7 @@ pub view ApprovalSwitch(
     shown_as: [description_of(friend.child)],
   }
 
-  live decision = calls.deciding_on(@choice)
+  live decision = decisions.deciding_on(@choice)
 
   <div class="approval">
     <button
@@ -38,11 +39,15 @@ pub view ApprovalSwitch(
       on.click={
         pressed = @choice
         if pressed.is_approved {
-          await Server.approvals.set(@decision.seen)
-        } else if await accepts_pauses(rooms, child, friend.child, friend_name, activity) {
+          await @decision.send(seen => await Server.approvals.set(seen))
+        } else {
+          if not await accepts_pauses(rooms, child, friend.child, friend_name, activity) { return }
+
           // allow(unchecked-edit): no change may stop a withdrawal.
           await Server.approvals.set(Seen.of(pressed))
         }
+
+        @decision.note_own_change(known => Choice { ..known, is_approved: not pressed.is_approved })
       }
     ></button>
     match (@is_ours, @is_theirs) {

@@ -1,18 +1,18 @@
 // How one of the user's children stands with a room, and what the user can do about it.
-import calls
 import locale
 import widgets/toasts
 import ../../src/admission { Obstacle }
+import ../../src/children { ShownChild }
 import ../../src/prospects { Prospect, ShownWait }
 import ../../src/rooms { ShownRoom }
 import ./child_parts { AnimalFace, names_among }
+import ./decisions
 import ./wait_buttons { WaitButtons }
 import ../../src/sign_ups
 
 // `children` is for any other buttons.
 pub view ProspectRow(room: ShownRoom, prospect: Prospect, children: view()) {
   live child = prospect.child
-  live decision = calls.deciding_on(room.offer)
 
   <li
     class="prospect"
@@ -21,23 +21,28 @@ pub view ProspectRow(room: ShownRoom, prospect: Prospect, children: view()) {
   >
     <AnimalFace animal={@child.profile.animal}/>
     <p>{describe(room, prospect)}</p>
-    if prospect.fit is :can_join(_) {
-      <button
-        class="primary small"
-        aria-label="Sign {@child.profile.nickname} up for {room.title}"
-        on.click={
-          await Server.sign_ups.join(@child.id, @decision.seen)
-          toasts.show("{@child.profile.nickname} is signed up for {room.title}.", kind: :success)
-        }
-      >
-        "Sign up"
-      </button>
-    }
+    if prospect.fit is :can_join(_) { <SignUpButton room={room} child={@child}/> }
     children()
     if prospect.fit is :blocked(_) and not room.has_begun {
       <WaitButtons room={room} prospect={prospect}/>
     }
   </li>
+}
+
+// This is a view of its own, so that the change which brought the button doesn't stop its press.
+view SignUpButton(room: ShownRoom, child: ShownChild) {
+  live decision = decisions.deciding_on(room.offer)
+
+  <button
+    class="primary small"
+    aria-label="Sign {child.profile.nickname} up for {room.title}"
+    on.click={
+      await @decision.send(seen => await Server.sign_ups.join(child.id, seen))
+      toasts.show("{child.profile.nickname} is signed up for {room.title}.", kind: :success)
+    }
+  >
+    "Sign up"
+  </button>
 }
 
 pub fn describe(room: ShownRoom, prospect: Prospect) -> Text {

@@ -12,6 +12,7 @@ import ../../src/people
 import ../../src/rooms { ShownRoom }
 import ../../src/state { Description }
 import ./child_parts { AnimalFace, description_of, name_among, name_and_age }
+import ./decisions
 import ./room_parts { day_of }
 
 // The style sheet hides the list while it has no rows.
@@ -78,7 +79,7 @@ view AskRow(child: ShownChild, ask: Ask, friend_name: Str) {
   }
 
   // The other family can add to the question, or change their child, while it's being read.
-  live decision = calls.deciding_on(@yes)
+  live decision = decisions.deciding_on(@yes)
 
   fn decline() {
     // allow(unchecked-edit): a no approves nothing, whatever has changed.
@@ -98,7 +99,7 @@ view AskRow(child: ShownChild, ask: Ask, friend_name: Str) {
       <button
         class="small"
         aria-label="Approve {@pair}"
-        on.click={await Server.approvals.set(@decision.seen)}
+        on.click={await @decision.send(seen => await Server.approvals.set(seen))}
       >
         "Approve"
       </button>
@@ -146,7 +147,7 @@ fn news(notice: ShownNotice) -> Text {
 
 view FriendNoticeRow(notice: ShownFriendNotice) {
   // The child can change again while this is being read.
-  live decision = calls.deciding_on(notice.revision)
+  live decision = decisions.deciding_on(notice.revision)
 
   <li class="notice">
     <span class="mark"><Icon name={icons.bell}/></span>
@@ -166,7 +167,9 @@ view FriendNoticeRow(notice: ShownFriendNotice) {
       <button
         class="small ghost"
         aria-label="Dismiss the notice about {notice.guardian}'s {notice.latest.nickname}"
-        on.click={await Server.friend_notices.dismiss(notice.child_id, @decision.seen)}
+        on.click={
+          await @decision.send(seen => await Server.friend_notices.dismiss(notice.child_id, seen))
+        }
       >
         "Dismiss"
       </button>

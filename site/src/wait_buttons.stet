@@ -1,24 +1,26 @@
 // The buttons with which a guardian starts, changes and stops a wait.
-import calls
 import widgets/dialog
 import widgets/toasts
 import ../../src/prospects { OtherRoom, Prospect }
 import ../../src/rooms { ShownRoom }
 import ../../src/waits
+import ./decisions
 import ./room_parts { day_of, hours_of }
 
 pub view WaitButtons(room: ShownRoom, prospect: Prospect) {
   live nickname = prospect.child.profile.nickname
-  live decision = calls.deciding_on(room.offer)
+  live decision = decisions.deciding_on(room.offer)
 
   // A copy of the rooms that the question lists, so that it never covers one that's joined later.
   var asked_about: List<OtherRoom> = []
 
   fn start(gives_up: List<Text>) {
     @asked_about = []
-    has_place = await Server.waits.start(prospect.child.id, @decision.seen, gives_up)
-    outcome = if has_place { "signed up" } else { "on the waiting list" }
-    toasts.show("{@nickname} is {outcome} for {room.title}.", kind: :success)
+    await @decision.send(seen => {
+      has_place = await Server.waits.start(prospect.child.id, seen, gives_up)
+      outcome = if has_place { "signed up" } else { "on the waiting list" }
+      toasts.show("{@nickname} is {outcome} for {room.title}.", kind: :success)
+    })
   }
 
   if prospect.wait is none {
