@@ -98,9 +98,9 @@ test "whatever changes just before a press, it approves no more than its button 
 }
 
 // Each control with which Ann can let Mia chat with Ava.
-type Control = question | switch | room
+pub type Control = question | switch | room
 
-fn Control.open(self, club: Club) -> BrowserTab {
+pub fn Control.open(self, club: Club) -> BrowserTab {
   tab = club.mia.guardian.open_tab(match self {
     :question => "/"
     :switch => "/approvals"
@@ -111,11 +111,11 @@ fn Control.open(self, club: Club) -> BrowserTab {
   tab
 }
 
-fn Control.prepare(self, tab: BrowserTab) {
+pub fn Control.prepare(self, tab: BrowserTab) {
   if self is :room { tab.click("Approve friends for Mia") }
 }
 
-fn Control.press(self, tab: BrowserTab) {
+pub fn Control.press(self, tab: BrowserTab) {
   tab.click(match self {
     :question => css(".ask button", text: "Approve")
     :switch => css("[aria-label='Chat with Ava'], [aria-label='Chat with Rex']")

@@ -1,8 +1,11 @@
 // A yes can take a while to arrive, and the family may have said no meanwhile.
 import test_tabs { BrowserTab, css }
 import server/scenarios { wait }
+import ../share/activity { Activity }
 import ./approvals { approve, known, withdraw }
 import ./children { kid }
+import ./club { sample_club }
+import ./consent { Control }
 import ./main { play }
 import ./quick_presses { is_told, warnings }
 
@@ -81,5 +84,54 @@ test "a slow no is saved over a later yes" {
     )
 
     expect known(mia, ava).ours == [] and warnings(tab) == []
+  })
+}
+
+// Who a no is from, and who it's about. The yes is always from Mia's family, about Ava.
+type Pair = same | other_friend | other_child | other_way
+
+test "by any control, a yes is saved unless the family has an unseen no to part of it" {
+  set_time_limit(5m)
+  (control, is_before_press) = (Control.all[each(0..3)], each(false, true))
+  (pair, activity): (Pair, Activity) = each(
+    (:same, :play),
+    (:same, :build),
+    (:same, :chat),
+    (:other_friend, :chat),
+    (:other_child, :chat),
+    (:other_way, :chat),
+  )
+  play(() => {
+    club = sample_club()
+    (child, friend) = match pair {
+      :same => (club.mia, club.ava)
+      :other_friend => (club.mia, club.zoe)
+      :other_child => (club.max, club.ava)
+      :other_way => (club.ava, club.mia)
+    }
+
+    tab = control.open(club)
+    while_offline(
+      tab,
+      () => {
+        if is_before_press { withdraw(child, friend, [activity]) }
+        control.press(tab)
+      },
+      () => {
+        if not is_before_press { withdraw(child, friend, [activity]) }
+      },
+    )
+
+    offered: List<Activity> = if control is :question { [:build, :chat] } else { [:chat] }
+    if pair is not :same or not offered.has(activity) {
+      expect known(club.mia, club.ava).ours == offered and warnings(tab) == []
+      return
+    }
+
+    expect known(club.mia, club.ava).ours == [] and is_told(tab, "Your family has said no")
+    control.prepare(tab)
+    control.press(tab)
+    afresh = offered.filter(it => control is not :question or it != activity)
+    expect known(club.mia, club.ava).ours == afresh
   })
 }
