@@ -10,6 +10,7 @@ Approvals
 - Nothing is approved until a guardian says so, and an approval is for one child, one friend and one activity.
 - Guardians can change approvals only for their own children. Hosts and admins are no exception.
 - A press approves only what the guardian was shown. If its question or its switch has changed since, the press is stopped once. So is a yes for a friend whose nickname or age group has changed since, and the new details are shown. That goes for a change that comes with the reply to their own save too. A no is never stopped.
+- A yes never overrides a no that the family gave after it. It's refused whole if they've said no to any part of it since the screen that was pressed last updated, even if the answer was no before too. They're told why, and can then say yes afresh. A late no is saved over any yes.
 - A guardian can always withdraw an approval, whatever that does to a room, and even if the friend has been removed.
 - If a child whom a family has approved gets a new nickname or age group, that family has a notice until it dismisses one that showed it.
 
@@ -59,7 +60,8 @@ Who sees what
 - Hosts and admins can have children in the club too.
 - A family is one account, and a child belongs to the account that added them.
 - Brothers and sisters need an approval too. Their guardian speaks for both sides, with one switch.
-- A guardian's own presses never stop their next. Someone else's change stops counting once the guardian decides on something else, ten minutes or more after it was drawn.
+- A room's "Approve…" question doesn't update, so any no since it was opened counts against its yes.
+- A guardian's own change to a switch doesn't stop their next press. Someone else's change stops counting once the guardian decides on something else, ten minutes or more after it was drawn.
 - Only a child's guardian edits or removes them. Removing a child takes them out of every room, and erases the approvals that their own family gave for them or about them.
 - A family has at most 12 children, and each has a different nickname.
 - A new or changed nickname or guardian's name can't have a line break, a control character, or a direction override, embedding or isolate, and has to have something visible in it. A saved one stays usable until it's changed.

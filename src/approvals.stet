@@ -5,13 +5,18 @@ import server/private_rows { Private }
 import ../share/activity { Activity }
 import ./access { OwnChild, is_guardian }
 import ./agreement { has_approved }
-import ./answers { Answer }
+import ./answers { Answer, Answers }
 import ./children { ShownChild }
 import ./state { Child, Description, State }
 
 // What each family has approved for a pair. `asked` is what the other family has approved and the
-// user hasn't answered.
-pub data Approvals { ours: List<Activity>, theirs: List<Activity>, asked: List<Activity> }
+// user hasn't answered, and `no_count` is how many noes the user's family has given.
+pub data Approvals {
+  ours: List<Activity>,
+  theirs: List<Activity>,
+  asked: List<Activity>,
+  no_count: Int = 0,
+}
 
 pub fn between(db: State, own: OwnChild, friend_id: Str) -> Approvals {
   ours = access.answers_for(db, own, friend_id)
@@ -20,6 +25,7 @@ pub fn between(db: State, own: OwnChild, friend_id: Str) -> Approvals {
     ours: Activity.all.filter(activity => ours.about(activity) is :yes),
     asked: theirs.filter(activity => ours.about(activity) is :unanswered),
     theirs,
+    no_count: ours.no_count(),
   }
 }
 
@@ -48,20 +54,22 @@ pub data Choice {
   shown_as: List<Description> = [],
 }
 
-// This takes a `Seen` so that the page can stop a yes whose button changed as it was pressed. The
-// server only compares a yes's friends, and never looks at the rooms, so it stops no withdrawal.
-export mutation set(user: User, edit db: State, edit tx: Tx, choice: Seen<Choice>) {
+// `no_counts` has each friend's `no_count`, from the screen on which a yes was pressed. It isn't in
+// the Choice, since a no that leaves a button as it was mustn't stop a later press. The server
+// checks only a yes, and never looks at the rooms, so it stops no withdrawal.
+export mutation set(
+  user: User,
+  edit db: State,
+  edit tx: Tx,
+  choice: Seen<Choice>,
+  no_counts: List<Int>,
+) {
   spec asked = choice.value
 
   // So a guardian's withdrawal is always accepted, unless it pairs their child with themselves.
   claim succeeds
     == (access.speaks_for(old db, user, asked.child_id) and every i, id in asked.friend_ids {
-      id != asked.child_id
-        and (not asked.is_approved
-          or ((old db).children.row(id) is some(friend)
-            and asked.shown_as.get(i) is some(shown)
-            and shown.nickname == friend.nickname
-            and shown.age_group == friend.age_group))
+      id != asked.child_id and (not asked.is_approved or is_informed(old db, asked, no_counts, i))
     })
 
   claim if succeeds {
@@ -83,6 +91,19 @@ export mutation set(user: User, edit db: State, edit tx: Tx, choice: Seen<Choice
         not has_approved(db, asked.child_id, friend_id, activity)
       }
     }
+  }
+
+  // No screen from before a no can have counted it, so none can send a yes that overrides it.
+  claim if succeeds {
+    counts_noes(
+      old db,
+      db,
+      user.id,
+      asked.child_id,
+      asked.friend_ids,
+      asked.activities,
+      asked.is_approved,
+    )
   }
 
   claim if succeeds and not asked.is_approved { Tx.allow_when_full called }
@@ -108,11 +129,24 @@ export mutation set(user: User, edit db: State, edit tx: Tx, choice: Seen<Choice
       is_approved,
     )
 
+    invariant counts_noes(
+      old db,
+      db,
+      user.id,
+      child_id,
+      friend_ids[..done],
+      activities,
+      is_approved,
+    )
+
+    invariant every i in 0..done { not is_approved or is_informed(old db, asked, no_counts, i) }
+
     if friend_id == own.id { fail calls.invalid("Choose a child other than your own.") }
 
     // A friend who has been removed mustn't hold up a withdrawal, and a made-up id gets no row.
     if is_approved {
       check_is_as_shown(access.child(db, viewer, friend_id), shown_as.get(done))
+      check_no_is_known(access.answers_for(db, own, friend_id), chosen, no_counts.get(done))
     }
 
     if not db.children.has(friend_id) and not db.approvals.has((own.id, friend_id)) { continue }
@@ -132,6 +166,74 @@ fn check_is_as_shown(friend: Child, shown: Description?) {
   )
 }
 
+fn check_no_is_known(answers: Answers, activities: [Activity], seen_count: Int?) {
+  if seen_count is not some(count)
+      or activities.any(activity => answers.last_no(activity) > count) {
+    fail calls.invalid(
+      "Your family has said no to some of that since your screen last updated, so none of it was saved. You can say yes again."
+    ).with_code("said_no")
+  }
+}
+
+// The guardian saw this friend as they are, and every no of the family's to what the yes is for.
+spec fn is_informed(db: State, asked: Choice, no_counts: [Int], i: Int) -> Bool {
+  asked.friend_ids.get(i) is some(id)
+    and db.children.row(id) is some(friend)
+    and asked.shown_as.get(i) is some(shown)
+    and shown.nickname == friend.nickname
+    and shown.age_group == friend.age_group
+    and no_counts.get(i) is some(seen_count)
+    and every activity in asked.activities {
+      answers_of(db, asked.child_id, id).last_no(activity) <= seen_count
+    }
+}
+
+spec fn answers_of(db: State, child_id: Str, friend_id: Str) -> Answers {
+  stored = db.approvals.row((child_id, friend_id)) else return Answers {}
+  stored.read(private_rows.read_as(stored.owner)) else Answers {}
+}
+
+spec fn is_named(
+  db: State,
+  user_id: Str,
+  child_id: Str,
+  friend_ids: [Text],
+  one: Str,
+  other: Str,
+) -> Bool {
+  (one == child_id and friend_ids.has(other))
+    or (other == child_id and friend_ids.has(one) and is_guardian(db, user_id, one))
+}
+
+// Each named no comes after all that the pair had, unless the friend has been removed. No other
+// no is added or forgotten.
+spec fn counts_noes(
+  before: State,
+  after: State,
+  user_id: Str,
+  child_id: Str,
+  friend_ids: [Text],
+  activities: [Activity],
+  is_approved: Bool,
+) -> Bool {
+  every one: Text {
+    every other: Text {
+      (was, answers) = (answers_of(before, one, other), answers_of(after, one, other))
+      every activity: Activity {
+        if not is_approved
+            and is_named(before, user_id, child_id, friend_ids, one, other)
+            and activities.has(activity) {
+          answers.last_no(activity) > was.no_count()
+            or (before.children.row(other) is none
+              and answers.last_no(activity) == was.last_no(activity))
+        } else {
+          answers.last_no(activity) == was.last_no(activity)
+        }
+      }
+    }
+  }
+}
+
 // The named activities are approved or withdrawn for the named friends, and both ways for a brother
 // or a sister. Every other approval in the club is as it was.
 spec fn changes_just(
@@ -145,15 +247,14 @@ spec fn changes_just(
 ) -> Bool {
   every one: Text {
     every other: Text {
-      is_named = (one == child_id and friend_ids.has(other))
-        or (other == child_id and friend_ids.has(one) and is_guardian(before, user_id, one))
       every activity: Activity {
         has_approved(after, one, other, activity)
-          == if is_named and activities.has(activity) {
-            is_approved
-          } else {
-            has_approved(before, one, other, activity)
-          }
+          == if is_named(before, user_id, child_id, friend_ids, one, other)
+              and activities.has(activity) {
+                is_approved
+              } else {
+                has_approved(before, one, other, activity)
+              }
       }
     }
   }
@@ -170,6 +271,12 @@ fn record(edit db: State, own: OwnChild, friend_id: Str, activities: [Activity],
       }
   }
 
+  claim adds_noes(
+    answers_of(old db, own.id, friend_id),
+    answers_of(db, own.id, friend_id),
+    activities,
+    answer,
+  )
   claim db.approvals.differs_only_at(old db.approvals, (own.id, friend_id))
 
   var answers = access.answers_for(db, own, friend_id)
@@ -180,8 +287,20 @@ fn record(edit db: State, own: OwnChild, friend_id: Str, activities: [Activity],
         == if activities[..done].has(other) { answer } else { before.about(other) }
     }
 
+    invariant adds_noes(before, answers, activities[..done], answer)
+
     answers.set(activity, answer)
   }
 
   db.approvals.put((own.id, friend_id), Private(own.child.guardian_id, answers))
+}
+
+spec fn adds_noes(was: Answers, answers: Answers, activities: [Activity], answer: Answer) -> Bool {
+  every activity: Activity {
+    if answer is :no and activities.has(activity) {
+      answers.last_no(activity) > was.no_count()
+    } else {
+      answers.last_no(activity) == was.last_no(activity)
+    }
+  }
 }

@@ -10,20 +10,25 @@ pub fn answering(
   activities: List<Activity>,
   is_approved: Bool,
   shown_as: List<Description> = [],
+  no_counts: List<Int> = [],
 ) -> ExportCall<()> {
-  Server.approvals.set(Seen.of(Choice { child_id, friend_ids, activities, is_approved, shown_as }))
+  Server.approvals.set(
+    Seen.of(Choice { child_id, friend_ids, activities, is_approved, shown_as }),
+    no_counts,
+  )
 }
 
 // A yes for these friends, as they're now listed.
 pub fn approving(child: Kid, friend_ids: List<Text>, activities: List<Activity>) -> ExportCall<()> {
   listed = child.guardian.send(Server.approvals.friends(child.id))
-  shown_as = friend_ids.filter_map(id => {
-    Profile { nickname, age_group, .. } =
-      (try listed.first_where(it => it.child.id == id)).child.profile
-    some(Description { nickname, age_group })
+  chosen = friend_ids.filter_map(id => some(copy try listed.first_where(it => it.child.id == id)))
+  shown_as = chosen.map(friend => {
+    Profile { nickname, age_group, .. } = friend.child.profile
+    Description { nickname, age_group }
   })
 
-  answering(child.id, friend_ids, activities, true, shown_as)
+  no_counts = chosen.map(friend => friend.approvals.no_count)
+  answering(child.id, friend_ids, activities, true, shown_as, no_counts)
 }
 
 // These speak for the first child's family alone.
@@ -56,7 +61,7 @@ test "an approval is for one child, one friend and one activity" with scenarios 
     max = mia.sibling("Max")
     approve(mia, leo, [:build, :chat])
     withdraw(mia, leo, [:chat])
-    expect known(mia, leo) == Approvals { ours: [:build], theirs: [], asked: [] }
+    expect known(mia, leo) == Approvals { ours: [:build], theirs: [], asked: [], no_count: 1 }
     expect known(leo, mia) == Approvals { ours: [], theirs: [:build], asked: [:build] }
     expect known(mia, zoe) == nothing_known and known(max, leo) == nothing_known
   })
@@ -70,7 +75,7 @@ test "a guardian answers once for a brother and a sister" with scenarios {
     approve(mia, max, [:play])
     expect known(max, mia) == Approvals { ours: [:play], theirs: [:play], asked: [] }
     withdraw(max, mia, [:play])
-    expect known(mia, max) == nothing_known
+    expect known(mia, max) == Approvals { ..nothing_known, no_count: 1 }
   })
 }
 
@@ -106,7 +111,7 @@ test "a friend who has been removed doesn't hold up a withdrawal" with scenarios
     agree([mia, leo, zoe], [:play])
     remove_child(leo)
     mia.guardian.send(answering(mia.id, [leo.id, "nobody", zoe.id], [:play], false))
-    expect known(mia, zoe) == Approvals { ours: [], theirs: [:play], asked: [] }
+    expect known(mia, zoe) == Approvals { ours: [], theirs: [:play], asked: [], no_count: 1 }
     expect not stored_rows("approvals").any(row => row.key.contains("nobody"))
     expect approve(mia, leo, [:play]) fails e and e.kind is :not_found
   })
@@ -126,7 +131,7 @@ test "whatever fails, a withdrawal is saved whole or not at all, and lasts once 
     power_loss()
     start([])
     left = known(mia, max)
-    expect left == nothing_known
+    expect left == Approvals { ..nothing_known, no_count: 2 }
       or (not is_accepted
         and left == Approvals { ours: [:play, :chat], theirs: [:play, :chat], asked: [] })
   })

@@ -7,7 +7,7 @@ import ./children { ShownChild }
 import ./state { State }
 
 // What a friend's family has approved, and the user hasn't answered.
-pub data Ask { friend: ShownChild, activities: List<Activity> }
+pub data Ask { friend: ShownChild, activities: List<Activity>, no_count: Int }
 
 // `friends` has those with whom both families have approved at least one and the same activity.
 pub data Overview { child: ShownChild, friends: List<ShownChild> = [], asks: List<Ask> = [] }
@@ -24,8 +24,10 @@ pub fn overview(db: State, own: OwnChild) -> Overview {
     friends: others
       .filter(it => it.approvals.ours.any(activity => it.approvals.theirs.has(activity)))
       .map(it => copy it.child),
-    asks: others
-      .filter(it => not it.approvals.asked.is_empty())
-      .map(it => Ask { friend: it.child, activities: it.approvals.asked }),
+    asks: others.filter(it => not it.approvals.asked.is_empty()).map(it => Ask {
+      friend: it.child,
+      activities: it.approvals.asked,
+      no_count: it.approvals.no_count,
+    }),
   }
 }

@@ -1,9 +1,10 @@
 // A yes can take a while to arrive, and the family may have said no meanwhile.
+import tasks
 import test_tabs { BrowserTab, css }
-import server/scenarios { wait }
+import server/scenarios { kill, start, wait }
 import ../share/activity { Activity }
-import ./approvals { approve, known, withdraw }
-import ./children { kid }
+import ./approvals { approve, approving, known, withdraw }
+import ./children { Profile, describe, kid, profile_now }
 import ./club { sample_club }
 import ./consent { Control }
 import ./main { play }
@@ -133,5 +134,59 @@ test "by any control, a yes is saved unless the family has an unseen no to part 
     control.press(tab)
     afresh = offered.filter(it => control is not :question or it != activity)
     expect known(club.mia, club.ava).ours == afresh
+  })
+}
+
+test "a no about one friend stops a yes for several, even after a restart or for a brother" {
+  play(() => {
+    (mia, leo) = (kid("Ann", "Mia"), kid("Bo", "Leo"))
+    max = mia.sibling("Max")
+    yes = approving(mia, [leo.id, max.id], [:play, :chat])
+    withdraw(max, mia, [:chat])
+    kill()
+    start([])
+    expect mia.guardian.send(yes) fails e and e.code == "said_no"
+    expect known(mia, leo).ours == [] and known(mia, max).ours == []
+  })
+}
+
+test "when two parents answer at once, the no wins" {
+  play(() => {
+    (mia, leo) = (kid("Ann", "Mia"), kid("Bo", "Leo"))
+    yes = approving(mia, [leo.id], [:chat])
+    simulate(only: [], () => {
+      _ = tasks.map_index(2, i => {
+        if i == 0 {
+          withdraw(mia, leo, [:chat])
+        } else {
+          mia.guardian.send(yes) catch refusal { expect refusal.code == "said_no" }
+        }
+      })
+
+      expect known(mia, leo).ours == []
+    })
+  })
+}
+
+test "a no that has reached the screen stops no yes, if the switch was off already" {
+  play(() => {
+    (mia, leo) = (kid("Ann", "Mia"), kid("Bo", "Leo"))
+    tab = mia.guardian.open_tab("/approvals")
+    withdraw(mia, leo, [:chat])
+    wait(5s)
+    tab.click("Chat with Leo")
+    expect known(mia, leo).ours == [:chat] and warnings(tab) == []
+  })
+}
+
+test "a refusal doesn't excuse a later change to the switch" {
+  play(() => {
+    (mia, ava) = (kid("Ann", "Mia"), kid("Di", "Ava"))
+    tab = mia.guardian.open_tab("/approvals")
+    while_offline(tab, () => tab.click("Chat with Ava"), () => withdraw(mia, ava, [:chat]))
+    describe(ava, Profile { ..profile_now(ava), age_group: :teen })
+    wait(5s)
+    tab.click("Chat with Ava")
+    expect known(mia, ava).ours == [] and is_told(tab, "changed")
   })
 }

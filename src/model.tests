@@ -31,10 +31,12 @@ type Change = activity(Activity) | starts(Few) | length(Few) | one_place_less | 
 type Detail = nickname | age_group | animal
 
 // `replace` removes a child, and adds a new one to the same family. `wait` says whether the
-// child would give up their other rooms.
+// child would give up their other rooms. `late_yes` is from a screen that has missed that many of
+// the family's last noes for the pair.
 type Step =
   | join(Who, Which)
   | answer(Who, Who, Activity, Bool)
+  | late_yes(Who, Who, Activity, Few)
   | half_hour
   | replan(Which, Change)
   | leave(Who, Which)
@@ -78,12 +80,13 @@ data ModelPlace { child: Int, title: Text, gave_up: List<Text> }
 
 data ModelMail { family: Int, subject: Text, has_directions: Bool, gave_up: List<Text> }
 
-// Everything is approved unless it's in `refused`. `notices` has the newest first, and `waits` the
-// oldest.
+// Everything is approved unless it's in `refused`. `notices` has the newest first, and `noes` and
+// `waits` the oldest.
 data Model {
   rooms: List<ModelRoom>,
   now: Int = 0,
   refused: List<(Int, Int, Activity)> = [],
+  noes: List<(Int, Int, Activity)> = [],
   disabled: List<Int> = [],
   notices: List<(Int, RoomEvent)> = [],
   profiles: List<Profile> = ["Mia", "Max", "Leo", "Zoe"].map(first_profile),
@@ -94,6 +97,10 @@ data Model {
 
 fn Model.said_yes(self, child: Int, friend: Int, activity: Activity) -> Bool {
   not @refused.has((child, friend, activity))
+}
+
+fn Model.noes_for(self, child: Int, friend: Int) -> List<Activity> {
+  @noes.filter(it => it.0 == child and it.1 == friend).map(it => it.2)
 }
 
 fn Model.allows(self, group: [Int], activity: Activity) -> Bool {
@@ -269,7 +276,15 @@ fn Model.apply(edit self, step: Step) -> Bool {
       var answered: List<(Int, Int, Activity)> = [(child, friend, activity)]
       if family_of(child) == family_of(friend) { answered.push((friend, child, activity)) }
       @refused.retain(it => not answered.has(it))
-      if not is_yes { @refused.extend(answered) }
+      if not is_yes {
+        @refused.extend(answered)
+        @noes.extend(answered)
+      }
+    }
+    :late_yes(child, friend, activity, missed) => {
+      noes = @noes_for(child, friend)
+      if noes[max(noes.size - missed, 0)..].has(activity) { return false }
+      return @apply(:answer(child, friend, activity, true))
     }
     :half_hour => @now += 1
     :replan(which, change) => {
@@ -314,6 +329,7 @@ fn Model.apply(edit self, step: Step) -> Bool {
     :replace(child) => {
       if not @is_signed_in(child) { return false }
       for edit room in @rooms { room.inside.retain(it => it != child) }
+      @noes.retain(it => it.0 != child and it.1 != child)
       @waits.retain(it => it.child != child)
       @unmailed.retain(it => it.child != child)
       @profiles[child] = first_profile("New {child}")
@@ -389,17 +405,29 @@ fn Club.planned(self, model: Model, which: Int) -> Planned {
   Planned { id: @room_ids[which], details: details_of(model.rooms[which]) }
 }
 
+fn Club.answer(
+  self,
+  model: Model,
+  child: Int,
+  friend: Int,
+  activity: Activity,
+  is_yes: Bool,
+  missed: Int,
+) {
+  Profile { nickname, age_group, .. } = model.profiles[friend]
+  (shown, no_count) =
+    (Description { nickname, age_group }, max(model.noes_for(child, friend).size - missed, 0))
+  call = answering(@kids[child].id, @ids([friend]), [activity], is_yes, [shown], [no_count])
+  @kids[child].guardian.send(call)
+}
+
 // `model` is as it was before the step, which is what the person's screen would have shown.
 fn Club.send(edit self, step: Step, model: Model) {
   match step {
     :join(child, which) => sign_up(@kids[child], @room_ids[which], details_of(model.rooms[which]))
-    :answer(child, friend, activity, is_yes) => {
-      Profile { nickname, age_group, .. } = model.profiles[friend]
-      shown = Description { nickname, age_group }
-      @kids[child].guardian.send(answering(@kids[child].id, @ids([friend]), [activity], is_yes, [
-        shown,
-      ]))
-    }
+    :answer(child, friend, activity, is_yes) => @answer(model, child, friend, activity, is_yes, 0)
+    :late_yes(child, friend, activity, missed) =>
+      @answer(model, child, friend, activity, true, missed)
     :half_hour => wait(30m)
     :replan(which, change) =>
       replan(@host, @room_ids[which], details_of(changed(model.rooms[which], change)))
@@ -560,8 +588,10 @@ fn compare_friends(model: Model, club: Club, child: Int) {
     theirs = Activity.all.filter(it => model.said_yes(friend, child, it))
     is_listed = friend != child and (model.is_signed_in(friend) or not ours.is_empty())
     match listed.first_where(it => it.child.id == club.kids[friend].id) {
-      some(seen) =>
+      some(seen) => {
         expect is_listed and seen.approvals.ours == ours and seen.approvals.theirs == theirs
+        expect seen.approvals.no_count == model.noes_for(child, friend).size
+      }
       none => expect not is_listed
     }
   }
@@ -768,6 +798,27 @@ test "the model meets new details for a child whom only some families approve" w
       false,
     )
     expect refused == [:describe(0, :nickname)]
+  })
+}
+
+test "the model meets yeses that have missed a no" with scenarios {
+  play(() => {
+    refused = follow(
+      [
+        :answer(0, 2, :build, false),
+        :answer(0, 2, :chat, false),
+        :late_yes(0, 2, :build, 2),
+        :late_yes(0, 2, :build, 1),  // It has missed only the no to chatting.
+        :late_yes(0, 2, :chat, 1),
+        :late_yes(2, 0, :chat, 1),  // That no was the other family's.
+        :answer(1, 0, :play, false),
+        :answer(1, 0, :play, true),
+        :late_yes(0, 1, :play, 1),  // A later yes doesn't undo the refusal.
+      ],
+      false,
+    )
+    expect refused
+      == [:late_yes(0, 2, :build, 2), :late_yes(0, 2, :chat, 1), :late_yes(0, 1, :play, 1)]
   })
 }
 

@@ -39,12 +39,14 @@ pub view ApprovalSwitch(
       on.click={
         pressed = @choice
         if pressed.is_approved {
-          await @decision.send(seen => await Server.approvals.set(seen))
+          await @decision.send(seen => await Server.approvals.set(seen, [
+            friend.approvals.no_count,
+          ]))
         } else {
           if not await accepts_pauses(rooms, child, friend.child, friend_name, activity) { return }
 
           // allow(unchecked-edit): no change may stop a withdrawal.
-          await Server.approvals.set(Seen.of(pressed))
+          await Server.approvals.set(Seen.of(pressed), [])
         }
 
         @decision.note_own_change(known => Choice { ..known, is_approved: not pressed.is_approved })

@@ -15,7 +15,9 @@ const double_press = 500ms
 const old_news = 10m
 var last_decided = Moment.epoch()
 
-pub helper deciding_on<T: Owned + Copy + Equal>(shown: T) {
+// `shows_noes` says that a no from the family always changes `shown`. It doesn't change a switch
+// that's off.
+pub helper deciding_on<T: Owned + Copy + Equal>(shown: T, shows_noes: Bool = false) {
   // What the guardian is taken to know, and when something else was last drawn.
   var known = shown
   var changed_at: Moment? = none
@@ -61,8 +63,11 @@ pub helper deciding_on<T: Owned + Copy + Equal>(shown: T) {
     // allow(unchecked-edit): a press after a change was stopped above.
     await save(Seen.of(shown)) catch refusal {
       // The server has stopped this press, so the same change mustn't stop the next.
-      if refusal.code == changed_code {
-        if shown == @known { @is_forewarned = true } else { catch_up(shown) }
+      is_no = refusal.code == "said_no"
+      if is_no or refusal.code == changed_code {
+        is_still_to_come = shown == @known and (shows_noes or not is_no)
+        catch_up(shown)
+        @is_forewarned = is_still_to_come
       }
 
       fail refusal

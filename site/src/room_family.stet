@@ -64,7 +64,7 @@ fn approve_all(take room: ShownRoom, take prospect: Prospect) {
     }
 
     // allow(unchecked-edit): this is a copy of what the question said, which no refresh changes.
-    await Server.approvals.set(Seen.of(choice))
+    await Server.approvals.set(Seen.of(choice), prospect.no_counts)
   }
 }
 

@@ -79,11 +79,11 @@ view AskRow(child: ShownChild, ask: Ask, friend_name: Str) {
   }
 
   // The other family can add to the question, or change their child, while it's being read.
-  live decision = decisions.deciding_on(@yes)
+  live decision = decisions.deciding_on(@yes, shows_noes: true)
 
   fn decline() {
     // allow(unchecked-edit): a no approves nothing, whatever has changed.
-    await Server.approvals.set(Seen.of(Choice { ..@yes, is_approved: false }))
+    await Server.approvals.set(Seen.of(Choice { ..@yes, is_approved: false }), [])
   }
 
   <li class="ask">
@@ -99,7 +99,7 @@ view AskRow(child: ShownChild, ask: Ask, friend_name: Str) {
       <button
         class="small"
         aria-label="Approve {@pair}"
-        on.click={await @decision.send(seen => await Server.approvals.set(seen))}
+        on.click={await @decision.send(seen => await Server.approvals.set(seen, [ask.no_count]))}
       >
         "Approve"
       </button>
