@@ -1,10 +1,14 @@
 // A guardian is asked before a withdrawal pauses a room. The club goes on changing while they read.
+import calls { Seen }
 import test_tabs { BrowserTab, css }
-import server/scenarios { wait }
-import ./approvals { agree, approve, known }
-import ./children { Kid, Profile, describe, kid, profile_now }
+import server/scenarios { stored_rows, wait }
+import ./account { signed_in }
+import ./approvals { agree, approve, known, withdraw }
+import ./children { Kid, Profile, describe, kid, profile_now, remove_child }
 import ./hosting { Details, castle, new_host, open_room }
 import ./main { play }
+import ./people { id_of }
+import ./quick_presses { warnings }
 import ./rooms
 import ./sign_ups { sign_up }
 
@@ -48,21 +52,48 @@ fn Scene.open(self, narrowing: Narrowing) -> BrowserTab {
   tab
 }
 
-fn Scene.take_row_away(self, narrowing: Narrowing) {
-  match narrowing {
-    :search => describe(@leo, Profile { ..profile_now(@leo), nickname: "Rex" })
-    :status => approve(@leo, @mia, [:chat])
-    :page => _ = @zoe.sibling("Ben")
+// What someone else can do meanwhile. The last three are by Ann's partner.
+type Change =
+  | rename_leo
+  | yes_to_chat
+  | add_ben
+  | new_age
+  | no_to_building
+  | leo_leaves
+  | remove_leo
+  | disable_bo
+  | cancel_karts
+  | rename_mia
+  | add_max
+  | withdraw_first
+
+fn Scene.make(self, change: Change) {
+  admin = signed_in("admin")
+  match change {
+    :rename_leo => describe(@leo, Profile { ..profile_now(@leo), nickname: "Rex" })
+    :yes_to_chat => approve(@leo, @mia, [:chat])
+    :add_ben => _ = @zoe.sibling("Ben")
+    :new_age => describe(@leo, Profile { ..profile_now(@leo), age_group: :teen })
+    :no_to_building => withdraw(@leo, @mia, [:build])
+    :leo_leaves => @leo.guardian.send(Server.sign_ups.leave(@karts, @leo.id))
+    :remove_leo => remove_child(@leo)
+    :disable_bo => admin.send(Server.people.set_disabled(id_of(admin, "Bo"), true))
+    :cancel_karts => admin.send(Server.hosting.cancel(@karts, Seen.of(2)))
+    :rename_mia => describe(@mia, Profile { ..profile_now(@mia), nickname: "Mimi" })
+    :add_max => _ = @mia.sibling("Max")
+    :withdraw_first => withdraw(@mia, @leo, [:build])
   }
 }
 
 test "the question stays when the friend's row leaves the table, and withdraws just what it asked" {
-  (narrowing, is_sure) = (Narrowing.all[each(0..3)], each(true, false))
+  (narrowing, change): (Narrowing, Change) =
+    each((:search, :rename_leo), (:status, :yes_to_chat), (:page, :add_ben))
+  is_sure = each(true, false)
   play(() => {
     scene = in_karts()
     tab = scene.open(narrowing)
     tab.click("Build with Leo")
-    scene.take_row_away(narrowing)
+    scene.make(change)
     wait(5s)
     expect tab.count(css("tbody b", text: "Leo")) + tab.count(css("tbody b", text: "Rex")) == 0
     expect tab.texts(css("dialog h2")) == ["Withdraw building with Leo?"]
@@ -70,5 +101,46 @@ test "the question stays when the friend's row leaves the table, and withdraws j
     tab.click(if is_sure { "Withdraw" } else { "Cancel" })
     expect known(scene.mia, scene.leo).ours.has(:build) != is_sure
     expect known(scene.mia, scene.leo).ours.has(:play) and scene.is_paused() == is_sure
+  })
+}
+
+test "nothing that anyone else does, or when, stops a withdrawal" {
+  set_time_limit(5m)
+  (narrowing, change) = (Narrowing.all[each(0..3)], Change.all[each(0..Change.all.size)])
+  delay = each(100ms, 5s)
+  play(() => {
+    scene = in_karts()
+    tab = scene.open(narrowing)
+    tab.click("Build with Leo")
+    scene.make(change)
+    wait(delay)
+    tab.click("Withdraw")
+
+    // This reads the store, since Leo may no longer be listed.
+    ours = stored_rows("approvals").first_where(row => row.key.starts_with(`["` + scene.mia.id))
+      else never
+    expect ours.value.contains(`"play":"yes","build":"no","chat":"unanswered"`)
+    expect warnings(tab) == []
+  })
+}
+
+test "a guardian can approve again straight after they've confirmed a withdrawal" {
+  play(() => {
+    scene = in_karts()
+    tab = scene.mia.guardian.open_tab("/approvals")
+    for button in ["Build with Leo", "Withdraw", "Build with Leo"] { tab.click(button) }
+    expect not scene.is_paused() and warnings(tab) == []
+  })
+}
+
+test "but a question that's canceled doesn't excuse their partner's withdrawal" {
+  play(() => {
+    scene = in_karts()
+    tab = scene.mia.guardian.open_tab("/approvals")
+    for button in ["Build with Leo", "Cancel"] { tab.click(button) }
+    scene.make(:withdraw_first)
+    wait(5s)
+    tab.click("Build with Leo")
+    expect scene.is_paused() and warnings(tab) != []
   })
 }
