@@ -11,7 +11,7 @@ Approvals
 - Guardians can change approvals only for their own children. Hosts and admins are no exception.
 - A press approves only what the guardian was shown. If its question or its switch has changed since, the press is stopped once. So is a yes for a friend whose nickname or age group has changed since, and the new details are shown. That goes for a change that comes with the reply to their own save too. A no is never stopped.
 - A yes never overrides a no that the family gave after it. It's refused whole if they've said no to any part of it since the screen that was pressed last updated, even if the answer was no before too. They're told why, and can then say yes afresh. A late no is saved over any yes.
-- A guardian can always withdraw an approval, whatever that does to a room, and even if the friend has been removed.
+- A guardian can always withdraw an approval, whatever that does to a room, and even if the friend has been removed. No change by anyone else stops it, or closes its question, and it withdraws just what that asked about.
 - If a child whom a family has approved gets a new nickname or age group, that family has a notice until it dismisses one that showed it.
 
 Rooms

@@ -117,7 +117,7 @@ test "nothing that anyone else does, or when, stops a withdrawal" {
     tab.click("Withdraw")
 
     // This reads the store, since Leo may no longer be listed.
-    ours = stored_rows("approvals").first_where(row => row.key.starts_with(`["` + scene.mia.id))
+    ours = stored_rows("approvals").first_where(row => row.key.starts_with(`"` + scene.mia.id))
       else never
     expect ours.value.contains(`"play":"yes","build":"no","chat":"unanswered"`)
     expect warnings(tab) == []
@@ -142,5 +142,19 @@ test "but a question that's canceled doesn't excuse their partner's withdrawal" 
     wait(5s)
     tab.click("Build with Leo")
     expect scene.is_paused() and warnings(tab) != []
+  })
+}
+
+test "going Back declines the question, and the next one is still asked" {
+  play(() => {
+    scene = in_karts()
+    tab = scene.mia.guardian.open_tab("/")
+    for button in ["Approvals", "Build with Leo"] { tab.click(button) }
+    tab.back()
+    expect tab.count(css("dialog")) == 0 and not scene.is_paused()
+    tab.click("Approvals")
+    expect tab.count(css("dialog")) == 0
+    for button in ["Build with Leo", "Withdraw"] { tab.click(button) }
+    expect scene.is_paused()
   })
 }

@@ -84,10 +84,23 @@ fn accepts_pauses(
   }
 
   detail.add(" The host and the admins will see which pair it is.")
-  await dialog.confirm(
-    "Withdraw {activity.doing} with {friend_name}?",
-    detail: detail,
-    accept: "Withdraw",
-    is_destructive: true,
-  )
+  @question = Question { title: "Withdraw {activity.doing} with {friend_name}?", detail }
+  await until @question is none
+  @is_confirmed
+}
+
+data Question { title: Text, detail: Text }
+
+var question: Question? = none
+var is_confirmed = false
+
+// A question that a press asks itself is closed if its button goes, and anyone's change can take a
+// friend's row out of the table. One that a task asks stays.
+task ask {
+  run while @question is not none
+
+  Question { title, detail } = @question else return
+  @is_confirmed =
+    await dialog.confirm(title, detail: detail, accept: "Withdraw", is_destructive: true)
+  @question = none
 }
