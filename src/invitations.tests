@@ -1,10 +1,11 @@
 // An invitation lasts only while whoever sent it last could send it again.
-import server/scenarios { TestClient, anonymous, checkpoint }
+import tasks
+import server/scenarios { TestClient, anonymous, checkpoint, kill, start }
 import ../share/roles { Role }
 import ./account { email_of, mailed_code, signed_in }
 import ./departures { bring_back, send_away }
 import ./main { play }
-import ./people { invited }
+import ./people { id_of, invited }
 import ./reset
 
 with scenarios
@@ -71,4 +72,179 @@ test "an invitation that someone else has sent again is theirs" {
     admin.send(Server.people.set_disabled(omar_id, true))
     expect not link_works(quinn_code) and link_works(from_hana)
   })
+}
+
+test "an invitation that's sent just as its sender is disabled or demoted doesn't stay" {
+  is_disabled = each(true, false)
+  play(() => {
+    (admin, (omar, omar_id)) = (signed_in("admin"), invited("Omar", :admin))
+    simulate(only: [], () => {
+      _ = tasks.map_index(2, i => {
+        if i == 0 {
+          send_away(admin, omar_id, is_disabled)
+        } else {
+          omar.send(Server.people.invite("Pat", email_of("Pat"), :admin)) catch refusal {
+            expect refusal.kind is :forbidden | :signed_out
+          }
+        }
+      })
+
+      expect names_listed(admin) == ["Club admin", "Omar"]
+    })
+  })
+}
+
+// ## A plain model
+// Omar and Hana send invitations, and the first admin takes the other steps.
+
+type Sender = omar | hana
+type Guest = pat | quinn | ray
+type Level = guardian | host | admin
+
+type Step =
+  | invite(Sender, Guest, Level)
+  | set_role(Sender, Level)
+  | disable_or_enable(Sender)
+  | set_guest_role(Guest, Level)
+  | accept(Guest)
+  | restart
+
+fn Level.role(self) -> Role { Role.from_name(@name) else never }
+
+// `sender` is none once they've accepted.
+data ModelGuest { level: Level, sender: Sender? }
+
+data Model {
+  levels: [Level; 2] = [:admin, :admin],
+  is_disabled: [Bool; 2] = [false, false],
+  guests: [ModelGuest?; 3] = [none, none, none],
+}
+
+fn Model.could_send(self, sender: Sender, level: Level) -> Bool {
+  own = @levels[Int(sender)]
+  not @is_disabled[Int(sender)] and (own is :admin or (own is :host and level is :guardian))
+}
+
+fn Model.withdraw_from(edit self, sender: Sender) {
+  for i in 0..3 {
+    if @guests[i] is some(guest)
+        and guest.sender == sender
+        and not @could_send(sender, guest.level) {
+      @guests[i] = none
+    }
+  }
+}
+
+// Returns whether the step is accepted.
+fn Model.apply(edit self, step: Step) -> Bool {
+  match step {
+    :invite(sender, guest, level) => {
+      if not @could_send(sender, level) { return false }
+      if @guests[Int(guest)] is some(was)
+          and (was.sender is none or not @could_send(sender, was.level)) {
+        return false
+      }
+
+      @guests[Int(guest)] = ModelGuest { level, sender }
+    }
+    :set_role(sender, level) => {
+      is_lower = Int(level) < Int(@levels[Int(sender)])
+      @levels[Int(sender)] = level
+      if is_lower { @withdraw_from(sender) }
+    }
+    :disable_or_enable(sender) => {
+      @is_disabled[Int(sender)] = not @is_disabled[Int(sender)]
+      if @is_disabled[Int(sender)] { @withdraw_from(sender) }
+    }
+    :set_guest_role(guest, level) => {
+      if edit @guests[Int(guest)] is some(listed) { listed.level = level }
+    }
+    :accept(guest) => {
+      was = @guests[Int(guest)] else return false
+      if was.sender is none { return false }
+      @guests[Int(guest)] = ModelGuest { level: was.level, sender: none }
+    }
+    :restart => {}
+  }
+
+  true
+}
+
+// `codes` has each guest's latest, and `model` is as it was before the step.
+fn send(
+  step: Step,
+  model: Model,
+  admin: TestClient,
+  edit senders: List<TestClient>,
+  edit codes: [Text; 3],
+) {
+  match step {
+    :invite(sender, guest, level) =>
+      codes[Int(guest)] = invite(senders[Int(sender)], guest.name, level.role())
+    :set_role(sender, level) =>
+      admin.send(Server.people.set_role(id_of(admin, sender.name), level.role()))
+    :disable_or_enable(sender) => {
+      is_back = model.is_disabled[Int(sender)]
+      admin.send(Server.people.set_disabled(id_of(admin, sender.name), not is_back))
+      if is_back { senders[Int(sender)] = signed_in(sender.name) }
+    }
+    :set_guest_role(guest, level) => if model.guests[Int(guest)] is not none {
+      admin.send(Server.people.set_role(id_of(admin, guest.name), level.role()))
+    }
+    :accept(guest) =>
+      anonymous().send(Server.reset.set_password(codes[Int(guest)], "another-password"))
+    :restart => {
+      kill()
+      start([])
+    }
+  }
+}
+
+fn follow(steps: [Step]) {
+  admin = signed_in("admin")
+  var model = Model {}, senders = Sender.all.map(it => invited(it.name, :admin).0)
+  var codes: [Text; 3] = ["none", "none", "none"]
+  opening: [Step] = [
+    :invite(:omar, :pat, :admin), :invite(:omar, :quinn, :guardian), :invite(:hana, :ray, :host),
+  ]
+  closing: [Step] = [:accept(:pat), :accept(:quinn), :accept(:ray)]
+  for step in opening + steps + closing {
+    var is_accepted = true
+    send(step, model, admin, edit senders, edit codes) catch refusal {
+      expect refusal.kind is :invalid | :forbidden | :signed_out
+      is_accepted = false
+    }
+
+    expect model.apply(step) == is_accepted
+    everyone = admin.send(Server.people.list())
+    for guest in Guest.all {
+      listed = everyone.first_where(it => it.email == email_of(guest.name))
+      expect listed.map(it => (it.role, it.is_invited))
+        == model.guests[Int(guest)].map(it => (it.level.role(), it.sender is not none))
+    }
+  }
+}
+
+test "who is invited, and whose link works, agree with the model after any steps" (
+  steps: [Step; 8],
+) {
+  set_time_limit(5m)
+  play(() => follow(steps))
+}
+
+// Random steps can't be relied on to reach these.
+test "the model meets an invitation whose role has changed, or which has changed hands" {
+  steps: List<Step> = each(
+    [:set_guest_role(:pat, :guardian), :set_guest_role(:quinn, :host), :set_role(:omar, :host)],
+    [:set_role(:omar, :host), :set_guest_role(:quinn, :admin), :set_role(:omar, :host)],
+    [
+      :invite(:hana, :pat, :admin), :invite(:omar, :ray, :guardian), :restart,
+      :disable_or_enable(:omar),
+    ],
+    [
+      :accept(:pat), :set_role(:omar, :guardian), :invite(:hana, :quinn, :admin),
+      :set_role(:hana, :host),
+    ],
+  )
+  play(() => follow(steps))
 }
