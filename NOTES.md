@@ -39,6 +39,7 @@ Mail
 
 Members
 - Nobody is let in under another member's name, even when two hosts act at once.
+- Nobody gets in by an invitation that its sender may no longer give. One from before senders were recorded is the exception.
 
 Who sees what
 - Visitors, and people who are waiting to be let in, see no child and no room.
@@ -57,6 +58,9 @@ Who sees what
 - A host can correct a name as they let someone in. Creating an account never reveals that a name is taken.
 - Members who already share a name keep it, and so do the admins whom the server's settings add. A pending invitation can always be sent again under its own name.
 - Before someone is let in, with any role, or made an admin, the page asks, and gives their name, their email address and what they'll be able to do.
+- Disabling someone, or lowering their role, withdraws each unaccepted invitation of theirs that they could no longer send, going by the role that it would now give. Enabling or promoting them brings none back, and people who have accepted stay.
+- An invitation belongs to whoever sent it last, even if an admin then changes its role.
+- The questions before disabling someone or making them a guardian say that their invitations will go.
 - Hosts and admins can have children in the club too.
 - A family is one account, and a child belongs to the account that added them.
 - Brothers and sisters need an approval too. Their guardian speaks for both sides, with one switch.

@@ -49,6 +49,10 @@ pub fn check_may_give(staff: Staff, role: Role) {
   }
 }
 
+pub fn may_invite(sender: Role, rank: Int) -> Bool {
+  sender is :admin or (sender is :host and rank <= Role.guardian.rank)
+}
+
 pub fn may_change_account(staff: Staff, id: Str, rank: Int) -> Bool {
   rank < staff.role or (staff.role >= Role.admin.rank and id != staff.id)
 }

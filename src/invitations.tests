@@ -1,7 +1,7 @@
 // An invitation lasts only while whoever sent it last could send it again.
 import tasks
-import server/scenarios { TestClient, anonymous, checkpoint, kill, start }
-import ../share/roles { Role }
+import test_tabs { css }
+import server/scenarios { TestClient, anonymous, checkpoint, kill, start, wait }
 import ./account { email_of, mailed_code, signed_in }
 import ./departures { bring_back, send_away }
 import ./main { play }
@@ -74,6 +74,16 @@ test "an invitation that someone else has sent again is theirs" {
   })
 }
 
+test "an invitation that's disabled or has expired goes too, and doesn't hold up the admin" {
+  play(() => {
+    Invited { admin, omar_id, .. } = invited_by_omar()
+    admin.send(Server.people.set_disabled(id_of(admin, "Pat"), true))
+    wait(24h * 8)
+    admin.send(Server.people.set_disabled(omar_id, true))
+    expect names_listed(admin) == ["Club admin", "Omar", "Ray"]
+  })
+}
+
 test "an invitation that's sent just as its sender is disabled or demoted doesn't stay" {
   is_disabled = each(true, false)
   play(() => {
@@ -91,6 +101,25 @@ test "an invitation that's sent just as its sender is disabled or demoted doesn'
 
       expect names_listed(admin) == ["Club admin", "Omar"]
     })
+  })
+}
+
+test "an admin is told that the invitations will go, and can back out" with test_tabs {
+  (item, accept) = each(("Disable", "Disable account"), ("Make guardian", "Make them a guardian"))
+  play(() => {
+    office = invited_by_omar().admin.open_tab("/people")
+    for answer in ["Cancel", accept] {
+      expect office.has_text(css("tbody"), "pat@example.com")
+      office.click("Change omar@example.com")
+      office.click(item)
+      expect office.has_text(
+        css("dialog"),
+        "invitations of theirs that haven't been accepted will be withdrawn",
+      )
+      office.click(answer)
+    }
+
+    expect office.texts(css("tbody .badge")).size == 3 and office.has_text(css("tbody"), "Ray")
   })
 }
 

@@ -11,6 +11,7 @@ import server/config
 import server/earlier_pages
 import server/http
 import server/members
+import server/password_reset
 import server/private_rows
 import server/saved_state
 import ../share/roles { Role }
@@ -85,6 +86,9 @@ claim before members.set_role(_, _, rank, _, _) { rank >= Role.guardian.rank }
 
 // Someone who was let in in any other way could have another member's name.
 claim never uses members.set_role except [people.give_role]
+
+// An invitation that was sent in any other way would have no sender, and so outlast them.
+claim never uses password_reset.invite except [people.Invitation.save]
 
 // An account that was disabled in any other way would leave its children in their rooms.
 claim never uses members.disable except [people.set_disabled]

@@ -17,6 +17,7 @@ import ../share/names { check_new_name, guardian_key }
 import ../share/roles
 import ../share/roles { Role }
 import ./departures
+import ./invitations
 import ./room_rules
 import ./state { database, State }
 
@@ -115,13 +116,12 @@ Invitation is backend.Change {
     if @role is not :guardian { access.check_may_give(staff, @role) }
     member = password_reset.invite(edit tx, @email, members.as_staff(staff), database)
     give_role(staff, edit db, edit tx, member.id, @role, @name)
+    db.inviters.put(member.id, staff.id)
   }
 }
 
-// Removes someone who hasn't accepted, which ends their link and frees their address.
 export mutation withdraw(staff: Staff, edit db: State, edit tx: Tx, id: Text) {
-  members.withdraw_invitation(edit tx, id, members.as_staff(staff), database)
-  db.names.remove(id)
+  invitations.withdraw(staff, edit db, edit tx, id)
 }
 
 // How many rooms would be canceled if someone were disabled or made a guardian now. Neither of
@@ -133,6 +133,10 @@ export query rooms_at_stake(user: User, db: State, now: Now, id: Text) -> Int {
 export mutation set_role(staff: Staff, edit db: State, edit tx: Tx, id: Text, role: Role) {
   claim if succeeds and role is :guardian { room_rules.hosts_no_coming_room(db, old tx.now, id) }
 
+  claim if succeeds and (old tx).members.get(id) is some(was) and role.rank < was.role {
+    invitations.withdraw_beyond(sender_id: id, sender_role: role) returned _
+  }
+
   // Nobody else loses a room, and nor does anyone who is made a host or an admin.
   claim every room_id: Text {
     identical(db.rooms.row(room_id), (old db).rooms.row(room_id))
@@ -140,7 +144,12 @@ export mutation set_role(staff: Staff, edit db: State, edit tx: Tx, id: Text, ro
   }
 
   access.check_may_give(staff, role)
+  is_lowered = tx.members.get(id) is some(member) and role.rank < member.role
   give_role(staff, edit db, edit tx, id, role, none)
+  if is_lowered {
+    invitations.withdraw_beyond(staff, edit db, edit tx, id, role)
+  }
+
   if role is :guardian { departures.host_leaves(edit db, edit tx, id) }
 }
 
@@ -157,6 +166,10 @@ export mutation set_disabled(
   claim if succeeds { staff.role >= Role.admin.rank }
   claim if succeeds and is_disabled { room_rules.hosts_no_coming_room(db, old tx.now, id) }
 
+  claim if succeeds and is_disabled {
+    invitations.withdraw_beyond(sender_id: id, sender_role: :waiting) returned _
+  }
+
   claim if succeeds { room_rules.leavers_are_out(old db, db, old tx.now) }
   claim departures.only_empties_coming_rooms(old db, db, old tx.now)
   claim identical(db.waits, old db.waits) and identical(db.children, old db.children)
@@ -165,6 +178,7 @@ export mutation set_disabled(
   access.check_is_admin(staff)
   if is_disabled {
     members.disable(edit tx, id, members.as_staff(staff), database)
+    invitations.withdraw_beyond(staff, edit db, edit tx, id, :waiting)
 
     // This is first, so that nobody is told of being taken out of a room that's then canceled.
     departures.host_leaves(edit db, edit tx, id)

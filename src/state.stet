@@ -9,6 +9,7 @@ import ../share/names { is_plain }
 import ../share/profile { AgeGroup, Animal }
 import ../share/roles { Role }
 import ./answers { Answers }
+import ./invitations
 import ./notice_rules
 import ./room_rules
 import ./wait_rules
@@ -183,6 +184,9 @@ pub type State {
   // A wait ends as its room begins, but its row stays until a change comes across it.
   pub waits: store.Table<WaitKey, Wait, store.InMemory, WaitIndexes> = store.Table(),
   pub last_wait_number: Int = 0,
+
+  // Who last sent each member an invitation, by the member's id. Earlier releases didn't record it.
+  pub inviters: store.Table<Text, Text> = store.Table(),
 }
 
 pub State is store.Tables
@@ -302,6 +306,7 @@ pub State is saved_state.Stored {
       friend_notices,
       waits,
       last_wait_number,
+      inviters,
     } = after
 
     only_own_name = names.all_changes(before.names, (member_id, _, _) => member_id == tx.user_id)
@@ -440,6 +445,26 @@ pub State is saved_state.Stored {
     })
 
     tx.guard_rule("nobody who is made a guardian is left with a room", hosts_keep_rank)
+
+    // This can't see what a role was before, so it leaves out an admin who is made a host.
+    invitations_end = tx.members.new_roles().all(given => {
+      given.role >= Role.host.rank
+        or invitations.beyond(after, tx.members, given.id, :guardian).is_empty()
+    })
+      and former_families.all_changes(before.former_families, (id, _, since) => {
+        since is none or invitations.beyond(after, tx.members, id, :waiting).is_empty()
+      })
+
+    tx.guard_rule(
+      "nobody who is disabled or made a guardian is left with an invitation",
+      invitations_end,
+    )
+
+    senders_are_true = inviters.all_changes(before.inviters, (id, _, sender_id) => {
+      if sender_id is none { tx.members.get(id) is none } else { sender_id == tx.user_id }
+    })
+
+    tx.guard_rule("an invitation belongs to whoever sent it last", senders_are_true)
 
     only_own_notices = notices.all_changes(
       before.notices,

@@ -1,5 +1,6 @@
 // These tests break each rule in `State.rules` on purpose. The mutations never do, so nothing else
 // would notice if a rule were weakened or removed.
+import error
 
 // Hana hosts one room, which Mia is in.
 // Mia is Ann's child, Leo is Bo's and Zoe is Cy's. Only Mia and Leo are approved for each other.
@@ -314,6 +315,48 @@ test "nobody who is made a guardian is left with a room" {
   } else {
     expect broken is none
   }
+}
+
+// Omar has invited Pat, and "di" is an admin.
+fn broken_by_invitation(
+  make_edit: fn(edit State, edit saved_state.Tx, Text, Text) fails error.Error,
+) -> Text? {
+  var before = State {}, tx = saved_state.fake_tx("di", Moment.epoch(), Role.admin.rank)
+  omar = members.add_account(edit tx, "omar@example.com", members.no_password(), database)
+  pat = members.add_account(edit tx, "pat@example.com", members.no_password(), database)
+  before.inviters.insert(pat.id, omar.id)
+  var after = copy before
+  make_edit(edit after, edit tx, omar.id, pat.id)
+  saved_state.run_rules(before, after, edit tx)
+  tx.broken_rule.map(error => "{error.text()}")
+}
+
+test "nobody who is disabled or made a guardian is left with an invitation" {
+  (is_disabled, is_withdrawn) = (each(true, false), each(true, false))
+  broken = broken_by_invitation((db, tx, omar_id, pat_id) => {
+    if is_disabled {
+      disable(edit db, omar_id)
+    } else {
+      members.set_role(edit tx, omar_id, Role.guardian.rank, members.allowed_by_app(), database)
+    }
+
+    if is_withdrawn {
+      members.withdraw_invitation(edit tx, pat_id, members.allowed_by_app(), database)
+    }
+  })
+
+  if is_withdrawn {
+    expect broken is none
+  } else {
+    expect broken == "nobody who is disabled or made a guardian is left with an invitation"
+  }
+}
+
+test "an invitation belongs to whoever sent it last" {
+  rule = "an invitation belongs to whoever sent it last"
+  expect broken_by_invitation((db, _, _, pat_id) => db.inviters.put(pat_id, "di")) is none
+  expect broken_by_invitation((db, _, _, pat_id) => db.inviters.put(pat_id, "hana")) == rule
+  expect broken_by_invitation((db, _, _, pat_id) => db.inviters.remove(pat_id)) == rule
 }
 
 test "a room that's over stays as it was" {

@@ -9,6 +9,7 @@ import ../../src/people { Person }
 import ./layout { Field, Shell }
 
 const roles_to_give = [Role.guardian, Role.host, Role.admin]
+const invitations_go = "Any invitations of theirs that haven't been accepted will be withdrawn."
 
 view PeopleScreen() at "/people" in Shell {
   live everyone = await Server.people.list()
@@ -115,7 +116,7 @@ action give_role(person: Person, role: Role) {
     room_count = await Server.people.rooms_at_stake(person.id)
     is_sure = await dialog.confirm(
       "Make {person.name} a guardian?",
-      detail: "They won't be able to host rooms or let people in. {rooms_that_go(room_count)}",
+      detail: "They won't be able to host rooms or let people in. {rooms_that_go(room_count)} {invitations_go}",
       accept: "Make them a guardian",
       is_destructive: true,
     )
@@ -143,6 +144,7 @@ action disable(person: Person) {
     detail.add(" {rooms_that_go(room_count)}")
   }
 
+  detail.add(" {invitations_go}")
   is_sure = await dialog.confirm(
     "Disable {person.name}'s account?",
     detail: detail,
