@@ -3,7 +3,7 @@ import server/scenarios { becomes_true, wait }
 import ./approvals { agree, approve, known, withdraw }
 import ./children { kid }
 import ./club { sample_club }
-import ./hosting { Details, castle, new_host, open_room }
+import ./hosting { Details, castle, new_host, open_room, replan }
 import ./main { play }
 import ./sign_ups { sign_up }
 
@@ -138,6 +138,27 @@ test "a link in the directions gets a button, and nothing else does" {
       == "https://play.example/r/7"
     unsafe_id = open_room(hana, Details { ..castle(), directions: "javascript:alert(1)" })
     expect not hana.open_tab("/rooms/{unsafe_id}").is_visible("Open the link")
+  })
+}
+
+test "the link leaves out the punctuation around it, and the directions stay as they were typed" {
+  play(() => {
+    hana = new_host()
+    id = open_room(hana)
+    tab = hana.open_tab("/rooms/{id}")
+    for (directions, rest) in [
+      ("Join at https://play.example/r/7! Bring snacks", ""),
+      ("https://play.example/r/7; password x", ""),
+      ("Use the server (see https://play.example/r/7).", ""),
+      ("(https://play.example/r/7)", ""),
+      ("https://play.example/r/7\u{A0}today", ""),
+      ("https://play.example/r/7?pw=a1&x=2.", "?pw=a1&x=2"),
+    ] {
+      replan(hana, id, Details { ..castle(), directions })
+      tab.reload()
+      expect tab.attribute("Open the link", "href") == "https://play.example/r/7{rest}"
+      expect tab.texts(css(".directions")) == [directions]
+    }
   })
 }
 
