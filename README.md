@@ -2,6 +2,8 @@
 
 A playgroup planner for a children's online play club. Guardians choose who their children may play, build or chat with, and hosts set up playrooms. The app works out which rooms each child can join, whose yes is missing for the others, and what else everyone inside may share. A withdrawn approval pauses the rooms that relied on it, on every open screen. A child who can't join yet can go on a room's waiting list, and is signed up as soon as they can be. Their guardian is then mailed what they need to get in. The playing itself happens elsewhere, so it's the host who stops a session that has begun.
 
+A room's "Open the link" goes from the first "https://" in its directions to the next space of any kind or line break, less any periods, commas, colons, semicolons, exclamation or question marks, quotation marks and closing brackets at its end. So an address that really ends in one of those is cut short.
+
 SPEC.md is the brief, and NOTES.md has the club's rules and the open questions.
 
 ## Starting it

@@ -1,5 +1,6 @@
 // One room: what it allows, who is inside, and how the user's children stand with it.
 import icons { Icon }
+import unicode
 import ../../src/rooms { RoomInFull, ShownRoom }
 import ./child_parts { name_among }
 import ./circle { Circle }
@@ -58,10 +59,28 @@ view Directions(text: Str) {
   </div>
 }
 
-// A link is often at the end of a sentence, whose period isn't part of it.
+// A link is often in a sentence, whose punctuation isn't part of it.
 fn first_link(text: Str) -> Href? {
-  word = try text.words().first_where(it => it.starts_with("https://"))
-  safe_href(word.strip_suffix(".") else word.strip_suffix(",") else word)
+  rest = try text.cut_text("https://").1
+  (word, _) = unicode.split_prefix_where(rest, c => not is_any_space(c))
+  (address, _) = unicode.split_suffix_where(word, c => closing_marks.has(c))
+  safe_href("https://{address}")
+}
+
+// Unicode doesn't count the two zero-width ones.
+fn is_any_space(c: Char) -> Bool { c.is_space() or c is '\u{200B}' | '\u{FEFF}' }
+
+// The marks that end a sentence or a clause, quotation marks and closing brackets, in any script.
+const closing_marks: List<Char> =
+  chars_with("Terminal_Punctuation") + chars_with("Quotation_Mark") + chars_with("Pe") + ['>', '…']
+
+fn chars_with(property: Str) -> List<Char> {
+  var found = List<Char>()
+  for range in (unicode.property_ranges(property) else never).chunks(2) {
+    for code in range[0]..=range[1] { found.push(Char(code)) }
+  }
+
+  found
 }
 
 view PauseAlert(full: RoomInFull) {

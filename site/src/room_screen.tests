@@ -2,7 +2,7 @@
 
 const openings: [Str] = ["", "Join at ", "(", "link:", "“", "<", "http://old.example\n", "入口は"]
 const paths: [Str] = ["", "/", "/r/7", "/r/7?pw=a1&x=2", "/a.b,c;d:e!f(g)h'i", "/r#7-", "/r?pw=7="]
-const marks = ".,:;!?\"'’”“«»›」)]}>）】。、，：；！？،؛؟।"
+const marks = ".,:;!?\"'’”“«»›」)]}>）】。、，：；！？،؛؟।…"
 const spaces = " \t\n\r\u{B}\u{C}\u{85}\u{A0}\u{1680}\u{2003}\u{2009}\u{200B}\u{2028}\u{2029}\u{202F}\u{3000}\u{FEFF}"
 const endings: [Str] = ["", "today", "or https://other.example/1"]
 
@@ -40,5 +40,11 @@ test "there's no link without an address" {
     "https:// x",
   ] {
     expect link_in(text) is none
+  }
+}
+
+test "any other character stays at the end of an address" {
+  for c in "a7/=&#-_~+*@$%(".chars {
+    expect link_in("https://play.example/r{c}") == "https://play.example/r{c}"
   }
 }
