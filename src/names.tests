@@ -1,6 +1,8 @@
+import test_tabs { css }
 import server/scenarios { anonymous }
 import ./account { newcomer, signed_in }
 import ./children { Kid, Profile, describe, kid, profile_now }
+import ./hosting { Details, castle, new_host, open_room }
 import ./main { play }
 import ./people
 
@@ -22,6 +24,23 @@ test "a nickname can't have a line break, a control character or a direction ove
     }
 
     for nickname in ["Zoë", "ليلى", "Kit 👩\u{200D}🚀"] { _ = leo.sibling(nickname) }
+  })
+}
+
+test "a host is told why a title can't have a direction override or a line break" with test_tabs {
+  play(() => {
+    hana = new_host()
+    for title in ["Karts\u{202E}", "Kar\nts"] {
+      expect open_room(hana, Details { ..castle(), title }) fails e and e.field == "title"
+    }
+
+    tab = hana.open_tab("/rooms/{open_room(hana)}/edit")
+    tab.type("Name", "Karts\u{202E}")
+    tab.click("Save")
+    expect tab.has_text(css("form"), "direction overrides aren't allowed")
+    tab.type("Name", "سباق السيارات")
+    tab.click("Save")
+    expect tab.texts(css("h1")) == ["سباق السيارات"]
   })
 }
 
