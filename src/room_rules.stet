@@ -1,6 +1,7 @@
 // The rules about one room's change, which `State.rules` applies to every save. A room is none
 // before it's set up, and after it's canceled.
 import server/saved_state { Tx }
+import ../share/names { is_plain }
 import ../share/roles { Role }
 import ./admission
 import ./agreement
@@ -25,6 +26,11 @@ pub fn activity_stays(old_room: Room?, new_room: Room?) -> Bool {
   was = old_room else return true
   room = new_room else return true
   room.plan.activity == was.plan.activity or room.children.is_empty()
+}
+
+pub fn new_title_is_plain(old_room: Room?, new_room: Room?) -> Bool {
+  room = new_room else return true
+  (old_room is some(was) and was.plan.title == room.plan.title) or is_plain(room.plan.title)
 }
 
 pub fn joining_keeps_activity(after: State, old_room: Room?, new_room: Room?) -> Bool {

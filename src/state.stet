@@ -323,6 +323,11 @@ pub State is saved_state.Stored {
     kept_plain = tx.keeps_rule("a new name can't disrupt the text around it", names_are_plain)
     proved require kept_plain
 
+    titles_are_plain =
+      rooms.all_changes(before.rooms, (_, was, room) => room_rules.new_title_is_plain(was, room))
+    kept_titles = tx.keeps_rule("a new title can't disrupt the text around it", titles_are_plain)
+    proved require kept_titles
+
     no_departures = former_families.all_changes(before.former_families, (_, _, _) => false)
     kept_departures =
       tx.keeps_rule("only an admin shuts a family out", no_departures or tx.role >= Role.admin.rank)

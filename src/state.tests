@@ -69,6 +69,18 @@ test "a new name can't disrupt the text around it" {
   })) is none
 }
 
+test "a new title can't disrupt the text around it" {
+  plain = room_with([])
+  odd = Room { ..plain, plan: Plan { ..plain.plan, title: "Karts\u{202E}" } }
+  expect broken_rule("hana", :host, db => db.rooms.put(each("castle", "new"), odd))
+    == "a new title can't disrupt the text around it"
+
+  var saved = sample_state()
+  saved.rooms.put("castle", odd)
+  moved = Room { ..odd, plan: Plan { ..odd.plan, minutes: 90 } }
+  expect broken_rule("hana", :host, saved, db => db.rooms.put("castle", moved)) is none
+}
+
 fn remove_child(edit db: State, child_id: Str) {
   db.children.remove(child_id)
   _ = db.approvals.remove_range(:under(child_id))

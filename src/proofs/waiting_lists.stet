@@ -217,6 +217,7 @@ spec fn rooms_change_fairly(before: State, after: State, tx: Tx) -> Bool {
     (was, room) = (before.rooms.row(id), after.rooms.row(id))
     room_rules.joining_keeps_activity(after, was, room)
       and room_rules.activity_stays(was, room)
+      and room_rules.new_title_is_plain(was, room)
       and room_rules.only_host_plans(tx, was, room)
       and room_rules.only_time_ends_it(tx.now, was, room)
       and room_rules.past_stays(after, tx.now, was, room)
