@@ -69,6 +69,7 @@ Who sees what
 - Only a child's guardian edits or removes them. Removing a child takes them out of every room, and erases the approvals that their own family gave for them or about them.
 - A family has at most 12 children, and each has a different nickname.
 - A new or changed nickname or guardian's name can't have a line break, a control character, or a direction override, embedding or isolate, and has to have something visible in it. A saved one stays usable until it's changed.
+- A new or changed title is refused for those same characters. A saved one stays usable, and is shown as it is, until it's changed.
 - Nicknames are compared without their capitals, invisible characters or repeated spaces. In any name, letters that only look alike are different.
 - A room has 2 to 10 places, lasts 15 minutes to 4 hours, and starts in the future, within a year. A child can still join once it has begun, even straight from an overlapping room that's over.
 - A host may move a room to any time within a year, and the families keep their places.

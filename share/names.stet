@@ -1,4 +1,4 @@
-// What a nickname or a guardian's name may have in it, and when two count as the same.
+// What a nickname, a guardian's name or a title may have in it, and when two names are the same.
 import calls
 import unicode
 
@@ -6,21 +6,26 @@ import unicode
 pub fn check_new_name(name: Str, field: Literal) {
   claim if succeeds { is_plain(name) }
 
+  check_is_plain(name, field)
+  if nickname_key(name).is_empty() {
+    fail calls.invalid("Enter a name that can be seen.", field: field)
+  }
+}
+
+pub fn check_is_plain(name: Str, field: Literal) {
+  claim succeeds == is_plain(name)
+
   if not is_plain(name) {
     fail calls.invalid(
       "Line breaks, control characters and direction overrides aren't allowed.",
       field: field,
     )
   }
-
-  if nickname_key(name).is_empty() {
-    fail calls.invalid("Enter a name that can be seen.", field: field)
-  }
 }
 
 pub fn is_plain(name: Str) -> Bool { not name.chars.any(is_disruptive) }
 
-// For text that was never checked, such as a title. Each character that isn't plain becomes a
+// For text that was never checked, such as an old title. Each character that isn't plain becomes a
 // space.
 pub fn plain(text: Str) -> Text {
   var shown = ""

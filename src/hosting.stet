@@ -3,6 +3,7 @@ import calls { Edit, Seen }
 import server/backend { Tx, User }
 import server/private_rows { Private }
 import ../share/activity { Activity }
+import ../share/names { check_is_plain, is_plain }
 import ../share/roles { Role }
 import ./access
 import ./admission
@@ -42,11 +43,13 @@ export mutation set_up(user: User, edit db: State, edit tx: Tx, details: Details
   claim succeeds
     == (user.role >= Role.host.rank
       and (old db).former_families.row(user.id) is none
+      and is_plain(details.title)
       and old tx.now < details.starts <= old tx.now + 24h * 366)
 
   viewer = access.viewer(user)
   access.check_is_host(viewer)
   access.check_has_not_left(db, viewer)
+  check_is_plain(details.title, "title")
   check_start(details.starts, tx.now)
   id = tx.new_id()
   db.rooms.insert(id, Room { host_id: user.id, plan: details.plan() })
@@ -66,6 +69,7 @@ export mutation change(
   check_not_over(room, tx.now)
   details = edited.over(details_of(db, viewer, id, room))
   plan = details.plan()
+  if plan.title != room.plan.title { check_is_plain(plan.title, "title") }
   if plan.starts != room.plan.starts { check_start(plan.starts, tx.now) }
   if plan.ends() <= tx.now {
     fail calls.invalid("It would already be over. To stop it now, cancel it.", field: "minutes")

@@ -33,7 +33,7 @@ pub fn write(letterhead: Letterhead, to: smtp.Address, place: Place) -> smtp.Mai
   }
 }
 
-// A title can have a control character, and a mail with one in its subject can't be sent.
+// An old title can have a control character, and a mail with one in its subject can't be sent.
 fn headline(place: Place) -> Text { plain("{place.nickname} has a place in {place.title}") }
 
 fn body(letterhead: Letterhead, place: Place) -> Text {

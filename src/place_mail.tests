@@ -146,15 +146,11 @@ test "a mail arrives whole, whatever the host typed" {
   play(() => {
     (club, karts, since) = full_karts()
     directions: Text = "Gå inn\n.\nMAIL FROM:<x>\r\u{0}{"🦊".repeat(400)} end"
-    replan(club.host, karts.id, Details {
-      ..karts.details,
-      title: "Gøy\nBcc: bo@example.com",
-      directions,
-    })
+    replan(club.host, karts.id, Details { ..karts.details, title: "Gøy", directions })
 
     wait_for(club.mia, karts)
     leave(club.leo, karts)
-    expect mailed_in_a_minute(since) == ["ann: Mia has a place in Gøy Bcc: bo@example.com"]
+    expect mailed_in_a_minute(since) == ["ann: Mia has a place in Gøy"]
     text = only_mail_to("ann", since)
     expect text.contains("Gå inn\n.\nMAIL") and text.contains("{"🦊".repeat(400)} end")
   })
