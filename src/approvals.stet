@@ -106,6 +106,7 @@ export mutation set(
     )
   }
 
+  claim touches_only_own(old db, db, user.id)
   claim if succeeds and not asked.is_approved { Tx.allow_when_full called }
 
   Choice { child_id, friend_ids, activities, is_approved, shown_as } = choice.value
@@ -139,6 +140,7 @@ export mutation set(
       is_approved,
     )
 
+    invariant touches_only_own(old db, db, user.id)
     invariant every i in 0..done { not is_approved or is_informed(old db, asked, no_counts, i) }
 
     if friend_id == own.id { fail calls.invalid("Choose a child other than your own.") }
@@ -186,6 +188,13 @@ spec fn is_informed(db: State, asked: Choice, no_counts: [Int], i: Int) -> Bool 
     and every activity in asked.activities {
       answers_of(db, asked.child_id, id).last_no(activity) <= seen_count
     }
+}
+
+spec fn touches_only_own(before: State, after: State, user_id: Str) -> Bool {
+  every key: (Text, Text) {
+    identical(after.approvals.row(key), before.approvals.row(key))
+      or is_guardian(before, user_id, key.0)
+  }
 }
 
 spec fn answers_of(db: State, child_id: Str, friend_id: Str) -> Answers {
