@@ -147,8 +147,9 @@ export mutation set(
 
     // A friend who has been removed mustn't hold up a withdrawal, and a made-up id gets no row.
     if is_approved {
-      check_is_as_shown(access.child(db, viewer, friend_id), shown_as.get(done))
-      check_no_is_known(access.answers_for(db, own, friend_id), chosen, no_counts.get(done))
+      friend = access.child(db, viewer, friend_id)
+      check_is_as_shown(friend, shown_as.get(done))
+      check_no_new_no(friend, access.answers_for(db, own, friend_id), chosen, no_counts.get(done))
     }
 
     if not db.children.has(friend_id) and not db.approvals.has((own.id, friend_id)) { continue }
@@ -168,11 +169,11 @@ fn check_is_as_shown(friend: Child, shown: Description?) {
   )
 }
 
-fn check_no_is_known(answers: Answers, activities: [Activity], seen_count: Int?) {
+fn check_no_new_no(friend: Child, answers: Answers, activities: [Activity], seen_count: Int?) {
   if seen_count is not some(count)
       or activities.any(activity => answers.last_no(activity) > count) {
     fail calls.invalid(
-      "Your family has said no to some of that since your screen last updated, so none of it was saved. You can say yes again."
+      "Your family has said no about {friend.nickname} since your screen last updated, so none of that yes was saved. You can say yes again."
     ).with_code("said_no")
   }
 }

@@ -43,7 +43,7 @@ test "a slow yes is refused whole if the family has since said no to part of it"
       return
     }
 
-    expect known(mia, ava).ours == [] and is_told(tab, "Your family has said no")
+    expect known(mia, ava).ours == [] and is_told(tab, "Your family has said no about Ava")
     tab.click("Approvals")
     tab.click("Chat with Ava")
     expect known(mia, ava).ours == [:chat]
@@ -64,7 +64,7 @@ test "a slow yes is refused even if the answer was no before too" {
       },
     )
 
-    expect known(mia, ava).ours == [] and is_told(tab, "Your family has said no")
+    expect known(mia, ava).ours == [] and is_told(tab, "Your family has said no about Ava")
     tab.click("Chat with Ava")
     expect known(mia, ava).ours == [:chat]
   })
@@ -129,7 +129,8 @@ test "by any control, a yes is saved unless the family has an unseen no to part 
       return
     }
 
-    expect known(club.mia, club.ava).ours == [] and is_told(tab, "Your family has said no")
+    expect known(club.mia, club.ava).ours == []
+      and is_told(tab, "Your family has said no about Ava")
     control.prepare(tab)
     control.press(tab)
     afresh = offered.filter(it => control is not :question or it != activity)

@@ -72,6 +72,20 @@ test "nor does it approve a question that has just grown, or a friend's new age"
   })
 }
 
+test "presses that are made while the first is still on its way are all saved" {
+  play(() => {
+    (mia, leo) = (kid("Ann", "Mia"), kid("Bo", "Leo"))
+    approve(mia, leo, [:play, :build])
+    withdraw(mia, leo, [:chat])
+    tab = mia.guardian.open_tab("/approvals")
+    tab.set_network(:late_request(1s))
+    for button in ["Play with Leo", "Chat with Leo", "Build with Leo"] { tab.click(button) }
+    wait(2s)
+    tab.click("Play with Leo")
+    expect known(mia, leo).ours == [:play, :chat] and warnings(tab) == []
+  })
+}
+
 // Each button with which Ann agrees to what's on her screen. Add any new one.
 table Button | address: Str | label: Str {
   question   | "/"          | "Approve Mia and Ava"
