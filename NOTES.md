@@ -1,8 +1,8 @@
 # Notes
 
 ## Open questions about the spec
-- **Should a family be mailed about a place that has gone by the time that the mail can go out?** Here they aren't, since "Mia has a place in Karts" would be false. So if Karts is canceled during an outage, only the notices say that Mia gave up Castle for it. The alternative is a second kind of mail, which says what happened.
-- **Should a mail still go out once its room is over?** Here it does, so that no outage keeps a family from hearing. It says that the room is over, and has no directions. The alternative is to drop it.
+- **Should an invitation still work once an admin raises its role past what its sender may give?** Here it does, as when Hana, a host, invites a guardian whom an admin then makes an admin. The role is that admin's gift, so it also stays if that admin is disabled. The invitation is still Hana's, and goes if she's disabled or demoted. The alternative is to make it the admin's.
+- **Should "Approve" go through if it's pressed just after "No thanks" on the same question, before the screen has updated?** Here it's refused, like any yes from a screen that has missed a no, though both presses are the guardian's own. The alternative is to let a tab's yes override that same tab's no.
 
 ## Rules that must always hold
 Approvals
@@ -60,7 +60,7 @@ Who sees what
 - Before someone is let in, with any role, or made an admin, the page asks, and gives their name, their email address and what they'll be able to do.
 - Disabling someone, or lowering their role, withdraws each unaccepted invitation of theirs that they could no longer send, going by the role that it would now give. Enabling or promoting them brings none back, and people who have accepted stay.
 - An invitation belongs to whoever sent it last, even if an admin then changes its role.
-- The questions before disabling someone or making them a guardian say that their invitations will go.
+- The questions before disabling someone or making them a guardian say that their invitations will go. Making an admin a host asks nothing.
 - Hosts and admins can have children in the club too.
 - A family is one account, and a child belongs to the account that added them.
 - Brothers and sisters need an approval too. Their guardian speaks for both sides, with one switch.
@@ -69,7 +69,7 @@ Who sees what
 - Only a child's guardian edits or removes them. Removing a child takes them out of every room, and erases the approvals that their own family gave for them or about them.
 - A family has at most 12 children, and each has a different nickname.
 - A new or changed nickname or guardian's name can't have a line break, a control character, or a direction override, embedding or isolate, and has to have something visible in it. A saved one stays usable until it's changed.
-- A new or changed title is refused for those same characters. A saved one stays usable, and is shown as it is, until it's changed.
+- A new or changed title is refused for those same characters. It needn't have anything visible. A saved one stays usable, and is shown as it is, until it's changed.
 - Nicknames are compared without their capitals, invisible characters or repeated spaces. In any name, letters that only look alike are different.
 - A room has 2 to 10 places, lasts 15 minutes to 4 hours, and starts in the future, within a year. A child can still join once it has begun, even straight from an overlapping room that's over.
 - A host may move a room to any time within a year, and the families keep their places.

@@ -1,5 +1,7 @@
 # Reviews
 
+Each review describes the commit that it names. These have since been fixed: the first review's bugs 1 and 2 and its question 2, and the second's bug 1 and its question 2. The rest still stand.
+
 ## 2027-01-09, of commit 5116ccd
 
 The names are those of the ticket's cases. No bug was found in what the server saves or mails. The four below are in what people are shown, and the first can give an approval that nobody meant to.
