@@ -11,7 +11,7 @@ import ./hosting { Details, castle, open_room, replan }
 import ./main { play }
 import ./people { id_of, invited, send_invitation }
 import ./sign_ups { sign_up, taking_out }
-import ./approvals { approve }
+import ./approvals { approve, approving }
 import ./reset
 import ./waits { Planned, wait_for }
 
@@ -102,6 +102,7 @@ fn use_other_routes(name: Str, clerk: TestClient, child: Kid) {
   // The family is sent a notice about a friend, which the tests work out how to dismiss.
   pal = kid("pal-{name}", "{name}'s pal")
   approve(child, pal, [:play])
+  child.guardian.send(approving(child, [friend.id, pal.id], [:play]))  // a yes for several at once
   restyle(pal, :bee, :teen)
   restyle(pal, :bee, :seven_to_nine)  // as at first, so that a copy of the yes still works
   restyle(child, :bee, :teen)
