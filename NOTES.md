@@ -39,7 +39,7 @@ Mail
 
 Members
 - Nobody is let in under another member's name, even when two hosts act at once.
-- Nobody gets in by an invitation that its sender may no longer give. One from before senders were recorded is the exception.
+- Nobody gets in by an invitation that its sender may no longer give. The exceptions are one from before senders were recorded, and the first open question.
 
 Who sees what
 - Visitors, and people who are waiting to be let in, see no child and no room.
