@@ -5,15 +5,18 @@ import server/scenarios { TestClient, anonymous, checkpoint }
 import server/two_worlds
 import ../share/activity { Activity }
 import ../share/profile { AgeGroup, Animal }
-import ./account { joined, mailed_code, newcomer, signed_in }
-import ./children { Kid, Profile, add_child, describe, kid, profile_now, remove_child }
-import ./hosting { Details, castle, open_room, replan }
+import ./children { Profile }
+import ./hosting { Details }
 import ./main { play }
-import ./people { id_of, invited, send_invitation }
-import ./sign_ups { sign_up, taking_out }
-import ./approvals { approve, approving }
+import ./people
 import ./reset
-import ./waits { Planned, wait_for }
+import ./waits
+import ./helpers/accounts {
+  id_of, invited, joined, mailed_code, newcomer, send_invitation, signed_in,
+}
+import ./helpers/friendships { approve, approving }
+import ./helpers/kids { Kid, add_child, describe, kid, profile_now, remove_child }
+import ./helpers/playrooms { Planned, castle, open_room, replan, sign_up, taking_out, wait_for }
 
 // This fails if a user can see or change what's another's, or use what's only for staff. It finds
 // each export by itself, and is told what the club is meant to share.

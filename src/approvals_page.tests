@@ -1,8 +1,8 @@
 import test_tabs { BrowserTab, css }
 import server/scenarios { becomes_true, wait }
-import ./approvals { approve, known, withdraw }
-import ./club { sample_club }
 import ./main { play }
+import ./helpers/clubs { sample_club }
+import ./helpers/friendships { approve, known, withdraw }
 
 with scenarios, test_tabs
 

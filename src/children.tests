@@ -1,41 +1,12 @@
 import test_tabs { css }
-import server/scenarios { TestClient, stored_rows, wait }
-import ./account { joined, signed_in }
-import ./approvals { agree, withdraw }
-import ./club { sample_club }
+import server/scenarios { stored_rows, wait }
+import ./approvals
 import ./main { play }
 import ./rooms
-
-pub fn add_child(guardian: TestClient, nickname: Nickname, animal: Animal = :fox) -> Text {
-  guardian.send(Server.children.add(Profile { nickname, animal, age_group: :seven_to_nine }))
-}
-
-// A child in a scene, with a client for their guardian.
-pub data Kid { id: Text, guardian: TestClient }
-
-pub fn kid(guardian_name: Str, nickname: Nickname, animal: Animal = :fox) -> Kid {
-  guardian = joined(guardian_name)
-  Kid { id: add_child(guardian, nickname, animal), guardian }
-}
-
-pub fn Kid.sibling(self, nickname: Nickname, animal: Animal = :fox) -> Kid {
-  Kid { id: add_child(@guardian, nickname, animal), guardian: @guardian }
-}
-
-pub fn profile_now(child: Kid) -> Profile {
-  family = child.guardian.send(Server.children.mine())
-  copy (family.first_where(it => it.id == child.id) else panic("not listed")).profile
-}
-
-pub fn describe(child: Kid, profile: Profile) {
-  _ = child.guardian.send(Server.children.change(child.id, Edit.of(profile_now(child), profile)))
-}
-
-pub fn remove_child(child: Kid) {
-  family = child.guardian.send(Server.children.mine())
-  seen = family.first_where(it => it.id == child.id) else panic("not listed")
-  child.guardian.send(Server.children.remove(Seen.of(seen)))
-}
+import ./helpers/accounts { joined, signed_in }
+import ./helpers/clubs { sample_club }
+import ./helpers/friendships { agree, withdraw }
+import ./helpers/kids { add_child, kid, remove_child }
 
 test "a guardian adds a child, and sees only their own" with scenarios, test_tabs {
   play(() => {

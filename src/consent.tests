@@ -3,13 +3,15 @@
 import test_tabs { BrowserTab, css }
 import server/scenarios { wait }
 import ../share/activity { Activity }
-import ./approvals { agree, answering, approve, approving, known, withdraw }
-import ./children { Kid, Profile, describe, kid, profile_now }
-import ./club { Club, sample_club }
-import ./hosting { Details, castle, in_march }
+import ./approvals
+import ./children { Profile }
+import ./hosting { Details }
 import ./main { play }
-import ./sign_ups { sign_up }
 import ./state { Description }
+import ./helpers/clubs { Club, sample_club }
+import ./helpers/friendships { agree, answering, approve, approving, known, withdraw }
+import ./helpers/kids { Kid, describe, kid, profile_now }
+import ./helpers/playrooms { castle, in_march, sign_up }
 
 with scenarios, test_tabs
 

@@ -1,17 +1,20 @@
 import tasks
 import test_tabs { css }
 import server/scenarios { TestClient, wait }
-import ./account { signed_in }
-import ./approvals { withdraw }
-import ./children { Kid, add_child, kid }
-import ./club { sample_club }
-import ./hosting { Details, castle, in_march, new_host, open_room }
-import ./main { play }
-import ./people { id_of, invited }
-import ./sign_ups { sign_up }
-import ./rooms
+import ./account
+import ./approvals
 import ./home
+import ./hosting { Details }
+import ./main { play }
+import ./notices
+import ./people
+import ./rooms
 import ./state { RoomEvent }
+import ./helpers/accounts { bring_back, id_of, invited, new_host, send_away, signed_in }
+import ./helpers/clubs { sample_club }
+import ./helpers/friendships { withdraw }
+import ./helpers/kids { Kid, add_child, kid }
+import ./helpers/playrooms { castle, in_march, open_room, sign_up }
 
 with scenarios
 
@@ -68,20 +71,6 @@ fn coming_titles(viewer: TestClient) -> List<Text> {
 
 fn news_for(guardian: TestClient) -> List<(RoomEvent, Text)> {
   guardian.send(Server.notices.mine()).map(it => (it.event, copy it.room_title))
-}
-
-// Disables a host, or else makes them a guardian.
-pub fn send_away(admin: TestClient, host_id: Str, is_disabled: Bool) {
-  if is_disabled {
-    admin.send(Server.people.set_disabled(host_id, true))
-  } else {
-    admin.send(Server.people.set_role(host_id, :guardian))
-  }
-}
-
-pub fn bring_back(admin: TestClient, host_id: Str) {
-  admin.send(Server.people.set_disabled(host_id, false))
-  admin.send(Server.people.set_role(host_id, :host))
 }
 
 test "a host who is disabled or made a guardian loses their rooms for good, but not the past ones" {

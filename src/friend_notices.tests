@@ -3,9 +3,10 @@ import tasks
 import test_tabs { BrowserTab, css }
 import server/scenarios { becomes_true, wait }
 import ../share/profile { AgeGroup }
-import ./approvals { approve, known, withdraw }
-import ./children { Kid, Profile, describe, kid, profile_now, remove_child }
+import ./children { Profile }
 import ./main { play }
+import ./helpers/friendships { approve, known, withdraw }
+import ./helpers/kids { Kid, describe, kid, profile_now, remove_child }
 
 with scenarios, test_tabs
 

@@ -3,9 +3,10 @@ import calls { ExportCall }
 import tasks
 import test_tabs { css }
 import server/scenarios { TestClient, start }
-import ./account { Me, email_of, newcomer, signed_in }
+import ./account { Me }
 import ./main { play }
-import ./people { Person, id_of, invited }
+import ./people { Person }
+import ./helpers/accounts { email_of, id_of, invited, newcomer, signed_in }
 
 with scenarios
 

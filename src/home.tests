@@ -1,10 +1,11 @@
-import test_tabs { BrowserTab, css }
+import test_tabs { css }
 import server/scenarios { becomes_true, wait }
-import ./account { newcomer }
-import ./approvals { Approvals, approve, known, withdraw }
-import ./club { sample_club }
-import ./hosting { Details, castle, new_host, open_room }
+import ./hosting { Details }
 import ./main { play }
+import ./helpers/accounts { new_host, newcomer }
+import ./helpers/clubs { sample_club }
+import ./helpers/friendships { approve, known, withdraw }
+import ./helpers/playrooms { castle, open_room }
 
 with scenarios, test_tabs
 

@@ -1,36 +1,7 @@
-import time
-import server/scenarios { TestClient, wait }
-import ./account { joined, signed_in }
+import server/scenarios { wait }
 import ./main { play }
-import ./people { invited }
-
-pub fn new_host(name: Str = "Hana") -> TestClient { invited(name, :host).0 }
-
-// A scene starts on Monday, March 1, just after 09:00 UTC.
-pub fn in_march(day: Int, clock: Str) -> Moment {
-  time.parse("2027-03-{day.zero_pad(2)}T{clock}:00Z") else never
-}
-
-// An hour of building for four, on the scene's first afternoon.
-pub fn castle() -> Details {
-  Details {
-    title: "Castle builders",
-    about: "",
-    activity: :build,
-    starts: in_march(1, "16:00"),
-    minutes: 60,
-    places: 4,
-    directions: "The password is drawbridge",
-  }
-}
-
-pub fn open_room(host: TestClient, planned: Details = castle()) -> Text {
-  host.send(Server.hosting.set_up(planned))
-}
-
-pub fn replan(host: TestClient, id: Str, planned: Details) {
-  _ = host.send(Server.hosting.change(id, Edit.of(host.send(Server.hosting.details(id)), planned)))
-}
+import ./helpers/accounts { joined, new_host, signed_in }
+import ./helpers/playrooms { castle, in_march, open_room, replan }
 
 test "a room starts in the future, and within a year" with scenarios {
   play(() => {

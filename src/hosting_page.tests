@@ -1,9 +1,9 @@
 import test_tabs { css }
 import server/scenarios { becomes_true, wait }
-import ./club { sample_club }
-import ./hosting { Details, in_march, new_host }
 import ./main { play }
 import ./rooms
+import ./helpers/accounts { new_host }
+import ./helpers/clubs { sample_club }
 
 with scenarios, test_tabs
 

@@ -2,11 +2,12 @@
 import tasks
 import test_tabs { css }
 import server/scenarios { TestClient, anonymous, checkpoint, kill, start, wait }
-import ./account { email_of, mailed_code, signed_in }
-import ./departures { bring_back, send_away }
 import ./main { play }
-import ./people { id_of, invited }
+import ./people
 import ./reset
+import ./helpers/accounts {
+  bring_back, email_of, id_of, invited, mailed_code, send_away, signed_in,
+}
 
 with scenarios
 

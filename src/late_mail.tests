@@ -1,15 +1,19 @@
 // Mail about a place, when it can't go out at once.
 import calls { Seen }
 import server/scenarios { Checkpoint, checkpoint, power_loss, set_peer, start, wait }
-import ./approvals { withdraw }
-import ./children { Profile, describe, profile_now, remove_child }
-import ./hosting { Details, in_march, replan }
+import ./children { Profile }
+import ./hosting { Details }
 import ./main { play }
-import ./place_mail { about_mia_in, full_karts, mailed, mailed_in_a_minute, only_mail_to, password }
-import ./sign_ups { sign_up, taking_out }
-import ./waiting_lists { leave, news_for, set_disabled }
-import ./waits { Families, Planned, tomorrow, wait_for }
 import ./notices
+import ./sign_ups
+import ./helpers/accounts { set_disabled }
+import ./helpers/clubs { Families, about_mia_in, full_karts, karts_directions }
+import ./helpers/friendships { withdraw }
+import ./helpers/kids { describe, profile_now, remove_child }
+import ./helpers/news { mailed, mailed_in_a_minute, news_for, only_mail_to }
+import ./helpers/playrooms {
+  Planned, in_march, leave, replan, sign_up, taking_out, tomorrow, wait_for,
+}
 
 with scenarios
 
@@ -105,7 +109,7 @@ test "a late mail has no directions if the room is paused or over" {
     (club, karts, since) = held_up()
     is_paused = each(true, false)
     if is_paused { withdraw(club.zoe, club.mia, [:build]) } else { wait(32h) }
-    expect mailed_once_back(since) == for_ann and since.places_reached(password) == []
+    expect mailed_once_back(since) == for_ann and since.places_reached(karts_directions) == []
     expect only_mail_to("ann", since).contains(if is_paused { "is paused" } else { "is now over" })
   })
 }

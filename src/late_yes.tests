@@ -1,14 +1,15 @@
 // A yes can take a while to arrive, and the family may have said no meanwhile.
 import tasks
-import test_tabs { BrowserTab, css }
+import test_tabs { BrowserTab }
 import server/scenarios { kill, start, wait }
 import ../share/activity { Activity }
-import ./approvals { approve, approving, known, withdraw }
-import ./children { Profile, describe, kid, profile_now }
-import ./club { sample_club }
+import ./children { Profile }
 import ./consent { Control }
 import ./main { play }
-import ./quick_presses { is_told, warnings }
+import ./helpers/clubs { sample_club }
+import ./helpers/friendships { approve, approving, known, withdraw }
+import ./helpers/kids { describe, kid, profile_now }
+import ./helpers/news { is_told, warnings }
 
 with scenarios, test_tabs
 

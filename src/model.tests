@@ -5,20 +5,24 @@ import calls { Seen }
 import server/scenarios { Checkpoint, TestClient, checkpoint, kill, set_peer, start, wait }
 import ../share/activity { Activity }
 import ../share/profile { AgeGroup }
-import ./account { email_of, signed_in }
-import ./approvals { agree, answering }
-import ./children { Kid, Profile, add_child, describe, kid, remove_child }
-import ./departures { bring_back, send_away }
+import ./approvals
+import ./children { Profile }
 import ./friend_notices
-import ./hosting { Details, castle, in_march, new_host, open_room, replan }
+import ./hosting { Details }
 import ./main { play }
 import ./notices
-import ./people { id_of }
+import ./people
 import ./prospects { Fit, Prospect }
 import ./rooms { Link, RoomInFull, Stage }
-import ./sign_ups { sign_up, taking_out }
+import ./sign_ups
 import ./state { Description, RoomEvent }
-import ./waits { Planned, waiting }
+import ./waits
+import ./helpers/accounts { bring_back, email_of, id_of, new_host, send_away, signed_in }
+import ./helpers/friendships { agree, answering }
+import ./helpers/kids { Kid, add_child, describe, kid, remove_child }
+import ./helpers/playrooms {
+  Planned, castle, in_march, leave, open_room, replan, sign_up, taking_out, waiting,
+}
 
 type Who = Int where 0 <= it <= 3
 type Family = Int where 0 <= it <= 2

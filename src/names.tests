@@ -1,10 +1,13 @@
 import test_tabs { css }
 import server/scenarios { anonymous }
-import ./account { newcomer, signed_in }
-import ./children { Kid, Profile, describe, kid, profile_now }
-import ./hosting { Details, castle, new_host, open_room, replan }
+import ./account
+import ./children { Profile }
+import ./hosting { Details }
 import ./main { play }
 import ./people
+import ./helpers/accounts { new_host, newcomer, signed_in }
+import ./helpers/kids { Kid, describe, kid, profile_now }
+import ./helpers/playrooms { castle, open_room, replan }
 
 with scenarios
 

@@ -2,11 +2,11 @@
 // about one of those children has to differ from what it would about another.
 import test_tabs { BrowserTab, css }
 import server/scenarios { TestClient }
-import ./approvals { agree, approve, withdraw }
-import ./children { Kid, kid }
-import ./hosting { new_host, open_room }
 import ./main { play }
-import ./sign_ups { sign_up }
+import ./helpers/accounts { new_host }
+import ./helpers/friendships { agree, approve, withdraw }
+import ./helpers/kids { Kid, kid }
+import ./helpers/playrooms { open_room, sign_up }
 
 with scenarios, test_tabs
 

@@ -1,12 +1,14 @@
 import calls { Seen }
 import test_tabs { css }
 import server/scenarios
-import ./approvals { agree }
-import ./children { Kid, add_child, kid }
-import ./club { sample_club }
-import ./hosting { Details, castle, new_host, open_room, replan }
+import ./hosting { Details }
 import ./main { play }
-import ./sign_ups { sign_up, taking_out }
+import ./sign_ups
+import ./helpers/accounts { new_host }
+import ./helpers/clubs { sample_club }
+import ./helpers/friendships { agree }
+import ./helpers/kids { Kid, add_child, kid }
+import ./helpers/playrooms { castle, open_room, replan, sign_up, taking_out }
 
 with scenarios, test_tabs
 

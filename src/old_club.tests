@@ -4,18 +4,17 @@
 import calls { Seen }
 import test_tabs { css }
 import server/scenarios { TestClient, anonymous, checkpoint }
-import ./account { email_of, mailed_code, signed_in }
-import ./approvals { agree, approve, approving, known, withdraw }
-import ./children { Kid, kid }
-import ./hosting { Details, in_march, replan }
+import ./children
+import ./hosting { Details }
 import ./main { play }
-import ./people { invited }
-import ./place_mail { mailed_in_a_minute }
+import ./people
 import ./reset
 import ./rooms
-import ./sign_ups { sign_up }
-import ./waiting_lists { leave }
-import ./waits { Planned, wait_for }
+import ./helpers/accounts { email_of, invited, mailed_code, signed_in }
+import ./helpers/friendships { agree, approve, approving, known, withdraw }
+import ./helpers/kids { Kid, kid }
+import ./helpers/news { mailed_in_a_minute }
+import ./helpers/playrooms { Planned, in_march, leave, replan, sign_up, wait_for }
 
 with scenarios
 

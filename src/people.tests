@@ -1,34 +1,12 @@
 import test_tabs { css, open_tab }
-import server/scenarios { TestClient, anonymous, becomes_true, checkpoint }
-import ./account { Me, email_of, join_by_form, joined, mailed_code, newcomer, signed_in }
+import server/scenarios { anonymous, becomes_true, checkpoint }
+import ../share/roles { Role }
+import ./account { Me }
 import ./main { play }
 import ./people
 import ./reset
-import ../share/roles { Role }
 import ./rooms
-
-// Returns someone whom the admin has invited, and their account's id.
-pub fn invited(name: Str, role: Role = :guardian) -> (TestClient, Text) {
-  (admin, since) = (signed_in("admin"), checkpoint())
-  admin.send(Server.people.invite(name, email_of(name), role))
-  anonymous().send(Server.reset.set_password(mailed_code(name, since), "a-password"))
-  (signed_in(name), id_of(admin, name))
-}
-
-// Invites a guardian, who doesn't accept yet.
-pub fn send_invitation(staff: TestClient, name: Str) {
-  staff.send(Server.people.invite(name, email_of(name), :guardian))
-}
-
-pub fn admit(name: Str) {
-  admin = signed_in("admin")
-  admin.send(Server.people.let_in(id_of(admin, name), name))
-}
-
-pub fn id_of(staff: TestClient, name: Str) -> Text {
-  everyone = staff.send(Server.people.list())
-  copy (everyone.first_where(it => it.email == email_of(name)) else panic("not listed")).id
-}
+import ./helpers/accounts { id_of, invited, join_by_form, joined, mailed_code, newcomer, signed_in }
 
 test "a newcomer waits until a host lets them in" with scenarios, test_tabs {
   play(() => {

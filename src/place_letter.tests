@@ -1,6 +1,6 @@
 import time
 import tzdata
-import ./hosting { in_march }
+import ./helpers/playrooms { in_march }
 
 fn karts() -> Place {
   Place {

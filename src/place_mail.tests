@@ -2,65 +2,18 @@ import calls { Seen }
 import tasks
 import test_tabs { css }
 import time
-import server/scenarios {
-  Checkpoint, OutgoingCall, checkpoint, run_command, start, stored_rows, wait,
-}
-import ./account { signed_in }
-import ./approvals { agree }
-import ./hosting { Details, replan }
+import server/scenarios { Checkpoint, run_command, start, stored_rows, wait }
+import ./hosting { Details }
 import ./main { play }
-import ./sign_ups { sign_up }
-import ./waiting_lists { leave, news_for }
-import ./waits { Families, Planned, families, tomorrow, wait_for, waiting }
 import ./rooms
+import ./sign_ups
+import ./helpers/accounts { signed_in }
+import ./helpers/clubs { about_mia_in, full_karts, karts_directions }
+import ./helpers/friendships { agree }
+import ./helpers/news { mailed_in_a_minute, news_for, only_mail_to }
+import ./helpers/playrooms { leave, replan, sign_up, tomorrow, wait_for, waiting }
 
 with scenarios
-
-pub const password = "Server 12, password drawbridge"
-
-// Karts is full with Leo and Zoe. Nobody has had a mail since the checkpoint.
-pub fn full_karts() -> (Families, Planned, Checkpoint) {
-  club = families()
-  karts = club.room(Details { ..tomorrow("Karts"), directions: password }, [club.leo, club.zoe])
-  (club, karts, checkpoint())
-}
-
-// Each mail that has arrived, as in "ann: Mia has a place in Karts".
-pub fn mailed(since: Checkpoint) -> List<Text> {
-  since.outgoing_calls("MAIL").map(summary).sorted()
-}
-
-fn summary(sent: OutgoingCall) -> Text {
-  "{sent.text.words().list()[1].cut('@').0}: {sent.header("subject")}"
-}
-
-pub fn mailed_in_a_minute(since: Checkpoint) -> List<Text> {
-  wait(1m)
-  mailed(since)
-}
-
-pub fn only_mail_to(name: Str, since: Checkpoint) -> Text {
-  [sent] = since.outgoing_calls("MAIL {name}@example.com") else panic("not just one mail")
-  sent.body.replace("\r\n", "\n")
-}
-
-pub fn about_mia_in(karts: Planned) -> Text {
-  """
-    Mia has a place in Karts, from its waiting list.
-
-    Activity: building
-    Host: Hana
-    Day: Tuesday 2 March 2027
-    Time: 16:00 to 17:00 UTC
-
-    Directions:
-    Server 12, password drawbridge
-
-    If you don't want the place, you can give it back on the room's page:
-    https://app.example/rooms/{karts.id}
-
-    """
-}
 
 test "only the guardian is mailed, with a link to where they can give the place back"
     with test_tabs {
@@ -71,7 +24,7 @@ test "only the guardian is mailed, with a link to where they can give the place 
     expect mailed_in_a_minute(since) == ["ann: Mia has a place in Karts"]
     text = only_mail_to("ann", since)
     expect text == about_mia_in(karts) and news_for(club.mia) == [(:got_place, "Karts")]
-    expect since.places_reached(password) == [:mail("ann@example.com")]
+    expect since.places_reached(karts_directions) == [:mail("ann@example.com")]
 
     tab = club.mia.guardian.open_tab(text.trim().cut_text("https://app.example").1 else never)
     expect tab.texts(css("h1")) == ["Karts"] and tab.is_visible("Take Mia out")
@@ -138,7 +91,7 @@ test "a room with no directions has no heading for them" {
     leave(club.leo, karts)
     wait(1m)
     expect only_mail_to("ann", since)
-      == about_mia_in(karts).replace("Directions:\n{password}\n\n", "")
+      == about_mia_in(karts).replace("Directions:\n{karts_directions}\n\n", "")
   })
 }
 
@@ -210,7 +163,8 @@ test "a place from before this release brings no mail, and the next one does" {
     since = Checkpoint {}
     expect mailed_in_a_minute(since) == [] and stored_rows("notices").size == 1
 
-    // A test can't check a password that the real server saved, so a new admin takes Zoe out.
+    // A test can't check a karts_directions that the real server saved, so a new admin takes Zoe
+    // out.
     start(["ADMIN_EMAIL=root@example.com"])
     admin = signed_in("root")
     karts = copy admin.send(Server.rooms.coming_up())[0]

@@ -2,13 +2,12 @@
 // is then shown, and the promise has to name just those who saw it.
 import test_tabs { css }
 import server/scenarios { TestClient }
-import ./account { signed_in }
-import ./approvals { agree }
-import ./children { Kid }
-import ./club { Club, sample_club }
-import ./hosting { new_host }
 import ./main { play }
-import ./sign_ups { sign_up }
+import ./helpers/accounts { new_host, signed_in }
+import ./helpers/clubs { Club, sample_club }
+import ./helpers/friendships { agree }
+import ./helpers/kids { Kid }
+import ./helpers/playrooms { sign_up }
 
 with scenarios, test_tabs
 

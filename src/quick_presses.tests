@@ -3,21 +3,18 @@
 import test_tabs { BrowserTab, css }
 import server/scenarios { wait }
 import ../share/activity { Activity }
-import ./approvals { agree, approve, known, withdraw }
-import ./children { Kid, Profile, describe, kid, profile_now }
-import ./club { Club, sample_club }
+import ./children { Profile }
 import ./friend_notices
-import ./hosting { Details, replan }
+import ./hosting { Details }
 import ./main { play }
 import ./rooms
+import ./helpers/clubs { Club, sample_club }
+import ./helpers/friendships { agree, approve, known, withdraw }
+import ./helpers/kids { describe, kid, profile_now }
+import ./helpers/news { is_told, warnings }
+import ./helpers/playrooms { replan }
 
 with scenarios, test_tabs
-
-pub fn warnings(tab: BrowserTab) -> List<Text> {
-  tab.texts(css("[role=alert]")).filter(it => not it.is_blank())
-}
-
-pub fn is_told(tab: BrowserTab, words: Str) -> Bool { warnings(tab).any(it => it.contains(words)) }
 
 // The save takes 300 ms to arrive, and this returns 150 ms after that.
 fn press_slowly(tab: BrowserTab, button: Str, meanwhile: fn()) {

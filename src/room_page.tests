@@ -1,11 +1,13 @@
 import test_tabs { BrowserTab, css }
 import server/scenarios { becomes_true, wait }
-import ./approvals { agree, approve, known, withdraw }
-import ./children { kid }
-import ./club { sample_club }
-import ./hosting { Details, castle, new_host, open_room, replan }
+import ./hosting { Details }
 import ./main { play }
-import ./sign_ups { sign_up }
+import ./sign_ups
+import ./helpers/accounts { new_host }
+import ./helpers/clubs { sample_club }
+import ./helpers/friendships { agree, known, withdraw }
+import ./helpers/kids { kid }
+import ./helpers/playrooms { castle, open_room, replan, sign_up }
 
 with scenarios, test_tabs
 

@@ -1,11 +1,13 @@
 // Four families and a host take random steps, and what they're shown is compared with a plain model
 // that shares no code with the server.
 import server/scenarios { TestClient }
-import ./approvals { agree, approve, withdraw }
-import ./children { Kid, kid }
-import ./hosting { Details, castle, new_host, open_room }
+import ./hosting { Details }
 import ./main { play }
-import ./sign_ups { sign_up, taking_out }
+import ./sign_ups
+import ./helpers/accounts { new_host }
+import ./helpers/friendships { agree, approve, withdraw }
+import ./helpers/kids { Kid, kid }
+import ./helpers/playrooms { castle, leave, open_room, sign_up, taking_out }
 
 type Who = Int where 0 <= it <= 3
 type Step = answer(Who, Who, Activity, Bool) | join(Who) | leave(Who) | take_out(Who)

@@ -1,10 +1,11 @@
 import test_tabs { BrowserTab, css, open_blank_tab }
 import server/scenarios { becomes_true, wait }
-import ./account { sign_in_by_form }
-import ./approvals { agree, withdraw }
-import ./club { sample_club }
-import ./hosting { Details, castle, new_host, open_room }
+import ./hosting { Details }
 import ./main { play }
+import ./helpers/accounts { new_host, sign_in_by_form }
+import ./helpers/clubs { sample_club }
+import ./helpers/friendships { agree, withdraw }
+import ./helpers/playrooms { castle, open_room }
 
 with scenarios, test_tabs
 

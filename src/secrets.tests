@@ -3,16 +3,17 @@
 import calls { Edit, Seen }
 import server/scenarios { anonymous }
 import server/two_worlds
-import ./account { newcomer, signed_in }
-import ./approvals { agree, answering, approve, approving, withdraw }
-import ./children { Kid, Profile, describe, kid, profile_now }
-import ./hosting { Details, castle, new_host, open_room, replan }
-import ./main { play }
-import ./people { id_of, send_invitation }
-import ./sign_ups { sign_up, taking_out }
+import ./children { Profile }
 import ./friend_notices
+import ./hosting { Details }
+import ./main { play }
 import ./notices
-import ./waits { families, wait_for, waiting }
+import ./people
+import ./helpers/accounts { id_of, new_host, newcomer, send_invitation, signed_in }
+import ./helpers/clubs { families }
+import ./helpers/friendships { agree, answering, approve, approving, withdraw }
+import ./helpers/kids { Kid, describe, kid, profile_now }
+import ./helpers/playrooms { castle, open_room, replan, sign_up, taking_out, wait_for, waiting }
 
 with scenarios
 

@@ -1,33 +1,14 @@
-import calls { ExportCall }
 import tasks
 import server/scenarios { kill, start, wait }
-import ./approvals { agree, approve, withdraw }
-import ./children { Kid, kid, remove_child }
-import ./hosting { Details, castle, in_march, new_host, open_room, replan }
+import ./hosting { Details }
 import ./main { play }
 import ./rooms
+import ./helpers/accounts { new_host }
+import ./helpers/friendships { agree, approve, withdraw }
+import ./helpers/kids { kid, remove_child }
+import ./helpers/playrooms { castle, in_march, joining, open_room, replan, sign_up, taking_out }
 
 with scenarios
-
-pub fn joining(child: Kid, room_id: Str, planned: Details) -> ExportCall<()> {
-  Details { activity, starts, minutes, .. } = planned
-  offer = Offer { room_id, activity, starts, ends: starts + 1m * minutes }
-  Server.sign_ups.join(child.id, Seen.of(offer))
-}
-
-pub fn sign_up(child: Kid, room_id: Str, planned: Details = castle()) {
-  child.guardian.send(joining(child, room_id, planned))
-}
-
-pub fn taking_out(
-  child: Kid,
-  room_id: Str,
-  inside: [Kid],
-  is_paused: Bool = false,
-) -> ExportCall<()> {
-  roster = Roster { room_id, child_ids: inside.map(it => copy it.id), is_paused }
-  Server.sign_ups.take_out(child.id, Seen.of(roster))
-}
 
 fn is_unapproved(error: calls.CallError) -> Bool {
   error.message.contains("isn't approved with everyone")

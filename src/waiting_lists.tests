@@ -1,32 +1,24 @@
 import calls { Seen }
 import tasks
 import server/scenarios { power_loss, start, stored_rows, wait }
-import ./account { signed_in }
-import ./approvals { agree, approve, withdraw }
-import ./children { Kid, add_child, remove_child }
-import ./hosting { Details, in_march, replan }
+import ./hosting { Details }
 import ./main { play }
-import ./people { id_of }
-import ./sign_ups { joining, sign_up, taking_out }
-import ./state { RoomEvent }
-import ./waits { Families, Planned, families, tomorrow, turns, wait_for, wait_of, waiting }
+import ./notices
+import ./people
 import ./rooms
+import ./sign_ups
+import ./state { RoomEvent }
+import ./helpers/accounts { id_of, set_disabled, signed_in }
+import ./helpers/clubs { Families, families }
+import ./helpers/friendships { agree, approve, withdraw }
+import ./helpers/kids { Kid, add_child, remove_child }
+import ./helpers/news { news_for }
+import ./helpers/playrooms {
+  Planned, in_march, joining, leave, replan, sign_up, taking_out, tomorrow, turns, wait_for,
+  wait_of, waiting,
+}
 
 with scenarios
-
-// The oldest is first.
-pub fn news_for(child: Kid) -> List<(RoomEvent, Text)> {
-  child.guardian.send(Server.notices.mine()).reversed().map(it => (it.event, copy it.room_title))
-}
-
-pub fn leave(child: Kid, room: Planned) {
-  child.guardian.send(Server.sign_ups.leave(room.id, child.id))
-}
-
-pub fn set_disabled(name: Str, is_disabled: Bool) {
-  admin = signed_in("admin")
-  admin.send(Server.people.set_disabled(id_of(admin, name), is_disabled))
-}
 
 test "waits outlast a move, but not a cancellation or the start of their room" {
   play(() => {

@@ -1,69 +1,14 @@
-import calls { ExportCall }
-import server/scenarios { TestClient, kill, start, wait }
+import server/scenarios { kill, start, wait }
 import ../share/activity { Activity }
-import ./account { signed_in }
-import ./approvals { agree, withdraw }
-import ./children { Kid, kid }
-import ./hosting { Details, castle, in_march, new_host, open_room, replan }
+import ./hosting { Details }
 import ./main { play }
-import ./prospects { ShownWait }
 import ./rooms
-import ./sign_ups { sign_up }
+import ./helpers/accounts { signed_in }
+import ./helpers/clubs { families }
+import ./helpers/friendships { withdraw }
+import ./helpers/playrooms { Planned, castle, replan, tomorrow, turns, wait_for, wait_of, waiting }
 
 with scenarios
-
-// A room in a scene, as it was set up.
-pub data Planned { id: Text, details: Details }
-
-// An hour tomorrow, with two places.
-pub fn tomorrow(title: Str, clock: Str = "16:00") -> Details {
-  Details { ..castle(), title, starts: in_march(2, clock), places: 2 }
-}
-
-pub fn waiting(child: Kid, room: Planned, gives_up: [Planned] = []) -> ExportCall<Bool> {
-  Details { activity, starts, minutes, .. } = room.details
-  offer = Offer { room_id: room.id, activity, starts, ends: starts + 1m * minutes }
-  Server.waits.start(child.id, Seen.of(offer), gives_up.map(it => copy it.id))
-}
-
-pub fn wait_for(child: Kid, room: Planned, gives_up: [Planned] = []) {
-  is_signed_up = child.guardian.send(waiting(child, room, gives_up: gives_up))
-  expect not is_signed_up
-}
-
-pub fn wait_of(child: Kid, room: Planned) -> ShownWait? {
-  family = child.guardian.send(Server.rooms.one(room.id)).room.family
-  copy (family.first_where(it => it.child.id == child.id) else panic("not listed")).wait
-}
-
-pub fn turns(kids: [Kid], room: Planned) -> List<Int?> { kids.map(it => wait_of(it, room)?.turn) }
-
-// The ticket's five families, with both yeses for every pair.
-pub data Families { host: TestClient, mia: Kid, leo: Kid, zoe: Kid, ava: Kid, kit: Kid }
-
-pub fn families() -> Families {
-  (mia, leo, zoe) = (kid("Ann", "Mia"), kid("Bo", "Leo", :tiger), kid("Cy", "Zoe", :unicorn))
-  (ava, kit) = (kid("Di", "Ava", :penguin), kid("Ed", "Kit", :koala))
-  agree([mia, leo, zoe, ava, kit], Activity.all)
-  Families { host: new_host(), mia, leo, zoe, ava, kit }
-}
-
-pub fn Families.room(self, details: Details, inside: [Kid]) -> Planned {
-  id = open_room(@host, details)
-  for child in inside { sign_up(child, id, details) }
-  Planned { id, details }
-}
-
-// It's full, with Leo and Zoe.
-pub fn Families.karts(self) -> Planned { @room(tomorrow("Karts"), [@leo, @zoe]) }
-
-pub fn Families.inside(self, room: Planned) -> List<Text> {
-  @host.send(Server.rooms.one(room.id)).room.inside.map(it => Text(it.profile.nickname))
-}
-
-pub fn Families.count_waiting(self, room: Planned) -> Int {
-  @host.send(Server.rooms.one(room.id)).room.waiting
-}
 
 test "each family sees its own turn, which outlasts a restart, and others see only a count" {
   play(() => {
@@ -148,14 +93,6 @@ test "only a child's guardian starts or stops their wait" {
 
     expect turns([club.mia], karts) == [1]
   })
-}
-
-// Full rooms that follow each other, from 08:00 tomorrow.
-pub fn Families.full_rooms(self, count: Int) -> List<Planned> {
-  List.filled_by(count, i => @room(tomorrow("Room {i + 1}", "{(8 + i).zero_pad(2)}:00"), [
-    @leo,
-    @zoe,
-  ]))
 }
 
 test "a child waits for ten rooms at most, and one that has begun no longer counts" {

@@ -1,12 +1,13 @@
 import calls { Seen }
 import test_tabs { BrowserTab, css }
 import server/scenarios { becomes_true, wait }
-import ./account { signed_in }
-import ./approvals { withdraw }
-import ./hosting { Details, replan }
+import ./hosting { Details }
 import ./main { play }
-import ./sign_ups { sign_up }
-import ./waits { families, tomorrow, turns, wait_for }
+import ./sign_ups
+import ./helpers/accounts { signed_in }
+import ./helpers/clubs { families }
+import ./helpers/friendships { withdraw }
+import ./helpers/playrooms { replan, sign_up, tomorrow, turns, wait_for }
 
 with scenarios, test_tabs
 

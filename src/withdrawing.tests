@@ -2,15 +2,17 @@
 import calls { Seen }
 import test_tabs { BrowserTab, css }
 import server/scenarios { stored_rows, wait }
-import ./account { signed_in }
-import ./approvals { agree, approve, known, withdraw }
-import ./children { Kid, Profile, describe, kid, profile_now, remove_child }
-import ./hosting { Details, castle, new_host, open_room }
+import ./children { Profile }
+import ./hosting { Details }
 import ./main { play }
-import ./people { id_of }
-import ./quick_presses { warnings }
+import ./people
 import ./rooms
-import ./sign_ups { sign_up }
+import ./sign_ups
+import ./helpers/accounts { id_of, new_host, signed_in }
+import ./helpers/friendships { agree, approve, known, withdraw }
+import ./helpers/kids { Kid, describe, kid, profile_now, remove_child }
+import ./helpers/news { warnings }
+import ./helpers/playrooms { castle, open_room, sign_up }
 
 with scenarios, test_tabs
 
