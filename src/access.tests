@@ -74,14 +74,14 @@ fn set_up_users(name: Str) -> Customer {
 
   // A title isn't marked with the name, since any family may be told of a place in that room.
   planned = Details { ..castle(), about: "{name}'s room" }
-  clerk.send(Server.hosting.cancel(open_room(clerk, planned), Seen.of(0)))
+  clerk.send(Server.hosting.cancel(open_room(clerk, planned).id, Seen.of(0)))
   (room, child) =
     (open_room(clerk, planned), Kid { id: add_child(user, "{name} junior"), guardian: user })
   sign_up(child, room)
   replan(clerk, room, Details { ..planned, places: 2 })
   clerk.send(taking_out(child, room, [child]))
   sign_up(child, room)
-  use_waits(name, clerk, child, Planned { id: room, details: planned })
+  use_waits(name, clerk, child, room)
   waiting = newcomer("new-{name}")
   use_other_routes(name, clerk, child)
   Customer {
@@ -124,9 +124,8 @@ fn use_other_routes(name: Str, clerk: TestClient, child: Kid) {
 // The child ends up waiting for a room that clashes with `current`, and their sister for that one.
 fn use_waits(name: Str, clerk: TestClient, child: Kid, current: Planned) {
   details = Details { ..castle(), about: "{name}'s rival room", places: 2 }
-  (rival, sister) =
-    (Planned { id: open_room(clerk, details), details }, child.sibling("{name} major"))
-  sign_up(sister, rival.id)
+  (rival, sister) = (open_room(clerk, details), child.sibling("{name} major"))
+  sign_up(sister, rival)
   wait_for(child, rival)
   _ = child.guardian.send(Server.waits.stop(rival.id, child.id))
   wait_for(child, rival, gives_up: [current, rival])

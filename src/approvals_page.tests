@@ -127,7 +127,7 @@ test "a guardian who pauses a room is told that the friend's family will know wh
     tab.click("Build with Leo")
     expect tab.has_text(css("dialog"), "Leo's family will see that your yes is missing.")
     tab.click("Withdraw")
-    expect club.leo.guardian.open_tab("/rooms/{club.castle}")
+    expect club.leo.guardian.open_tab("/rooms/{club.castle.id}")
       .is_visible("Leo is signed up, but needs a yes from Mia's family.")
   })
 }

@@ -76,7 +76,7 @@ test "a child who is removed leaves every room, and every family's list" with sc
 
     ann = club.mia.guardian
     expect ann.send(Server.rooms.past())[0].inside.size == 2
-    stories = copy ann.send(Server.rooms.one(club.stories)).room
+    stories = copy ann.send(Server.rooms.one(club.stories.id)).room
     expect stories.inside.size == 1 and stories.stage is :open
     expect ann.send(Server.approvals.friends(club.mia.id)).map(it => copy it.child.id)
       == [club.max.id, club.zoe.id, club.ava.id]

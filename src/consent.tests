@@ -5,13 +5,12 @@ import server/scenarios { wait }
 import ../share/activity { Activity }
 import ./approvals
 import ./children { Profile }
-import ./hosting { Details }
 import ./main { play }
 import ./state { Description }
 import ./helpers/clubs { Club, sample_club }
 import ./helpers/friendships { agree, answering, approve, approving, known, withdraw }
 import ./helpers/kids { Kid, describe, kid, profile_now }
-import ./helpers/playrooms { castle, in_march, sign_up }
+import ./helpers/playrooms { sign_up }
 
 with scenarios, test_tabs
 
@@ -37,7 +36,7 @@ fn presses(club: Club) -> List<Press> {
     Press { address: "/approvals", button: "Chat with Zoe", friend: club.zoe, offers: [:chat] },
     Press { address: "/approvals", button: "Chat with Leo", friend: club.leo },
     Press {
-      address: "/rooms/{club.stories}",
+      address: "/rooms/{club.stories.id}",
       opened_by: "Approve friends for Mia",
       button: "Approve",
       friend: club.ava,
@@ -84,8 +83,7 @@ test "whatever changes just before a press, it approves no more than its button 
       :theirs(activity) => flip(press.friend, club.mia, activity)
       :new_child => {
         approve(abe, club.mia, Activity.all)
-        stories = Details { ..castle(), activity: :chat, starts: in_march(2, "15:30") }
-        sign_up(abe, club.stories, stories)
+        sign_up(abe, club.stories)
       }
     }
 
@@ -106,7 +104,7 @@ pub fn Control.open(self, club: Club) -> BrowserTab {
   tab = club.mia.guardian.open_tab(match self {
     :question => "/"
     :switch => "/approvals"
-    :room => "/rooms/{club.stories}"
+    :room => "/rooms/{club.stories.id}"
   })
 
   @prepare(tab)

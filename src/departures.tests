@@ -28,8 +28,8 @@ test "a disabled family's children leave the coming rooms, and are hidden until 
     wait(9h)
     (admin, ann) = (signed_in("admin"), club.mia.guardian)
     admin.send(Server.people.set_disabled(id_of(admin, "Bo"), true))
-    expect ann.send(Server.rooms.one(club.stories)).roster.child_ids == [club.ava.id]
-    expect ann.send(Server.rooms.one(club.castle)).roster.child_ids.has(club.leo.id)
+    expect ann.send(Server.rooms.one(club.stories.id)).roster.child_ids == [club.ava.id]
+    expect ann.send(Server.rooms.one(club.castle.id)).roster.child_ids.has(club.leo.id)
     expect ann.send(Server.home.family())[0].friends.map(it => copy it.id) == [club.zoe.id]
 
     expect listed_for(club.mia) == ["Max", "Leo", "Zoe", "Ava"]
@@ -56,7 +56,7 @@ test "a sign-up that races with disabling the family leaves no child in the room
         }
       })
 
-      expect admin.send(Server.rooms.one(room)).room.inside.is_empty()
+      expect admin.send(Server.rooms.one(room.id)).room.inside.is_empty()
     })
   })
 }
@@ -80,14 +80,14 @@ test "a host who is disabled or made a guardian loses their rooms for good, but 
     (running, omars) = (planned("Running", 1, "16:00"), planned("Omar's", 1, "16:00"))
     _ = open_room(hana, planned("Past", 1, "10:00"))
     _ = open_room(hana, planned("Tomorrow", 2, "16:00"))
-    sign_up(mia, open_room(hana, running), running)
+    sign_up(mia, open_room(hana, running))
     omars_room = open_room(new_host("Omar"), omars)
     wait(7h + 30m)
     send_away(admin, hana_id, is_disabled)
     expect coming_titles(mia.guardian) == ["Omar's"]
     expect mia.guardian.send(Server.rooms.past()).map(it => copy it.title) == ["Past"]
     expect news_for(mia.guardian) == [(:canceled, "Running")]
-    sign_up(mia, omars_room, omars)
+    sign_up(mia, omars_room)
     bring_back(admin, hana_id)
     expect coming_titles(mia.guardian) == ["Omar's"]
   })
@@ -98,8 +98,8 @@ test "a disabled host is told that their own room was canceled, and of a take-ou
     (admin, (hana, hana_id)) = (signed_in("admin"), invited("Hana", :host))
     kit = Kid { id: add_child(hana, "Kit"), guardian: hana }
     (hers, his) = (planned("Hana's", 2, "16:00"), planned("Omar's", 3, "16:00"))
-    sign_up(kit, open_room(hana, hers), hers)
-    sign_up(kit, open_room(new_host("Omar"), his), his)
+    sign_up(kit, open_room(hana, hers))
+    sign_up(kit, open_room(new_host("Omar"), his))
     for is_disabled in [true, false] {
       admin.send(Server.people.set_disabled(hana_id, is_disabled))
     }

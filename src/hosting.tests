@@ -16,14 +16,14 @@ test "a room starts in the future, and within a year" with scenarios {
 test "a room can be changed once it has begun, but not once it's over" with scenarios {
   play(() => {
     hana = new_host()
-    id = open_room(hana)
+    room = open_room(hana)
     wait(7h + 30m)
     renamed = Details { ..castle(), title: "Towers", directions: "Knock twice" }
-    replan(hana, id, renamed)
-    expect hana.send(Server.hosting.details(id)) == renamed
+    replan(hana, room, renamed)
+    expect hana.send(Server.hosting.details(room.id)) == renamed
     wait(30m)
-    expect replan(hana, id, castle()) fails e and e.message == "This room is over."
-    expect hana.send(Server.hosting.cancel(id, Seen.of(0))) fails e
+    expect replan(hana, room, castle()) fails e and e.message == "This room is over."
+    expect hana.send(Server.hosting.cancel(room.id, Seen.of(0))) fails e
       and e.message == "This room is over."
   })
 }
@@ -31,37 +31,38 @@ test "a room can be changed once it has begun, but not once it's over" with scen
 test "only its host or an admin changes or cancels a room" with scenarios {
   play(() => {
     (hana, ann) = (new_host(), joined("Ann"))
-    id = open_room(hana)
+    room = open_room(hana)
     expect open_room(ann) fails e and e.message == "Only a host can set up a room."
     renaming = Edit.of(castle(), Details { ..castle(), title: "Mine now" })
     for meddler in [ann, new_host("Hugo")] {
-      expect meddler.send(Server.hosting.details(id)) fails e and e.kind is :forbidden
-      expect meddler.send(Server.hosting.change(id, renaming)) fails e and e.kind is :forbidden
-      expect meddler.send(Server.hosting.cancel(id, Seen.of(0))) fails e and e.kind is :forbidden
+      expect meddler.send(Server.hosting.details(room.id)) fails e and e.kind is :forbidden
+      expect meddler.send(Server.hosting.change(room.id, renaming)) fails e and e.kind is :forbidden
+      expect meddler.send(Server.hosting.cancel(room.id, Seen.of(0))) fails e
+        and e.kind is :forbidden
     }
 
-    signed_in("admin").send(Server.hosting.cancel(id, Seen.of(0)))
-    expect hana.send(Server.hosting.details(id)) fails e and e.kind is :not_found
+    signed_in("admin").send(Server.hosting.cancel(room.id, Seen.of(0)))
+    expect hana.send(Server.hosting.details(room.id)) fails e and e.kind is :not_found
   })
 }
 
 test "an edit from an old screen doesn't undo someone else's" with scenarios {
   play(() => {
     hana = new_host()
-    id = open_room(hana)
-    replan(signed_in("admin"), id, Details { ..castle(), places: 6 })
+    room = open_room(hana)
+    replan(signed_in("admin"), room, Details { ..castle(), places: 6 })
     late = Edit.of(castle(), Details { ..castle(), title: "Towers" })
-    expect hana.send(Server.hosting.change(id, late)) fails e and e.code == "changed_elsewhere"
+    expect hana.send(Server.hosting.change(room.id, late)) fails e and e.code == "changed_elsewhere"
   })
 }
 
 test "a room that has begun can be shortened, but not to a time that has passed" with scenarios {
   play(() => {
     hana = new_host()
-    id = open_room(hana)
+    room = open_room(hana)
     wait(7h + 40m)
-    expect replan(hana, id, Details { ..castle(), minutes: each(15, 40) }) fails e
+    expect replan(hana, room, Details { ..castle(), minutes: each(15, 40) }) fails e
       and e.message == "It would already be over. To stop it now, cancel it."
-    replan(hana, id, Details { ..castle(), minutes: 41 })
+    replan(hana, room, Details { ..castle(), minutes: 41 })
   })
 }

@@ -39,7 +39,7 @@ test "a host sets up a room, after correcting their mistakes" {
 test "a host edits a room, but can't pick another activity once a child has signed up" {
   play(() => {
     club = sample_club()
-    tab = club.host.open_tab("/rooms/{club.castle}")
+    tab = club.host.open_tab("/rooms/{club.castle.id}")
     tab.click("Edit")
     expect tab.is_disabled("Play") and tab.is_checked("Build")
     tab.type("Starts", "2027-03-02T15:00")
@@ -54,7 +54,7 @@ test "a host edits a room, but can't pick another activity once a child has sign
 test "a host cancels a room, and a guardian who has it open is told" {
   play(() => {
     club = sample_club()
-    address: Text = "/rooms/{club.castle}"
+    address: Text = "/rooms/{club.castle.id}"
     (hana, ann) = (club.host.open_tab(address), club.mia.guardian.open_tab(address))
     expect not ann.is_visible("Cancel room") and not ann.is_visible("Edit")
     expect club.mia.guardian.open_tab("/new-room").is_visible("Only a host can set up a room.")

@@ -58,7 +58,7 @@ test "a place is given at once in an outage, and its mail outlasts a restart" {
 test "a mail follows soon after an outage of weeks" {
   play(() => {
     (club, karts, since) = held_up()
-    replan(club.host, karts.id, Details { ..karts.details, starts: in_march(30, "16:00") })
+    replan(club.host, karts, Details { ..karts.details, starts: in_march(30, "16:00") })
     wait(24h * 20)
     expect mailed_once_back(since) == for_ann
   })
@@ -98,7 +98,7 @@ test "a late mail describes the child and the room as they are by then" {
   play(() => {
     (club, karts, since) = held_up()
     describe(club.mia, Profile { ..profile_now(club.mia), nickname: "Mimi" })
-    replan(club.host, karts.id, Details { ..tomorrow("Rally", "18:00"), directions: "Gate 9" })
+    replan(club.host, karts, Details { ..tomorrow("Rally", "18:00"), directions: "Gate 9" })
     expect mailed_once_back(since) == ["ann: Mimi has a place in Rally"]
     expect only_mail_to("ann", since).contains("18:00 to 19:00 UTC\n\nDirections:\nGate 9\n")
   })
@@ -119,7 +119,7 @@ test "nobody is mailed about a place that has gone, or once they're disabled" {
     (club, karts, since) = held_up()
     match each(0..6) {
       0 => leave(club.mia, karts)
-      1 => club.host.send(taking_out(club.mia, karts.id, [club.zoe, club.mia]))
+      1 => club.host.send(taking_out(club.mia, karts, [club.zoe, club.mia]))
       2 => club.host.send(Server.hosting.cancel(karts.id, Seen.of(2)))
       3 => remove_child(club.mia)
       4 => set_disabled("Ann", true)
@@ -164,14 +164,14 @@ test "a child who is moved twice before a mail goes out gets one, which names bo
 
     // She has to be in Karts to choose to give it up, and the choice stands once she has left it.
     leave(club.leo, karts)
-    sign_up(club.mia, karts.id, karts.details)
+    sign_up(club.mia, karts)
     wait_for(club.mia, songs, gives_up: [karts])
     leave(club.mia, karts)
-    sign_up(club.leo, karts.id, karts.details)
-    sign_up(club.mia, castle.id, castle.details)
+    sign_up(club.leo, karts)
+    sign_up(club.mia, castle)
     wait_for(club.mia, karts, gives_up: [castle])
     if is_one_save {
-      replan(club.host, castle.id, Details { ..castle.details, minutes: 90 })  // into Songs
+      replan(club.host, castle, Details { ..castle.details, minutes: 90 })  // into Songs
       leave(club.kit, songs)
       leave(club.leo, karts)
     } else {
@@ -194,8 +194,8 @@ test "a late mail names a room that was given up, unless the child is back in it
     leave(club.leo, karts)
     is_back = each(true, false)
     if is_back {
-      replan(club.host, castle.id, tomorrow("Castle", "14:00"))
-      sign_up(club.mia, castle.id, tomorrow("Castle", "14:00"))
+      replan(club.host, castle, tomorrow("Castle", "14:00"))
+      sign_up(club.mia, Planned { ..castle, details: tomorrow("Castle", "14:00") })
     } else {
       club.host.send(Server.hosting.cancel(castle.id, Seen.of(0)))
     }

@@ -428,19 +428,19 @@ fn Club.answer(
 // `model` is as it was before the step, which is what the person's screen would have shown.
 fn Club.send(edit self, step: Step, model: Model) {
   match step {
-    :join(child, which) => sign_up(@kids[child], @room_ids[which], details_of(model.rooms[which]))
+    :join(child, which) => sign_up(@kids[child], @planned(model, which))
     :answer(child, friend, activity, is_yes) => @answer(model, child, friend, activity, is_yes, 0)
     :late_yes(child, friend, activity, missed) =>
       @answer(model, child, friend, activity, true, missed)
     :half_hour => wait(30m)
     :replan(which, change) =>
-      replan(@host, @room_ids[which], details_of(changed(model.rooms[which], change)))
+      replan(@host, @planned(model, which), details_of(changed(model.rooms[which], change)))
     :leave(child, which) =>
       @kids[child].guardian.send(Server.sign_ups.leave(@room_ids[which], @kids[child].id))
     :take_out(child, which) => {
       room = model.rooms[which]
       inside = room.inside.map(it => copy @kids[it])
-      @host.send(taking_out(@kids[child], @room_ids[which], inside, model.is_paused(room)))
+      @host.send(taking_out(@kids[child], @planned(model, which), inside, model.is_paused(room)))
     }
     :disable_or_enable(family) => {
       is_back = model.disabled.has(family)
@@ -667,7 +667,7 @@ fn follow(steps: [Step], is_host_disabled: Bool, is_mail_down: Bool = false) -> 
 
   (host, mia) = (new_host(), kid("Ann", "Mia"))
   var club = Club {
-    room_ids: model.rooms.map(room => open_room(host, details_of(room))),
+    room_ids: model.rooms.map(room => open_room(host, details_of(room)).id),
     kids: [copy mia, mia.sibling("Max"), kid("Bo", "Leo"), kid("Cy", "Zoe")],
     admin: signed_in("admin"),
     host,

@@ -37,7 +37,7 @@ test "a host is told why a title can't have a direction override or a line break
       expect open_room(hana, Details { ..castle(), title }) fails e and e.field == "title"
     }
 
-    tab = hana.open_tab("/rooms/{open_room(hana)}/edit")
+    tab = hana.open_tab("/rooms/{open_room(hana).id}/edit")
     tab.type("Name", "Karts\u{202E}")
     tab.click("Save")
     expect tab.has_text(css("form"), "direction overrides aren't allowed")

@@ -20,7 +20,7 @@ fn namesakes() -> Namesakes {
   agree(leos + [mia], [:build])
   for child in leos + [mia] { sign_up(child, room) }
   for leo in leos { approve(leo, mia, [:chat]) }
-  Namesakes { host, mia, leos, address: "/rooms/{room}" }
+  Namesakes { host, mia, leos, address: "/rooms/{room.id}" }
 }
 
 // Neither capitals nor spaces can be heard.

@@ -15,12 +15,12 @@ with scenarios, test_tabs
 test "a family is told when their child's room is moved or canceled, or their child is taken out" {
   play(() => {
     club = sample_club()
-    planned = club.host.send(Server.hosting.details(club.castle))
+    planned = club.castle.details
     replan(club.host, club.castle, Details { ..planned, places: 9 })
     replan(club.host, club.castle, Details { ..planned, starts: planned.starts + 1h })
     club.host.send(taking_out(club.leo, club.castle, [club.mia, club.leo, club.zoe]))
-    club.host.send(Server.hosting.cancel(club.stories, Seen.of(2)))
-    club.zoe.guardian.send(Server.sign_ups.leave(club.karts, club.zoe.id))
+    club.host.send(Server.hosting.cancel(club.stories.id, Seen.of(2)))
+    club.zoe.guardian.send(Server.sign_ups.leave(club.karts.id, club.zoe.id))
 
     tab = club.leo.guardian.open_tab("/")
     expect tab.texts(css(".notice p")) == [
@@ -37,7 +37,7 @@ test "a family is told when their child's room is moved or canceled, or their ch
 test "nobody dismisses another family's notice" {
   play(() => {
     club = sample_club()
-    club.host.send(Server.hosting.cancel(club.karts, Seen.of(2)))
+    club.host.send(Server.hosting.cancel(club.karts.id, Seen.of(2)))
     id = copy club.zoe.guardian.send(Server.notices.mine())[0].id
     club.host.send(Server.notices.dismiss(id))
     expect club.zoe.guardian.send(Server.notices.mine()).size == 1

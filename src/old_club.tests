@@ -46,8 +46,8 @@ test "a room whose old title has an override can still be joined, moved and canc
     with test_tabs {
   play_old_club(admin => {
     (karts, leo) = (old_room(admin, "Karts\u{202E}"), kid("Bo", "Leo"))
-    sign_up(leo, karts.id, karts.details)
-    expect replan(admin, karts.id, Details { ..karts.details, title: "Rally\u{202E}" }) fails e
+    sign_up(leo, karts)
+    expect replan(admin, karts, Details { ..karts.details, title: "Rally\u{202E}" }) fails e
       and e.field == "title"
 
     tab = admin.open_tab("/rooms/{karts.id}/edit")
@@ -65,7 +65,7 @@ test "a mail arrives, with no added header, for an old title that has a line bre
     room = old_room(admin, "Gøy\nBcc: bo@example.com")
     (leo, zoe, ava) = (kid("Bo", "Leo"), kid("Cy", "Zoe"), kid("Di", "Ava"))
     agree([leo, zoe, ava], [:build])
-    for child in [leo, zoe] { sign_up(child, room.id, room.details) }
+    for child in [leo, zoe] { sign_up(child, room) }
     wait_for(ava, room)
     since = checkpoint()
     leave(leo, room)

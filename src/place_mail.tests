@@ -56,7 +56,7 @@ test "a brother and a sister get a mail each" {
     max = club.mia.sibling("Max")
     agree([max, club.mia, club.leo, club.zoe], [:build])
     for child in [club.mia, max] { wait_for(child, karts) }
-    replan(club.host, karts.id, Details { ..karts.details, places: 4 })
+    replan(club.host, karts, Details { ..karts.details, places: 4 })
     expect mailed_in_a_minute(since)
       == ["ann: Max has a place in Karts", "ann: Mia has a place in Karts"]
     expect since.outgoing_calls("MAIL")
@@ -69,14 +69,14 @@ test "a sign-up by hand, a move and a cancellation bring no mail" {
     (club, karts, since) = full_karts()
     leave(club.leo, karts)
     if each(true, false) {
-      sign_up(club.mia, karts.id, karts.details)
+      sign_up(club.mia, karts)
     } else {
       expect club.mia.guardian.send(waiting(club.mia, karts))
     }
 
     wait_for(club.ava, karts)
     expect mailed_in_a_minute(since) == []
-    replan(club.host, karts.id, tomorrow("Karts", "18:00"))
+    replan(club.host, karts, tomorrow("Karts", "18:00"))
     expect mailed_in_a_minute(since) == []
     club.host.send(Server.hosting.cancel(karts.id, Seen.of(2)))
     expect mailed_in_a_minute(since) == []
@@ -86,7 +86,7 @@ test "a sign-up by hand, a move and a cancellation bring no mail" {
 test "a room with no directions has no heading for them" {
   play(() => {
     (club, karts, since) = full_karts()
-    replan(club.host, karts.id, Details { ..karts.details, directions: "" })
+    replan(club.host, karts, Details { ..karts.details, directions: "" })
     wait_for(club.mia, karts)
     leave(club.leo, karts)
     wait(1m)
@@ -99,7 +99,7 @@ test "a mail arrives whole, whatever the host typed" {
   play(() => {
     (club, karts, since) = full_karts()
     directions: Text = "Gå inn\n.\nMAIL FROM:<x>\r\u{0}{"🦊".repeat(400)} end"
-    replan(club.host, karts.id, Details { ..karts.details, title: "Gøy", directions })
+    replan(club.host, karts, Details { ..karts.details, title: "Gøy", directions })
 
     wait_for(club.mia, karts)
     leave(club.leo, karts)
@@ -132,7 +132,7 @@ test "times are in the club's zone, with its summer time" {
     start(["CLUB_TIME_ZONE=Europe/Oslo"])
     (club, karts, since) = full_karts()
     wait_for(club.mia, karts)
-    replan(club.host, karts.id, Details { ..karts.details, starts: time.parse(starts) else never })
+    replan(club.host, karts, Details { ..karts.details, starts: time.parse(starts) else never })
     leave(club.leo, karts)
     wait(1m)
     expect only_mail_to("ann", since).contains(expected)

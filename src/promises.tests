@@ -29,7 +29,7 @@ fn onlookers(club: Club) -> List<Onlooker> {
 fn check_promise(club: Club, promises: [Text], secret: Str) {
   expect not promises.is_empty()
   for onlooker in onlookers(club) {
-    is_shown = onlooker.client.open_tab("/rooms/{club.castle}").has_text(css("main"), secret)
+    is_shown = onlooker.client.open_tab("/rooms/{club.castle.id}").has_text(css("main"), secret)
     for promise in promises {
       expect onlooker.called.any(name => promise.lower_ascii().contains(name)) == is_shown
     }
@@ -54,7 +54,8 @@ test "a withdrawal's question names just those who will see which pair it was" {
 test "the notes on a room's directions name just those who see them" {
   play(() => {
     club = sample_club()
-    on_room = club.mia.guardian.open_tab("/rooms/{club.castle}").texts(css(".directions ~ small"))
+    on_room =
+      club.mia.guardian.open_tab("/rooms/{club.castle.id}").texts(css(".directions ~ small"))
     on_form = club.host.open_tab("/new-room").texts(css("[aria-label='How to get in'] + small"))
     check_promise(club, each(copy on_room, copy on_form), "drawbridge")
   })

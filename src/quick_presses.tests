@@ -114,8 +114,8 @@ fn Button.is_saved(self, club: Club) -> Bool {
   match self {
     :question | :switch => known(club.mia, club.ava).ours.has(:chat)
     :notice => not ann.send(Server.friend_notices.mine()).any(it => it.child_id == club.zoe.id)
-    :sign_up => ann.send(Server.rooms.one(club.empty)).room.family[0].fit is :inside
-    :wait => ann.send(Server.rooms.one(club.karts)).room.family[0].wait is not none
+    :sign_up => ann.send(Server.rooms.one(club.empty.id)).room.family[0].fit is :inside
+    :wait => ann.send(Server.rooms.one(club.karts.id)).room.family[0].wait is not none
   }
 }
 
@@ -126,8 +126,8 @@ fn Button.change(self, club: Club) {
     :notice => describe(club.zoe, Profile { ..profile_now(club.zoe), age_group: :teen })
     :switch => describe(club.ava, Profile { ..profile_now(club.ava), age_group: :teen })
     :sign_up | :wait => {
-      id = if self is :wait { club.karts } else { club.empty }
-      replan(club.host, id, Details { ..club.host.send(Server.hosting.details(id)), minutes: 240 })
+      room = if self is :wait { club.karts } else { club.empty }
+      replan(club.host, room, Details { ..room.details, minutes: 240 })
     }
   }
 }

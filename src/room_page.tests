@@ -17,12 +17,12 @@ fn is_paused(tab: BrowserTab) -> Bool { tab.is_visible("This room is paused.") }
 test "a guardian approves just those who are missing, and then signs up" {
   play(() => {
     club = sample_club()
-    tab = club.ava.guardian.open_tab("/rooms/{club.castle}")
+    tab = club.ava.guardian.open_tab("/rooms/{club.castle.id}")
     expect tab.texts(css(".prospect p")) == ["Ava needs a yes from Mia's family."]
     expect tab.texts(css(".prospect button")) == ["Join waiting list"]
     expect tab.count(css(".directions")) == 0
 
-    ann = club.mia.guardian.open_tab("/rooms/{club.stories}")
+    ann = club.mia.guardian.open_tab("/rooms/{club.stories.id}")
     ann.click("Approve friends for Mia")
     expect ann.is_visible("Let Mia chat with Ava (Di's child)?")
     ann.click("Approve")
@@ -36,7 +36,7 @@ test "a guardian approves just those who are missing, and then signs up" {
 test "a withdrawal pauses the room on everyone's screen, until a guardian takes their child out" {
   play(() => {
     club = sample_club()
-    address: Text = "/rooms/{club.castle}"
+    address: Text = "/rooms/{club.castle.id}"
     (bo, cy) = (club.leo.guardian.open_tab(address), club.zoe.guardian.open_tab(address))
     withdraw(club.mia, club.leo, [:build])
     expect becomes_true(5s, () => is_paused(bo) and is_paused(cy))
@@ -58,7 +58,7 @@ test "the host is shown whose leaving would end the pause" {
     club = sample_club()
     withdraw(club.mia, club.leo, [:build])
     withdraw(club.zoe, club.leo, [:build])
-    tab = club.host.open_tab("/rooms/{club.castle}")
+    tab = club.host.open_tab("/rooms/{club.castle.id}")
     expect tab.has_text(css(".pause"), "for building: Mia and Leo; Leo and Zoe.")
     expect tab.texts(css(".roster button")) == ["Take out", "Take out to resume", "Take out"]
 
@@ -77,9 +77,9 @@ test "a host who is still deciding when a guardian ends the pause takes nobody o
   play(() => {
     club = sample_club()
     withdraw(club.mia, club.leo, [:build])
-    tab = club.host.open_tab("/rooms/{club.castle}")
+    tab = club.host.open_tab("/rooms/{club.castle.id}")
     tab.click("Take Leo out as the host")
-    club.mia.guardian.send(Server.sign_ups.leave(club.castle, club.mia.id))
+    club.mia.guardian.send(Server.sign_ups.leave(club.castle.id, club.mia.id))
     wait(5s)
     tab.click(css("dialog button", text: "Take out"))
     expect inside(tab) == ["Leo", "Zoe"]
@@ -93,7 +93,7 @@ test "a room that's over shows who came, and offers nothing" {
     wait(8h)
     withdraw(club.mia, club.leo, [:build])
     for person in [copy club.host, copy club.mia.guardian] {
-      tab = person.open_tab("/rooms/{club.castle}")
+      tab = person.open_tab("/rooms/{club.castle.id}")
       expect tab.texts(css(".stage")) == ["Over"] and inside(tab) == ["Mia", "Leo", "Zoe"]
       expect tab.count(css("main button")) == 0 and tab.count(css(".directions")) == 0
     }
@@ -109,7 +109,7 @@ fn lines(tab: BrowserTab) -> List<Text> {
 test "the ring shows each person just the pairs that they may know about" {
   play(() => {
     club = sample_club()
-    address: Text = "/rooms/{club.castle}"
+    address: Text = "/rooms/{club.castle.id}"
     (ann, hana) = (club.mia.guardian.open_tab(address), club.host.open_tab(address))
     expect ann.texts(css(".spot b")) == ["Mia", "Leo", "Zoe"]
     expect lines(ann) == ["Mia and Leo: agreed", "Mia and Zoe: agreed", "Leo and Zoe: agreed"]
@@ -136,18 +136,18 @@ test "a link in the directions gets a button, and nothing else does" {
     hana = new_host()
     linked =
       open_room(hana, Details { ..castle(), directions: "Go to https://play.example/r/7. Knock" })
-    expect hana.open_tab("/rooms/{linked}").attribute("Open the link", "href")
+    expect hana.open_tab("/rooms/{linked.id}").attribute("Open the link", "href")
       == "https://play.example/r/7"
-    unsafe_id = open_room(hana, Details { ..castle(), directions: "javascript:alert(1)" })
-    expect not hana.open_tab("/rooms/{unsafe_id}").is_visible("Open the link")
+    scripted = open_room(hana, Details { ..castle(), directions: "javascript:alert(1)" })
+    expect not hana.open_tab("/rooms/{scripted.id}").is_visible("Open the link")
   })
 }
 
 test "the link leaves out the punctuation around it, and the directions stay as they were typed" {
   play(() => {
     hana = new_host()
-    id = open_room(hana)
-    tab = hana.open_tab("/rooms/{id}")
+    room = open_room(hana)
+    tab = hana.open_tab("/rooms/{room.id}")
     for (directions, rest) in [
       ("Join at https://play.example/r/7! Bring snacks", ""),
       ("https://play.example/r/7; password x", ""),
@@ -156,7 +156,7 @@ test "the link leaves out the punctuation around it, and the directions stay as 
       ("https://play.example/r/7\u{A0}today", ""),
       ("https://play.example/r/7?pw=a1&x=2.", "?pw=a1&x=2"),
     ] {
-      replan(hana, id, Details { ..castle(), directions })
+      replan(hana, room, Details { ..castle(), directions })
       tab.reload()
       expect tab.attribute("Open the link", "href") == "https://play.example/r/7{rest}"
 
@@ -169,7 +169,7 @@ test "the link leaves out the punctuation around it, and the directions stay as 
 test "each line in the ring joins its own two children" {
   play(() => {
     club = sample_club()
-    tab = club.host.open_tab("/rooms/{club.castle}")
+    tab = club.host.open_tab("/rooms/{club.castle.id}")
 
     // Mia is at the top, Leo at the lower right, and Zoe at the lower left.
     (mia, leo, zoe) = ("50,9", "84,67", "16,67")
@@ -194,7 +194,7 @@ test "a pause says which of two children with the same nickname it's about" {
     agree([club.mia, club.leo, club.zoe, other_leo], [:build])
     sign_up(other_leo, club.castle)
     withdraw(club.mia, other_leo, [:build])
-    tab = club.host.open_tab("/rooms/{club.castle}")
+    tab = club.host.open_tab("/rooms/{club.castle.id}")
     expect tab.has_text(css(".pause"), "for building: Mia and Leo (Ed's child).")
   })
 }

@@ -7,7 +7,7 @@ import ./sign_ups
 import ./helpers/accounts { new_host }
 import ./helpers/friendships { agree, approve, withdraw }
 import ./helpers/kids { Kid, kid }
-import ./helpers/playrooms { castle, leave, open_room, sign_up, taking_out }
+import ./helpers/playrooms { Planned, castle, leave, open_room, sign_up, taking_out }
 
 type Who = Int where 0 <= it <= 3
 type Step = answer(Who, Who, Activity, Bool) | join(Who) | leave(Who) | take_out(Who)
@@ -25,7 +25,7 @@ fn Model.can_join(self, child: Int) -> Bool {
   not @inside.has(child) and @inside.size < 3 and @allows(@inside + [child], :build)
 }
 
-fn take_step(edit model: Model, step: Step, host: TestClient, room: Str, kids: [Kid]) {
+fn take_step(edit model: Model, step: Step, host: TestClient, room: Planned, kids: [Kid]) {
   match step {
     :answer(child, friend, _, _) if child == friend => {}
     :answer(child, friend, activity, true) => {
@@ -41,7 +41,7 @@ fn take_step(edit model: Model, step: Step, host: TestClient, room: Str, kids: [
       if model.can_join(child) { model.inside.push(child) }
     }
     :leave(child) => {
-      kids[child].guardian.send(Server.sign_ups.leave(room, kids[child].id))
+      kids[child].guardian.send(Server.sign_ups.leave(room.id, kids[child].id))
       model.inside.retain(it => it != child)
     }
     :take_out(child) => {
@@ -52,12 +52,12 @@ fn take_step(edit model: Model, step: Step, host: TestClient, room: Str, kids: [
   }
 }
 
-fn compare(model: Model, room: Str, kids: [Kid]) {
+fn compare(model: Model, room: Planned, kids: [Kid]) {
   is_paused = not model.allows(model.inside, :build)
   further =
     [Activity.play, Activity.chat].filter(it => not is_paused and model.allows(model.inside, it))
   for child in 0..kids.size {
-    seen = kids[child].guardian.send(Server.rooms.one(room))
+    seen = kids[child].guardian.send(Server.rooms.one(room.id))
     expect seen.room.inside.map(it => copy it.id) == model.inside.map(it => copy kids[it].id)
     expect (seen.room.stage is :paused) == is_paused and seen.room.further == further
     expect (seen.directions is not none) == (model.inside.has(child) and not is_paused)

@@ -13,16 +13,18 @@ import ./helpers/accounts { id_of, new_host, newcomer, send_invitation, signed_i
 import ./helpers/clubs { families }
 import ./helpers/friendships { agree, answering, approve, approving, withdraw }
 import ./helpers/kids { Kid, describe, kid, profile_now }
-import ./helpers/playrooms { castle, open_room, replan, sign_up, taking_out, wait_for, waiting }
+import ./helpers/playrooms {
+  Planned, castle, open_room, replan, sign_up, taking_out, wait_for, waiting,
+}
 
 with scenarios
 
-// Returns the id of a room that's for building, and has all of these children in it.
-fn room_for(host: scenarios.TestClient, group: [Kid]) -> Text {
-  id = open_room(host)
+// Returns a room that's for building, and has all of these children in it.
+fn room_for(host: scenarios.TestClient, group: [Kid]) -> Planned {
+  room = open_room(host)
   agree(group, [:build])
-  for child in group { sign_up(child, id) }
-  id
+  for child in group { sign_up(child, room) }
+  room
 }
 
 // An outsider who is a host can only try people/withdraw if there's an invitation to withdraw.
@@ -105,7 +107,7 @@ test "a room's directions don't reach those outside it, or those inside while it
 
     _ = worlds.secretly(owner: hana, outsiders: outsiders, () => {
       change = Edit.of(castle(), Details { ..castle(), directions: "Knock twice" })
-      hana.post_call(Server.hosting.change(room, change))
+      hana.post_call(Server.hosting.change(room.id, change))
     })
   })
 }

@@ -6,7 +6,9 @@ import ./rooms
 import ./helpers/accounts { new_host }
 import ./helpers/friendships { agree, approve, withdraw }
 import ./helpers/kids { kid, remove_child }
-import ./helpers/playrooms { castle, in_march, joining, open_room, replan, sign_up, taking_out }
+import ./helpers/playrooms {
+  Planned, castle, in_march, joining, open_room, replan, sign_up, taking_out,
+}
 
 with scenarios
 
@@ -40,8 +42,7 @@ test "of two children who are signed up at once, and aren't approved for each ot
     for rival in rivals { agree([mia, rival], [:build]) }
     sign_up(mia, room)
     simulate(only: [], () => {
-      replies =
-        tasks.map_index(2, i => rivals[i].guardian.post_call(joining(rivals[i], room, castle())))
+      replies = tasks.map_index(2, i => rivals[i].guardian.post_call(joining(rivals[i], room)))
       expect replies.count(reply => reply.status() == 200) == 1
       expect replies.count(reply => reply.contains("isn't approved with everyone")) == 1
     })
@@ -54,8 +55,7 @@ test "four children race for two places, and exactly two get them" {
     kids = [kid("Ann", "Mia"), kid("Bo", "Leo"), kid("Cy", "Zoe"), kid("Di", "Ava")]
     agree(kids, [:build])
     simulate(only: [], () => {
-      replies =
-        tasks.map_index(4, i => kids[i].guardian.post_call(joining(kids[i], room, castle())))
+      replies = tasks.map_index(4, i => kids[i].guardian.post_call(joining(kids[i], room)))
       expect replies.count(reply => reply.status() == 200) == 2
       expect replies.count(reply => reply.contains("This room is full.")) == 2
     })
@@ -74,7 +74,7 @@ test "a pause outlasts a restart, and keeps others out until one of the pair is 
     start([])
     hana.send(taking_out(zoe, room, [mia, leo, zoe], is_paused: true))
     expect sign_up(ava, room) fails e and e.message == "This room is paused, so nobody can join it."
-    leo.guardian.send(Server.sign_ups.leave(room, leo.id))
+    leo.guardian.send(Server.sign_ups.leave(room.id, leo.id))
     sign_up(ava, room)
     expect sign_up(leo, room) fails e and is_unapproved(e)
   })
@@ -88,7 +88,7 @@ test "a host doesn't take out a second child for a pause that has ended" {
     for child in [mia, leo] { sign_up(child, room) }
     withdraw(mia, leo, [:build])
     if each(true, false) {
-      mia.guardian.send(Server.sign_ups.leave(room, mia.id))
+      mia.guardian.send(Server.sign_ups.leave(room.id, mia.id))
     } else {
       approve(mia, leo, [:build])
     }
@@ -103,12 +103,12 @@ test "nobody signs up another family's child, and only this room's host takes on
     hana = new_host()
     (room, mia, leo) = (open_room(hana), kid("Ann", "Mia"), kid("Bo", "Leo"))
     for meddler in [copy hana, copy leo.guardian] {
-      expect meddler.send(joining(mia, room, castle())) fails e and e.kind is :forbidden
+      expect meddler.send(joining(mia, room)) fails e and e.kind is :forbidden
     }
 
     sign_up(mia, room)
     for meddler in [new_host("Hugo"), copy leo.guardian] {
-      expect meddler.send(Server.sign_ups.leave(room, mia.id)) fails e and e.kind is :forbidden
+      expect meddler.send(Server.sign_ups.leave(room.id, mia.id)) fails e and e.kind is :forbidden
       expect meddler.send(taking_out(mia, room, [mia])) fails e and e.kind is :forbidden
     }
   })
@@ -125,7 +125,7 @@ test "a child isn't signed up for a plan that their guardian hasn't seen" {
     )
     replan(hana, room, changed)
     expect sign_up(mia, room) fails e and e.message.contains("has changed this room's plan")
-    sign_up(mia, room, changed)
+    sign_up(mia, Planned { ..room, details: changed })
   })
 }
 
@@ -139,7 +139,7 @@ test "a host can't change the activity, or take away places, from those who are 
       and e.message == "Families have signed up for building, so that can't change."
     expect replan(hana, room, Details { ..castle(), places: 2 }) fails e
       and e.message == "3 children are already signed up."
-    expect hana.send(Server.hosting.cancel(room, Seen.of(2))) fails e
+    expect hana.send(Server.hosting.cancel(room.id, Seen.of(2))) fails e
       and e.code == "changed_elsewhere"
     replan(hana, room, Details { ..castle(), places: 3 })
   })
@@ -154,10 +154,10 @@ test "a child can be in rooms that follow each other, but not in two that overla
       Details { ..castle(), title: "Next", starts: in_march(1, "17:00") },
     )
     busy = "Mia is in Castle builders at that time."
-    expect sign_up(mia, open_room(hana, early), early) fails e and e.message == busy
-    next_id = open_room(hana, next)
-    sign_up(mia, next_id, next)
-    expect replan(hana, next_id, early) fails e and e.message == busy
+    expect sign_up(mia, open_room(hana, early)) fails e and e.message == busy
+    next_room = open_room(hana, next)
+    sign_up(mia, next_room)
+    expect replan(hana, next_room, early) fails e and e.message == busy
   })
 }
 
@@ -167,8 +167,8 @@ test "rooms clash across midnight, whichever the child joined first" {
     evening = Details { ..castle(), title: "Evening", starts: in_march(1, "22:30") }
     night = Details { ..castle(), title: "Night", starts: in_march(1, "23:29"), minutes: 240 }
     (first, second) = each((copy evening, copy night), (copy night, copy evening))
-    sign_up(mia, open_room(hana, first), first)
-    expect sign_up(mia, open_room(hana, second), second) fails e
+    sign_up(mia, open_room(hana, first))
+    expect sign_up(mia, open_room(hana, second)) fails e
       and e.message == "Mia is in {first.title} at that time."
   })
 }
@@ -183,7 +183,7 @@ test "a child can join late, but nobody joins or leaves a room that's over" {
     wait(1m)
     over = "This room is over."
     expect sign_up(leo, room) fails e and e.message == over
-    expect mia.guardian.send(Server.sign_ups.leave(room, mia.id)) fails e and e.message == over
+    expect mia.guardian.send(Server.sign_ups.leave(room.id, mia.id)) fails e and e.message == over
     expect hana.send(taking_out(mia, room, [mia])) fails e and e.message == over
   })
 }
@@ -193,7 +193,7 @@ test "a child takes one place, even if the server crashes or its disk fails" {
     room = open_room(new_host(), Details { ..castle(), places: 2 })
     (mia, leo) = (kid("Ann", "Mia"), kid("Bo", "Leo"))
     agree([mia, leo], [:build])
-    _ = simulate(() => mia.guardian.post_call(joining(mia, room, castle())))
+    _ = simulate(() => mia.guardian.post_call(joining(mia, room)))
     sign_up(mia, room)
     sign_up(leo, room)
   })
@@ -204,11 +204,11 @@ test "a child can go on to an overlapping room once their first is over" {
     (hana, mia) = (new_host(), kid("Ann", "Mia"))
     sign_up(mia, open_room(hana))
     long = Details { ..castle(), title: "Marathon", minutes: 180 }
-    long_id = open_room(hana, long)
+    long_room = open_room(hana, long)
     wait(7h + 59m)
-    expect sign_up(mia, long_id, long) fails e and e.message.contains("at that time")
+    expect sign_up(mia, long_room) fails e and e.message.contains("at that time")
     wait(1m)
-    sign_up(mia, long_id, long)
+    sign_up(mia, long_room)
   })
 }
 
@@ -216,12 +216,12 @@ test "a child can be removed from a past room, though a friend went on to one th
   play(() => {
     (hana, mia, leo) = (new_host(), kid("Ann", "Mia"), kid("Bo", "Leo"))
     long = Details { ..castle(), title: "Marathon", minutes: 180 }
-    (first_id, long_id) = (open_room(hana), open_room(hana, long))
+    (first_room, long_room) = (open_room(hana), open_room(hana, long))
     agree([mia, leo], [:build])
-    for child in [mia, leo] { sign_up(child, first_id) }
+    for child in [mia, leo] { sign_up(child, first_room) }
     wait(8h)
-    sign_up(mia, long_id, long)
+    sign_up(mia, long_room)
     remove_child(leo)
-    expect hana.send(Server.rooms.one(first_id)).roster.child_ids == [mia.id]
+    expect hana.send(Server.rooms.one(first_room.id)).roster.child_ids == [mia.id]
   })
 }

@@ -26,7 +26,7 @@ test "waits outlast a move, but not a cancellation or the start of their room" {
     full = club.full_rooms(10)
     wait_for(club.ava, full[0])
     for room in full { wait_for(club.mia, room) }
-    replan(club.host, full[0].id, Details { ..full[0].details, starts: in_march(3, "08:00") })
+    replan(club.host, full[0], Details { ..full[0].details, starts: in_march(3, "08:00") })
     club.host.send(Server.hosting.cancel(full[1].id, Seen.of(2)))
     expect turns([club.ava, club.mia], full[0]) == [1, 2]
     told: List<(RoomEvent, Text)> = [
@@ -41,11 +41,7 @@ test "waits outlast a move, but not a cancellation or the start of their room" {
       expect club.mia.guardian.send(Server.rooms.one(third.id)).room.family[0].fit is :can_join(_)
     }
 
-    replan(club.host, third.id, Details {
-      ..third.details,
-      starts: in_march(9, "10:00"),
-      places: 3,
-    })
+    replan(club.host, third, Details { ..third.details, starts: in_march(9, "10:00"), places: 3 })
 
     expect not club.inside(third).has("Mia") and turns([club.mia], third) == [none]
     expect news_for(club.mia) == told
@@ -73,7 +69,7 @@ test "a new activity ends a room's waits, with one notice, even to a host whose 
       wait_for(child, empty)
     }
 
-    replan(club.host, empty.id, Details { ..tomorrow("Songs", "18:00"), activity: :chat })
+    replan(club.host, empty, Details { ..tomorrow("Songs", "18:00"), activity: :chat })
     expect club.inside(empty) == [] and club.count_waiting(empty) == 0
     for child in [club.mia, pip] {
       expect news_for(child) == [(:new_activity_while_waiting, "Stories")]
@@ -119,7 +115,7 @@ test "a freed place goes to the first who is waiting, and not to a sign-up at th
         if i == 0 {
           leave(club.leo, karts)
         } else {
-          expect club.kit.guardian.post_call(joining(club.kit, karts.id, karts.details))
+          expect club.kit.guardian.post_call(joining(club.kit, karts))
             .contains("This room is full.")
         }
       })
@@ -166,7 +162,7 @@ test "a child who lacks a yes keeps their turn, holds up nobody, and gets in onc
     leave(club.leo, karts)
     expect club.inside(karts) == ["Zoe", "Ava"]
     expect wait_of(club.mia, karts) is some(held) and held.turn == 1 and held.obstacle == :full
-    replan(club.host, karts.id, Details { ..karts.details, places: 3 })
+    replan(club.host, karts, Details { ..karts.details, places: 3 })
     expect club.inside(karts).size == 2 and wait_of(club.mia, karts)?.obstacle == :not_approved
     approve(club.zoe, club.mia, [:build])
     expect club.inside(karts) == ["Zoe", "Ava", "Mia"]
@@ -179,7 +175,7 @@ test "new places go only to those who are approved with the children just placed
     karts = club.karts()
     withdraw(club.mia, club.ava, [:build])
     for child in [club.mia, club.ava, club.kit] { wait_for(child, karts) }
-    replan(club.host, karts.id, Details { ..karts.details, places: 5 })
+    replan(club.host, karts, Details { ..karts.details, places: 5 })
     expect club.inside(karts) == ["Leo", "Zoe", "Mia", "Kit"] and turns([club.ava], karts) == [1]
     expect club.host.send(Server.rooms.one(karts.id)).room.stage is :open
   })
@@ -193,7 +189,7 @@ test "the end of a pause lets a waiting child in" {
     wait_for(club.mia, castle)
     expect wait_of(club.mia, castle)?.obstacle == :paused
     if each(true, false) {
-      club.host.send(taking_out(club.zoe, castle.id, [club.leo, club.zoe], is_paused: true))
+      club.host.send(taking_out(club.zoe, castle, [club.leo, club.zoe], is_paused: true))
       expect club.inside(castle) == ["Leo", "Mia"]
       wait_for(club.zoe, castle)
     }
@@ -211,8 +207,8 @@ test "a clash ends when the other room is left, moved, shortened or canceled" {
     wait_for(club.mia, karts)
     match each(0..4) {
       0 => leave(club.mia, castle)
-      1 => replan(club.host, castle.id, tomorrow("Castle", "17:00"))
-      2 => replan(club.host, castle.id, Details { ..castle.details, minutes: 30 })
+      1 => replan(club.host, castle, tomorrow("Castle", "17:00"))
+      2 => replan(club.host, castle, Details { ..castle.details, minutes: 30 })
       else => club.host.send(Server.hosting.cancel(castle.id, Seen.of(1)))
     }
 
@@ -310,10 +306,10 @@ test "a child gives up only the rooms that were chosen, and that still overlap" 
     (castle, karts) = castle_and_karts(club)
     songs = club.room(tomorrow("Songs", "16:30"), [])
     wait_for(club.mia, karts, gives_up: [castle, songs])  // She isn't in Songs yet.
-    sign_up(club.mia, songs.id, songs.details)
+    sign_up(club.mia, songs)
     leave(club.leo, karts)
     expect wait_of(club.mia, karts)?.obstacle == :busy("Songs")
-    replan(club.host, castle.id, tomorrow("Castle", "15:00"))
+    replan(club.host, castle, tomorrow("Castle", "15:00"))
     expect would_give_up(club.mia, karts) == []
     leave(club.mia, songs)
     expect club.inside(karts) == ["Zoe", "Mia"] and club.inside(castle) == ["Mia", "Kit"]
@@ -327,7 +323,7 @@ test "a place that's given up goes to an older wait that was passed over in the 
     wait_for(club.mia, karts, gives_up: [castle])
     wait_for(club.zoe, castle, gives_up: [karts])
     wait_for(club.ava, karts)
-    replan(club.host, karts.id, Details { ..karts.details, places: 4 })
+    replan(club.host, karts, Details { ..karts.details, places: 4 })
     expect club.inside(castle) == ["Kit", "Ava"] and club.inside(karts) == ["Leo", "Zoe", "Mia"]
   })
 }

@@ -69,7 +69,7 @@ test "nobody waits for a plan that their guardian hasn't seen, or a room that ha
     club = families()
     karts = club.karts()
     changed = each(tomorrow("Karts", "15:00"), Details { ..karts.details, minutes: 90 })
-    replan(club.host, karts.id, changed)
+    replan(club.host, karts, changed)
     expect wait_for(club.mia, karts) fails e and e.message.contains("has changed this room's plan")
     wait(changed.starts - Clock.now())
     expect wait_for(club.mia, Planned { ..karts, details: changed }) fails e

@@ -107,7 +107,7 @@ test "a room that's joined while the question is open isn't given up" {
     _ = club.room(tomorrow("Castle", "15:30"), [club.mia])
     tab = club.mia.guardian.open_tab("/rooms/{karts.id}")
     tab.click(wait_for_karts)
-    sign_up(club.mia, songs.id, songs.details)
+    sign_up(club.mia, songs)
     wait(5s)
     tab.click("Wait, and give it up")
     expect standing(tab) == [
@@ -143,7 +143,7 @@ test "a wait is stopped once if the room's time has just changed" {
     karts = club.karts()
     tab = club.mia.guardian.open_tab("/rooms")
     wait(5s)
-    replan(club.host, karts.id, tomorrow("Karts", "18:00"))
+    replan(club.host, karts, tomorrow("Karts", "18:00"))
     wait(each(0s, 5s))
     tab.click(wait_for_karts)
     expect club.count_waiting(karts) == 0
@@ -178,9 +178,9 @@ test "a family is told when a room that they wait for is moved, canceled or give
     (karts, songs, chess) =
       (club.karts(), club.room(tomorrow("Songs"), []), club.room(tomorrow("Chess"), []))
     for room in [karts, songs, chess] { wait_for(club.mia, room) }
-    replan(club.host, karts.id, tomorrow("Karts", "18:00"))
+    replan(club.host, karts, tomorrow("Karts", "18:00"))
     club.host.send(Server.hosting.cancel(songs.id, Seen.of(0)))
-    replan(club.host, chess.id, Details { ..chess.details, activity: :play })
+    replan(club.host, chess, Details { ..chess.details, activity: :play })
     expect news_on(club.mia.guardian.open_tab("/")) == [
       "Hana changed the activity of Chess, so Mia is no longer waiting for it.",
       "Hana canceled Songs, which Mia was waiting for.",

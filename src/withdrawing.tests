@@ -12,12 +12,12 @@ import ./helpers/accounts { id_of, new_host, signed_in }
 import ./helpers/friendships { agree, approve, known, withdraw }
 import ./helpers/kids { Kid, describe, kid, profile_now, remove_child }
 import ./helpers/news { warnings }
-import ./helpers/playrooms { castle, open_room, sign_up }
+import ./helpers/playrooms { Planned, castle, open_room, sign_up }
 
 with scenarios, test_tabs
 
 // Mia and Leo are in Karts, and agreed for building and playing.
-data Scene { mia: Kid, leo: Kid, zoe: Kid, karts: Text }
+data Scene { mia: Kid, leo: Kid, zoe: Kid, karts: Planned }
 
 fn in_karts() -> Scene {
   (mia, leo, zoe) = (kid("Ann", "Mia"), kid("Bo", "Leo"), kid("Cy", "Zoe"))
@@ -28,7 +28,7 @@ fn in_karts() -> Scene {
 }
 
 fn Scene.is_paused(self) -> Bool {
-  @mia.guardian.send(Server.rooms.one(@karts)).room.stage is :paused
+  @mia.guardian.send(Server.rooms.one(@karts.id)).room.stage is :paused
 }
 
 // What decides whether Leo has a row in Ann's table.
@@ -77,10 +77,10 @@ fn Scene.make(self, change: Change) {
     :add_ben => _ = @zoe.sibling("Ben")
     :new_age => describe(@leo, Profile { ..profile_now(@leo), age_group: :teen })
     :no_to_building => withdraw(@leo, @mia, [:build])
-    :leo_leaves => @leo.guardian.send(Server.sign_ups.leave(@karts, @leo.id))
+    :leo_leaves => @leo.guardian.send(Server.sign_ups.leave(@karts.id, @leo.id))
     :remove_leo => remove_child(@leo)
     :disable_bo => admin.send(Server.people.set_disabled(id_of(admin, "Bo"), true))
-    :cancel_karts => admin.send(Server.hosting.cancel(@karts, Seen.of(2)))
+    :cancel_karts => admin.send(Server.hosting.cancel(@karts.id, Seen.of(2)))
     :rename_mia => describe(@mia, Profile { ..profile_now(@mia), nickname: "Mimi" })
     :add_max => _ = @mia.sibling("Max")
     :withdraw_first => withdraw(@mia, @leo, [:build])

@@ -24,10 +24,10 @@ pub data Club {
   leo: Kid,
   zoe: Kid,
   ava: Kid,
-  castle: Text,
-  stories: Text,
-  karts: Text,
-  empty: Text,
+  castle: Planned,
+  stories: Planned,
+  karts: Planned,
+  empty: Planned,
 }
 
 pub fn sample_club() -> Club {
@@ -62,12 +62,11 @@ fn room_with(
   activity: Activity,
   starts: Moment,
   places: Int,
-) -> Text {
+) -> Planned {
   about = "An hour of {activity.doing} with friends. Newcomers are welcome."
-  planned = Details { ..castle(), title, about, activity, starts, places }
-  id = open_room(host, planned)
-  for child in inside { sign_up(child, id, planned) }
-  id
+  room = open_room(host, Details { ..castle(), title, about, activity, starts, places })
+  for child in inside { sign_up(child, room) }
+  room
 }
 
 // ## A club in which everyone is agreed
@@ -83,9 +82,9 @@ pub fn families() -> Families {
 }
 
 pub fn Families.room(self, details: Details, inside: [Kid]) -> Planned {
-  id = open_room(@host, details)
-  for child in inside { sign_up(child, id, details) }
-  Planned { id, details }
+  room = open_room(@host, details)
+  for child in inside { sign_up(child, room) }
+  room
 }
 
 // It's full, with Leo and Zoe.

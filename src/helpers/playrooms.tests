@@ -32,26 +32,29 @@ pub fn tomorrow(title: Str, clock: Str = "16:00") -> Details {
   Details { ..castle(), title, starts: in_march(2, clock), places: 2 }
 }
 
-// A room in a scene, as it was set up.
+// A room in a scene, as it was set up. Every helper takes a room in this form.
 pub data Planned { id: Text, details: Details }
 
-pub fn open_room(host: TestClient, planned: Details = castle()) -> Text {
-  host.send(Server.hosting.set_up(planned))
+fn Planned.offer(self) -> Seen<Offer> {
+  Details { activity, starts, minutes, .. } = @details
+  Seen.of(Offer { room_id: @id, activity, starts, ends: starts + 1m * minutes })
 }
 
-pub fn replan(host: TestClient, id: Str, planned: Details) {
-  _ = host.send(Server.hosting.change(id, Edit.of(host.send(Server.hosting.details(id)), planned)))
+pub fn open_room(host: TestClient, details: Details = castle()) -> Planned {
+  Planned { id: host.send(Server.hosting.set_up(details)), details }
 }
 
-pub fn joining(child: Kid, room_id: Str, planned: Details) -> ExportCall<()> {
-  Details { activity, starts, minutes, .. } = planned
-  offer = Offer { room_id, activity, starts, ends: starts + 1m * minutes }
-  Server.sign_ups.join(child.id, Seen.of(offer))
+// `room` keeps the old details, as a screen that hasn't updated would.
+pub fn replan(host: TestClient, room: Planned, details: Details) {
+  saved = host.send(Server.hosting.details(room.id))
+  _ = host.send(Server.hosting.change(room.id, Edit.of(saved, details)))
 }
 
-pub fn sign_up(child: Kid, room_id: Str, planned: Details = castle()) {
-  child.guardian.send(joining(child, room_id, planned))
+pub fn joining(child: Kid, room: Planned) -> ExportCall<()> {
+  Server.sign_ups.join(child.id, room.offer())
 }
+
+pub fn sign_up(child: Kid, room: Planned) { child.guardian.send(joining(child, room)) }
 
 pub fn leave(child: Kid, room: Planned) {
   child.guardian.send(Server.sign_ups.leave(room.id, child.id))
@@ -59,18 +62,16 @@ pub fn leave(child: Kid, room: Planned) {
 
 pub fn taking_out(
   child: Kid,
-  room_id: Str,
+  room: Planned,
   inside: [Kid],
   is_paused: Bool = false,
 ) -> ExportCall<()> {
-  roster = Roster { room_id, child_ids: inside.map(it => copy it.id), is_paused }
+  roster = Roster { room_id: room.id, child_ids: inside.map(it => copy it.id), is_paused }
   Server.sign_ups.take_out(child.id, Seen.of(roster))
 }
 
 pub fn waiting(child: Kid, room: Planned, gives_up: [Planned] = []) -> ExportCall<Bool> {
-  Details { activity, starts, minutes, .. } = room.details
-  offer = Offer { room_id: room.id, activity, starts, ends: starts + 1m * minutes }
-  Server.waits.start(child.id, Seen.of(offer), gives_up.map(it => copy it.id))
+  Server.waits.start(child.id, room.offer(), gives_up.map(it => copy it.id))
 }
 
 pub fn wait_for(child: Kid, room: Planned, gives_up: [Planned] = []) {
