@@ -1,4 +1,3 @@
-import calls { Seen }
 import server/access_test { Customer }
 import server/request_search
 import server/scenarios { TestClient, anonymous, checkpoint }
@@ -16,7 +15,9 @@ import ./helpers/accounts {
 }
 import ./helpers/friendships { approve, approving }
 import ./helpers/kids { Kid, add_child, describe, kid, profile_now, remove_child }
-import ./helpers/playrooms { Planned, castle, open_room, replan, sign_up, taking_out, wait_for }
+import ./helpers/playrooms {
+  Planned, cancel_room, castle, open_room, replan, sign_up, taking_out, wait_for,
+}
 
 // This fails if a user can see or change what's another's, or use what's only for staff. It finds
 // each export by itself, and is told what the club is meant to share.
@@ -74,7 +75,7 @@ fn set_up_users(name: Str) -> Customer {
 
   // A title isn't marked with the name, since any family may be told of a place in that room.
   planned = Details { ..castle(), about: "{name}'s room" }
-  clerk.send(Server.hosting.cancel(open_room(clerk, planned).id, Seen.of(0)))
+  cancel_room(clerk, open_room(clerk, planned), 0)
   (room, child) =
     (open_room(clerk, planned), Kid { id: add_child(user, "{name} junior"), guardian: user })
   sign_up(child, room)

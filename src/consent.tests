@@ -9,7 +9,7 @@ import ./main { play }
 import ./state { Description }
 import ./helpers/clubs { Club, sample_club }
 import ./helpers/friendships { agree, answering, approve, approving, known, withdraw }
-import ./helpers/kids { Kid, describe, kid, profile_now }
+import ./helpers/kids { Kid, describe, kid, profile_now, regroup, rename }
 import ./helpers/playrooms { sign_up }
 
 with scenarios, test_tabs
@@ -163,9 +163,9 @@ test "a yes is refused once if the friend has new details, whether or not the sc
 test "the server refuses a yes for an old nickname, but not a no, or a yes for an old animal" {
   play(() => {
     (mia, leo, zoe) = (kid("Ann", "Mia"), kid("Bo", "Leo"), kid("Cy", "Zoe"))
-    describe(leo, Profile { ..profile_now(leo), age_group: :four_to_six })
+    regroup(leo, :four_to_six)
     yes = approving(mia, [zoe.id, leo.id], [:play])
-    describe(leo, Profile { ..profile_now(leo), nickname: "Rex" })
+    rename(leo, "Rex")
     expect mia.guardian.send(yes) fails e
       and e.message == "That child is now Rex, aged 4 to 6. Check that before you say yes."
     expect mia.guardian.send(answering(mia.id, [leo.id], [:play], true)) fails e
@@ -190,7 +190,7 @@ test "a no on the page isn't stopped by a friend's new details" {
     control: Control = if is_withdrawal { :switch } else { :question }
     tab = control.open(club)
     wait(5s)
-    describe(club.ava, Profile { ..profile_now(club.ava), nickname: "Rex" })
+    rename(club.ava, "Rex")
     wait(delay)
     if is_withdrawal {
       control.press(tab)

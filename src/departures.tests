@@ -9,11 +9,13 @@ import ./main { play }
 import ./notices
 import ./people
 import ./rooms
-import ./state { RoomEvent }
-import ./helpers/accounts { bring_back, id_of, invited, new_host, send_away, signed_in }
+import ./helpers/accounts {
+  bring_back, disable, enable, id_of, invited, new_host, send_away, signed_in,
+}
 import ./helpers/clubs { sample_club }
 import ./helpers/friendships { withdraw }
 import ./helpers/kids { Kid, add_child, kid }
+import ./helpers/news { events_for }
 import ./helpers/playrooms { castle, in_march, open_room, sign_up }
 
 with scenarios
@@ -26,8 +28,8 @@ test "a disabled family's children leave the coming rooms, and are hidden until 
   play(() => {
     club = sample_club()
     wait(9h)
-    (admin, ann) = (signed_in("admin"), club.mia.guardian)
-    admin.send(Server.people.set_disabled(id_of(admin, "Bo"), true))
+    ann = club.mia.guardian
+    disable("Bo")
     expect ann.send(Server.rooms.one(club.stories.id)).roster.child_ids == [club.ava.id]
     expect ann.send(Server.rooms.one(club.castle.id)).roster.child_ids.has(club.leo.id)
     expect ann.send(Server.home.family())[0].friends.map(it => copy it.id) == [club.zoe.id]
@@ -36,7 +38,7 @@ test "a disabled family's children leave the coming rooms, and are hidden until 
     withdraw(club.mia, club.leo, [:play, :build, :chat])
     expect listed_for(club.mia) == ["Max", "Zoe", "Ava"]
 
-    admin.send(Server.people.set_disabled(id_of(admin, "Bo"), false))
+    enable("Bo")
     expect listed_for(club.mia) == ["Max", "Leo", "Zoe", "Ava"]
     expect signed_in("Bo").send(Server.notices.mine()).map(it => copy it.room_title)
       == ["Story circle"]
@@ -69,10 +71,6 @@ fn coming_titles(viewer: TestClient) -> List<Text> {
   viewer.send(Server.rooms.coming_up()).map(it => copy it.title)
 }
 
-fn news_for(guardian: TestClient) -> List<(RoomEvent, Text)> {
-  guardian.send(Server.notices.mine()).map(it => (it.event, copy it.room_title))
-}
-
 test "a host who is disabled or made a guardian loses their rooms for good, but not the past ones" {
   is_disabled = each(true, false)
   play(() => {
@@ -86,7 +84,7 @@ test "a host who is disabled or made a guardian loses their rooms for good, but 
     send_away(admin, hana_id, is_disabled)
     expect coming_titles(mia.guardian) == ["Omar's"]
     expect mia.guardian.send(Server.rooms.past()).map(it => copy it.title) == ["Past"]
-    expect news_for(mia.guardian) == [(:canceled, "Running")]
+    expect events_for(mia) == [(:canceled, "Running")]
     sign_up(mia, omars_room)
     bring_back(admin, hana_id)
     expect coming_titles(mia.guardian) == ["Omar's"]
@@ -95,16 +93,15 @@ test "a host who is disabled or made a guardian loses their rooms for good, but 
 
 test "a disabled host is told that their own room was canceled, and of a take-out from another's" {
   play(() => {
-    (admin, (hana, hana_id)) = (signed_in("admin"), invited("Hana", :host))
+    (admin, hana) = (signed_in("admin"), new_host())
     kit = Kid { id: add_child(hana, "Kit"), guardian: hana }
     (hers, his) = (planned("Hana's", 2, "16:00"), planned("Omar's", 3, "16:00"))
     sign_up(kit, open_room(hana, hers))
     sign_up(kit, open_room(new_host("Omar"), his))
-    for is_disabled in [true, false] {
-      admin.send(Server.people.set_disabled(hana_id, is_disabled))
-    }
-
-    expect news_for(signed_in("Hana")) == [(:taken_out, "Omar's"), (:canceled, "Hana's")]
+    disable("Hana")
+    enable("Hana")
+    expect events_for(Kid { ..kit, guardian: signed_in("Hana") })
+      == [(:canceled, "Hana's"), (:taken_out, "Omar's")]
     expect coming_titles(admin) == ["Omar's"]
   })
 }

@@ -1,20 +1,14 @@
 import calls { Edit }
 import tasks
-import test_tabs { BrowserTab, css }
+import test_tabs { css }
 import server/scenarios { becomes_true, wait }
-import ../share/profile { AgeGroup }
 import ./children { Profile }
 import ./main { play }
 import ./helpers/friendships { approve, known, withdraw }
-import ./helpers/kids { Kid, describe, kid, profile_now, remove_child }
+import ./helpers/kids { Kid, describe, kid, profile_now, regroup, remove_child, rename }
+import ./helpers/news { notices_at_home, notices_on }
 
 with scenarios, test_tabs
-
-fn rename(child: Kid, nickname: Str) { describe(child, Profile { ..profile_now(child), nickname }) }
-
-fn regroup(child: Kid, age_group: AgeGroup) {
-  describe(child, Profile { ..profile_now(child), age_group })
-}
 
 // Ann has approved Bo's Leo, 4 to 6, for Mia.
 fn mia_and_leo() -> (Kid, Kid) {
@@ -24,10 +18,6 @@ fn mia_and_leo() -> (Kid, Kid) {
   (mia, leo)
 }
 
-fn news_on(tab: BrowserTab) -> List<Text> { tab.texts(css(".notice p")) }
-
-fn news_for(child: Kid) -> List<Text> { news_on(child.guardian.open_tab("/")) }
-
 test "each other family with a yes standing gets one notice of a new nickname or age group" {
   play(() => {
     (mia, leo) = mia_and_leo()
@@ -36,12 +26,12 @@ test "each other family with a yes standing gets one notice of a new nickname or
     withdraw(zoe, leo, [:chat])
     approve(leo, ava, [:chat])
     describe(leo, Profile { ..profile_now(leo), animal: :owl })
-    expect news_for(mia).is_empty()
+    expect notices_at_home(mia).is_empty()
 
     rename(leo, "Rex")
     regroup(leo, :teen)
-    expect news_for(mia) == ["Bo's Leo, 4 to 6, is now Rex, 13 and up."]
-    for child in [leo, zoe, ava] { expect news_for(child).is_empty() }
+    expect notices_at_home(mia) == ["Bo's Leo, 4 to 6, is now Rex, 13 and up."]
+    for child in [leo, zoe, ava] { expect notices_at_home(child).is_empty() }
     expect known(mia, leo).ours == [:play] and known(ivy, leo).ours == [:chat]
   })
 }
@@ -56,9 +46,9 @@ test "a notice leads to the approvals, and the next one starts from the details 
     expect tab.is_visible("Play with Rex")
     tab.back()
     tab.click("Dismiss the notice about Bo's Rex")
-    expect news_on(tab).is_empty()
+    expect notices_on(tab).is_empty()
     regroup(leo, :teen)
-    expect news_for(mia) == ["Bo's Rex, 4 to 6, is now Rex, 13 and up."]
+    expect notices_at_home(mia) == ["Bo's Rex, 4 to 6, is now Rex, 13 and up."]
   })
 }
 
@@ -68,11 +58,11 @@ test "a notice stays if the child changes again as it's dismissed" {
     (mia, leo) = mia_and_leo()
     rename(leo, "Rex")
     tab = mia.guardian.open_tab("/")
-    expect news_on(tab) == ["Bo's Leo, 4 to 6, is now Rex, 4 to 6."]
+    expect notices_on(tab) == ["Bo's Leo, 4 to 6, is now Rex, 4 to 6."]
     fresh = "Bo's Leo, 4 to 6, is now Max, 4 to 6."
     if has_caught_up {
       rename(leo, "Max")
-      expect becomes_true(10s, () => news_on(tab) == [fresh])
+      expect becomes_true(10s, () => notices_on(tab) == [fresh])
       tab.click(css(".notice button"))
     } else {
       tab.set_network(:late_request(5s))
@@ -81,10 +71,10 @@ test "a notice stays if the child changes again as it's dismissed" {
     }
 
     wait(10s)
-    expect news_on(tab) == [fresh] and news_for(mia) == [fresh]
+    expect notices_on(tab) == [fresh] and notices_at_home(mia) == [fresh]
     tab.set_network(:ok)
     tab.click("Dismiss the notice about Bo's Max")
-    expect news_for(mia).is_empty()
+    expect notices_at_home(mia).is_empty()
   })
 }
 
@@ -92,14 +82,15 @@ test "a guardian can't take a notice back, by changing their child back or remov
   play(() => {
     (mia, leo) = mia_and_leo()
     for nickname in ["Rex", "Leo"] { rename(leo, nickname) }
-    expect news_for(mia) == ["Bo's Leo, 4 to 6, was given other details, and then changed back."]
+    expect notices_at_home(mia)
+      == ["Bo's Leo, 4 to 6, was given other details, and then changed back."]
     withdraw(mia, leo, [:play])
     rename(leo, "Max")
     remove_child(leo)
     tab = mia.guardian.open_tab("/")
-    expect news_on(tab) == ["Bo's Leo, 4 to 6, is now Max, 4 to 6."]
+    expect notices_on(tab) == ["Bo's Leo, 4 to 6, is now Max, 4 to 6."]
     tab.click("Dismiss the notice about Bo's Max")
-    expect news_on(tab).is_empty()
+    expect notices_on(tab).is_empty()
   })
 }
 

@@ -1,7 +1,7 @@
 import server/scenarios { wait }
 import ./main { play }
 import ./helpers/accounts { joined, new_host, signed_in }
-import ./helpers/playrooms { castle, in_march, open_room, replan }
+import ./helpers/playrooms { cancel_room, castle, in_march, open_room, replan }
 
 test "a room starts in the future, and within a year" with scenarios {
   play(() => {
@@ -23,8 +23,7 @@ test "a room can be changed once it has begun, but not once it's over" with scen
     expect hana.send(Server.hosting.details(room.id)) == renamed
     wait(30m)
     expect replan(hana, room, castle()) fails e and e.message == "This room is over."
-    expect hana.send(Server.hosting.cancel(room.id, Seen.of(0))) fails e
-      and e.message == "This room is over."
+    expect cancel_room(hana, room, 0) fails e and e.message == "This room is over."
   })
 }
 
@@ -37,11 +36,10 @@ test "only its host or an admin changes or cancels a room" with scenarios {
     for meddler in [ann, new_host("Hugo")] {
       expect meddler.send(Server.hosting.details(room.id)) fails e and e.kind is :forbidden
       expect meddler.send(Server.hosting.change(room.id, renaming)) fails e and e.kind is :forbidden
-      expect meddler.send(Server.hosting.cancel(room.id, Seen.of(0))) fails e
-        and e.kind is :forbidden
+      expect cancel_room(meddler, room, 0) fails e and e.kind is :forbidden
     }
 
-    signed_in("admin").send(Server.hosting.cancel(room.id, Seen.of(0)))
+    cancel_room(signed_in("admin"), room, 0)
     expect hana.send(Server.hosting.details(room.id)) fails e and e.kind is :not_found
   })
 }

@@ -6,7 +6,7 @@ import ./main { play }
 import ./people
 import ./reset
 import ./helpers/accounts {
-  bring_back, email_of, id_of, invited, mailed_code, send_away, signed_in,
+  bring_back, disable, email_of, enable, id_of, invited, mailed_code, send_away, signed_in,
 }
 
 with scenarios
@@ -68,19 +68,19 @@ test "an admin who is made a host keeps just their invitations of guardians" {
 
 test "an invitation that someone else has sent again is theirs" {
   play(() => {
-    Invited { admin, omar_id, quinn_code, .. } = invited_by_omar()
+    Invited { quinn_code, .. } = invited_by_omar()
     from_hana = invite(invited("Hana", :host).0, "Quinn", :guardian)
-    admin.send(Server.people.set_disabled(omar_id, true))
+    disable("Omar")
     expect not link_works(quinn_code) and link_works(from_hana)
   })
 }
 
 test "an invitation that's disabled or has expired goes too, and doesn't hold up the admin" {
   play(() => {
-    Invited { admin, omar_id, .. } = invited_by_omar()
-    admin.send(Server.people.set_disabled(id_of(admin, "Pat"), true))
+    Invited { admin, .. } = invited_by_omar()
+    disable("Pat")
     wait(24h * 8)
-    admin.send(Server.people.set_disabled(omar_id, true))
+    disable("Omar")
     expect names_listed(admin) == ["Club admin", "Omar", "Ray"]
   })
 }
@@ -215,7 +215,7 @@ fn send(
       admin.send(Server.people.set_role(id_of(admin, sender.name), level.role()))
     :disable_or_enable(sender) => {
       is_back = model.is_disabled[Int(sender)]
-      admin.send(Server.people.set_disabled(id_of(admin, sender.name), not is_back))
+      if is_back { enable(sender.name) } else { disable(sender.name) }
       if is_back { senders[Int(sender)] = signed_in(sender.name) }
     }
     :set_guest_role(guest, level) => if model.guests[Int(guest)] is not none {

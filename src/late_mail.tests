@@ -1,18 +1,16 @@
 // Mail about a place, when it can't go out at once.
-import calls { Seen }
 import server/scenarios { Checkpoint, checkpoint, power_loss, set_peer, start, wait }
-import ./children { Profile }
 import ./hosting { Details }
 import ./main { play }
 import ./notices
 import ./sign_ups
-import ./helpers/accounts { set_disabled }
+import ./helpers/accounts { disable }
 import ./helpers/clubs { Families, about_mia_in, full_karts, karts_directions }
 import ./helpers/friendships { withdraw }
-import ./helpers/kids { describe, profile_now, remove_child }
-import ./helpers/news { mailed, mailed_in_a_minute, news_for, only_mail_to }
+import ./helpers/kids { remove_child, rename }
+import ./helpers/news { events_for, mailed, mailed_in_a_minute, only_mail_to }
 import ./helpers/playrooms {
-  Planned, in_march, leave, replan, sign_up, taking_out, tomorrow, wait_for,
+  Planned, cancel_room, in_march, leave_room, replan, sign_up, taking_out, tomorrow, wait_for,
 }
 
 with scenarios
@@ -24,7 +22,7 @@ fn held_up() -> (Families, Planned, Checkpoint) {
   (club, karts, since) = full_karts()
   wait_for(club.mia, karts)
   set_peer("smtp", :down)
-  leave(club.leo, karts)
+  leave_room(club.leo, karts)
   wait(5s)
   (club, karts, since)
 }
@@ -41,9 +39,9 @@ test "a place is given at once in an outage, and its mail outlasts a restart" {
     wait_for(club.mia, karts)
     set_peer("smtp", each(:down, :stall, :drop, :status(421), :status(550)))
     asked_at = Clock.now()
-    leave(club.leo, karts)
+    leave_room(club.leo, karts)
     expect Clock.now() - asked_at < 1s
-    expect club.inside(karts) == ["Zoe", "Mia"] and news_for(club.mia) == [(:got_place, "Karts")]
+    expect club.inside(karts) == ["Zoe", "Mia"] and events_for(club.mia) == [(:got_place, "Karts")]
     wait(5s)
     power_loss()
     start([])
@@ -86,8 +84,8 @@ test "a server that can't send mail gives places as before, and mails them once 
     (club, karts, since) = full_karts()
     wait_for(club.mia, karts)
     start(["MAIL_FROM="])
-    leave(club.leo, karts)
-    expect club.inside(karts) == ["Zoe", "Mia"] and news_for(club.mia) == [(:got_place, "Karts")]
+    leave_room(club.leo, karts)
+    expect club.inside(karts) == ["Zoe", "Mia"] and events_for(club.mia) == [(:got_place, "Karts")]
     expect mailed_in_a_minute(since) == []
     start(["MAIL_FROM=app@example.com"])
     expect mailed_in_a_minute(since) == for_ann
@@ -97,7 +95,7 @@ test "a server that can't send mail gives places as before, and mails them once 
 test "a late mail describes the child and the room as they are by then" {
   play(() => {
     (club, karts, since) = held_up()
-    describe(club.mia, Profile { ..profile_now(club.mia), nickname: "Mimi" })
+    rename(club.mia, "Mimi")
     replan(club.host, karts, Details { ..tomorrow("Rally", "18:00"), directions: "Gate 9" })
     expect mailed_once_back(since) == ["ann: Mimi has a place in Rally"]
     expect only_mail_to("ann", since).contains("18:00 to 19:00 UTC\n\nDirections:\nGate 9\n")
@@ -118,14 +116,14 @@ test "nobody is mailed about a place that has gone, or once they're disabled" {
   play(() => {
     (club, karts, since) = held_up()
     match each(0..6) {
-      0 => leave(club.mia, karts)
+      0 => leave_room(club.mia, karts)
       1 => club.host.send(taking_out(club.mia, karts, [club.zoe, club.mia]))
-      2 => club.host.send(Server.hosting.cancel(karts.id, Seen.of(2)))
+      2 => cancel_room(club.host, karts, 2)
       3 => remove_child(club.mia)
-      4 => set_disabled("Ann", true)
+      4 => disable("Ann")
       else => {
         wait(32h)  // Mia stays on the list of a room that's over.
-        set_disabled("Ann", true)
+        disable("Ann")
       }
     }
 
@@ -148,9 +146,9 @@ test "a place that's lost and then got again brings one mail" {
   play(() => {
     (club, karts, since) = held_up()
     wait_for(club.ava, karts)
-    leave(club.mia, karts)
+    leave_room(club.mia, karts)
     wait_for(club.mia, karts)
-    leave(club.ava, karts)
+    leave_room(club.ava, karts)
     expect mailed_once_back(since) == for_ann
   })
 }
@@ -163,21 +161,21 @@ test "a child who is moved twice before a mail goes out gets one, which names bo
     songs = club.room(tomorrow("Songs", "16:30"), [club.ava, club.kit])
 
     // She has to be in Karts to choose to give it up, and the choice stands once she has left it.
-    leave(club.leo, karts)
+    leave_room(club.leo, karts)
     sign_up(club.mia, karts)
     wait_for(club.mia, songs, gives_up: [karts])
-    leave(club.mia, karts)
+    leave_room(club.mia, karts)
     sign_up(club.leo, karts)
     sign_up(club.mia, castle)
     wait_for(club.mia, karts, gives_up: [castle])
     if is_one_save {
       replan(club.host, castle, Details { ..castle.details, minutes: 90 })  // into Songs
-      leave(club.kit, songs)
-      leave(club.leo, karts)
+      leave_room(club.kit, songs)
+      leave_room(club.leo, karts)
     } else {
       set_peer("smtp", :down)
-      leave(club.leo, karts)
-      leave(club.kit, songs)
+      leave_room(club.leo, karts)
+      leave_room(club.kit, songs)
     }
 
     expect mailed_once_back(since) == ["ann: Mia has a place in Songs"]
@@ -191,13 +189,13 @@ test "a late mail names a room that was given up, unless the child is back in it
     castle = club.room(tomorrow("Castle", "15:30"), [club.mia])
     wait_for(club.mia, karts, gives_up: [castle])
     set_peer("smtp", :down)
-    leave(club.leo, karts)
+    leave_room(club.leo, karts)
     is_back = each(true, false)
     if is_back {
       replan(club.host, castle, tomorrow("Castle", "14:00"))
       sign_up(club.mia, Planned { ..castle, details: tomorrow("Castle", "14:00") })
     } else {
-      club.host.send(Server.hosting.cancel(castle.id, Seen.of(0)))
+      cancel_room(club.host, castle, 0)
     }
 
     expect mailed_once_back(since) == for_ann

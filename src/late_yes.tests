@@ -3,12 +3,11 @@ import tasks
 import test_tabs { BrowserTab }
 import server/scenarios { kill, start, wait }
 import ../share/activity { Activity }
-import ./children { Profile }
 import ./consent { Control }
 import ./main { play }
 import ./helpers/clubs { sample_club }
 import ./helpers/friendships { approve, approving, known, withdraw }
-import ./helpers/kids { describe, kid, profile_now }
+import ./helpers/kids { kid, regroup }
 import ./helpers/news { is_told, warnings }
 
 with scenarios, test_tabs
@@ -186,7 +185,7 @@ test "a refusal doesn't excuse a later change to the switch" {
     (mia, ava) = (kid("Ann", "Mia"), kid("Di", "Ava"))
     tab = mia.guardian.open_tab("/approvals")
     while_offline(tab, () => tab.click("Chat with Ava"), () => withdraw(mia, ava, [:chat]))
-    describe(ava, Profile { ..profile_now(ava), age_group: :teen })
+    regroup(ava, :teen)
     wait(5s)
     tab.click("Chat with Ava")
     expect known(mia, ava).ours == [] and is_told(tab, "changed")

@@ -11,17 +11,18 @@ import ./friend_notices
 import ./hosting { Details }
 import ./main { play }
 import ./notices
-import ./people
 import ./prospects { Fit, Prospect }
 import ./rooms { Link, RoomInFull, Stage }
-import ./sign_ups
 import ./state { Description, RoomEvent }
 import ./waits
-import ./helpers/accounts { bring_back, email_of, id_of, new_host, send_away, signed_in }
+import ./helpers/accounts {
+  bring_back, disable, email_of, enable, id_of, new_host, send_away, signed_in,
+}
 import ./helpers/friendships { agree, answering }
 import ./helpers/kids { Kid, add_child, describe, kid, remove_child }
 import ./helpers/playrooms {
-  Planned, castle, in_march, leave, open_room, replan, sign_up, taking_out, waiting,
+  Planned, cancel_room, castle, in_march, leave_room, open_room, replan, sign_up, taking_out,
+  waiting,
 }
 
 type Who = Int where 0 <= it <= 3
@@ -435,17 +436,15 @@ fn Club.send(edit self, step: Step, model: Model) {
     :half_hour => wait(30m)
     :replan(which, change) =>
       replan(@host, @planned(model, which), details_of(changed(model.rooms[which], change)))
-    :leave(child, which) =>
-      @kids[child].guardian.send(Server.sign_ups.leave(@room_ids[which], @kids[child].id))
+    :leave(child, which) => leave_room(@kids[child], @planned(model, which))
     :take_out(child, which) => {
       room = model.rooms[which]
       inside = room.inside.map(it => copy @kids[it])
       @host.send(taking_out(@kids[child], @planned(model, which), inside, model.is_paused(room)))
     }
     :disable_or_enable(family) => {
-      is_back = model.disabled.has(family)
-      @admin.send(Server.people.set_disabled(id_of(@admin, guardians[family]), not is_back))
-      if not is_back { return }
+      if not model.disabled.has(family) { return disable(guardians[family]) }
+      enable(guardians[family])
       guardian = signed_in(guardians[family])
       for child in 0..=3 {
         if family_of(child) == family { @kids[child].guardian = guardian }
@@ -476,8 +475,7 @@ fn Club.send(edit self, step: Step, model: Model) {
     :stop_waiting(child, which) => {
       _ = @kids[child].guardian.send(Server.waits.stop(@room_ids[which], @kids[child].id))
     }
-    :cancel(which) =>
-      @host.send(Server.hosting.cancel(@room_ids[which], Seen.of(model.rooms[which].inside.size)))
+    :cancel(which) => cancel_room(@host, @planned(model, which), model.rooms[which].inside.size)
     :restart => {
       kill()
       start([])

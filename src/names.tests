@@ -1,12 +1,11 @@
 import test_tabs { css }
 import server/scenarios { anonymous }
 import ./account
-import ./children { Profile }
 import ./hosting { Details }
 import ./main { play }
 import ./people
 import ./helpers/accounts { new_host, newcomer, signed_in }
-import ./helpers/kids { Kid, describe, kid, profile_now }
+import ./helpers/kids { Kid, kid, rename }
 import ./helpers/playrooms { castle, open_room, replan }
 
 with scenarios
@@ -53,7 +52,7 @@ type Route = add_child | rename_child | create_account | invite | let_in | set_u
 fn give_name(route: Route, child: Kid, name: Str) {
   match route {
     :add_child => _ = child.sibling(name)
-    :rename_child => describe(child, Profile { ..profile_now(child), nickname: name })
+    :rename_child => rename(child, name)
     :create_account =>
       anonymous().send(Server.account.join(name, "new@example.com", "a-password", none))
     :let_in => {

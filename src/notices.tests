@@ -1,14 +1,15 @@
-import calls { Seen }
 import test_tabs { css }
 import server/scenarios
 import ./hosting { Details }
 import ./main { play }
-import ./sign_ups
 import ./helpers/accounts { new_host }
 import ./helpers/clubs { sample_club }
 import ./helpers/friendships { agree }
 import ./helpers/kids { Kid, add_child, kid }
-import ./helpers/playrooms { castle, open_room, replan, sign_up, taking_out }
+import ./helpers/news { notices_on }
+import ./helpers/playrooms {
+  cancel_room, castle, leave_room, open_room, replan, sign_up, taking_out,
+}
 
 with scenarios, test_tabs
 
@@ -19,11 +20,11 @@ test "a family is told when their child's room is moved or canceled, or their ch
     replan(club.host, club.castle, Details { ..planned, places: 9 })
     replan(club.host, club.castle, Details { ..planned, starts: planned.starts + 1h })
     club.host.send(taking_out(club.leo, club.castle, [club.mia, club.leo, club.zoe]))
-    club.host.send(Server.hosting.cancel(club.stories.id, Seen.of(2)))
-    club.zoe.guardian.send(Server.sign_ups.leave(club.karts.id, club.zoe.id))
+    cancel_room(club.host, club.stories, 2)
+    leave_room(club.zoe, club.karts)
 
     tab = club.leo.guardian.open_tab("/")
-    expect tab.texts(css(".notice p")) == [
+    expect notices_on(tab) == [
       "Hana canceled Story circle, which Leo was signed up for.",
       "Hana took Leo out of Castle builders.",
       "Hana changed the time of Castle builders. Leo is still signed up.",
@@ -37,7 +38,7 @@ test "a family is told when their child's room is moved or canceled, or their ch
 test "nobody dismisses another family's notice" {
   play(() => {
     club = sample_club()
-    club.host.send(Server.hosting.cancel(club.karts.id, Seen.of(2)))
+    cancel_room(club.host, club.karts, 2)
     id = copy club.zoe.guardian.send(Server.notices.mine())[0].id
     club.host.send(Server.notices.dismiss(id))
     expect club.zoe.guardian.send(Server.notices.mine()).size == 1

@@ -1,7 +1,6 @@
 // A club that was saved before titles were checked, and before noes and senders were recorded.
 // The admin's Mia and Max may play and build, and there's a no to chatting. Omar, another admin,
 // has invited Pat. There are two empty rooms, and one's title has a line break.
-import calls { Seen }
 import test_tabs { css }
 import server/scenarios { TestClient, anonymous, checkpoint }
 import ./children
@@ -10,11 +9,11 @@ import ./main { play }
 import ./people
 import ./reset
 import ./rooms
-import ./helpers/accounts { email_of, invited, mailed_code, signed_in }
+import ./helpers/accounts { disable, email_of, invited, mailed_code, signed_in }
 import ./helpers/friendships { agree, approve, approving, known, withdraw }
 import ./helpers/kids { Kid, kid }
 import ./helpers/news { mailed_in_a_minute }
-import ./helpers/playrooms { Planned, in_march, leave, replan, sign_up, wait_for }
+import ./helpers/playrooms { Planned, cancel_room, in_march, leave_room, replan, sign_up, wait_for }
 
 with scenarios
 
@@ -55,7 +54,7 @@ test "a room whose old title has an override can still be joined, moved and canc
     tab.click("Save")
     expect tab.texts(css(".roster b")) == ["Leo"]
     expect old_room(admin, "Karts\u{202E}").details.starts == in_march(3, "16:00")
-    admin.send(Server.hosting.cancel(karts.id, Seen.of(1)))
+    cancel_room(admin, karts, 1)
     expect admin.send(Server.rooms.coming_up()).size == 1
   })
 }
@@ -68,7 +67,7 @@ test "a mail arrives, with no added header, for an old title that has a line bre
     for child in [leo, zoe] { sign_up(child, room) }
     wait_for(ava, room)
     since = checkpoint()
-    leave(leo, room)
+    leave_room(leo, room)
     expect mailed_in_a_minute(since) == ["di: Ava has a place in Gøy Bcc: bo@example.com"]
   })
 }
@@ -81,7 +80,7 @@ test "an old invitation outlasts its sender, until someone sends it again" {
     }
 
     for person in admin.send(Server.people.list()) {
-      if person.name is "Omar" | "Hana" { admin.send(Server.people.set_disabled(person.id, true)) }
+      if person.name is "Omar" | "Hana" { disable(person.name) }
     }
 
     expect admin.send(Server.people.list()).any(it => it.name == "Pat" and it.is_invited)

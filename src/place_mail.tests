@@ -10,8 +10,8 @@ import ./sign_ups
 import ./helpers/accounts { signed_in }
 import ./helpers/clubs { about_mia_in, full_karts, karts_directions }
 import ./helpers/friendships { agree }
-import ./helpers/news { mailed_in_a_minute, news_for, only_mail_to }
-import ./helpers/playrooms { leave, replan, sign_up, tomorrow, wait_for, waiting }
+import ./helpers/news { events_for, mailed_in_a_minute, only_mail_to }
+import ./helpers/playrooms { cancel_room, leave_room, replan, sign_up, tomorrow, wait_for, waiting }
 
 with scenarios
 
@@ -20,10 +20,10 @@ test "only the guardian is mailed, with a link to where they can give the place 
   play(() => {
     (club, karts, since) = full_karts()
     for child in [club.mia, club.ava] { wait_for(child, karts) }
-    leave(club.leo, karts)
+    leave_room(club.leo, karts)
     expect mailed_in_a_minute(since) == ["ann: Mia has a place in Karts"]
     text = only_mail_to("ann", since)
-    expect text == about_mia_in(karts) and news_for(club.mia) == [(:got_place, "Karts")]
+    expect text == about_mia_in(karts) and events_for(club.mia) == [(:got_place, "Karts")]
     expect since.places_reached(karts_directions) == [:mail("ann@example.com")]
 
     tab = club.mia.guardian.open_tab(text.trim().cut_text("https://app.example").1 else never)
@@ -40,7 +40,7 @@ test "a mail names the room that was given up, whose place brings a mail too" {
     ])
     wait_for(club.ava, castle)
     wait_for(club.mia, karts, gives_up: [castle])
-    leave(club.leo, karts)
+    leave_room(club.leo, karts)
     expect mailed_in_a_minute(since)
       == ["ann: Mia has a place in Karts", "di: Ava has a place in Castle"]
     expect only_mail_to("ann", since).contains("Mia gave up Castle for it")
@@ -67,7 +67,7 @@ test "a brother and a sister get a mail each" {
 test "a sign-up by hand, a move and a cancellation bring no mail" {
   play(() => {
     (club, karts, since) = full_karts()
-    leave(club.leo, karts)
+    leave_room(club.leo, karts)
     if each(true, false) {
       sign_up(club.mia, karts)
     } else {
@@ -78,7 +78,7 @@ test "a sign-up by hand, a move and a cancellation bring no mail" {
     expect mailed_in_a_minute(since) == []
     replan(club.host, karts, tomorrow("Karts", "18:00"))
     expect mailed_in_a_minute(since) == []
-    club.host.send(Server.hosting.cancel(karts.id, Seen.of(2)))
+    cancel_room(club.host, karts, 2)
     expect mailed_in_a_minute(since) == []
   })
 }
@@ -88,7 +88,7 @@ test "a room with no directions has no heading for them" {
     (club, karts, since) = full_karts()
     replan(club.host, karts, Details { ..karts.details, directions: "" })
     wait_for(club.mia, karts)
-    leave(club.leo, karts)
+    leave_room(club.leo, karts)
     wait(1m)
     expect only_mail_to("ann", since)
       == about_mia_in(karts).replace("Directions:\n{karts_directions}\n\n", "")
@@ -102,7 +102,7 @@ test "a mail arrives whole, whatever the host typed" {
     replan(club.host, karts, Details { ..karts.details, title: "Gøy", directions })
 
     wait_for(club.mia, karts)
-    leave(club.leo, karts)
+    leave_room(club.leo, karts)
     expect mailed_in_a_minute(since) == ["ann: Mia has a place in Gøy"]
     text = only_mail_to("ann", since)
     expect text.contains("Gå inn\n.\nMAIL") and text.contains("{"🦊".repeat(400)} end")
@@ -114,7 +114,7 @@ test "places that are freed at the same moment bring one mail each" {
     (club, karts, since) = full_karts()
     for child in [club.mia, club.ava, club.kit] { wait_for(child, karts) }
     simulate(only: [], () => {
-      _ = tasks.map_index(2, i => leave([club.leo, club.zoe][i], karts))
+      _ = tasks.map_index(2, i => leave_room([club.leo, club.zoe][i], karts))
       wait(5s)
     })
 
@@ -133,7 +133,7 @@ test "times are in the club's zone, with its summer time" {
     (club, karts, since) = full_karts()
     wait_for(club.mia, karts)
     replan(club.host, karts, Details { ..karts.details, starts: time.parse(starts) else never })
-    leave(club.leo, karts)
+    leave_room(club.leo, karts)
     wait(1m)
     expect only_mail_to("ann", since).contains(expected)
   })

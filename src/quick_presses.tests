@@ -3,14 +3,13 @@
 import test_tabs { BrowserTab, css }
 import server/scenarios { wait }
 import ../share/activity { Activity }
-import ./children { Profile }
 import ./friend_notices
 import ./hosting { Details }
 import ./main { play }
 import ./rooms
 import ./helpers/clubs { Club, sample_club }
 import ./helpers/friendships { agree, approve, known, withdraw }
-import ./helpers/kids { describe, kid, profile_now }
+import ./helpers/kids { kid, regroup, rename }
 import ./helpers/news { is_told, warnings }
 import ./helpers/playrooms { replan }
 
@@ -51,11 +50,7 @@ test "nor does it approve a question that has just grown, or a friend's new age"
     for friend in [leo, ava] { approve(friend, mia, [:build]) }
     tab = mia.guardian.open_tab("/")
     press_slowly(tab, "Not for Mia and Leo", () => {
-      if is_new_age {
-        describe(ava, Profile { ..profile_now(ava), age_group: :teen })
-      } else {
-        approve(ava, mia, [:chat])
-      }
+      if is_new_age { regroup(ava, :teen) } else { approve(ava, mia, [:chat]) }
     })
 
     tab.click("Approve Mia and Ava")
@@ -123,8 +118,8 @@ fn Button.is_saved(self, club: Club) -> Bool {
 fn Button.change(self, club: Club) {
   match self {
     :question => approve(club.ava, club.mia, [:play])
-    :notice => describe(club.zoe, Profile { ..profile_now(club.zoe), age_group: :teen })
-    :switch => describe(club.ava, Profile { ..profile_now(club.ava), age_group: :teen })
+    :notice => regroup(club.zoe, :teen)
+    :switch => regroup(club.ava, :teen)
     :sign_up | :wait => {
       room = if self is :wait { club.karts } else { club.empty }
       replan(club.host, room, Details { ..room.details, minutes: 240 })
@@ -138,8 +133,8 @@ fn busy_club() -> Club {
   approve(club.leo, club.max, [:play])
   approve(club.mia, abe, [:play])
   approve(club.mia, club.max, [:play])  // so that both can join a room
-  describe(abe, Profile { ..profile_now(abe), nickname: "Al" })
-  describe(club.zoe, Profile { ..profile_now(club.zoe), nickname: "Zed" })
+  rename(abe, "Al")
+  rename(club.zoe, "Zed")
   club
 }
 
@@ -175,11 +170,7 @@ test "a switch's own save hides neither a friend's new age nor a partner's no" {
     tab = mia.guardian.open_tab("/approvals")
     tab.set_network(:late_reply(1s))
     tab.click("Chat with Leo")
-    if is_new_age {
-      describe(leo, Profile { ..profile_now(leo), age_group: :teen })
-    } else {
-      withdraw(mia, leo, [:chat])
-    }
+    if is_new_age { regroup(leo, :teen) } else { withdraw(mia, leo, [:chat]) }
 
     for is_approved in [false, true] {
       wait(2s)

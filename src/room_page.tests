@@ -2,12 +2,11 @@ import test_tabs { BrowserTab, css }
 import server/scenarios { becomes_true, wait }
 import ./hosting { Details }
 import ./main { play }
-import ./sign_ups
 import ./helpers/accounts { new_host }
 import ./helpers/clubs { sample_club }
 import ./helpers/friendships { agree, known, withdraw }
 import ./helpers/kids { kid }
-import ./helpers/playrooms { castle, open_room, replan, sign_up }
+import ./helpers/playrooms { castle, leave_room, open_room, replan, sign_up }
 
 with scenarios, test_tabs
 
@@ -79,7 +78,7 @@ test "a host who is still deciding when a guardian ends the pause takes nobody o
     withdraw(club.mia, club.leo, [:build])
     tab = club.host.open_tab("/rooms/{club.castle.id}")
     tab.click("Take Leo out as the host")
-    club.mia.guardian.send(Server.sign_ups.leave(club.castle.id, club.mia.id))
+    leave_room(club.mia, club.castle)
     wait(5s)
     tab.click(css("dialog button", text: "Take out"))
     expect inside(tab) == ["Leo", "Zoe"]

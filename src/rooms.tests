@@ -3,11 +3,10 @@
 import server/scenarios { TestClient }
 import ./hosting { Details }
 import ./main { play }
-import ./sign_ups
 import ./helpers/accounts { new_host }
 import ./helpers/friendships { agree, approve, withdraw }
 import ./helpers/kids { Kid, kid }
-import ./helpers/playrooms { Planned, castle, leave, open_room, sign_up, taking_out }
+import ./helpers/playrooms { Planned, castle, leave_room, open_room, sign_up, taking_out }
 
 type Who = Int where 0 <= it <= 3
 type Step = answer(Who, Who, Activity, Bool) | join(Who) | leave(Who) | take_out(Who)
@@ -41,7 +40,7 @@ fn take_step(edit model: Model, step: Step, host: TestClient, room: Planned, kid
       if model.can_join(child) { model.inside.push(child) }
     }
     :leave(child) => {
-      kids[child].guardian.send(Server.sign_ups.leave(room.id, kids[child].id))
+      leave_room(kids[child], room)
       model.inside.retain(it => it != child)
     }
     :take_out(child) => {

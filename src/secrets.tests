@@ -3,7 +3,6 @@
 import calls { Edit, Seen }
 import server/scenarios { anonymous }
 import server/two_worlds
-import ./children { Profile }
 import ./friend_notices
 import ./hosting { Details }
 import ./main { play }
@@ -12,7 +11,7 @@ import ./people
 import ./helpers/accounts { id_of, new_host, newcomer, send_invitation, signed_in }
 import ./helpers/clubs { families }
 import ./helpers/friendships { agree, answering, approve, approving, withdraw }
-import ./helpers/kids { Kid, describe, kid, profile_now }
+import ./helpers/kids { Kid, kid, rename }
 import ./helpers/playrooms {
   Planned, castle, open_room, replan, sign_up, taking_out, wait_for, waiting,
 }
@@ -142,7 +141,7 @@ test "a guardian can't tell who has a notice of their child's new details" {
   two_worlds.run(play, worlds => {
     (mia, leo) = (kid("Ann", "Mia"), kid("Bo", "Leo"))
     _ = room_for(new_host(), [mia, leo])
-    describe(leo, Profile { ..profile_now(leo), nickname: "Rex" })
+    rename(leo, "Rex")
     withdraw(mia, leo, [:build])
     seen = copy mia.guardian.send(Server.friend_notices.mine())[0]
     _ = worlds.secretly(owner: mia.guardian, outsiders: [leo.guardian], () => {

@@ -7,7 +7,8 @@ import ./helpers/accounts { new_host }
 import ./helpers/friendships { agree, approve, withdraw }
 import ./helpers/kids { kid, remove_child }
 import ./helpers/playrooms {
-  Planned, castle, in_march, joining, open_room, replan, sign_up, taking_out,
+  Planned, cancel_room, castle, in_march, joining, leave_room, open_room, replan, sign_up,
+  taking_out,
 }
 
 with scenarios
@@ -74,7 +75,7 @@ test "a pause outlasts a restart, and keeps others out until one of the pair is 
     start([])
     hana.send(taking_out(zoe, room, [mia, leo, zoe], is_paused: true))
     expect sign_up(ava, room) fails e and e.message == "This room is paused, so nobody can join it."
-    leo.guardian.send(Server.sign_ups.leave(room.id, leo.id))
+    leave_room(leo, room)
     sign_up(ava, room)
     expect sign_up(leo, room) fails e and is_unapproved(e)
   })
@@ -87,11 +88,7 @@ test "a host doesn't take out a second child for a pause that has ended" {
     agree([mia, leo], [:build])
     for child in [mia, leo] { sign_up(child, room) }
     withdraw(mia, leo, [:build])
-    if each(true, false) {
-      mia.guardian.send(Server.sign_ups.leave(room.id, mia.id))
-    } else {
-      approve(mia, leo, [:build])
-    }
+    if each(true, false) { leave_room(mia, room) } else { approve(mia, leo, [:build]) }
 
     expect hana.send(taking_out(leo, room, [mia, leo], is_paused: true)) fails e
       and e.message.contains("whether you still need to")
@@ -139,8 +136,7 @@ test "a host can't change the activity, or take away places, from those who are 
       and e.message == "Families have signed up for building, so that can't change."
     expect replan(hana, room, Details { ..castle(), places: 2 }) fails e
       and e.message == "3 children are already signed up."
-    expect hana.send(Server.hosting.cancel(room.id, Seen.of(2))) fails e
-      and e.code == "changed_elsewhere"
+    expect cancel_room(hana, room, 2) fails e and e.code == "changed_elsewhere"
     replan(hana, room, Details { ..castle(), places: 3 })
   })
 }
@@ -183,7 +179,7 @@ test "a child can join late, but nobody joins or leaves a room that's over" {
     wait(1m)
     over = "This room is over."
     expect sign_up(leo, room) fails e and e.message == over
-    expect mia.guardian.send(Server.sign_ups.leave(room.id, mia.id)) fails e and e.message == over
+    expect leave_room(mia, room) fails e and e.message == over
     expect hana.send(taking_out(mia, room, [mia])) fails e and e.message == over
   })
 }

@@ -1,4 +1,3 @@
-import calls { Seen }
 import tasks
 import server/scenarios { power_loss, start, stored_rows, wait }
 import ./hosting { Details }
@@ -8,14 +7,14 @@ import ./people
 import ./rooms
 import ./sign_ups
 import ./state { RoomEvent }
-import ./helpers/accounts { id_of, set_disabled, signed_in }
+import ./helpers/accounts { disable, enable, id_of, signed_in }
 import ./helpers/clubs { Families, families }
 import ./helpers/friendships { agree, approve, withdraw }
 import ./helpers/kids { Kid, add_child, remove_child }
-import ./helpers/news { news_for }
+import ./helpers/news { events_for }
 import ./helpers/playrooms {
-  Planned, in_march, joining, leave, replan, sign_up, taking_out, tomorrow, turns, wait_for,
-  wait_of, waiting,
+  Planned, cancel_room, in_march, joining, leave_room, replan, sign_up, taking_out, tomorrow, turns,
+  wait_for, wait_of, waiting,
 }
 
 with scenarios
@@ -27,24 +26,24 @@ test "waits outlast a move, but not a cancellation or the start of their room" {
     wait_for(club.ava, full[0])
     for room in full { wait_for(club.mia, room) }
     replan(club.host, full[0], Details { ..full[0].details, starts: in_march(3, "08:00") })
-    club.host.send(Server.hosting.cancel(full[1].id, Seen.of(2)))
+    cancel_room(club.host, full[1], 2)
     expect turns([club.ava, club.mia], full[0]) == [1, 2]
     told: List<(RoomEvent, Text)> = [
       (:moved_while_waiting, "Room 1"), (:canceled_while_waiting, "Room 2"),
     ]
-    expect news_for(club.mia) == told
+    expect events_for(club.mia) == told
 
     wait(25h)
     third = full[2]
     if each(true, false) {
-      leave(club.leo, third)
+      leave_room(club.leo, third)
       expect club.mia.guardian.send(Server.rooms.one(third.id)).room.family[0].fit is :can_join(_)
     }
 
     replan(club.host, third, Details { ..third.details, starts: in_march(9, "10:00"), places: 3 })
 
     expect not club.inside(third).has("Mia") and turns([club.mia], third) == [none]
-    expect news_for(club.mia) == told
+    expect events_for(club.mia) == told
   })
 }
 
@@ -54,8 +53,8 @@ test "nobody is told of the cancellation of a room that they had stopped waiting
     karts = club.karts()
     wait_for(club.mia, karts)
     wait(31h)
-    club.host.send(Server.hosting.cancel(karts.id, Seen.of(2)))
-    expect news_for(club.mia) == [] and stored_rows("waits").is_empty()
+    cancel_room(club.host, karts, 2)
+    expect events_for(club.mia) == [] and stored_rows("waits").is_empty()
   })
 }
 
@@ -72,7 +71,7 @@ test "a new activity ends a room's waits, with one notice, even to a host whose 
     replan(club.host, empty, Details { ..tomorrow("Songs", "18:00"), activity: :chat })
     expect club.inside(empty) == [] and club.count_waiting(empty) == 0
     for child in [club.mia, pip] {
-      expect news_for(child) == [(:new_activity_while_waiting, "Stories")]
+      expect events_for(child) == [(:new_activity_while_waiting, "Stories")]
     }
   })
 }
@@ -82,12 +81,12 @@ test "a host who is disabled or made a guardian takes their rooms' waits with th
     (club, admin) = (families(), signed_in("admin"))
     wait_for(club.mia, club.karts())
     if each(true, false) {
-      set_disabled("Hana", true)
+      disable("Hana")
     } else {
       admin.send(Server.people.set_role(id_of(admin, "Hana"), :guardian))
     }
 
-    expect news_for(club.mia) == [(:canceled_while_waiting, "Karts")]
+    expect events_for(club.mia) == [(:canceled_while_waiting, "Karts")]
     expect stored_rows("waits").is_empty()
   })
 }
@@ -98,8 +97,8 @@ test "a wait ends for good when its child is removed, or their family is disable
     karts = club.karts()
     for child in [club.mia, club.ava, club.kit] { wait_for(child, karts) }
     remove_child(club.mia)
-    set_disabled("Di", true)
-    set_disabled("Di", false)
+    disable("Di")
+    enable("Di")
     expect turns([Kid { ..club.ava, guardian: signed_in("Di") }, club.kit], karts) == [none, 1]
     expect stored_rows("waits").size == 1
   })
@@ -113,7 +112,7 @@ test "a freed place goes to the first who is waiting, and not to a sign-up at th
     simulate(only: [], () => {
       _ = tasks.map_index(2, i => {
         if i == 0 {
-          leave(club.leo, karts)
+          leave_room(club.leo, karts)
         } else {
           expect club.kit.guardian.post_call(joining(club.kit, karts))
             .contains("This room is full.")
@@ -137,7 +136,7 @@ test "when two ask as a place is freed, one gets it, and never ahead of an older
     simulate(only: [], () => {
       _ = tasks.map_index(3, i => {
         if i == 2 {
-          leave(club.leo, karts)
+          leave_room(club.leo, karts)
         } else {
           _ = rivals[i].guardian.send(waiting(rivals[i], karts))
         }
@@ -159,7 +158,7 @@ test "a child who lacks a yes keeps their turn, holds up nobody, and gets in onc
     karts = club.karts()
     withdraw(club.zoe, club.mia, [:build])
     for child in [club.mia, club.ava] { wait_for(child, karts) }
-    leave(club.leo, karts)
+    leave_room(club.leo, karts)
     expect club.inside(karts) == ["Zoe", "Ava"]
     expect wait_of(club.mia, karts) is some(held) and held.turn == 1 and held.obstacle == :full
     replan(club.host, karts, Details { ..karts.details, places: 3 })
@@ -206,10 +205,10 @@ test "a clash ends when the other room is left, moved, shortened or canceled" {
       (club.room(tomorrow("Castle", "15:30"), [club.mia]), club.room(tomorrow("Karts"), []))
     wait_for(club.mia, karts)
     match each(0..4) {
-      0 => leave(club.mia, castle)
+      0 => leave_room(club.mia, castle)
       1 => replan(club.host, castle, tomorrow("Castle", "17:00"))
       2 => replan(club.host, castle, Details { ..castle.details, minutes: 30 })
-      else => club.host.send(Server.hosting.cancel(castle.id, Seen.of(1)))
+      else => cancel_room(club.host, castle, 1)
     }
 
     expect club.inside(karts) == ["Mia"]
@@ -224,14 +223,14 @@ test "places are given once all of a change is done, and the club's oldest wait 
     (stories, karts) = (club.room(tomorrow("Stories"), [lia, club.ava]), club.karts())
     wait_for(ben, karts)
     for room in [karts, stories] { wait_for(club.mia, room) }
-    set_disabled("Bo", true)
+    disable("Bo")
     expect club.inside(karts) == ["Zoe", "Mia"] and club.inside(stories) == ["Ava"]
     expect wait_of(club.mia, stories)?.obstacle == :busy("Karts")
-    set_disabled("Bo", false)
+    enable("Bo")
     expect club.count_waiting(karts) == 0
-    leave(club.mia, karts)
+    leave_room(club.mia, karts)
     expect club.inside(karts) == ["Zoe"] and club.inside(stories) == ["Ava", "Mia"]
-    expect news_for(club.mia) == [(:got_place, "Karts"), (:got_place, "Stories")]
+    expect events_for(club.mia) == [(:got_place, "Karts"), (:got_place, "Stories")]
   })
 }
 
@@ -243,7 +242,7 @@ test "whatever fails, a departure and the place that it passes on are saved toge
     _ = simulate(() => club.leo.guardian.post_call(Server.sign_ups.leave(karts.id, club.leo.id)))
     power_loss()
     start([])
-    outcome = (club.inside(karts), club.count_waiting(karts), news_for(club.mia).size)
+    outcome = (club.inside(karts), club.count_waiting(karts), events_for(club.mia).size)
     expect outcome == (["Leo", "Zoe"], 1, 0) or outcome == (["Zoe", "Mia"], 0, 1)
   })
 }
@@ -266,10 +265,10 @@ test "a child leaves their second choice only on getting the place, and it's pas
     wait_for(club.mia, karts, gives_up: [castle])
     expect club.inside(castle) == ["Mia", "Kit"] and would_give_up(club.mia, karts) == ["Castle"]
     expect wait_of(club.mia, karts)?.obstacle == :full
-    leave(club.leo, karts)
+    leave_room(club.leo, karts)
     expect club.inside(karts) == ["Zoe", "Mia"] and club.inside(castle) == ["Kit", "Ava"]
-    expect news_for(club.mia) == [(:gave_up, "Castle"), (:got_place, "Karts")]
-    expect news_for(club.ava) == [(:got_place, "Castle")]
+    expect events_for(club.mia) == [(:gave_up, "Castle"), (:got_place, "Karts")]
+    expect events_for(club.ava) == [(:got_place, "Castle")]
     for child in [club.mia, club.ava] {
       expect child.guardian.send(Server.notices.mine()).all(it => it.by == "")
     }
@@ -282,10 +281,10 @@ test "a room that's kept, or that has begun, keeps a child waiting" {
     (castle, karts) = castle_and_karts(club)
     wait_for(club.mia, karts, gives_up: [castle])
     if each(true, false) { wait_for(club.mia, karts) } else { wait(30h + 40m) }
-    leave(club.leo, karts)
+    leave_room(club.leo, karts)
     expect club.inside(karts) == ["Zoe"] and club.inside(castle) == ["Mia", "Kit"]
     expect wait_of(club.mia, karts)?.obstacle == :busy("Castle")
-    expect would_give_up(club.mia, karts) == [] and news_for(club.ava) == []
+    expect would_give_up(club.mia, karts) == [] and events_for(club.ava) == []
   })
 }
 
@@ -294,7 +293,7 @@ test "choosing again to give a room up takes a free place at once" {
     club = families()
     (castle, karts) = castle_and_karts(club)
     wait_for(club.mia, karts)
-    leave(club.leo, karts)
+    leave_room(club.leo, karts)
     expect club.mia.guardian.send(waiting(club.mia, karts, gives_up: [castle]))
     expect club.inside(karts) == ["Zoe", "Mia"] and club.inside(castle) == ["Kit", "Ava"]
   })
@@ -307,11 +306,11 @@ test "a child gives up only the rooms that were chosen, and that still overlap" 
     songs = club.room(tomorrow("Songs", "16:30"), [])
     wait_for(club.mia, karts, gives_up: [castle, songs])  // She isn't in Songs yet.
     sign_up(club.mia, songs)
-    leave(club.leo, karts)
+    leave_room(club.leo, karts)
     expect wait_of(club.mia, karts)?.obstacle == :busy("Songs")
     replan(club.host, castle, tomorrow("Castle", "15:00"))
     expect would_give_up(club.mia, karts) == []
-    leave(club.mia, songs)
+    leave_room(club.mia, songs)
     expect club.inside(karts) == ["Zoe", "Mia"] and club.inside(castle) == ["Mia", "Kit"]
   })
 }

@@ -1,13 +1,12 @@
-import calls { Seen }
 import test_tabs { BrowserTab, css }
 import server/scenarios { becomes_true, wait }
 import ./hosting { Details }
 import ./main { play }
-import ./sign_ups
 import ./helpers/accounts { signed_in }
 import ./helpers/clubs { families }
 import ./helpers/friendships { withdraw }
-import ./helpers/playrooms { replan, sign_up, tomorrow, turns, wait_for }
+import ./helpers/news { notices_at_home, notices_on }
+import ./helpers/playrooms { cancel_room, leave_room, replan, sign_up, tomorrow, turns, wait_for }
 
 with scenarios, test_tabs
 
@@ -15,7 +14,6 @@ const wait_for_karts = "Put Mia on the waiting list for Karts"
 
 fn standing(tab: BrowserTab) -> List<Text> { tab.texts(css(".prospect > p")) }
 fn waits_at_home(tab: BrowserTab) -> List<Text> { tab.texts(css(".waits a, .waits div > p")) }
-fn news_on(tab: BrowserTab) -> List<Text> { tab.texts(css(".notice p")) }
 
 test "a guardian waits from the list or the room, sees their turn, and is told of the place" {
   play(() => {
@@ -37,10 +35,10 @@ test "a guardian waits from the list or the room, sees their turn, and is told o
     }
 
     expect club.host.open_tab("/").is_visible("2 waiting")
-    club.leo.guardian.send(Server.sign_ups.leave(karts.id, club.leo.id))
+    leave_room(club.leo, karts)
     expect becomes_true(5s, () => waits_at_home(di)[1].starts_with("Ava is number 1 "))
     ann.visit("/")
-    expect news_on(ann) == ["Mia got a place in Karts from its waiting list."]
+    expect notices_on(ann) == ["Mia got a place in Karts from its waiting list."]
     expect waits_at_home(ann) == []
     ann.visit(address)
     expect ann.is_visible("The password is drawbridge")
@@ -90,9 +88,9 @@ test "a guardian is shown the other rooms at that time, chooses, and can choose 
       "Mia is number 1 on the waiting list. The room is full. Mia would give up Castle and Songs for it.",
     ]
 
-    club.leo.guardian.send(Server.sign_ups.leave(karts.id, club.leo.id))
-    expect becomes_true(5s, () => news_on(tab).size == 3)
-    expect news_on(tab) == [
+    leave_room(club.leo, karts)
+    expect becomes_true(5s, () => notices_on(tab).size == 3)
+    expect notices_on(tab) == [
       "Mia got a place in Karts from its waiting list.",
       "Mia gave up Songs for a place from a waiting list, as you chose.",
       "Mia gave up Castle for a place from a waiting list, as you chose.",
@@ -161,9 +159,7 @@ test "a guardian stops a wait, and is told if the place came first" {
     tab = club.mia.guardian.open_tab("/")
     tab.click("Stop Mia waiting for Karts")
     is_late = each(false, true)
-    if is_late {
-      club.leo.guardian.send(Server.sign_ups.leave(karts.id, club.leo.id))
-    }
+    if is_late { leave_room(club.leo, karts) }
 
     tab.click("Take off the list")
     expect waits_at_home(tab) == [] and club.count_waiting(karts) == 0
@@ -179,9 +175,9 @@ test "a family is told when a room that they wait for is moved, canceled or give
       (club.karts(), club.room(tomorrow("Songs"), []), club.room(tomorrow("Chess"), []))
     for room in [karts, songs, chess] { wait_for(club.mia, room) }
     replan(club.host, karts, tomorrow("Karts", "18:00"))
-    club.host.send(Server.hosting.cancel(songs.id, Seen.of(0)))
+    cancel_room(club.host, songs, 0)
     replan(club.host, chess, Details { ..chess.details, activity: :play })
-    expect news_on(club.mia.guardian.open_tab("/")) == [
+    expect notices_at_home(club.mia) == [
       "Hana changed the activity of Chess, so Mia is no longer waiting for it.",
       "Hana canceled Songs, which Mia was waiting for.",
       "Hana changed the time of Karts. Mia kept their turn on its waiting list.",
@@ -196,7 +192,7 @@ test "a guardian is told if their child got the place at once" {
     karts = club.karts()
     if has_clash { _ = club.room(tomorrow("Castle"), [club.mia]) }
     tab = club.mia.guardian.open_tab("/rooms/{karts.id}")
-    club.leo.guardian.send(Server.sign_ups.leave(karts.id, club.leo.id))
+    leave_room(club.leo, karts)
     tab.click(wait_for_karts)
     if has_clash { tab.click("Wait, and give it up") }
     expect tab.is_visible("Mia is signed up for Karts.") and standing(tab) == ["Mia is signed up."]

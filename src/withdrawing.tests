@@ -1,18 +1,14 @@
 // A guardian is asked before a withdrawal pauses a room. The club goes on changing while they read.
-import calls { Seen }
 import test_tabs { BrowserTab, css }
 import server/scenarios { stored_rows, wait }
-import ./children { Profile }
 import ./hosting { Details }
 import ./main { play }
-import ./people
 import ./rooms
-import ./sign_ups
-import ./helpers/accounts { id_of, new_host, signed_in }
+import ./helpers/accounts { disable, new_host, signed_in }
 import ./helpers/friendships { agree, approve, known, withdraw }
-import ./helpers/kids { Kid, describe, kid, profile_now, remove_child }
+import ./helpers/kids { Kid, kid, regroup, remove_child, rename }
 import ./helpers/news { warnings }
-import ./helpers/playrooms { Planned, castle, open_room, sign_up }
+import ./helpers/playrooms { Planned, cancel_room, castle, leave_room, open_room, sign_up }
 
 with scenarios, test_tabs
 
@@ -72,16 +68,16 @@ type Change =
 fn Scene.make(self, change: Change) {
   admin = signed_in("admin")
   match change {
-    :rename_leo => describe(@leo, Profile { ..profile_now(@leo), nickname: "Rex" })
+    :rename_leo => rename(@leo, "Rex")
     :yes_to_chat => approve(@leo, @mia, [:chat])
     :add_ben => _ = @zoe.sibling("Ben")
-    :new_age => describe(@leo, Profile { ..profile_now(@leo), age_group: :teen })
+    :new_age => regroup(@leo, :teen)
     :no_to_building => withdraw(@leo, @mia, [:build])
-    :leo_leaves => @leo.guardian.send(Server.sign_ups.leave(@karts.id, @leo.id))
+    :leo_leaves => leave_room(@leo, @karts)
     :remove_leo => remove_child(@leo)
-    :disable_bo => admin.send(Server.people.set_disabled(id_of(admin, "Bo"), true))
-    :cancel_karts => admin.send(Server.hosting.cancel(@karts.id, Seen.of(2)))
-    :rename_mia => describe(@mia, Profile { ..profile_now(@mia), nickname: "Mimi" })
+    :disable_bo => disable("Bo")
+    :cancel_karts => cancel_room(admin, @karts, 2)
+    :rename_mia => rename(@mia, "Mimi")
     :add_max => _ = @mia.sibling("Max")
     :withdraw_first => withdraw(@mia, @leo, [:build])
   }

@@ -94,7 +94,11 @@ pub fn id_of(staff: TestClient, name: Str) -> Text {
 
 pub fn new_host(name: Str = "Hana") -> TestClient { invited(name, :host).0 }
 
-pub fn set_disabled(name: Str, is_disabled: Bool) {
+pub fn disable(name: Str) { set_disabled(name, true) }
+
+pub fn enable(name: Str) { set_disabled(name, false) }
+
+fn set_disabled(name: Str, is_disabled: Bool) {
   admin = signed_in("admin")
   admin.send(Server.people.set_disabled(id_of(admin, name), is_disabled))
 }

@@ -1,7 +1,7 @@
 // The children in a scene.
 import calls { Edit, Seen }
 import server/scenarios { TestClient }
-import ../../share/profile { Animal }
+import ../../share/profile { AgeGroup, Animal }
 import ../children { Profile }
 import ../state { Nickname }
 import ./accounts { joined }
@@ -29,6 +29,14 @@ pub fn profile_now(child: Kid) -> Profile {
 
 pub fn describe(child: Kid, profile: Profile) {
   _ = child.guardian.send(Server.children.change(child.id, Edit.of(profile_now(child), profile)))
+}
+
+pub fn rename(child: Kid, nickname: Str) {
+  describe(child, Profile { ..profile_now(child), nickname })
+}
+
+pub fn regroup(child: Kid, age_group: AgeGroup) {
+  describe(child, Profile { ..profile_now(child), age_group })
 }
 
 pub fn remove_child(child: Kid) {

@@ -5,10 +5,15 @@ import ../notices
 import ../state { RoomEvent }
 import ./kids { Kid }
 
-// The oldest is first.
-pub fn news_for(child: Kid) -> List<(RoomEvent, Text)> {
+// What the child's family has been told about rooms, with each room's title. The oldest is first.
+pub fn events_for(child: Kid) -> List<(RoomEvent, Text)> {
   child.guardian.send(Server.notices.mine()).reversed().map(it => (it.event, copy it.room_title))
 }
+
+// The words of every notice on a screen, in its order.
+pub fn notices_on(tab: BrowserTab) -> List<Text> { tab.texts(css(".notice p")) }
+
+pub fn notices_at_home(child: Kid) -> List<Text> { notices_on(child.guardian.open_tab("/")) }
 
 pub fn warnings(tab: BrowserTab) -> List<Text> {
   tab.texts(css("[role=alert]")).filter(it => not it.is_blank())

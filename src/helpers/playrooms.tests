@@ -50,13 +50,17 @@ pub fn replan(host: TestClient, room: Planned, details: Details) {
   _ = host.send(Server.hosting.change(room.id, Edit.of(saved, details)))
 }
 
+pub fn cancel_room(host: TestClient, room: Planned, seen_inside: Int) {
+  host.send(Server.hosting.cancel(room.id, Seen.of(seen_inside)))
+}
+
 pub fn joining(child: Kid, room: Planned) -> ExportCall<()> {
   Server.sign_ups.join(child.id, room.offer())
 }
 
 pub fn sign_up(child: Kid, room: Planned) { child.guardian.send(joining(child, room)) }
 
-pub fn leave(child: Kid, room: Planned) {
+pub fn leave_room(child: Kid, room: Planned) {
   child.guardian.send(Server.sign_ups.leave(room.id, child.id))
 }
 
