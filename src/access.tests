@@ -10,14 +10,10 @@ import ./main { play }
 import ./people
 import ./reset
 import ./waits
-import ./helpers/accounts {
-  id_of, invited, joined, mailed_code, newcomer, send_invitation, signed_in,
-}
+import ./helpers/accounts { id_of, invited, joined, mailed_code, newcomer, send_invitation, signed_in }
 import ./helpers/friendships { approve, approving }
 import ./helpers/kids { Kid, add_child, describe, kid, profile_now, remove_child }
-import ./helpers/playrooms {
-  Planned, cancel_room, castle, open_room, replan, sign_up, taking_out, wait_for,
-}
+import ./helpers/playrooms { Planned, cancel_room, castle, open_room, replan, sign_up, taking_out, wait_for }
 
 // This fails if a user can see or change what's another's, or use what's only for staff. It finds
 // each export by itself, and is told what the club is meant to share.

@@ -5,9 +5,7 @@ import server/scenarios { TestClient, anonymous, checkpoint, kill, start, wait }
 import ./main { play }
 import ./people
 import ./reset
-import ./helpers/accounts {
-  bring_back, disable, email_of, enable, id_of, invited, mailed_code, send_away, signed_in,
-}
+import ./helpers/accounts { bring_back, disable, email_of, enable, id_of, invited, mailed_code, send_away, signed_in }
 
 with scenarios
 

@@ -1,40 +1,21 @@
-// A club that was saved before titles were checked, and before noes and senders were recorded.
-// The admin's Mia and Max may play and build, and there's a no to chatting. Omar, another admin,
-// has invited Pat. There are two empty rooms, and one's title has a line break.
+// Clubs that earlier builds saved. helpers/old_clubs.tests says what each has.
+import calls { Seen }
 import test_tabs { css }
-import server/scenarios { TestClient, anonymous, checkpoint }
+import server/scenarios { Checkpoint, TestClient, checkpoint, start, stored_rows }
 import ./children
 import ./hosting { Details }
 import ./main { play }
 import ./people
-import ./reset
 import ./rooms
-import ./helpers/accounts { disable, email_of, invited, mailed_code, signed_in }
+import ./sign_ups
+import ./helpers/accounts { disable, email_of, invited }
 import ./helpers/friendships { agree, approve, approving, known, withdraw }
 import ./helpers/kids { Kid, kid }
 import ./helpers/news { mailed_in_a_minute }
+import ./helpers/old_clubs { before_mail, before_senders, old_admin, play_old_club }
 import ./helpers/playrooms { Planned, cancel_room, in_march, leave_room, replan, sign_up, wait_for }
 
 with scenarios
-
-const old_start: [u8] = embed "../test/club_before_senders/state.0"
-const old_log: [u8] = embed "../test/club_before_senders/state.1"
-const old_end: [u8] = embed "../test/club_before_senders/state.end"
-
-fn play_old_club(scene: fn(TestClient)) {
-  files: [(Str, [u8])] = [
-    ("data/state.0", old_start),
-    ("data/state.1", old_log),
-    ("data/state.end", old_end),
-  ]
-  play(files: files, () => {
-    // A test can't check a password that the real server saved.
-    since = checkpoint()
-    anonymous().send(Server.reset.send_link(email_of("admin")))
-    anonymous().send(Server.reset.set_password(mailed_code("admin", since), "a-password"))
-    scene(signed_in("admin"))
-  })
-}
 
 fn old_room(admin: TestClient, title: Str) -> Planned {
   room = admin.send(Server.rooms.coming_up()).first_where(it => it.title == title) else never
@@ -43,7 +24,8 @@ fn old_room(admin: TestClient, title: Str) -> Planned {
 
 test "a room whose old title has an override can still be joined, moved and canceled"
     with test_tabs {
-  play_old_club(admin => {
+  play_old_club(before_senders, () => {
+    admin = old_admin()
     (karts, leo) = (old_room(admin, "Karts\u{202E}"), kid("Bo", "Leo"))
     sign_up(leo, karts)
     expect replan(admin, karts, Details { ..karts.details, title: "Rally\u{202E}" }) fails e
@@ -60,7 +42,8 @@ test "a room whose old title has an override can still be joined, moved and canc
 }
 
 test "a mail arrives, with no added header, for an old title that has a line break" {
-  play_old_club(admin => {
+  play_old_club(before_senders, () => {
+    admin = old_admin()
     room = old_room(admin, "Gøy\nBcc: bo@example.com")
     (leo, zoe, ava) = (kid("Bo", "Leo"), kid("Cy", "Zoe"), kid("Di", "Ava"))
     agree([leo, zoe, ava], [:build])
@@ -74,7 +57,8 @@ test "a mail arrives, with no added header, for an old title that has a line bre
 
 test "an old invitation outlasts its sender, until someone sends it again" {
   is_sent_again = each(false, true)
-  play_old_club(admin => {
+  play_old_club(before_senders, () => {
+    admin = old_admin()
     if is_sent_again {
       invited("Hana", :admin).0.send(Server.people.invite("Pat", email_of("Pat"), :admin))
     }
@@ -89,7 +73,8 @@ test "an old invitation outlasts its sender, until someone sends it again" {
 }
 
 test "old answers stand, and only a new no stops a yes" {
-  play_old_club(admin => {
+  play_old_club(before_senders, () => {
+    admin = old_admin()
     kids = admin.send(Server.children.mine()).map(it => Kid { id: it.id, guardian: admin })
     (mia, max) = (kids[0], kids[1])
     expect known(mia, max).ours == [:play, :build]
@@ -97,5 +82,21 @@ test "old answers stand, and only a new no stops a yes" {
     approve(mia, max, [:chat])
     withdraw(mia, max, [:chat])
     expect admin.send(late) fails e and e.code == "said_no"
+  })
+}
+
+test "a place from before such mails brings none, and the next one does" {
+  play_old_club(before_mail, () => {
+    since = Checkpoint {}
+    expect mailed_in_a_minute(since) == [] and stored_rows("notices").size == 1
+
+    start([])
+    admin = old_admin()
+    karts = copy admin.send(Server.rooms.coming_up())[0]
+    expect karts.inside.map(it => Text(it.profile.nickname)) == ["Zoe", "Mia"]
+    roster = admin.send(Server.rooms.one(karts.id)).roster
+    admin.send(Server.sign_ups.take_out(karts.inside[0].id, Seen.of(roster)))
+    expect mailed_in_a_minute(since)
+      == ["admin: Reset your password", "di: Ava has a place in Karts"]
   })
 }

@@ -1,13 +1,9 @@
-import calls { Seen }
 import tasks
 import test_tabs { css }
 import time
-import server/scenarios { Checkpoint, run_command, start, stored_rows, wait }
+import server/scenarios { run_command, start, wait }
 import ./hosting { Details }
 import ./main { play }
-import ./rooms
-import ./sign_ups
-import ./helpers/accounts { signed_in }
 import ./helpers/clubs { about_mia_in, full_karts, karts_directions }
 import ./helpers/friendships { agree }
 import ./helpers/news { events_for, mailed_in_a_minute, only_mail_to }
@@ -144,33 +140,5 @@ test "the server doesn't start with a zone that it doesn't know" {
     ended = run_command("")
     expect ended.exit_code == 2
     expect ended.stderr.contains("CLUB_TIME_ZONE has to be a time zone such as Europe/Oslo")
-  })
-}
-
-// The release before this mail saved these. Mia is in Karts from its list, with her notice, and
-// Ava is waiting.
-const old_start: [u8] = embed "../test/club_before_mail/state.0"
-const old_log: [u8] = embed "../test/club_before_mail/state.1"
-const old_end: [u8] = embed "../test/club_before_mail/state.end"
-
-test "a place from before this release brings no mail, and the next one does" {
-  old_club: [(Str, [u8])] = [
-    ("data/state.0", old_start),
-    ("data/state.1", old_log),
-    ("data/state.end", old_end),
-  ]
-  play(files: old_club, () => {
-    since = Checkpoint {}
-    expect mailed_in_a_minute(since) == [] and stored_rows("notices").size == 1
-
-    // A test can't check a karts_directions that the real server saved, so a new admin takes Zoe
-    // out.
-    start(["ADMIN_EMAIL=root@example.com"])
-    admin = signed_in("root")
-    karts = copy admin.send(Server.rooms.coming_up())[0]
-    expect karts.inside.map(it => Text(it.profile.nickname)) == ["Zoe", "Mia"]
-    roster = admin.send(Server.rooms.one(karts.id)).roster
-    admin.send(Server.sign_ups.take_out(karts.inside[0].id, Seen.of(roster)))
-    expect mailed_in_a_minute(since) == ["di: Ava has a place in Karts"]
   })
 }

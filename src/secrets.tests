@@ -12,9 +12,7 @@ import ./helpers/accounts { id_of, new_host, newcomer, send_invitation, signed_i
 import ./helpers/clubs { families }
 import ./helpers/friendships { agree, answering, approve, approving, withdraw }
 import ./helpers/kids { Kid, kid, rename }
-import ./helpers/playrooms {
-  Planned, castle, open_room, replan, sign_up, taking_out, wait_for, waiting,
-}
+import ./helpers/playrooms { Planned, castle, open_room, replan, sign_up, taking_out, wait_for, waiting }
 
 with scenarios
 
