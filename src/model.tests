@@ -15,10 +15,15 @@ import ./prospects { Fit, Prospect }
 import ./rooms { Link, RoomInFull, Stage }
 import ./state { Description, RoomEvent }
 import ./waits
-import ./helpers/accounts { bring_back, disable, email_of, enable, id_of, new_host, send_away, signed_in }
+import ./helpers/accounts {
+  bring_back, disable, email_of, enable, id_of, new_host, send_away, signed_in,
+}
 import ./helpers/friendships { agree, answering }
 import ./helpers/kids { Kid, add_child, describe, kid, remove_child }
-import ./helpers/playrooms { Planned, cancel_room, castle, in_march, leave_room, open_room, replan, sign_up, taking_out, waiting }
+import ./helpers/playrooms {
+  Planned, cancel_room, castle, in_march, leave_room, open_room, replan, sign_up, taking_out,
+  waiting,
+}
 
 type Who = Int where 0 <= it <= 3
 type Family = Int where 0 <= it <= 2
@@ -385,7 +390,7 @@ fn Model.apply(edit self, step: Step) -> Bool {
 
 // ## The same steps on the server
 
-data Club { host: TestClient, admin: TestClient, kids: List<Kid>, room_ids: List<Text> }
+data Club { host: TestClient, kids: List<Kid>, room_ids: List<Text> }
 
 fn details_of(room: ModelRoom) -> Details {
   ModelRoom { title, activity, starts, length, places, .. } = room
@@ -662,7 +667,6 @@ fn follow(steps: [Step], is_host_disabled: Bool, is_mail_down: Bool = false) -> 
   var club = Club {
     room_ids: model.rooms.map(room => open_room(host, details_of(room)).id),
     kids: [copy mia, mia.sibling("Max"), kid("Bo", "Leo"), kid("Cy", "Zoe")],
-    admin: signed_in("admin"),
     host,
   }
 
@@ -695,9 +699,10 @@ fn follow(steps: [Step], is_host_disabled: Bool, is_mail_down: Bool = false) -> 
     compare_mail(edit model, since)
   }
 
-  host_id = id_of(club.admin, "Hana")
-  send_away(club.admin, host_id, is_host_disabled)
-  bring_back(club.admin, host_id)
+  admin = signed_in("admin")
+  host_id = id_of(admin, "Hana")
+  send_away(admin, host_id, is_host_disabled)
+  bring_back(admin, host_id)
   club.host = signed_in("Hana")
   for which in 0..=2 { _ = model.apply(:cancel(which)) }
   model.serve_waits()
