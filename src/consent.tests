@@ -7,6 +7,7 @@ import ./approvals
 import ./children { Profile }
 import ./main { play }
 import ./state { Description }
+import ./helpers/buttons { Button, approving_buttons }
 import ./helpers/clubs { Club, sample_club }
 import ./helpers/friendships { agree, answering, approve, approving, known, withdraw }
 import ./helpers/kids { Kid, describe, kid, profile_now, regroup, rename }
@@ -14,35 +15,23 @@ import ./helpers/playrooms { sign_up }
 
 with scenarios, test_tabs
 
-// A button on Ann's screen that's about Mia and a friend. `offers` is what it says it will approve.
-data Press {
-  address: Text,
-  opened_by: Text? = none,
-  button: Text,
-  friend: Kid,
-  offers: List<Activity> = [],
-}
+// A press that's about Mia and a friend, on the screen that has `beside`. `offers` is what it says
+// it will approve.
+data Press { beside: Button, label: Text, friend: Kid, offers: List<Activity> = [] }
 
-// Add each new control that changes an approval.
+// Besides each button that approves, there are two noes, and a yes that hasn't been asked for.
 fn presses(club: Club) -> List<Press> {
-  [
-    Press {
-      address: "/",
-      button: "Approve Mia and Ava",
-      friend: club.ava,
-      offers: [:build, :chat],
-    },
-    Press { address: "/", button: "Not for Mia and Ava", friend: club.ava },
-    Press { address: "/approvals", button: "Chat with Zoe", friend: club.zoe, offers: [:chat] },
-    Press { address: "/approvals", button: "Chat with Leo", friend: club.leo },
-    Press {
-      address: "/rooms/{club.stories.id}",
-      opened_by: "Approve friends for Mia",
-      button: "Approve",
-      friend: club.ava,
-      offers: [:chat],
-    },
-  ]
+  approving_buttons.map(it => Press {
+    beside: it,
+    label: it.label,
+    friend: club.ava,
+    offers: it.offers,
+  })
+    + [
+      Press { beside: :question, label: "Not for Mia and Ava", friend: club.ava },
+      Press { beside: :switch, label: "Chat with Leo", friend: club.leo },
+      Press { beside: :switch, label: "Chat with Zoe", friend: club.zoe, offers: [:chat] },
+    ]
 }
 
 // `ours` is a change that Ann's partner makes on another device.
@@ -69,13 +58,12 @@ fn all_approvals(child: Kid) -> List<(Text, Activity)> {
 
 test "whatever changes just before a press, it approves no more than its button offered" {
   set_time_limit(5m)
-  (which, surprise) = (each(0..5), surprises()[each(0..8)])
+  surprise = surprises()[each(0..surprises().size)]
   play(() => {
     (club, abe) = (sample_club(), kid("Ed", "Abe"))
     agree([abe, club.leo, club.ava], [:chat])
-    press = copy presses(club)[which]
-    tab = club.mia.guardian.open_tab(press.address)
-    if press.opened_by is some(first) { tab.click(first) }
+    press = copy presses(club)[each(0..presses(club).size)]
+    tab = press.beside.open(club)
     wait(5s)
     match surprise {
       :nothing => {}
@@ -89,7 +77,7 @@ test "whatever changes just before a press, it approves no more than its button 
 
     wait(100ms)
     before = all_approvals(club.mia)
-    if tab.count(press.button) > 0 { tab.click(press.button) }
+    if tab.count(press.label) > 0 { tab.click(press.label) }
     given = all_approvals(club.mia).filter(it => not before.has(it))
     offered = press.offers.map(activity => (copy press.friend.id, activity))
     expect given.all(it => offered.has(it))
@@ -97,50 +85,37 @@ test "whatever changes just before a press, it approves no more than its button 
   })
 }
 
-// Each control with which Ann can let Mia chat with Ava.
-pub type Control = question | switch | room
-
-pub fn Control.open(self, club: Club) -> BrowserTab {
-  tab = club.mia.guardian.open_tab(match self {
-    :question => "/"
-    :switch => "/approvals"
-    :room => "/rooms/{club.stories.id}"
-  })
-
-  @prepare(tab)
-  tab
+// Ava may have become Rex, and the screen may not have caught up.
+fn press_as_drawn(button: Button, tab: BrowserTab) {
+  tab.click(
+    if tab.count(button.label) > 0 {
+      Text(button.label)
+    } else {
+      button.label.replace("Ava", "Rex")
+    }
+  )
 }
 
-pub fn Control.prepare(self, tab: BrowserTab) {
-  if self is :room { tab.click("Approve friends for Mia") }
-}
-
-pub fn Control.press(self, tab: BrowserTab) {
-  tab.click(match self {
-    :question => css(".ask button", text: "Approve")
-    :switch => css("[aria-label='Chat with Ava'], [aria-label='Chat with Rex']")
-    :room => css("dialog button", text: "Approve")
-  })
-}
-
-fn Control.shows(self, tab: BrowserTab, friend: Profile) -> Bool {
-  tab.texts(css(match self {
+fn is_shown_with(button: Button, tab: BrowserTab, friend: Profile) -> Bool {
+  tab.texts(css(match button {
     :question => ".ask"
     :switch => "tbody tr"
     :room => "dialog"
+    else => panic("say where this button shows the friend whom it approves")
   })).any(text => text.contains(friend.nickname) and text.contains(friend.age_group.label))
 }
 
 test "a yes is refused once if the friend has new details, whether or not the screen has caught up" {
   set_time_limit(5m)
-  (control, is_renamed, delay) = (Control.all[each(0..3)], each(true, false), each(0s, 5s))
+  button = approving_buttons[each(0..approving_buttons.size)]
+  (is_renamed, delay) = (each(true, false), each(0s, 5s))
   play(() => {
     club = sample_club()
     was = Profile { ..profile_now(club.ava), age_group: :four_to_six }
     describe(club.ava, was)
-    tab = control.open(club)
+    tab = button.open(club)
     wait(5s)
-    expect control.shows(tab, was)
+    expect is_shown_with(button, tab, was)
     latest = if is_renamed {
       Profile { ..was, nickname: "Rex" }
     } else {
@@ -149,13 +124,13 @@ test "a yes is refused once if the friend has new details, whether or not the sc
 
     describe(club.ava, latest)
     wait(delay)
-    control.press(tab)
+    press_as_drawn(button, tab)
     expect known(club.mia, club.ava).ours == []
 
     wait(1s)
-    control.prepare(tab)
-    expect control.shows(tab, latest)
-    control.press(tab)
+    button.prepare(tab)
+    expect is_shown_with(button, tab, latest)
+    press_as_drawn(button, tab)
     expect known(club.mia, club.ava).ours.has(:chat)
   })
 }
@@ -187,13 +162,13 @@ test "a no on the page isn't stopped by a friend's new details" {
   play(() => {
     club = sample_club()
     if is_withdrawal { approve(club.mia, club.ava, [:chat]) }
-    control: Control = if is_withdrawal { :switch } else { :question }
-    tab = control.open(club)
+    button: Button = if is_withdrawal { :switch } else { :question }
+    tab = button.open(club)
     wait(5s)
     rename(club.ava, "Rex")
     wait(delay)
     if is_withdrawal {
-      control.press(tab)
+      press_as_drawn(button, tab)
     } else {
       tab.click(css(".ask button", text: "No thanks"))
     }

@@ -3,8 +3,8 @@ import tasks
 import test_tabs { BrowserTab }
 import server/scenarios { kill, start, wait }
 import ../share/activity { Activity }
-import ./consent { Control }
 import ./main { play }
+import ./helpers/buttons { approving_buttons }
 import ./helpers/clubs { sample_club }
 import ./helpers/friendships { approve, approving, known, withdraw }
 import ./helpers/kids { kid, regroup }
@@ -93,7 +93,8 @@ type Pair = same | other_friend | other_child | other_way
 
 test "by any control, a yes is saved unless the family has an unseen no to part of it" {
   set_time_limit(5m)
-  (control, is_before_press) = (Control.all[each(0..3)], each(false, true))
+  button = approving_buttons[each(0..approving_buttons.size)]
+  is_before_press = each(false, true)
   (pair, activity): (Pair, Activity) = each(
     (:same, :play),
     (:same, :build),
@@ -111,29 +112,28 @@ test "by any control, a yes is saved unless the family has an unseen no to part 
       :other_way => (club.ava, club.mia)
     }
 
-    tab = control.open(club)
+    tab = button.open(club)
     while_offline(
       tab,
       () => {
         if is_before_press { withdraw(child, friend, [activity]) }
-        control.press(tab)
+        tab.click(button.label)
       },
       () => {
         if not is_before_press { withdraw(child, friend, [activity]) }
       },
     )
 
-    offered: List<Activity> = if control is :question { [:build, :chat] } else { [:chat] }
-    if pair is not :same or not offered.has(activity) {
-      expect known(club.mia, club.ava).ours == offered and warnings(tab) == []
+    if pair is not :same or not button.offers.has(activity) {
+      expect known(club.mia, club.ava).ours == button.offers and warnings(tab) == []
       return
     }
 
     expect known(club.mia, club.ava).ours == []
       and is_told(tab, "Your family has said no about Ava")
-    control.prepare(tab)
-    control.press(tab)
-    afresh = offered.filter(it => control is not :question or it != activity)
+    button.prepare(tab)
+    tab.click(button.label)
+    afresh = button.offers.filter(it => button is not :question or it != activity)
     expect known(club.mia, club.ava).ours == afresh
   })
 }

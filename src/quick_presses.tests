@@ -7,6 +7,7 @@ import ./friend_notices
 import ./hosting { Details }
 import ./main { play }
 import ./rooms
+import ./helpers/buttons { Button }
 import ./helpers/clubs { Club, sample_club }
 import ./helpers/friendships { agree, approve, known, withdraw }
 import ./helpers/kids { kid, regroup, rename }
@@ -78,21 +79,20 @@ test "presses that are made while the first is still on its way are all saved" {
   })
 }
 
-// Each button with which Ann agrees to what's on her screen. Add any new one.
-table Button | address: Str | label: Str {
-  question   | "/"          | "Approve Mia and Ava"
-  notice     | "/"          | "Dismiss the notice about Cy's Zed"
-  switch     | "/approvals" | "Chat with Ava"
-  sign_up    | "/rooms"     | "Sign Mia up for Treasure hunt"
-  wait       | "/rooms"     | "Put Mia on the waiting list for Kart racing"
-}
+// Nothing else can be pressed while a dialog is open, so no save comes just before a press in one.
+const on_screen: List<Button> = Button.all.filter(it => it.opener() is none)
 
-// Other saves that she can make on the same screen, each with the presses that lead to it.
+// Other saves that Ann can make on the same screen, each with the presses that lead to it.
 fn Button.neighbors(self) -> List<List<Text>> {
-  match @address {
-    "/" => [["Not for Max and Leo"], ["Approve Max and Leo"], ["Dismiss the notice about Ed's Al"]]
-    "/approvals" => [["Play with Leo"], ["Chat with Leo"], ["Play with Ava"]]
-    else => [
+  match self {
+    :room => never
+    :question | :notice => [
+      ["Not for Max and Leo"],
+      ["Approve Max and Leo"],
+      ["Dismiss the notice about Ed's Al"],
+    ]
+    :switch => [["Play with Leo"], ["Chat with Leo"], ["Play with Ava"]]
+    :sign_up | :wait => [
       ["Sign Max up for Treasure hunt"],
       ["Put Max on the waiting list for Kart racing"],
       [
@@ -107,7 +107,7 @@ fn Button.neighbors(self) -> List<List<Text>> {
 fn Button.is_saved(self, club: Club) -> Bool {
   ann = club.mia.guardian
   match self {
-    :question | :switch => known(club.mia, club.ava).ours.has(:chat)
+    :question | :switch | :room => known(club.mia, club.ava).ours.has(:chat)
     :notice => not ann.send(Server.friend_notices.mine()).any(it => it.child_id == club.zoe.id)
     :sign_up => ann.send(Server.rooms.one(club.empty.id)).room.family[0].fit is :inside
     :wait => ann.send(Server.rooms.one(club.karts.id)).room.family[0].wait is not none
@@ -119,7 +119,7 @@ fn Button.change(self, club: Club) {
   match self {
     :question => approve(club.ava, club.mia, [:play])
     :notice => regroup(club.zoe, :teen)
-    :switch => regroup(club.ava, :teen)
+    :switch | :room => regroup(club.ava, :teen)
     :sign_up | :wait => {
       room = if self is :wait { club.karts } else { club.empty }
       replan(club.host, room, Details { ..room.details, minutes: 240 })
@@ -140,10 +140,11 @@ fn busy_club() -> Club {
 
 test "after any save of their own, a press is stopped once if its button has changed, and only then" {
   set_time_limit(5m)
-  (button, which, is_changed) = (Button.all[each(0..5)], each(0..3), each(true, false))
+  button = on_screen[each(0..on_screen.size)]
+  (which, is_changed) = (each(0..button.neighbors().size), each(true, false))
   play(() => {
     club = busy_club()
-    tab = club.mia.guardian.open_tab(button.address)
+    tab = button.open(club)
     presses = copy button.neighbors()[which]
     for earlier in presses[..presses.size - 1] { tab.click(earlier) }
     press_slowly(tab, presses[presses.size - 1], () => {
