@@ -3,7 +3,9 @@ import server/scenarios { becomes_true, wait }
 import ./main { play }
 import ./rooms
 import ./helpers/accounts { new_host }
-import ./helpers/clubs { sample_club }
+import ./helpers/clubs { families, sample_club }
+import ./helpers/news { is_told }
+import ./helpers/playrooms { sign_up, tomorrow }
 
 with scenarios, test_tabs
 
@@ -63,5 +65,24 @@ test "a host cancels a room, and a guardian who has it open is told" {
     hana.click("Cancel it")
     expect hana.texts(css(".room-card h2")) == ["Story circle", "Kart racing", "Treasure hunt"]
     expect becomes_true(5s, () => ann.is_visible("That room has been canceled, or never existed."))
+  })
+}
+
+test "a cancellation is stopped once if a child joins while the host reads its question" {
+  play(() => {
+    club = families()
+    karts = club.room(tomorrow("Karts"), [club.leo])
+    tab = club.host.open_tab("/rooms/{karts.id}")
+    tab.click("Cancel room")
+    expect tab.has_text(css("dialog"), "It has 1 child signed up.")
+    sign_up(club.mia, karts)
+    wait(5s)
+    tab.click("Cancel it")
+    expect is_told(tab, "changed") and club.inside(karts) == ["Leo", "Mia"]
+
+    tab.click("Cancel room")
+    expect tab.has_text(css("dialog"), "It has 2 children signed up.")
+    tab.click("Cancel it")
+    expect club.host.send(Server.rooms.coming_up()).is_empty()
   })
 }

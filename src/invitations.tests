@@ -2,10 +2,14 @@
 import tasks
 import test_tabs { css }
 import server/scenarios { TestClient, anonymous, checkpoint, kill, start, wait }
+import ./account
 import ./main { play }
 import ./people
 import ./reset
-import ./helpers/accounts { bring_back, disable, email_of, enable, id_of, invited, mailed_code, send_away, signed_in }
+import ./helpers/accounts {
+  bring_back, disable, email_of, enable, id_of, invited, mailed_code, new_host, send_away,
+  signed_in,
+}
 
 with scenarios
 
@@ -70,6 +74,38 @@ test "an invitation that someone else has sent again is theirs" {
     from_hana = invite(invited("Hana", :host).0, "Quinn", :guardian)
     disable("Omar")
     expect not link_works(quinn_code) and link_works(from_hana)
+  })
+}
+
+test "an invitation whose role an admin raises is still its sender's" {
+  is_sender_disabled = each(false, true)
+  play(() => {
+    (hana, omar) = (new_host(), invited("Omar", :admin).0)
+    code = invite(hana, "Pat", :guardian)
+    omar.send(Server.people.set_role(id_of(omar, "Pat"), :admin))
+    if is_sender_disabled {
+      disable("Hana")
+      expect not link_works(code) and names_listed(omar) == ["Club admin", "Hana", "Omar"]
+    } else {
+      disable("Omar")
+      expect link_works(code) and signed_in("Pat").send(Server.account.me()).role is :admin
+    }
+  })
+}
+
+test "a host invites only guardians, and nobody is invited to wait" {
+  (sender, role) = (each(Role.host, Role.admin), Role.all[each(0..Role.all.size)])
+  play(() => {
+    omar = invited("Omar", sender).0
+    match (sender, role) {
+      (:admin, :waiting) => expect invite(omar, "Pat", role) fails e
+        and e.kind is :invalid
+        and e.message == "To shut someone out, disable their account."
+      (:admin, _) | (_, :guardian) => expect link_works(invite(omar, "Pat", role))
+      else => expect invite(omar, "Pat", role) fails e
+        and e.kind is :forbidden
+        and e.message == "Only an admin can do that."
+    }
   })
 }
 

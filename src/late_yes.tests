@@ -3,12 +3,14 @@ import tasks
 import test_tabs { BrowserTab }
 import server/scenarios { kill, start, wait }
 import ../share/activity { Activity }
+import ./hosting { Details }
 import ./main { play }
 import ./helpers/buttons { approving_buttons }
-import ./helpers/clubs { sample_club }
+import ./helpers/clubs { families, sample_club }
 import ./helpers/friendships { approve, approving, known, withdraw }
 import ./helpers/kids { kid, regroup }
 import ./helpers/news { is_told, warnings }
+import ./helpers/playrooms { tomorrow }
 
 with scenarios, test_tabs
 
@@ -135,6 +137,48 @@ test "by any control, a yes is saved unless the family has an unseen no to part 
     tab.click(button.label)
     afresh = button.offers.filter(it => button is not :question or it != activity)
     expect known(club.mia, club.ava).ours == afresh
+  })
+}
+
+test "a room's question approves both friends, or neither if it has missed a no to that activity" {
+  no_to: Activity? = each(none, some(:build), some(:chat))
+  play(() => {
+    club = families()
+    karts = club.room(Details { ..tomorrow("Karts"), places: 4 }, [club.leo, club.zoe])
+    withdraw(club.mia, club.leo, Activity.all)
+    withdraw(club.mia, club.zoe, [:build])
+    tab = club.mia.guardian.open_tab("/rooms/{karts.id}")
+    tab.click("Approve friends for Mia")
+    if no_to is some(activity) { withdraw(club.mia, club.zoe, [activity]) }
+    wait(5s)
+    tab.click("Approve")
+
+    is_saved = no_to != :build
+    for friend in [club.leo, club.zoe] {
+      expect known(club.mia, friend).ours.has(:build) == is_saved
+    }
+
+    expect tab.is_visible("Sign Mia up for Karts") == is_saved
+    expect if is_saved { warnings(tab) == [] } else { is_told(tab, "said no about Zoe") }
+  })
+}
+
+test "a guardian's own no stops a yes that they press before the screen has updated" {
+  play(() => {
+    (mia, ava) = (kid("Ann", "Mia"), kid("Di", "Ava"))
+    approve(ava, mia, [:build])
+    tab = mia.guardian.open_tab("/")
+    tab.set_network(:late_request(1s))
+    pressed_at = Clock.now()
+    tab.click("Not for Mia and Ava")
+    wait(pressed_at + 600ms - Clock.now())
+    tab.click("Approve Mia and Ava")
+    wait(4s)
+    expect known(mia, ava).ours == [] and is_told(tab, "Your family has said no about Ava")
+
+    tab.set_network(:ok)
+    for button in ["Approvals", "Build with Ava"] { tab.click(button) }
+    expect known(mia, ava).ours == [:build]
   })
 }
 

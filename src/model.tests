@@ -15,15 +15,10 @@ import ./prospects { Fit, Prospect }
 import ./rooms { Link, RoomInFull, Stage }
 import ./state { Description, RoomEvent }
 import ./waits
-import ./helpers/accounts {
-  bring_back, disable, email_of, enable, id_of, new_host, send_away, signed_in,
-}
+import ./helpers/accounts { bring_back, disable, email_of, enable, id_of, new_host, send_away, signed_in }
 import ./helpers/friendships { agree, answering }
 import ./helpers/kids { Kid, add_child, describe, kid, remove_child }
-import ./helpers/playrooms {
-  Planned, cancel_room, castle, in_march, leave_room, open_room, replan, sign_up, taking_out,
-  waiting,
-}
+import ./helpers/playrooms { Planned, cancel_room, castle, in_march, leave_room, open_room, replan, sign_up, taking_out, waiting }
 
 type Who = Int where 0 <= it <= 3
 type Family = Int where 0 <= it <= 2

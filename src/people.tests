@@ -6,7 +6,9 @@ import ./main { play }
 import ./people
 import ./reset
 import ./rooms
-import ./helpers/accounts { id_of, invited, join_by_form, joined, mailed_code, newcomer, signed_in }
+import ./helpers/accounts {
+  disable, id_of, invited, join_by_form, joined, mailed_code, newcomer, signed_in,
+}
 
 test "a newcomer waits until a host lets them in" with scenarios, test_tabs {
   play(() => {
@@ -161,5 +163,18 @@ test "an admin is asked before they give a role to someone who is waiting"
     expect office.has_text(css("dialog"), "ann@example.com. They'll be able to see every child")
     office.click(accept)
     expect ann.send(Server.account.me()).role == role
+  })
+}
+
+test "a disabled admin is enabled with no question, and has their role back"
+    with scenarios, test_tabs {
+  play(() => {
+    _ = invited("Omar", :admin)
+    disable("Omar")
+    office = signed_in("admin").open_tab("/people")
+    expect office.texts(css("tbody .badge")) == ["Admin", "Disabled"]
+    for button in ["Change omar@example.com", "Enable"] { office.click(button) }
+    expect office.count(css("dialog")) == 0
+    expect office.texts(css("tbody .badge")) == ["Admin", "Admin"]
   })
 }

@@ -5,7 +5,7 @@ import ./main { play }
 import ./helpers/accounts { signed_in }
 import ./helpers/clubs { families }
 import ./helpers/friendships { withdraw }
-import ./helpers/news { notices_at_home, notices_on }
+import ./helpers/news { events_for, notices_at_home, notices_on }
 import ./helpers/playrooms { cancel_room, leave_room, replan, sign_up, tomorrow, turns, wait_for }
 
 with scenarios, test_tabs
@@ -196,5 +196,19 @@ test "a guardian is told if their child got the place at once" {
     tab.click(wait_for_karts)
     if has_clash { tab.click("Wait, and give it up") }
     expect tab.is_visible("Mia is signed up for Karts.") and standing(tab) == ["Mia is signed up."]
+  })
+}
+
+test "a room that's moved and given a place in one save tells both families of the move" {
+  play(() => {
+    club = families()
+    karts = club.karts()
+    for child in [club.mia, club.ava] { wait_for(child, karts) }
+    replan(club.host, karts, Details { ..tomorrow("Karts", "18:00"), places: 3 })
+    expect club.inside(karts) == ["Leo", "Zoe", "Mia"]
+    expect events_for(club.mia) == [(:moved_while_waiting, "Karts"), (:got_place, "Karts")]
+    expect events_for(club.ava) == [(:moved_while_waiting, "Karts")]
+    expect waits_at_home(club.ava.guardian.open_tab("/"))
+      == ["Karts", "Ava is number 1 on the waiting list. The room is full."]
   })
 }

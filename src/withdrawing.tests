@@ -5,10 +5,13 @@ import ./hosting { Details }
 import ./main { play }
 import ./rooms
 import ./helpers/accounts { disable, new_host, signed_in }
+import ./helpers/clubs { families }
 import ./helpers/friendships { agree, approve, known, withdraw }
 import ./helpers/kids { Kid, kid, regroup, remove_child, rename }
 import ./helpers/news { warnings }
-import ./helpers/playrooms { Planned, cancel_room, castle, leave_room, open_room, sign_up }
+import ./helpers/playrooms {
+  Planned, cancel_room, castle, leave_room, open_room, sign_up, tomorrow,
+}
 
 with scenarios, test_tabs
 
@@ -154,5 +157,30 @@ test "going Back declines the question, and the next one is still asked" {
     expect tab.count(css("dialog")) == 0
     for button in ["Build with Leo", "Withdraw"] { tab.click(button) }
     expect scene.is_paused()
+  })
+}
+
+test "the question names just the rooms that aren't paused yet, and Escape declines it" {
+  play(() => {
+    club = families()
+    for (title, clock) in [("Karts", "16:00"), ("Castle", "18:00")] {
+      _ = club.room(tomorrow(title, clock), [club.mia, club.leo])
+    }
+
+    _ = club.room(Details { ..tomorrow("Bricks", "12:00"), places: 3 }, [
+      club.mia,
+      club.leo,
+      club.zoe,
+    ])
+    withdraw(club.zoe, club.leo, [:build])
+    tab = club.mia.guardian.open_tab("/approvals")
+    tab.click("Build with Leo")
+    expect tab.has_text(css("dialog"), "That will pause Karts and Castle until")
+    tab.press("escape")
+    expect tab.count(css("dialog")) == 0 and known(club.mia, club.leo).ours.has(:build)
+
+    for button in ["Build with Leo", "Withdraw"] { tab.click(button) }
+    expect club.host.send(Server.rooms.coming_up()).count(it => it.stage is :paused) == 3
+    expect known(club.mia, club.leo).ours == [:play, :chat]
   })
 }
