@@ -10,10 +10,14 @@ import ./main { play }
 import ./people
 import ./reset
 import ./waits
-import ./helpers/accounts { id_of, invited, joined, mailed_code, newcomer, send_invitation, signed_in }
-import ./helpers/friendships { approve, approving }
+import ./helpers/accounts {
+  id_of, invited, joined, mailed_code, newcomer, send_invitation, signed_in,
+}
+import ./helpers/friendships { approve, approving, withdraw }
 import ./helpers/kids { Kid, add_child, describe, kid, profile_now, remove_child }
-import ./helpers/playrooms { Planned, cancel_room, castle, open_room, replan, sign_up, taking_out, wait_for }
+import ./helpers/playrooms {
+  Planned, cancel_room, castle, open_room, replan, sign_up, taking_out, wait_for,
+}
 
 // This fails if a user can see or change what's another's, or use what's only for staff. It finds
 // each export by itself, and is told what the club is meant to share.
@@ -24,7 +28,8 @@ test "each route keeps users apart" with scenarios {
     :shared("/_calls/reset/*"),
     // The club sees every child.
     :shared_reply("/_calls/approvals/friends /_calls/home/family"),
-    :shared_input("/_calls/approvals/set", "friend_ids"),
+    :shared_input("/_calls/approvals/say_yes", "id"),
+    :shared_input("/_calls/approvals/say_no", "friend_ids"),
     // Any family may use any room, though only for their own child.
     :shared_input("/_calls/sign_ups/join /_calls/sign_ups/leave /_calls/waits/*", "room_id"),
     :shared_table("rooms"),
@@ -98,6 +103,7 @@ fn set_up_users(name: Str) -> Customer {
 fn use_other_routes(name: Str, clerk: TestClient, child: Kid) {
   friend = child.sibling("{name} minor")
   approve(child, friend, Activity.all)
+  withdraw(child, child.sibling("{name} minimus"), Activity.all)
 
   // The family is sent a notice about a friend, which the tests work out how to dismiss.
   pal = kid("pal-{name}", "{name}'s pal")

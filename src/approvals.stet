@@ -1,9 +1,11 @@
 // A guardian's approvals for their own children.
+part proofs/approvals
+
 import calls { Seen }
 import server/backend { Tx, User }
 import server/private_rows { Private }
 import ../share/activity { Activity }
-import ./access { OwnChild, is_guardian }
+import ./access { OwnChild, Viewer, is_guardian }
 import ./agreement { has_approved }
 import ./answers { Answer, Answers }
 import ./children { ShownChild }
@@ -44,228 +46,131 @@ pub fn as_friends(db: State, own: OwnChild, others: [(Text, Child)]) -> List<Fri
   })
 }
 
-// Approves or withdraws each of these activities with each of these friends. `shown_as` has each
-// friend as the guardian saw them, which only matters to a yes.
-pub data Choice {
-  child_id: Text,
-  friend_ids: List<Text>,
-  activities: List<Activity>,
-  is_approved: Bool,
-  shown_as: List<Description> = [],
+// A friend whom a screen offers to approve, with the `no_count` that a yes from it sends back.
+pub data Candidate { child: ShownChild, no_count: Int }
+
+// A friend as the screen on which a yes was pressed had them.
+pub data SeenFriend { id: Text, description: Description, no_count: Int }
+
+// Approves each of these activities with each of these friends.
+pub data Yes { child_id: Text, friends: List<SeenFriend>, activities: List<Activity> }
+
+// What an answer is about: each of these activities with each of these friends.
+pub data Subject { child_id: Text, friend_ids: List<Text>, activities: List<Activity> }
+
+fn Yes.subject(self) -> Subject {
+  Subject {
+    child_id: @child_id,
+    friend_ids: @friends.map(it => copy it.id),
+    activities: @activities,
+  }
 }
 
-// `no_counts` has each friend's `no_count`, from the screen on which a yes was pressed. It isn't in
-// the Choice, since a no that leaves a button as it was mustn't stop a later press. The server
-// checks only a yes, and never looks at the rooms, so it stops no withdrawal.
-export mutation set(
-  user: User,
-  edit db: State,
-  edit tx: Tx,
-  choice: Seen<Choice>,
-  no_counts: List<Int>,
-) {
-  spec asked = choice.value
+export mutation say_yes(user: User, edit db: State, seen: Seen<Yes>) {
+  spec asked = seen.value
 
-  // So a guardian's withdrawal is always accepted, unless it pairs their child with themselves.
   claim succeeds
-    == (access.speaks_for(old db, user, asked.child_id) and every i, id in asked.friend_ids {
-      id != asked.child_id and (not asked.is_approved or is_informed(old db, asked, no_counts, i))
+    == (access.speaks_for(old db, user, asked.child_id) and every friend in asked.friends {
+      friend.id != asked.child_id and is_informed(old db, asked, friend)
     })
 
-  claim if succeeds {
-    changes_just(
-      old db,
-      db,
-      user.id,
-      asked.child_id,
-      asked.friend_ids,
-      asked.activities,
-      asked.is_approved,
-    )
+  claim if succeeds { records_just(old db, db, user.id, asked.subject(), :yes) }
+  claim touches_only_own(old db, db, user.id)
+
+  yes = seen.value
+  viewer = access.viewer(user)
+  own = access.own_child(db, viewer, yes.child_id)
+  activities = each_once(yes.activities)
+  for friend in yes.friends {
+    check_is_other(own, friend.id)
+    check_is_informed(db, viewer, own, friend, activities)
   }
 
+  record_all(edit db, viewer, own, yes.subject(), :yes)
+}
+
+// This declines or withdraws. It never looks at the rooms, or at what the guardian saw.
+export mutation say_no(user: User, edit db: State, edit tx: Tx, subject: Subject) {
+  // So a guardian's withdrawal is always accepted, unless it pairs their child with themselves.
+  claim succeeds
+    == (access.speaks_for(old db, user, subject.child_id)
+      and not subject.friend_ids.has(subject.child_id))
+
+  claim if succeeds { records_just(old db, db, user.id, subject, :no) }
+
   // No approval outlasts its withdrawal.
-  claim if succeeds and not asked.is_approved {
-    every friend_id in asked.friend_ids {
-      every activity in asked.activities {
-        not has_approved(db, asked.child_id, friend_id, activity)
+  claim if succeeds {
+    every friend_id in subject.friend_ids {
+      every activity in subject.activities {
+        not has_approved(db, subject.child_id, friend_id, activity)
       }
     }
   }
 
-  // No screen from before a no can have counted it, so none can send a yes that overrides it.
-  claim if succeeds {
-    counts_noes(
-      old db,
-      db,
-      user.id,
-      asked.child_id,
-      asked.friend_ids,
-      asked.activities,
-      asked.is_approved,
-    )
-  }
-
   claim touches_only_own(old db, db, user.id)
-  claim if succeeds and not asked.is_approved { Tx.allow_when_full called }
+  claim if succeeds { Tx.allow_when_full called }
 
-  Choice { child_id, friend_ids, activities, is_approved, shown_as } = choice.value
   viewer = access.viewer(user)
-  own = access.own_child(db, viewer, child_id)
-  answer: Answer = if is_approved { :yes } else { :no }
+  own = access.own_child(db, viewer, subject.child_id)
 
   // When its disk or its memory is full, the server keeps a reserve for such saves.
-  if not is_approved { tx.allow_when_full() }
-
-  // A caller could repeat each activity thousands of times, and keep every other save waiting.
-  chosen = Activity.all.filter(activity => activities.has(activity))
-  for done, friend_id in friend_ids {
-    invariant changes_just(
-      old db,
-      db,
-      user.id,
-      child_id,
-      friend_ids[..done],
-      activities,
-      is_approved,
-    )
-
-    invariant counts_noes(
-      old db,
-      db,
-      user.id,
-      child_id,
-      friend_ids[..done],
-      activities,
-      is_approved,
-    )
-
-    invariant touches_only_own(old db, db, user.id)
-    invariant every i in 0..done { not is_approved or is_informed(old db, asked, no_counts, i) }
-
-    if friend_id == own.id { fail calls.invalid("Choose a child other than your own.") }
-
-    // A friend who has been removed mustn't hold up a withdrawal, and a made-up id gets no row.
-    if is_approved {
-      friend = access.child(db, viewer, friend_id)
-      check_is_as_shown(friend, shown_as.get(done))
-      check_no_new_no(friend, access.answers_for(db, own, friend_id), chosen, no_counts.get(done))
-    }
-
-    if not db.children.has(friend_id) and not db.approvals.has((own.id, friend_id)) { continue }
-    record(edit db, own, friend_id, chosen, answer)
-
-    // Brothers and sisters have one family, which speaks for both sides.
-    if viewer.is_guardian_of(db, friend_id) {
-      record(edit db, access.own_child(db, viewer, friend_id), own.id, chosen, answer)
-    }
-  }
+  tx.allow_when_full()
+  for friend_id in subject.friend_ids { check_is_other(own, friend_id) }
+  record_all(edit db, viewer, own, subject, :no)
 }
 
-fn check_is_as_shown(friend: Child, shown: Description?) {
-  Seen.of(shown).check_unchanged(
+// A caller could repeat each activity thousands of times, and keep every other save waiting.
+fn each_once(activities: [Activity]) -> List<Activity> {
+  Activity.all.filter(activity => activities.has(activity))
+}
+
+fn check_is_other(own: OwnChild, friend_id: Str) {
+  if friend_id == own.id { fail calls.invalid("Choose a child other than your own.") }
+}
+
+fn check_is_informed(
+  db: State,
+  viewer: Viewer,
+  own: OwnChild,
+  seen: SeenFriend,
+  activities: [Activity],
+) {
+  friend = access.child(db, viewer, seen.id)
+  Seen.of(seen.description).check_unchanged(
     friend.description(),
     message: "That child is now {friend.nickname}, aged {friend.age_group.label}. Check that before you say yes.",
   )
-}
 
-fn check_no_new_no(friend: Child, answers: Answers, activities: [Activity], seen_count: Int?) {
-  if seen_count is not some(count)
-      or activities.any(activity => answers.last_no(activity) > count) {
+  answers = access.answers_for(db, own, seen.id)
+  if activities.any(activity => answers.last_no(activity) > seen.no_count) {
     fail calls.invalid(
       "Your family has said no about {friend.nickname} since your screen last updated, so none of that yes was saved. You can say yes again."
     ).with_code("said_no")
   }
 }
 
-// The guardian saw this friend as they are, and every no of the family's to what the yes is for.
-spec fn is_informed(db: State, asked: Choice, no_counts: [Int], i: Int) -> Bool {
-  asked.friend_ids.get(i) is some(id)
-    and db.children.row(id) is some(friend)
-    and asked.shown_as.get(i) is some(shown)
-    and shown.nickname == friend.nickname
-    and shown.age_group == friend.age_group
-    and no_counts.get(i) is some(seen_count)
-    and every activity in asked.activities {
-      answers_of(db, asked.child_id, id).last_no(activity) <= seen_count
-    }
-}
-
-spec fn touches_only_own(before: State, after: State, user_id: Str) -> Bool {
-  every key: (Text, Text) {
-    identical(after.approvals.row(key), before.approvals.row(key))
-      or is_guardian(before, user_id, key.0)
+fn record_all(edit db: State, viewer: Viewer, own: OwnChild, subject: Subject, answer: Answer) {
+  proved require own.id == subject.child_id and is_guardian(db, viewer.id, own.id)
+  proved require every id in subject.friend_ids {
+    id != own.id and (answer is :no or db.children.row(id) is not none)
   }
-}
 
-spec fn answers_of(db: State, child_id: Str, friend_id: Str) -> Answers {
-  stored = db.approvals.row((child_id, friend_id)) else return Answers {}
-  stored.read(private_rows.read_as(stored.owner)) else Answers {}
-}
+  claim succeeds
+  claim records_just(old db, db, viewer.id, subject, answer)
+  claim touches_only_own(old db, db, viewer.id)
 
-spec fn is_named(
-  db: State,
-  user_id: Str,
-  child_id: Str,
-  friend_ids: [Text],
-  one: Str,
-  other: Str,
-) -> Bool {
-  (one == child_id and friend_ids.has(other))
-    or (other == child_id and friend_ids.has(one) and is_guardian(db, user_id, one))
-}
+  activities = each_once(subject.activities)
+  for done, friend_id in subject.friend_ids {
+    invariant records_just(old db, db, viewer.id, subject.first(done), answer)
+    invariant touches_only_own(old db, db, viewer.id)
 
-// Each named no comes after all that the pair had, unless the friend has been removed. No other
-// no is added or forgotten.
-spec fn counts_noes(
-  before: State,
-  after: State,
-  user_id: Str,
-  child_id: Str,
-  friend_ids: [Text],
-  activities: [Activity],
-  is_approved: Bool,
-) -> Bool {
-  every one: Text {
-    every other: Text {
-      (was, answers) = (answers_of(before, one, other), answers_of(after, one, other))
-      every activity: Activity {
-        if not is_approved
-            and is_named(before, user_id, child_id, friend_ids, one, other)
-            and activities.has(activity) {
-          answers.last_no(activity) > was.no_count()
-            or (before.children.row(other) is none
-              and answers.last_no(activity) == was.last_no(activity))
-        } else {
-          answers.last_no(activity) == was.last_no(activity)
-        }
-      }
-    }
-  }
-}
+    // A friend who has been removed mustn't hold up a withdrawal, and a made-up id gets no row.
+    if not db.children.has(friend_id) and not db.approvals.has((own.id, friend_id)) { continue }
+    record(edit db, own, friend_id, activities, answer)
 
-// The named activities are approved or withdrawn for the named friends, and both ways for a brother
-// or a sister. Every other approval in the club is as it was.
-spec fn changes_just(
-  before: State,
-  after: State,
-  user_id: Str,
-  child_id: Str,
-  friend_ids: [Text],
-  activities: [Activity],
-  is_approved: Bool,
-) -> Bool {
-  every one: Text {
-    every other: Text {
-      every activity: Activity {
-        has_approved(after, one, other, activity)
-          == if is_named(before, user_id, child_id, friend_ids, one, other)
-              and activities.has(activity) {
-                is_approved
-              } else {
-                has_approved(before, one, other, activity)
-              }
-      }
+    // Brothers and sisters have one family, which speaks for both sides.
+    if viewer.is_guardian_of(db, friend_id) {
+      record(edit db, access.own_child(db, viewer, friend_id), own.id, activities, answer)
     }
   }
 }
@@ -303,14 +208,4 @@ fn record(edit db: State, own: OwnChild, friend_id: Str, activities: [Activity],
   }
 
   db.approvals.put((own.id, friend_id), Private(own.child.guardian_id, answers))
-}
-
-spec fn adds_noes(was: Answers, answers: Answers, activities: [Activity], answer: Answer) -> Bool {
-  every activity: Activity {
-    if answer is :no and activities.has(activity) {
-      answers.last_no(activity) > was.no_count()
-    } else {
-      answers.last_no(activity) == was.last_no(activity)
-    }
-  }
 }

@@ -1,7 +1,7 @@
 import server/scenarios { power_loss, start, stored_rows }
 import ./main { play }
 import ./helpers/accounts { signed_in }
-import ./helpers/friendships { agree, answering, approve, approving, known, withdraw }
+import ./helpers/friendships { agree, approve, approving, known, withdraw, withdrawing }
 import ./helpers/kids { kid, remove_child }
 
 const nothing_known = Approvals { ours: [], theirs: [], asked: [] }
@@ -35,7 +35,8 @@ test "nobody else sees or changes a child's approvals, not even an admin" with s
     (mia, leo) = (kid("Ann", "Mia"), kid("Bo", "Leo"))
     approve(mia, leo, [:play])
     for meddler in [copy leo.guardian, signed_in("admin")] {
-      change = answering(mia.id, [leo.id], [:play, :chat], each(true, false))
+      change =
+        each(approving(mia, [leo.id], [:play, :chat]), withdrawing(mia, [leo.id], [:play, :chat]))
       expect meddler.send(change) fails e
         and e.message == "Only a child's own guardian can do that."
       expect meddler.send(Server.approvals.friends(mia.id)) fails e and e.kind is :forbidden
@@ -61,7 +62,7 @@ test "a friend who has been removed doesn't hold up a withdrawal" with scenarios
     (mia, leo, zoe) = (kid("Ann", "Mia"), kid("Bo", "Leo"), kid("Cy", "Zoe"))
     agree([mia, leo, zoe], [:play])
     remove_child(leo)
-    mia.guardian.send(answering(mia.id, [leo.id, "nobody", zoe.id], [:play], false))
+    mia.guardian.send(withdrawing(mia, [leo.id, "nobody", zoe.id], [:play]))
     expect known(mia, zoe) == Approvals { ours: [], theirs: [:play], asked: [], no_count: 1 }
     expect not stored_rows("approvals").any(row => row.key.contains("nobody"))
     expect approve(mia, leo, [:play]) fails e and e.kind is :not_found

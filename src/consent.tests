@@ -6,10 +6,11 @@ import ../share/activity { Activity }
 import ./approvals
 import ./children { Profile }
 import ./main { play }
-import ./state { Description }
 import ./helpers/buttons { Button, approving_buttons }
 import ./helpers/clubs { Club, sample_club }
-import ./helpers/friendships { agree, answering, approve, approving, known, withdraw }
+import ./helpers/friendships {
+  agree, approve, approving, approving_as_seen, known, made_up, withdraw, withdrawing,
+}
 import ./helpers/kids { Kid, describe, kid, profile_now, regroup, rename }
 import ./helpers/playrooms { sign_up }
 
@@ -139,11 +140,11 @@ test "the server refuses a yes for an old nickname, but not a no, or a yes for a
   play(() => {
     (mia, leo, zoe) = (kid("Ann", "Mia"), kid("Bo", "Leo"), kid("Cy", "Zoe"))
     regroup(leo, :four_to_six)
-    yes = approving(mia, [zoe.id, leo.id], [:play])
+    (yes, no) = (approving(mia, [zoe.id, leo.id], [:play]), withdrawing(mia, [leo.id], [:play]))
     rename(leo, "Rex")
     expect mia.guardian.send(yes) fails e
       and e.message == "That child is now Rex, aged 4 to 6. Check that before you say yes."
-    expect mia.guardian.send(answering(mia.id, [leo.id], [:play], true)) fails e
+    expect mia.guardian.send(approving_as_seen(mia, [made_up(leo.id)], [:play])) fails e
       and e.code == "changed_elsewhere"
     expect all_approvals(mia) == []
 
@@ -151,8 +152,7 @@ test "the server refuses a yes for an old nickname, but not a no, or a yes for a
     describe(leo, Profile { ..profile_now(leo), animal: :owl })
     mia.guardian.send(next)
     expect all_approvals(mia) == [(leo.id, :play)]
-    old_leo = Description { nickname: "Leo", age_group: :four_to_six }
-    mia.guardian.send(answering(mia.id, [leo.id], [:play], false, [old_leo]))
+    mia.guardian.send(no)
     expect all_approvals(mia) == []
   })
 }

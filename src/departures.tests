@@ -9,7 +9,9 @@ import ./main { play }
 import ./notices
 import ./people
 import ./rooms
-import ./helpers/accounts { bring_back, disable, enable, id_of, invited, new_host, send_away, signed_in }
+import ./helpers/accounts {
+  bring_back, disable, enable, id_of, invited, new_host, send_away, signed_in,
+}
 import ./helpers/clubs { sample_club }
 import ./helpers/friendships { withdraw }
 import ./helpers/kids { Kid, add_child, kid }

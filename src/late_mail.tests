@@ -9,7 +9,9 @@ import ./helpers/clubs { Families, about_mia_in, full_karts, karts_directions }
 import ./helpers/friendships { withdraw }
 import ./helpers/kids { remove_child, rename }
 import ./helpers/news { events_for, mailed, mailed_in_a_minute, only_mail_to }
-import ./helpers/playrooms { Planned, cancel_room, in_march, leave_room, replan, sign_up, taking_out, tomorrow, wait_for }
+import ./helpers/playrooms {
+  Planned, cancel_room, in_march, leave_room, replan, sign_up, taking_out, tomorrow, wait_for,
+}
 
 with scenarios
 

@@ -65,7 +65,8 @@ claim never uses admission.can_be_met except [state.State.add_to_change]
 // Only these can make a private row. Other code could approve what no guardian had chosen, or find
 // out what's in a row by comparing it with a guess.
 claim never uses private_rows.Private.new except [
-  approvals.set,
+  approvals.say_yes,
+  approvals.say_no,
   hosting.set_up,
   hosting.change,
   notices.tell,

@@ -5,7 +5,7 @@ import calls { Seen }
 import server/scenarios { Checkpoint, TestClient, checkpoint, kill, set_peer, start, wait }
 import ../share/activity { Activity }
 import ../share/profile { AgeGroup }
-import ./approvals
+import ./approvals { SeenFriend }
 import ./children { Profile }
 import ./friend_notices
 import ./hosting { Details }
@@ -15,10 +15,15 @@ import ./prospects { Fit, Prospect }
 import ./rooms { Link, RoomInFull, Stage }
 import ./state { Description, RoomEvent }
 import ./waits
-import ./helpers/accounts { bring_back, disable, email_of, enable, id_of, new_host, send_away, signed_in }
-import ./helpers/friendships { agree, answering }
+import ./helpers/accounts {
+  bring_back, disable, email_of, enable, id_of, new_host, send_away, signed_in,
+}
+import ./helpers/friendships { agree, approving_as_seen, withdraw }
 import ./helpers/kids { Kid, add_child, describe, kid, remove_child }
-import ./helpers/playrooms { Planned, cancel_room, castle, in_march, leave_room, open_room, replan, sign_up, taking_out, waiting }
+import ./helpers/playrooms {
+  Planned, cancel_room, castle, in_march, leave_room, open_room, replan, sign_up, taking_out,
+  waiting,
+}
 
 type Who = Int where 0 <= it <= 3
 type Family = Int where 0 <= it <= 2
@@ -414,11 +419,15 @@ fn Club.answer(
   is_yes: Bool,
   missed: Int,
 ) {
+  if not is_yes { return withdraw(@kids[child], @kids[friend], [activity]) }
   Profile { nickname, age_group, .. } = model.profiles[friend]
-  (shown, no_count) =
-    (Description { nickname, age_group }, max(model.noes_for(child, friend).size - missed, 0))
-  call = answering(@kids[child].id, @ids([friend]), [activity], is_yes, [shown], [no_count])
-  @kids[child].guardian.send(call)
+  seen = SeenFriend {
+    id: @kids[friend].id,
+    description: Description { nickname, age_group },
+    no_count: max(model.noes_for(child, friend).size - missed, 0),
+  }
+
+  @kids[child].guardian.send(approving_as_seen(@kids[child], [seen], [activity]))
 }
 
 // `model` is as it was before the step, which is what the person's screen would have shown.
@@ -530,7 +539,7 @@ fn compare_room(model: Model, club: Club, which: Int, own: [Int], seen: RoomInFu
     expect is_right_fit(model, room, child, prospect.fit)
     compare_wait(model, which, child, prospect)
     others = room.inside.filter(other => is_coming and other != child)
-    expect prospect.to_approve.map(it => copy it.id)
+    expect prospect.to_approve.map(it => copy it.child.id)
       == club.ids(others.filter(other => not model.said_yes(child, other, room.activity)))
     expect prospect.waiting_for.map(it => copy it.id) == club.ids(
       others.filter(other => not own.has(other) and not model.said_yes(other, child, room.activity))

@@ -7,7 +7,9 @@ import ./helpers/clubs { sample_club }
 import ./helpers/friendships { agree }
 import ./helpers/kids { Kid, add_child, kid }
 import ./helpers/news { notices_on }
-import ./helpers/playrooms { cancel_room, castle, leave_room, open_room, replan, sign_up, taking_out }
+import ./helpers/playrooms {
+  cancel_room, castle, leave_room, open_room, replan, sign_up, taking_out,
+}
 
 with scenarios, test_tabs
 

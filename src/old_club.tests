@@ -4,7 +4,6 @@ import test_tabs { css }
 import server/scenarios { Checkpoint, TestClient, checkpoint, start, stored_rows }
 import ./children
 import ./hosting { Details }
-import ./main { play }
 import ./people
 import ./rooms
 import ./sign_ups

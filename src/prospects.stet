@@ -3,7 +3,7 @@ import ../share/activity { Activity }
 import ./access { OwnChild }
 import ./admission { Obstacle }
 import ./agreement
-import ./approvals { Friend }
+import ./approvals { Candidate, Friend }
 import ./children { ShownChild }
 import ./sign_ups { Offer }
 import ./state { Room, State }
@@ -18,12 +18,11 @@ pub data OtherRoom { title: Text, offer: Offer, has_begun: Bool }
 pub data ShownWait { turn: Int, obstacle: Obstacle?, gives_up: List<OtherRoom> }
 
 // The lists have those inside with whom the planned activity isn't approved, by this family and by
-// theirs. A child can be in both. `no_counts` has the `no_count` of each in `to_approve`.
+// theirs. A child can be in both.
 pub data Prospect {
   child: ShownChild,
   fit: Fit,
-  to_approve: List<ShownChild> = [],
-  no_counts: List<Int> = [],
+  to_approve: List<Candidate> = [],
   waiting_for: List<ShownChild> = [],
   other_rooms: List<OtherRoom> = [],
   wait: ShownWait? = none,
@@ -43,7 +42,6 @@ pub fn for_child(
     .filter(other => other.id != own.id and not room.is_over(now))
     .map(other => Friend { child: other, approvals: approvals.between(db, own, other.id) })
   (activity, standing) = (room.plan.activity, fit(db, now, room_id, room, own))
-  unapproved = others.filter(it => not it.approvals.ours.has(activity))
   Prospect {
     child: children.shown(db, own.id, own.child),
     other_rooms: if standing is :blocked(:busy(_)) {
@@ -53,8 +51,9 @@ pub fn for_child(
     },
     fit: standing,
     wait: shown_wait(db, now, room_id, room, own),
-    to_approve: unapproved.map(it => copy it.child),
-    no_counts: unapproved.map(it => it.approvals.no_count),
+    to_approve: others
+      .filter(it => not it.approvals.ours.has(activity))
+      .map(it => Candidate { child: it.child, no_count: it.approvals.no_count }),
 
     // For a brother or a sister, there's no other family to wait for.
     waiting_for: others

@@ -10,9 +10,11 @@ import ./notices
 import ./people
 import ./helpers/accounts { id_of, new_host, newcomer, send_invitation, signed_in }
 import ./helpers/clubs { families }
-import ./helpers/friendships { agree, answering, approve, approving, withdraw }
+import ./helpers/friendships { agree, approve, approving, withdraw, withdrawing }
 import ./helpers/kids { Kid, kid, rename }
-import ./helpers/playrooms { Planned, castle, open_room, replan, sign_up, taking_out, wait_for, waiting }
+import ./helpers/playrooms {
+  Planned, castle, open_room, replan, sign_up, taking_out, wait_for, waiting,
+}
 
 with scenarios
 
@@ -39,8 +41,8 @@ test "nobody else can tell which family paused a room" {
     _ = worlds.secretly_either(
       owner: mia.guardian,
       outsiders: [hana, zoe.guardian, signed_in("admin")],
-      () => mia.guardian.post_call(answering(mia.id, [leo.id], [:build], false)),
-      () => leo.guardian.post_call(answering(leo.id, [mia.id], [:build], false)),
+      () => mia.guardian.post_call(withdrawing(mia, [leo.id], [:build])),
+      () => leo.guardian.post_call(withdrawing(leo, [mia.id], [:build])),
     )
   })
 }
@@ -53,8 +55,8 @@ test "a guardian can't tell which of the other pairs paused a room" {
     _ = worlds.secretly_either(
       owner: mia.guardian,
       outsiders: [ava.guardian],
-      () => mia.guardian.post_call(answering(mia.id, [leo.id], [:build], false)),
-      () => mia.guardian.post_call(answering(mia.id, [zoe.id], [:build], false)),
+      () => mia.guardian.post_call(withdrawing(mia, [leo.id], [:build])),
+      () => mia.guardian.post_call(withdrawing(mia, [zoe.id], [:build])),
     )
   })
 }
@@ -66,7 +68,7 @@ test "a family can't tell a no from no answer" {
     _ = room_for(new_host(), [mia, leo])
     approve(leo, mia, [:chat])
     _ = worlds.secretly(owner: mia.guardian, outsiders: [leo.guardian], () => {
-      mia.guardian.post_call(answering(mia.id, [leo.id], [:chat], false))
+      mia.guardian.post_call(withdrawing(mia, [leo.id], [:chat]))
     })
   })
 }

@@ -6,7 +6,10 @@ import ./rooms
 import ./helpers/accounts { new_host }
 import ./helpers/friendships { agree, approve, withdraw }
 import ./helpers/kids { kid, remove_child }
-import ./helpers/playrooms { Planned, cancel_room, castle, in_march, joining, leave_room, open_room, replan, sign_up, taking_out }
+import ./helpers/playrooms {
+  Planned, cancel_room, castle, in_march, joining, leave_room, open_room, replan, sign_up,
+  taking_out,
+}
 
 with scenarios
 

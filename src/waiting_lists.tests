@@ -12,7 +12,10 @@ import ./helpers/clubs { Families, families }
 import ./helpers/friendships { agree, approve, withdraw }
 import ./helpers/kids { Kid, add_child, remove_child }
 import ./helpers/news { events_for }
-import ./helpers/playrooms { Planned, cancel_room, in_march, joining, leave_room, replan, sign_up, taking_out, tomorrow, turns, wait_for, wait_of, waiting }
+import ./helpers/playrooms {
+  Planned, cancel_room, in_march, joining, leave_room, replan, sign_up, taking_out, tomorrow, turns,
+  wait_for, wait_of, waiting,
+}
 
 with scenarios
 

@@ -1,13 +1,15 @@
 // The switch with which a guardian gives or withdraws one approval.
-import calls { Seen }
 import locale
 import widgets/dialog
 import ../../share/activity { Activity }
-import ../../src/approvals { Choice, Friend }
+import ../../src/approvals { Candidate, Friend, Yes }
 import ../../src/children { ShownChild }
 import ../../src/rooms { ShownRoom }
-import ./child_parts { description_of }
+import ./answering
 import ./decisions
+
+// What a guardian goes by when they press a switch.
+data Setting { is_on: Bool, yes: Yes }
 
 // It moves only once the server has saved the change, so that a guardian never takes an approval
 // for withdrawn while it still stands.
@@ -20,15 +22,10 @@ pub view ApprovalSwitch(
 ) {
   live is_ours = friend.approvals.ours.has(activity)
   live is_theirs = friend.approvals.theirs.has(activity)
-  live choice = Choice {
-    child_id: child.id,
-    friend_ids: [friend.child.id],
-    activities: [activity],
-    is_approved: not @is_ours,
-    shown_as: [description_of(friend.child)],
-  }
-
-  live decision = decisions.deciding_on(@choice)
+  live candidate = Candidate { child: friend.child, no_count: friend.approvals.no_count }
+  live yes = answering.yes_for(child, [@candidate], [activity])
+  live decision =
+    decisions.deciding_on(Setting { is_on: @is_ours, yes: answering.visible_part(@yes) })
 
   <div class="approval">
     <button
@@ -37,19 +34,15 @@ pub view ApprovalSwitch(
       aria-checked={@is_ours}
       aria-label="{activity.label} with {friend_name}"
       on.click={
-        pressed = @choice
-        if pressed.is_approved {
-          await @decision.send(seen => await Server.approvals.set(seen, [
-            friend.approvals.no_count,
-          ]))
-        } else {
+        (pressed, was_on) = (@yes, @is_ours)
+        if was_on {
           if not await accepts_pauses(rooms, child, friend.child, friend_name, activity) { return }
-
-          // allow(unchecked-edit): no change may stop a withdrawal.
-          await Server.approvals.set(Seen.of(pressed), [])
+          await answering.say_no(pressed)
+        } else {
+          await @decision.send(_ => await answering.say_yes(pressed))
         }
 
-        @decision.note_own_change(known => Choice { ..known, is_approved: not pressed.is_approved })
+        @decision.note_own_change(known => Setting { ..known, is_on: not was_on })
       }
     ></button>
     match (@is_ours, @is_theirs) {

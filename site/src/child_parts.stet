@@ -3,7 +3,6 @@ import locale
 import ../../share/names { nickname_key }
 import ../../share/profile { Animal }
 import ../../src/children { ShownChild }
-import ../../src/state { Description }
 
 pub view AnimalFace(animal: Animal) {
   <span class="animal" style.--hue="{Int(animal) * 137 + 55}" aria-hidden="true">
@@ -20,11 +19,6 @@ pub view ChildLabel(child: ShownChild) {
       <small>"{child.guardian}'s child · {child.profile.age_group.label}"</small>
     </div>
   </div>
-}
-
-// What a yes for this child goes by, so each button that approves has to show all of it.
-pub fn description_of(child: ShownChild) -> Description {
-  Description { nickname: child.profile.nickname, age_group: child.profile.age_group }
 }
 
 pub fn name_and_age(name: Str, child: ShownChild) -> Text {

@@ -92,7 +92,8 @@ fn lacks_approvals(prospect: Prospect) -> Bool {
 fn missing_approvals(room: ShownRoom, prospect: Prospect) -> Text {
   var parts = List<Text>()
   if not prospect.to_approve.is_empty() {
-    parts.push("your yes for {names_among(prospect.to_approve, room.inside)}")
+    unapproved = prospect.to_approve.map(it => copy it.child)
+    parts.push("your yes for {names_among(unapproved, room.inside)}")
   }
 
   awaited = names_among(prospect.waiting_for, room.inside)

@@ -1,12 +1,11 @@
 // What a guardian can do for their own children on a room's screen.
-import calls { Seen }
 import locale
 import widgets/dialog
-import ../../src/approvals { Choice }
 import ../../src/prospects { Prospect }
 import ../../src/rooms { ShownRoom }
 import ../../src/sign_ups
-import ./child_parts { description_of, full_name, name_among, name_and_age }
+import ./answering
+import ./child_parts { full_name, name_among, name_and_age }
 import ./prospect_row { ProspectRow }
 
 pub view RoomFamily(room: ShownRoom) {
@@ -45,7 +44,7 @@ view FamilyButtons(room: ShownRoom, prospect: Prospect) {
 
 // This approves just the children that the question names, whoever joins while it's open.
 fn approve_all(take room: ShownRoom, take prospect: Prospect) {
-  (activity, friends) = (room.offer.activity, prospect.to_approve)
+  (activity, friends) = (room.offer.activity, prospect.to_approve.map(it => copy it.child))
   names = locale.list(friends.map(full_name))
   ages = friends.map(it => name_and_age(name_among(it, friends), it)).join(" ")
   is_sure = await dialog.confirm(
@@ -54,17 +53,7 @@ fn approve_all(take room: ShownRoom, take prospect: Prospect) {
     accept: "Approve",
   )
   if is_sure {
-    friend_ids = friends.map(it => copy it.id)
-    choice = Choice {
-      child_id: prospect.child.id,
-      friend_ids,
-      activities: [activity],
-      is_approved: true,
-      shown_as: friends.map(description_of),
-    }
-
-    // allow(unchecked-edit): this is a copy of what the question said, which no refresh changes.
-    await Server.approvals.set(Seen.of(choice), prospect.no_counts)
+    await answering.say_yes(answering.yes_for(prospect.child, prospect.to_approve, [activity]))
   }
 }
 

@@ -1,9 +1,7 @@
 // The things that are waiting for the user, at the top of the home screen.
-import calls { Seen }
 import icons { Icon }
 import locale
 import widgets/relative_time { RelativeTime }
-import ../../src/approvals { Choice }
 import ../../src/children { ShownChild }
 import ../../src/friend_notices { ShownFriendNotice }
 import ../../src/home { Ask, Overview }
@@ -11,7 +9,8 @@ import ../../src/notices { ShownNotice }
 import ../../src/people
 import ../../src/rooms { ShownRoom }
 import ../../src/state { Description }
-import ./child_parts { AnimalFace, description_of, name_among, name_and_age }
+import ./answering
+import ./child_parts { AnimalFace, name_among, name_and_age }
 import ./decisions
 import ./room_parts { day_of }
 
@@ -29,9 +28,9 @@ pub view ToDo(
     for notice in friend_notices { <FriendNoticeRow notice={notice}/> }
     for notice in notices { <NoticeRow notice={notice}/> }
     for own in family key own.child.id {
-      askers = own.asks.map(ask => copy ask.friend)
-      for ask in own.asks key ask.friend.id {
-        <AskRow child={own.child} ask={ask} friend_name={name_among(ask.friend, askers)}/>
+      askers = own.asks.map(ask => copy ask.friend.child)
+      for ask in own.asks key ask.friend.child.id {
+        <AskRow child={own.child} ask={ask} friend_name={name_among(ask.friend.child, askers)}/>
       }
     }
   </ul>
@@ -70,40 +69,34 @@ view NewcomersRow() {
 view AskRow(child: ShownChild, ask: Ask, friend_name: Str) {
   live pair = "{child.profile.nickname} and {friend_name}"
   live activities = locale.list(ask.activities.map(it => Text(it.name)))
-  live yes = Choice {
-    child_id: child.id,
-    friend_ids: [ask.friend.id],
-    activities: ask.activities,
-    is_approved: true,
-    shown_as: [description_of(ask.friend)],
-  }
+  live friend = ask.friend.child
+  live yes = answering.yes_for(child, [ask.friend], ask.activities)
 
   // The other family can add to the question, or change their child, while it's being read.
-  live decision = decisions.deciding_on(@yes, shows_noes: true)
-
-  fn decline() {
-    // allow(unchecked-edit): a no approves nothing, whatever has changed.
-    await Server.approvals.set(Seen.of(Choice { ..@yes, is_approved: false }), [])
-  }
+  live decision = decisions.deciding_on(answering.visible_part(@yes), shows_noes: true)
 
   <li class="ask">
-    <AnimalFace animal={ask.friend.profile.animal}/>
+    <AnimalFace animal={@friend.profile.animal}/>
     <div>
       <p>"May {@pair} {@activities} together?"</p>
       <small class="muted">
-        "{ask.friend.profile.nickname}'s guardian, {ask.friend.guardian}, has said yes. "
-        {name_and_age(ask.friend.profile.nickname, ask.friend)}
+        "{@friend.profile.nickname}'s guardian, {@friend.guardian}, has said yes. "
+        {name_and_age(@friend.profile.nickname, @friend)}
       </small>
     </div>
     <div class="row">
       <button
         class="small"
         aria-label="Approve {@pair}"
-        on.click={await @decision.send(seen => await Server.approvals.set(seen, [ask.no_count]))}
+        on.click={await @decision.send(_ => await answering.say_yes(@yes))}
       >
         "Approve"
       </button>
-      <button class="small ghost" aria-label="Not for {@pair}" on.click={await decline()}>
+      <button
+        class="small ghost"
+        aria-label="Not for {@pair}"
+        on.click={await answering.say_no(@yes)}
+      >
         "No thanks"
       </button>
     </div>

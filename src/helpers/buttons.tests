@@ -5,13 +5,13 @@ import ../../share/activity { Activity }
 import ./clubs { Club }
 
 // `offers` is what the button says it will approve for Mia with Ava.
-pub table Button | label: Str | offers: [Activity] {
-  question | "Approve Mia and Ava" | [:build, :chat]
-  switch | "Chat with Ava" | [:chat]
-  room | "Approve" | [:chat]
-  notice | "Dismiss the notice about Cy's Zed" | []
-  sign_up | "Sign Mia up for Treasure hunt" | []
-  wait | "Put Mia on the waiting list for Kart racing" | []
+pub table Button | label: Str                                    | offers: [Activity] {
+  question       | "Approve Mia and Ava"                         | [:build, :chat]
+  switch         | "Chat with Ava"                               | [:chat]
+  room           | "Approve"                                     | [:chat]
+  notice         | "Dismiss the notice about Cy's Zed"           | []
+  sign_up        | "Sign Mia up for Treasure hunt"               | []
+  wait           | "Put Mia on the waiting list for Kart racing" | []
 }
 
 pub const approving_buttons: List<Button> = Button.all.filter(it => not it.offers.is_empty())

@@ -1,36 +1,46 @@
 // What the families in a scene say about each other's children.
 import calls { ExportCall, Seen }
 import ../../share/activity { Activity }
-import ../approvals { Approvals, Choice }
+import ../approvals { Approvals, SeenFriend, Subject, Yes }
 import ../children { Profile }
 import ../state { Description }
 import ./kids { Kid }
 
-pub fn answering(
-  child_id: Str,
-  friend_ids: List<Text>,
-  activities: List<Activity>,
-  is_approved: Bool,
-  shown_as: List<Description> = [],
-  no_counts: List<Int> = [],
-) -> ExportCall<()> {
-  Server.approvals.set(
-    Seen.of(Choice { child_id, friend_ids, activities, is_approved, shown_as }),
-    no_counts,
-  )
-}
-
-// A yes for these friends, as they're now listed.
+// A yes for these friends, as they're now listed. One who isn't listed is made up.
 pub fn approving(child: Kid, friend_ids: List<Text>, activities: List<Activity>) -> ExportCall<()> {
   listed = child.guardian.send(Server.approvals.friends(child.id))
-  chosen = friend_ids.filter_map(id => some(copy try listed.first_where(it => it.child.id == id)))
-  shown_as = chosen.map(friend => {
+  friends = friend_ids.map(id => {
+    friend = listed.first_where(it => it.child.id == id) else return made_up(id)
     Profile { nickname, age_group, .. } = friend.child.profile
-    Description { nickname, age_group }
+    SeenFriend {
+      id,
+      description: Description { nickname, age_group },
+      no_count: friend.approvals.no_count,
+    }
   })
 
-  no_counts = chosen.map(friend => friend.approvals.no_count)
-  answering(child.id, friend_ids, activities, true, shown_as, no_counts)
+  approving_as_seen(child, friends, activities)
+}
+
+pub fn approving_as_seen(
+  child: Kid,
+  friends: List<SeenFriend>,
+  activities: List<Activity>,
+) -> ExportCall<()> {
+  Server.approvals.say_yes(Seen.of(Yes { child_id: child.id, friends, activities }))
+}
+
+// A friend whom no screen has shown.
+pub fn made_up(id: Str) -> SeenFriend {
+  SeenFriend { id, description: Description { nickname: "", age_group: :teen }, no_count: 0 }
+}
+
+pub fn withdrawing(
+  child: Kid,
+  friend_ids: List<Text>,
+  activities: List<Activity>,
+) -> ExportCall<()> {
+  Server.approvals.say_no(Subject { child_id: child.id, friend_ids, activities })
 }
 
 // These speak for the first child's family alone.
@@ -39,7 +49,7 @@ pub fn approve(child: Kid, friend: Kid, activities: List<Activity>) {
 }
 
 pub fn withdraw(child: Kid, friend: Kid, activities: List<Activity>) {
-  child.guardian.send(answering(child.id, [friend.id], activities, false))
+  child.guardian.send(withdrawing(child, [friend.id], activities))
 }
 
 // Has both families approve these activities, for every pair in the group.
