@@ -1,5 +1,5 @@
 // How every button sends a guardian's yes or no.
-import calls { Seen }
+import calls { CallError, Seen }
 import ../../share/activity { Activity }
 import ../../src/approvals { Candidate, SeenFriend, Subject, Yes }
 import ../../src/children { ShownChild }
@@ -29,6 +29,9 @@ pub fn say_yes(yes: Yes) {
   // allow(unchecked-edit): each button stops a press after a change, or sends a copy of its question.
   await Server.approvals.say_yes(Seen.of(yes))
 }
+
+// Whether a yes was refused because the family has said no since the screen last updated.
+pub fn is_overruled(refusal: CallError) -> Bool { refusal.code == "said_no" }
 
 // Declines or withdraws just what this yes would approve.
 pub fn say_no(to: Yes) {

@@ -57,6 +57,7 @@ pub view EditChildDialog(child: ShownChild, on.close) {
 }
 
 view RemoveButton(child: ShownChild) {
+  // This needs no press_guard, since it asks first, and no other save is made in its dialog.
   live decision = calls.deciding_on(child)
 
   <button

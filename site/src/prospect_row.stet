@@ -6,7 +6,7 @@ import ../../src/children { ShownChild }
 import ../../src/prospects { Prospect, ShownWait }
 import ../../src/rooms { ShownRoom }
 import ./child_parts { AnimalFace, names_among }
-import ./decisions
+import ./press_guard { guarding }
 import ./wait_buttons { WaitButtons }
 import ../../src/sign_ups
 
@@ -31,13 +31,14 @@ pub view ProspectRow(room: ShownRoom, prospect: Prospect, children: view()) {
 
 // This is a view of its own, so that the change which brought the button doesn't stop its press.
 view SignUpButton(room: ShownRoom, child: ShownChild) {
-  live decision = decisions.deciding_on(room.offer)
+  // The host can change the plan just before the one press that agrees to it.
+  live guard = guarding(room.offer)
 
   <button
     class="primary small"
     aria-label="Sign {child.profile.nickname} up for {room.title}"
     on.click={
-      await @decision.send(seen => await Server.sign_ups.join(child.id, seen))
+      await @guard.send(seen => await Server.sign_ups.join(child.id, seen))
       toasts.show("{child.profile.nickname} is signed up for {room.title}.", kind: :success)
     }
   >

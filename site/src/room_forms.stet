@@ -127,6 +127,8 @@ view RoomFields(edit details: Draft<Details>, fixed: Activity?) {
 
 pub view HostButtons(room: ShownRoom) {
   live count = room.inside.size
+
+  // This has no press_guard, since it always asks first, with the count as it then is.
   live decision = calls.deciding_on(@count)
 
   <div class="row">

@@ -26,6 +26,7 @@ pub view RoomRoster(full: RoomInFull) {
 }
 
 view RosterRow(full: RoomInFull, child: ShownChild) {
+  // This has no press_guard, since it always asks first, about the room as it then is.
   live decision = calls.deciding_on(full.roster)
   live name = name_among(child, full.room.inside)
   live ends_pause = full.would_end_pause.has(child.id)

@@ -11,7 +11,7 @@ import ../../src/rooms { ShownRoom }
 import ../../src/state { Description }
 import ./answering
 import ./child_parts { AnimalFace, name_among, name_and_age }
-import ./decisions
+import ./press_guard { guarding }
 import ./room_parts { day_of }
 
 // The style sheet hides the list while it has no rows.
@@ -73,7 +73,15 @@ view AskRow(child: ShownChild, ask: Ask, friend_name: Str) {
   live yes = answering.yes_for(child, [ask.friend], ask.activities)
 
   // The other family can add to the question, or change their child, while it's being read.
-  live decision = decisions.deciding_on(answering.visible_part(@yes), shows_noes: true)
+  live guard = guarding(answering.visible_part(@yes))
+
+  fn approve() {
+    await @guard.send(_ => await answering.say_yes(@yes)) catch refusal {
+      // A no takes its activity out of the question.
+      if answering.is_overruled(refusal) { @guard.excuse_change() }
+      fail refusal
+    }
+  }
 
   <li class="ask">
     <AnimalFace animal={@friend.profile.animal}/>
@@ -88,7 +96,7 @@ view AskRow(child: ShownChild, ask: Ask, friend_name: Str) {
       <button
         class="small"
         aria-label="Approve {@pair}"
-        on.click={await @decision.send(_ => await answering.say_yes(@yes))}
+        on.click={await approve()}
       >
         "Approve"
       </button>
@@ -140,7 +148,7 @@ fn news(notice: ShownNotice) -> Text {
 
 view FriendNoticeRow(notice: ShownFriendNotice) {
   // The child can change again while this is being read.
-  live decision = decisions.deciding_on(notice.revision)
+  live guard = guarding(notice.revision)
 
   <li class="notice">
     <span class="mark"><Icon name={icons.bell}/></span>
@@ -161,7 +169,7 @@ view FriendNoticeRow(notice: ShownFriendNotice) {
         class="small ghost"
         aria-label="Dismiss the notice about {notice.guardian}'s {notice.latest.nickname}"
         on.click={
-          await @decision.send(seen => await Server.friend_notices.dismiss(notice.child_id, seen))
+          await @guard.send(seen => await Server.friend_notices.dismiss(notice.child_id, seen))
         }
       >
         "Dismiss"

@@ -4,19 +4,21 @@ import widgets/toasts
 import ../../src/prospects { OtherRoom, Prospect }
 import ../../src/rooms { ShownRoom }
 import ../../src/waits
-import ./decisions
+import ./press_guard { guarding }
 import ./room_parts { day_of, hours_of }
 
 pub view WaitButtons(room: ShownRoom, prospect: Prospect) {
   live nickname = prospect.child.profile.nickname
-  live decision = decisions.deciding_on(room.offer)
+
+  // The host can change the plan just before a press, which may ask no question.
+  live guard = guarding(room.offer)
 
   // A copy of the rooms that the question lists, so that it never covers one that's joined later.
   var asked_about: List<OtherRoom> = []
 
   fn start(gives_up: List<Text>) {
     @asked_about = []
-    await @decision.send(seen => {
+    await @guard.send(seen => {
       has_place = await Server.waits.start(prospect.child.id, seen, gives_up)
       outcome = if has_place { "signed up" } else { "on the waiting list" }
       toasts.show("{@nickname} is {outcome} for {room.title}.", kind: :success)

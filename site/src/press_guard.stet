@@ -1,6 +1,7 @@
-// Stops a guardian's press once if someone else has changed what its button agrees to.
-// `calls.deciding_on` won't do, since it takes all that comes with the reply to a save for the
-// person's own change.
+// Stops a guardian's press once if someone else has changed what its button agrees to. It's for a
+// button that agrees to something at one press, on a screen where other saves may be on their way.
+// `calls.deciding_on` won't do there, since it takes all that comes with the reply to a save for
+// the person's own change.
 import calls { CallError, Seen }
 
 const changed_code = "changed_elsewhere"
@@ -15,37 +16,35 @@ const double_press = 500ms
 const old_news = 10m
 var last_decided = Moment.epoch()
 
-// `shows_noes` says that a no from the family always changes `shown`. It doesn't change a switch
-// that's off.
-pub helper deciding_on<T: Owned + Copy + Equal>(shown: T, shows_noes: Bool = false) {
-  // What the guardian is taken to know, and when something else was last drawn.
-  var known = shown
-  var changed_at: Moment? = none
-  var stopped_at: Moment? = none
+// What has become of the button since the guardian was last up to date. `change_excused` means that
+// they've been told of a change that's still to be drawn.
+type Status = unchanged | changed(at: Moment) | change_excused
 
-  // Whether the server has refused a press over a change that's still to be drawn.
-  var is_forewarned = false
+pub helper guarding<T: Owned + Copy + Equal>(shown: T) {
+  // What the guardian is taken to know.
+  var known = shown
+  var status = Status.unchanged
+  var stopped_at: Moment? = none
 
   // This also notices a change that's then undone.
   task watch {
     restart on shown
 
-    if @is_forewarned {
-      catch_up(shown)
-    } else if shown != @known or @changed_at is not none {
-      @changed_at = Clock.now()
+    match @status {
+      :change_excused => catch_up(shown)
+      :unchanged if shown == @known => {}
+      else => @status = :changed(Clock.now())
     }
   }
 
   fn catch_up(take latest: T) {
     @known = latest
-    @changed_at = none
-    @is_forewarned = false
+    @status = :unchanged
   }
 
   fn should_stop(now: Moment) -> Bool {
     if @stopped_at is some(at) and at <= now < at + double_press { return true }
-    if @changed_at is some(at) { @last_decided < at + old_news } else { shown != @known }
+    if @status is :changed(at) { @last_decided < at + old_news } else { shown != @known }
   }
 
   // Runs `save` with what's shown, unless the press is stopped.
@@ -62,17 +61,19 @@ pub helper deciding_on<T: Owned + Copy + Equal>(shown: T, shows_noes: Bool = fal
 
     // allow(unchecked-edit): a press after a change was stopped above.
     await save(Seen.of(shown)) catch refusal {
-      // The server has stopped this press, so the same change mustn't stop the next.
-      is_no = refusal.code == "said_no"
-      if is_no or refusal.code == changed_code {
-        is_still_to_come = shown == @known and (shows_noes or not is_no)
-        catch_up(shown)
-        @is_forewarned = is_still_to_come
-      }
-
+      if refusal.code == changed_code { excuse_change() }
       fail refusal
     }
   }
+
+  // The server has refused a press over a change to what's shown. So that change mustn't stop the
+  // next press too, whether it has been drawn or is still to come.
+  pub fn excuse_change() {
+    if shown == @known { @status = :change_excused } else { catch_up(shown) }
+  }
+
+  // The same, for a refusal that may bring no change, and so mustn't excuse a later one.
+  pub fn excuse_drawn_change() { catch_up(shown) }
 
   // Call this once the guardian's own change to what's shown is saved. Any other still counts.
   pub fn note_own_change(change: fn(T) -> T) { catch_up(change(@known)) }
