@@ -44,13 +44,28 @@ pub fn check_may_give(staff: Staff, role: Role) {
   claim succeeds == (staff.role >= Role.admin.rank and role.rank >= Role.guardian.rank)
 
   check_is_admin(staff)
+  check_is_member_role(role)
+}
+
+fn check_is_member_role(role: Role) {
   if role is :waiting {
     fail calls.invalid("To shut someone out, disable their account.")
   }
 }
 
-pub fn may_invite(sender: Role, rank: Int) -> Bool {
-  sender is :admin or (sender is :host and rank <= Role.guardian.rank)
+// This decides both who can send an invitation, and which ones outlast a demotion.
+pub fn may_invite(sender_rank: Int, guest_rank: Int) -> Bool {
+  sender_rank >= Role.admin.rank
+    or (sender_rank >= Role.host.rank and guest_rank == Role.guardian.rank)
+}
+
+pub fn check_may_invite(staff: Staff, role: Role) {
+  claim succeeds
+    == ((staff.role >= Role.admin.rank and role is not :waiting)
+      or (staff.role >= Role.host.rank and role is :guardian))
+
+  if not may_invite(staff.role, role.rank) { fail calls.forbidden("Only an admin can do that.") }
+  check_is_member_role(role)
 }
 
 pub fn may_change_account(staff: Staff, id: Str, rank: Int) -> Bool {

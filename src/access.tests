@@ -6,6 +6,7 @@ import ../share/activity { Activity }
 import ../share/profile { AgeGroup, Animal }
 import ./children { Profile }
 import ./hosting { Details }
+import ./invitations
 import ./main { play }
 import ./people
 import ./reset
@@ -50,16 +51,16 @@ test "only a host can tell what a member's email address is" with scenarios {
     _ = worlds.secretly_either(
       owner: admin,
       outsiders: [bo, anonymous()],
-      () => admin.post_call(Server.people.invite("Ann", "ann@example.com", :guardian)),
-      () => admin.post_call(Server.people.invite("Ann", "amy@example.com", :guardian)),
+      () => admin.post_call(Server.invitations.send("Ann", "ann@example.com", :guardian)),
+      () => admin.post_call(Server.invitations.send("Ann", "amy@example.com", :guardian)),
     )
   })
 }
 
 // List what a lower role may use after `except`, so that a route that's added later is refused too.
 const only_for_admins = """
-  /_calls/people/* except /_calls/people/list /_calls/people/invite /_calls/people/withdraw
-  /_calls/people/let_in
+  /_calls/people/* /_calls/invitations/* except /_calls/people/list /_calls/people/let_in
+  /_calls/invitations/send /_calls/invitations/withdraw
   """
 
 const only_once_let_in = """
@@ -89,7 +90,9 @@ fn set_up_users(name: Str) -> Customer {
   Customer {
     people: [user],
     staff: [copy admin, copy clerk],  // They may see every user's data.
-    staff_only: ["/_calls/people/*", "/_calls/hosting/*", "/_calls/sign_ups/take_out"],
+    staff_only: [
+      "/_calls/people/*", "/_calls/invitations/*", "/_calls/hosting/*", "/_calls/sign_ups/take_out",
+    ],
     refused: [
       (signed_out, "/_calls/account/me"),
       (waiting, only_once_let_in),
@@ -119,9 +122,9 @@ fn use_other_routes(name: Str, clerk: TestClient, child: Kid) {
   code = mailed_code("guest-{name}", since)
   expect anonymous().send(Server.reset.set_password(code, "short")) fails _
   for guest in ["spare-{name}", "gone-{name}"] { send_invitation(clerk, guest) }
-  expect child.guardian.send(Server.people.withdraw(id_of(clerk, "spare-{name}"))) fails e
+  expect child.guardian.send(Server.invitations.withdraw(id_of(clerk, "spare-{name}"))) fails e
     and e.kind is :forbidden
-  clerk.send(Server.people.withdraw(id_of(clerk, "gone-{name}")))
+  clerk.send(Server.invitations.withdraw(id_of(clerk, "gone-{name}")))
 }
 
 // The child ends up waiting for a room that clashes with `current`, and their sister for that one.

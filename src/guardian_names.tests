@@ -4,6 +4,7 @@ import tasks
 import test_tabs { css }
 import server/scenarios { TestClient, start }
 import ./account { Me }
+import ./invitations
 import ./main { play }
 import ./people { Person }
 import ./helpers/accounts { email_of, id_of, invited, newcomer, signed_in }
@@ -15,14 +16,14 @@ const taken = "Another member of the club already has that name."
 test "nobody is let in, or invited, under another member's name" {
   play(() => {
     (admin, (hana, _)) = (signed_in("admin"), invited("Hana", :host))
-    hana.send(Server.people.invite("Bo Lind", "bo@example.com", :guardian))
+    hana.send(Server.invitations.send("Bo Lind", "bo@example.com", :guardian))
     _ = newcomer("twin", called: " bo  LIND")
     id = id_of(hana, "twin")
     expect hana.send(Server.people.let_in(id, " bo  LIND")) fails e and e.message == taken
     expect admin.send(Server.people.set_role(id, :host)) fails e and e.message == taken
-    expect hana.send(Server.people.invite("Bo Lind", "other@example.com", :guardian)) fails e
+    expect hana.send(Server.invitations.send("Bo Lind", "other@example.com", :guardian)) fails e
       and e.message == taken
-    hana.send(Server.people.invite("Bo Lind", "bo@example.com", :guardian))
+    hana.send(Server.invitations.send("Bo Lind", "bo@example.com", :guardian))
   })
 }
 
@@ -113,7 +114,7 @@ fn attempt(address: Address, person: Person?, step: Step) -> (Text?, ExportCall<
     if person is some(found) and (not found.is_invited or found.is_disabled) { return none }
     return (
       some(Text(spelling.text)),
-      Server.people.invite(spelling.text, email_of(address.name), :guardian),
+      Server.invitations.send(spelling.text, email_of(address.name), :guardian),
     )
   }
 
@@ -124,7 +125,7 @@ fn attempt(address: Address, person: Person?, step: Step) -> (Text?, ExportCall<
     :let_in_as(spelling) =>
       (joins_as.map(_ => Text(spelling.text)), Server.people.let_in(found.id, spelling.text))
     :make_host => (joins_as, Server.people.set_role(found.id, :host))
-    :withdraw if found.is_invited => (none, Server.people.withdraw(found.id))
+    :withdraw if found.is_invited => (none, Server.invitations.withdraw(found.id))
     :disable => (none, Server.people.set_disabled(found.id, true))
     else => none
   }
@@ -170,7 +171,7 @@ test "when two hosts act at once, just one Bo gets in" {
     tries = [
       Server.people.let_in(id_of(hosts[0], "one"), "Bo"),
       if is_invited {
-        Server.people.invite("BO", "three@example.com", :guardian)
+        Server.invitations.send("BO", "three@example.com", :guardian)
       } else {
         Server.people.let_in(id_of(hosts[0], "two"), "Bo")
       },

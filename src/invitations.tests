@@ -16,7 +16,7 @@ with scenarios
 // Returns the code in their link.
 fn invite(sender: TestClient, name: Str, role: Role) -> Text {
   since = checkpoint()
-  sender.send(Server.people.invite(name, email_of(name), role))
+  sender.send(Server.invitations.send(name, email_of(name), role))
   mailed_code(name, since)
 }
 
@@ -128,7 +128,7 @@ test "an invitation that's sent just as its sender is disabled or demoted doesn'
         if i == 0 {
           send_away(admin, omar_id, is_disabled)
         } else {
-          omar.send(Server.people.invite("Pat", email_of("Pat"), :admin)) catch refusal {
+          omar.send(Server.invitations.send("Pat", email_of("Pat"), :admin)) catch refusal {
             expect refusal.kind is :forbidden | :signed_out
           }
         }
@@ -235,7 +235,7 @@ fn Model.apply(edit self, step: Step) -> Bool {
 }
 
 // `codes` has each guest's latest, and `model` is as it was before the step.
-fn send(
+fn take_step(
   step: Step,
   model: Model,
   admin: TestClient,
@@ -274,7 +274,7 @@ fn follow(steps: [Step]) {
   closing: [Step] = [:accept(:pat), :accept(:quinn), :accept(:ray)]
   for step in opening + steps + closing {
     var is_accepted = true
-    send(step, model, admin, edit senders, edit codes) catch refusal {
+    take_step(step, model, admin, edit senders, edit codes) catch refusal {
       expect refusal.kind is :invalid | :forbidden | :signed_out
       is_accepted = false
     }

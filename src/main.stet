@@ -22,6 +22,7 @@ import ./approvals
 import ./children
 import ./friend_notices
 import ./hosting
+import ./invitations
 import ./mail_settings
 import ./notices
 import ./people
@@ -89,7 +90,7 @@ claim before members.set_role(_, _, rank, _, _) { rank >= Role.guardian.rank }
 claim never uses members.set_role except [people.give_role]
 
 // An invitation that was sent in any other way would have no sender, and so outlast them.
-claim never uses password_reset.invite except [people.Invitation.save]
+claim never uses password_reset.invite except [invitations.Invitation.save]
 
 // An account that was disabled in any other way would leave its children in their rooms.
 claim never uses members.disable except [people.set_disabled]

@@ -2,6 +2,7 @@ import test_tabs { css }
 import server/scenarios { anonymous }
 import ./account
 import ./hosting { Details }
+import ./invitations
 import ./main { play }
 import ./people
 import ./helpers/accounts { new_host, newcomer, signed_in }
@@ -62,7 +63,7 @@ fn give_name(route: Route, child: Kid, name: Str) {
       waiting = admin.send(Server.people.list()).first_where(it => it.role is :waiting) else never
       admin.send(Server.people.let_in(waiting.id, name))
     }
-    :invite => signed_in("admin").send(Server.people.invite(name, "new@example.com", :guardian))
+    :invite => signed_in("admin").send(Server.invitations.send(name, "new@example.com", :guardian))
     :set_up_room => _ = open_room(signed_in("admin"), Details { ..castle(), title: name })
     :rename_room => {
       admin = signed_in("admin")

@@ -4,6 +4,7 @@ import test_tabs { css }
 import server/scenarios { Checkpoint, TestClient, checkpoint, start, stored_rows }
 import ./children
 import ./hosting { Details }
+import ./invitations
 import ./people
 import ./rooms
 import ./sign_ups
@@ -59,7 +60,7 @@ test "an old invitation outlasts its sender, until someone sends it again" {
   play_old_club(before_senders, () => {
     admin = old_admin()
     if is_sent_again {
-      invited("Hana", :admin).0.send(Server.people.invite("Pat", email_of("Pat"), :admin))
+      invited("Hana", :admin).0.send(Server.invitations.send("Pat", email_of("Pat"), :admin))
     }
 
     for person in admin.send(Server.people.list()) {

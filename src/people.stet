@@ -1,18 +1,16 @@
-// What hosts and admins do to other people's accounts. Hosts let families in and invite them.
-// Admins also give roles and disable accounts, including each other's. Nobody can change their own,
-// so an admin is always left.
+// What hosts and admins do to other people's accounts. Hosts let families in. Admins also give
+// roles and disable accounts, including each other's. Nobody can change their own, so an admin is
+// always left.
 //
 // Nothing here sets a password or an address, since whoever can do that can sign in as anyone, and
 // read what's private to them. People choose their own passwords, by a link that's mailed to them.
 import calls
 import fields
-import server/backend { After, Now, Staff, Tx, User }
+import server/backend { Now, Staff, Tx, User }
 import server/members
-import server/password_reset
 import ./access
 import ./account
 import ./account { UserName }
-import ./account_mail
 import ../share/names { check_new_name, guardian_key }
 import ../share/roles
 import ../share/roles { Role }
@@ -101,29 +99,6 @@ fn holds_name(db: State, everyone: members.Members, id: Str, name_key: Str) -> B
     and guardian_key(account.name_of(db, id)) == name_key
 }
 
-// Adds a member, and mails them a link. Until they've used it, inviting them again sends a new one.
-// Checking the mail settings needs a port, which a transaction can't use. So this returns `After`,
-// and Invitation's `save` is the transaction.
-export mutation invite(_: Staff, name: UserName, email: Text, role: Role) -> After<Invitation, ()> {
-  account_mail.check_can_send()
-  After(Invitation { name, email, role })
-}
-
-data Invitation { name: UserName, email: Text, role: Role }
-
-Invitation is backend.Change {
-  fn save(self, staff: Staff, edit db: State, edit tx: Tx) {
-    if @role is not :guardian { access.check_may_give(staff, @role) }
-    member = password_reset.invite(edit tx, @email, members.as_staff(staff), database)
-    give_role(staff, edit db, edit tx, member.id, @role, @name)
-    db.inviters.put(member.id, staff.id)
-  }
-}
-
-export mutation withdraw(staff: Staff, edit db: State, edit tx: Tx, id: Text) {
-  invitations.withdraw(staff, edit db, edit tx, id)
-}
-
 // How many rooms would be canceled if someone were disabled or made a guardian now. Neither of
 // those takes this number, so that a host can't hold them up by changing it.
 export query rooms_at_stake(user: User, db: State, now: Now, id: Text) -> Int {
@@ -166,9 +141,7 @@ export mutation set_disabled(
   claim if succeeds { staff.role >= Role.admin.rank }
   claim if succeeds and is_disabled { room_rules.hosts_no_coming_room(db, old tx.now, id) }
 
-  claim if succeeds and is_disabled {
-    invitations.withdraw_beyond(sender_id: id, sender_role: :waiting) returned _
-  }
+  claim if succeeds and is_disabled { invitations.withdraw_all(sender_id: id) returned _ }
 
   claim if succeeds { room_rules.leavers_are_out(old db, db, old tx.now) }
   claim departures.only_empties_coming_rooms(old db, db, old tx.now)
@@ -178,7 +151,7 @@ export mutation set_disabled(
   access.check_is_admin(staff)
   if is_disabled {
     members.disable(edit tx, id, members.as_staff(staff), database)
-    invitations.withdraw_beyond(staff, edit db, edit tx, id, :waiting)
+    invitations.withdraw_all(staff, edit db, edit tx, id)
 
     // This is first, so that nobody is told of being taken out of a room that's then canceled.
     departures.host_leaves(edit db, edit tx, id)

@@ -2,6 +2,7 @@ import test_tabs { css, open_tab }
 import server/scenarios { anonymous, becomes_true, checkpoint }
 import ../share/roles { Role }
 import ./account { Me }
+import ./invitations
 import ./main { play }
 import ./people
 import ./reset
@@ -69,7 +70,7 @@ test "an admin invites someone as a host, demotes them, and disables them"
 test "a host can't give a role, or disable anyone" with scenarios {
   play(() => {
     ((ann, _), _, _) = (invited("ann", :host), invited("bo", :host), invited("di"))
-    inviting = Server.people.invite("cy", "cy@example.com", :host)
+    inviting = Server.invitations.send("cy", "cy@example.com", :host)
     expect ann.send(inviting) fails e and e.kind is :forbidden
     for person in ann.send(Server.people.list()) {
       expect ann.send(Server.people.set_disabled(person.id, true)) fails e and e.kind is :forbidden

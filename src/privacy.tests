@@ -10,9 +10,9 @@ const source: [u8] = embed "privacy.stet"
 const without_proof = """
   account/change_password account/join account/sign_in approvals/say_no approvals/say_yes
   children/add children/change children/remove friend_notices/dismiss hosting/cancel hosting/change
-  hosting/set_up notices/dismiss people/invite people/let_in people/list people/set_disabled
-  people/set_role people/withdraw reset/send_link reset/set_password sign_ups/join sign_ups/leave
-  sign_ups/take_out waits/start waits/stop live session sign_out
+  hosting/set_up invitations/send invitations/withdraw notices/dismiss people/let_in people/list
+  people/set_disabled people/set_role reset/send_link reset/set_password sign_ups/join
+  sign_ups/leave sign_ups/take_out waits/start waits/stop live session sign_out
   """
 
 test "each query is compared in two clubs that look alike, and for a newcomer" with scenarios {

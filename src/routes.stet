@@ -8,6 +8,7 @@ import ./children
 import ./friend_notices
 import ./home
 import ./hosting
+import ./invitations
 import ./notices
 import ./people
 import ./place_mail
@@ -32,6 +33,7 @@ pub fn add(edit router: backend.Router) {
   friend_notices.add_routes(edit router)
   home.add_routes(edit router)
   hosting.add_routes(edit router)
+  invitations.add_routes(edit router)
   notices.add_routes(edit router)
   people.add_routes(edit router)
   reset.add_routes(edit router)

@@ -5,9 +5,9 @@ import server/scenarios { anonymous }
 import server/two_worlds
 import ./friend_notices
 import ./hosting { Details }
+import ./invitations
 import ./main { play }
 import ./notices
-import ./people
 import ./helpers/accounts { id_of, new_host, newcomer, send_invitation, signed_in }
 import ./helpers/clubs { families }
 import ./helpers/friendships { agree, approve, approving, withdraw, withdrawing }
@@ -26,10 +26,10 @@ fn room_for(host: scenarios.TestClient, group: [Kid]) -> Planned {
   room
 }
 
-// An outsider who is a host can only try people/withdraw if there's an invitation to withdraw.
+// An outsider who is a host can only try invitations/withdraw if there's an invitation to withdraw.
 fn leave_invitation_open(host: scenarios.TestClient) {
   for guest in ["Gus", "Guy"] { send_invitation(host, guest) }
-  host.send(Server.people.withdraw(id_of(host, "Gus")))
+  host.send(Server.invitations.withdraw(id_of(host, "Gus")))
 }
 
 test "nobody else can tell which family paused a room" {

@@ -9,7 +9,6 @@ import ../share/names { is_plain }
 import ../share/profile { AgeGroup, Animal }
 import ../share/roles { Role }
 import ./answers { Answers }
-import ./invitations
 import ./notice_rules
 import ./room_rules
 import ./wait_rules
@@ -453,11 +452,10 @@ pub State is saved_state.Stored {
 
     // This can't see what a role was before, so it leaves out an admin who is made a host.
     invitations_end = tx.members.new_roles().all(given => {
-      given.role >= Role.host.rank
-        or invitations.beyond(after, tx.members, given.id, :guardian).is_empty()
+      given.role >= Role.host.rank or has_no_invitation(after, tx.members, given.id)
     })
       and former_families.all_changes(before.former_families, (id, _, since) => {
-        since is none or invitations.beyond(after, tx.members, id, :waiting).is_empty()
+        since is none or has_no_invitation(after, tx.members, id)
       })
 
     tx.guard_rule(
@@ -588,4 +586,11 @@ pub State is saved_state.Stored {
     kept_places = checks.keeps_rule("a child is in a room only once", one_place_each)
     proved require kept_places
   }
+}
+
+// This doesn't ask invitations.stet, or one slip there would get past the withdrawal and the rule.
+fn has_no_invitation(db: State, everyone: members.Members, sender_id: Str) -> Bool {
+  db.inviters.all().keys().all(id => {
+    db.inviters.get(id) != sender_id or everyone.get(id)?.invited != true
+  })
 }

@@ -5,6 +5,7 @@ import widgets/dialog
 import widgets/menus
 import ../../share/roles { Role }
 import ../../src/account
+import ../../src/invitations
 import ../../src/people { Person }
 import ./layout { Field, Shell }
 
@@ -76,7 +77,7 @@ view PersonActions(person: Person, is_admin: Bool, on.let_in) {
         view label() { <Icon name={icons.ellipsis}/> }
         if is_admin { <AdminItems person={person} on.let_in={on.let_in()}/> }
         if person.is_invited {
-          <menus.MenuItem on.click={await Server.people.withdraw(person.id)}>
+          <menus.MenuItem on.click={await Server.invitations.withdraw(person.id)}>
             "Withdraw invitation"
           </menus.MenuItem>
         }
@@ -206,7 +207,7 @@ view InviteDialog(is_admin: Bool, on.close) {
     <h2>"Invite someone to the club"</h2>
     <form
       on.submit={
-        await Server.people.invite(form)
+        await Server.invitations.send(form)
         form.reset()
         on.close()
       }

@@ -93,11 +93,7 @@ view AskRow(child: ShownChild, ask: Ask, friend_name: Str) {
       </small>
     </div>
     <div class="row">
-      <button
-        class="small"
-        aria-label="Approve {@pair}"
-        on.click={await approve()}
-      >
+      <button class="small" aria-label="Approve {@pair}" on.click={await approve()}>
         "Approve"
       </button>
       <button

@@ -43,6 +43,7 @@ task ask {
   run while @question is :open(_, _)
 
   :open(title, detail) = @question else return
-  is_confirmed = await dialog.confirm(title, detail: detail, accept: "Withdraw", is_destructive: true)
+  is_confirmed =
+    await dialog.confirm(title, detail: detail, accept: "Withdraw", is_destructive: true)
   @question = :closed(is_confirmed)
 }

@@ -6,6 +6,7 @@ import server/scenarios {
 import ../../share/joining { anyone_may_join }
 import ../../share/roles { Role }
 import ../account
+import ../invitations
 import ../people
 import ../reset
 
@@ -72,14 +73,14 @@ pub fn sign_in_by_form(tab: BrowserTab, name: Str, password: Str) {
 // Returns someone whom the admin has invited, and their account's id.
 pub fn invited(name: Str, role: Role = :guardian) -> (TestClient, Text) {
   (admin, since) = (signed_in("admin"), checkpoint())
-  admin.send(Server.people.invite(name, email_of(name), role))
+  admin.send(Server.invitations.send(name, email_of(name), role))
   anonymous().send(Server.reset.set_password(mailed_code(name, since), "a-password"))
   (signed_in(name), id_of(admin, name))
 }
 
 // Invites a guardian, who doesn't accept yet.
 pub fn send_invitation(staff: TestClient, name: Str) {
-  staff.send(Server.people.invite(name, email_of(name), :guardian))
+  staff.send(Server.invitations.send(name, email_of(name), :guardian))
 }
 
 fn admit(name: Str) {
