@@ -10,6 +10,8 @@ pub table Role | rank: Int | label: Str {
   admin        | 5         | "Admin"
 }
 
+pub fn Role.can_host(self) -> Bool { @rank >= Role.host.rank }
+
 pub fn with_rank(rank: Int) -> Role {
   Role.all.filter(role => role.rank <= rank).max_by(role => role.rank) else :waiting
 }

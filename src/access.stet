@@ -29,7 +29,7 @@ pub fn viewer(user: User) -> Viewer {
 // ## Accounts
 
 // Someone who is disabled is signed out, but a proof can't see that.
-pub fn check_has_not_left(db: State, viewer: Viewer) {
+pub fn check_is_enabled(db: State, viewer: Viewer) {
   if db.former_families.has(viewer.id) { fail calls.forbidden("Your account has been disabled.") }
 }
 
@@ -107,8 +107,8 @@ pub fn family(db: State, viewer: Viewer) -> List<OwnChild> {
   own_children(db, viewer).map(((id, found)) => OwnChild { id, child: found })
 }
 
-// The other children in the club. One whose family has left stays listed while there's an approval
-// to withdraw, since it would apply again if they came back.
+// The other children in the club. One whose family is disabled stays listed while there's an
+// approval to withdraw, since it would apply again if they came back.
 pub fn other_children(db: State, own: OwnChild) -> List<(Text, Child)> {
   claim identical(
     result,
@@ -119,7 +119,7 @@ pub fn other_children(db: State, own: OwnChild) -> List<(Text, Child)> {
 }
 
 pub fn is_listed(db: State, own: OwnChild, id: Str, other: Child) -> Bool {
-  id != own.id and (not db.has_left(other) or answers_for(db, own, id).has_any_yes())
+  id != own.id and (not db.is_family_disabled(other) or answers_for(db, own, id).has_any_yes())
 }
 
 // ## Approvals

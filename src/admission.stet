@@ -80,7 +80,7 @@ pub fn can_be_met(db: State, now: Moment, key: WaitKey) -> Bool {
     and room.children.size < room.plan.places
     and clash(db, now, room_id, room.plan, child_id, gives_up: wait.gives_up) is none
     and db.children.get(child_id) is some(child)
-    and not db.has_left(child)
+    and not db.is_family_disabled(child)
     and agreement.allows(db, room.children + [child_id], room.plan.activity)
 }
 

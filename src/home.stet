@@ -17,7 +17,7 @@ export query family(user: User, db: State) -> List<Overview> {
 }
 
 pub fn overview(db: State, own: OwnChild) -> Overview {
-  in_club = access.other_children(db, own).filter(((_, other)) => not db.has_left(other))
+  in_club = access.other_children(db, own).filter(((_, other)) => not db.is_family_disabled(other))
   others = approvals.as_friends(db, own, in_club)
   Overview {
     child: children.shown(db, own.id, own.child),

@@ -48,7 +48,7 @@ export mutation set_up(user: User, edit db: State, edit tx: Tx, details: Details
 
   viewer = access.viewer(user)
   access.check_is_host(viewer)
-  access.check_has_not_left(db, viewer)
+  access.check_is_enabled(db, viewer)
   check_is_plain(details.title, "title")
   check_start(details.starts, tx.now)
   id = tx.new_id()

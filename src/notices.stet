@@ -1,4 +1,4 @@
-// What a family is told when someone else changes their child's plans.
+// What a family is told about their child's rooms and waits.
 import server/backend { Tx, User }
 import server/private_rows
 import server/private_rows { Private }

@@ -140,7 +140,7 @@ fn to_tell(db: State, now: Moment, unsent: Unsent) -> (Text, Place)? {
 
   Unsent { child_id, room_id, gave_up } = unsent
   (child, room) = (try db.children.get(child_id), try db.rooms.get(room_id))
-  if db.has_left(child) or not is_inside(db, child_id, room_id) { return none }
+  if db.is_family_disabled(child) or not is_inside(db, child_id, room_id) { return none }
   way_in: WayIn = if room.is_over(now) {
     :over
   } else if agreement.is_paused(db, room) {

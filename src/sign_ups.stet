@@ -38,7 +38,7 @@ export mutation join(user: User, edit db: State, edit tx: Tx, child_id: Text, se
 
   viewer = access.viewer(user)
   own = access.own_child(db, viewer, child_id)
-  access.check_has_not_left(db, viewer)
+  access.check_is_enabled(db, viewer)
   room_id = seen.value.room_id
   room = access.room(db, viewer, room_id)
   if room.children.has(own.id) { return }

@@ -190,7 +190,7 @@ pub type State {
 
 pub State is store.Tables
 
-pub fn State.has_left(self, child: Child) -> Bool { @former_families.has(child.guardian_id) }
+pub fn State.is_family_disabled(self, child: Child) -> Bool { @former_families.has(child.guardian_id) }
 
 // Whether a room is as it's saved, and wasn't made up.
 pub spec fn State.has_room(self, room: Room) -> Bool {

@@ -185,7 +185,7 @@ fn has_ended(before: State, after: State, now: Moment, key: WaitKey) -> Bool {
   child = after.children.get(child_id) else return true
   was = before.rooms.get(room_id) else return true
   room = after.rooms.get(room_id) else return true
-  after.has_left(child)
+  after.is_family_disabled(child)
     or was.has_begun(now)
     or room.plan.activity != was.plan.activity
     or room.children.has(child_id)
@@ -316,7 +316,7 @@ fn give_place(edit db: State, edit tx: Tx, key: WaitKey) -> List<Text> {
     invariant notices.only_adds(old db, db)
     invariant every any_id: Text {
       if others[..done].any(it => it.0 == any_id) {
-        has_left((old db).rooms.row(any_id), db.rooms.row(any_id), child_id)
+        loses_just((old db).rooms.row(any_id), db.rooms.row(any_id), child_id)
       } else {
         identical(db.rooms.row(any_id), (old db).rooms.row(any_id))
       }

@@ -36,7 +36,7 @@ export mutation start(
 
   viewer = access.viewer(user)
   own = access.own_child(db, viewer, child_id)
-  access.check_has_not_left(db, viewer)
+  access.check_is_enabled(db, viewer)
   room_id = seen.value.room_id
   room = access.room(db, viewer, room_id)
   if room.children.has(own.id) or admission.obstacle(db, tx.now, room_id, room, own) is none {

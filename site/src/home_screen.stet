@@ -1,6 +1,5 @@
 // The first screen: what's waiting for the user, and a card for each of their children.
 import icons { Icon }
-import ../../share/roles { Role }
 import ../../src/account
 import ../../src/friend_notices
 import ../../src/home { Overview }
@@ -21,7 +20,7 @@ view HomeScreen() at "/" in Shell {
   live rooms = await Server.rooms.coming_up()
   live notices = await Server.notices.mine()
   live friend_notices = await Server.friend_notices.mine()
-  live is_host = @me.role.rank >= Role.host.rank
+  live is_host = @me.role.can_host()
   var is_adding = false
 
   <h1>"Hello, {@me.name}"</h1>

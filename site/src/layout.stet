@@ -5,7 +5,6 @@ import router
 import widgets/dialog
 import widgets/menus
 import widgets/toasts
-import ../../share/roles { Role }
 import ../../src/account
 import ./sign_in { SignInAgain }
 
@@ -41,7 +40,7 @@ pub view Shell(children: view()) in Layout {
         <a href="/approvals" aria-current={current("approvals")}>
           <Icon name={icons.heart_handshake}/>"Approvals"
         </a>
-        if @me.role.rank >= Role.host.rank {
+        if @me.role.can_host() {
           <a href="/people" aria-current={current("people")}><Icon name={icons.users}/>"People"</a>
         }
       </nav>

@@ -113,7 +113,7 @@ view AdminItems(person: Person, on.let_in) {
 action give_role(person: Person, role: Role) {
   queue if running
 
-  if role is :guardian and person.role.rank >= Role.host.rank {
+  if role is :guardian and person.role.can_host() {
     room_count = await Server.people.rooms_at_stake(person.id)
     is_sure = await dialog.confirm(
       "Make {person.name} a guardian?",
@@ -141,7 +141,7 @@ action disable(person: Person) {
   room_count = await Server.people.rooms_at_stake(person.id)
   var detail: Text =
     "They won't be able to sign in, and their children will be taken out of the coming rooms."
-  if room_count > 0 or person.role.rank >= Role.host.rank {
+  if room_count > 0 or person.role.can_host() {
     detail.add(" {rooms_that_go(room_count)}")
   }
 

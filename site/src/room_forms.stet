@@ -5,7 +5,6 @@ import icons { Icon }
 import router
 import widgets/dialog
 import ../../share/activity { Activity }
-import ../../share/roles { Role }
 import ../../src/account
 import ../../src/hosting { Details }
 import ../../src/rooms { ShownRoom }
@@ -16,7 +15,7 @@ view NewRoomScreen() at "/new-room" in Shell {
   live me = await Server.account.me()
 
   <title>"Set up a room"</title>
-  if @me.role.rank >= Role.host.rank {
+  if @me.role.can_host() {
     <h1>"Set up a room"</h1>
     <NewRoomForm/>
   } else {

@@ -1,7 +1,6 @@
 // The club's rooms, with which of them each of the user's children can join.
 import icons { Icon }
 import widgets/tabs
-import ../../share/roles { Role }
 import ../../src/rooms { ShownRoom }
 import ./child_parts { AnimalFace }
 import ./layout { Shell }
@@ -21,7 +20,7 @@ view RoomsScreen(edit show: Period = :coming, edit child: Text = "") at "/rooms"
   live me = await Server.account.me()
   live family = await Server.children.mine()
   live rooms = await Server.rooms.coming_up()
-  live is_host = @me.role.rank >= Role.host.rank
+  live is_host = @me.role.can_host()
   live periods = Period.all.filter(period => period != :hosting or @is_host)
 
   <title>"Playrooms"</title>

@@ -43,7 +43,7 @@ proof fn overview_same(a: State, b: State, own: OwnChild) {
     a,
     b,
     own,
-    access.other_children(a, own).filter(((_, other)) => not a.has_left(other)),
+    access.other_children(a, own).filter(((_, other)) => not a.is_family_disabled(other)),
   )
 }
 

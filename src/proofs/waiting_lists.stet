@@ -127,7 +127,7 @@ spec fn is_placed(a: State, b: State, now: Moment, key: WaitKey) -> Bool {
     and room.children == was.children + [key.0]
     and every id: Text {
       if admission.is_other_room(a, now, key.1, was.plan, key.0, id) {
-        has_left(a.rooms.row(id), b.rooms.row(id), key.0)
+        loses_just(a.rooms.row(id), b.rooms.row(id), key.0)
       } else {
         id == key.1 or identical(b.rooms.row(id), a.rooms.row(id))
       }
@@ -135,7 +135,7 @@ spec fn is_placed(a: State, b: State, now: Moment, key: WaitKey) -> Bool {
 }
 
 // The child has left the room, and nothing else about it has changed.
-spec fn has_left(old_room: Room?, new_room: Room?, child_id: Str) -> Bool {
+spec fn loses_just(old_room: Room?, new_room: Room?, child_id: Str) -> Bool {
   old_room is some(was)
     and new_room is some(room)
     and room.host_id == was.host_id
