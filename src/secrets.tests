@@ -26,7 +26,7 @@ fn room_for(host: scenarios.TestClient, group: [Kid]) -> Planned {
   room
 }
 
-// An outsider who is a host can only try invitations/withdraw if there's an invitation to withdraw.
+// An outsider can only try invitations/withdraw if there's an invitation to withdraw.
 fn leave_invitation_open(host: scenarios.TestClient) {
   for guest in ["Gus", "Guy"] { send_invitation(host, guest) }
   host.send(Server.invitations.withdraw(id_of(host, "Gus")))
@@ -98,7 +98,9 @@ test "a room's directions don't reach those outside it, or those inside while it
   two_worlds.run(play, worlds => {
     (hana, mia, leo, zoe) = (new_host(), kid("Ann", "Mia"), kid("Bo", "Leo"), kid("Cy", "Zoe"))
     room = room_for(hana, [mia, leo])
-    var outsiders: List<scenarios.TestClient> = [zoe.guardian, new_host("Hugo")]
+    hugo = new_host("Hugo")
+    leave_invitation_open(hugo)
+    var outsiders: List<scenarios.TestClient> = [zoe.guardian, hugo]
     if is_paused {
       withdraw(mia, leo, [:build])
       outsiders.push(leo.guardian)
@@ -116,6 +118,7 @@ test "a visitor or a newcomer can't tell that there's a child or a room" {
   two_worlds.run(play, worlds => {
     (hana, mia) = (new_host(), kid("Ann", "Mia"))
     replan(hana, open_room(hana), Details { ..castle(), places: 2 })
+    leave_invitation_open(hana)
     _ = worlds.secretly(owner: hana, outsiders: [newcomer("Mal"), anonymous()], () => {
       _ = mia.sibling("Max")
       hana.post_call(Server.hosting.set_up(castle()))
