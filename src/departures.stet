@@ -2,8 +2,8 @@
 import server/backend { Tx }
 import ./hosting
 import ./notices
-import ./room_rules
-import ./room_rules { has_repeat }
+import ./rules/departure_rules
+import ./rules/room_rules { has_repeat }
 import ./state { Room, State }
 
 pub fn child_leaves(edit db: State, child_id: Str) {
@@ -42,7 +42,7 @@ pub fn host_leaves(edit db: State, edit tx: Tx, host_id: Str) {
 
 // Nobody would be watching over these children, or able to withdraw their approvals.
 pub fn family_leaves(edit db: State, edit tx: Tx, guardian_id: Str) {
-  claim room_rules.has_no_coming_room(db, old tx.now, guardian_id)
+  claim departure_rules.has_no_coming_room(db, old tx.now, guardian_id)
   claim only_empties_coming_rooms(old db, db, old tx.now)
 
   db.former_families.put(guardian_id, tx.now)

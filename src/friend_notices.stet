@@ -7,7 +7,7 @@ import ../share/roles { Role }
 import ./access { OwnChild }
 import ./account
 import ./agreement { has_approved }
-import ./notice_rules { notice_for }
+import ./rules/notice_rules { notice_for }
 import ./state { Child, Description, FriendNotice, State }
 
 pub data ShownFriendNotice {

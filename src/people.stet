@@ -16,7 +16,7 @@ import ../share/roles
 import ../share/roles { Role }
 import ./departures
 import ./invitations
-import ./room_rules
+import ./rules/departure_rules
 import ./state { database, State }
 
 // If the role went to whoever joined first, a stranger could take over a new server. If no admin
@@ -106,7 +106,7 @@ export query rooms_at_stake(user: User, db: State, now: Now, id: Text) -> Int {
 }
 
 export mutation set_role(staff: Staff, edit db: State, edit tx: Tx, id: Text, role: Role) {
-  claim if succeeds and role is :guardian { room_rules.hosts_no_coming_room(db, old tx.now, id) }
+  claim if succeeds and role is :guardian { departure_rules.hosts_no_coming_room(db, old tx.now, id) }
 
   claim if succeeds and (old tx).members.get(id) is some(was) and role.rank < was.role {
     invitations.withdraw_beyond(sender_id: id, sender_role: role) returned _
@@ -139,11 +139,11 @@ export mutation set_disabled(
 ) {
   claim if succeeds { (db.former_families.row(id) is not none) == is_disabled }
   claim if succeeds { staff.role >= Role.admin.rank }
-  claim if succeeds and is_disabled { room_rules.hosts_no_coming_room(db, old tx.now, id) }
+  claim if succeeds and is_disabled { departure_rules.hosts_no_coming_room(db, old tx.now, id) }
 
   claim if succeeds and is_disabled { invitations.withdraw_all(sender_id: id) returned _ }
 
-  claim if succeeds { room_rules.leavers_are_out(old db, db, old tx.now) }
+  claim if succeeds { departure_rules.leavers_are_out(old db, db, old tx.now) }
   claim departures.only_empties_coming_rooms(old db, db, old tx.now)
   claim identical(db.waits, old db.waits) and identical(db.children, old db.children)
   claim db.former_families.differs_only_at(old db.former_families, id)

@@ -9,10 +9,13 @@ import ./admission { could_have_place }
 import ./agreement
 import ./notices
 import ./place_mail
-import ./room_rules
-import ./room_rules { has_repeat }
+import ./rules/brief_rules
+import ./rules/departure_rules
+import ./rules/name_rules
+import ./rules/room_rules
+import ./rules/room_rules { has_repeat }
+import ./rules/wait_rules { gained, gave_up, has_gone, nobody_is_left_waiting }
 import ./state { Room, State, WaitKey }
-import ./wait_rules { gained, gave_up, has_gone, nobody_is_left_waiting }
 
 // The keys of the rows that a change has added, edited or removed.
 data Changes {

@@ -194,10 +194,10 @@ spec fn keeps_rules(before: State, after: State, tx: Tx) -> Bool {
   rooms_change_fairly(before, after, tx)
     and removals_are_fair(before, after, tx)
     and makes_no_clash(before, after, tx.now)
-    and room_rules.leavers_are_out(before, after, tx.now)
+    and departure_rules.leavers_are_out(before, after, tx.now)
     and waits_are_respected(before, after, tx)
-    and if room_rules.all_are_watched_over(before, tx.now) {
-      room_rules.all_are_watched_over(after, tx.now)
+    and if departure_rules.all_are_watched_over(before, tx.now) {
+      departure_rules.all_are_watched_over(after, tx.now)
     }
 }
 
@@ -215,15 +215,15 @@ spec fn changes_only_own_waits(before: State, after: State, tx: Tx) -> Bool {
 spec fn rooms_change_fairly(before: State, after: State, tx: Tx) -> Bool {
   every id: Text {
     (was, room) = (before.rooms.row(id), after.rooms.row(id))
-    room_rules.joining_keeps_activity(after, was, room)
+    brief_rules.joining_keeps_activity(after, was, room)
       and room_rules.activity_stays(was, room)
-      and room_rules.new_title_is_plain(was, room)
+      and name_rules.new_title_is_plain(was, room)
       and room_rules.only_host_plans(tx, was, room)
       and room_rules.only_time_ends_it(tx.now, was, room)
       and room_rules.past_stays(after, tx.now, was, room)
-      and room_rules.no_former_host_sets_up(after, was, room)
+      and departure_rules.no_former_host_sets_up(after, was, room)
       and room_rules.only_guardian_signs_up(before, tx, id, was, room)
-      and room_rules.no_former_child_joins(after, was, room)
+      and departure_rules.no_former_child_joins(after, was, room)
       and room_rules.only_club_children_join(after, was, room)
       and (has_repeat(was) or not has_repeat(room))
   }
@@ -274,9 +274,11 @@ proof fn rules_outlast_moves(before: State, a: State, b: State, tx: Tx) {
   claim rooms_change_fairly(before, b, tx)
   claim removals_are_fair(before, b, tx)
   claim makes_no_clash(before, b, tx.now)
-  claim room_rules.leavers_are_out(before, b, tx.now)
+  claim departure_rules.leavers_are_out(before, b, tx.now)
   claim waits_are_respected(before, b, tx)
-  claim if room_rules.all_are_watched_over(a, tx.now) { room_rules.all_are_watched_over(b, tx.now) }
+  claim if departure_rules.all_are_watched_over(a, tx.now) {
+    departure_rules.all_are_watched_over(b, tx.now)
+  }
 
   prove every child_id: Text {
     before.children.row(child_id)?.guardian_id == tx.user_id

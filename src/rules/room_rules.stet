@@ -1,12 +1,101 @@
-// The rules about one room's change, which `State.rules` applies to every save. A room is none
+// The save rules about rooms: who plans them, who joins and leaves them, and when. A room is none
 // before it's set up, and after it's canceled.
-import server/saved_state { Tx }
-import ../share/names { is_plain }
-import ../share/roles { Role }
-import ./admission
-import ./agreement
-import ./state { Room, State }
+import server/saved_state { Checks, Tx }
+import ../../share/roles { Role }
+import ../admission
+import ../state { Room, State }
 import ./wait_rules
+
+pub fn check(before: State, after: State, edit tx: Tx) {
+  host_plans = after.rooms.all_changes(
+    before.rooms,
+    (_, was, room) => only_host_plans(tx, was, room),
+  )
+    and after.directions.all_changes(before.directions, (id, _, _) => {
+      room = before.rooms.get(id) else after.rooms.get(id) else return false
+      is_in_charge(tx, room)
+    })
+
+  kept_plans = tx.keeps_rule("only its host or an admin plans or cancels a room", host_plans)
+  proved require kept_plans
+
+  same_activity =
+    after.rooms.all_changes(before.rooms, (_, was, room) => activity_stays(was, room))
+  kept_activity =
+    tx.keeps_rule("the activity doesn't change while anyone is signed up", same_activity)
+  proved require kept_activity
+
+  own_sign_ups = after.rooms.all_changes(
+    before.rooms,
+    (id, was, room) => only_guardian_signs_up(before, tx, id, was, room),
+  )
+  kept_sign_ups =
+    tx.keeps_rule("only their guardian signs a child up, before the end", own_sign_ups)
+  proved require kept_sign_ups
+
+  fair_removals = after.rooms.all_changes(
+    before.rooms,
+    (id, was, room) => only_guardian_or_host_takes_out(
+      before, after, tx, id, was, room,
+    ),
+  )
+  kept_removals =
+    tx.keeps_rule("only their guardian or the host takes a child out", fair_removals)
+  proved require kept_removals
+
+  no_clashes = after.rooms.all_changes(
+    before.rooms,
+    (id, was, room) => nobody_is_double_booked(after, tx.now, id, was, room),
+  )
+  kept_apart = tx.keeps_rule("no child is in two rooms at the same time", no_clashes)
+  proved require kept_apart
+
+  same_past = after.rooms.all_changes(
+    before.rooms,
+    (_, was, room) => past_stays(after, tx.now, was, room),
+  )
+    and after.directions.all_changes(before.directions, (id, _, _) => {
+      before.rooms.get(id) is not some(was) or tx.now < was.plan.ends()
+    })
+
+  kept_past = tx.keeps_rule("a room that's over stays as it was", same_past)
+  proved require kept_past
+
+  ends_in_time = after.rooms.all_changes(
+    before.rooms,
+    (_, was, room) => only_time_ends_it(tx.now, was, room),
+  )
+  kept_running = tx.keeps_rule("no change makes a room be over", ends_in_time)
+  proved require kept_running
+
+  // The rules above look at just the rows that changed. This shows that that's enough.
+  if not tx.skips_proof {
+    proved require if all_are_apart(before, tx.now) { all_are_apart(after, tx.now) }
+  }
+}
+
+// These are also tested on the rows that a release starts with.
+pub fn check_invariants(before: State, after: State, edit checks: Checks) {
+  all_are_in_club = after.rooms.all_changes(
+    before.rooms,
+    (_, was, room) => only_club_children_join(after, was, room),
+  )
+    and after.children.all_changes(before.children, (id, _, child) => {
+      child is not none or after.rooms_of(id).is_empty()
+    })
+
+  kept_in_club =
+    checks.keeps_rule("a room has only children who are in the club", all_are_in_club)
+  proved require kept_in_club
+
+  // A proof starts from any rows at all, so it has to allow for a repeat that was already there.
+  one_place_each = after.rooms.all_changes(before.rooms, (_, was, room) => {
+    has_repeat(was) or not has_repeat(room)
+  })
+
+  kept_places = checks.keeps_rule("a child is in a room only once", one_place_each)
+  proved require kept_places
+}
 
 pub fn is_in_charge(tx: Tx, room: Room) -> Bool {
   tx.role >= Role.admin.rank or (tx.role >= Role.host.rank and room.host_id == tx.user_id)
@@ -28,17 +117,6 @@ pub fn activity_stays(old_room: Room?, new_room: Room?) -> Bool {
   room.plan.activity == was.plan.activity or room.children.is_empty()
 }
 
-pub fn new_title_is_plain(old_room: Room?, new_room: Room?) -> Bool {
-  room = new_room else return true
-  (old_room is some(was) and was.plan.title == room.plan.title) or is_plain(room.plan.title)
-}
-
-pub fn joining_keeps_activity(after: State, old_room: Room?, new_room: Room?) -> Bool {
-  room = new_room else return true
-  room.children.all(id => is_inside(old_room, id))
-    or agreement.allows(after, room.children, room.plan.activity)
-}
-
 // A wait is the guardian's own sign-up, for the activity that they saw, until the room begins.
 pub fn only_guardian_signs_up(
   before: State,
@@ -56,7 +134,7 @@ pub fn only_guardian_signs_up(
   })
 }
 
-pub fn only_guardian_or_host_takes_out(
+fn only_guardian_or_host_takes_out(
   before: State,
   after: State,
   tx: Tx,
@@ -76,7 +154,7 @@ pub fn only_guardian_or_host_takes_out(
 
 // This doesn't ask `admission.clash`, or one slip there would get past the sign-up and the rule. A
 // child may have gone on from a room that's over to one that overlaps it.
-pub fn nobody_is_double_booked(
+fn nobody_is_double_booked(
   after: State,
   now: Moment,
   room_id: Str,
@@ -137,70 +215,6 @@ pub fn only_club_children_join(after: State, old_room: Room?, new_room: Room?) -
   room.children.all(id => is_inside(old_room, id) or after.children.has(id))
 }
 
-pub fn no_former_child_joins(after: State, old_room: Room?, new_room: Room?) -> Bool {
-  room = new_room else return true
-  room.children.all(id => is_inside(old_room, id) or not is_former_child(after, id))
-}
-
-// A room that an older release left stranded can still be changed, left or canceled.
-pub fn no_former_host_sets_up(after: State, old_room: Room?, new_room: Room?) -> Bool {
-  room = new_room else return true
-  old_room is not none or not after.former_families.has(room.host_id)
-}
-
-pub fn hosts_no_coming_room(db: State, now: Moment, host_id: Str) -> Bool {
-  claim result == every id: Text {
-    if db.rooms.row(id) is some(room) and room.host_id == host_id { room.plan.ends() <= now }
-  }
-
-  db.rooms.all_with_key(it => it.host, host_id).to_list().all(((_, room)) => room.is_over(now))
-}
-
-pub fn has_no_coming_room(db: State, now: Moment, guardian_id: Str) -> Bool {
-  claim result == every id: Text {
-    if db.rooms.row(id) is some(room) and now < room.plan.ends() {
-      every child_id in room.children { db.children.row(child_id)?.guardian_id != guardian_id }
-    }
-  }
-
-  db.children.all_with_key(it => it.guardian, guardian_id).keys().all(child_id => {
-    db.rooms_of(child_id).all(((_, room)) => room.plan.ends() <= now)
-  })
-}
-
-// Each child who is expected in a room has a guardian who can still withdraw their approvals.
-pub spec fn all_are_watched_over(db: State, now: Moment) -> Bool {
-  every id: Text {
-    if db.rooms.row(id) is some(room) and now < room.plan.ends() {
-      every child_id in room.children {
-        db.children.row(child_id) is some(child)
-          and db.former_families.row(child.guardian_id) is none
-      }
-    }
-  }
-}
-
-// Nobody who has just been removed or disabled is still expected in a room, or hosts one.
-pub spec fn leavers_are_out(before: State, after: State, now: Moment) -> Bool {
-  every id: Text {
-    if after.rooms.row(id) is some(room) {
-      (room.plan.ends() <= now or not is_newly_disabled(before, after, room.host_id))
-        and every child_id in room.children {
-          match after.children.row(child_id) {
-            none => before.children.row(child_id) is none
-            some(child) =>
-              room.plan.ends() <= now or not is_newly_disabled(before, after, child.guardian_id)
-          }
-        }
-    }
-  }
-}
-
-spec fn is_newly_disabled(before: State, after: State, id: Str) -> Bool {
-  after.former_families.row(id) is not none
-    and after.former_families.row(id) != before.former_families.row(id)
-}
-
 pub fn has_repeat(room: Room?) -> Bool {
   found = room else return false
   any i in 0..found.children.size {
@@ -208,11 +222,7 @@ pub fn has_repeat(room: Room?) -> Bool {
   }
 }
 
-fn is_former_child(db: State, child_id: Str) -> Bool {
-  db.children.get(child_id) is some(child) and db.former_families.has(child.guardian_id)
-}
-
-fn is_inside(room: Room?, child_id: Str) -> Bool {
+pub fn is_inside(room: Room?, child_id: Str) -> Bool {
   room is some(found) and found.children.has(child_id)
 }
 

@@ -1,12 +1,42 @@
-// The rules about notices of a child's new details, which `State.rules` applies to every save.
+// The save rules about notices, both of rooms and of a child's new details.
 import server/private_rows
-import ../share/activity { Activity }
-import ./agreement { has_approved }
-import ./state { Child, FriendNotice, State }
+import server/saved_state { Tx }
+import ../../share/activity { Activity }
+import ../agreement { has_approved }
+import ../state { Child, FriendNotice, State }
+
+pub fn check(before: State, after: State, edit tx: Tx) {
+  only_own_notices = after.notices.all_changes(
+    before.notices,
+    ((family_id, _), was, _) => was is none or family_id == tx.user_id,
+  )
+  kept_notices = tx.keeps_rule("only the family that got a notice dismisses it", only_own_notices)
+  proved require kept_notices
+
+  all_are_told = after.children.all_changes(
+    before.children,
+    (id, was, child) => families_are_told(after, id, was, child),
+  )
+  kept_told = tx.keeps_rule("a family is told of an approved child's new details", all_are_told)
+  proved require kept_told
+
+  same_old_details = after.friend_notices.all_changes(
+    before.friend_notices,
+    ((family_id, id), _, _) => {
+      old_details_stay(before, after, tx.user_id, family_id, id)
+    },
+  )
+
+  kept_details = tx.keeps_rule(
+    "a notice keeps the old details until its family dismisses it",
+    same_old_details,
+  )
+  proved require kept_details
+}
 
 // Every other family that has a yes for this child, or a notice about them, now has a notice that
 // shows the new details.
-pub fn families_are_told(
+fn families_are_told(
   after: State,
   child_id: Str,
   old_child: Child?,
@@ -43,7 +73,7 @@ pub fn families_are_told(
 }
 
 // Only its family dismisses a notice, and until then it keeps the details that they last knew.
-pub fn old_details_stay(
+fn old_details_stay(
   before: State,
   after: State,
   user_id: Str,

@@ -1,9 +1,46 @@
-// The rules about waiting lists, which `State.rules` applies to every save.
-import ./admission
-import ./state { Room, State, Wait, WaitKey }
+// The save rules about waiting lists.
+import server/saved_state { Tx }
+import ../admission
+import ../state { Room, State, Wait, WaitKey, max_waits }
+
+pub fn check(before: State, after: State, edit tx: Tx) {
+  only_own_waits = after.waits.all_changes(before.waits, ((child_id, _), _, wait) => {
+    wait is none or before.children.get(child_id)?.guardian_id == tx.user_id
+  })
+
+  kept_own_waits =
+    tx.keeps_rule("only a child's guardian starts or changes their wait", only_own_waits)
+  proved require kept_own_waits
+
+  turns_stay = after.last_wait_number >= before.last_wait_number
+    and after.waits.all_changes(
+      before.waits,
+      (_, was, wait) => keeps_its_turn(before, after, was, wait),
+    )
+  kept_turns = tx.keeps_rule("a waiting list is in the order that they asked", turns_stay)
+  proved require kept_turns
+
+  waits_are_few = after.waits.all_changes(before.waits, ((child_id, _), was, _) => {
+    was is not none or after.waits.count_under(child_id) <= max_waits
+  })
+
+  tx.guard_rule("a child waits for ten rooms at most", waits_are_few)
+
+  waits_end = all_end_in_time(before, after, tx.now)
+  tx.guard_rule("a wait ends with its room, its child or their family", waits_end)
+
+  waits_stay = after.waits.all_changes(before.waits, (key, _, wait) => {
+    wait is not none
+      or before.children.get(key.0)?.guardian_id == tx.user_id
+      or has_run_its_course(before, after, tx.now, key)
+  })
+
+  kept_waiting = tx.keeps_rule("only a child's guardian stops their wait", waits_stay)
+  proved require kept_waiting
+}
 
 // A wait keeps its number, and a new one goes behind every other.
-pub fn keeps_its_turn(before: State, after: State, old_wait: Wait?, new_wait: Wait?) -> Bool {
+fn keeps_its_turn(before: State, after: State, old_wait: Wait?, new_wait: Wait?) -> Bool {
   wait = new_wait else return true
   was = old_wait else return before.last_wait_number < wait.number <= after.last_wait_number
   wait.number == was.number
@@ -52,7 +89,7 @@ pub spec fn has_gone(before: State, after: State, key: WaitKey) -> Bool {
 }
 
 // One save can give a child a place, and then give that up for another.
-pub fn has_run_its_course(before: State, after: State, now: Moment, key: WaitKey) -> Bool {
+fn has_run_its_course(before: State, after: State, now: Moment, key: WaitKey) -> Bool {
   (child_id, room_id) = key
   child = after.children.get(child_id) else return true
   room = after.rooms.get(room_id) else return true
