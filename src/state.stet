@@ -1,5 +1,7 @@
 // What the server saves. Rows are held in memory, and each change is synced to a log on disk before
 // the reply is sent. The rules that every change has to pass are in rules/, by subject.
+part state/indexes, state/lookups
+
 import server/members
 import server/private_rows { Private }
 import server/saved_state
@@ -26,12 +28,6 @@ pub type Nickname = Text
   where not it.is_blank() and it.char_count() <= 20, "Enter a nickname of up to 20 characters."
 
 pub data Child { guardian_id: Text, nickname: Nickname, animal: Animal, age_group: AgeGroup }
-
-pub data ChildIndexes { guardian: store.Index<Text> }
-
-pub ChildIndexes is store.Indexes<Text, Child> {
-  fn add_keys(edit self, _id: Text, child: Child) { @guardian.add(child.guardian_id) }
-}
 
 pub type Title = Text
   where not it.is_blank() and it.char_count() <= 60, "Enter a name of up to 60 characters."
@@ -74,41 +70,6 @@ pub fn Room.without(self, child_id: Str) -> Room {
   Room { ..self, children: @children.filter(id => id != child_id) }
 }
 
-// Days are counted from the start of 1970, in UTC.
-pub fn day_of(moment: Moment) -> Int { moment.micros().floor_div(86_400_000_000) }
-
-// `child_day` has each child with the day on which the room ends, so that looking for a clash
-// doesn't get slower as their past rooms pile up. A proof can't follow a range of such an index.
-pub data RoomIndexes {
-  ends: store.Index<Moment>,
-  child: store.Index<Text>,
-  child_day: store.Index<(Text, Int)>,
-  host: store.Index<Text>,
-}
-
-pub RoomIndexes is store.Indexes<Text, Room> {
-  fn add_keys(edit self, _id: Text, room: Room) {
-    claim every id: Text {
-      @child.has(id) == (old @child.has(id) or room.children.has(id))
-    }
-
-    claim every key: (Text, Int) {
-      @child_day.has(key)
-        == (old @child_day.has(key)
-          or (room.children.has(key.0) and key.1 == day_of(room.plan.ends())))
-    }
-
-    claim every id: Text { @host.has(id) == (old @host.has(id) or id == room.host_id) }
-
-    @ends.add(room.plan.ends())
-    @host.add(room.host_id)
-    for child_id in room.children {
-      @child.add(child_id)
-      @child_day.add((child_id, day_of(room.plan.ends())))
-    }
-  }
-}
-
 pub const max_waits = 10
 
 // A child's place on a room's waiting list. Numbers go up across the whole club, so they would tell
@@ -118,12 +79,6 @@ pub data Wait { number: Int, gives_up: List<Text> = [] }
 
 // A child's id and then a room's.
 pub type WaitKey = (Text, Text)
-
-pub data WaitIndexes { room: store.Index<Text> }
-
-pub WaitIndexes is store.Indexes<WaitKey, Wait> {
-  fn add_keys(edit self, key: WaitKey, _wait: Wait) { @room.add(key.1) }
-}
 
 pub type RoomEvent =
   | taken_out
@@ -152,12 +107,6 @@ pub data FriendNotice {
   guardian_id: Text,
   was: Description,
   latest: Description,
-}
-
-pub data FriendNoticeIndexes { child: store.Index<Text> }
-
-pub FriendNoticeIndexes is store.Indexes<(Text, Text), Private<FriendNotice>> {
-  fn add_keys(edit self, key: (Text, Text), _notice: Private<FriendNotice>) { @child.add(key.1) }
 }
 
 pub type State {
@@ -193,84 +142,6 @@ pub type State {
 }
 
 pub State is store.Tables
-
-pub fn State.is_family_disabled(self, child: Child) -> Bool {
-  @former_families.has(child.guardian_id)
-}
-
-// Whether a room is as it's saved, and wasn't made up.
-pub spec fn State.has_room(self, room: Room) -> Bool {
-  any id: Text { @rooms.row(id) == room }
-}
-
-// The rooms that a child is or was signed up for, with their ids.
-pub fn State.rooms_of(self, child_id: Str) -> List<(Text, Room)> {
-  claim every (id, room) in result { @rooms.row(id) == room and room.children.has(child_id) }
-  claim every id: Text {
-    if @rooms.row(id) is some(room) and room.children.has(child_id) { result.has((id, room)) }
-  }
-
-  claim result.is_empty()
-    or any id: Text { @rooms.row(id) is some(room) and room.children.has(child_id) }
-
-  @rooms.all_with_key(it => it.child, child_id).to_list()
-}
-
-// The same, without those that are over.
-pub fn State.coming_rooms_of(self, child_id: Str, now: Moment) -> List<(Text, Room)> {
-  @rooms_of(child_id).filter(((_, room)) => not room.is_over(now))
-}
-
-// A child's rooms again, with just those that end on this day.
-pub fn State.rooms_ending_on(self, child_id: Str, day: Int) -> List<(Text, Room)> {
-  claim every (id, room) in result { @rooms.row(id) == room and room.children.has(child_id) }
-  claim every id: Text {
-    if @rooms.row(id) is some(room)
-        and room.children.has(child_id)
-        and day_of(room.plan.ends()) == day {
-      result.has((id, room))
-    }
-  }
-
-  @rooms.all_with_key(it => it.child_day, (child_id, day)).to_list()
-}
-
-// The ids of the rooms that someone hosts, and that aren't over.
-pub fn State.coming_rooms_hosted_by(self, host_id: Str, now: Moment) -> List<Text> {
-  claim every id: Text {
-    result.has(id)
-      == (@rooms.row(id) is some(room) and room.host_id == host_id and now < room.plan.ends())
-  }
-
-  @rooms
-    .all_with_key(it => it.host, host_id)
-    .to_list()
-    .filter(((_, room)) => not room.is_over(now))
-    .map(((id, _)) => copy id)
-}
-
-pub fn State.waits_of(self, child_id: Str) -> List<WaitKey> {
-  claim every key: WaitKey {
-    result.has(key) == (key.0 == child_id and @waits.row(key) is not none)
-  }
-
-  @waits.keys_in(:under(child_id))
-}
-
-pub fn State.waits_for(self, room_id: Str) -> List<WaitKey> {
-  claim every key: WaitKey {
-    result.has(key) == (key.1 == room_id and @waits.row(key) is not none)
-  }
-
-  @waits.all_with_key(it => it.room, room_id).keys()
-}
-
-pub fn State.count_waiting(self, room_id: Str) -> Int { @waits.count_by(it => it.room, room_id) }
-
-// The first on a room's list has turn 1.
-pub fn State.turn_of(self, wait: Wait, room_id: Str) -> Int {
-  @waits.all_with_key(it => it.room, room_id).values().count(other => other.number <= wait.number)
-}
 
 pub const database = saved_state.Database<State>.new()
 
