@@ -106,7 +106,9 @@ export query rooms_at_stake(user: User, db: State, now: Now, id: Text) -> Int {
 }
 
 export mutation set_role(staff: Staff, edit db: State, edit tx: Tx, id: Text, role: Role) {
-  claim if succeeds and role is :guardian { departure_rules.hosts_no_coming_room(db, old tx.now, id) }
+  claim if succeeds and role is :guardian {
+    departure_rules.hosts_no_coming_room(db, old tx.now, id)
+  }
 
   claim if succeeds and (old tx).members.get(id) is some(was) and role.rank < was.role {
     invitations.withdraw_beyond(sender_id: id, sender_role: role) returned _

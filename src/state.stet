@@ -194,11 +194,28 @@ pub State is saved_state.Stored {
     invitation_rules.check(before, after, edit tx)
     notice_rules.check(before, after, edit tx)
     wait_rules.check(before, after, edit tx)
+
+    // The rules above look at just the rows that changed. This shows that that's enough.
+    if not tx.skips_proof {
+      proved require if room_rules.all_are_apart(before, tx.now) {
+        room_rules.all_are_apart(after, tx.now)
+      }
+
+      proved require if departure_rules.all_are_watched_over(before, tx.now) {
+        departure_rules.all_are_watched_over(after, tx.now)
+      }
+    }
   }
 
   // A release also tests these on the rows that it starts with.
   fn invariants(before: State, after: State, edit checks: saved_state.Checks) {
     room_rules.check_invariants(before, after, edit checks)
     child_rules.check_invariants(before, after, edit checks)
+
+    // The same goes for these. Without a line of this kind here, and in `rules`, those in rules/
+    // would have to hold of any two states, and not just of what the mutations do (stet doc 18.2).
+    proved require if checks.have_passed() and room_rules.all_are_members(before) {
+      room_rules.all_are_members(after)
+    }
   }
 }

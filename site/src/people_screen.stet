@@ -141,9 +141,7 @@ action disable(person: Person) {
   room_count = await Server.people.rooms_at_stake(person.id)
   var detail: Text =
     "They won't be able to sign in, and their children will be taken out of the coming rooms."
-  if room_count > 0 or person.role.can_host() {
-    detail.add(" {rooms_that_go(room_count)}")
-  }
+  if room_count > 0 or person.role.can_host() { detail.add(" {rooms_that_go(room_count)}") }
 
   detail.add(" {invitations_go}")
   is_sure = await dialog.confirm(

@@ -38,11 +38,6 @@ pub fn check(before: State, after: State, edit tx: Tx) {
   })
 
   tx.guard_rule("nobody who is made a guardian is left with a room", hosts_keep_rank)
-
-  // The rules above look at just the rows that changed. This shows that that's enough.
-  if not tx.skips_proof {
-    proved require if all_are_watched_over(before, tx.now) { all_are_watched_over(after, tx.now) }
-  }
 }
 
 pub fn no_former_child_joins(after: State, old_room: Room?, new_room: Room?) -> Bool {

@@ -5,7 +5,8 @@ import ../../share/roles { Role }
 import ../state { Room, State }
 
 pub fn check(before: State, after: State, edit tx: Tx) {
-  only_own_name = after.names.all_changes(before.names, (member_id, _, _) => member_id == tx.user_id)
+  only_own_name =
+    after.names.all_changes(before.names, (member_id, _, _) => member_id == tx.user_id)
   kept_names = tx.keeps_rule(
     "only a host can set someone else's name",
     only_own_name or tx.role >= Role.host.rank,

@@ -22,26 +22,17 @@ pub fn check(before: State, after: State, edit tx: Tx) {
 
   same_old_details = after.friend_notices.all_changes(
     before.friend_notices,
-    ((family_id, id), _, _) => {
-      old_details_stay(before, after, tx.user_id, family_id, id)
-    },
+    ((family_id, id), _, _) => { old_details_stay(before, after, tx.user_id, family_id, id) },
   )
 
-  kept_details = tx.keeps_rule(
-    "a notice keeps the old details until its family dismisses it",
-    same_old_details,
-  )
+  kept_details =
+    tx.keeps_rule("a notice keeps the old details until its family dismisses it", same_old_details)
   proved require kept_details
 }
 
 // Every other family that has a yes for this child, or a notice about them, now has a notice that
 // shows the new details.
-fn families_are_told(
-  after: State,
-  child_id: Str,
-  old_child: Child?,
-  new_child: Child?,
-) -> Bool {
+fn families_are_told(after: State, child_id: Str, old_child: Child?, new_child: Child?) -> Bool {
   claim result
     == if old_child is some(earlier)
         and new_child is some(changed)

@@ -19,8 +19,7 @@ pub fn check(before: State, after: State, edit tx: Tx) {
   kept_plans = tx.keeps_rule("only its host or an admin plans or cancels a room", host_plans)
   proved require kept_plans
 
-  same_activity =
-    after.rooms.all_changes(before.rooms, (_, was, room) => activity_stays(was, room))
+  same_activity = after.rooms.all_changes(before.rooms, (_, was, room) => activity_stays(was, room))
   kept_activity =
     tx.keeps_rule("the activity doesn't change while anyone is signed up", same_activity)
   proved require kept_activity
@@ -35,12 +34,9 @@ pub fn check(before: State, after: State, edit tx: Tx) {
 
   fair_removals = after.rooms.all_changes(
     before.rooms,
-    (id, was, room) => only_guardian_or_host_takes_out(
-      before, after, tx, id, was, room,
-    ),
+    (id, was, room) => only_guardian_or_host_takes_out(before, after, tx, id, was, room),
   )
-  kept_removals =
-    tx.keeps_rule("only their guardian or the host takes a child out", fair_removals)
+  kept_removals = tx.keeps_rule("only their guardian or the host takes a child out", fair_removals)
   proved require kept_removals
 
   no_clashes = after.rooms.all_changes(
@@ -61,17 +57,10 @@ pub fn check(before: State, after: State, edit tx: Tx) {
   kept_past = tx.keeps_rule("a room that's over stays as it was", same_past)
   proved require kept_past
 
-  ends_in_time = after.rooms.all_changes(
-    before.rooms,
-    (_, was, room) => only_time_ends_it(tx.now, was, room),
-  )
+  ends_in_time =
+    after.rooms.all_changes(before.rooms, (_, was, room) => only_time_ends_it(tx.now, was, room))
   kept_running = tx.keeps_rule("no change makes a room be over", ends_in_time)
   proved require kept_running
-
-  // The rules above look at just the rows that changed. This shows that that's enough.
-  if not tx.skips_proof {
-    proved require if all_are_apart(before, tx.now) { all_are_apart(after, tx.now) }
-  }
 }
 
 // These are also tested on the rows that a release starts with.
@@ -84,8 +73,7 @@ pub fn check_invariants(before: State, after: State, edit checks: Checks) {
       child is not none or after.rooms_of(id).is_empty()
     })
 
-  kept_in_club =
-    checks.keeps_rule("a room has only children who are in the club", all_are_in_club)
+  kept_in_club = checks.keeps_rule("a room has only children who are in the club", all_are_in_club)
   proved require kept_in_club
 
   // A proof starts from any rows at all, so it has to allow for a repeat that was already there.
@@ -213,6 +201,14 @@ pub fn only_time_ends_it(now: Moment, old_room: Room?, new_room: Room?) -> Bool 
 pub fn only_club_children_join(after: State, old_room: Room?, new_room: Room?) -> Bool {
   room = new_room else return true
   room.children.all(id => is_inside(old_room, id) or after.children.has(id))
+}
+
+pub spec fn all_are_members(db: State) -> Bool {
+  every id: Text {
+    if db.rooms.row(id) is some(room) {
+      every child_id in room.children { db.children.row(child_id) is not none }
+    }
+  }
 }
 
 pub fn has_repeat(room: Room?) -> Bool {
