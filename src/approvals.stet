@@ -59,6 +59,10 @@ pub data Yes { child_id: Text, friends: List<SeenFriend>, activities: List<Activ
 pub data Subject { child_id: Text, friend_ids: List<Text>, activities: List<Activity> }
 
 fn Yes.subject(self) -> Subject {
+  // `say_yes` and its claims both call this, so only these would notice a mistake in it.
+  claim result.child_id == @child_id and result.activities == @activities
+  claim every id: Text { result.friend_ids.has(id) == @friends.any(friend => friend.id == id) }
+
   Subject {
     child_id: @child_id,
     friend_ids: @friends.map(it => copy it.id),
