@@ -26,7 +26,7 @@ pub fn visible_part(yes: Yes) -> Yes {
 }
 
 pub fn say_yes(yes: Yes) {
-  // allow(unchecked-edit): each button stops a press after a change, or sends a copy of its question.
+  // allow(unchecked-edit): each button has a guard, or sends a copy of its question.
   await Server.approvals.say_yes(Seen.of(yes))
 }
 
