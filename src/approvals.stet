@@ -46,9 +46,6 @@ pub fn as_friends(db: State, own: OwnChild, others: [(Text, Child)]) -> List<Fri
   })
 }
 
-// A friend whom a screen offers to approve, with the `no_count` that a yes from it sends back.
-pub data Candidate { child: ShownChild, no_count: Int }
-
 // A friend as the screen on which a yes was pressed had them.
 pub data SeenFriend { id: Text, description: Description, no_count: Int }
 
@@ -61,7 +58,9 @@ pub data Subject { child_id: Text, friend_ids: List<Text>, activities: List<Acti
 fn Yes.subject(self) -> Subject {
   // `say_yes` and its claims both call this, so only these would notice a mistake in it.
   claim result.child_id == @child_id and result.activities == @activities
-  claim every id: Text { result.friend_ids.has(id) == @friends.any(friend => friend.id == id) }
+  claim every id: Text {
+    result.friend_ids.has(id) == @friends.any(friend => friend.id == id)
+  }
 
   Subject {
     child_id: @child_id,

@@ -2,12 +2,12 @@
 import server/backend { User }
 import ../share/activity { Activity }
 import ./access { OwnChild }
-import ./approvals { Candidate }
+import ./approvals
 import ./children { ShownChild }
 import ./state { State }
 
 // What a friend's family has approved, and the user hasn't answered.
-pub data Ask { friend: Candidate, activities: List<Activity> }
+pub data Ask { friend: ShownChild, activities: List<Activity>, no_count: Int }
 
 // `friends` has those with whom both families have approved at least one and the same activity.
 pub data Overview { child: ShownChild, friends: List<ShownChild> = [], asks: List<Ask> = [] }
@@ -25,8 +25,9 @@ pub fn overview(db: State, own: OwnChild) -> Overview {
       .filter(it => it.approvals.ours.any(activity => it.approvals.theirs.has(activity)))
       .map(it => copy it.child),
     asks: others.filter(it => not it.approvals.asked.is_empty()).map(it => Ask {
-      friend: Candidate { child: it.child, no_count: it.approvals.no_count },
+      friend: it.child,
       activities: it.approvals.asked,
+      no_count: it.approvals.no_count,
     }),
   }
 }

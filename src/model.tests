@@ -539,7 +539,7 @@ fn compare_room(model: Model, club: Club, which: Int, own: [Int], seen: RoomInFu
     expect is_right_fit(model, room, child, prospect.fit)
     compare_wait(model, which, child, prospect)
     others = room.inside.filter(other => is_coming and other != child)
-    expect prospect.to_approve.map(it => copy it.child.id)
+    expect prospect.to_approve.map(it => copy it.friend_id)
       == club.ids(others.filter(other => not model.said_yes(child, other, room.activity)))
     expect prospect.waiting_for.map(it => copy it.id) == club.ids(
       others.filter(other => not own.has(other) and not model.said_yes(other, child, room.activity))

@@ -3,7 +3,7 @@ import ../share/activity { Activity }
 import ./access { OwnChild }
 import ./admission { Obstacle }
 import ./agreement
-import ./approvals { Candidate, Friend }
+import ./approvals { Friend }
 import ./children { ShownChild }
 import ./sign_ups { Offer }
 import ./state { Room, State }
@@ -17,12 +17,15 @@ pub data OtherRoom { title: Text, offer: Offer, has_begun: Bool }
 // `obstacle` is what's in the way, and `gives_up` is what they'd leave if they got the place now.
 pub data ShownWait { turn: Int, obstacle: Obstacle?, gives_up: List<OtherRoom> }
 
+// It has just an id, since the room lists each child once, and a large family has many of these.
+pub data MissingYes { friend_id: Text, no_count: Int }
+
 // The lists have those inside with whom the planned activity isn't approved, by this family and by
 // theirs. A child can be in both.
 pub data Prospect {
   child: ShownChild,
   fit: Fit,
-  to_approve: List<Candidate> = [],
+  to_approve: List<MissingYes> = [],
   waiting_for: List<ShownChild> = [],
   other_rooms: List<OtherRoom> = [],
   wait: ShownWait? = none,
@@ -53,7 +56,7 @@ pub fn for_child(
     wait: shown_wait(db, now, room_id, room, own),
     to_approve: others
       .filter(it => not it.approvals.ours.has(activity))
-      .map(it => Candidate { child: it.child, no_count: it.approvals.no_count }),
+      .map(it => MissingYes { friend_id: it.child.id, no_count: it.approvals.no_count }),
 
     // For a brother or a sister, there's no other family to wait for.
     waiting_for: others

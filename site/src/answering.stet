@@ -1,9 +1,12 @@
 // How every button sends a guardian's yes or no.
 import calls { CallError, Seen }
 import ../../share/activity { Activity }
-import ../../src/approvals { Candidate, SeenFriend, Subject, Yes }
+import ../../src/approvals { SeenFriend, Subject, Yes }
 import ../../src/children { ShownChild }
 import ../../src/state { Description }
+
+// A friend whom a screen offers to approve, with the `no_count` that came with them.
+pub data Candidate { child: ShownChild, no_count: Int }
 
 // A yes goes by each friend's nickname and age group, so its button has to show both.
 pub fn yes_for(child: ShownChild, friends: [Candidate], activities: [Activity]) -> Yes {

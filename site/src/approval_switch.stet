@@ -1,9 +1,9 @@
 // The switch with which a guardian gives or withdraws one approval.
 import ../../share/activity { Activity }
-import ../../src/approvals { Candidate, Friend, Yes }
+import ../../src/approvals { Friend, Yes }
 import ../../src/children { ShownChild }
 import ../../src/rooms { ShownRoom }
-import ./answering
+import ./answering { Candidate }
 import ./press_guard { guarding }
 import ./withdrawal_question { accepts_pauses }
 

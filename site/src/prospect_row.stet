@@ -5,6 +5,7 @@ import ../../src/admission { Obstacle }
 import ../../src/children { ShownChild }
 import ../../src/prospects { Prospect, ShownWait }
 import ../../src/rooms { ShownRoom }
+import ./answering { Candidate }
 import ./child_parts { AnimalFace, names_among }
 import ./press_guard { guarding }
 import ./wait_buttons { WaitButtons }
@@ -86,6 +87,15 @@ fn explain(room: ShownRoom, prospect: Prospect, obstacle: Obstacle) -> Text {
   }
 }
 
+// Those inside for whom the family's own yes is missing.
+pub fn to_approve(room: ShownRoom, prospect: Prospect) -> List<Candidate> {
+  prospect.to_approve.map(missing => Candidate {
+    child: room.inside.first_where(it => it.id == missing.friend_id)
+      else panic("only those inside need a yes"),
+    no_count: missing.no_count,
+  })
+}
+
 fn lacks_approvals(prospect: Prospect) -> Bool {
   not prospect.to_approve.is_empty() or not prospect.waiting_for.is_empty()
 }
@@ -93,7 +103,7 @@ fn lacks_approvals(prospect: Prospect) -> Bool {
 fn missing_approvals(room: ShownRoom, prospect: Prospect) -> Text {
   var parts = List<Text>()
   if not prospect.to_approve.is_empty() {
-    unapproved = prospect.to_approve.map(it => copy it.child)
+    unapproved = to_approve(room, prospect).map(it => copy it.child)
     parts.push("your yes for {names_among(unapproved, room.inside)}")
   }
 

@@ -6,7 +6,7 @@ import ../../src/rooms { ShownRoom }
 import ../../src/sign_ups
 import ./answering
 import ./child_parts { full_name, name_among, name_and_age }
-import ./prospect_row { ProspectRow }
+import ./prospect_row { ProspectRow, to_approve }
 
 pub view RoomFamily(room: ShownRoom) {
   <div class="card stack room-family">
@@ -44,7 +44,8 @@ view FamilyButtons(room: ShownRoom, prospect: Prospect) {
 
 // This approves just the children that the question names, whoever joins while it's open.
 fn approve_all(take room: ShownRoom, take prospect: Prospect) {
-  (activity, friends) = (room.offer.activity, prospect.to_approve.map(it => copy it.child))
+  (activity, candidates) = (room.offer.activity, to_approve(room, prospect))
+  friends = candidates.map(it => copy it.child)
   names = locale.list(friends.map(full_name))
   ages = friends.map(it => name_and_age(name_among(it, friends), it)).join(" ")
   is_sure = await dialog.confirm(
@@ -53,7 +54,7 @@ fn approve_all(take room: ShownRoom, take prospect: Prospect) {
     accept: "Approve",
   )
   if is_sure {
-    await answering.say_yes(answering.yes_for(prospect.child, prospect.to_approve, [activity]))
+    await answering.say_yes(answering.yes_for(prospect.child, candidates, [activity]))
   }
 }
 

@@ -9,7 +9,7 @@ import ../../src/notices { ShownNotice }
 import ../../src/people
 import ../../src/rooms { ShownRoom }
 import ../../src/state { Description }
-import ./answering
+import ./answering { Candidate }
 import ./child_parts { AnimalFace, name_among, name_and_age }
 import ./press_guard { guarding }
 import ./room_parts { day_of }
@@ -28,9 +28,9 @@ pub view ToDo(
     for notice in friend_notices { <FriendNoticeRow notice={notice}/> }
     for notice in notices { <NoticeRow notice={notice}/> }
     for own in family key own.child.id {
-      askers = own.asks.map(ask => copy ask.friend.child)
-      for ask in own.asks key ask.friend.child.id {
-        <AskRow child={own.child} ask={ask} friend_name={name_among(ask.friend.child, askers)}/>
+      askers = own.asks.map(ask => copy ask.friend)
+      for ask in own.asks key ask.friend.id {
+        <AskRow child={own.child} ask={ask} friend_name={name_among(ask.friend, askers)}/>
       }
     }
   </ul>
@@ -69,8 +69,8 @@ view NewcomersRow() {
 view AskRow(child: ShownChild, ask: Ask, friend_name: Str) {
   live pair = "{child.profile.nickname} and {friend_name}"
   live activities = locale.list(ask.activities.map(it => Text(it.name)))
-  live friend = ask.friend.child
-  live yes = answering.yes_for(child, [ask.friend], ask.activities)
+  live candidate = Candidate { child: ask.friend, no_count: ask.no_count }
+  live yes = answering.yes_for(child, [@candidate], ask.activities)
 
   // The other family can add to the question, or change their child, while it's being read.
   live guard = guarding(answering.visible_part(@yes))
@@ -84,12 +84,12 @@ view AskRow(child: ShownChild, ask: Ask, friend_name: Str) {
   }
 
   <li class="ask">
-    <AnimalFace animal={@friend.profile.animal}/>
+    <AnimalFace animal={ask.friend.profile.animal}/>
     <div>
       <p>"May {@pair} {@activities} together?"</p>
       <small class="muted">
-        "{@friend.profile.nickname}'s guardian, {@friend.guardian}, has said yes. "
-        {name_and_age(@friend.profile.nickname, @friend)}
+        "{ask.friend.profile.nickname}'s guardian, {ask.friend.guardian}, has said yes. "
+        {name_and_age(ask.friend.profile.nickname, ask.friend)}
       </small>
     </div>
     <div class="row">
